@@ -1,0 +1,53 @@
+// Slow, plain versions of the queries, written from the spec, and the arrays to try them on.
+import random
+import range_extremes { Ties }
+
+// The first or last position in start..end whose item is the smallest there.
+pub fn scan_for_min(items: [Int], start: Int, end: Int, ties: Ties) -> Int? {
+  scan_for(try items[start..end].min(), items, start, end, ties)
+}
+
+pub fn scan_for_max(items: [Int], start: Int, end: Int, ties: Ties) -> Int? {
+  scan_for(try items[start..end].max(), items, start, end, ties)
+}
+
+fn scan_for(wanted: Int, items: [Int], start: Int, end: Int, ties: Ties) -> Int? {
+  offset = match ties {
+    :leftmost => items[start..end].find_where(item => item == wanted)
+    :rightmost => items[start..end].find_last_where(item => item == wanted)
+  }
+
+  start + try offset
+}
+
+pub type Shape = flat | rising | falling | valley | sawtooth | few_values | scattered | wandering
+
+// Generated lists are seldom longer than a block, so the tests make their own.
+pub fn sample(shape: Shape, size: Size, seed: u64 = 1) -> List<Int> {
+  var rng = random.new(seed), height = 0
+  List.filled_by(size, position => match shape {
+    :flat => 7
+    :rising => position
+    :falling => -position
+    :valley => (position - size / 2).abs()
+    :sawtooth => position % 33
+    :few_values => rng.below(3)
+    :scattered => rng.below(1_000_000)
+    :wandering => {
+      height += rng.below(3) - 1
+      height
+    }
+  })
+}
+
+pub fn random_range(edit rng: random.Rng, size: Size) -> (Int, Int) {
+  a = rng.below(size + 1)
+  b = rng.below(size + 1)
+  (min(a, b), max(a, b))
+}
+
+// A comparison that follows no rule at all.
+pub fn erratic(a: Int, b: Int, seed: u64) -> Bool {
+  var rng = random.new(seed +% u64.wrap(a) *% 1_000_003 +% u64.wrap(b))
+  rng.below(2) == 0
+}
