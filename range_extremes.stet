@@ -6,6 +6,7 @@
 
 pub module
 
+import ./index/search
 import ./index/winners { Winners }
 
 // Which of several equally good items wins.
@@ -61,13 +62,62 @@ pub fn RangeExtremes.max_position(self, start: Int, end: Int) -> Size? {
   if start < end { @winner(:max, start, end) } else { none }
 }
 
-fn RangeExtremes.winner(self, extreme: Extreme, start: Size, end: Size) -> Size {
-  winners = match extreme {
+// Returns the nearest position on the left whose item is strictly smaller, or none if there isn't
+// one. This and the next three take time logarithmic in the distance that they search.
+pub fn RangeExtremes.previous_smaller(self, position: Int) -> Size? {
+  require 0 <= position < @size()
+
+  @previous_better(:min, position)
+}
+
+// Returns the nearest position on the right whose item is strictly smaller.
+pub fn RangeExtremes.next_smaller(self, position: Int) -> Size? {
+  require 0 <= position < @size()
+
+  @next_better(:min, position)
+}
+
+// Returns the nearest position on the left whose item is strictly larger.
+pub fn RangeExtremes.previous_larger(self, position: Int) -> Size? {
+  require 0 <= position < @size()
+
+  @previous_better(:max, position)
+}
+
+// Returns the nearest position on the right whose item is strictly larger.
+pub fn RangeExtremes.next_larger(self, position: Int) -> Size? {
+  require 0 <= position < @size()
+
+  @next_better(:max, position)
+}
+
+fn RangeExtremes.winners(self, extreme: Extreme) -> read Winners {
+  match extreme {
     :min => @minimums
     :max => @maximums
   }
+}
 
-  winners.winner(start, end, (a, b) => @ranking.overtakes(extreme, a, b))
+fn RangeExtremes.winner(self, extreme: Extreme, start: Size, end: Size) -> Size {
+  @winners(extreme).winner(start, end, (a, b) => @ranking.overtakes(extreme, a, b))
+}
+
+fn RangeExtremes.previous_better(self, extreme: Extreme, position: Size) -> Size? {
+  search.last_match(
+    @winners(extreme),
+    position,
+    (a, b) => @ranking.overtakes(extreme, a, b),
+    other => @ranking.is_better(extreme, other, position),
+  )
+}
+
+fn RangeExtremes.next_better(self, extreme: Extreme, position: Size) -> Size? {
+  search.first_match(
+    @winners(extreme),
+    position + 1,
+    (a, b) => @ranking.overtakes(extreme, a, b),
+    other => @ranking.is_better(extreme, other, position),
+  )
 }
 
 // Whether the item at a is strictly nearer to the extreme than the item at b.

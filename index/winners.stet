@@ -36,6 +36,8 @@ fn doubled(level: [Size], width: Size, overtakes: fn(Size, Size) -> Bool) -> Lis
   List.filled_by(level.size - width, block => better(level[block], level[block + width], overtakes))
 }
 
+pub fn Winners.size(self) -> Size { @masks.size }
+
 // Returns the winner of start..end.
 pub fn Winners.winner(self, start: Size, end: Size, overtakes: fn(Size, Size) -> Bool) -> Size {
   require start < end <= @masks.size

@@ -20,6 +20,14 @@ fn scan_for(wanted: Int, items: [Int], start: Int, end: Int, ties: Ties) -> Int?
   start + try offset
 }
 
+pub fn scan_left(items: [Int], position: Int, matches: fn(Int) -> Bool) -> Int? {
+  items[..position].find_last_where(matches)
+}
+
+pub fn scan_right(items: [Int], position: Int, matches: fn(Int) -> Bool) -> Int? {
+  position + 1 + try items[position + 1..].find_where(matches)
+}
+
 pub type Shape = flat | rising | falling | valley | sawtooth | few_values | scattered | wandering
 
 // Generated lists are seldom longer than a block, so the tests make their own.
