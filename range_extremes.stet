@@ -12,6 +12,9 @@ import ./index/winners { Winners }
 // Which of several equally good items wins.
 pub type Ties = leftmost | rightmost
 
+// The positions start..end.
+pub data Span { start: Size, end: Size }
+
 type Extreme = min | max
 
 // The items, with all that's needed to rank any two of them.
@@ -91,6 +94,22 @@ pub fn RangeExtremes.next_larger(self, position: Int) -> Size? {
   @next_better(:max, position)
 }
 
+// Returns the widest range that an item dominates as its minimum: the widest for which min_position
+// answers with this position. So it stops at a smaller item, or at an equal one that wins the tie.
+// It takes time logarithmic in the range's length.
+pub fn RangeExtremes.span_as_min(self, position: Int) -> Span {
+  require 0 <= position < @size()
+
+  @span(:min, position)
+}
+
+// Like span_as_min, for the widest range that has the item as its maximum.
+pub fn RangeExtremes.span_as_max(self, position: Int) -> Span {
+  require 0 <= position < @size()
+
+  @span(:max, position)
+}
+
 fn RangeExtremes.winners(self, extreme: Extreme) -> read Winners {
   match extreme {
     :min => @minimums
@@ -118,6 +137,27 @@ fn RangeExtremes.next_better(self, extreme: Extreme, position: Size) -> Size? {
     (a, b) => @ranking.overtakes(extreme, a, b),
     other => @ranking.is_better(extreme, other, position),
   )
+}
+
+fn RangeExtremes.span(self, extreme: Extreme, position: Size) -> Span {
+  left_rival = search.last_match(
+    @winners(extreme),
+    position,
+    (a, b) => @ranking.overtakes(extreme, a, b),
+    other => not @ranking.overtakes(extreme, other, position),
+  )
+
+  right_rival = search.first_match(
+    @winners(extreme),
+    position + 1,
+    (a, b) => @ranking.overtakes(extreme, a, b),
+    other => @ranking.overtakes(extreme, position, other),
+  )
+
+  Span {
+    start: if left_rival is some(rival) { rival + 1 } else { 0 },
+    end: right_rival else @size(),
+  }
 }
 
 // Whether the item at a is strictly nearer to the extreme than the item at b.
