@@ -22,6 +22,16 @@ type Ranking<T: Owned> { items: List<T>, is_less: fn(T, T) -> Bool, ties: Ties }
 
 pub type RangeExtremes<T: Owned> { ranking: Ranking<T>, minimums: Winners, maximums: Winners }
 
+// Yields a range's positions one by one, best first. It borrows the array that it came from.
+pub type Listing<T: Owned> {
+  array: read RangeExtremes<T>,
+  extreme: Extreme,
+  // The positions that haven't been yielded, as ranges that don't overlap.
+  pieces: Heap<Piece>,
+}
+
+type Piece { start: Size, winner: Size, end: Size }
+
 // Freezes the items. `is_less(a, b)` says whether a is strictly smaller than b, so write it with
 // `<` and not `<=`. Two items are tied if neither is less than the other.
 pub fn RangeExtremes.new(
@@ -110,6 +120,45 @@ pub fn RangeExtremes.span_as_max(self, position: Int) -> Span {
   @span(:max, position)
 }
 
+// Lists the positions of start..end from the smallest item to the largest. Tied items come from
+// left to right, or from right to left if ties go to the rightmost. Taking k of them costs O(k log
+// k) time and O(k) memory, however long the range is.
+pub fn RangeExtremes.smallest_first(self, start: Int, end: Int) -> Listing<T> {
+  require 0 <= start <= end <= @size()
+
+  @listing(:min, start, end)
+}
+
+// Like smallest_first, from the largest item to the smallest.
+pub fn RangeExtremes.largest_first(self, start: Int, end: Int) -> Listing<T> {
+  require 0 <= start <= end <= @size()
+
+  @listing(:max, start, end)
+}
+
+fn RangeExtremes.listing(self, extreme: Extreme, start: Size, end: Size) -> Listing<T> {
+  var listing = Listing { array: self, extreme, pieces: Heap() }
+  listing.add(start, end)
+  listing
+}
+
+pub Listing<T> is Iterator {
+  // Returns the best position that's left, or none once they've all been listed.
+  fn next(edit self) -> Size? {
+    piece = try @pieces.pop((a, b) => @array.ranking.beats(@extreme, a.winner, b.winner))
+    @add(piece.start, piece.winner)
+    @add(piece.winner + 1, piece.end)
+    piece.winner
+  }
+}
+
+fn Listing.add(edit self, start: Size, end: Size) {
+  if start == end { return }
+
+  piece = Piece { start, winner: @array.winner(@extreme, start, end), end }
+  @pieces.push(piece, (a, b) => @array.ranking.beats(@extreme, a.winner, b.winner))
+}
+
 fn RangeExtremes.winners(self, extreme: Extreme) -> read Winners {
   match extreme {
     :min => @minimums
@@ -175,4 +224,9 @@ fn Ranking.overtakes(self, extreme: Extreme, earlier: Size, later: Size) -> Bool
     :leftmost => @is_better(extreme, later, earlier)
     :rightmost => not @is_better(extreme, earlier, later)
   }
+}
+
+// Whether position a wins against position b, on whichever side that is.
+fn Ranking.beats(self, extreme: Extreme, a: Size, b: Size) -> Bool {
+  a != b and @overtakes(extreme, min(a, b), max(a, b)) == (a > b)
 }

@@ -28,6 +28,13 @@ pub fn scan_right(items: [Int], position: Int, matches: fn(Int) -> Bool) -> Int?
   position + 1 + try items[position + 1..].find_where(matches)
 }
 
+// The positions start..end in order of a key. The sort is stable, so ties keep their first order.
+pub fn sorted_positions(start: Int, end: Int, ties: Ties, key: fn(Int) -> Int) -> List<Int> {
+  var positions = List.filled_by(end - start, offset => start + offset)
+  if ties is :rightmost { positions.reverse() }
+  positions.sorted_by(key)
+}
+
 pub type Shape = flat | rising | falling | valley | sawtooth | few_values | scattered | wandering
 
 // Generated lists are seldom longer than a block, so the tests make their own.

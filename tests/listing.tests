@@ -1,0 +1,56 @@
+import random
+import range_extremes { RangeExtremes, Ties }
+import ./model { Shape, erratic, random_range, sample, sorted_positions }
+
+test "tied items are listed from the side that wins ties" {
+  leftmost = RangeExtremes<Int>.of([0, 4, 1, 4, 1, 9])
+  expect leftmost.smallest_first(1, 5).list() == [2, 4, 1, 3]
+  expect leftmost.largest_first(1, 5).list() == [1, 3, 2, 4]
+
+  rightmost = RangeExtremes<Int>.of([0, 4, 1, 4, 1, 9], :rightmost)
+  expect rightmost.smallest_first(1, 5).list() == [4, 2, 3, 1]
+  expect rightmost.largest_first(1, 5).list() == [3, 1, 4, 2]
+}
+
+test "a listing that has ended stays ended" {
+  array = RangeExtremes<Int>.of([3, 2])
+  expect array.smallest_first(1, 1).list() == []
+
+  var listing = array.smallest_first(0, 2)
+  expect listing.next() == 1
+  expect listing.next() == 0
+  expect listing.next() is none
+  expect listing.next() is none
+}
+
+test "two listings of one array don't disturb each other" {
+  array = RangeExtremes<Int>.of([3, 1, 2])
+  var first = array.smallest_first(0, 3), second = array.smallest_first(0, 3)
+  for position in [1, 2, 0] {
+    expect first.next() == position and second.next() == position
+  }
+}
+
+type Length = Int where 0 <= it <= 600
+
+test "a listing agrees with a stable sort" (shape: Shape, size: Length, ties: Ties, seed: u64) {
+  items = sample(shape, size, seed)
+  array = RangeExtremes.of(items, ties)
+  var rng = random.new(seed)
+  for (start, end) in [(0, Int(size)), random_range(edit rng, size)] {
+    rising = sorted_positions(start, end, ties, position => items[position])
+    expect array.smallest_first(start, end).list() == rising
+
+    falling = sorted_positions(start, end, ties, position => -items[position])
+    expect array.largest_first(start, end).list() == falling
+  }
+}
+
+test "a faulty comparison still lists each position exactly once" (ties: Ties, seed: u64) {
+  array = RangeExtremes(sample(:rising, 200), erratic(_, _, seed), ties)
+  var rng = random.new(seed)
+  (start, end) = random_range(edit rng, array.size())
+  positions = List.filled_by(end - start, offset => start + offset)
+  expect array.smallest_first(start, end).list().sorted() == positions
+  expect array.largest_first(start, end).list().sorted() == positions
+}
