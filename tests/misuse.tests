@@ -1,0 +1,30 @@
+import range_extremes { RangeExtremes }
+import sim
+import tasks
+
+fn panics(call: concurrent fn() -> Bool) -> Bool {
+  sim.allow_panics(6)  // No test makes more calls than this.
+  _ = tasks.isolated(f: call) catch _ { return true }
+  false
+}
+
+test "a range that's backward or outside the array is refused, even if it's empty" {
+  array = RangeExtremes<Int>.of([5, 3, 8])
+  (start, end) = each((-1, 2), (0, 4), (2, 1), (4, 4), (-1, -1))
+  expect panics(() => array.min_position(start, end) is none)
+  expect panics(() => array.max_position(start, end) is none)
+  expect panics(() => array.smallest_first(start, end).count() == 0)
+  expect panics(() => array.largest_first(start, end).count() == 0)
+}
+
+test "a position is refused exactly when it's outside the array" {
+  array = RangeExtremes<Int>.of([5, 3, 8])
+  position = each(-1..=3)
+  is_outside = position is -1 | 3
+  expect panics(() => array.previous_smaller(position) is none) == is_outside
+  expect panics(() => array.next_smaller(position) is none) == is_outside
+  expect panics(() => array.previous_larger(position) is none) == is_outside
+  expect panics(() => array.next_larger(position) is none) == is_outside
+  expect panics(() => array.span_as_min(position).start == 0) == is_outside
+  expect panics(() => array.span_as_max(position).start == 0) == is_outside
+}
