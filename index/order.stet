@@ -19,3 +19,24 @@ pub spec fn is_consistent(size: Size, overtakes: fn(Size, Size) -> Bool) -> Bool
     }
   }
 }
+
+// Two ranges that touch or overlap are won by the better of their winners.
+pub proof fn winners_combine(
+  left: Int,
+  start: Int,
+  left_end: Int,
+  right: Int,
+  right_start: Int,
+  end: Int,
+  size: Size,
+  overtakes: fn(Size, Size) -> Bool,
+) {
+  about is_consistent(size, overtakes),
+    wins(left, start, left_end, overtakes),
+    wins(right, right_start, end, overtakes)
+
+  require is_consistent(size, overtakes), start <= right_start <= left_end <= end <= size
+  require wins(left, start, left_end, overtakes), wins(right, right_start, end, overtakes)
+
+  claim wins(if overtakes(left, right) { right } else { left }, start, end, overtakes)
+}
