@@ -6,6 +6,9 @@
 
 pub module
 
+part terms
+
+import ./index/order { is_consistent }
 import ./index/search
 import ./index/winners { Winners }
 
@@ -21,6 +24,7 @@ type Extreme = min | max
 type Ranking<T: Owned> { items: List<T>, is_less: fn(T, T) -> Bool, ties: Ties }
 
 pub type RangeExtremes<T: Owned> { ranking: Ranking<T>, minimums: Winners, maximums: Winners }
+  claim @minimums.size() == @ranking.items.size and @maximums.size() == @ranking.items.size
 
 // Yields a range's positions one by one, best first. It borrows the array that it came from.
 pub type Listing<T: Owned> {
@@ -39,9 +43,18 @@ pub fn RangeExtremes.new(
   take is_less: fn(T, T) -> Bool,
   ties: Ties = :leftmost,
 ) -> RangeExtremes<T> {
+  claim identical(result.items(), (old items)[..]) and result.ranking.ties == ties
+  claim identical(result.ranking.is_less, old is_less)
+  claim if result.is_ordered() { result.is_sound() }
+
   ranking = Ranking { items, is_less, ties }
   minimums = Winners(ranking.items.size, (a, b) => ranking.overtakes(:min, a, b))
   maximums = Winners(ranking.items.size, (a, b) => ranking.overtakes(:max, a, b))
+  proof if is_strict_weak_order(ranking.items, (a, b) => ranking.is_less(a, b)) {
+    ranking_is_consistent(ranking, :min)
+    ranking_is_consistent(ranking, :max)
+  }
+
   RangeExtremes { ranking, minimums, maximums }
 }
 
@@ -50,6 +63,9 @@ pub fn RangeExtremes.of<T: Owned + Ordered>(
   take items: List<T>,
   ties: Ties = :leftmost,
 ) -> RangeExtremes<T> {
+  claim identical(result.items(), (old items)[..]) and result.ranking.ties == ties
+  claim result.is_sound()
+
   RangeExtremes.new(items, is_less_with_nan_last, ties)
 }
 
@@ -64,6 +80,10 @@ pub fn RangeExtremes.size(self) -> Size { @ranking.items.size }
 // at most three comparisons.
 pub fn RangeExtremes.min_position(self, start: Int, end: Int) -> Size? {
   require 0 <= start <= end <= @size()
+  claim (result is none) == (start == end)
+  claim if result is some(found) { start <= found < end }
+  claim if result is some(found) and @is_sound() { @is_best(:min, found, start, end) }
+  claim Ranking.is_better.calls.size <= 3
 
   if start < end { @winner(:min, start, end) } else { none }
 }
@@ -71,6 +91,10 @@ pub fn RangeExtremes.min_position(self, start: Int, end: Int) -> Size? {
 // Like min_position, for the largest item.
 pub fn RangeExtremes.max_position(self, start: Int, end: Int) -> Size? {
   require 0 <= start <= end <= @size()
+  claim (result is none) == (start == end)
+  claim if result is some(found) { start <= found < end }
+  claim if result is some(found) and @is_sound() { @is_best(:max, found, start, end) }
+  claim Ranking.is_better.calls.size <= 3
 
   if start < end { @winner(:max, start, end) } else { none }
 }
@@ -167,6 +191,10 @@ fn RangeExtremes.winners(self, extreme: Extreme) -> read Winners {
 }
 
 fn RangeExtremes.winner(self, extreme: Extreme, start: Size, end: Size) -> Size {
+  require start < end <= @size()
+  claim start <= result < end
+  claim if @is_sound() { @is_best(extreme, result, start, end) }
+
   @winners(extreme).winner(start, end, (a, b) => @ranking.overtakes(extreme, a, b))
 }
 
@@ -209,7 +237,8 @@ fn RangeExtremes.span(self, extreme: Extreme, position: Size) -> Span {
   }
 }
 
-// Whether the item at a is strictly nearer to the extreme than the item at b.
+// Whether the item at a is strictly nearer to the extreme than the item at b. The claims count
+// comparisons by the calls of this, so nothing else may call is_less.
 fn Ranking.is_better(self, extreme: Extreme, a: Size, b: Size) -> Bool {
   match extreme {
     :min => @is_less(@items[a], @items[b])

@@ -42,4 +42,10 @@ fn main() {
     if stop.meters <= 600 { break }
     Console.print("  {stop.name}, {stop.meters} m")
   }
+
+  // Items that `<` can compare need no function. Here a tie goes to the latest day.
+  rainfall = RangeExtremes<Int>.of([4, 0, 12, 0, 7], :rightmost)
+  if rainfall.min_position(0, rainfall.size()) is some(day) {
+    Console.print("Driest day to set out: day {day + 1}")
+  }
 }

@@ -11,6 +11,7 @@ test "the demo answers the walker's questions" {
       Summit, 980 m
       Cairn, 720 m
       Hut, 610 m
+    Driest day to set out: day 4
 
     """
 }

@@ -1,0 +1,56 @@
+// The terms that the package's claims are written in. They follow the README's words, call none of
+// the code that answers a query, and are never compiled.
+part of range_extremes
+
+// Whether the comparison is a proper one for these items, as a sort needs it to be.
+pub spec fn RangeExtremes.is_ordered(self) -> Bool {
+  is_strict_weak_order(@ranking.items, (a, b) => @ranking.is_less(a, b))
+}
+
+// Whether the comparison is a proper one, and the recorded winners agree with it. `new` establishes
+// that, and since nothing can edit the array, it stays true.
+pub spec fn RangeExtremes.is_sound(self) -> Bool {
+  @is_ordered() and @has_winners(:min) and @has_winners(:max)
+}
+
+spec fn RangeExtremes.has_winners(self, extreme: Extreme) -> Bool {
+  @winners(extreme).is_right((a, b) => @ranking.overtakes(extreme, a, b))
+}
+
+// Whether the item at a is strictly smaller than the item at b, or for :max, strictly larger.
+spec fn RangeExtremes.exceeds(self, extreme: Extreme, a: Int, b: Int) -> Bool {
+  0 <= a < @size() and 0 <= b < @size() and match extreme {
+    :min => @ranking.is_less(@items()[a], @items()[b])
+    :max => @ranking.is_less(@items()[b], @items()[a])
+  }
+}
+
+// Whether a has the better item, or is tied with b and on the side that wins ties.
+spec fn RangeExtremes.outranks(self, extreme: Extreme, a: Int, b: Int) -> Bool {
+  is_favored = match @ranking.ties {
+    :leftmost => a < b
+    :rightmost => a > b
+  }
+
+  @exceeds(extreme, a, b) or is_favored and not @exceeds(extreme, b, a)
+}
+
+// Whether a full scan of start..end would find this position.
+spec fn RangeExtremes.is_best(self, extreme: Extreme, position: Int, start: Int, end: Int) -> Bool {
+  start <= position < end
+    and every other in start..end { other == position or @outranks(extreme, position, other) }
+}
+
+proof fn ranking_is_consistent<T: Owned>(ranking: Ranking<T>, extreme: Extreme) {
+  require is_strict_weak_order(ranking.items, (a, b) => ranking.is_less(a, b))
+  claim is_consistent(ranking.items.size, (a, b) => ranking.overtakes(extreme, a, b))
+  prove every c in 0..ranking.items.size {
+    every b in 0..c {
+      every a in 0..b {
+        if ranking.overtakes(extreme, a, b) == ranking.overtakes(extreme, b, c) {
+          ranking.overtakes(extreme, a, c) == ranking.overtakes(extreme, a, b)
+        }
+      }
+    }
+  }
+}
