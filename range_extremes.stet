@@ -103,6 +103,10 @@ pub fn RangeExtremes.max_position(self, start: Int, end: Int) -> Size? {
 // one. This and the next three take time logarithmic in the distance that they search.
 pub fn RangeExtremes.previous_smaller(self, position: Int) -> Size? {
   require 0 <= position < @size()
+  claim if result is some(found) { found < position and @exceeds(:min, found, position) }
+  claim if @is_sound() {
+    @none_exceeds(:min, (result else -1) + 1, position, position)
+  }
 
   @previous_better(:min, position)
 }
@@ -110,6 +114,10 @@ pub fn RangeExtremes.previous_smaller(self, position: Int) -> Size? {
 // Returns the nearest position on the right whose item is strictly smaller.
 pub fn RangeExtremes.next_smaller(self, position: Int) -> Size? {
   require 0 <= position < @size()
+  claim if result is some(found) { found > position and @exceeds(:min, found, position) }
+  claim if @is_sound() {
+    @none_exceeds(:min, position + 1, result else @size(), position)
+  }
 
   @next_better(:min, position)
 }
@@ -117,6 +125,10 @@ pub fn RangeExtremes.next_smaller(self, position: Int) -> Size? {
 // Returns the nearest position on the left whose item is strictly larger.
 pub fn RangeExtremes.previous_larger(self, position: Int) -> Size? {
   require 0 <= position < @size()
+  claim if result is some(found) { found < position and @exceeds(:max, found, position) }
+  claim if @is_sound() {
+    @none_exceeds(:max, (result else -1) + 1, position, position)
+  }
 
   @previous_better(:max, position)
 }
@@ -124,6 +136,10 @@ pub fn RangeExtremes.previous_larger(self, position: Int) -> Size? {
 // Returns the nearest position on the right whose item is strictly larger.
 pub fn RangeExtremes.next_larger(self, position: Int) -> Size? {
   require 0 <= position < @size()
+  claim if result is some(found) { found > position and @exceeds(:max, found, position) }
+  claim if @is_sound() {
+    @none_exceeds(:max, position + 1, result else @size(), position)
+  }
 
   @next_better(:max, position)
 }
@@ -133,6 +149,8 @@ pub fn RangeExtremes.next_larger(self, position: Int) -> Size? {
 // It takes time logarithmic in the range's length.
 pub fn RangeExtremes.span_as_min(self, position: Int) -> Span {
   require 0 <= position < @size()
+  claim result.start <= position < result.end <= @size()
+  claim if @is_sound() { @is_widest(:min, position, result) }
 
   @span(:min, position)
 }
@@ -140,6 +158,8 @@ pub fn RangeExtremes.span_as_min(self, position: Int) -> Span {
 // Like span_as_min, for the widest range that has the item as its maximum.
 pub fn RangeExtremes.span_as_max(self, position: Int) -> Span {
   require 0 <= position < @size()
+  claim result.start <= position < result.end <= @size()
+  claim if @is_sound() { @is_widest(:max, position, result) }
 
   @span(:max, position)
 }
@@ -199,6 +219,12 @@ fn RangeExtremes.winner(self, extreme: Extreme, start: Size, end: Size) -> Size 
 }
 
 fn RangeExtremes.previous_better(self, extreme: Extreme, position: Size) -> Size? {
+  proved require position < @size()
+  claim if result is some(found) { found < position and @exceeds(extreme, found, position) }
+  claim if @is_sound() {
+    @none_exceeds(extreme, (result else -1) + 1, position, position)
+  }
+
   search.last_match(
     @winners(extreme),
     position,
@@ -208,6 +234,12 @@ fn RangeExtremes.previous_better(self, extreme: Extreme, position: Size) -> Size
 }
 
 fn RangeExtremes.next_better(self, extreme: Extreme, position: Size) -> Size? {
+  proved require position < @size()
+  claim if result is some(found) { found > position and @exceeds(extreme, found, position) }
+  claim if @is_sound() {
+    @none_exceeds(extreme, position + 1, result else @size(), position)
+  }
+
   search.first_match(
     @winners(extreme),
     position + 1,
@@ -217,6 +249,10 @@ fn RangeExtremes.next_better(self, extreme: Extreme, position: Size) -> Size? {
 }
 
 fn RangeExtremes.span(self, extreme: Extreme, position: Size) -> Span {
+  proved require position < @size()
+  claim result.start <= position < result.end <= @size()
+  claim if @is_sound() { @is_widest(extreme, position, result) }
+
   left_rival = search.last_match(
     @winners(extreme),
     position,

@@ -41,6 +41,24 @@ spec fn RangeExtremes.is_best(self, extreme: Extreme, position: Int, start: Int,
     and every other in start..end { other == position or @outranks(extreme, position, other) }
 }
 
+// Whether no item in start..end is strictly better than the one at `position`.
+spec fn RangeExtremes.none_exceeds(
+  self,
+  extreme: Extreme,
+  start: Int,
+  end: Int,
+  position: Int,
+) -> Bool {
+  every other in start..end { not @exceeds(extreme, other, position) }
+}
+
+// Whether a position is the best of a span, and of no range that reaches outside that span.
+spec fn RangeExtremes.is_widest(self, extreme: Extreme, position: Int, span: Span) -> Bool {
+  @is_best(extreme, position, span.start, span.end)
+    and (span.start == 0 or not @outranks(extreme, position, span.start - 1))
+    and (span.end == @size() or not @outranks(extreme, position, span.end))
+}
+
 proof fn ranking_is_consistent<T: Owned>(ranking: Ranking<T>, extreme: Extreme) {
   require is_strict_weak_order(ranking.items, (a, b) => ranking.is_less(a, b))
   claim is_consistent(ranking.items.size, (a, b) => ranking.overtakes(extreme, a, b))
