@@ -1,6 +1,6 @@
 // This file is only here for its proofs, and the package's users can't import it. Each function
 // builds an array and asks it something, and its claims speak only of the items that went in.
-import ./range_extremes { RangeExtremes }
+import ./range_extremes { RangeExtremes, Ties }
 
 pub fn leftmost_min(items: [Int], start: Size, end: Size) -> Size? {
   require start < end <= items.size
@@ -22,4 +22,40 @@ pub fn rightmost_max(items: [F64], start: Size, end: Size) -> Size? {
     and every other in found + 1..end { items[other] != items[found] and not items[other].is_nan() }
 
   RangeExtremes.of(copy items, :rightmost).max_position(start, end)
+}
+
+// Any comparison of a list's items can be written as the pairs for which it's true. A proof has to
+// hold for every comparison that's stored, so with this one here, it holds for them all.
+fn is_listed(a: Int, b: Int, pairs: [(Int, Int)]) -> Bool { pairs.has((a, b)) }
+
+// However faulty the comparison is, a listing has each position of its range once, and no other.
+pub fn listed(items: [Int], pairs: [(Int, Int)], ties: Ties, start: Size, end: Size) -> List<Size> {
+  require start <= end <= items.size
+  claim every position: Size { result.count_of(position) == Int(start <= position < end) }
+
+  array = RangeExtremes(copy items, is_listed(_, _, pairs), ties)
+  var listing = array.smallest_first(start, end), positions = List<Size>()
+  while listing.next() is some(found) {
+    invariant every position: Size {
+      positions.count_of(position) + listing.pending(position) == Int(start <= position < end)
+    }
+
+    positions.push(found)
+  }
+
+  positions
+}
+
+// The second item of a listing is no larger than the first, and no smaller than any of the rest.
+pub fn two_largest(items: [Int]) -> (Size, Size)? {
+  require items.size >= 2
+  claim result is some((first, second))
+    and first != second
+    and items[first] >= items[second]
+    and every other, item in items { other == first or item <= items[second] }
+
+  array = RangeExtremes.of(copy items)
+  var listing = array.largest_first(0, items.size)
+  first = try listing.next()
+  (first, try listing.next())
 }

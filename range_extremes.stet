@@ -33,8 +33,10 @@ pub type Listing<T: Owned> {
   // The positions that haven't been yielded, as ranges that don't overlap.
   pieces: Heap<Piece>,
 }
+  claim every piece in @pieces.items() { piece.end <= @array.size() }
 
 type Piece { start: Size, winner: Size, end: Size }
+  claim @start <= @winner < @end
 
 // Freezes the items. `is_less(a, b)` says whether a is strictly smaller than b, so write it with
 // `<` and not `<=`. Two items are tied if neither is less than the other.
@@ -169,6 +171,9 @@ pub fn RangeExtremes.span_as_max(self, position: Int) -> Span {
 // k) time and O(k) memory, however long the range is.
 pub fn RangeExtremes.smallest_first(self, start: Int, end: Int) -> Listing<T> {
   require 0 <= start <= end <= @size()
+  claim every position: Int { result.pending(position) == Int(start <= position < end) }
+  claim identical(result.array, self) and result.extreme == :min
+  claim if @is_sound() { result.is_sound() }
 
   @listing(:min, start, end)
 }
@@ -176,11 +181,19 @@ pub fn RangeExtremes.smallest_first(self, start: Int, end: Int) -> Listing<T> {
 // Like smallest_first, from the largest item to the smallest.
 pub fn RangeExtremes.largest_first(self, start: Int, end: Int) -> Listing<T> {
   require 0 <= start <= end <= @size()
+  claim every position: Int { result.pending(position) == Int(start <= position < end) }
+  claim identical(result.array, self) and result.extreme == :max
+  claim if @is_sound() { result.is_sound() }
 
   @listing(:max, start, end)
 }
 
 fn RangeExtremes.listing(self, extreme: Extreme, start: Size, end: Size) -> Listing<T> {
+  proved require start <= end <= @size()
+  claim every position: Int { result.pending(position) == Int(start <= position < end) }
+  claim identical(result.array, self) and result.extreme == extreme
+  claim if @is_sound() { result.is_sound() }
+
   var listing = Listing { array: self, extreme, pieces: Heap() }
   listing.add(start, end)
   listing
@@ -189,7 +202,32 @@ fn RangeExtremes.listing(self, extreme: Extreme, start: Size, end: Size) -> List
 pub Listing<T> is Iterator {
   // Returns the best position that's left, or none once they've all been listed.
   fn next(edit self) -> Size? {
+    claim if result is some(found) {
+      every position: Int {
+        @pending(position) == (old self).pending(position) - Int(position == found)
+      }
+    } else {
+      every position: Int {
+        @pending(position) == 0 and (old self).pending(position) == 0
+      }
+    }
+
+    claim identical(@array, old @array) and @extreme == old @extreme
+    claim if (old self).is_sound() { @is_sound() }
+    claim if (old self).is_sound() and result is some(found) {
+      every position: Int {
+        (old self).pending(position) == 0
+          or position == found
+          or @array.outranks(@extreme, found, position)
+      }
+    }
+
+    proof if @array.is_sound() { pieces_are_ordered(@array, @extreme, @pieces.items()) }
     piece = try @pieces.pop((a, b) => @array.ranking.beats(@extreme, a.winner, b.winner))
+    proof if (old self).is_sound() { first_piece_wins(old self, piece) }
+
+    // Stating this before the piece is split keeps the proof quick.
+    prove if (old self).is_sound() { @is_sound() }
     @add(piece.start, piece.winner)
     @add(piece.winner + 1, piece.end)
     piece.winner
@@ -197,9 +235,21 @@ pub Listing<T> is Iterator {
 }
 
 fn Listing.add(edit self, start: Size, end: Size) {
+  proved require start <= end <= @array.size()
+  claim every position: Int {
+    @pending(position) == (old self).pending(position) + Int(start <= position < end)
+  }
+
+  claim identical(@array, old @array) and @extreme == old @extreme
+  claim if (old self).is_sound() { @is_sound() }
+
   if start == end { return }
 
   piece = Piece { start, winner: @array.winner(@extreme, start, end), end }
+  proof if @array.is_sound() {
+    pieces_are_ordered(@array, @extreme, @pieces.items() + [piece])
+  }
+
   @pieces.push(piece, (a, b) => @array.ranking.beats(@extreme, a.winner, b.winner))
 }
 
