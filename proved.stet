@@ -1,6 +1,6 @@
 // This file is only here for its proofs, and the package's users can't import it. Each function
 // builds an array and asks it something, and its claims speak only of the items that went in.
-import ./range_extremes { RangeExtremes, Ties }
+import ./range_extremes { Listing, RangeExtremes, Ties }
 
 pub fn leftmost_min(items: [Int], start: Size, end: Size) -> Size? {
   require start < end <= items.size
@@ -58,4 +58,29 @@ pub fn two_largest(items: [Int]) -> (Size, Size)? {
   var listing = array.largest_first(0, items.size)
   first = try listing.next()
   (first, try listing.next())
+}
+
+// However faulty the comparison is, no call that's given a range or a position inside the array
+// panics or runs forever.
+pub fn make_every_call(items: [Int], pairs: [(Int, Int)], ties: Ties, start: Size, end: Size) {
+  require start <= end <= items.size
+  claim never panics
+  claim terminates
+
+  array = RangeExtremes(copy items, is_listed(_, _, pairs), ties)
+  _ = (array.min_position(start, end), array.max_position(start, end))
+  if start < items.size {
+    _ = (array.previous_smaller(start), array.next_smaller(start), array.span_as_min(start))
+    _ = (array.previous_larger(start), array.next_larger(start), array.span_as_max(start))
+  }
+
+  _ = (array.smallest_first(start, end), array.largest_first(start, end))
+}
+
+// The same goes for a listing, however far it has got.
+pub fn advance(edit listing: Listing<Int>) -> Size? {
+  claim never panics
+  claim terminates
+
+  listing.next()
 }

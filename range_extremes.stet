@@ -223,6 +223,7 @@ pub Listing<T> is Iterator {
     }
 
     proof if @array.is_sound() { pieces_are_ordered(@array, @extreme, @pieces.items()) }
+    prove every piece in @pieces.items() { piece.winner < @array.ranking.items.size }
     piece = try @pieces.pop((a, b) => @array.ranking.beats(@extreme, a.winner, b.winner))
     proof if (old self).is_sound() { first_piece_wins(old self, piece) }
 
@@ -342,6 +343,6 @@ fn Ranking.overtakes(self, extreme: Extreme, earlier: Size, later: Size) -> Bool
 }
 
 // Whether position a wins against position b, on whichever side that is.
-fn Ranking.beats(self, extreme: Extreme, a: Size, b: Size) -> Bool {
+inline fn Ranking.beats(self, extreme: Extreme, a: Size, b: Size) -> Bool {
   a != b and @overtakes(extreme, min(a, b), max(a, b)) == (a > b)
 }
