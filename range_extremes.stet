@@ -1,12 +1,12 @@
 // A frozen array that locates the minimum or maximum of any range in constant time, and lazily
 // lists a range's best items in order.
 //
-// Every answer is a position in `items`. A range includes its start and not its end, as a slice
+// Every answer is a position in `items()`. A range includes its start and not its end, as a slice
 // does, and a range or a position that's outside the array is the caller's mistake.
 
 pub module
 
-part terms
+part listing, terms, lemmas
 
 import ./index/order { is_consistent }
 import ./index/search
@@ -25,18 +25,6 @@ type Ranking<T: Owned> { items: List<T>, is_less: fn(T, T) -> Bool, ties: Ties }
 
 pub type RangeExtremes<T: Owned> { ranking: Ranking<T>, minimums: Winners, maximums: Winners }
   claim @minimums.size() == @ranking.items.size and @maximums.size() == @ranking.items.size
-
-// Yields a range's positions one by one, best first. It borrows the array that it came from.
-pub type Listing<T: Owned> {
-  array: read RangeExtremes<T>,
-  extreme: Extreme,
-  // The positions that haven't been yielded, as ranges that don't overlap.
-  pieces: Heap<Piece>,
-}
-  claim every piece in @pieces.items() { piece.end <= @array.size() }
-
-type Piece { start: Size, winner: Size, end: Size }
-  claim @start <= @winner < @end
 
 // Freezes the items. `is_less(a, b)` says whether a is strictly smaller than b, so write it with
 // `<` and not `<=`. Two items are tied if neither is less than the other.
@@ -167,8 +155,8 @@ pub fn RangeExtremes.span_as_max(self, position: Int) -> Span {
 }
 
 // Lists the positions of start..end from the smallest item to the largest. Tied items come from
-// left to right, or from right to left if ties go to the rightmost. Taking k of them costs O(k log
-// k) time and O(k) memory, however long the range is.
+// left to right, or from right to left if ties go to the rightmost. However long the range is,
+// taking k of them costs O(k log k) time and O(k) memory.
 pub fn RangeExtremes.smallest_first(self, start: Int, end: Int) -> Listing<T> {
   require 0 <= start <= end <= @size()
   claim every position: Int { result.pending(position) == Int(start <= position < end) }
@@ -186,72 +174,6 @@ pub fn RangeExtremes.largest_first(self, start: Int, end: Int) -> Listing<T> {
   claim if @is_sound() { result.is_sound() }
 
   @listing(:max, start, end)
-}
-
-fn RangeExtremes.listing(self, extreme: Extreme, start: Size, end: Size) -> Listing<T> {
-  proved require start <= end <= @size()
-  claim every position: Int { result.pending(position) == Int(start <= position < end) }
-  claim identical(result.array, self) and result.extreme == extreme
-  claim if @is_sound() { result.is_sound() }
-
-  var listing = Listing { array: self, extreme, pieces: Heap() }
-  listing.add(start, end)
-  listing
-}
-
-pub Listing<T> is Iterator {
-  // Returns the best position that's left, or none once they've all been listed.
-  fn next(edit self) -> Size? {
-    claim if result is some(found) {
-      every position: Int {
-        @pending(position) == (old self).pending(position) - Int(position == found)
-      }
-    } else {
-      every position: Int {
-        @pending(position) == 0 and (old self).pending(position) == 0
-      }
-    }
-
-    claim identical(@array, old @array) and @extreme == old @extreme
-    claim if (old self).is_sound() { @is_sound() }
-    claim if (old self).is_sound() and result is some(found) {
-      every position: Int {
-        (old self).pending(position) == 0
-          or position == found
-          or @array.outranks(@extreme, found, position)
-      }
-    }
-
-    proof if @array.is_sound() { pieces_are_ordered(@array, @extreme, @pieces.items()) }
-    prove every piece in @pieces.items() { piece.winner < @array.ranking.items.size }
-    piece = try @pieces.pop((a, b) => @array.ranking.beats(@extreme, a.winner, b.winner))
-    proof if (old self).is_sound() { first_piece_wins(old self, piece) }
-
-    // Stating this before the piece is split keeps the proof quick.
-    prove if (old self).is_sound() { @is_sound() }
-    @add(piece.start, piece.winner)
-    @add(piece.winner + 1, piece.end)
-    piece.winner
-  }
-}
-
-fn Listing.add(edit self, start: Size, end: Size) {
-  proved require start <= end <= @array.size()
-  claim every position: Int {
-    @pending(position) == (old self).pending(position) + Int(start <= position < end)
-  }
-
-  claim identical(@array, old @array) and @extreme == old @extreme
-  claim if (old self).is_sound() { @is_sound() }
-
-  if start == end { return }
-
-  piece = Piece { start, winner: @array.winner(@extreme, start, end), end }
-  proof if @array.is_sound() {
-    pieces_are_ordered(@array, @extreme, @pieces.items() + [piece])
-  }
-
-  @pieces.push(piece, (a, b) => @array.ranking.beats(@extreme, a.winner, b.winner))
 }
 
 fn RangeExtremes.winners(self, extreme: Extreme) -> read Winners {
