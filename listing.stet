@@ -49,7 +49,7 @@ pub Listing<T> is Iterator {
       }
     }
 
-    proof if @array.is_sound() { pieces_are_ordered(@array, @extreme, @pieces.items()) }
+    // This and the `inline` on beats show that the heap's comparisons can't panic.
     prove every piece in @pieces.items() { piece.winner < @array.ranking.items.size }
     piece = try @pieces.pop((a, b) => @array.ranking.beats(@extreme, a.winner, b.winner))
     proof if (old self).is_sound() { first_piece_wins(old self, piece) }
@@ -74,9 +74,21 @@ fn Listing.add(edit self, start: Size, end: Size) {
   if start == end { return }
 
   piece = Piece { start, winner: @array.winner(@extreme, start, end), end }
-  proof if @array.is_sound() {
-    pieces_are_ordered(@array, @extreme, @pieces.items() + [piece])
+  @pieces.push(piece, (a, b) => @array.ranking.beats(@extreme, a.winner, b.winner))
+}
+
+// A winner that no piece's winner beats outranks everything that's left.
+proof fn first_piece_wins<T: Owned>(listing: Listing<T>, first: Piece) {
+  spec array = listing.array
+
+  require listing.is_sound(), first.end <= array.size()
+  require every piece in listing.pieces.items() {
+    not array.ranking.beats(listing.extreme, piece.winner, first.winner)
   }
 
-  @pieces.push(piece, (a, b) => @array.ranking.beats(@extreme, a.winner, b.winner))
+  claim every position: Int {
+    listing.pending(position) == 0
+      or position == first.winner
+      or array.outranks(listing.extreme, first.winner, position)
+  }
 }

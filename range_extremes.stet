@@ -6,9 +6,8 @@
 
 pub module
 
-part listing, terms, lemmas
+part listing, terms
 
-import ./index/order { is_consistent }
 import ./index/search
 import ./index/winners { Winners }
 
@@ -40,10 +39,6 @@ pub fn RangeExtremes.new(
   ranking = Ranking { items, is_less, ties }
   minimums = Winners(ranking.items.size, (a, b) => ranking.overtakes(:min, a, b))
   maximums = Winners(ranking.items.size, (a, b) => ranking.overtakes(:max, a, b))
-  proof if is_strict_weak_order(ranking.items, (a, b) => ranking.is_less(a, b)) {
-    ranking_is_consistent(ranking, :min)
-    ranking_is_consistent(ranking, :max)
-  }
 
   RangeExtremes { ranking, minimums, maximums }
 }

@@ -89,6 +89,7 @@ pub fn Winners.winner(self, start: Size, end: Size, overtakes: fn(Size, Size) ->
     best = better(best, @winner_of_blocks(first_block + 1, last_block, overtakes), overtakes)
   }
 
+  // Ranges that touch are won by the better of their winners (order.winners_combine).
   prove if @is_right(overtakes) { wins(best, start, tail_start, overtakes) }
   better(best, tail, overtakes)
 }
