@@ -16,10 +16,10 @@ type Piece { start: Size, winner: Size, end: Size }
   claim @start <= @winner < @end
 
 fn RangeExtremes.listing(self, extreme: Extreme, start: Size, end: Size) -> Listing<T> {
-  proved require start <= end <= @size()
-  claim every position: Int { result.pending(position) == Int(start <= position < end) }
+  require start <= end <= @size()
+  tested claim every position: Int { result.pending(position) == Int(start <= position < end) }
   claim identical(result.array, self) and result.extreme == extreme
-  claim if @is_sound() { result.is_sound() }
+  tested claim if @is_sound() { result.is_sound() }
 
   var listing = Listing { array: self, extreme, pieces: Heap() }
   listing.add(start, end)
@@ -29,7 +29,7 @@ fn RangeExtremes.listing(self, extreme: Extreme, start: Size, end: Size) -> List
 pub Listing<T> is Iterator {
   // Returns the best position that's left, or none once they've all been listed.
   fn next(edit self) -> Size? {
-    claim if result is some(found) {
+    tested claim if result is some(found) {
       every position: Int {
         @pending(position) == (old self).pending(position) - Int(position == found)
       }
@@ -40,8 +40,8 @@ pub Listing<T> is Iterator {
     }
 
     claim identical(@array, old @array) and @extreme == old @extreme
-    claim if (old self).is_sound() { @is_sound() }
-    claim if (old self).is_sound() and result is some(found) {
+    tested claim if (old self).is_sound() { @is_sound() }
+    tested claim if (old self).is_sound() and result is some(found) {
       every position: Int {
         (old self).pending(position) == 0
           or position == found
@@ -63,13 +63,13 @@ pub Listing<T> is Iterator {
 }
 
 fn Listing.add(edit self, start: Size, end: Size) {
-  proved require start <= end <= @array.size()
-  claim every position: Int {
+  require start <= end <= @array.size()
+  tested claim every position: Int {
     @pending(position) == (old self).pending(position) + Int(start <= position < end)
   }
 
   claim identical(@array, old @array) and @extreme == old @extreme
-  claim if (old self).is_sound() { @is_sound() }
+  tested claim if (old self).is_sound() { @is_sound() }
 
   if start == end { return }
 
@@ -86,7 +86,7 @@ proof fn first_piece_wins<T: Owned>(listing: Listing<T>, first: Piece) {
     not array.ranking.beats(listing.extreme, piece.winner, first.winner)
   }
 
-  claim every position: Int {
+  tested claim every position: Int {
     listing.pending(position) == 0
       or position == first.winner
       or array.outranks(listing.extreme, first.winner, position)

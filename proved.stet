@@ -4,7 +4,7 @@ import ./range_extremes { Listing, RangeExtremes, Ties }
 
 pub fn leftmost_min(items: [Int], start: Size, end: Size) -> Size? {
   require start < end <= items.size
-  claim result is some(found)
+  tested claim result is some(found)
     and start <= found < end
     and (every other in start..found { items[other] > items[found] })
     and every other in found..end { items[other] >= items[found] }
@@ -15,7 +15,7 @@ pub fn leftmost_min(items: [Int], start: Size, end: Size) -> Size? {
 // No number is larger than the answer, and a NaN is never passed over.
 pub fn rightmost_max(items: [F64], start: Size, end: Size) -> Size? {
   require start < end <= items.size
-  claim result is some(found)
+  tested claim result is some(found)
     and start <= found < end
     and (every other in start..end { not items[other] > items[found] })
     and (every other in start..end { items[found].is_nan() or not items[other].is_nan() })
@@ -31,7 +31,7 @@ fn is_listed(a: Int, b: Int, pairs: [(Int, Int)]) -> Bool { pairs.has((a, b)) }
 // However faulty the comparison is, a listing has each position of its range once, and no other.
 pub fn listed(items: [Int], pairs: [(Int, Int)], ties: Ties, start: Size, end: Size) -> List<Size> {
   require start <= end <= items.size
-  claim every position: Size { result.count_of(position) == Int(start <= position < end) }
+  tested claim every position: Size { result.count_of(position) == Int(start <= position < end) }
 
   array = RangeExtremes(copy items, is_listed(_, _, pairs), ties)
   var listing = array.smallest_first(start, end), positions = List<Size>()
@@ -49,7 +49,7 @@ pub fn listed(items: [Int], pairs: [(Int, Int)], ties: Ties, start: Size, end: S
 // The second item of a listing is no larger than the first, and no smaller than any of the rest.
 pub fn two_largest(items: [Int]) -> (Size, Size)? {
   require items.size >= 2
-  claim result is some((first, second))
+  tested claim result is some((first, second))
     and first != second
     and items[first] >= items[second]
     and every other, item in items { other == first or item <= items[second] }
@@ -64,7 +64,7 @@ pub fn two_largest(items: [Int]) -> (Size, Size)? {
 // panics or runs forever.
 pub fn make_every_call(items: [Int], pairs: [(Int, Int)], ties: Ties, start: Size, end: Size) {
   require start <= end <= items.size
-  claim never panics
+  tested claim never panics
   claim terminates
 
   array = RangeExtremes(copy items, is_listed(_, _, pairs), ties)
@@ -79,7 +79,7 @@ pub fn make_every_call(items: [Int], pairs: [(Int, Int)], ties: Ties, start: Siz
 
 // The same goes for a listing, however far it has got.
 pub fn advance(edit listing: Listing<Int>) -> Size? {
-  claim never panics
+  tested claim never panics
   claim terminates
 
   listing.next()

@@ -8,6 +8,7 @@ pub module
 
 part listing, terms
 
+import ./index/masks { Extreme }
 import ./index/search
 import ./index/winners { Winners }
 
@@ -17,13 +18,21 @@ pub type Ties = leftmost | rightmost
 // The positions start..end.
 pub data Span { start: Size, end: Size }
 
-type Extreme = min | max
-
 // The items, with all that's needed to rank any two of them.
-type Ranking<T: Owned> { items: List<T>, is_less: fn(T, T) -> Bool, ties: Ties }
+//
+// The index always gives a tie to the later of two items. So it numbers them by *slots*, which are
+// their positions if ties go to the rightmost, and otherwise count from the other end.
+type Ranking<T: Owned> {
+  items: List<T>,
+  is_less: fn(T, T) -> Bool,
+  ties: Ties,
+  // The slot of position 0.
+  first_slot: Size,
+}
+  claim @first_slot == if @ties is :leftmost { max(@items.size - 1, 0) } else { 0 }
 
-pub type RangeExtremes<T: Owned> { ranking: Ranking<T>, minimums: Winners, maximums: Winners }
-  claim @minimums.size() == @ranking.items.size and @maximums.size() == @ranking.items.size
+pub type RangeExtremes<T: Owned> { ranking: Ranking<T>, winners: Winners }
+  claim @winners.size == @ranking.items.size
 
 // Freezes the items. `is_less(a, b)` says whether a is strictly smaller than b, so write it with
 // `<` and not `<=`. Two items are tied if neither is less than the other.
@@ -34,13 +43,14 @@ pub fn RangeExtremes.new(
 ) -> RangeExtremes<T> {
   claim identical(result.items(), (old items)[..]) and result.ranking.ties == ties
   claim identical(result.ranking.is_less, old is_less)
-  claim if result.is_ordered() { result.is_sound() }
+  tested claim if result.is_ordered() { result.is_sound() }
 
-  ranking = Ranking { items, is_less, ties }
-  minimums = Winners(ranking.items.size, (a, b) => ranking.overtakes(:min, a, b))
-  maximums = Winners(ranking.items.size, (a, b) => ranking.overtakes(:max, a, b))
+  first_slot = if ties is :leftmost { max(items.size - 1, 0) } else { 0 }
+  ranking = Ranking { items, is_less, ties, first_slot }
+  index =
+    Winners(ranking.items.size, (a, b) => ranking.is_less_at(a, b), slot => ranking.prefetch(slot))
 
-  RangeExtremes { ranking, minimums, maximums }
+  RangeExtremes { ranking, winners: index }
 }
 
 // Freezes items that `<` can compare. As in `sort`, a NaN is larger than everything else.
@@ -49,7 +59,7 @@ pub fn RangeExtremes.of<T: Owned + Ordered>(
   ties: Ties = :leftmost,
 ) -> RangeExtremes<T> {
   claim identical(result.items(), (old items)[..]) and result.ranking.ties == ties
-  claim result.is_sound()
+  tested claim result.is_sound()
 
   RangeExtremes.new(items, is_less_with_nan_last, ties)
 }
@@ -65,10 +75,10 @@ pub fn RangeExtremes.size(self) -> Size { @ranking.items.size }
 // at most three comparisons.
 pub fn RangeExtremes.min_position(self, start: Int, end: Int) -> Size? {
   require 0 <= start <= end <= @size()
-  claim (result is none) == (start == end)
-  claim if result is some(found) { start <= found < end }
-  claim if result is some(found) and @is_sound() { @is_best(:min, found, start, end) }
-  claim Ranking.is_better.calls.size <= 3
+  tested claim (result is none) == (start == end)
+  tested claim if result is some(found) { start <= found < end }
+  tested claim if result is some(found) and @is_sound() { @is_best(:min, found, start, end) }
+  tested claim Ranking.is_better.calls.size <= 3
 
   if start < end { @winner(:min, start, end) } else { none }
 }
@@ -76,10 +86,10 @@ pub fn RangeExtremes.min_position(self, start: Int, end: Int) -> Size? {
 // Like min_position, for the largest item.
 pub fn RangeExtremes.max_position(self, start: Int, end: Int) -> Size? {
   require 0 <= start <= end <= @size()
-  claim (result is none) == (start == end)
-  claim if result is some(found) { start <= found < end }
-  claim if result is some(found) and @is_sound() { @is_best(:max, found, start, end) }
-  claim Ranking.is_better.calls.size <= 3
+  tested claim (result is none) == (start == end)
+  tested claim if result is some(found) { start <= found < end }
+  tested claim if result is some(found) and @is_sound() { @is_best(:max, found, start, end) }
+  tested claim Ranking.is_better.calls.size <= 3
 
   if start < end { @winner(:max, start, end) } else { none }
 }
@@ -88,8 +98,8 @@ pub fn RangeExtremes.max_position(self, start: Int, end: Int) -> Size? {
 // one. This and the next three take time logarithmic in the distance that they search.
 pub fn RangeExtremes.previous_smaller(self, position: Int) -> Size? {
   require 0 <= position < @size()
-  claim if result is some(found) { found < position and @exceeds(:min, found, position) }
-  claim if @is_sound() {
+  tested claim if result is some(found) { found < position and @exceeds(:min, found, position) }
+  tested claim if @is_sound() {
     @none_exceeds(:min, (result else -1) + 1, position, position)
   }
 
@@ -99,8 +109,8 @@ pub fn RangeExtremes.previous_smaller(self, position: Int) -> Size? {
 // Returns the nearest position on the right whose item is strictly smaller.
 pub fn RangeExtremes.next_smaller(self, position: Int) -> Size? {
   require 0 <= position < @size()
-  claim if result is some(found) { found > position and @exceeds(:min, found, position) }
-  claim if @is_sound() {
+  tested claim if result is some(found) { found > position and @exceeds(:min, found, position) }
+  tested claim if @is_sound() {
     @none_exceeds(:min, position + 1, result else @size(), position)
   }
 
@@ -110,8 +120,8 @@ pub fn RangeExtremes.next_smaller(self, position: Int) -> Size? {
 // Returns the nearest position on the left whose item is strictly larger.
 pub fn RangeExtremes.previous_larger(self, position: Int) -> Size? {
   require 0 <= position < @size()
-  claim if result is some(found) { found < position and @exceeds(:max, found, position) }
-  claim if @is_sound() {
+  tested claim if result is some(found) { found < position and @exceeds(:max, found, position) }
+  tested claim if @is_sound() {
     @none_exceeds(:max, (result else -1) + 1, position, position)
   }
 
@@ -121,8 +131,8 @@ pub fn RangeExtremes.previous_larger(self, position: Int) -> Size? {
 // Returns the nearest position on the right whose item is strictly larger.
 pub fn RangeExtremes.next_larger(self, position: Int) -> Size? {
   require 0 <= position < @size()
-  claim if result is some(found) { found > position and @exceeds(:max, found, position) }
-  claim if @is_sound() {
+  tested claim if result is some(found) { found > position and @exceeds(:max, found, position) }
+  tested claim if @is_sound() {
     @none_exceeds(:max, position + 1, result else @size(), position)
   }
 
@@ -134,8 +144,8 @@ pub fn RangeExtremes.next_larger(self, position: Int) -> Size? {
 // It takes time logarithmic in the range's length.
 pub fn RangeExtremes.span_as_min(self, position: Int) -> Span {
   require 0 <= position < @size()
-  claim result.start <= position < result.end <= @size()
-  claim if @is_sound() { @is_widest(:min, position, result) }
+  tested claim result.start <= position < result.end <= @size()
+  tested claim if @is_sound() { @is_widest(:min, position, result) }
 
   @span(:min, position)
 }
@@ -143,8 +153,8 @@ pub fn RangeExtremes.span_as_min(self, position: Int) -> Span {
 // Like span_as_min, for the widest range that has the item as its maximum.
 pub fn RangeExtremes.span_as_max(self, position: Int) -> Span {
   require 0 <= position < @size()
-  claim result.start <= position < result.end <= @size()
-  claim if @is_sound() { @is_widest(:max, position, result) }
+  tested claim result.start <= position < result.end <= @size()
+  tested claim if @is_sound() { @is_widest(:max, position, result) }
 
   @span(:max, position)
 }
@@ -154,9 +164,9 @@ pub fn RangeExtremes.span_as_max(self, position: Int) -> Span {
 // taking k of them costs O(k log k) time and O(k) memory.
 pub fn RangeExtremes.smallest_first(self, start: Int, end: Int) -> Listing<T> {
   require 0 <= start <= end <= @size()
-  claim every position: Int { result.pending(position) == Int(start <= position < end) }
+  tested claim every position: Int { result.pending(position) == Int(start <= position < end) }
   claim identical(result.array, self) and result.extreme == :min
-  claim if @is_sound() { result.is_sound() }
+  tested claim if @is_sound() { result.is_sound() }
 
   @listing(:min, start, end)
 }
@@ -164,75 +174,77 @@ pub fn RangeExtremes.smallest_first(self, start: Int, end: Int) -> Listing<T> {
 // Like smallest_first, from the largest item to the smallest.
 pub fn RangeExtremes.largest_first(self, start: Int, end: Int) -> Listing<T> {
   require 0 <= start <= end <= @size()
-  claim every position: Int { result.pending(position) == Int(start <= position < end) }
+  tested claim every position: Int { result.pending(position) == Int(start <= position < end) }
   claim identical(result.array, self) and result.extreme == :max
-  claim if @is_sound() { result.is_sound() }
+  tested claim if @is_sound() { result.is_sound() }
 
   @listing(:max, start, end)
 }
 
-fn RangeExtremes.winners(self, extreme: Extreme) -> read Winners {
-  match extreme {
-    :min => @minimums
-    :max => @maximums
-  }
+simd fn RangeExtremes.winner(self, extreme: Extreme, start: Size, end: Size) -> Size {
+  require start < end <= @size()
+  tested claim start <= result < end
+  tested claim if @is_sound() { @is_best(extreme, result, start, end) }
+
+  (a, b) = (@ranking.mirror(start), @ranking.mirror(end - 1))
+  @ranking.mirror(@winning_slot(extreme, min(a, b), max(a, b)))
 }
 
-fn RangeExtremes.winner(self, extreme: Extreme, start: Size, end: Size) -> Size {
-  require start < end <= @size()
-  claim start <= result < end
-  claim if @is_sound() { @is_best(extreme, result, start, end) }
-
-  @winners(extreme).winner(start, end, (a, b) => @ranking.overtakes(extreme, a, b))
+inline fn RangeExtremes.winning_slot(self, extreme: Extreme, first: Size, last: Size) -> Size {
+  @winners.winner(
+    extreme,
+    first,
+    last,
+    (a, b) => @ranking.is_less_at(a, b),
+    slot => @ranking.prefetch(slot),
+  )
 }
 
 fn RangeExtremes.previous_better(self, extreme: Extreme, position: Size) -> Size? {
-  proved require position < @size()
-  claim if result is some(found) { found < position and @exceeds(extreme, found, position) }
-  claim if @is_sound() {
+  require position < @size()
+  tested claim if result is some(found) { found < position and @exceeds(extreme, found, position) }
+  tested claim if @is_sound() {
     @none_exceeds(extreme, (result else -1) + 1, position, position)
   }
 
   search.last_match(
-    @winners(extreme),
     position,
-    (a, b) => @ranking.overtakes(extreme, a, b),
+    (start, end) => @winner(extreme, start, end),
     other => @ranking.is_better(extreme, other, position),
   )
 }
 
 fn RangeExtremes.next_better(self, extreme: Extreme, position: Size) -> Size? {
-  proved require position < @size()
-  claim if result is some(found) { found > position and @exceeds(extreme, found, position) }
-  claim if @is_sound() {
+  require position < @size()
+  tested claim if result is some(found) { found > position and @exceeds(extreme, found, position) }
+  tested claim if @is_sound() {
     @none_exceeds(extreme, position + 1, result else @size(), position)
   }
 
   search.first_match(
-    @winners(extreme),
     position + 1,
-    (a, b) => @ranking.overtakes(extreme, a, b),
+    @size(),
+    (start, end) => @winner(extreme, start, end),
     other => @ranking.is_better(extreme, other, position),
   )
 }
 
 fn RangeExtremes.span(self, extreme: Extreme, position: Size) -> Span {
-  proved require position < @size()
-  claim result.start <= position < result.end <= @size()
-  claim if @is_sound() { @is_widest(extreme, position, result) }
+  require position < @size()
+  tested claim result.start <= position < result.end <= @size()
+  tested claim if @is_sound() { @is_widest(extreme, position, result) }
 
   left_rival = search.last_match(
-    @winners(extreme),
     position,
-    (a, b) => @ranking.overtakes(extreme, a, b),
-    other => not @ranking.overtakes(extreme, other, position),
+    (start, end) => @winner(extreme, start, end),
+    other => @ranking.beats(extreme, other, position),
   )
 
   right_rival = search.first_match(
-    @winners(extreme),
     position + 1,
-    (a, b) => @ranking.overtakes(extreme, a, b),
-    other => @ranking.overtakes(extreme, position, other),
+    @size(),
+    (start, end) => @winner(extreme, start, end),
+    other => @ranking.beats(extreme, other, position),
   )
 
   Span {
@@ -240,6 +252,16 @@ fn RangeExtremes.span(self, extreme: Extreme, position: Size) -> Span {
     end: right_rival else @size(),
   }
 }
+
+// Turns a position into its slot, or a slot into its position.
+inline fn Ranking.mirror(self, at: Size) -> Size { (@first_slot - at).abs() }
+
+// This and `prefetch` take slots, for the index.
+inline fn Ranking.is_less_at(self, a: Size, b: Size) -> Bool {
+  @is_better(:min, @mirror(a), @mirror(b))
+}
+
+inline fn Ranking.prefetch(self, slot: Int) { @items.prefetch((@first_slot - slot).abs()) }
 
 // Whether the item at a is strictly nearer to the extreme than the item at b. The claims count
 // comparisons by the calls of this, so nothing else may call is_less.

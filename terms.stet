@@ -7,14 +7,11 @@ pub spec fn RangeExtremes.is_ordered(self) -> Bool {
   is_strict_weak_order(@ranking.items, (a, b) => @ranking.is_less(a, b))
 }
 
-// Whether the comparison is a proper one, and the recorded winners agree with it. `new` establishes
+// Whether the comparison is a proper one, and the index was built with it. `new` establishes
 // that, and since nothing can edit the array, it stays true.
 pub spec fn RangeExtremes.is_sound(self) -> Bool {
-  @is_ordered() and @has_winners(:min) and @has_winners(:max)
-}
-
-spec fn RangeExtremes.has_winners(self, extreme: Extreme) -> Bool {
-  @winners(extreme).is_right((a, b) => @ranking.overtakes(extreme, a, b))
+  @is_ordered()
+    and identical(@winners, Winners(@size(), (a, b) => @ranking.is_less_at(a, b), _ => {}))
 }
 
 // Whether the item at a is strictly smaller than the item at b, or for :max, strictly larger.

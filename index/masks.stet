@@ -1,119 +1,111 @@
-// Bit masks that describe the order within a block, so that the winner of any range inside one
-// block is found without a comparison.
+// Bit masks that describe the order within a block, so that the winner of any range inside a block,
+// or inside two neighboring ones, is found without a comparison.
 //
-// Each position has a mask, with a bit for each position of its block up to itself. A bit is set if
-// nothing up to the mask's own position has overtaken that one. So the winner of a range is the
-// first such survivor from the range's start on, in the mask of the range's last position.
-part mask_lemmas
+// An item *survives* until a later one is as good as it is. So the winner of a range is its first
+// item that survives to the range's last position, and a tie goes to the later item.
+//
+// An item outlives its neighbor as a minimum only if that's larger, and as a maximum only if that's
+// smaller. So one record of how far it survives serves both extremes, and a block's masks fit in
+// one cache line. That matters more than the count of instructions, since a query of a large array
+// spends most of its time waiting for memory.
+import masks { bitmask_x64 }
 
-import ./order { is_consistent, wins }
+pub const block_size = 64
 
-pub const block_size = 32
+// `fill` counts positions in 16 bits, so it's given no more than this many blocks at a time.
+pub const chunk_blocks = 256
 
-// Returns the mask of each position. `overtakes(earlier, later)` says whether the later of two
-// positions wins. It's called fewer than twice for each position.
-pub fn build(size: Size, overtakes: fn(Size, Size) -> Bool) -> List<u32> {
-  claim result.size == size and is_well_formed(result)
-  claim if is_consistent(size, overtakes) { is_right(result, overtakes) }
+pub type Extreme = min | max
 
-  var masks = List<u32>(), survivors: u32 = 0
-  masks.reserve(size)
-  for position in 0..size {
-    invariant masks.size == position and is_well_formed(masks)
-    invariant if position > 0 { survivors == masks[position - 1] }
-    invariant if is_consistent(size, overtakes) { is_right(masks, overtakes) }
+// A position that's counted from the start of a block, and is in that block.
+pub type Offset = Int where 0 <= it < block_size
 
-    offset = position % block_size
-    survivors = if offset == 0 {
-      1
+// The same for one that may also be in the next block.
+pub type Reach = Int where 0 <= it <= farthest
+
+// An item that survives even further is recorded as surviving to here.
+pub const farthest = 2 * block_size - 1
+
+// Each mask has a bit for each item of a block.
+pub type Masks {
+  // The items that are smaller than the next one.
+  rises: u64,
+  // The binary digits of the last Reach that each item survives to, lowest first.
+  digits: [u64; 7],
+}
+
+pub fn Masks.new() -> Masks { Masks { rises: 0, digits: [0; 7] } }
+
+// Returns the items that survive to `last`, though perhaps not the one that's at `last` itself.
+pub inline fn Masks.survivors(self, extreme: Extreme, last: Reach) -> u64 {
+  // This compares all 64 numbers with `last` at once. A higher digit overrules the lower ones.
+  var at_least = @digits[0] | if (last & 1) == 0 { ~u64(0) } else { 0 }
+  for digit in 1..7 {
+    (both, either) = (at_least & @digits[digit], at_least | @digits[digit])
+    at_least = if (last & (1 << digit)) != 0 { both } else { either }
+  }
+
+  at_least & if extreme is :min { @rises } else { ~@rises }
+}
+
+// Returns the winner of first..=last.
+pub inline fn Masks.winner(self, extreme: Extreme, first: Offset, last: Offset) -> Int {
+  tested claim if first <= last { first <= result <= last }
+
+  first + ((@survivors(extreme, last) | (u64(1) << last)) >> first).trailing_zeros()
+}
+
+// Fills in the masks of the blocks from the position `start` on, in an array of `size` items.
+pub simd fn fill(edit blocks: [Masks], start: Size, size: Size, is_less: fn(Size, Size) -> Bool) {
+  require blocks.size <= chunk_blocks, start < size
+
+  // How far the last block's items survive depends on the block after it.
+  var codes = List.filled((blocks.size + 1) * block_size, u8(farthest))
+  encode(edit codes[..min(codes.size, size - start)], (a, b) => is_less(start + a, start + b))
+  for block, edit masks in blocks {
+    own = codes.chunk(block, block_size)
+    masks.rises = bitmask_x64(offset => own[offset] >= rise_bit)
+    for digit in 0..7 {
+      masks.digits[digit] = bitmask_x64(offset => (own[offset] & (u8(1) << digit)) != 0)
+    }
+  }
+}
+
+const rise_bit: u8 = 128
+
+// Gives each item a byte with its bit of each mask. The bytes start out as `farthest`.
+inline fn encode(edit codes: [u8], is_less: fn(Size, Size) -> Bool) {
+  // Two stacks hold the items that still survive, as minimums and as maximums.
+  var lows = List.filled(codes.size, u16(0)), low_count = 0
+  var highs = List.filled(codes.size, u16(0)), high_count = 0
+  for next in 1..codes.size {
+    last = next - 1
+    if is_less(last, next) {
+      codes[last] = rise_bit | farthest
+      lows[low_count] = u16(last)
+      low_count += 1
     } else {
-      next_mask(survivors, position - offset, offset, overtakes)
-    }
-
-    masks.push(survivors)
-  }
-
-  masks
-}
-
-// Returns the mask of the position base + offset, given the mask of the one before it.
-fn next_mask(previous: u32, base: Size, offset: Int, overtakes: fn(Size, Size) -> Bool) -> u32 {
-  spec was_right = is_consistent(base + offset + 1, overtakes)
-    and has_winners(previous, base, offset - 1, overtakes)
-
-  proved require 1 <= offset < block_size
-    and base + offset < 1 << 56
-    and (previous >> (offset - 1)) == 1
-  claim (result >> offset) == 1
-  claim if was_right { has_winners(result, base, offset, overtakes) }
-
-  // Each survivor beats all the later ones, so those that are overtaken are the last few.
-  var survivors = previous
-  proof every_range_has_a_survivor(previous, offset - 1)
-  while survivors != 0 {
-    invariant (survivors >> offset) == 0
-    invariant every first in 0..offset {
-      if (survivors >> first) != 0 {
-        first_survivor(survivors, first) == first_survivor(previous, first)
-      } else {
-        overtakes(base + first_survivor(previous, first), base + offset)
+      while low_count > 0 and not is_less(lows[low_count - 1], next) {
+        low_count -= 1
+        codes[lows[low_count]] = rise_bit | reach(lows[low_count], last)
       }
+
+      if is_less(next, last) {
+        highs[high_count] = u16(last)
+        high_count += 1
+        continue
+      }
+
+      codes[last] = reach(last, last)
     }
 
-    decreases survivors
-
-    last = 31 - survivors.leading_zeros()
-    if not overtakes(base + last, base + offset) { break }
-    proof dropping_the_last(survivors, last)
-    survivors ^= u32(1) << last
-  }
-
-  proof adding_a_last(survivors, offset)
-  prove if was_right {
-    every first in 0..offset {
-      (survivors >> first) == 0
-        or not overtakes(base + first_survivor(previous, first), base + offset)
+    while high_count > 0 and not is_less(next, highs[high_count - 1]) {
+      high_count -= 1
+      codes[highs[high_count]] = reach(highs[high_count], last)
     }
   }
-
-  survivors | (u32(1) << offset)
 }
 
-// Returns the winner of first..=last, which are in one block.
-pub fn winner(masks: [u32], first: Size, last: Size) -> Size {
-  require first <= last < masks.size, first / block_size == last / block_size
-  claim result == first - first % block_size + first_survivor(masks[last], first % block_size)
-  claim if is_well_formed(masks) { first <= result <= last }
-
-  first + (masks[last] >> (first % block_size)).trailing_zeros()
-}
-
-// The claims above are written in terms of these definitions, which are never compiled.
-
-// Whether each mask's highest bit is that of its own position. That holds for any comparison.
-pub spec fn is_well_formed(masks: [u32]) -> Bool {
-  every position, mask in masks { (mask >> (position % block_size)) == 1 }
-}
-
-// Whether the masks give the winner of every range that's inside one block.
-pub spec fn is_right(masks: [u32], overtakes: fn(Size, Size) -> Bool) -> Bool {
-  every position, mask in masks {
-    has_winners(mask, position - position % block_size, position % block_size, overtakes)
-  }
-}
-
-// Whether a mask gives the winner of every range in its block that ends at the offset `last`.
-spec fn has_winners(mask: u32, base: Int, last: Int, overtakes: fn(Size, Size) -> Bool) -> Bool {
-  require 0 <= last < block_size
-
-  every first in 0..=last {
-    wins(base + first_survivor(mask, first), base + first, base + last + 1, overtakes)
-  }
-}
-
-// The lowest bit that's set from `offset` on.
-pub spec fn first_survivor(mask: u32, offset: Int) -> Int {
-  require 0 <= offset < block_size
-
-  offset + (mask >> offset).trailing_zeros()
+inline fn reach(item: Size, last: Size) -> u8 {
+  u8(min(last - item.round_down(block_size), farthest))
 }

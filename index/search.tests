@@ -1,35 +1,32 @@
 const size = 20_000
 
 // Everything matches from some distance on, and the best match is the farthest, so that the halving
-// gets no shortcut.
+// gets no shortcut. Finding a winner counts as the two comparisons that it may take.
 test "a search takes at most eight comparisons for each doubling of the distance" {
   distance = each(0, 1, 2, 31, 32, 1000, 8190, 8191, size - 1)
   limit = 8 * (distance + 1).bit_width()
 
-  var comparisons = 0, tests = 0
-  falling = Winners(size, (_, _) => true)
+  var queries = 0, tests = 0
   first = first_match(
-    falling,
     0,
-    (_, _) => tally(edit comparisons, true),
-    position => { tally(edit tests, position >= distance) },
-  )
-
-  expect first == distance and comparisons + tests <= limit
-
-  (comparisons, tests) = (0, 0)
-  rising = Winners(size, (_, _) => false)
-  last = last_match(
-    rising,
     size,
-    (_, _) => tally(edit comparisons, false),
-    position => { tally(edit tests, position < size - distance) },
+    (_, end) => tally(edit queries, end - 1),
+    position => { tally(edit tests, position) >= distance },
   )
 
-  expect last == size - distance - 1 and comparisons + tests <= limit
+  expect first == distance and 2 * queries + tests <= limit
+
+  (queries, tests) = (0, 0)
+  last = last_match(
+    size,
+    (start, _) => tally(edit queries, start),
+    position => { tally(edit tests, position) < size - distance },
+  )
+
+  expect last == size - distance - 1 and 2 * queries + tests <= limit
 }
 
-fn tally(edit calls: Int, answer: Bool) -> Bool {
+fn tally(edit calls: Int, position: Size) -> Size {
   calls += 1
-  answer
+  position
 }

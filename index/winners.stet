@@ -1,140 +1,142 @@
-// Finds the winner of any range of positions with at most three comparisons.
+// Finds the minimum or maximum of any range of positions with at most two comparisons, and usually
+// with none. A tie goes to the later position.
 //
-// It knows nothing of the items. Each call is given `overtakes(earlier, later)`, which says whether
-// the later of two positions wins, and all calls on one Winners must be given the same function.
-import ./masks { block_size }
-import ./order { is_consistent, wins }
+// It knows nothing of the items. `is_less(a, b)` compares those at two positions, and all calls on
+// one Winners must be given the same function. `prefetch` is told of a position, which may be out
+// of range, whose item is likely to be compared soon.
+import hint
+import parallel
+import ./leaders { Leaders }
+import ./masks { Extreme, Masks, block_size, chunk_blocks }
 
-pub type Winners {
-  masks: List<u32>,
-  // A sparse table: levels[k][b] is the winner of the 2^k whole blocks that start with block b.
-  levels: List<List<Size>>,
-}
-  // Whatever the comparison said, each entry is a position in the range that it stands for.
-  claim masks.is_well_formed(@masks)
-  claim @levels.size <= 56 and @masks.size / block_size < 1 << @levels.size
-  claim every depth, level in @levels { has_runs(level, 1 << depth, @masks.size / block_size) }
+// One prefetch is taken to bring in this many items. A wrong guess only costs time.
+const prefetch_step = 8
 
-pub fn Winners.new(size: Size, overtakes: fn(Size, Size) -> Bool) -> Winners {
-  claim result.size() == size
-  claim if is_consistent(size, overtakes) { result.is_right(overtakes) }
+// `leaders` has those for minimums, and then those for maximums.
+pub type Winners { pub readonly size: Size, blocks: List<Masks>, leaders: [Leaders; 2] }
 
-  all_masks = masks.build(size, overtakes)
-  blocks = size / block_size
-  var levels: List<List<Size>> = [block_winners(all_masks)], width = 1
-  while 2 * width <= blocks {
-    invariant 1 <= levels.size <= 56 and width == 1 << (levels.size - 1)
-    invariant every depth, level in levels { has_runs(level, 1 << depth, blocks) }
-    invariant if is_consistent(size, overtakes) {
-      every depth, level in levels { has_winners(level, 1 << depth, overtakes) }
-    }
-
-    levels.push(doubled(levels[levels.size - 1], width, overtakes))
-    width *= 2
-  }
-
-  Winners { masks: all_masks, levels }
-}
-
-// Returns the winner of each whole block.
-fn block_winners(all_masks: [u32]) -> List<Size> {
-  proved require masks.is_well_formed(all_masks)
-  claim has_runs(result, 1, all_masks.size / block_size)
-  claim every block, winner in result {
-    winner == block * block_size + masks.first_survivor(all_masks[(block + 1) * block_size - 1], 0)
-  }
-
-  List.filled_by(all_masks.size / block_size, block => {
-    masks.winner(all_masks, block * block_size, (block + 1) * block_size - 1)
+pub fn Winners.new(
+  size: Size,
+  is_less: pure fn(Size, Size) -> Bool,
+  prefetch: pure fn(Int),
+) -> Winners {
+  var blocks = List.filled(size.ceil_div(block_size), Masks())
+  blocks.parallel_chunks(chunk_blocks, (first, edit chunk) => {
+    masks.fill(edit chunk, first * block_size, size, is_less)
   })
-}
 
-// Given the winner of each run of `width` blocks, returns the winner of each run that's twice that.
-fn doubled(level: [Size], width: Size, overtakes: fn(Size, Size) -> Bool) -> List<Size> {
-  spec blocks = level.size + width - 1
-
-  proved require 1 <= width <= level.size
-    and blocks * block_size <= 1 << 56
-    and has_runs(level, width, blocks)
-  claim has_runs(result, 2 * width, blocks)
-  claim if is_consistent(blocks * block_size, overtakes) and has_winners(level, width, overtakes) {
-    has_winners(result, 2 * width, overtakes)
+  // Threads cost more than they save on a small array.
+  (lows, highs) = if blocks.size <= chunk_blocks {
+    (lead(blocks, size, :min, is_less, prefetch), lead(blocks, size, :max, is_less, prefetch))
+  } else {
+    parallel.both_complete(
+      () => lead(blocks, size, :min, is_less, prefetch),
+      () => lead(blocks, size, :max, is_less, prefetch),
+    )
   }
 
-  List.filled_by(level.size - width, block => better(level[block], level[block + width], overtakes))
+  Winners { size, blocks, leaders: [lows, highs] }
 }
 
-pub fn Winners.size(self) -> Size { @masks.size }
+fn lead(
+  blocks: [Masks],
+  size: Size,
+  extreme: Extreme,
+  is_less: fn(Size, Size) -> Bool,
+  prefetch: fn(Int),
+) -> Leaders {
+  offsets = List.filled_by(blocks.size, block => {
+    u8(blocks[block].winner(extreme, 0, min(size - block * block_size, block_size) - 1))
+  })
 
-// Returns the winner of start..end.
-pub fn Winners.winner(self, start: Size, end: Size, overtakes: fn(Size, Size) -> Bool) -> Size {
-  require start < end <= @masks.size
-  claim start <= result < end
-  claim if @is_right(overtakes) { wins(result, start, end, overtakes) }
-
-  last = end - 1
-  first_block = start / block_size
-  last_block = last / block_size
-  if first_block == last_block { return masks.winner(@masks, start, last) }
-
-  head_end = (first_block + 1) * block_size
-  tail_start = last_block * block_size
-  var best = masks.winner(@masks, start, head_end - 1)
-  tail = masks.winner(@masks, tail_start, last)
-  prove if @is_right(overtakes) {
-    wins(best, start, head_end, overtakes) and wins(tail, tail_start, end, overtakes)
-  }
-
-  if head_end < tail_start {
-    best = better(best, @winner_of_blocks(first_block + 1, last_block, overtakes), overtakes)
-  }
-
-  // Ranges that touch are won by the better of their winners (order.winners_combine).
-  prove if @is_right(overtakes) { wins(best, start, tail_start, overtakes) }
-  better(best, tail, overtakes)
+  Leaders(offsets, (a, b) => is_better(extreme, a, b, is_less), prefetch)
 }
 
-// Returns the winner of the blocks start..end, which two runs of the table cover between them.
-fn Winners.winner_of_blocks(
+// Whether the item at a is strictly nearer to the extreme than the item at b.
+pub inline fn is_better(
+  extreme: Extreme,
+  a: Size,
+  b: Size,
+  is_less: fn(Size, Size) -> Bool,
+) -> Bool {
+  if extreme is :min { is_less(a, b) } else { is_less(b, a) }
+}
+
+// Returns the winner of first..=last. Call it from a `simd fn`, or its scan will be slow.
+pub inline fn Winners.winner(
   self,
-  start: Size,
-  end: Size,
-  overtakes: fn(Size, Size) -> Bool,
+  extreme: Extreme,
+  first: Size,
+  last: Size,
+  is_less: fn(Size, Size) -> Bool,
+  prefetch: fn(Int),
 ) -> Size {
-  proved require start < end <= @masks.size / block_size
-  claim start * block_size <= result < end * block_size
-  claim if @is_right(overtakes) {
-    wins(result, start * block_size, end * block_size, overtakes)
+  (head, tail) = (first / block_size, last / block_size)
+  if tail - head <= 1 { return @winner_nearby(extreme, first, last) }
+
+  // The best of the blocks that cover the range is usually inside it, and then no mask is read.
+  leaders = @leaders[Int(extreme)]
+  found = leaders.position(leaders.best(head, tail))
+  if first <= found <= last { return found }
+
+  @winner_of_parts(extreme, first, last, is_less, prefetch)
+}
+
+// Returns the winner of a range that's in one block, or in two neighboring ones.
+inline fn Winners.winner_nearby(self, extreme: Extreme, first: Size, last: Size) -> Size {
+  (head, tail) = (first / block_size, last / block_size)
+  (from, to) = (first % block_size, last % block_size)
+  if head == tail {
+    return head * block_size + @blocks[head].winner(extreme, from, to)
   }
 
-  depth = (end - start).bit_width() - 1
-  width = 1 << depth
-  prove width <= end - start < 2 * width
-  level = @levels[depth]
-  better(level[start], level[end - width], overtakes)
+  // Both are worked out, so that the processor needn't wait for the masks to know what comes next.
+  survivors = @blocks[head].survivors(extreme, block_size + to) >> from
+  in_head = first + survivors.trailing_zeros()
+  in_tail = tail * block_size + @blocks[tail].winner(extreme, 0, to)
+  if survivors != 0 { in_head } else { in_tail }
 }
 
-fn better(earlier: Size, later: Size, overtakes: fn(Size, Size) -> Bool) -> Size {
-  if overtakes(earlier, later) { later } else { earlier }
-}
-
-// The claims above are written in terms of these definitions, which are never compiled.
-
-// Whether the comparison is consistent, and every winner that's recorded agrees with it.
-pub spec fn Winners.is_right(self, overtakes: fn(Size, Size) -> Bool) -> Bool {
-  is_consistent(@size(), overtakes)
-    and masks.is_right(@masks, overtakes)
-    and every depth, level in @levels { has_winners(level, 1 << depth, overtakes) }
-}
-
-// Whether a level has an entry for each run of `width` blocks, which lies inside that run.
-spec fn has_runs(level: [Size], width: Int, blocks: Int) -> Bool {
-  level.size == blocks - width + 1
-    and every block, entry in level { block * block_size <= entry < (block + width) * block_size }
-}
-
-spec fn has_winners(level: [Size], width: Int, overtakes: fn(Size, Size) -> Bool) -> Bool {
-  every block, entry in level {
-    wins(entry, block * block_size, (block + width) * block_size, overtakes)
+// Compares the best of the whole blocks in the middle with the parts of blocks at either end. An
+// end is skipped if even its block's leader would lose.
+simd fn Winners.winner_of_parts(
+  self,
+  extreme: Extreme,
+  first: Size,
+  last: Size,
+  is_less: fn(Size, Size) -> Bool,
+  prefetch: fn(Int),
+) -> Size {
+  hint.no_inline()
+  (head, tail) = (first / block_size, last / block_size)
+  leaders = @leaders[Int(extreme)]
+  middle = leaders.best(head + 1, tail - 1)
+  var best = leaders.position(middle)
+  prefetch(best)
+  if not leaders.survives(middle, tail) {
+    rival = @winner_to_compare(extreme, tail * block_size, last, prefetch)
+    best = if is_better(extreme, best, rival, is_less) { best } else { rival }
   }
+
+  if leaders.survives(head, tail - 1) {
+    rival = @winner_to_compare(extreme, first, (head + 1) * block_size - 1, prefetch)
+    best = if is_better(extreme, rival, best, is_less) { rival } else { best }
+  }
+
+  best
+}
+
+// Returns the winner of a range inside one block. All of its items are fetched along with the
+// masks, which is quicker than waiting for the masks and then for the winner's item.
+inline fn Winners.winner_to_compare(
+  self,
+  extreme: Extreme,
+  first: Size,
+  last: Size,
+  prefetch: fn(Int),
+) -> Size {
+  block = first / block_size
+  @blocks.prefetch(block)
+  for position in first..last + prefetch_step by prefetch_step { prefetch(position) }
+  block * block_size + @blocks[block].winner(extreme, first % block_size, last % block_size)
 }

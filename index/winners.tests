@@ -5,33 +5,64 @@ fn random_items(size: Size, seed: u64) -> List<Int> {
   List.filled_by(size, _ => rng.below(200))
 }
 
-// The sizes lie on both sides of a whole block, and of a new level in the table.
-test "every range has the winner that a scan finds, after at most three comparisons" {
-  items = random_items(each(0, 1, 31, 32, 33, 64, 65, 96, 127, 128, 129, 256, 330), 1)
-  winners = Winners(items.size, (earlier, later) => items[later] < items[earlier])
-  for start in 0..items.size {
-    var scanned = start
-    for last in start..items.size {
-      if items[last] < items[scanned] { scanned = last }
-
+fn check_ranges_from(winners: Winners, items: [Int], first: Size) {
+  var lowest = first, highest = first
+  for last in first..items.size {
+    if items[last] <= items[lowest] { lowest = last }
+    if items[last] >= items[highest] { highest = last }
+    for (extreme, scanned) in [(Extreme.min, lowest), (Extreme.max, highest)] {
       var comparisons = 0
-      found = winners.winner(start, last + 1, (earlier, later) => {
-        comparisons += 1
-        items[later] < items[earlier]
-      })
+      found = winners.winner(
+        extreme,
+        first,
+        last,
+        (a, b) => {
+          comparisons += 1
+          items[a] < items[b]
+        },
+        _ => {},
+      )
 
-      expect found == scanned and comparisons <= 3
+      expect found == scanned and comparisons <= 2
     }
   }
 }
 
-test "building takes fewer than three comparisons for each item" {
-  items = each(random_items(20_000, 2), List.filled_by(20_000, i => -i))
-  var comparisons = 0
-  _ = Winners(items.size, (earlier, later) => {
-    comparisons += 1
-    items[later] < items[earlier]
+// The sizes lie on both sides of a whole block.
+test "every range has the winners that a scan finds, after at most two comparisons" {
+  items = random_items(each(0, 1, 31, 32, 33, 63, 64, 65, 96, 127, 128, 129, 256, 330), 1)
+  winners = Winners(items.size, (a, b) => items[a] < items[b], _ => {})
+  for first in 0..items.size { check_ranges_from(winners, items, first) }
+}
+
+test "so do ranges that cross from one chunk of the build to the next" {
+  edge = chunk_blocks * block_size
+  var rng = random.new(3), height = 0
+  items = List.filled_by(edge + each(1, 64, 300), _ => {
+    height += rng.between(-2, 2)
+    height
   })
 
-  expect comparisons < 3 * items.size
+  winners = Winners(items.size, (a, b) => items[a] < items[b], _ => {})
+  for first in [70, edge - 130, edge - 64, edge - 9, edge - 1, edge] {
+    check_ranges_from(winners, items, first)
+  }
+}
+
+// Winners.new takes a pure function, which can't count its calls, so this makes its calls for it.
+test "building takes fewer than three comparisons for each item and each extreme" {
+  size = chunk_blocks * block_size
+  items = each(random_items(size, 2), List.filled_by(size, i => -i))
+  var comparisons = 0, blocks = List.filled(chunk_blocks, Masks())
+  masks.fill(edit blocks, 0, size, (a, b) => tally(edit comparisons, items[a] < items[b]))
+  for extreme in Extreme.all {
+    _ = lead(blocks, size, extreme, (a, b) => tally(edit comparisons, items[a] < items[b]), _ => {})
+  }
+
+  expect comparisons < 2 * 3 * size
+}
+
+fn tally(edit calls: Int, answer: Bool) -> Bool {
+  calls += 1
+  answer
 }

@@ -1,0 +1,116 @@
+// Finds the best of any run of whole blocks without a comparison.
+//
+// A block's *leader* is the winner of that block, and it survives until a later leader is as good.
+// So the best block of a run is the first whose leader survives to the run's last block.
+import hint
+import masks { bitmask_x64 }
+import ./masks as block_masks { block_size }
+
+// A run of up to this many blocks is scanned. A longer one is looked up in a table of groups.
+const scan_size = 128
+const group_size = 64
+
+pub type Leaders {
+  // Where each leader is in its block.
+  offsets: List<u8>,
+  // The last block that each leader survives to.
+  lasts: List<Size>,
+  // The same as a distance, as far as a scan can ask. Most queries need only these and `offsets`,
+  // which are small enough to stay in the cache. There's padding for a scan from the last block.
+  distances: List<Distance>,
+  // A sparse table: levels[k][g] is the best block of the 2^k groups that start with group g.
+  levels: List<List<Size>>,
+}
+
+type Distance = u8 where it < scan_size
+
+// `beats(earlier, later)` says whether the earlier of two positions has a strictly better item.
+// `prefetch` is told of a position some time before it's compared.
+pub fn Leaders.new(
+  take offsets: List<u8>,
+  beats: fn(Size, Size) -> Bool,
+  prefetch: fn(Int),
+) -> Leaders {
+  blocks = offsets.size
+  var lasts = List.filled_by(blocks, _ => Size(blocks - 1)), survivors = List<Size>()
+  for block, offset in offsets {
+    if offsets.get(block + 16) is some(ahead) { prefetch((block + 16) * block_size + ahead) }
+
+    leader = block * block_size + offset
+    while survivors.last() is some(earlier) and not beats(earlier, leader) {
+      lasts[earlier / block_size] = block - 1
+      _ = survivors.pop()
+    }
+
+    survivors.push(leader)
+  }
+
+  var distances = List<Distance>.filled(blocks + scan_size, 0)
+  for block, last in lasts { distances[block] = u8(min(last - block, scan_size - 1)) }
+
+  var leaders = Leaders { offsets, lasts, distances, levels: [] }
+  if blocks > scan_size { leaders.levels = leaders.sparse_table() }
+  leaders
+}
+
+fn Leaders.sparse_table(self) -> List<List<Size>> {
+  blocks = @offsets.size
+  groups = List.filled_by(blocks.ceil_div(group_size), group => {
+    @scan(group * group_size, min((group + 1) * group_size, blocks) - 1)
+  })
+
+  var levels: List<List<Size>> = [groups], width = 1
+  while width < levels[levels.size - 1].size {
+    level = levels[levels.size - 1]
+    doubled = List.filled_by(level.size - width, at => @better(level[at], level[at + width]))
+    levels.push(doubled)
+    width *= 2
+  }
+
+  levels
+}
+
+// Returns the position of a block's leader.
+pub inline fn Leaders.position(self, block: Size) -> Size { block * block_size + @offsets[block] }
+
+// Whether a block's leader beats those of all the later blocks up to `last`.
+pub inline fn Leaders.survives(self, block: Size, last: Size) -> Bool {
+  if last - block < scan_size { @distances[block] >= last - block } else { @lasts[block] >= last }
+}
+
+// Returns the best of the blocks first..=last.
+pub inline fn Leaders.best(self, first: Size, last: Size) -> Size {
+  if last - first < scan_size { return @scan(first, last) }
+
+  // The best of the groups that cover a long run is nearly always inside it.
+  found = @best_of_groups(first / group_size, last / group_size)
+  if first <= found <= last { found } else { @best_of_parts(first, last) }
+}
+
+simd fn Leaders.best_of_parts(self, first: Size, last: Size) -> Size {
+  hint.no_inline()
+  (head, tail) = (first / group_size, last / group_size)
+  middle = @best_of_groups(head + 1, tail - 1)
+  best = @better(middle, @scan(tail * group_size, last))
+  @better(@scan(first, (head + 1) * group_size - 1), best)
+}
+
+inline fn Leaders.scan(self, first: Size, last: Size) -> Size {
+  window = @distances[first..first + scan_size]
+  needed = u8(last - first)
+  near = bitmask_x64(at => window[at] + u8(at) >= needed).trailing_zeros()
+  far = bitmask_x64(at => window[64 + at] + u8(64 + at) >= needed).trailing_zeros()
+  first + near + if near == 64 { far } else { 0 }
+}
+
+// Two runs of the table cover the groups first..=last between them.
+inline fn Leaders.best_of_groups(self, first: Size, last: Size) -> Size {
+  depth = (last + 1 - first).bit_width() - 1
+  level = @levels[depth]
+  @better(level[first], level[last + 1 - (1 << depth)])
+}
+
+// Given the best blocks of two runs that touch or overlap, returns the best of both.
+inline fn Leaders.better(self, earlier: Size, later: Size) -> Size {
+  if @lasts[earlier] >= later { earlier } else { later }
+}
