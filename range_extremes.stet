@@ -9,7 +9,6 @@ pub module
 part listing, terms
 
 import ./index/masks { Extreme }
-import ./index/search
 import ./index/winners { Winners }
 
 // Which of several equally good items wins.
@@ -17,6 +16,8 @@ pub type Ties = leftmost | rightmost
 
 // The positions start..end.
 pub data Span { start: Size, end: Size }
+
+type Side = left | right
 
 // The items, with all that's needed to rank any two of them.
 //
@@ -33,6 +34,7 @@ type Ranking<T: Owned> {
 
 pub type RangeExtremes<T: Owned> { ranking: Ranking<T>, winners: Winners }
   claim @winners.size == @ranking.items.size
+  claim identical(@winners, @ranking.index())
 
 // Freezes the items. `is_less(a, b)` says whether a is strictly smaller than b, so write it with
 // `<` and not `<=`. Two items are tied if neither is less than the other.
@@ -47,10 +49,7 @@ pub fn RangeExtremes.new(
 
   first_slot = if ties is :leftmost { max(items.size - 1, 0) } else { 0 }
   ranking = Ranking { items, is_less, ties, first_slot }
-  index =
-    Winners(ranking.items.size, (a, b) => ranking.is_less_at(a, b), slot => ranking.prefetch(slot))
-
-  RangeExtremes { ranking, winners: index }
+  RangeExtremes { winners: ranking.index(), ranking }
 }
 
 // Freezes items that `<` can compare. As in `sort`, a NaN is larger than everything else.
@@ -103,7 +102,7 @@ pub fn RangeExtremes.previous_smaller(self, position: Int) -> Size? {
     @none_exceeds(:min, (result else -1) + 1, position, position)
   }
 
-  @previous_better(:min, position)
+  @nearest_better(:min, position, :left)
 }
 
 // Returns the nearest position on the right whose item is strictly smaller.
@@ -114,7 +113,7 @@ pub fn RangeExtremes.next_smaller(self, position: Int) -> Size? {
     @none_exceeds(:min, position + 1, result else @size(), position)
   }
 
-  @next_better(:min, position)
+  @nearest_better(:min, position, :right)
 }
 
 // Returns the nearest position on the left whose item is strictly larger.
@@ -125,7 +124,7 @@ pub fn RangeExtremes.previous_larger(self, position: Int) -> Size? {
     @none_exceeds(:max, (result else -1) + 1, position, position)
   }
 
-  @previous_better(:max, position)
+  @nearest_better(:max, position, :left)
 }
 
 // Returns the nearest position on the right whose item is strictly larger.
@@ -136,7 +135,7 @@ pub fn RangeExtremes.next_larger(self, position: Int) -> Size? {
     @none_exceeds(:max, position + 1, result else @size(), position)
   }
 
-  @next_better(:max, position)
+  @nearest_better(:max, position, :right)
 }
 
 // Returns the widest range that an item dominates as its minimum: the widest for which min_position
@@ -200,57 +199,37 @@ inline fn RangeExtremes.winning_slot(self, extreme: Extreme, first: Size, last: 
   )
 }
 
-fn RangeExtremes.previous_better(self, extreme: Extreme, position: Size) -> Size? {
+simd fn RangeExtremes.nearest_better(self, extreme: Extreme, position: Size, side: Side) -> Size? {
   require position < @size()
-  tested claim if result is some(found) { found < position and @exceeds(extreme, found, position) }
-  tested claim if @is_sound() {
-    @none_exceeds(extreme, (result else -1) + 1, position, position)
+
+  slot = @ranking.mirror(position)
+  found = if (side is :left) == (@ranking.ties is :rightmost) {
+    @winners.previous_better(extreme, slot, (a, b) => @ranking.is_less_at(a, b))
+  } else {
+    @ranking.items.prefetch(position)
+    @winners.next_better(extreme, slot, (a, b) => @ranking.is_less_at(a, b))
   }
 
-  search.last_match(
-    position,
-    (start, end) => @winner(extreme, start, end),
-    other => @ranking.is_better(extreme, other, position),
-  )
+  @ranking.mirror(try found)
 }
 
-fn RangeExtremes.next_better(self, extreme: Extreme, position: Size) -> Size? {
-  require position < @size()
-  tested claim if result is some(found) { found > position and @exceeds(extreme, found, position) }
-  tested claim if @is_sound() {
-    @none_exceeds(extreme, position + 1, result else @size(), position)
-  }
-
-  search.first_match(
-    position + 1,
-    @size(),
-    (start, end) => @winner(extreme, start, end),
-    other => @ranking.is_better(extreme, other, position),
-  )
-}
-
-fn RangeExtremes.span(self, extreme: Extreme, position: Size) -> Span {
+simd fn RangeExtremes.span(self, extreme: Extreme, position: Size) -> Span {
   require position < @size()
   tested claim result.start <= position < result.end <= @size()
   tested claim if @is_sound() { @is_widest(extreme, position, result) }
 
-  left_rival = search.last_match(
-    position,
-    (start, end) => @winner(extreme, start, end),
-    other => @ranking.beats(extreme, other, position),
-  )
-
-  right_rival = search.first_match(
-    position + 1,
-    @size(),
-    (start, end) => @winner(extreme, start, end),
-    other => @ranking.beats(extreme, other, position),
-  )
-
-  Span {
-    start: if left_rival is some(rival) { rival + 1 } else { 0 },
-    end: right_rival else @size(),
+  slot = @ranking.mirror(position)
+  before = @winners.previous_better(extreme, slot, (a, b) => @ranking.is_less_at(a, b))
+  after = @winners.next_as_good(extreme, slot, (a, b) => @ranking.is_less_at(a, b))
+  (start, end) = ((before else -1) + 1, after else @size())
+  match @ranking.ties {
+    :leftmost => Span { start: @size() - end, end: @size() - start }
+    :rightmost => Span { start, end }
   }
+}
+
+fn Ranking.index(self) -> Winners {
+  Winners(@items.size, (a, b) => @is_less_at(a, b), slot => @prefetch(slot))
 }
 
 // Turns a position into its slot, or a slot into its position.

@@ -7,12 +7,9 @@ pub spec fn RangeExtremes.is_ordered(self) -> Bool {
   is_strict_weak_order(@ranking.items, (a, b) => @ranking.is_less(a, b))
 }
 
-// Whether the comparison is a proper one, and the index was built with it. `new` establishes
-// that, and since nothing can edit the array, it stays true.
-pub spec fn RangeExtremes.is_sound(self) -> Bool {
-  @is_ordered()
-    and identical(@winners, Winners(@size(), (a, b) => @ranking.is_less_at(a, b), _ => {}))
-}
+// Whether the answers can be relied on. The type claims that the index was built with the array's
+// comparison, so that only has to be a proper one.
+pub spec fn RangeExtremes.is_sound(self) -> Bool { @is_ordered() }
 
 // Whether the item at a is strictly smaller than the item at b, or for :max, strictly larger.
 spec fn RangeExtremes.exceeds(self, extreme: Extreme, a: Int, b: Int) -> Bool {

@@ -55,6 +55,14 @@ pub inline fn Masks.winner(self, extreme: Extreme, first: Offset, last: Offset) 
   first + ((@survivors(extreme, last) | (u64(1) << last)) >> first).trailing_zeros()
 }
 
+// Returns the last position that an item survives to.
+pub inline fn Masks.reach(self, extreme: Extreme, offset: Offset) -> Reach {
+  var recorded = 0
+  for digit in 0..7 { recorded |= Int((@digits[digit] >> offset) & 1) << digit }
+  is_rise = ((@rises >> offset) & 1) != 0
+  if is_rise == (extreme is :min) { recorded } else { offset }
+}
+
 // Fills in the masks of the blocks from the position `start` on, in an array of `size` items.
 pub simd fn fill(edit blocks: [Masks], start: Size, size: Size, is_less: fn(Size, Size) -> Bool) {
   require blocks.size <= chunk_blocks, start < size
@@ -87,7 +95,7 @@ inline fn encode(edit codes: [u8], is_less: fn(Size, Size) -> Bool) {
     } else {
       while low_count > 0 and not is_less(lows[low_count - 1], next) {
         low_count -= 1
-        codes[lows[low_count]] = rise_bit | reach(lows[low_count], last)
+        codes[lows[low_count]] = rise_bit | reach_code(lows[low_count], last)
       }
 
       if is_less(next, last) {
@@ -96,16 +104,16 @@ inline fn encode(edit codes: [u8], is_less: fn(Size, Size) -> Bool) {
         continue
       }
 
-      codes[last] = reach(last, last)
+      codes[last] = reach_code(last, last)
     }
 
     while high_count > 0 and not is_less(next, highs[high_count - 1]) {
       high_count -= 1
-      codes[highs[high_count]] = reach(highs[high_count], last)
+      codes[highs[high_count]] = reach_code(highs[high_count], last)
     }
   }
 }
 
-inline fn reach(item: Size, last: Size) -> u8 {
+inline fn reach_code(item: Size, last: Size) -> u8 {
   u8(min(last - item.round_down(block_size), farthest))
 }

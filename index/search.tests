@@ -10,7 +10,7 @@ test "a search takes at most eight comparisons for each doubling of the distance
   first = first_match(
     0,
     size,
-    (_, end) => tally(edit queries, end - 1),
+    (_, high) => tally(edit queries, high),
     position => { tally(edit tests, position) >= distance },
   )
 
@@ -19,7 +19,7 @@ test "a search takes at most eight comparisons for each doubling of the distance
   (queries, tests) = (0, 0)
   last = last_match(
     size,
-    (start, _) => tally(edit queries, start),
+    (low, _) => tally(edit queries, low),
     position => { tally(edit tests, position) < size - distance },
   )
 

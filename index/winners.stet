@@ -4,10 +4,13 @@
 // It knows nothing of the items. `is_less(a, b)` compares those at two positions, and all calls on
 // one Winners must be given the same function. `prefetch` is told of a position, which may be out
 // of range, whose item is likely to be compared soon.
+part rivals
+
 import hint
 import parallel
 import ./leaders { Leaders }
 import ./masks { Extreme, Masks, block_size, chunk_blocks }
+import ./search
 
 // One prefetch is taken to bring in this many items. A wrong guess only costs time.
 const prefetch_step = 8
@@ -91,9 +94,10 @@ inline fn Winners.winner_nearby(self, extreme: Extreme, first: Size, last: Size)
   }
 
   // Both are worked out, so that the processor needn't wait for the masks to know what comes next.
-  survivors = @blocks[head].survivors(extreme, block_size + to) >> from
+  survivors =
+    @blocks[head].survivors(extreme, block_size + last % block_size) >> (first % block_size)
   in_head = first + survivors.trailing_zeros()
-  in_tail = tail * block_size + @blocks[tail].winner(extreme, 0, to)
+  in_tail = @winner_in_block(extreme, tail * block_size, last)
   if survivors != 0 { in_head } else { in_tail }
 }
 
@@ -135,8 +139,12 @@ inline fn Winners.winner_to_compare(
   last: Size,
   prefetch: fn(Int),
 ) -> Size {
-  block = first / block_size
-  @blocks.prefetch(block)
+  @blocks.prefetch(first / block_size)
   for position in first..last + prefetch_step by prefetch_step { prefetch(position) }
+  @winner_in_block(extreme, first, last)
+}
+
+inline fn Winners.winner_in_block(self, extreme: Extreme, first: Size, last: Size) -> Size {
+  block = first / block_size
   block * block_size + @blocks[block].winner(extreme, first % block_size, last % block_size)
 }

@@ -62,6 +62,28 @@ test "building takes fewer than three comparisons for each item and each extreme
   expect comparisons < 2 * 3 * size
 }
 
+// Only the item at the far end is lower. Those on the way are level with the first, or above it.
+test "the nearest better item takes at most eight comparisons for each doubling" {
+  distance = each(1, 2, 31, 64, 127, 128, 129, 255, 1000, 8190, 8191, 19_999)
+  slope = each(0, 1)
+  limit = 8 * distance.bit_width()
+  items = List.filled_by(distance + 1, at => if at == distance { -1 } else { slope * at })
+
+  var comparisons = 0
+  forward = Winners(items.size, (a, b) => items[a] < items[b], _ => {})
+  next = forward.next_better(:min, 0, (a, b) => tally(edit comparisons, items[a] < items[b]))
+  expect next == distance and comparisons <= limit
+
+  comparisons = 0
+  mirrored = items.reversed()
+  backward = Winners(items.size, (a, b) => mirrored[a] < mirrored[b], _ => {})
+  previous = backward.previous_better(:min, distance, (a, b) => {
+    tally(edit comparisons, mirrored[a] < mirrored[b])
+  })
+
+  expect previous == 0 and comparisons <= limit
+}
+
 fn tally(edit calls: Int, answer: Bool) -> Bool {
   calls += 1
   answer
