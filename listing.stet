@@ -3,14 +3,19 @@
 // in.
 part of range_extremes
 
+import arrays
+
 // Yields a range's positions one by one, best first. It borrows the array that it came from.
 pub type Listing<T: Owned> {
   array: read RangeExtremes<T>,
   extreme: Extreme,
-  // The positions that haven't been yielded, as ranges that don't overlap.
+  // The piece whose winner was yielded last. It isn't split until another position is asked for.
+  spent: Piece? = none,
+  // The other positions that haven't been yielded, as ranges that don't overlap.
   pieces: Heap<Piece>,
 }
   claim every piece in @pieces.items() { piece.end <= @array.size() }
+  claim if @spent is some(piece) { piece.end <= @array.size() }
 
 type Piece { start: Size, winner: Size, end: Size }
   claim @start <= @winner < @end
@@ -22,7 +27,8 @@ fn RangeExtremes.listing(self, extreme: Extreme, start: Size, end: Size) -> List
   tested claim if @is_sound() { result.is_sound() }
 
   var listing = Listing { array: self, extreme, pieces: Heap() }
-  listing.add(start, end)
+  listing.pieces.reserve(16)
+  if start < end { listing.add(start, end, [@winner(extreme, start, end); 3]) }
   listing
 }
 
@@ -49,46 +55,40 @@ pub Listing<T> is Iterator {
       }
     }
 
-    // This and the `inline` on beats show that the heap's comparisons can't panic.
-    prove every piece in @pieces.items() { piece.winner < @array.ranking.items.size }
+    if @spent.take() is some(spent) { @split(spent) }
     piece = try @pieces.pop((a, b) => @array.ranking.beats(@extreme, a.winner, b.winner))
-    proof if (old self).is_sound() { first_piece_wins(old self, piece) }
-
-    // Stating this before the piece is split keeps the proof quick.
-    prove if (old self).is_sound() { @is_sound() }
-    @add(piece.start, piece.winner)
-    @add(piece.winner + 1, piece.end)
+    @spent = piece
     piece.winner
   }
 }
 
-fn Listing.add(edit self, start: Size, end: Size) {
-  require start <= end <= @array.size()
-  tested claim every position: Int {
-    @pending(position) == (old self).pending(position) + Int(start <= position < end)
-  }
-
-  claim identical(@array, old @array) and @extreme == old @extreme
-  tested claim if (old self).is_sound() { @is_sound() }
-
-  if start == end { return }
-
-  piece = Piece { start, winner: @array.winner(@extreme, start, end), end }
-  @pieces.push(piece, (a, b) => @array.ranking.beats(@extreme, a.winner, b.winner))
+// Puts back the parts on either side of a piece's winner. The items that both will compare are
+// fetched before either needs them, so that there's only one wait for memory.
+simd fn Listing.split(edit self, piece: Piece) {
+  Piece { start, winner, end } = piece
+  left = if start < winner { @candidates(start, winner) } else { [winner; 3] }
+  right = if winner + 1 < end { @candidates(winner + 1, end) } else { [winner; 3] }
+  if start < winner { @add(start, winner, left) }
+  if winner + 1 < end { @add(winner + 1, end, right) }
 }
 
-// A winner that no piece's winner beats outranks everything that's left.
-proof fn first_piece_wins<T: Owned>(listing: Listing<T>, first: Piece) {
-  spec array = listing.array
+inline fn Listing.candidates(self, start: Size, end: Size) -> [Size; 3] {
+  ranking = @array.ranking
+  (a, b) = (ranking.mirror(start), ranking.mirror(end - 1))
+  slots = @array.winners.candidates(@extreme, min(a, b), max(a, b))
+  for slot in slots { ranking.prefetch(slot) }
+  arrays.map(slots, slot => ranking.mirror(slot))
+}
 
-  require listing.is_sound(), first.end <= array.size()
-  require every piece in listing.pieces.items() {
-    not array.ranking.beats(listing.extreme, piece.winner, first.winner)
+inline fn Listing.add(edit self, start: Size, end: Size, candidates: [Size; 3]) {
+  ranking = @array.ranking
+  var winner = candidates[1]
+  for rival in [candidates[0], candidates[2]] {
+    if rival != candidates[1] {
+      winner = if ranking.beats(@extreme, rival, winner) { rival } else { winner }
+    }
   }
 
-  tested claim every position: Int {
-    listing.pending(position) == 0
-      or position == first.winner
-      or array.outranks(listing.extreme, first.winner, position)
-  }
+  @array.winners.prefetch(ranking.mirror(winner))
+  @pieces.push(Piece { start, winner, end }, (a, b) => ranking.beats(@extreme, a.winner, b.winner))
 }

@@ -186,17 +186,15 @@ simd fn RangeExtremes.winner(self, extreme: Extreme, start: Size, end: Size) -> 
   tested claim if @is_sound() { @is_best(extreme, result, start, end) }
 
   (a, b) = (@ranking.mirror(start), @ranking.mirror(end - 1))
-  @ranking.mirror(@winning_slot(extreme, min(a, b), max(a, b)))
-}
-
-inline fn RangeExtremes.winning_slot(self, extreme: Extreme, first: Size, last: Size) -> Size {
-  @winners.winner(
+  found = @winners.winner(
     extreme,
-    first,
-    last,
-    (a, b) => @ranking.is_less_at(a, b),
+    min(a, b),
+    max(a, b),
+    (x, y) => @ranking.is_less_at(x, y),
     slot => @ranking.prefetch(slot),
   )
+
+  @ranking.mirror(found)
 }
 
 simd fn RangeExtremes.nearest_better(self, extreme: Extreme, position: Size, side: Side) -> Size? {
@@ -251,16 +249,11 @@ fn Ranking.is_better(self, extreme: Extreme, a: Size, b: Size) -> Bool {
   }
 }
 
-// Whether the later of two positions wins. Knowing which is later settles a tie without a second
-// comparison.
-fn Ranking.overtakes(self, extreme: Extreme, earlier: Size, later: Size) -> Bool {
-  match @ties {
-    :leftmost => @is_better(extreme, later, earlier)
-    :rightmost => not @is_better(extreme, earlier, later)
-  }
-}
-
-// Whether position a wins against position b, on whichever side that is.
+// Whether position a wins against position b, on whichever side that is. Knowing which of them a
+// tie favors settles it with one comparison, and that's chosen without a branch.
 inline fn Ranking.beats(self, extreme: Extreme, a: Size, b: Size) -> Bool {
-  a != b and @overtakes(extreme, min(a, b), max(a, b)) == (a > b)
+  is_favored = if @ties is :rightmost { a > b } else { a < b }
+  is_swapped = is_favored == (extreme is :min)
+  (x, y) = (if is_swapped { b } else { a }, if is_swapped { a } else { b })
+  @is_better(:min, x, y) != is_favored
 }

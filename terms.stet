@@ -55,7 +55,9 @@ spec fn RangeExtremes.is_widest(self, extreme: Extreme, position: Int, span: Spa
 
 // How many more times a listing will yield a position.
 pub spec fn Listing.pending(self, position: Int) -> Int {
-  @pieces.items().count(piece => piece.start <= position < piece.end)
+  @pieces.items().count(piece => piece.start <= position < piece.end) + Int(
+    @spent is some(piece) and piece.start <= position < piece.end and position != piece.winner
+  )
 }
 
 // Whether the array is sound, each piece has its real winner, and the best of those comes first.

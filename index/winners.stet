@@ -85,6 +85,29 @@ pub inline fn Winners.winner(
   @winner_of_parts(extreme, first, last, is_less, prefetch)
 }
 
+// Returns positions in first..=last, one of which is its winner, without a comparison. They're from
+// its first block, its middle and its last block. An end that can't win repeats the middle's.
+pub inline fn Winners.candidates(self, extreme: Extreme, first: Size, last: Size) -> [Size; 3] {
+  (head, tail) = (first / block_size, last / block_size)
+  if tail - head <= 1 { return [@winner_nearby(extreme, first, last); 3] }
+
+  leaders = @leaders[Int(extreme)]
+  middle = leaders.best(head + 1, tail - 1)
+  var found = [leaders.position(middle); 3]
+  if leaders.survives(head, tail - 1) {
+    found[0] = @winner_in_block(extreme, first, (head + 1) * block_size - 1)
+  }
+
+  if not leaders.survives(middle, tail) {
+    found[2] = @winner_in_block(extreme, tail * block_size, last)
+  }
+
+  found
+}
+
+// Starts to fetch the masks that a range will need if it ends near a position.
+pub inline fn Winners.prefetch(self, position: Size) { @blocks.prefetch(position / block_size) }
+
 // Returns the winner of a range that's in one block, or in two neighboring ones.
 inline fn Winners.winner_nearby(self, extreme: Extreme, first: Size, last: Size) -> Size {
   (head, tail) = (first / block_size, last / block_size)
