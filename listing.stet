@@ -1,18 +1,29 @@
 // Lists a range lazily. What's left of the range is kept as pieces, in a heap that's ordered by
 // their winners. The best piece gives up its winner, and the parts on either side of that go back
-// in.
+// in. Each step of a large heap waits for memory, so a long listing goes over to batches.
 part of range_extremes
 
 import arrays
+import hint
+
+// The heap lists this share of a range, or at least this many positions. By then it has cost about
+// as much as a pass over the whole range does.
+const heap_share = 512
+const fewest_heap_steps = 256
 
 // Yields a range's positions one by one, best first. It borrows the array that it came from.
 pub type Listing<T: Owned> {
   array: read RangeExtremes<T>,
   extreme: Extreme,
+  range: Span,
+  // How many more positions the heap is to yield.
+  heap_steps: Size,
   // The piece whose winner was yielded last. It isn't split until another position is asked for.
   spent: Piece? = none,
   // The other positions that haven't been yielded, as ranges that don't overlap.
   pieces: Heap<Piece>,
+  // Once there are batches, they have all that's left.
+  batches: Box<Batches>? = none,
 }
   claim every piece in @pieces.items() { piece.end <= @array.size() }
   claim if @spent is some(piece) { piece.end <= @array.size() }
@@ -26,10 +37,22 @@ fn RangeExtremes.listing(self, extreme: Extreme, start: Size, end: Size) -> List
   claim identical(result.array, self) and result.extreme == extreme
   tested claim if @is_sound() { result.is_sound() }
 
-  var listing = Listing { array: self, extreme, pieces: Heap() }
+  range = Span { start, end }
+  var listing = Listing {
+    array: self,
+    extreme,
+    range,
+    heap_steps: heap_steps(range),
+    pieces: Heap(),
+  }
+
   listing.pieces.reserve(16)
   if start < end { listing.add(start, end, [@winner(extreme, start, end); 3]) }
   listing
+}
+
+fn heap_steps(range: Span) -> Size {
+  max((range.end - range.start) / heap_share, fewest_heap_steps)
 }
 
 pub Listing<T> is Iterator {
@@ -56,10 +79,26 @@ pub Listing<T> is Iterator {
     }
 
     if @spent.take() is some(spent) { @split(spent) }
+    if @heap_steps == 0 { return @next_of_batches() }
+
     piece = try @pieces.pop((a, b) => @array.ranking.beats(@extreme, a.winner, b.winner))
     @spent = piece
+    @heap_steps -= 1
     piece.winner
   }
+}
+
+fn Listing.next_of_batches(edit self) -> Size? {
+  hint.no_inline()
+  if not @pieces.is_empty() {
+    var batches = Batches(@range.start, @range.end, heap_steps(@range))
+    for piece in @pieces.unordered() { batches.add(piece.start, piece.end) }
+    @pieces = Heap()
+    @batches = Box.of(batches)
+  }
+
+  edit batches = @batches else return none
+  batches.next(@array, @extreme)
 }
 
 // Puts back the parts on either side of a piece's winner. The items that both will compare are

@@ -6,7 +6,7 @@
 
 pub module
 
-part listing, terms
+part batches, listing, terms
 
 import ./index/masks { Extreme }
 import ./index/winners { Winners }
@@ -241,7 +241,7 @@ inline fn Ranking.is_less_at(self, a: Size, b: Size) -> Bool {
 inline fn Ranking.prefetch(self, slot: Int) { @items.prefetch((@first_slot - slot).abs()) }
 
 // Whether the item at a is strictly nearer to the extreme than the item at b. The claims count
-// comparisons by the calls of this, so nothing else may call is_less.
+// a query's comparisons by the calls of this, so a query mustn't call is_less any other way.
 fn Ranking.is_better(self, extreme: Extreme, a: Size, b: Size) -> Bool {
   match extreme {
     :min => @is_less(@items[a], @items[b])
@@ -252,8 +252,13 @@ fn Ranking.is_better(self, extreme: Extreme, a: Size, b: Size) -> Bool {
 // Whether position a wins against position b, on whichever side that is. Knowing which of them a
 // tie favors settles it with one comparison, and that's chosen without a branch.
 inline fn Ranking.beats(self, extreme: Extreme, a: Size, b: Size) -> Bool {
-  is_favored = if @ties is :rightmost { a > b } else { a < b }
+  is_favored = @favors(a, b)
   is_swapped = is_favored == (extreme is :min)
   (x, y) = (if is_swapped { b } else { a }, if is_swapped { a } else { b })
   @is_better(:min, x, y) != is_favored
+}
+
+// Whether position a would win a tie against position b.
+inline fn Ranking.favors(self, a: Size, b: Size) -> Bool {
+  if @ties is :rightmost { a > b } else { a < b }
 }

@@ -55,16 +55,38 @@ spec fn RangeExtremes.is_widest(self, extreme: Extreme, position: Int, span: Spa
 
 // How many more times a listing will yield a position.
 pub spec fn Listing.pending(self, position: Int) -> Int {
-  @pieces.items().count(piece => piece.start <= position < piece.end) + Int(
-    @spent is some(piece) and piece.start <= position < piece.end and position != piece.winner
-  )
+  is_in_spent = @spent is some(piece) and piece.has(position) and position != piece.winner
+  in_batches = if @batches is some(batches) { batches.pending(position) } else { 0 }
+  @pieces.items().count(piece => piece.has(position)) + Int(is_in_spent) + in_batches
 }
 
-// Whether the array is sound, each piece has its real winner, and the best of those comes first.
+spec fn Piece.has(self, position: Int) -> Bool { @start <= position < @end }
+
+spec fn Batches.pending(self, position: Int) -> Int {
+  Int(@is_left(position)) + @ready.count(other => other == position)
+}
+
+spec fn Batches.is_left(self, position: Int) -> Bool {
+  bit = position - @start
+  0 <= bit < 64 * @left.size and ((@left[bit / 64] >> (bit % 64)) & 1) != 0
+}
+
+// Whether the array is sound, each piece has its real winner, the best of those comes first, and
+// the current batch is in order.
 pub spec fn Listing.is_sound(self) -> Bool {
   @array.is_sound()
     and (every piece in @pieces.items() {
       @array.is_best(@extreme, piece.winner, piece.start, piece.end)
     })
     and is_heap(@pieces.items(), (a, b) => @array.ranking.beats(@extreme, a.winner, b.winner))
+    and if @batches is some(batches) { @array.is_in_order(@extreme, batches) } else { true }
+}
+
+// Whether each position of a batch outranks the one before it, and the first, all that are left.
+spec fn RangeExtremes.is_in_order(self, extreme: Extreme, batches: Batches) -> Bool {
+  batch = batches.ready
+  (every at in 1..batch.size { @outranks(extreme, batch[at], batch[at - 1]) })
+    and every other in batches.start..batches.end {
+      batch.size == 0 or not batches.is_left(other) or @outranks(extreme, batch[0], other)
+    }
 }

@@ -1,29 +1,41 @@
-// Checks two million items, which is more than the other tests can afford, against answers that are
-// worked out in one pass.
+// Checks up to two million items, which is more than the other tests can afford, against answers
+// that are worked out in one pass. test/optimized.sh runs it again, on the code that a user gets.
 import random
-import range_extremes { RangeExtremes }
-
-const size = 2_000_003
+import range_extremes { RangeExtremes, Span, Ties }
 
 fn main() {
+  check(wandering(2_000_003), :leftmost)
+
+  var rng = random.new(2)
+  for ties in Ties.all {
+    check(wandering(150_001), ties)
+    check(List.filled_by(150_001, _ => rng.below(10_000)), ties)
+    check(List.filled_by(150_001, position => (position - 50_000).abs() / 10_000), ties)
+  }
+}
+
+fn wandering(size: Size) -> List<Int> {
   var rng = random.new(1), height = 0
-  items = List.filled_by(size, _ => {
+  List.filled_by(size, _ => {
     height += rng.below(21) - 10
     height
   })
-
-  array = RangeExtremes.of(items)
-  check_growing_ranges(array, 17)
-  check_neighbors(array)
-  check_listing(array)
 }
 
-fn check_growing_ranges(array: RangeExtremes<Int>, start: Size) {
-  items = array.items()
+fn check(take items: List<Int>, ties: Ties) {
+  array = RangeExtremes.of(items, ties)
+  check_growing_ranges(array, ties, 17)
+  check_neighbors(array)
+  check_spans(array, ties)
+  check_listings(array, ties)
+}
+
+fn check_growing_ranges(array: RangeExtremes<Int>, ties: Ties, start: Size) {
+  (items, size) = (array.items(), array.size())
   var lowest = start, highest = start
   for last in start..size {
-    if items[last] < items[lowest] { lowest = last }
-    if items[last] > items[highest] { highest = last }
+    if items[last] < items[lowest] + Int(ties is :rightmost) { lowest = last }
+    if items[last] > items[highest] - Int(ties is :rightmost) { highest = last }
     if array.min_position(start, last + 1) != lowest { panic("wrong minimum up to {last}") }
     if array.max_position(start, last + 1) != highest { panic("wrong maximum up to {last}") }
   }
@@ -31,16 +43,45 @@ fn check_growing_ranges(array: RangeExtremes<Int>, start: Size) {
 
 fn check_neighbors(array: RangeExtremes<Int>) {
   items = array.items()
-  var rising = List<Size>()
+  var rising = List<Size>(), falling = List<Size>()
   for position, item in items {
     while rising.last() is some(top) and items[top] >= item { _ = rising.pop() }
     if array.previous_smaller(position) != rising.last() { panic("wrong neighbor of {position}") }
     rising.push(position)
   }
+
+  for position, item in reverse items {
+    while falling.last() is some(top) and items[top] <= item { _ = falling.pop() }
+    if array.next_larger(position) != falling.last() { panic("wrong neighbor of {position}") }
+    falling.push(position)
+  }
 }
 
-fn check_listing(array: RangeExtremes<Int>) {
+// An item's span starts after the item that's below it on the stack, and ends where it's popped.
+fn check_spans(array: RangeExtremes<Int>, ties: Ties) {
+  (items, size) = (array.items(), array.size())
+  var rising = List<Size>()
+  for end in 0..=size {
+    while rising.last() is some(top)
+        and (end == size or items[end] < items[top] + Int(ties is :rightmost)) {
+      _ = rising.pop()
+      start = if rising.last() is some(below) { below + 1 } else { 0 }
+      if array.span_as_min(top) != (Span { start, end }) { panic("wrong span of {top}") }
+    }
+
+    rising.push(end)
+  }
+}
+
+fn check_listings(array: RangeExtremes<Int>, ties: Ties) {
+  (items, size) = (array.items(), array.size())
   var positions = List.filled_by(size, position => Size(position))
-  positions.sort_by_int(position => array.items()[position])
+  if ties is :rightmost { positions.reverse() }
+  var inner = positions.filter(position => 17 <= position < size - 5)
+
+  positions.sort_by_int(position => items[position])
   if array.smallest_first(0, size).list() != positions { panic("the listing isn't a stable sort") }
+
+  inner.sort_by_int(position => -items[position])
+  if array.largest_first(17, size - 5).list() != inner { panic("the listing isn't a stable sort") }
 }

@@ -46,6 +46,27 @@ test "a listing agrees with a stable sort" (shape: Shape, size: Length, ties: Ti
   }
 }
 
+// The sizes lie on both sides of the change to batches, and of a second and a third batch.
+test "so does a listing that's long enough to be made in batches" {
+  size = each(256, 257, 1024, 1025, 1100, 4096, 5000)
+  items = sample(each(Shape.all), size + 70)
+  ties = each(Ties.all)
+  array = RangeExtremes.of(items, ties)
+  rising = sorted_positions(70, 70 + size, ties, position => items[position])
+  expect array.smallest_first(70, 70 + size).list() == rising
+
+  falling = sorted_positions(3, 3 + size, ties, position => -items[position])
+  expect array.largest_first(3, 3 + size).list() == falling
+}
+
+test "a listing in batches that has ended stays ended" {
+  array = RangeExtremes.of(sample(:scattered, 2000))
+  var listing = array.smallest_first(0, 2000)
+  for _ in 0..2000 { expect listing.next() is not none }
+  expect listing.next() is none
+  expect listing.next() is none
+}
+
 test "a faulty comparison still lists each position exactly once" (ties: Ties, seed: u64) {
   array = RangeExtremes(sample(:rising, 200), erratic(_, _, seed), ties)
   var rng = random.new(seed)
@@ -53,4 +74,11 @@ test "a faulty comparison still lists each position exactly once" (ties: Ties, s
   positions = List.filled_by(end - start, offset => start + offset)
   expect array.smallest_first(start, end).list().sorted() == positions
   expect array.largest_first(start, end).list().sorted() == positions
+}
+
+test "and so it does in batches" {
+  array = RangeExtremes(sample(:rising, 5000), erratic(_, _, each(1, 2, 3)), each(Ties.all))
+  positions = List.filled_by(4990, offset => 7 + offset)
+  expect array.smallest_first(7, 4997).list().sorted() == positions
+  expect array.largest_first(7, 4997).list().sorted() == positions
 }
