@@ -113,8 +113,8 @@ simd fn Listing.split(edit self, piece: Piece) {
 
 inline fn Listing.candidates(self, start: Size, end: Size) -> [Size; 3] {
   ranking = @array.ranking
-  (a, b) = (ranking.mirror(start), ranking.mirror(end - 1))
-  slots = @array.winners.candidates(@extreme, min(a, b), max(a, b))
+  range = ranking.mirror_range(start, end)
+  slots = @array.winners.candidates(@extreme, range.start, range.end - 1)
   for slot in slots { ranking.prefetch(slot) }
   arrays.map(slots, slot => ranking.mirror(slot))
 }

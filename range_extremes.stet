@@ -23,14 +23,7 @@ type Side = left | right
 //
 // The index always gives a tie to the later of two items. So it numbers them by *slots*, which are
 // their positions if ties go to the rightmost, and otherwise count from the other end.
-type Ranking<T: Owned> {
-  items: List<T>,
-  is_less: fn(T, T) -> Bool,
-  ties: Ties,
-  // The slot of position 0.
-  first_slot: Size,
-}
-  claim @first_slot == if @ties is :leftmost { max(@items.size - 1, 0) } else { 0 }
+type Ranking<T: Owned> { items: List<T>, is_less: fn(T, T) -> Bool, ties: Ties }
 
 pub type RangeExtremes<T: Owned> { ranking: Ranking<T>, winners: Winners }
   claim @winners.size == @ranking.items.size
@@ -47,8 +40,7 @@ pub fn RangeExtremes.new(
   claim identical(result.ranking.is_less, old is_less)
   tested claim if result.is_ordered() { result.is_sound() }
 
-  first_slot = if ties is :leftmost { max(items.size - 1, 0) } else { 0 }
-  ranking = Ranking { items, is_less, ties, first_slot }
+  ranking = Ranking { items, is_less, ties }
   RangeExtremes { winners: ranking.index(), ranking }
 }
 
@@ -185,15 +177,8 @@ simd fn RangeExtremes.winner(self, extreme: Extreme, start: Size, end: Size) -> 
   tested claim start <= result < end
   tested claim if @is_sound() { @is_best(extreme, result, start, end) }
 
-  (a, b) = (@ranking.mirror(start), @ranking.mirror(end - 1))
-  found = @winners.winner(
-    extreme,
-    min(a, b),
-    max(a, b),
-    (x, y) => @ranking.is_less_at(x, y),
-    slot => @ranking.prefetch(slot),
-  )
-
+  slots = @ranking.mirror_range(start, end)
+  found = @winners.winner(extreme, slots.start, slots.end - 1, (a, b) => @ranking.is_less_at(a, b))
   @ranking.mirror(found)
 }
 
@@ -219,26 +204,44 @@ simd fn RangeExtremes.span(self, extreme: Extreme, position: Size) -> Span {
   slot = @ranking.mirror(position)
   before = @winners.previous_better(extreme, slot, (a, b) => @ranking.is_less_at(a, b))
   after = @winners.next_as_good(extreme, slot, (a, b) => @ranking.is_less_at(a, b))
-  (start, end) = ((before else -1) + 1, after else @size())
-  match @ranking.ties {
-    :leftmost => Span { start: @size() - end, end: @size() - start }
-    :rightmost => Span { start, end }
-  }
+  @ranking.mirror_range((before else -1) + 1, after else @size())
 }
 
 fn Ranking.index(self) -> Winners {
-  Winners(@items.size, (a, b) => @is_less_at(a, b), slot => @prefetch(slot))
+  // Each side has code of its own, so that the build's inner loop doesn't ask about ties.
+  items = @items[..]
+  last = items.size - 1
+  match @ties {
+    :leftmost => Winners(
+      items.size,
+      (a, b) => @is_less(items[last - a], items[last - b]),
+      slot => @prefetch(slot),
+    )
+    :rightmost =>
+      Winners(items.size, (a, b) => @is_less(items[a], items[b]), slot => @prefetch(slot))
+  }
 }
 
 // Turns a position into its slot, or a slot into its position.
-inline fn Ranking.mirror(self, at: Size) -> Size { (@first_slot - at).abs() }
+inline fn Ranking.mirror(self, at: Size) -> Size {
+  if @ties is :leftmost { @items.size - 1 - at } else { at }
+}
+
+// The same for a range.
+inline fn Ranking.mirror_range(self, start: Size, end: Size) -> Span {
+  if @ties is :leftmost {
+    Span { start: @items.size - end, end: @items.size - start }
+  } else {
+    Span { start, end }
+  }
+}
 
 // This and `prefetch` take slots, for the index.
 inline fn Ranking.is_less_at(self, a: Size, b: Size) -> Bool {
   @is_better(:min, @mirror(a), @mirror(b))
 }
 
-inline fn Ranking.prefetch(self, slot: Int) { @items.prefetch((@first_slot - slot).abs()) }
+inline fn Ranking.prefetch(self, slot: Size) { @items.prefetch(@mirror(slot)) }
 
 // Whether the item at a is strictly nearer to the extreme than the item at b. The claims count
 // a query's comparisons by the calls of this, so a query mustn't call is_less any other way.

@@ -29,7 +29,7 @@ type Distance = u8 where it < scan_size
 pub fn Leaders.new(
   take offsets: List<u8>,
   beats: fn(Size, Size) -> Bool,
-  prefetch: fn(Int),
+  prefetch: fn(Size),
 ) -> Leaders {
   blocks = offsets.size
   var lasts = List.filled_by(blocks, _ => Size(blocks - 1)), survivors = List<Size>()
@@ -76,6 +76,11 @@ pub inline fn Leaders.position(self, block: Size) -> Size { block * block_size +
 // Whether a block's leader beats those of all the later blocks up to `last`.
 pub inline fn Leaders.survives(self, block: Size, last: Size) -> Bool {
   if last - block < scan_size { @distances[block] >= last - block } else { @lasts[block] >= last }
+}
+
+// Like `best`, where `last` is `first` or the block after it.
+pub inline fn Leaders.better_of_two(self, first: Size, last: Size) -> Size {
+  if @distances[first] > 0 { first } else { last }
 }
 
 // Returns the best of the blocks first..=last.

@@ -19,6 +19,7 @@ test "every run has the best block that a scan finds" {
       if ranks[last] <= ranks[scanned] { scanned = last }
       expect leaders.best(first, last) == scanned
       expect leaders.survives(first, last) == (scanned == first)
+      if last - first <= 1 { expect leaders.better_of_two(first, last) == scanned }
     }
   }
 }

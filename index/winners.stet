@@ -2,8 +2,7 @@
 // with none. A tie goes to the later position.
 //
 // It knows nothing of the items. `is_less(a, b)` compares those at two positions, and all calls on
-// one Winners must be given the same function. `prefetch` is told of a position, which may be out
-// of range, whose item is likely to be compared soon.
+// one Winners must be given the same function.
 part rivals
 
 import hint
@@ -12,16 +11,17 @@ import ./leaders { Leaders }
 import ./masks { Extreme, Masks, block_size, chunk_blocks }
 import ./search
 
-// One prefetch is taken to bring in this many items. A wrong guess only costs time.
-const prefetch_step = 8
+// Up to about this many blocks' masks stay in a processor's own cache, and are quick to read.
+const cached_blocks = 1 << 15
 
 // `leaders` has those for minimums, and then those for maximums.
 pub type Winners { pub readonly size: Size, blocks: List<Masks>, leaders: [Leaders; 2] }
 
+// `prefetch` is told of a position some time before it's compared.
 pub fn Winners.new(
   size: Size,
   is_less: pure fn(Size, Size) -> Bool,
-  prefetch: pure fn(Int),
+  prefetch: pure fn(Size),
 ) -> Winners {
   var blocks = List.filled(size.ceil_div(block_size), Masks())
   blocks.parallel_chunks(chunk_blocks, (first, edit chunk) => {
@@ -46,7 +46,7 @@ fn lead(
   size: Size,
   extreme: Extreme,
   is_less: fn(Size, Size) -> Bool,
-  prefetch: fn(Int),
+  prefetch: fn(Size),
 ) -> Leaders {
   offsets = List.filled_by(blocks.size, block => {
     u8(blocks[block].winner(extreme, 0, min(size - block * block_size, block_size) - 1))
@@ -72,17 +72,47 @@ pub inline fn Winners.winner(
   first: Size,
   last: Size,
   is_less: fn(Size, Size) -> Bool,
-  prefetch: fn(Int),
 ) -> Size {
+  // If the best of the blocks that cover the range is inside it, no mask has to be fetched.
   (head, tail) = (first / block_size, last / block_size)
-  if tail - head <= 1 { return @winner_nearby(extreme, first, last) }
-
-  // The best of the blocks that cover the range is usually inside it, and then no mask is read.
   leaders = @leaders[Int(extreme)]
-  found = leaders.position(leaders.best(head, tail))
-  if first <= found <= last { return found }
+  if tail - head <= 1 {
+    if @blocks.size > cached_blocks {
+      found = leaders.position(leaders.better_of_two(head, tail))
+      if is_within(found, first, last) { return found }
+    }
 
-  @winner_of_parts(extreme, first, last, is_less, prefetch)
+    return @winner_nearby(extreme, first, last)
+  }
+
+  found = leaders.position(leaders.best(head, tail))
+  if is_within(found, first, last) { found } else { @best_candidate(extreme, first, last, is_less) }
+}
+
+// This takes one branch where a chain of comparisons would take two.
+inline fn is_within(position: Size, first: Size, last: Size) -> Bool {
+  ((position - first) | (last - position)) >= 0
+}
+
+simd fn Winners.best_candidate(
+  self,
+  extreme: Extreme,
+  first: Size,
+  last: Size,
+  is_less: fn(Size, Size) -> Bool,
+) -> Size {
+  hint.no_inline()
+  [early, middle, late] = @candidates(extreme, first, last)
+  var best = middle
+  if late != middle {
+    best = if is_better(extreme, best, late, is_less) { best } else { late }
+  }
+
+  if early != middle {
+    best = if is_better(extreme, early, best, is_less) { early } else { best }
+  }
+
+  best
 }
 
 // Returns positions in first..=last, one of which is its winner, without a comparison. They're from
@@ -122,49 +152,6 @@ inline fn Winners.winner_nearby(self, extreme: Extreme, first: Size, last: Size)
   in_head = first + survivors.trailing_zeros()
   in_tail = @winner_in_block(extreme, tail * block_size, last)
   if survivors != 0 { in_head } else { in_tail }
-}
-
-// Compares the best of the whole blocks in the middle with the parts of blocks at either end. An
-// end is skipped if even its block's leader would lose.
-simd fn Winners.winner_of_parts(
-  self,
-  extreme: Extreme,
-  first: Size,
-  last: Size,
-  is_less: fn(Size, Size) -> Bool,
-  prefetch: fn(Int),
-) -> Size {
-  hint.no_inline()
-  (head, tail) = (first / block_size, last / block_size)
-  leaders = @leaders[Int(extreme)]
-  middle = leaders.best(head + 1, tail - 1)
-  var best = leaders.position(middle)
-  prefetch(best)
-  if not leaders.survives(middle, tail) {
-    rival = @winner_to_compare(extreme, tail * block_size, last, prefetch)
-    best = if is_better(extreme, best, rival, is_less) { best } else { rival }
-  }
-
-  if leaders.survives(head, tail - 1) {
-    rival = @winner_to_compare(extreme, first, (head + 1) * block_size - 1, prefetch)
-    best = if is_better(extreme, rival, best, is_less) { rival } else { best }
-  }
-
-  best
-}
-
-// Returns the winner of a range inside one block. All of its items are fetched along with the
-// masks, which is quicker than waiting for the masks and then for the winner's item.
-inline fn Winners.winner_to_compare(
-  self,
-  extreme: Extreme,
-  first: Size,
-  last: Size,
-  prefetch: fn(Int),
-) -> Size {
-  @blocks.prefetch(first / block_size)
-  for position in first..last + prefetch_step by prefetch_step { prefetch(position) }
-  @winner_in_block(extreme, first, last)
 }
 
 inline fn Winners.winner_in_block(self, extreme: Extreme, first: Size, last: Size) -> Size {

@@ -12,16 +12,9 @@ fn check_ranges_from(winners: Winners, items: [Int], first: Size) {
     if items[last] >= items[highest] { highest = last }
     for (extreme, scanned) in [(Extreme.min, lowest), (Extreme.max, highest)] {
       var comparisons = 0
-      found = winners.winner(
-        extreme,
-        first,
-        last,
-        (a, b) => {
-          comparisons += 1
-          items[a] < items[b]
-        },
-        _ => {},
-      )
+      found = winners.winner(extreme, first, last, (a, b) => {
+        tally(edit comparisons, items[a] < items[b])
+      })
 
       expect found == scanned and comparisons <= 2
     }

@@ -1,10 +1,10 @@
-// Checks up to two million items, which is more than the other tests can afford, against answers
+// Checks over two million items, which is more than the other tests can afford, against answers
 // that are worked out in one pass. test/optimized.sh runs it again, on the code that a user gets.
 import random
 import range_extremes { RangeExtremes, Span, Ties }
 
 fn main() {
-  check(wandering(2_000_003), :leftmost)
+  check(wandering(2_200_003), :leftmost)
 
   var rng = random.new(2)
   for ties in Ties.all {
@@ -24,20 +24,25 @@ fn wandering(size: Size) -> List<Int> {
 
 fn check(take items: List<Int>, ties: Ties) {
   array = RangeExtremes.of(items, ties)
-  check_growing_ranges(array, ties, 17)
+  check_growing_ranges(array, ties, 17, array.size())
+  for start in 0..array.size() - 200 by 211 {
+    check_growing_ranges(array, ties, start, start + 200)
+  }
+
   check_neighbors(array)
   check_spans(array, ties)
   check_listings(array, ties)
 }
 
-fn check_growing_ranges(array: RangeExtremes<Int>, ties: Ties, start: Size) {
-  (items, size) = (array.items(), array.size())
+// Checks each range that starts at `start` and ends no later than `end`.
+fn check_growing_ranges(array: RangeExtremes<Int>, ties: Ties, start: Size, end: Size) {
+  items = array.items()
   var lowest = start, highest = start
-  for last in start..size {
+  for last in start..end {
     if items[last] < items[lowest] + Int(ties is :rightmost) { lowest = last }
     if items[last] > items[highest] - Int(ties is :rightmost) { highest = last }
-    if array.min_position(start, last + 1) != lowest { panic("wrong minimum up to {last}") }
-    if array.max_position(start, last + 1) != highest { panic("wrong maximum up to {last}") }
+    if array.min_position(start, last + 1) != lowest { panic("wrong minimum of {start}..={last}") }
+    if array.max_position(start, last + 1) != highest { panic("wrong maximum of {start}..={last}") }
   }
 }
 
