@@ -8,8 +8,8 @@ import hint
 
 // The heap lists this share of a range, or at least this many positions. By then it has cost about
 // as much as a pass over the whole range does.
-const heap_share = 512
-const fewest_heap_steps = 256
+const heap_share = 128
+const fewest_heap_steps = 512
 
 // Yields a range's positions one by one, best first. It borrows the array that it came from.
 pub type Listing<T: Owned> {

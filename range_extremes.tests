@@ -14,7 +14,7 @@ test "a batch holds at most eight positions for each that was yielded, even if t
   items = List.filled_by(50_000, position => position * 7919 % spread)
   array = RangeExtremes.of(items, each(Ties.all))
   var listing = array.smallest_first(0, array.size())
-  for taken in 0..2000 {
+  for taken in 0..4000 {
     if listing.batches is some(batches) { expect batches.ready.size <= 8 * taken }
 
     expect listing.next() is not none
