@@ -32,8 +32,8 @@ type Piece { start: Size, winner: Size, end: Size }
   claim @start <= @winner < @end
 
 fn RangeExtremes.listing(self, extreme: Extreme, start: Size, end: Size) -> Listing<T> {
-  require start <= end <= @size()
-  tested claim every position: Int { result.pending(position) == Int(start <= position < end) }
+  proved require start <= end <= @size()
+  claim every position: Int { result.pending(position) == Int(start <= position < end) }
   claim identical(result.array, self) and result.extreme == extreme
   tested claim if @is_sound() { result.is_sound() }
 
@@ -104,6 +104,8 @@ fn Listing.next_of_batches(edit self) -> Size? {
 // Puts back the parts on either side of a piece's winner. The items that both will compare are
 // fetched before either needs them, so that there's only one wait for memory.
 simd fn Listing.split(edit self, piece: Piece) {
+  proved require piece.end <= @array.size()
+
   Piece { start, winner, end } = piece
   left = if start < winner { @candidates(start, winner) } else { [winner; 3] }
   right = if winner + 1 < end { @candidates(winner + 1, end) } else { [winner; 3] }
@@ -112,6 +114,9 @@ simd fn Listing.split(edit self, piece: Piece) {
 }
 
 inline fn Listing.candidates(self, start: Size, end: Size) -> [Size; 3] {
+  proved require start < end <= @array.size()
+  claim every found in result { start <= found < end }
+
   ranking = @array.ranking
   range = ranking.mirror_range(start, end)
   slots = @array.winners.candidates(@extreme, range.start, range.end - 1)
@@ -120,6 +125,8 @@ inline fn Listing.candidates(self, start: Size, end: Size) -> [Size; 3] {
 }
 
 inline fn Listing.add(edit self, start: Size, end: Size, candidates: [Size; 3]) {
+  proved require end <= @array.size() and every found in candidates { start <= found < end }
+
   ranking = @array.ranking
   var winner = candidates[1]
   for rival in [candidates[0], candidates[2]] {

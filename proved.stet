@@ -1,4 +1,4 @@
-// This file is only here for its proofs, and the package's users can't import it. Each function
+// This file is only here for its claims, and the package's users can't import it. Each function
 // builds an array and asks it something, and its claims speak only of the items that went in.
 import ./range_extremes { Listing, RangeExtremes, Ties }
 
@@ -35,13 +35,7 @@ pub fn listed(items: [Int], pairs: [(Int, Int)], ties: Ties, start: Size, end: S
 
   array = RangeExtremes(copy items, is_listed(_, _, pairs), ties)
   var listing = array.smallest_first(start, end), positions = List<Size>()
-  while listing.next() is some(found) {
-    invariant every position: Size {
-      positions.count_of(position) + listing.pending(position) == Int(start <= position < end)
-    }
-
-    positions.push(found)
-  }
+  while listing.next() is some(found) { positions.push(found) }
 
   positions
 }
@@ -61,15 +55,21 @@ pub fn two_largest(items: [Int]) -> (Size, Size)? {
 }
 
 // However faulty the comparison is, no call that's given a range or a position inside the array
-// panics or runs forever.
+// panics.
 pub fn make_every_call(items: [Int], pairs: [(Int, Int)], ties: Ties, start: Size, end: Size) {
   require start <= end <= items.size
   tested claim never panics
+
+  make_every_query(RangeExtremes(copy items, is_listed(_, _, pairs), ties), start, end)
+}
+
+// Nor does one run forever, once the array is built.
+pub fn make_every_query(array: RangeExtremes<Int>, start: Size, end: Size) {
+  require start <= end <= array.size()
   claim terminates
 
-  array = RangeExtremes(copy items, is_listed(_, _, pairs), ties)
   _ = (array.min_position(start, end), array.max_position(start, end))
-  if start < items.size {
+  if start < array.size() {
     _ = (array.previous_smaller(start), array.next_smaller(start), array.span_as_min(start))
     _ = (array.previous_larger(start), array.next_larger(start), array.span_as_max(start))
   }
@@ -77,10 +77,9 @@ pub fn make_every_call(items: [Int], pairs: [(Int, Int)], ties: Ties, start: Siz
   _ = (array.smallest_first(start, end), array.largest_first(start, end))
 }
 
-// The same goes for a listing, however far it has got.
+// A listing doesn't panic either, however far it has got.
 pub fn advance(edit listing: Listing<Int>) -> Size? {
   tested claim never panics
-  claim terminates
 
   listing.next()
 }

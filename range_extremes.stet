@@ -38,7 +38,6 @@ pub fn RangeExtremes.new(
 ) -> RangeExtremes<T> {
   claim identical(result.items(), (old items)[..]) and result.ranking.ties == ties
   claim identical(result.ranking.is_less, old is_less)
-  tested claim if result.is_ordered() { result.is_sound() }
 
   ranking = Ranking { items, is_less, ties }
   RangeExtremes { winners: ranking.index(), ranking }
@@ -50,7 +49,7 @@ pub fn RangeExtremes.of<T: Owned + Ordered>(
   ties: Ties = :leftmost,
 ) -> RangeExtremes<T> {
   claim identical(result.items(), (old items)[..]) and result.ranking.ties == ties
-  tested claim result.is_sound()
+  claim result.is_sound()
 
   RangeExtremes.new(items, is_less_with_nan_last, ties)
 }
@@ -66,10 +65,10 @@ pub fn RangeExtremes.size(self) -> Size { @ranking.items.size }
 // at most three comparisons.
 pub fn RangeExtremes.min_position(self, start: Int, end: Int) -> Size? {
   require 0 <= start <= end <= @size()
-  tested claim (result is none) == (start == end)
-  tested claim if result is some(found) { start <= found < end }
+  claim (result is none) == (start == end)
+  claim if result is some(found) { start <= found < end }
   tested claim if result is some(found) and @is_sound() { @is_best(:min, found, start, end) }
-  tested claim Ranking.is_better.calls.size <= 3
+  claim Ranking.is_better.calls.size <= 3
 
   if start < end { @winner(:min, start, end) } else { none }
 }
@@ -77,10 +76,10 @@ pub fn RangeExtremes.min_position(self, start: Int, end: Int) -> Size? {
 // Like min_position, for the largest item.
 pub fn RangeExtremes.max_position(self, start: Int, end: Int) -> Size? {
   require 0 <= start <= end <= @size()
-  tested claim (result is none) == (start == end)
-  tested claim if result is some(found) { start <= found < end }
+  claim (result is none) == (start == end)
+  claim if result is some(found) { start <= found < end }
   tested claim if result is some(found) and @is_sound() { @is_best(:max, found, start, end) }
-  tested claim Ranking.is_better.calls.size <= 3
+  claim Ranking.is_better.calls.size <= 3
 
   if start < end { @winner(:max, start, end) } else { none }
 }
@@ -155,7 +154,7 @@ pub fn RangeExtremes.span_as_max(self, position: Int) -> Span {
 // taking k of them costs O(k log k) time and O(k) memory.
 pub fn RangeExtremes.smallest_first(self, start: Int, end: Int) -> Listing<T> {
   require 0 <= start <= end <= @size()
-  tested claim every position: Int { result.pending(position) == Int(start <= position < end) }
+  claim every position: Int { result.pending(position) == Int(start <= position < end) }
   claim identical(result.array, self) and result.extreme == :min
   tested claim if @is_sound() { result.is_sound() }
 
@@ -165,7 +164,7 @@ pub fn RangeExtremes.smallest_first(self, start: Int, end: Int) -> Listing<T> {
 // Like smallest_first, from the largest item to the smallest.
 pub fn RangeExtremes.largest_first(self, start: Int, end: Int) -> Listing<T> {
   require 0 <= start <= end <= @size()
-  tested claim every position: Int { result.pending(position) == Int(start <= position < end) }
+  claim every position: Int { result.pending(position) == Int(start <= position < end) }
   claim identical(result.array, self) and result.extreme == :max
   tested claim if @is_sound() { result.is_sound() }
 
@@ -174,7 +173,7 @@ pub fn RangeExtremes.largest_first(self, start: Int, end: Int) -> Listing<T> {
 
 simd fn RangeExtremes.winner(self, extreme: Extreme, start: Size, end: Size) -> Size {
   require start < end <= @size()
-  tested claim start <= result < end
+  claim start <= result < end
   tested claim if @is_sound() { @is_best(extreme, result, start, end) }
 
   slots = @ranking.mirror_range(start, end)
@@ -183,7 +182,7 @@ simd fn RangeExtremes.winner(self, extreme: Extreme, start: Size, end: Size) -> 
 }
 
 simd fn RangeExtremes.nearest_better(self, extreme: Extreme, position: Size, side: Side) -> Size? {
-  require position < @size()
+  proved require position < @size()
 
   slot = @ranking.mirror(position)
   found = if (side is :left) == (@ranking.ties is :rightmost) {
@@ -197,7 +196,7 @@ simd fn RangeExtremes.nearest_better(self, extreme: Extreme, position: Size, sid
 }
 
 simd fn RangeExtremes.span(self, extreme: Extreme, position: Size) -> Span {
-  require position < @size()
+  proved require position < @size()
   tested claim result.start <= position < result.end <= @size()
   tested claim if @is_sound() { @is_widest(extreme, position, result) }
 

@@ -12,7 +12,7 @@ const group_size = 64
 
 pub type Leaders {
   // Where each leader is in its block.
-  offsets: List<u8>,
+  offsets: List<Place>,
   // The last block that each leader survives to.
   lasts: List<Size>,
   // The same as a distance, as far as a scan can ask. Most queries need only these and `offsets`,
@@ -21,13 +21,17 @@ pub type Leaders {
   // A sparse table: levels[k][g] is the best block of the 2^k groups that start with group g.
   levels: List<List<Size>>,
 }
+  // Whatever the comparison said, each entry is a block in the run that it stands for.
+  claim @levels.size <= 56
+  claim every depth, level in @levels { has_runs(level, 1 << depth) }
 
+pub type Place = u8 where it < block_size
 type Distance = u8 where it < scan_size
 
 // `beats(earlier, later)` says whether the earlier of two positions has a strictly better item.
 // `prefetch` is told of a position some time before it's compared.
 pub fn Leaders.new(
-  take offsets: List<u8>,
+  take offsets: List<Place>,
   beats: fn(Size, Size) -> Bool,
   prefetch: fn(Size),
 ) -> Leaders {
@@ -48,26 +52,37 @@ pub fn Leaders.new(
   var distances = List<Distance>.filled(blocks + scan_size, 0)
   for block, last in lasts { distances[block] = u8(min(last - block, scan_size - 1)) }
 
-  var leaders = Leaders { offsets, lasts, distances, levels: [] }
-  if blocks > scan_size { leaders.levels = leaders.sparse_table() }
-  leaders
+  levels = if blocks > scan_size { sparse_table(lasts, distances) } else { [] }
+  Leaders { offsets, lasts, distances, levels }
 }
 
-fn Leaders.sparse_table(self) -> List<List<Size>> {
-  blocks = @offsets.size
-  groups = List.filled_by(blocks.ceil_div(group_size), group => {
-    @scan(group * group_size, min((group + 1) * group_size, blocks) - 1)
+fn sparse_table(lasts: [Size], distances: [Distance]) -> List<List<Size>> {
+  claim result.size <= 56 and every depth, level in result { has_runs(level, 1 << depth) }
+
+  groups = List.filled_by(lasts.size.ceil_div(group_size), group => {
+    scan(distances, group * group_size, min((group + 1) * group_size, lasts.size) - 1)
   })
 
+  count = groups.size
   var levels: List<List<Size>> = [groups], width = 1
-  while width < levels[levels.size - 1].size {
-    level = levels[levels.size - 1]
-    doubled = List.filled_by(level.size - width, at => @better(level[at], level[at + width]))
-    levels.push(doubled)
+  while 2 * width <= count {
+    invariant 1 <= levels.size <= 56 and width == 1 << (levels.size - 1)
+    invariant every depth, level in levels { has_runs(level, 1 << depth) }
+
+    levels.push(doubled(levels[levels.size - 1], width, lasts))
     width *= 2
   }
 
   levels
+}
+
+// Given the best block of each run of `width` groups, returns that of each run that's twice as
+// long.
+fn doubled(level: [Size], width: Size, lasts: [Size]) -> List<Size> {
+  proved require has_runs(level, width)
+  claim has_runs(result, 2 * width)
+
+  List.filled_by(level.size - width, group => better(lasts, level[group], level[group + width]))
 }
 
 // Returns the position of a block's leader.
@@ -85,7 +100,9 @@ pub inline fn Leaders.better_of_two(self, first: Size, last: Size) -> Size {
 
 // Returns the best of the blocks first..=last.
 pub inline fn Leaders.best(self, first: Size, last: Size) -> Size {
-  if last - first < scan_size { return @scan(first, last) }
+  claim if first <= last { first <= result <= last }
+
+  if last - first < scan_size { return scan(@distances, first, last) }
 
   // The best of the groups that cover a long run is nearly always inside it.
   found = @best_of_groups(first / group_size, last / group_size)
@@ -93,15 +110,19 @@ pub inline fn Leaders.best(self, first: Size, last: Size) -> Size {
 }
 
 simd fn Leaders.best_of_parts(self, first: Size, last: Size) -> Size {
+  claim if last - first >= scan_size { first <= result <= last }
+
   hint.no_inline()
   (head, tail) = (first / group_size, last / group_size)
   middle = @best_of_groups(head + 1, tail - 1)
-  best = @better(middle, @scan(tail * group_size, last))
-  @better(@scan(first, (head + 1) * group_size - 1), best)
+  best = better(@lasts, middle, scan(@distances, tail * group_size, last))
+  better(@lasts, scan(@distances, first, (head + 1) * group_size - 1), best)
 }
 
-inline fn Leaders.scan(self, first: Size, last: Size) -> Size {
-  window = @distances[first..first + scan_size]
+inline fn scan(distances: [Distance], first: Size, last: Size) -> Size {
+  claim if first <= last < first + scan_size { first <= result <= last }
+
+  window = distances[first..first + scan_size]
   needed = u8(last - first)
   near = bitmask_x64(at => window[at] + u8(at) >= needed).trailing_zeros()
   far = bitmask_x64(at => window[64 + at] + u8(64 + at) >= needed).trailing_zeros()
@@ -110,12 +131,20 @@ inline fn Leaders.scan(self, first: Size, last: Size) -> Size {
 
 // Two runs of the table cover the groups first..=last between them.
 inline fn Leaders.best_of_groups(self, first: Size, last: Size) -> Size {
+  claim if first <= last { first * group_size <= result < (last + 1) * group_size }
+
   depth = (last + 1 - first).bit_width() - 1
+  prove if first <= last { 1 << depth <= last + 1 - first }
   level = @levels[depth]
-  @better(level[first], level[last + 1 - (1 << depth)])
+  better(@lasts, level[first], level[last + 1 - (1 << depth)])
 }
 
 // Given the best blocks of two runs that touch or overlap, returns the best of both.
-inline fn Leaders.better(self, earlier: Size, later: Size) -> Size {
-  if @lasts[earlier] >= later { earlier } else { later }
+inline fn better(lasts: [Size], earlier: Size, later: Size) -> Size {
+  if lasts[earlier] >= later { earlier } else { later }
+}
+
+// Whether each entry of a level lies inside the run of `width` groups that it stands for.
+spec fn has_runs(level: [Size], width: Int) -> Bool {
+  every group, block in level { group * group_size <= block < (group + width) * group_size }
 }

@@ -2,7 +2,7 @@ import random
 
 // Each block's leader is its first item, and `ranks` has those alone.
 fn leaders_for(ranks: [Int]) -> Leaders {
-  offsets = List.filled(ranks.size, u8(0))
+  offsets = List<Place>.filled(ranks.size, 0)
   Leaders(offsets, (a, b) => ranks[a / block_size] < ranks[b / block_size], _ => {})
 }
 

@@ -50,7 +50,7 @@ pub inline fn Masks.survivors(self, extreme: Extreme, last: Reach) -> u64 {
 
 // Returns the winner of first..=last.
 pub inline fn Masks.winner(self, extreme: Extreme, first: Offset, last: Offset) -> Int {
-  tested claim if first <= last { first <= result <= last }
+  claim if first <= last { first <= result <= last }
 
   first + ((@survivors(extreme, last) | (u64(1) << last)) >> first).trailing_zeros()
 }

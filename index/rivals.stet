@@ -57,14 +57,14 @@ simd fn Winners.next_better_after_tie(
 ) -> Size? {
   hint.no_inline()
   block = tie / block_size
-  last = min((block + 1) * block_size, @size) - 1
-  found = @winner_in_block(extreme, tie, last)
-  if is_better(extreme, found, position, is_less) {
-    return search.first_match_up_to(
-      tie,
-      found,
-      (low, high) => @winner_in_block(extreme, low, high),
-      other => is_better(extreme, other, position, is_less),
+  base = block * block_size
+  best = @blocks[block].winner(extreme, tie - base, min(@size - base, block_size) - 1)
+  if is_better(extreme, base + best, position, is_less) {
+    return base + search.first_match_up_to(
+      tie - base,
+      best,
+      (low, high) => @blocks[block].winner(extreme, low, high),
+      offset => is_better(extreme, base + offset, position, is_less),
     )
   }
 
@@ -87,11 +87,12 @@ simd fn Winners.first_match_from(
     other => matches(leaders.position(other)),
   )
 
-  search.first_match_up_to(
-    block * block_size,
-    leaders.position(block),
-    (low, high) => @winner_in_block(extreme, low, high),
-    matches,
+  base = block * block_size
+  base + search.first_match_up_to(
+    0,
+    leaders.position(block) - base,
+    (low, high) => @blocks[block].winner(extreme, low, high),
+    offset => matches(base + offset),
   )
 }
 
@@ -110,10 +111,11 @@ simd fn Winners.last_match_before(
     other => matches(leaders.position(other)),
   )
 
-  search.last_match_from(
-    leaders.position(block),
-    (block + 1) * block_size - 1,
-    (low, high) => @winner_in_block(extreme, low, high),
-    matches,
+  base = block * block_size
+  base + search.last_match_from(
+    leaders.position(block) - base,
+    block_size - 1,
+    (low, high) => @blocks[block].winner(extreme, low, high),
+    offset => matches(base + offset),
   )
 }

@@ -20,6 +20,9 @@ pub inline fn first_match(
   }
 
   while low < end {
+    invariant low > start or low >= end
+    decreases end - low
+
     high = min(low + (low - start), end)
     found = winner(low, high - 1)
     if matches(found) { return first_match_up_to(low, found, winner, matches) }
@@ -38,6 +41,9 @@ pub inline fn first_match_up_to(
 ) -> Size {
   var low = start, found = known
   while found - low > few {
+    invariant start <= low and found <= known
+    decreases found - low
+
     middle = (low + found) / 2
     nearer = winner(low, middle)
     if matches(nearer) { found = nearer } else { low = middle + 1 }
@@ -59,6 +65,9 @@ pub inline fn last_match(
   }
 
   while high > 0 {
+    invariant high < end or high == 0
+    decreases high
+
     low = max(high - (end - high), 0)
     found = winner(low, high - 1)
     if matches(found) { return last_match_from(found, high - 1, winner, matches) }
@@ -77,6 +86,9 @@ pub inline fn last_match_from(
 ) -> Size {
   var found = known, high = last
   while high - found > few {
+    invariant known <= found and high <= last
+    decreases high - found
+
     middle = (found + high + 1) / 2
     nearer = winner(middle, high)
     if matches(nearer) { found = nearer } else { high = middle - 1 }

@@ -7,7 +7,7 @@ part rivals
 
 import hint
 import parallel
-import ./leaders { Leaders }
+import ./leaders { Leaders, Place }
 import ./masks { Extreme, Masks, block_size, chunk_blocks }
 import ./search
 
@@ -23,6 +23,8 @@ pub fn Winners.new(
   is_less: pure fn(Size, Size) -> Bool,
   prefetch: pure fn(Size),
 ) -> Winners {
+  claim result.size == size
+
   var blocks = List.filled(size.ceil_div(block_size), Masks())
   blocks.parallel_chunks(chunk_blocks, (first, edit chunk) => {
     masks.fill(edit chunk, first * block_size, size, is_less)
@@ -49,7 +51,7 @@ fn lead(
   prefetch: fn(Size),
 ) -> Leaders {
   offsets = List.filled_by(blocks.size, block => {
-    u8(blocks[block].winner(extreme, 0, min(size - block * block_size, block_size) - 1))
+    Place(blocks[block].winner(extreme, 0, min(size - block * block_size, block_size) - 1))
   })
 
   Leaders(offsets, (a, b) => is_better(extreme, a, b, is_less), prefetch)
@@ -73,6 +75,8 @@ pub inline fn Winners.winner(
   last: Size,
   is_less: fn(Size, Size) -> Bool,
 ) -> Size {
+  claim if first <= last { first <= result <= last }
+
   // If the best of the blocks that cover the range is inside it, no mask has to be fetched.
   (head, tail) = (first / block_size, last / block_size)
   leaders = @leaders[Int(extreme)]
@@ -91,6 +95,8 @@ pub inline fn Winners.winner(
 
 // This takes one branch where a chain of comparisons would take two.
 inline fn is_within(position: Size, first: Size, last: Size) -> Bool {
+  claim result == (first <= position <= last)
+
   ((position - first) | (last - position)) >= 0
 }
 
@@ -101,6 +107,8 @@ simd fn Winners.best_candidate(
   last: Size,
   is_less: fn(Size, Size) -> Bool,
 ) -> Size {
+  claim if first <= last { first <= result <= last }
+
   hint.no_inline()
   [early, middle, late] = @candidates(extreme, first, last)
   var best = middle
@@ -118,6 +126,10 @@ simd fn Winners.best_candidate(
 // Returns positions in first..=last, one of which is its winner, without a comparison. They're from
 // its first block, its middle and its last block. An end that can't win repeats the middle's.
 pub inline fn Winners.candidates(self, extreme: Extreme, first: Size, last: Size) -> [Size; 3] {
+  claim if first <= last {
+    every found in result { first <= found <= last }
+  }
+
   (head, tail) = (first / block_size, last / block_size)
   if tail - head <= 1 { return [@winner_nearby(extreme, first, last); 3] }
 
@@ -140,11 +152,10 @@ pub inline fn Winners.prefetch(self, position: Size) { @blocks.prefetch(position
 
 // Returns the winner of a range that's in one block, or in two neighboring ones.
 inline fn Winners.winner_nearby(self, extreme: Extreme, first: Size, last: Size) -> Size {
+  claim if first <= last and last / block_size - first / block_size <= 1 { first <= result <= last }
+
   (head, tail) = (first / block_size, last / block_size)
-  (from, to) = (first % block_size, last % block_size)
-  if head == tail {
-    return head * block_size + @blocks[head].winner(extreme, from, to)
-  }
+  if head == tail { return @winner_in_block(extreme, first, last) }
 
   // Both are worked out, so that the processor needn't wait for the masks to know what comes next.
   survivors =
@@ -155,6 +166,8 @@ inline fn Winners.winner_nearby(self, extreme: Extreme, first: Size, last: Size)
 }
 
 inline fn Winners.winner_in_block(self, extreme: Extreme, first: Size, last: Size) -> Size {
+  claim if first <= last and first / block_size == last / block_size { first <= result <= last }
+
   block = first / block_size
   block * block_size + @blocks[block].winner(extreme, first % block_size, last % block_size)
 }
