@@ -69,3 +69,43 @@ test "a faulty comparison still gives a position in the range" (ties: Ties, seed
     }
   }
 }
+
+// This size needs two chunks of the build, and the table of groups.
+test "a faulty comparison keeps every query of a large array within its limits" {
+  seed: u64 = each(1, 2)
+  array = RangeExtremes(sample(:rising, 17_000), erratic(_, _, seed), each(Ties.all))
+  var rng = random.new(seed)
+  for position in 0..array.size() by 7 {
+    (start, end) = random_range(edit rng, array.size())
+    if array.max_position(start, end) is some(found) { expect start <= found < end }
+
+    span = array.span_as_min(position)
+    expect span.start <= position < span.end <= array.size()
+
+    // Each item is its own position.
+    if array.previous_smaller(position) is some(other) {
+      expect other < position and erratic(other, position, seed)
+    }
+
+    if array.next_larger(position) is some(other) {
+      expect position < other < array.size() and erratic(position, other, seed)
+    }
+  }
+}
+
+data Trade { time: Int, price: F64 }
+
+fn is_cheaper(a: Trade, b: Trade) -> Bool { a.price < b.price }
+
+test "records with a comparison of their own agree with a scan of their keys" {
+  cents = sample(each(Shape.scattered, Shape.wandering), 20_000)
+  trades = List.filled_by(cents.size, time => Trade { time, price: F64(cents[time]) / 100.0 })
+  array = RangeExtremes(trades, is_cheaper, :rightmost)
+  var rng = random.new(1)
+  for _ in 0..300 {
+    start = rng.below(cents.size)
+    end = start + 1 + rng.below(min([30, 5000, cents.size][rng.below(3)], cents.size - start))
+    expect array.min_position(start, end) == scan_for_min(cents, start, end, :rightmost)
+    expect array.max_position(start, end) == scan_for_max(cents, start, end, :rightmost)
+  }
+}
