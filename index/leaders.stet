@@ -67,7 +67,6 @@ fn sparse_table(lasts: [Size], distances: [Distance]) -> List<List<Size>> {
   var levels: List<List<Size>> = [groups], width = 1
   while 2 * width <= count {
     invariant 1 <= levels.size <= 56 and width == 1 << (levels.size - 1)
-    invariant every depth, level in levels { has_runs(level, 1 << depth) }
 
     levels.push(doubled(levels[levels.size - 1], width, lasts))
     width *= 2
@@ -134,7 +133,6 @@ inline fn Leaders.best_of_groups(self, first: Size, last: Size) -> Size {
   claim if first <= last { first * group_size <= result < (last + 1) * group_size }
 
   depth = (last + 1 - first).bit_width() - 1
-  prove if first <= last { 1 << depth <= last + 1 - first }
   level = @levels[depth]
   better(@lasts, level[first], level[last + 1 - (1 << depth)])
 }

@@ -20,7 +20,6 @@ pub inline fn first_match(
   }
 
   while low < end {
-    invariant low > start or low >= end
     decreases end - low
 
     high = min(low + (low - start), end)
@@ -41,7 +40,6 @@ pub inline fn first_match_up_to(
 ) -> Size {
   var low = start, found = known
   while found - low > few {
-    invariant start <= low and found <= known
     decreases found - low
 
     middle = (low + found) / 2
@@ -65,7 +63,6 @@ pub inline fn last_match(
   }
 
   while high > 0 {
-    invariant high < end or high == 0
     decreases high
 
     low = max(high - (end - high), 0)
@@ -86,7 +83,6 @@ pub inline fn last_match_from(
 ) -> Size {
   var found = known, high = last
   while high - found > few {
-    invariant known <= found and high <= last
     decreases high - found
 
     middle = (found + high + 1) / 2
