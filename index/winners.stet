@@ -112,15 +112,27 @@ simd fn Winners.best_candidate(
   hint.no_inline()
   [early, middle, late] = @candidates(extreme, first, last)
   var best = middle
-  if late != middle {
-    best = if is_better(extreme, best, late, is_less) { best } else { late }
-  }
-
-  if early != middle {
-    best = if is_better(extreme, early, best, is_less) { early } else { best }
-  }
-
+  if late != middle { best = @better(extreme, best, late, is_less) }
+  if early != middle { best = @better(extreme, early, best, is_less) }
   best
+}
+
+// Returns the better of two candidates, which between them beat all that's in between. If they're
+// close, as they always are in sorted items, the masks spare a wait for the items.
+inline fn Winners.better(
+  self,
+  extreme: Extreme,
+  earlier: Size,
+  later: Size,
+  is_less: fn(Size, Size) -> Bool,
+) -> Size {
+  claim if earlier <= later { earlier <= result <= later }
+
+  if later / block_size - earlier / block_size <= 1 {
+    return @winner_nearby(extreme, earlier, later)
+  }
+
+  if is_better(extreme, earlier, later, is_less) { earlier } else { later }
 }
 
 // Returns positions in first..=last, one of which is its winner, without a comparison. They're from
