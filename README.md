@@ -39,11 +39,20 @@ Every answer is a position in `items()`. A range includes its start and not its 
 | `span_as_min(position)`, `span_as_max(position)` | The widest range whose `min_position` or `max_position` is this position. It stops at an equal item that wins the tie. | log of its length |
 | `smallest_first(start, end)`, `largest_first(start, end)` | An iterator over the range's positions, best first. Tied items come from the side that wins ties. | k log k for the first k |
 
-Each position has a 32-bit mask that describes the order within its block of 32, and a sparse table holds the winners of runs of blocks. There's a set for minimums and one for maximums, which together add about 16 bytes to each item in an array of millions. Strictly, the table takes (n / 32) log n to build.
+Each block of 64 items has eight bit masks, which describe the order within it and how far into the next block each item stays the best. Each block also has a winner for minimums and one for maximums, and a sparse table holds the best of long runs of those. That adds about 1.4 bytes to each item, so most queries stay in the processor's cache, and compare nothing. Strictly, the table takes (n / 4096) log n to build.
 
-With a million random Ints, building took about 25 ms, a minimum 15 to 50 ns, a nearest smaller item 15 to 20 ns, and a range's ten smallest under 1 µs. To put the whole of a long range in order, sort it, which is faster than listing it. bench/main.stet measures your own machine: build it with `stet build bench/main.stet -o tmp/bench`, and run `tmp/bench 1000000`.
+A listing that has yielded 1/128 of its range, and at least 512 positions, works out the rest in sorted batches. The one call that starts a batch passes over the whole range, so the cost in the table is for all k together, and not for each call. Building a large array, and making a large batch, use all the cores that are idle.
+
+With a million random Ints on four cores, building took about 10 ms, a minimum 12 to 60 ns, a nearest smaller item 10 to 20 ns, a range's ten smallest about 1 µs, and listing them all about 110 ns each. bench/main.stet measures your own machine: build it with `stet build bench/main.stet -o tmp/bench`, and run `tmp/bench 1000000`. bench/load.stet is the mixed load that the package was tuned on.
 
 ## What's proved
+Whatever the comparison says, as long as it returns:
+- A minimum or maximum calls it at most three times, and is inside the range. It's none exactly when the range is empty.
+- Once the array is built, no minimum, maximum, nearest item or span takes forever.
+
+The proofs are checked for Int items with any comparison. For F64, they also show that `of` makes a proper comparison, NaNs included. Other types run the same code.
+
+## What's only tested
 If the comparison is a proper one (a strict weak order):
 - A minimum or maximum is the position that a full scan would find, with ties going to the chosen side.
 - No item that's nearer than the nearest smaller or larger one is smaller or larger too, and the answer is none only if there's no such item.
@@ -51,15 +60,12 @@ If the comparison is a proper one (a strict weak order):
 - Each position that a listing yields is better than all that are still to come, or wins the tie.
 
 Whatever the comparison says, as long as it returns:
-- A minimum or maximum calls it at most three times, and is inside the range. It's none exactly when the range is empty.
-- A nearest smaller or larger item is on the side that was asked for, and the comparison does call it smaller or larger.
+- A nearest smaller or larger item is on the side that was asked for, and the comparison does call it smaller or larger. A span has its own item in it.
 - A listing yields each position of its range exactly once, and no other.
-- No call with a range or a position inside the array panics or runs forever, short of running out of memory.
+- No call with a range or a position inside the array panics, short of running out of memory. Building and listing come to an end.
 
-The proofs are checked for Int items with any comparison. For F64, they also show that `of` makes a proper comparison, NaNs included, and check `max_position`. Other types run the same code, and Text and tuples are only tested. terms.stet defines the claims' words, and proved.stet has the claims about several calls.
-
-## What's only tested
-- The costs, apart from the three comparisons. Tests count the comparisons of building and of a search, and the pieces that a listing keeps. The times are only measured.
+Those are `tested claim`s, apart from the last sentence. terms.stet defines their words, and proved.stet has the ones about several calls. These are tested too:
+- The costs, apart from the three comparisons. Tests count the comparisons of building and of a search, and the pieces and the batch that a listing keeps. The times are only measured.
 - A range or a position outside the array is refused. That's checked on every call.
 
-The tests also compare every call with a plain scan or sort, and test/large.stet checks minimums, maximums, `previous_smaller` and a listing on two million items.
+The tests compare every call with a plain scan or sort, mostly on Ints, and minimums and maximums on records, Text and tuples too. test/large.stet checks each kind of call on over two million items, and test/optimized.sh runs that with the vector code.

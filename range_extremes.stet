@@ -151,7 +151,7 @@ pub fn RangeExtremes.span_as_max(self, position: Int) -> Span {
 
 // Lists the positions of start..end from the smallest item to the largest. Tied items come from
 // left to right, or from right to left if ties go to the rightmost. However long the range is,
-// taking k of them costs O(k log k) time and O(k) memory.
+// taking k of them costs O(k log k) time in all, and O(k) memory.
 pub fn RangeExtremes.smallest_first(self, start: Int, end: Int) -> Listing<T> {
   require 0 <= start <= end <= @size()
   claim every position: Int { result.pending(position) == Int(start <= position < end) }
