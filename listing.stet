@@ -3,9 +3,6 @@
 // in. Each step of a large heap waits for memory, so a long listing goes over to batches.
 part of range_extremes
 
-import arrays
-import hint
-
 // The heap lists this share of a range, or at least this many positions. By then it has cost about
 // as much as a pass over the whole range does.
 const heap_share = 128
@@ -89,7 +86,6 @@ pub Listing<T> is Iterator {
 }
 
 fn Listing.next_of_batches(edit self) -> Size? {
-  hint.no_inline()
   if not @pieces.is_empty() {
     var batches = Batches(@range.start, @range.end, heap_steps(@range))
     for piece in @pieces.unordered() { batches.add(piece.start, piece.end) }
@@ -121,7 +117,7 @@ inline fn Listing.candidates(self, start: Size, end: Size) -> [Size; 3] {
   range = ranking.mirror_range(start, end)
   slots = @array.winners.candidates(@extreme, range.start, range.end - 1)
   for slot in slots { ranking.prefetch(slot) }
-  arrays.map(slots, slot => ranking.mirror(slot))
+  [ranking.mirror(slots[0]), ranking.mirror(slots[1]), ranking.mirror(slots[2])]
 }
 
 inline fn Listing.add(edit self, start: Size, end: Size, candidates: [Size; 3]) {

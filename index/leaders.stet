@@ -2,7 +2,6 @@
 //
 // A block's *leader* is the winner of that block, and it survives until a later leader is as good.
 // So the best block of a run is the first whose leader survives to the run's last block.
-import hint
 import masks { bitmask_x64 }
 import ./masks as block_masks { block_size }
 
@@ -111,7 +110,6 @@ pub inline fn Leaders.best(self, first: Size, last: Size) -> Size {
 simd fn Leaders.best_of_parts(self, first: Size, last: Size) -> Size {
   claim if last - first >= scan_size { first <= result <= last }
 
-  hint.no_inline()
   (head, tail) = (first / group_size, last / group_size)
   middle = @best_of_groups(head + 1, tail - 1)
   best = better(@lasts, middle, scan(@distances, tail * group_size, last))

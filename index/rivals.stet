@@ -55,7 +55,6 @@ simd fn Winners.next_better_after_tie(
   tie: Size,
   is_less: fn(Size, Size) -> Bool,
 ) -> Size? {
-  hint.no_inline()
   block = tie / block_size
   base = block * block_size
   best = @blocks[block].winner(extreme, tie - base, min(@size - base, block_size) - 1)
@@ -78,7 +77,6 @@ simd fn Winners.first_match_from(
   start_block: Size,
   matches: fn(Size) -> Bool,
 ) -> Size? {
-  hint.no_inline()
   leaders = @leaders[Int(extreme)]
   block = try search.first_match(
     start_block,
@@ -103,7 +101,6 @@ simd fn Winners.last_match_before(
   end_block: Size,
   matches: fn(Size) -> Bool,
 ) -> Size? {
-  hint.no_inline()
   leaders = @leaders[Int(extreme)]
   block = try search.last_match(
     end_block,

@@ -5,7 +5,6 @@
 // one Winners must be given the same function.
 part rivals
 
-import hint
 import parallel
 import ./leaders { Leaders, Place }
 import ./masks { Extreme, Masks, block_size, chunk_blocks }
@@ -109,7 +108,6 @@ simd fn Winners.best_candidate(
 ) -> Size {
   claim if first <= last { first <= result <= last }
 
-  hint.no_inline()
   [early, middle, late] = @candidates(extreme, first, last)
   var best = middle
   if late != middle { best = @better(extreme, best, late, is_less) }
