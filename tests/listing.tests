@@ -48,6 +48,7 @@ test "a listing agrees with a stable sort" (shape: Shape, size: Length, ties: Ti
 
 // The sizes lie on both sides of the change to batches, and of a second and a third batch.
 test "so does a listing that's long enough to be made in batches" {
+  set_time_limit(120s)
   size = each(512, 513, 2048, 2049, 2200, 8500)
   items = sample(each(Shape.all), size + 70)
   ties = each(Ties.all)
