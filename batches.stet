@@ -169,9 +169,9 @@ inline fn Ranking.unbeaten(self, extreme: Extreme, first: Size, limit: Size) -> 
   (row, item) = (@items[first..first + 64], @items[limit])
   is_favored = @favors(first, limit)
   answers = if is_favored == (extreme is :min) {
-    bitmask_x64(at => @is_less(item, row[at]))
+    bitmask_x64(at => @comparison.is_less(item, row[at]))
   } else {
-    bitmask_x64(at => @is_less(row[at], item))
+    bitmask_x64(at => @comparison.is_less(row[at], item))
   }
 
   if is_favored { ~answers } else { answers }

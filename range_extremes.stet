@@ -8,6 +8,7 @@ pub module
 
 part batches, listing, terms
 
+import ./comparison { Comparison }
 import ./index/masks { Extreme }
 import ./index/winners { Winners }
 
@@ -23,7 +24,7 @@ type Side = left | right
 //
 // The index always gives a tie to the later of two items. So it numbers them by *slots*, which are
 // their positions if ties go to the rightmost, and otherwise count from the other end.
-type Ranking<T: Owned> { items: List<T>, is_less: fn(T, T) -> Bool, ties: Ties }
+type Ranking<T: Owned> { items: List<T>, comparison: Comparison<T>, ties: Ties }
 
 pub type RangeExtremes<T: Owned> { ranking: Ranking<T>, winners: Winners }
   claim @winners.size == @ranking.items.size
@@ -37,9 +38,9 @@ pub fn RangeExtremes.new(
   ties: Ties = :leftmost,
 ) -> RangeExtremes<T> {
   claim identical(result.items(), (old items)[..]) and result.ranking.ties == ties
-  claim identical(result.ranking.is_less, old is_less)
+  claim identical(result.ranking.comparison, Comparison(old is_less))
 
-  ranking = Ranking { items, is_less, ties }
+  ranking = Ranking { items, comparison: Comparison(is_less), ties }
   RangeExtremes { winners: ranking.index(), ranking }
 }
 
@@ -68,7 +69,7 @@ pub fn RangeExtremes.min_position(self, start: Int, end: Int) -> Size? {
   claim (result is none) == (start == end)
   claim if result is some(found) { start <= found < end }
   tested claim if result is some(found) and @is_sound() { @is_best(:min, found, start, end) }
-  claim Ranking.is_better.calls.size <= 3
+  claim Comparison.is_less.calls.size <= 3
 
   if start < end { @winner(:min, start, end) } else { none }
 }
@@ -79,7 +80,7 @@ pub fn RangeExtremes.max_position(self, start: Int, end: Int) -> Size? {
   claim (result is none) == (start == end)
   claim if result is some(found) { start <= found < end }
   tested claim if result is some(found) and @is_sound() { @is_best(:max, found, start, end) }
-  claim Ranking.is_better.calls.size <= 3
+  claim Comparison.is_less.calls.size <= 3
 
   if start < end { @winner(:max, start, end) } else { none }
 }
@@ -213,11 +214,14 @@ fn Ranking.index(self) -> Winners {
   match @ties {
     :leftmost => Winners(
       items.size,
-      (a, b) => @is_less(items[last - a], items[last - b]),
+      (a, b) => @comparison.is_less(items[last - a], items[last - b]),
       slot => @prefetch(slot),
     )
-    :rightmost =>
-      Winners(items.size, (a, b) => @is_less(items[a], items[b]), slot => @prefetch(slot))
+    :rightmost => Winners(
+      items.size,
+      (a, b) => @comparison.is_less(items[a], items[b]),
+      slot => @prefetch(slot),
+    )
   }
 }
 
@@ -242,12 +246,11 @@ inline fn Ranking.is_less_at(self, a: Size, b: Size) -> Bool {
 
 inline fn Ranking.prefetch(self, slot: Size) { @items.prefetch(@mirror(slot)) }
 
-// Whether the item at a is strictly nearer to the extreme than the item at b. The claims count
-// a query's comparisons by the calls of this, so a query mustn't call is_less any other way.
+// Whether the item at a is strictly nearer to the extreme than the item at b.
 fn Ranking.is_better(self, extreme: Extreme, a: Size, b: Size) -> Bool {
   match extreme {
-    :min => @is_less(@items[a], @items[b])
-    :max => @is_less(@items[b], @items[a])
+    :min => @comparison.is_less(@items[a], @items[b])
+    :max => @comparison.is_less(@items[b], @items[a])
   }
 }
 

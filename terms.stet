@@ -4,7 +4,7 @@ part of range_extremes
 
 // Whether the comparison is a proper one for these items, as a sort needs it to be.
 pub spec fn RangeExtremes.is_ordered(self) -> Bool {
-  is_strict_weak_order(@ranking.items, (a, b) => @ranking.is_less(a, b))
+  is_strict_weak_order(@ranking.items, (a, b) => @ranking.comparison.is_less(a, b))
 }
 
 // Whether the answers can be relied on. The type claims that the index was built with the array's
@@ -14,8 +14,8 @@ pub spec fn RangeExtremes.is_sound(self) -> Bool { @is_ordered() }
 // Whether the item at a is strictly smaller than the item at b, or for :max, strictly larger.
 spec fn RangeExtremes.exceeds(self, extreme: Extreme, a: Int, b: Int) -> Bool {
   0 <= a < @size() and 0 <= b < @size() and match extreme {
-    :min => @ranking.is_less(@items()[a], @items()[b])
-    :max => @ranking.is_less(@items()[b], @items()[a])
+    :min => @ranking.comparison.is_less(@items()[a], @items()[b])
+    :max => @ranking.comparison.is_less(@items()[b], @items()[a])
   }
 }
 

@@ -1,0 +1,8 @@
+// Holds the user's comparison where no other module can reach it. So a claim that counts the calls
+// of `Comparison.is_less` counts all of the user's.
+
+pub type Comparison<T: Owned> { function: fn(T, T) -> Bool }
+
+pub fn Comparison.new(take function: fn(T, T) -> Bool) -> Comparison<T> { Comparison { function } }
+
+pub inline fn Comparison.is_less(self, a: T, b: T) -> Bool { @function(a, b) }
