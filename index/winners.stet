@@ -7,7 +7,7 @@ part rivals
 
 import parallel
 import ./leaders { Leaders, Place }
-import ./masks { Extreme, Masks, block_size, chunk_blocks }
+import ./masks { Extreme, Masks, block_size, chunk_blocks, is_better }
 import ./search
 
 // Up to about this many blocks' masks stay in a processor's own cache, and are quick to read.
@@ -54,16 +54,6 @@ fn lead(
   })
 
   Leaders(offsets, (a, b) => is_better(extreme, a, b, is_less), prefetch)
-}
-
-// Whether the item at a is strictly nearer to the extreme than the item at b.
-pub inline fn is_better(
-  extreme: Extreme,
-  a: Size,
-  b: Size,
-  is_less: fn(Size, Size) -> Bool,
-) -> Bool {
-  if extreme is :min { is_less(a, b) } else { is_less(b, a) }
 }
 
 // Returns the winner of first..=last. Call it from a `simd fn`, or its scan will be slow.
