@@ -1,4 +1,4 @@
-// What counting a word's zeros says about its bits. None of this is compiled.
+// What counting a word's zeros says about its bits.
 
 // Finds the lowest bit that's set, from `start` up.
 pub proof fn lowest_from(word: u64, start: Int) {
@@ -8,4 +8,12 @@ pub proof fn lowest_from(word: u64, start: Int) {
 
   claim if (word >> start) == 0 { found == start + 64 } else { has_bit(word, found) }
   claim every bit in 0..64 { not (start <= bit < found and has_bit(word, bit)) }
+}
+
+// Returns the lowest bit that's set, or 64 if none is.
+pub inline fn lowest(word: u64) -> Int {
+  claim 0 <= result <= 64 and (result == 64 or has_bit(word, result))
+  claim every bit in 0..64 { bit >= result or not has_bit(word, bit) }
+
+  word.trailing_zeros()
 }

@@ -2,8 +2,12 @@
 //
 // A block's *leader* is the winner of that block, and it survives until a later leader is as good.
 // So the best block of a run is the first whose leader survives to the run's last block.
+part leader_terms
+
 import masks { bitmask_x64 }
-import ./masks as block_masks { block_size }
+import ./masks as block_masks { Extreme, block_size, is_better }
+import ./bits
+import ./orders { Order }
 
 // A run of up to this many blocks is scanned. A longer one is looked up in a table of groups.
 const scan_size = 128
@@ -20,27 +24,71 @@ pub type Leaders {
   // A sparse table: levels[k][g] is the best block of the 2^k groups that start with group g.
   levels: List<List<Size>>,
 }
-  // Whatever the comparison said, each entry is a block in the run that it stands for.
-  claim @levels.size <= 56
-  claim every depth, level in @levels { has_runs(level, 1 << depth) }
+  // Whatever the comparison said, the distances and the table agree with `lasts`.
+  claim @lasts.size == @offsets.size and are_nested(@lasts) and are_distances(@distances, @lasts)
+  claim if @lasts.size > scan_size { is_table(@levels, @lasts) } else { @levels.size == 0 }
 
 pub type Place = u8 where it < block_size
 type Distance = u8 where it < scan_size
 
-// `beats(earlier, later)` says whether the earlier of two positions has a strictly better item.
 // `prefetch` is told of a position some time before it's compared.
 pub fn Leaders.new(
   take offsets: List<Place>,
-  beats: fn(Size, Size) -> Bool,
+  extreme: Extreme,
+  is_less: fn(Size, Size) -> Bool,
   prefetch: fn(Size),
+  order: ProofOnly<Order> = orders.unknown(),
 ) -> Leaders {
+  spec is_exact = order.is_of(is_less)
+    and order.is_proper()
+    and every block, offset in old offsets { block * block_size + offset < order.size() }
+
+  claim result.offsets == old offsets
+  claim if is_exact { result.follows(order, extreme) }
+
+  lasts = find_lasts(offsets, extreme, is_less, prefetch, order)
+  var distances = List<Distance>.filled(lasts.size + scan_size, 0)
+  for block, last in lasts {
+    invariant every done in 0..block { distances[done] == min(lasts[done] - done, scan_size - 1) }
+
+    distances[block] = u8(min(last - block, scan_size - 1))
+  }
+
+  levels = if lasts.size > scan_size { sparse_table(lasts, distances) } else { [] }
+  Leaders { offsets, lasts, distances, levels }
+}
+
+fn find_lasts(
+  offsets: [Place],
+  extreme: Extreme,
+  is_less: fn(Size, Size) -> Bool,
+  prefetch: fn(Size),
+  order: ProofOnly<Order>,
+) -> List<Size> {
+  spec is_exact = order.is_of(is_less)
+    and order.is_proper()
+    and every block, offset in offsets { block * block_size + offset < order.size() }
+
+  claim result.size == offsets.size and are_nested(result)
+  claim if is_exact { are_lasts(result, offsets, order, extreme, offsets.size) }
+
   blocks = offsets.size
   var lasts = List.filled_by(blocks, _ => Size(blocks - 1)), survivors = List<Size>()
   for block, offset in offsets {
+    invariant lasts.size == blocks
+      and are_nested(lasts)
+      and are_survivors(survivors, lasts, offsets, block)
+    invariant if is_exact { are_lasts(lasts, offsets, order, extreme, block) }
+
     if offsets.get(block + 16) is some(ahead) { prefetch((block + 16) * block_size + ahead) }
 
     leader = block * block_size + offset
-    while survivors.last() is some(earlier) and not beats(earlier, leader) {
+    while survivors.last() is some(earlier) and not is_better(extreme, earlier, leader, is_less) {
+      invariant lasts.size == blocks
+        and are_nested(lasts)
+        and are_survivors(survivors, lasts, offsets, block)
+      invariant if is_exact { are_lasts(lasts, offsets, order, extreme, block) }
+
       lasts[earlier / block_size] = block - 1
       _ = survivors.pop()
     }
@@ -48,24 +96,23 @@ pub fn Leaders.new(
     survivors.push(leader)
   }
 
-  var distances = List<Distance>.filled(blocks + scan_size, 0)
-  for block, last in lasts { distances[block] = u8(min(last - block, scan_size - 1)) }
-
-  levels = if blocks > scan_size { sparse_table(lasts, distances) } else { [] }
-  Leaders { offsets, lasts, distances, levels }
+  lasts
 }
 
 fn sparse_table(lasts: [Size], distances: [Distance]) -> List<List<Size>> {
-  claim result.size <= 56 and every depth, level in result { has_runs(level, 1 << depth) }
+  proved require are_nested(lasts) and are_distances(distances, lasts)
+  claim is_table(result, lasts)
 
   groups = List.filled_by(lasts.size.ceil_div(group_size), group => {
-    scan(distances, group * group_size, min((group + 1) * group_size, lasts.size) - 1)
+    scan(distances, lasts, group * group_size, min((group + 1) * group_size, lasts.size) - 1)
   })
 
+  prove is_level(groups, 1, lasts)
   count = groups.size
   var levels: List<List<Size>> = [groups], width = 1
   while 2 * width <= count {
     invariant 1 <= levels.size <= 56 and width == 1 << (levels.size - 1)
+    invariant every depth, level in levels { is_level(level, 1 << depth, lasts) }
 
     levels.push(doubled(levels[levels.size - 1], width, lasts))
     width *= 2
@@ -77,8 +124,8 @@ fn sparse_table(lasts: [Size], distances: [Distance]) -> List<List<Size>> {
 // Given the best block of each run of `width` groups, returns that of each run that's twice as
 // long.
 fn doubled(level: [Size], width: Size, lasts: [Size]) -> List<Size> {
-  proved require has_runs(level, width)
-  claim has_runs(result, 2 * width)
+  proved require are_nested(lasts) and is_level(level, width, lasts) and 0 < width < level.size
+  claim is_level(result, 2 * width, lasts)
 
   List.filled_by(level.size - width, group => better(lasts, level[group], level[group + width]))
 }
@@ -88,19 +135,24 @@ pub inline fn Leaders.position(self, block: Size) -> Size { block * block_size +
 
 // Whether a block's leader beats those of all the later blocks up to `last`.
 pub inline fn Leaders.survives(self, block: Size, last: Size) -> Bool {
+  claim if block < @size() { result == (@last(block) >= last) }
+
   if last - block < scan_size { @distances[block] >= last - block } else { @lasts[block] >= last }
 }
 
 // Like `best`, where `last` is `first` or the block after it.
 pub inline fn Leaders.better_of_two(self, first: Size, last: Size) -> Size {
+  claim if first <= last <= first + 1 and last < @size() { @is_best(result, first, last) }
+
   if @distances[first] > 0 { first } else { last }
 }
 
 // Returns the best of the blocks first..=last.
 pub inline fn Leaders.best(self, first: Size, last: Size) -> Size {
   claim if first <= last { first <= result <= last }
+  claim if first <= last < @size() { @is_best(result, first, last) }
 
-  if last - first < scan_size { return scan(@distances, first, last) }
+  if last - first < scan_size { return scan(@distances, @lasts, first, last) }
 
   // The best of the groups that cover a long run is nearly always inside it.
   found = @best_of_groups(first / group_size, last / group_size)
@@ -109,28 +161,42 @@ pub inline fn Leaders.best(self, first: Size, last: Size) -> Size {
 
 simd fn Leaders.best_of_parts(self, first: Size, last: Size) -> Size {
   claim if last - first >= scan_size { first <= result <= last }
+  claim if last - first >= scan_size and last < @size() { @is_best(result, first, last) }
 
   (head, tail) = (first / group_size, last / group_size)
   middle = @best_of_groups(head + 1, tail - 1)
-  best = better(@lasts, middle, scan(@distances, tail * group_size, last))
-  better(@lasts, scan(@distances, first, (head + 1) * group_size - 1), best)
+  best = better(@lasts, middle, scan(@distances, @lasts, tail * group_size, last))
+  better(@lasts, scan(@distances, @lasts, first, (head + 1) * group_size - 1), best)
 }
 
-inline fn scan(distances: [Distance], first: Size, last: Size) -> Size {
+inline fn scan(distances: [Distance], _lasts: [Size], first: Size, last: Size) -> Size {
   claim if first <= last < first + scan_size { first <= result <= last }
+  claim if are_nested(_lasts)
+      and are_distances(distances, _lasts)
+      and first <= last < min(first + scan_size, _lasts.size) {
+    is_first_survivor(_lasts, result, first, last)
+  }
 
   window = distances[first..first + scan_size]
   needed = u8(last - first)
-  near = bitmask_x64(at => window[at] + u8(at) >= needed).trailing_zeros()
-  far = bitmask_x64(at => window[64 + at] + u8(64 + at) >= needed).trailing_zeros()
-  first + near + if near == 64 { far } else { 0 }
+  near = bits.lowest(bitmask_x64(at => window[at] + u8(at) >= needed))
+  far = bits.lowest(bitmask_x64(at => window[64 + at] + u8(64 + at) >= needed))
+  prove every at in 0..near { window[at] + at < needed }
+  prove every at in 0..far { window[64 + at] + 64 + at < needed }
+  found = first + near + if near == 64 { far } else { 0 }
+  prove every block in first..found { distances[block] + block < last }
+  found
 }
 
 // Two runs of the table cover the groups first..=last between them.
 inline fn Leaders.best_of_groups(self, first: Size, last: Size) -> Size {
   claim if first <= last { first * group_size <= result < (last + 1) * group_size }
+  claim if first <= last {
+    @is_best(result, first * group_size, min((last + 1) * group_size, @size()) - 1)
+  }
 
   depth = (last + 1 - first).bit_width() - 1
+  prove if first <= last { (1 << depth) <= last + 1 - first < 2 * (1 << depth) }
   level = @levels[depth]
   better(@lasts, level[first], level[last + 1 - (1 << depth)])
 }
@@ -138,9 +204,4 @@ inline fn Leaders.best_of_groups(self, first: Size, last: Size) -> Size {
 // Given the best blocks of two runs that touch or overlap, returns the best of both.
 inline fn better(lasts: [Size], earlier: Size, later: Size) -> Size {
   if lasts[earlier] >= later { earlier } else { later }
-}
-
-// Whether each entry of a level lies inside the run of `width` groups that it stands for.
-spec fn has_runs(level: [Size], width: Int) -> Bool {
-  every group, block in level { group * group_size <= block < (group + width) * group_size }
 }

@@ -53,7 +53,7 @@ fn lead(
     Place(blocks[block].winner(extreme, 0, min(size - block * block_size, block_size) - 1))
   })
 
-  Leaders(offsets, (a, b) => is_better(extreme, a, b, is_less), prefetch)
+  Leaders(offsets, extreme, is_less, prefetch)
 }
 
 // Returns the winner of first..=last. Call it from a `simd fn`, or its scan will be slow.
