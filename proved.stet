@@ -4,7 +4,7 @@ import ./range_extremes { Listing, RangeExtremes, Ties }
 
 pub fn leftmost_min(items: [Int], start: Size, end: Size) -> Size? {
   require start < end <= items.size
-  tested claim result is some(found)
+  claim result is some(found)
     and start <= found < end
     and (every other in start..found { items[other] > items[found] })
     and every other in found..end { items[other] >= items[found] }
@@ -15,7 +15,7 @@ pub fn leftmost_min(items: [Int], start: Size, end: Size) -> Size? {
 // No number is larger than the answer, and a NaN is never passed over.
 pub fn rightmost_max(items: [F64], start: Size, end: Size) -> Size? {
   require start < end <= items.size
-  tested claim result is some(found)
+  claim result is some(found)
     and start <= found < end
     and (every other in start..end { not items[other] > items[found] })
     and (every other in start..end { items[found].is_nan() or not items[other].is_nan() })

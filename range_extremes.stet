@@ -6,10 +6,11 @@
 
 pub module
 
-part batches, listing, terms
+part batches, lemmas, listing, terms
 
 import ./comparison { Comparison }
 import ./index/masks { Extreme }
+import ./index/orders { Order }
 import ./index/winners { Winners }
 
 // Which of several equally good items wins.
@@ -28,7 +29,9 @@ type Ranking<T: Owned> { items: List<T>, comparison: Comparison<T>, ties: Ties }
 
 pub type RangeExtremes<T: Owned> { ranking: Ranking<T>, winners: Winners }
   claim @winners.size == @ranking.items.size
-  claim identical(@winners, @ranking.index())
+  // The index was built from these items, with this comparison.
+  claim @ranking.has_order(@winners.order) and @winners.has_reaches()
+  claim @winners.is_right() or not @winners.order.is_proper()
 
 // Freezes the items. `is_less(a, b)` says whether a is strictly smaller than b, so write it with
 // `<` and not `<=`. Two items are tied if neither is less than the other.
@@ -68,7 +71,7 @@ pub fn RangeExtremes.min_position(self, start: Int, end: Int) -> Size? {
   require 0 <= start <= end <= @size()
   claim (result is none) == (start == end)
   claim if result is some(found) { start <= found < end }
-  tested claim if result is some(found) and @is_sound() { @is_best(:min, found, start, end) }
+  claim if result is some(found) and @is_sound() { @is_best(:min, found, start, end) }
   claim Comparison.is_less.calls.size <= 3
 
   if start < end { @winner(:min, start, end) } else { none }
@@ -79,7 +82,7 @@ pub fn RangeExtremes.max_position(self, start: Int, end: Int) -> Size? {
   require 0 <= start <= end <= @size()
   claim (result is none) == (start == end)
   claim if result is some(found) { start <= found < end }
-  tested claim if result is some(found) and @is_sound() { @is_best(:max, found, start, end) }
+  claim if result is some(found) and @is_sound() { @is_best(:max, found, start, end) }
   claim Comparison.is_less.calls.size <= 3
 
   if start < end { @winner(:max, start, end) } else { none }
@@ -175,10 +178,15 @@ pub fn RangeExtremes.largest_first(self, start: Int, end: Int) -> Listing<T> {
 simd fn RangeExtremes.winner(self, extreme: Extreme, start: Size, end: Size) -> Size {
   require start < end <= @size()
   claim start <= result < end
-  tested claim if @is_sound() { @is_best(extreme, result, start, end) }
+  claim if @is_sound() { @is_best(extreme, result, start, end) }
 
+  proof index_is_right(self)
   slots = @ranking.mirror_range(start, end)
   found = @winners.winner(extreme, slots.start, slots.end - 1, (a, b) => @ranking.is_less_at(a, b))
+  proof if @is_sound() {
+    winner_is_best(self, extreme, @ranking.slot(found), start, end)
+  }
+
   @ranking.mirror(found)
 }
 
@@ -208,19 +216,26 @@ simd fn RangeExtremes.span(self, extreme: Extreme, position: Size) -> Span {
 }
 
 fn Ranking.index(self) -> Winners {
+  claim result.size == @items.size
+  claim @has_order(result.order) and result.has_reaches()
+  claim result.is_right() or not result.order.is_proper()
+
   // Each side has code of its own, so that the build's inner loop doesn't ask about ties.
   items = @items[..]
   last = items.size - 1
+  order: ProofOnly<Order> = proof_only(@order())
   match @ties {
     :leftmost => Winners(
       items.size,
       (a, b) => @comparison.is_less(items[last - a], items[last - b]),
       slot => @prefetch(slot),
+      order,
     )
     :rightmost => Winners(
       items.size,
       (a, b) => @comparison.is_less(items[a], items[b]),
       slot => @prefetch(slot),
+      order,
     )
   }
 }

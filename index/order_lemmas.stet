@@ -77,11 +77,30 @@ pub proof fn first_survivor_wins(
 ) {
   require order.is_proper(), 0 <= first <= found <= last < order.size()
   require order.none_reach(extreme, first, found, last), order.reach(extreme, found) >= last
-  decreases found - first
   claim order.wins(extreme, found, first, last)
 
+  reach_follows_scores(order, extreme, found)
+  winner_extends(order, extreme, found, first, found, last)
+}
+
+// The winner of start..=last also wins against earlier items that don't survive to `last`.
+pub proof fn winner_extends(
+  order: Order,
+  extreme: Extreme,
+  winner: Int,
+  first: Int,
+  start: Int,
+  last: Int,
+) {
+  require order.is_proper(), 0 <= first <= start, last < order.size()
+  require order.none_reach(extreme, first, start, last), order.wins(extreme, winner, start, last)
+  decreases start - first
+  claim order.wins(extreme, winner, first, last)
+
   reach_follows_scores(order, extreme, first)
-  if first < found { first_survivor_wins(order, extreme, found, first + 1, last) }
+  if first < start {
+    winner_extends(order, extreme, winner, first + 1, start, last)
+  }
 }
 
 // An item survives for as long as any that it reaches does.

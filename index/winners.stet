@@ -3,43 +3,66 @@
 //
 // It knows nothing of the items. `is_less(a, b)` compares those at two positions, and all calls on
 // one Winners must be given the same function.
-part rivals
+part rivals, winner_terms
 
 import parallel
-import ./leaders { Leaders, Place }
+import ./bits
+import ./leaders { Leaders, Place, best_prevails }
 import ./masks { Extreme, Masks, block_size, chunk_blocks, is_better }
+import ./orders { Order }
 import ./search
 
 // Up to about this many blocks' masks stay in a processor's own cache, and are quick to read.
 const cached_blocks = 1 << 15
 
-// `leaders` has those for minimums, and then those for maximums.
-pub type Winners { pub readonly size: Size, blocks: List<Masks>, leaders: [Leaders; 2] }
+pub type Winners {
+  pub readonly size: Size,
+  blocks: List<Masks>,
+  // Those for minimums, and then those for maximums.
+  leaders: [Leaders; 2],
+  // The answers of the comparison that it was built with.
+  pub readonly order: ProofOnly<Order>,
+}
+  claim @blocks.size == block_count(@size) and every leaders in @leaders { fit(leaders, @size) }
 
 // `prefetch` is told of a position some time before it's compared.
 pub fn Winners.new(
   size: Size,
   is_less: pure fn(Size, Size) -> Bool,
   prefetch: pure fn(Size),
+  order: ProofOnly<Order> = orders.unknown(),
 ) -> Winners {
+  spec is_exact = order.is_of(is_less) and order.size() == size
+
   claim result.size == size
+  claim identical(result.order, order)
+  claim if is_exact {
+    result.has_reaches() and (result.is_right() or not order.is_proper())
+  }
 
   var blocks = List.filled(size.ceil_div(block_size), Masks())
   blocks.parallel_chunks(chunk_blocks, (first, edit chunk) => {
-    masks.fill(edit chunk, first * block_size, size, is_less)
+    invariant if is_exact {
+      every done in 0..min(first, blocks.size) { blocks[done].describes(order, done * block_size) }
+    }
+
+    masks.fill(edit chunk, first * block_size, size, is_less, order)
   })
 
   // Threads cost more than they save on a small array.
   (lows, highs) = if blocks.size <= chunk_blocks {
-    (lead(blocks, size, :min, is_less, prefetch), lead(blocks, size, :max, is_less, prefetch))
+    (
+      lead(blocks, size, :min, is_less, prefetch, order),
+      lead(blocks, size, :max, is_less, prefetch, order),
+    )
   } else {
     parallel.both_complete(
-      () => lead(blocks, size, :min, is_less, prefetch),
-      () => lead(blocks, size, :max, is_less, prefetch),
+      () => lead(blocks, size, :min, is_less, prefetch, order),
+      () => lead(blocks, size, :max, is_less, prefetch, order),
     )
   }
 
-  Winners { size, blocks, leaders: [lows, highs] }
+  Winners { size, blocks, leaders: [lows, highs], order }
 }
 
 fn lead(
@@ -48,12 +71,40 @@ fn lead(
   extreme: Extreme,
   is_less: fn(Size, Size) -> Bool,
   prefetch: fn(Size),
+  order: ProofOnly<Order>,
 ) -> Leaders {
+  spec is_exact =
+    order.is_of(is_less) and order.size() == size and order.is_proper() and describe(blocks, order)
+
+  proved require blocks.size == block_count(size)
+  claim fit(result, size)
+  claim if is_exact { are_leaders(result, order, extreme) }
+
   offsets = List.filled_by(blocks.size, block => {
     Place(blocks[block].winner(extreme, 0, min(size - block * block_size, block_size) - 1))
   })
 
-  Leaders(offsets, extreme, is_less, prefetch)
+  prove if is_exact {
+    every block, offset in offsets {
+      order.wins(extreme, block * block_size + offset, block * block_size, block_last(block, size))
+    }
+  } by {
+    prove every block, offset in offsets {
+      order.wins(extreme, block * block_size + offset, block * block_size, block_last(block, size))
+    } by {
+      first_recorded_wins(
+        blocks[block],
+        order,
+        extreme,
+        block * block_size,
+        block * block_size + offset,
+        block * block_size,
+        block_last(block, size),
+      )
+    }
+  }
+
+  Leaders(offsets, extreme, is_less, prefetch, order)
 }
 
 // Returns the winner of first..=last. Call it from a `simd fn`, or its scan will be slow.
@@ -65,20 +116,27 @@ pub inline fn Winners.winner(
   is_less: fn(Size, Size) -> Bool,
 ) -> Size {
   claim if first <= last { first <= result <= last }
+  claim if @covers(first, last) and @order.is_of(is_less) {
+    @order.wins(extreme, result, first, last)
+  }
 
   // If the best of the blocks that cover the range is inside it, no mask has to be fetched.
   (head, tail) = (first / block_size, last / block_size)
   leaders = @leaders[Int(extreme)]
   if tail - head <= 1 {
     if @blocks.size > cached_blocks {
-      found = leaders.position(leaders.better_of_two(head, tail))
+      best = leaders.better_of_two(head, tail)
+      proof if @covers(first, last) { best_leader_wins(self, extreme, best, head, tail) }
+      found = leaders.position(best)
       if is_within(found, first, last) { return found }
     }
 
     return @winner_nearby(extreme, first, last)
   }
 
-  found = leaders.position(leaders.best(head, tail))
+  best = leaders.best(head, tail)
+  proof if @covers(first, last) { best_leader_wins(self, extreme, best, head, tail) }
+  found = leaders.position(best)
   if is_within(found, first, last) { found } else { @best_candidate(extreme, first, last, is_less) }
 }
 
@@ -97,6 +155,9 @@ simd fn Winners.best_candidate(
   is_less: fn(Size, Size) -> Bool,
 ) -> Size {
   claim if first <= last { first <= result <= last }
+  claim if @covers(first, last) and @order.is_of(is_less) {
+    @order.wins(extreme, result, first, last)
+  }
 
   [early, middle, late] = @candidates(extreme, first, last)
   var best = middle
@@ -115,6 +176,9 @@ inline fn Winners.better(
   is_less: fn(Size, Size) -> Bool,
 ) -> Size {
   claim if earlier <= later { earlier <= result <= later }
+  claim if @covers(earlier, later) and @order.is_of(is_less) {
+    @order.prevails(extreme, result, earlier) and @order.prevails(extreme, result, later)
+  }
 
   if later / block_size - earlier / block_size <= 1 {
     return @winner_nearby(extreme, earlier, later)
@@ -130,11 +194,26 @@ pub inline fn Winners.candidates(self, extreme: Extreme, first: Size, last: Size
     every found in result { first <= found <= last }
   }
 
+  claim if first <= last { result[0] <= result[1] <= result[2] }
+  claim if @covers(first, last) {
+    every other in first..last + 1 {
+      @order.prevails(extreme, result[0], other)
+        or @order.prevails(extreme, result[1], other)
+        or @order.prevails(extreme, result[2], other)
+    }
+  }
+
   (head, tail) = (first / block_size, last / block_size)
   if tail - head <= 1 { return [@winner_nearby(extreme, first, last); 3] }
 
   leaders = @leaders[Int(extreme)]
   middle = leaders.best(head + 1, tail - 1)
+
+  // An end that's left out is one that the middle's best block would be the best of too.
+  spec low = if leaders.last(head) >= tail - 1 { head + 1 } else { head }
+  spec high = if leaders.last(middle) >= tail { tail } else { tail - 1 }
+  proof if @covers(first, last) { best_leader_wins(self, extreme, middle, low, high) }
+
   var found = [leaders.position(middle); 3]
   if leaders.survives(head, tail - 1) {
     found[0] = @winner_in_block(extreme, first, (head + 1) * block_size - 1)
@@ -152,22 +231,44 @@ pub inline fn Winners.prefetch(self, position: Size) { @blocks.prefetch(position
 
 // Returns the winner of a range that's in one block, or in two neighboring ones.
 inline fn Winners.winner_nearby(self, extreme: Extreme, first: Size, last: Size) -> Size {
-  claim if first <= last and last / block_size - first / block_size <= 1 { first <= result <= last }
+  claim if first <= last and are_near(first, last) { first <= result <= last }
+  claim if @covers(first, last) and are_near(first, last) {
+    @order.wins(extreme, result, first, last)
+  }
 
   (head, tail) = (first / block_size, last / block_size)
   if head == tail { return @winner_in_block(extreme, first, last) }
 
   // Both are worked out, so that the processor needn't wait for the masks to know what comes next.
-  survivors =
-    @blocks[head].survivors(extreme, block_size + last % block_size) >> (first % block_size)
+  all_survivors = @blocks[head].survivors(extreme, block_size + last % block_size)
+  proof bits.lowest_from(all_survivors, first % block_size)
+  survivors = all_survivors >> (first % block_size)
   in_head = first + survivors.trailing_zeros()
   in_tail = @winner_in_block(extreme, tail * block_size, last)
+  proof if @covers(first, last) and are_near(first, last) {
+    masks_tell(self, extreme, head, last)
+    if survivors != 0 {
+      orders.first_survivor_wins(@order, extreme, in_head, first, last)
+    } else {
+      orders.winner_extends(@order, extreme, in_tail, first, tail * block_size, last)
+    }
+  }
+
   if survivors != 0 { in_head } else { in_tail }
 }
 
 inline fn Winners.winner_in_block(self, extreme: Extreme, first: Size, last: Size) -> Size {
   claim if first <= last and first / block_size == last / block_size { first <= result <= last }
+  claim if @covers(first, last) and first / block_size == last / block_size {
+    @order.wins(extreme, result, first, last)
+  }
 
   block = first / block_size
-  block * block_size + @blocks[block].winner(extreme, first % block_size, last % block_size)
+  base = block * block_size
+  found = base + @blocks[block].winner(extreme, first % block_size, last % block_size)
+  proof if @covers(first, last) and block == last / block_size {
+    first_recorded_wins(@blocks[block], @order, extreme, base, found, first, last)
+  }
+
+  found
 }

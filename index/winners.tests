@@ -49,7 +49,14 @@ test "building takes fewer than three comparisons for each item and each extreme
   var comparisons = 0, blocks = List.filled(chunk_blocks, Masks())
   masks.fill(edit blocks, 0, size, (a, b) => tally(edit comparisons, items[a] < items[b]))
   for extreme in Extreme.all {
-    _ = lead(blocks, size, extreme, (a, b) => tally(edit comparisons, items[a] < items[b]), _ => {})
+    _ = lead(
+      blocks,
+      size,
+      extreme,
+      (a, b) => tally(edit comparisons, items[a] < items[b]),
+      _ => {},
+      orders.unknown(),
+    )
   }
 
   expect comparisons < 2 * 3 * size

@@ -1,0 +1,96 @@
+// What makes an index right, and what follows from that. None of this is compiled.
+part of winners
+
+// Whether the masks have each item's reach. That holds for a faulty comparison too.
+pub spec fn Winners.has_reaches(self) -> Bool {
+  @order.size() == @size and describe(@blocks, @order)
+}
+
+// Whether the comparison is a proper one, and the whole index agrees with it.
+pub spec fn Winners.is_right(self) -> Bool {
+  @has_reaches()
+    and @order.is_proper()
+    and are_leaders(@leaders[0], @order, :min)
+    and are_leaders(@leaders[1], @order, :max)
+}
+
+// Whether a query of first..=last can be relied on.
+spec fn Winners.covers(self, first: Int, last: Int) -> Bool {
+  @is_right() and 0 <= first <= last < @size
+}
+
+spec fn describe(blocks: [Masks], order: Order) -> Bool {
+  every block, masks in blocks { masks.describes(order, block * block_size) }
+}
+
+spec fn are_leaders(leaders: Leaders, order: Order, extreme: Extreme) -> Bool {
+  opaque
+  leaders.follows(order, extreme) and every block in 0..leaders.size() {
+    order.wins(extreme, leaders.leader(block), block * block_size, block_last(block, order.size()))
+  }
+}
+
+// Whether there's a leader for each block, and it's one of the items.
+spec fn fit(leaders: Leaders, size: Int) -> Bool {
+  leaders.size() == block_count(size)
+    and every block in 0..leaders.size() { leaders.leader(block) < size }
+}
+
+spec fn block_count(size: Int) -> Int { (size + block_size - 1) / block_size }
+
+spec fn block_last(block: Int, size: Int) -> Int { min((block + 1) * block_size, size) - 1 }
+
+spec fn are_near(first: Int, last: Int) -> Bool { last / block_size - first / block_size <= 1 }
+
+// The leader of the best block of a run wins all of that run's items.
+proof fn best_leader_wins(winners: Winners, extreme: Extreme, best: Int, head: Int, tail: Int) {
+  spec (order, leaders) = (winners.order, winners.leaders[Int(extreme)])
+  spec (first, last) = (head * block_size, block_last(tail, winners.size))
+
+  require winners.is_right(), leaders.is_best(best, head, tail)
+
+  claim order.wins(extreme, leaders.leader(best), first, last)
+
+  unfold are_leaders(leaders, order, extreme)
+  best_prevails(leaders, order, extreme, best, head, tail)
+  prove every other in first..last + 1 { order.prevails(extreme, leaders.leader(best), other) } by {
+    prove order.prevails(extreme, leaders.leader(other / block_size), other)
+  }
+}
+
+// A block's masks say which of its items survive to a position in that block or the next.
+proof fn masks_tell(winners: Winners, extreme: Extreme, block: Int, last: Int) {
+  spec base = block * block_size
+
+  require winners.has_reaches(), 0 <= base <= last < winners.size, last <= base + masks.farthest
+
+  claim every item in base..min(last, base + block_size) {
+    (winners.order.reach(extreme, item) >= last)
+      == (winners.blocks[block].recorded(extreme, item - base) >= last - base)
+  }
+
+  unfold winners.blocks[block].describes(winners.order, base)
+}
+
+// A range inside a block is won by the first item that the masks say survives to its end.
+proof fn first_recorded_wins(
+  block: Masks,
+  order: Order,
+  extreme: Extreme,
+  base: Int,
+  found: Int,
+  first: Int,
+  last: Int,
+) {
+  require order.is_proper(), block.describes(order, base)
+  require 0 <= base <= first <= found <= last < min(base + block_size, order.size())
+  require found == last or block.recorded(extreme, found - base) >= last - base
+  require every offset in first - base..found - base {
+    block.recorded(extreme, offset) < last - base
+  }
+
+  claim order.wins(extreme, found, first, last)
+
+  unfold block.describes(order, base)
+  orders.first_survivor_wins(order, extreme, found, first, last)
+}

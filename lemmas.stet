@@ -1,0 +1,64 @@
+// Carries what the index proves about slots and scores over to positions and the user's comparison.
+// None of this is compiled.
+part of range_extremes
+
+spec fn Ranking.slot(self, position: Int) -> Int {
+  if @ties is :leftmost { @items.size - 1 - position } else { position }
+}
+
+// The comparison's answer for every two slots.
+spec fn Ranking.order(self) -> Order {
+  slots = if @ties is :leftmost { @items.reversed() } else { @items }
+  Order { answers: slots.map(a => slots.map(b => @comparison.is_less(a, b))) }
+}
+
+spec fn Ranking.has_order(self, order: Order) -> Bool {
+  order.size() == @items.size and every a in 0..@items.size {
+    every b in 0..@items.size {
+      order.is_less(a, b) == @comparison.is_less(@items[@slot(a)], @items[@slot(b)])
+    }
+  }
+}
+
+// The lower a position's score is, the nearer its item is to the extreme.
+spec fn RangeExtremes.score(self, extreme: Extreme, position: Int) -> Int {
+  @winners.order.score(extreme, @ranking.slot(position))
+}
+
+// Whether a has the lower score, or wins the tie. Unlike `outranks`, this is plainly an order.
+spec fn RangeExtremes.precedes(self, extreme: Extreme, a: Int, b: Int) -> Bool {
+  a != b and @winners.order.prevails(extreme, @ranking.slot(a), @ranking.slot(b))
+}
+
+proof fn index_is_right<T: Owned>(array: RangeExtremes<T>) {
+  claim if array.is_sound() { array.winners.is_right() }
+
+  if array.is_sound() { orders.strict_weak_is_proper(array.winners.order) }
+}
+
+proof fn scores_agree<T: Owned>(array: RangeExtremes<T>, extreme: Extreme, a: Int, b: Int) {
+  require array.is_sound(), 0 <= a < array.size(), 0 <= b < array.size()
+  claim array.exceeds(extreme, a, b) == (array.score(extreme, a) < array.score(extreme, b))
+  claim array.exceeds(extreme, b, a) == (array.score(extreme, b) < array.score(extreme, a))
+  claim array.outranks(extreme, a, b) == array.precedes(extreme, a, b)
+
+  index_is_right(array)
+  orders.scores_decide(array.winners.order, array.ranking.slot(a), array.ranking.slot(b))
+  orders.scores_decide(array.winners.order, array.ranking.slot(b), array.ranking.slot(a))
+}
+
+proof fn winner_is_best<T: Owned>(
+  array: RangeExtremes<T>,
+  extreme: Extreme,
+  found: Int,
+  start: Int,
+  end: Int,
+) {
+  require array.is_sound(), 0 <= start <= found < end <= array.size()
+  require every other in start..end { other == found or array.precedes(extreme, found, other) }
+  claim array.is_best(extreme, found, start, end)
+
+  prove every other in start..end { other == found or array.outranks(extreme, found, other) } by {
+    scores_agree(array, extreme, found, other)
+  }
+}
