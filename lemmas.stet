@@ -47,6 +47,22 @@ proof fn scores_agree<T: Owned>(array: RangeExtremes<T>, extreme: Extreme, a: In
   orders.scores_decide(array.winners.order, array.ranking.slot(b), array.ranking.slot(a))
 }
 
+proof fn scores_agree_around<T: Owned>(array: RangeExtremes<T>, extreme: Extreme, position: Int) {
+  require 0 <= position < array.size()
+  claim if array.is_sound() { array.winners.is_right() }
+  claim every other in 0..array.size() {
+    if array.is_sound() {
+      array.exceeds(extreme, other, position)
+          == (array.score(extreme, other) < array.score(extreme, position))
+        and array.outranks(extreme, position, other) == array.precedes(extreme, position, other)
+    }
+  } by {
+    scores_agree(array, extreme, position, other)
+  }
+
+  index_is_right(array)
+}
+
 proof fn winner_is_best<T: Owned>(
   array: RangeExtremes<T>,
   extreme: Extreme,

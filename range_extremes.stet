@@ -92,8 +92,8 @@ pub fn RangeExtremes.max_position(self, start: Int, end: Int) -> Size? {
 // one. This and the next three take time logarithmic in the distance that they search.
 pub fn RangeExtremes.previous_smaller(self, position: Int) -> Size? {
   require 0 <= position < @size()
-  tested claim if result is some(found) { found < position and @exceeds(:min, found, position) }
-  tested claim if @is_sound() {
+  claim if result is some(found) { found < position and @exceeds(:min, found, position) }
+  claim if @is_sound() {
     @none_exceeds(:min, (result else -1) + 1, position, position)
   }
 
@@ -103,8 +103,8 @@ pub fn RangeExtremes.previous_smaller(self, position: Int) -> Size? {
 // Returns the nearest position on the right whose item is strictly smaller.
 pub fn RangeExtremes.next_smaller(self, position: Int) -> Size? {
   require 0 <= position < @size()
-  tested claim if result is some(found) { found > position and @exceeds(:min, found, position) }
-  tested claim if @is_sound() {
+  claim if result is some(found) { found > position and @exceeds(:min, found, position) }
+  claim if @is_sound() {
     @none_exceeds(:min, position + 1, result else @size(), position)
   }
 
@@ -114,8 +114,8 @@ pub fn RangeExtremes.next_smaller(self, position: Int) -> Size? {
 // Returns the nearest position on the left whose item is strictly larger.
 pub fn RangeExtremes.previous_larger(self, position: Int) -> Size? {
   require 0 <= position < @size()
-  tested claim if result is some(found) { found < position and @exceeds(:max, found, position) }
-  tested claim if @is_sound() {
+  claim if result is some(found) { found < position and @exceeds(:max, found, position) }
+  claim if @is_sound() {
     @none_exceeds(:max, (result else -1) + 1, position, position)
   }
 
@@ -125,8 +125,8 @@ pub fn RangeExtremes.previous_larger(self, position: Int) -> Size? {
 // Returns the nearest position on the right whose item is strictly larger.
 pub fn RangeExtremes.next_larger(self, position: Int) -> Size? {
   require 0 <= position < @size()
-  tested claim if result is some(found) { found > position and @exceeds(:max, found, position) }
-  tested claim if @is_sound() {
+  claim if result is some(found) { found > position and @exceeds(:max, found, position) }
+  claim if @is_sound() {
     @none_exceeds(:max, position + 1, result else @size(), position)
   }
 
@@ -138,8 +138,8 @@ pub fn RangeExtremes.next_larger(self, position: Int) -> Size? {
 // It takes time logarithmic in the range's length.
 pub fn RangeExtremes.span_as_min(self, position: Int) -> Span {
   require 0 <= position < @size()
-  tested claim result.start <= position < result.end <= @size()
-  tested claim if @is_sound() { @is_widest(:min, position, result) }
+  claim result.start <= position < result.end <= @size()
+  claim if @is_sound() { @is_widest(:min, position, result) }
 
   @span(:min, position)
 }
@@ -147,8 +147,8 @@ pub fn RangeExtremes.span_as_min(self, position: Int) -> Span {
 // Like span_as_min, for the widest range that has the item as its maximum.
 pub fn RangeExtremes.span_as_max(self, position: Int) -> Span {
   require 0 <= position < @size()
-  tested claim result.start <= position < result.end <= @size()
-  tested claim if @is_sound() { @is_widest(:max, position, result) }
+  claim result.start <= position < result.end <= @size()
+  claim if @is_sound() { @is_widest(:max, position, result) }
 
   @span(:max, position)
 }
@@ -192,7 +192,19 @@ simd fn RangeExtremes.winner(self, extreme: Extreme, start: Size, end: Size) -> 
 
 simd fn RangeExtremes.nearest_better(self, extreme: Extreme, position: Size, side: Side) -> Size? {
   proved require position < @size()
+  claim if result is some(found) {
+    @exceeds(extreme, found, position)
+      and if side is :left { found < position } else { found > position }
+  }
 
+  claim if @is_sound() {
+    match side {
+      :left => @none_exceeds(extreme, (result else -1) + 1, position, position)
+      :right => @none_exceeds(extreme, position + 1, result else @size(), position)
+    }
+  }
+
+  proof scores_agree_around(self, extreme, position)
   slot = @ranking.mirror(position)
   found = if (side is :left) == (@ranking.ties is :rightmost) {
     @winners.previous_better(extreme, slot, (a, b) => @ranking.is_less_at(a, b))
@@ -206,9 +218,10 @@ simd fn RangeExtremes.nearest_better(self, extreme: Extreme, position: Size, sid
 
 simd fn RangeExtremes.span(self, extreme: Extreme, position: Size) -> Span {
   proved require position < @size()
-  tested claim result.start <= position < result.end <= @size()
-  tested claim if @is_sound() { @is_widest(extreme, position, result) }
+  claim result.start <= position < result.end <= @size()
+  claim if @is_sound() { @is_widest(extreme, position, result) }
 
+  proof scores_agree_around(self, extreme, position)
   slot = @ranking.mirror(position)
   before = @winners.previous_better(extreme, slot, (a, b) => @ranking.is_less_at(a, b))
   after = @winners.next_as_good(extreme, slot, (a, b) => @ranking.is_less_at(a, b))

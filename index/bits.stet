@@ -17,3 +17,13 @@ pub inline fn lowest(word: u64) -> Int {
 
   word.trailing_zeros()
 }
+
+// Returns the highest bit below `end` that's set.
+pub inline fn highest_below(word: u64, end: Int) -> Int? {
+  require 0 <= end <= 64
+  claim if result is some(found) { found < end and has_bit(word, found) }
+  claim every bit in 0..64 { not ((result else -1) < bit < end and has_bit(word, bit)) }
+
+  below = if end == 64 { word } else { word & ((u64(1) << end) - 1) }
+  if below != 0 { below.bit_width() - 1 } else { none }
+}

@@ -29,6 +29,19 @@ pub spec fn Masks.recorded(self, extreme: Extreme, offset: Int) -> Int {
   if (@code(offset) >= rise_bit) == (extreme is :min) { @code(offset) % 128 } else { offset }
 }
 
+// Whether the masks say that an item is the first of first..=last that survives to `last`.
+pub spec fn Masks.is_first_survivor(
+  self,
+  extreme: Extreme,
+  found: Int,
+  first: Int,
+  last: Int,
+) -> Bool {
+  first <= found <= last
+    and (found == last or @recorded(extreme, found) >= last)
+    and every offset in first..found { @recorded(extreme, offset) < last }
+}
+
 // Whether these are the masks of the block that starts at `base`. They needn't be right about the
 // array's last item, which has nothing to survive.
 pub spec fn Masks.describes(self, order: Order, base: Int) -> Bool {

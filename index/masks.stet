@@ -59,10 +59,7 @@ pub inline fn Masks.survivors(self, extreme: Extreme, last: Reach) -> u64 {
 // Returns the winner of first..=last.
 pub inline fn Masks.winner(self, extreme: Extreme, first: Offset, last: Offset) -> Int {
   claim if first <= last { first <= result <= last }
-  claim if first <= last {
-    (result == last or @recorded(extreme, result) >= last)
-      and every offset in first..result { @recorded(extreme, offset) < last }
-  }
+  claim if first <= last { @is_first_survivor(extreme, result, first, last) }
 
   survivors = @survivors(extreme, last)
   candidates = survivors | (u64(1) << last)

@@ -123,3 +123,26 @@ pub proof fn first_step(order: Order, extreme: Extreme, item: Int) {
   unfold order.reach(extreme, item)
   unfold order.reach_from(extreme, item, item + 1)
 }
+
+// The last item that survives to a position was compared with it, whatever the comparison is.
+pub proof fn last_survivor_is_better(order: Order, extreme: Extreme, item: Int, position: Int) {
+  require item < position <= order.reach(extreme, item)
+  require order.none_reach(extreme, item + 1, position, position)
+  claim order.is_better(extreme, item, position)
+
+  unfold order.reach(extreme, item)
+  meets(order, extreme, item, item + 1, position)
+}
+
+proof fn meets(order: Order, extreme: Extreme, item: Int, rival: Int, position: Int) {
+  require rival <= position <= order.reach_from(extreme, item, rival)
+  require order.none_reach(extreme, rival, position, position)
+  decreases position - rival
+  claim order.is_better(extreme, item, position)
+
+  unfold order.reach_from(extreme, item, rival)
+  unfold order.reach(extreme, rival)
+  if rival < position {
+    meets(order, extreme, item, order.reach(extreme, rival) + 1, position)
+  }
+}

@@ -22,9 +22,7 @@ pub spec fn Order.is_less(self, a: Int, b: Int) -> Bool {
 // Whether this is the table of that comparison.
 pub spec fn Order.is_of(self, is_less: fn(Size, Size) -> Bool) -> Bool {
   @size() <= 1 << 56 and every a in 0..@size() {
-    every b in 0..@size() {
-      if is_less(a, b) returns answer { answer == @is_less(a, b) }
-    }
+    every b in 0..@size() { is_less(a, b) == @is_less(a, b) }
   }
 }
 
@@ -103,4 +101,28 @@ pub spec fn Order.wins(self, extreme: Extreme, winner: Int, first: Int, last: In
 // Whether no item in start..end survives to `position`.
 pub spec fn Order.none_reach(self, extreme: Extreme, start: Int, end: Int, position: Int) -> Bool {
   every item in start..end { @reach(extreme, item) < position }
+}
+
+// For each position, whether its item is strictly better than this one.
+pub spec fn Order.better_than(self, extreme: Extreme, item: Int) -> [Bool] {
+  range_list(0, @size()).map(other => @is_better(extreme, other, item))
+}
+
+// For each position, whether its item is at least as good as this one.
+pub spec fn Order.as_good_as(self, extreme: Extreme, item: Int) -> [Bool] {
+  range_list(0, @size()).map(other => not @is_better(extreme, item, other))
+}
+
+// Whether an item that's as good as a hit is always a hit too.
+pub spec fn Order.is_threshold(self, extreme: Extreme, hits: [Bool]) -> Bool {
+  every a in 0..hits.size {
+    every b in 0..hits.size {
+      hits[a] or not hits[b] or @score(extreme, b) < @score(extreme, a)
+    }
+  }
+}
+
+// Whether no item in start..end has a better score than this one.
+pub spec fn Order.none_better(self, extreme: Extreme, start: Int, end: Int, item: Int) -> Bool {
+  every other in start..end { @score(extreme, item) <= @score(extreme, other) }
 }

@@ -83,14 +83,79 @@ proof fn first_recorded_wins(
   last: Int,
 ) {
   require order.is_proper(), block.describes(order, base)
-  require 0 <= base <= first <= found <= last < min(base + block_size, order.size())
-  require found == last or block.recorded(extreme, found - base) >= last - base
-  require every offset in first - base..found - base {
-    block.recorded(extreme, offset) < last - base
-  }
-
+  require 0 <= base <= first, last < min(base + block_size, order.size())
+  require block.is_first_survivor(extreme, found - base, first - base, last - base)
   claim order.wins(extreme, found, first, last)
 
   unfold block.describes(order, base)
   orders.first_survivor_wins(order, extreme, found, first, last)
+}
+
+// For each block, whether its leader is a hit.
+spec fn leader_hits(leaders: Leaders, hits: [Bool]) -> [Bool] {
+  opaque
+
+  claim result.size == leaders.size()
+  claim every block, hit in result { hit == is_hit(hits, leaders.leader(block)) }
+
+  range_list(0, leaders.size()).map(block => is_hit(hits, leaders.leader(block)))
+}
+
+// The hits of one block, by their offsets.
+spec fn block_hits(hits: [Bool], block: Size) -> [Bool] {
+  hits[min(block * block_size, hits.size)..min((block + 1) * block_size, hits.size)]
+}
+
+// A block has a hit only if its leader is one, and a run only if its best block's is.
+proof fn leaders_guide(winners: Winners, extreme: Extreme, hits: [Bool]) {
+  spec (order, leaders) = (winners.order, winners.leaders[Int(extreme)])
+  spec by_block = leader_hits(leaders, hits)
+
+  require winners.is_right(), hits.size == winners.size, order.is_threshold(extreme, hits)
+
+  claim every position, hit in hits { not hit or is_hit(by_block, position / block_size) } by {
+    unfold are_leaders(leaders, order, extreme)
+    prove order.prevails(extreme, leaders.leader(position / block_size), position)
+  }
+
+  claim every last in 0..leaders.size() {
+    every first in 0..last + 1 {
+      if leaders.best(first, last) returns best {
+        is_hit(by_block, best) or has_no_hit(by_block, first, last + 1)
+      }
+    }
+  } by {
+    unfold are_leaders(leaders, order, extreme)
+    if leaders.best(first, last) returns best {
+      best_prevails(leaders, order, extreme, best, first, last)
+    }
+  }
+}
+
+// A range inside a block has a hit only if its winner is one.
+proof fn masks_guide(winners: Winners, extreme: Extreme, hits: [Bool], block: Size) {
+  spec (base, own) = (block * block_size, block_hits(hits, block))
+
+  require winners.is_right(), hits.size == winners.size, winners.order.is_threshold(extreme, hits)
+  require block < winners.blocks.size
+
+  claim every last in 0..own.size {
+    every first in 0..last + 1 {
+      if winners.blocks[block].winner(extreme, first, last) returns best {
+        is_hit(own, best) or has_no_hit(own, first, last + 1)
+      }
+    }
+  } by {
+    if winners.blocks[block].winner(extreme, first, last) returns best {
+      first_recorded_wins(
+        winners.blocks[block],
+        winners.order,
+        extreme,
+        base,
+        base + best,
+        base + first,
+        base + last,
+      )
+    }
+  }
 }

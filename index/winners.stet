@@ -10,7 +10,7 @@ import ./bits
 import ./leaders { Leaders, Place, best_prevails }
 import ./masks { Extreme, Masks, block_size, chunk_blocks, is_better }
 import ./orders { Order }
-import ./search
+import ./search { has_no_hit, is_hit, is_test }
 
 // Up to about this many blocks' masks stay in a processor's own cache, and are quick to read.
 const cached_blocks = 1 << 15
