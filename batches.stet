@@ -6,19 +6,11 @@
 // a constant for each position that was taken, however misleading the sample is.
 part of range_extremes
 
-import masks as bit_masks { bitmask_x64 }
 import parallel
 import sorted
 
 const growth = 4
 const bucket_count = 32
-
-// A pass skips this many words of positions at once if even their winner misses the limit.
-const section_words = 16
-
-// A thread is given this many words of positions at a time, which a u16 can count.
-const job_words = 1024
-const job_size = 64 * job_words
 
 // Threads cost more than they save on sorting a batch that's smaller than this.
 const smallest_shared = 4096
@@ -33,9 +25,6 @@ type Batches {
   // The size that the current batch was meant to have. Once it's the range's, nothing is left.
   wanted: Size,
 }
-
-// A position that's in the next batch. It's counted from the start of its job.
-type Member { offset: u16, bucket: u8 }
 
 // Starts with none of start..end left.
 fn Batches.new(start: Size, end: Size, wanted: Size) -> Batches {
@@ -58,19 +47,12 @@ fn Batches.next<T: Owned>(edit self, array: RangeExtremes<T>, extreme: Extreme) 
 
 fn Batches.refill<T: Owned>(edit self, array: RangeExtremes<T>, extreme: Extreme) {
   @wanted = min(@wanted * growth, @end - @start)
-  var pivots = @best_of_sample(array.ranking, extreme)
+  var pivots = @best_of_sample(array, extreme)
   is_last = pivots.size < bucket_count or @wanted == @end - @start
   limit = if is_last { none } else { pivots.remove(0) }
   if is_last { @wanted = @end - @start }
 
-  start = @start
-  edit left = @left[..]
-  var jobs = List.filled(left.size.ceil_div(job_words), List<Member>())
-  parallel.each_index(jobs.size, job => {
-    edit words = left.chunk_up_to(job, job_words)
-    jobs[job] = array.collect(extreme, edit words, start + job * job_size, limit, pivots)
-  })
-
+  jobs = array.collect(extreme, edit @left, @start, limit, pivots)
   bounds = @distribute(jobs, pivots.size + 1)
   if @ready.size < smallest_shared {
     for bucket in 1..bounds.size {
@@ -106,7 +88,7 @@ fn Batches.distribute(edit self, jobs: [List<Member>], buckets: Size) -> List<In
 
 // Returns the best few of a sample of what's left, with the best last. The sample is as dense as
 // gives each of them a bucket's share of the batch.
-fn Batches.best_of_sample<T: Owned>(self, ranking: Ranking<T>, extreme: Extreme) -> List<Size> {
+fn Batches.best_of_sample<T: Owned>(self, array: RangeExtremes<T>, extreme: Extreme) -> List<Size> {
   stride = @wanted.ceil_div(bucket_count)
   var sample = List<Size>()
   for at in 0..(@end - @start) / stride {
@@ -116,65 +98,12 @@ fn Batches.best_of_sample<T: Owned>(self, ranking: Ranking<T>, extreme: Extreme)
   }
 
   if sample.size > bucket_count {
-    sorted.select_nth(edit sample, bucket_count, (a, b) => ranking.beats(extreme, a, b))
+    sorted.select_nth(edit sample, bucket_count, (a, b) => array.beats(extreme, a, b))
     sample.truncate(bucket_count)
   }
 
-  sample.sort_with((a, b) => ranking.beats(extreme, b, a))
+  sample.sort_with((a, b) => array.beats(extreme, b, a))
   sample
-}
-
-// Takes the positions that `limit` doesn't beat out of `words`, whose first bit is for `start`.
-// Each one's bucket is the number of pivots that it beats.
-simd fn RangeExtremes.collect(
-  self,
-  extreme: Extreme,
-  edit words: [u64],
-  start: Size,
-  limit: Size?,
-  pivots: [Size],
-) -> List<Member> {
-  var members = List<Member>()
-  for section in 0..words.size by section_words {
-    low = start + section * 64
-    high = min(low + section_words * 64, @size())
-    if limit is some(worst) and @ranking.beats(extreme, worst, @winner(extreme, low, high)) {
-      continue
-    }
-
-    for at, edit word in words[section..min(section + section_words, words.size)] {
-      first = low + at * 64
-      var found = word
-      if limit is some(worst) { found &= @ranking.unbeaten(extreme, first, worst) }
-      word ^= found
-      while found != 0 {
-        position = first + found.trailing_zeros()
-        bucket = pivots.partition_point(pivot => @ranking.beats(extreme, position, pivot))
-        members.push(Member { offset: u16(position - start), bucket: u8(bucket) })
-        found &= found - 1
-      }
-    }
-  }
-
-  members
-}
-
-// Returns a bit for each of the 64 positions from `first` on that `limit` doesn't beat.
-inline fn Ranking.unbeaten(self, extreme: Extreme, first: Size, limit: Size) -> u64 {
-  if first <= limit < first + 64 or first + 64 > @items.size {
-    return bitmask_x64(at => first + at < @items.size and not @beats(extreme, limit, first + at))
-  }
-
-  // They're all on one side of it, so one comparison suits them all, and may be vectorized.
-  (row, item) = (@items[first..first + 64], @items[limit])
-  is_favored = @favors(first, limit)
-  answers = if is_favored == (extreme is :min) {
-    bitmask_x64(at => @comparison.is_less(item, row[at]))
-  } else {
-    bitmask_x64(at => @comparison.is_less(row[at], item))
-  }
-
-  if is_favored { ~answers } else { answers }
 }
 
 // Sorts positions that are in ascending order. The sort is stable, so it can leave ties alone.

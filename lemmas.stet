@@ -30,6 +30,17 @@ spec fn RangeExtremes.precedes(self, extreme: Extreme, a: Int, b: Int) -> Bool {
   a != b and @winners.order.prevails(extreme, @ranking.slot(a), @ranking.slot(b))
 }
 
+// Whether a position precedes all the others in start..end.
+spec fn RangeExtremes.is_first(
+  self,
+  extreme: Extreme,
+  position: Int,
+  start: Int,
+  end: Int,
+) -> Bool {
+  every other in start..end { other == position or @precedes(extreme, position, other) }
+}
+
 proof fn index_is_right<T: Owned>(array: RangeExtremes<T>) {
   claim if array.is_sound() { array.winners.is_right() }
 
@@ -71,7 +82,7 @@ proof fn winner_is_best<T: Owned>(
   end: Int,
 ) {
   require array.is_sound(), 0 <= start <= found < end <= array.size()
-  require every other in start..end { other == found or array.precedes(extreme, found, other) }
+  require array.is_first(extreme, found, start, end)
   claim array.is_best(extreme, found, start, end)
 
   prove every other in start..end { other == found or array.outranks(extreme, found, other) } by {

@@ -78,7 +78,7 @@ pub Listing<T> is Iterator {
     if @spent.take() is some(spent) { @split(spent) }
     if @heap_steps == 0 { return @next_of_batches() }
 
-    piece = try @pieces.pop((a, b) => @array.ranking.beats(@extreme, a.winner, b.winner))
+    piece = try @pieces.pop((a, b) => @array.beats(@extreme, a.winner, b.winner))
     @spent = piece
     @heap_steps -= 1
     piece.winner
@@ -127,10 +127,10 @@ inline fn Listing.add(edit self, start: Size, end: Size, candidates: [Size; 3]) 
   var winner = candidates[1]
   for rival in [candidates[0], candidates[2]] {
     if rival != candidates[1] {
-      winner = if ranking.beats(@extreme, rival, winner) { rival } else { winner }
+      winner = if @array.beats(@extreme, rival, winner) { rival } else { winner }
     }
   }
 
   @array.winners.prefetch(ranking.mirror(winner))
-  @pieces.push(Piece { start, winner, end }, (a, b) => ranking.beats(@extreme, a.winner, b.winner))
+  @pieces.push(Piece { start, winner, end }, (a, b) => @array.beats(@extreme, a.winner, b.winner))
 }

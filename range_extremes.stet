@@ -6,7 +6,7 @@
 
 pub module
 
-part batches, lemmas, listing, terms
+part batches, lemmas, listing, pass, pass_terms, terms
 
 import ./comparison { Comparison }
 import ./index/masks { Extreme }
@@ -179,6 +179,7 @@ simd fn RangeExtremes.winner(self, extreme: Extreme, start: Size, end: Size) -> 
   require start < end <= @size()
   claim start <= result < end
   claim if @is_sound() { @is_best(extreme, result, start, end) }
+  claim if @is_sound() { @is_first(extreme, result, start, end) }
 
   proof index_is_right(self)
   slots = @ranking.mirror_range(start, end)
@@ -284,11 +285,14 @@ fn Ranking.is_better(self, extreme: Extreme, a: Size, b: Size) -> Bool {
 
 // Whether position a wins against position b, on whichever side that is. Knowing which of them a
 // tie favors settles it with one comparison, and that's chosen without a branch.
-inline fn Ranking.beats(self, extreme: Extreme, a: Size, b: Size) -> Bool {
-  is_favored = @favors(a, b)
+inline fn RangeExtremes.beats(self, extreme: Extreme, a: Size, b: Size) -> Bool {
+  claim if @is_sound() { result == @precedes(extreme, a, b) }
+
+  proof if @is_sound() and a < @size() and b < @size() { scores_agree(self, extreme, a, b) }
+  is_favored = @ranking.favors(a, b)
   is_swapped = is_favored == (extreme is :min)
   (x, y) = (if is_swapped { b } else { a }, if is_swapped { a } else { b })
-  @is_better(:min, x, y) != is_favored
+  @ranking.is_better(:min, x, y) != is_favored
 }
 
 // Whether position a would win a tie against position b.

@@ -78,7 +78,7 @@ pub spec fn Listing.is_sound(self) -> Bool {
     and (every piece in @pieces.items() {
       @array.is_best(@extreme, piece.winner, piece.start, piece.end)
     })
-    and is_heap(@pieces.items(), (a, b) => @array.ranking.beats(@extreme, a.winner, b.winner))
+    and is_heap(@pieces.items(), (a, b) => @array.beats(@extreme, a.winner, b.winner))
     and if @batches is some(batches) { @array.is_in_order(@extreme, batches) } else { true }
 }
 

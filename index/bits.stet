@@ -1,4 +1,4 @@
-// What counting a word's zeros says about its bits.
+// Finds and sets bits, with claims about each bit that the proofs of other modules can use.
 
 // Finds the lowest bit that's set, from `start` up.
 pub proof fn lowest_from(word: u64, start: Int) {
@@ -26,4 +26,34 @@ pub inline fn highest_below(word: u64, end: Int) -> Int? {
 
   below = if end == 64 { word } else { word & ((u64(1) << end) - 1) }
   if below != 0 { below.bit_width() - 1 } else { none }
+}
+
+// Whether a bit is set, in a row of words whose bits are numbered from the lowest of the first.
+pub spec fn is_set(words: [u64], bit: Int) -> Bool {
+  0 <= bit < 64 * words.size and has_bit(words[bit / 64], bit % 64)
+}
+
+pub inline fn without_lowest(word: u64) -> u64 {
+  require word != 0
+  claim result < word
+  claim every bit in 0..64 {
+    has_bit(result, bit) == (has_bit(word, bit) and bit != lowest(word))
+  }
+
+  word & (word - 1)
+}
+
+// Clears the bits that `wanted` has too, and returns those.
+pub inline fn extract(edit word: u64, wanted: u64) -> u64 {
+  claim every bit in 0..64 {
+    has_bit(result, bit) == (has_bit(old word, bit) and has_bit(wanted, bit))
+  }
+
+  claim every bit in 0..64 {
+    has_bit(word, bit) == (has_bit(old word, bit) and not has_bit(wanted, bit))
+  }
+
+  found = word & wanted
+  word ^= found
+  found
 }

@@ -1,0 +1,94 @@
+// The terms that the claims about a pass are written in. None of this is compiled.
+part of range_extremes
+
+// A Member, with its whole position.
+spec data Entry { position: Int, bucket: Int }
+
+spec fn job_entries(members: [Member], start: Int) -> [Entry] {
+  members.map(member => Entry { position: start + member.offset, bucket: member.bucket })
+}
+
+// All of the jobs' members, in order.
+spec fn entries(jobs: [List<Member>], start: Int) -> [Entry] {
+  if jobs.size == 0 { return [] }
+
+  last = jobs.size - 1
+  entries(jobs[..last], start) + job_entries(jobs[last], start + last * job_size)
+}
+
+spec fn copies(taken: [Entry], position: Int) -> Int {
+  taken.count(entry => entry.position == position)
+}
+
+// Whether the bits that were cleared are just those that were taken, and each was taken once.
+spec fn are_moved(before: [u64], after: [u64], start: Int, taken: [Entry]) -> Bool {
+  every position: Int {
+    copies(taken, position) + Int(is_set(after, position - start))
+      == Int(is_set(before, position - start))
+  }
+}
+
+// Whether the comparison is a proper one, and the limit and the pivots are in the array.
+spec fn RangeExtremes.can_rank(self, limit: Size?, pivots: [Size]) -> Bool {
+  @is_sound() and (limit else -1) < @size() and every pivot in pivots { pivot < @size() }
+}
+
+spec fn RangeExtremes.misses(self, extreme: Extreme, position: Int, limit: Size?) -> Bool {
+  limit is some(worst) and @precedes(extreme, worst, position)
+}
+
+// Whether a position reaches the limit, and lies between its bucket's two pivots.
+spec fn RangeExtremes.belongs(
+  self,
+  extreme: Extreme,
+  position: Int,
+  bucket: Int,
+  limit: Size?,
+  pivots: [Size],
+) -> Bool {
+  0 <= bucket <= pivots.size
+    and not @misses(extreme, position, limit)
+    and (bucket == 0 or @precedes(extreme, position, pivots[bucket - 1]))
+    and (bucket == pivots.size or not @precedes(extreme, position, pivots[bucket]))
+}
+
+// Whether entries are from start..end, in ascending order, and each in its own bucket.
+spec fn RangeExtremes.are_collected(
+  self,
+  extreme: Extreme,
+  taken: [Entry],
+  start: Int,
+  end: Int,
+  limit: Size?,
+  pivots: [Size],
+) -> Bool {
+  taken.size <= end - start
+    and (every entry in taken {
+      start <= entry.position < end and 0 <= entry.bucket <= pivots.size
+    })
+    and (every later in 0..taken.size {
+      every earlier in 0..later { taken[earlier].position < taken[later].position }
+    })
+    and if @can_rank(limit, pivots) {
+      every entry in taken {
+        entry.position >= @size() or @belongs(extreme, entry.position, entry.bucket, limit, pivots)
+      }
+    } else {
+      true
+    }
+}
+
+// Whether all that's left in the first `count` words misses the limit. With no limit, nothing is.
+spec fn RangeExtremes.are_beaten(
+  self,
+  extreme: Extreme,
+  words: [u64],
+  start: Int,
+  count: Int,
+  limit: Size?,
+) -> Bool {
+  every position in start..min(start + 64 * count, @size()) {
+    not is_set(words, position - start)
+      or limit is not none and (not @can_rank(limit, []) or @misses(extreme, position, limit))
+  }
+}
