@@ -6,14 +6,10 @@
 // a constant for each position that was taken, however misleading the sample is.
 part of range_extremes
 
-import parallel
 import sorted
 
 const growth = 4
 const bucket_count = 32
-
-// Threads cost more than they save on sorting a batch that's smaller than this.
-const smallest_shared = 4096
 
 type Batches {
   start: Size,
@@ -53,37 +49,7 @@ fn Batches.refill<T: Owned>(edit self, array: RangeExtremes<T>, extreme: Extreme
   if is_last { @wanted = @end - @start }
 
   jobs = array.collect(extreme, edit @left, @start, limit, pivots)
-  bounds = @distribute(jobs, pivots.size + 1)
-  if @ready.size < smallest_shared {
-    for bucket in 1..bounds.size {
-      array.ranking.sort_best_last(extreme, edit @ready[bounds[bucket - 1]..bounds[bucket]])
-    }
-  } else {
-    parallel.parts(edit @ready, bounds, (_, edit bucket) => {
-      array.ranking.sort_best_last(extreme, edit bucket)
-    })
-  }
-}
-
-// Makes the jobs' members the current batch, bucket by bucket, and returns the buckets' bounds.
-fn Batches.distribute(edit self, jobs: [List<Member>], buckets: Size) -> List<Int> {
-  var bounds = List.filled(buckets + 1, 0)
-  for members in jobs {
-    for member in members { bounds[member.bucket + 1] += 1 }
-  }
-
-  for bucket in 0..buckets { bounds[bucket + 1] += bounds[bucket] }
-
-  @ready = List.filled(bounds[buckets], 0)
-  var places = copy bounds
-  for job, members in jobs {
-    for member in members {
-      @ready[places[member.bucket]] = @start + job * job_size + member.offset
-      places[member.bucket] += 1
-    }
-  }
-
-  bounds
+  @ready = array.arrange(extreme, jobs, @start, pivots.size + 1)
 }
 
 // Returns the best few of a sample of what's left, with the best last. The sample is as dense as
@@ -104,14 +70,4 @@ fn Batches.best_of_sample<T: Owned>(self, array: RangeExtremes<T>, extreme: Extr
 
   sample.sort_with((a, b) => array.beats(extreme, b, a))
   sample
-}
-
-// Sorts positions that are in ascending order. The sort is stable, so it can leave ties alone.
-fn Ranking.sort_best_last(self, extreme: Extreme, edit positions: [Size]) {
-  for position in positions { @items.prefetch(position) }
-  if @ties is :leftmost { positions.reverse() }
-  match extreme {
-    :min => positions.sort_with((a, b) => @is_better(:min, b, a))
-    :max => positions.sort_with((a, b) => @is_better(:max, b, a))
-  }
 }

@@ -6,7 +6,7 @@
 
 pub module
 
-part batches, lemmas, listing, pass, pass_terms, terms
+part batches, bucket_terms, buckets, lemmas, listing, pass, pass_terms, terms
 
 import ./comparison { Comparison }
 import ./index/masks { Extreme }

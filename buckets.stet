@@ -1,0 +1,170 @@
+// Sorts what a pass has collected. A counting sort groups it by bucket, and then each bucket is
+// sorted by itself.
+part of range_extremes
+
+import parallel
+
+// Threads cost more than they save on sorting a batch that's smaller than this.
+const smallest_shared = 4096
+
+// Returns the positions of the jobs' members, with the best last.
+fn RangeExtremes.arrange(
+  self,
+  extreme: Extreme,
+  jobs: [List<Member>],
+  start: Size,
+  buckets: Size,
+) -> List<Size> {
+  spec taken = entries(jobs, start)
+  spec is_exact = @is_sound() and @are_graded(extreme, taken)
+
+  proved require are_below(taken, buckets)
+  claim every position: Size { result.count_of(position) == copies(taken, position) }
+  claim if is_exact { @is_best_last(extreme, result) }
+
+  bounds = bucket_bounds(jobs, start, buckets)
+  var batch = distribute(jobs, start, bounds)
+  prove every position: Size { batch.count_of(position) == copies(taken, position) } by {
+    buckets_hold_all(batch, bounds, taken, buckets, position)
+  }
+
+  proof if is_exact {
+    buckets_are_apart(self, extreme, batch, bounds, taken, buckets)
+  }
+
+  @sort_buckets(extreme, edit batch, bounds)
+  batch
+}
+
+// Returns where each bucket starts, and then where the last one ends.
+fn bucket_bounds(jobs: [List<Member>], _start: Size, buckets: Size) -> List<Int> {
+  spec taken = entries(jobs, _start)
+
+  proved require are_below(taken, buckets)
+  claim result.size == buckets + 1 and are_bounds(result, taken)
+
+  var bounds = List.filled(buckets + 1, 0)
+  spec var done = 0
+  for job, members in jobs {
+    invariant done == entries(jobs[..job], _start).size and are_tallies(bounds, taken, done, 0)
+
+    proof job_is_next(jobs, _start, job)
+    spec first = done
+    for at, member in members {
+      invariant done == first + at and are_tallies(bounds, taken, done, 0)
+
+      prove taken[done].bucket == member.bucket
+      bounds[Int(member.bucket) + 1] += 1
+      spec done += 1
+    }
+  }
+
+  prove done == taken.size and count_below(taken, 0) == 0
+  for bucket in 0..buckets {
+    invariant are_tallies(bounds, taken, taken.size, bucket)
+
+    proof bucket_adds(taken, bucket, taken.size)
+    bounds[bucket + 1] += bounds[bucket]
+  }
+
+  bounds
+}
+
+// Returns the positions of the jobs' members, bucket by bucket.
+fn distribute(jobs: [List<Member>], start: Size, bounds: [Int]) -> List<Size> {
+  spec taken = entries(jobs, start)
+
+  proved require are_bounds(bounds, taken)
+  claim is_distributed(result, bounds, taken)
+
+  var batch = List<Size>.filled(bounds[bounds.size - 1], 0), places = copy bounds
+  spec var done = 0
+  for job, members in jobs {
+    invariant done == entries(jobs[..job], start).size
+      and is_filled(batch, bounds, places, taken, done)
+
+    proof job_is_next(jobs, start, job)
+    spec first = done
+    for at, member in members {
+      invariant done == first + at and is_filled(batch, bounds, places, taken, done)
+
+      (position, bucket) = (start + job * job_size + member.offset, Int(member.bucket))
+      prove taken[done] == (Entry { position, bucket })
+      proof bucket_adds(taken, bucket, taken.size)
+      proof bucket_grows(taken, bucket, done + 1, taken.size)
+      prove bounds[bucket] <= places[bucket] < bounds[bucket + 1]
+      batch[places[bucket]] = position
+      places[bucket] += 1
+      spec done += 1
+    }
+  }
+
+  prove done == taken.size
+  prove every bucket in 0..bounds.size - 1 { places[bucket] == bounds[bucket + 1] } by {
+    bucket_adds(taken, bucket, taken.size)
+  }
+
+  batch
+}
+
+fn RangeExtremes.sort_buckets(self, extreme: Extreme, edit batch: [Size], bounds: [Int]) {
+  spec is_exact = @is_sound() and @are_apart(extreme, old batch, bounds, bounds.size - 1)
+
+  proved require divide(bounds, batch.size)
+  claim is_permutation(batch, old batch)
+  claim if is_exact { @is_best_last(extreme, batch) }
+
+  if batch.size < smallest_shared {
+    for bucket in 0..bounds.size - 1 {
+      invariant is_shuffled(batch, old batch, bounds[bucket])
+      invariant if is_exact { @is_best_last(extreme, batch[..bounds[bucket]]) }
+
+      @sort_best_last(extreme, edit batch[bounds[bucket]..bounds[bucket + 1]])
+    }
+  } else {
+    parallel.parts(edit batch, bounds, (bucket, edit positions) => {
+      invariant is_shuffled(batch, old batch, bounds[bucket])
+      invariant if is_exact { @is_best_last(extreme, batch[..bounds[bucket]]) }
+
+      @sort_best_last(extreme, edit positions)
+    })
+  }
+}
+
+// Sorts positions that are in ascending order. The sort is stable, so it can leave ties alone.
+fn RangeExtremes.sort_best_last(self, extreme: Extreme, edit positions: [Size]) {
+  spec is_exact = @is_sound() and @are_ascending(old positions)
+
+  claim is_permutation(positions, old positions)
+  claim if is_exact { @is_best_last(extreme, positions) }
+
+  for position in positions { @ranking.items.prefetch(position) }
+  if @ranking.ties is :leftmost { positions.reverse() }
+  prove if is_exact {
+    every later in 0..positions.size {
+      every earlier in 0..later {
+        @ranking.slot(positions[earlier]) < @ranking.slot(positions[later])
+      }
+    }
+  }
+
+  prove if is_exact {
+    is_strict_weak_order(positions, (a, b) => @is_worse(extreme, a, b))
+  }
+
+  match extreme {
+    :min => positions.sort_with((a, b) => @is_worse(:min, a, b))
+    :max => positions.sort_with((a, b) => @is_worse(:max, a, b))
+  }
+
+  prove if is_exact {
+    positions.sorted((a, b) => @score(extreme, a) > @score(extreme, b))
+  }
+}
+
+inline fn RangeExtremes.is_worse(self, extreme: Extreme, a: Size, b: Size) -> Bool {
+  claim if @is_sound() { result == (@score(extreme, a) > @score(extreme, b)) }
+
+  proof if @is_sound() and a < @size() and b < @size() { scores_agree(self, extreme, a, b) }
+  @ranking.is_better(extreme, b, a)
+}
