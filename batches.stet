@@ -6,8 +6,6 @@
 // a constant for each position that was taken, however misleading the sample is.
 part of range_extremes
 
-import sorted
-
 const growth = 4
 const bucket_count = 32
 
@@ -18,56 +16,131 @@ type Batches {
   left: List<u64>,
   // What's left of the current batch, with the best last.
   ready: List<Size> = [],
-  // The size that the current batch was meant to have. Once it's the range's, nothing is left.
+  // The size that the current batch was meant to have.
   wanted: Size,
+  is_last: Bool = false,
 }
-
-// Starts with none of start..end left.
-fn Batches.new(start: Size, end: Size, wanted: Size) -> Batches {
-  Batches { start, end, left: List.filled((end - start).ceil_div(64), 0), wanted }
-}
-
-fn Batches.add(edit self, start: Size, end: Size) {
-  var bit = start - @start
-  while bit < end - @start {
-    count = min(64 - bit % 64, end - @start - bit)
-    @left[bit / 64] |= (~u64(0) >> (64 - count)) << (bit % 64)
-    bit += count
+  claim @start < @end and @wanted > 0 and @left.size == (@end - @start + 63) / 64
+  claim every position: Int {
+    not is_set(@left, position - @start) or position < @end and not @is_last
   }
+
+// Starts with the pieces' positions left.
+fn Batches.new(range: Span, pieces: [Piece], wanted: Size) -> Batches {
+  proved require range.start < range.end
+    and wanted > 0
+    and every piece in pieces { piece.is_inside(range) }
+  claim result.start == range.start and result.end == range.end and result.ready.size == 0
+  claim every position: Int { result.is_left(position) == (holders(pieces, position) > 0) }
+
+  var left = List<u64>.filled((range.end - range.start).ceil_div(64), 0)
+  for done, piece in pieces {
+    invariant every position: Int {
+      is_set(left, position - range.start) == (holders(pieces[..done], position) > 0)
+    }
+
+    bits.set_range(edit left, piece.start - range.start, piece.end - range.start)
+  }
+
+  Batches { start: range.start, end: range.end, left, wanted }
 }
 
 fn Batches.next<T: Owned>(edit self, array: RangeExtremes<T>, extreme: Extreme) -> Size? {
-  while @ready.is_empty() and @wanted < @end - @start { @refill(array, extreme) }
+  spec is_exact = array.is_sound() and array.is_in_order(extreme, old self)
+
+  proved require @end <= array.size()
+  claim @start == old @start and @end == old @end
+  claim every position: Int {
+    @pending(position)
+      == (old self).pending(position) - Int(result is some(found) and found == position)
+  }
+
+  claim if result is none {
+    every position: Int { @pending(position) == 0 }
+  }
+
+  claim if is_exact { array.is_in_order(extreme, self) }
+  claim if is_exact and result is some(found) {
+    every position: Int {
+      @pending(position) == 0 or array.precedes(extreme, found, position)
+    }
+  }
+
+  while @ready.is_empty() and not @is_last {
+    invariant @start == old @start and @end == old @end
+    invariant every position: Int { @pending(position) == (old self).pending(position) }
+    invariant if is_exact { array.is_in_order(extreme, self) }
+    decreases if @is_last { 0 } else { max(@end - @start - @wanted, 0) + 1 }
+
+    @refill(array, extreme)
+  }
+
   @ready.pop()
 }
 
 fn Batches.refill<T: Owned>(edit self, array: RangeExtremes<T>, extreme: Extreme) {
+  proved require @end <= array.size() and @ready.size == 0
+  claim @start == old @start
+    and @end == old @end
+    and (@is_last or old @wanted < @wanted < @end - @start)
+  claim every position: Int { @pending(position) == (old self).pending(position) }
+  claim if array.is_sound() { array.is_in_order(extreme, self) }
+
   @wanted = min(@wanted * growth, @end - @start)
   var pivots = @best_of_sample(array, extreme)
   is_last = pivots.size < bucket_count or @wanted == @end - @start
   limit = if is_last { none } else { pivots.remove(0) }
-  if is_last { @wanted = @end - @start }
+  prove if array.is_sound() {
+    array.can_rank(limit, pivots) and array.are_pivots(extreme, pivots)
+  }
 
+  spec before = @left
   jobs = array.collect(extreme, edit @left, @start, limit, pivots)
+  spec taken = entries(jobs, @start)
+  prove every entry in taken { copies(taken, entry.position) > 0 }
+  prove every entry in taken { entry.position < @end }
+  prove if array.is_sound() { array.are_graded(extreme, taken) }
+
   @ready = array.arrange(extreme, jobs, @start, pivots.size + 1)
+  @is_last = is_last
+  prove every position in @ready { copies(taken, position) > 0 }
+  prove if array.is_sound() {
+    every position in @ready { not array.misses(extreme, position, limit) }
+  }
 }
 
 // Returns the best few of a sample of what's left, with the best last. The sample is as dense as
 // gives each of them a bucket's share of the batch.
 fn Batches.best_of_sample<T: Owned>(self, array: RangeExtremes<T>, extreme: Extreme) -> List<Size> {
-  stride = @wanted.ceil_div(bucket_count)
-  var sample = List<Size>()
-  for at in 0..(@end - @start) / stride {
-    // Even steps could fall in with a pattern in the items.
-    bit = at * stride + Int((u64(at) *% 0x9e37_79b9_7f4a_7c15).mul_high(u64(stride)))
-    if ((@left[bit / 64] >> (bit % 64)) & 1) != 0 { sample.push(@start + bit) }
-  }
+  proved require @end <= array.size()
+  claim result.size <= bucket_count and every pivot in result { pivot < @end }
+  claim if array.is_sound() { array.are_pivots(extreme, result) }
 
-  if sample.size > bucket_count {
-    sorted.select_nth(edit sample, bucket_count, (a, b) => array.beats(extreme, a, b))
-    sample.truncate(bucket_count)
+  var sample = @sample(@wanted.ceil_div(bucket_count))
+  prove if array.is_sound() {
+    is_strict_weak_order(sample, (a, b) => array.beats(extreme, b, a))
   }
 
   sample.sort_with((a, b) => array.beats(extreme, b, a))
+  prove every position in sample { position < @end }
+  prove if array.is_sound() { array.are_pivots(extreme, sample) }
+  copy sample.last_items(bucket_count)
+}
+
+// Tries one position in each `stride`, and returns those that are left.
+fn Batches.sample(self, stride: Size) -> List<Size> {
+  proved require stride > 0
+  claim every position in result { position < @end }
+
+  var sample = List<Size>()
+  for at in 0..(@end - @start) / stride {
+    invariant every position in sample { position < @end }
+
+    // Even steps could fall in with a pattern in the items.
+    bit = at * stride + Int((u64(at) *% 0x9e37_79b9_7f4a_7c15).mul_high(u64(stride)))
+    prove bit < @end - @start
+    if ((@left[bit / 64] >> (bit % 64)) & 1) != 0 { sample.push(@start + bit) }
+  }
+
   sample
 }

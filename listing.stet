@@ -22,8 +22,12 @@ pub type Listing<T: Owned> {
   // Once there are batches, they have all that's left.
   batches: Box<Batches>? = none,
 }
-  claim every piece in @pieces.items() { piece.end <= @array.size() }
-  claim if @spent is some(piece) { piece.end <= @array.size() }
+  claim @range.start <= @range.end <= @array.size()
+  claim every piece in @pieces.items() { piece.is_inside(@range) }
+  claim if @spent is some(piece) { piece.is_inside(@range) }
+  claim if @batches is some(batches) {
+    batches.end == @range.end and @heap_steps == 0 and @pieces.size == 0 and @spent is none
+  }
 
 type Piece { start: Size, winner: Size, end: Size }
   claim @start <= @winner < @end
@@ -86,11 +90,11 @@ pub Listing<T> is Iterator {
 }
 
 fn Listing.next_of_batches(edit self) -> Size? {
+  proved require @heap_steps == 0 and @spent is none
+
   if not @pieces.is_empty() {
-    var batches = Batches(@range.start, @range.end, heap_steps(@range))
-    for piece in @pieces.unordered() { batches.add(piece.start, piece.end) }
+    @batches = Box.of(Batches(@range, @pieces.unordered(), heap_steps(@range)))
     @pieces = Heap()
-    @batches = Box.of(batches)
   }
 
   edit batches = @batches else return none
@@ -100,7 +104,7 @@ fn Listing.next_of_batches(edit self) -> Size? {
 // Puts back the parts on either side of a piece's winner. The items that both will compare are
 // fetched before either needs them, so that there's only one wait for memory.
 simd fn Listing.split(edit self, piece: Piece) {
-  proved require piece.end <= @array.size()
+  proved require piece.is_inside(@range) and @batches is none
 
   Piece { start, winner, end } = piece
   left = if start < winner { @candidates(start, winner) } else { [winner; 3] }
@@ -121,7 +125,8 @@ inline fn Listing.candidates(self, start: Size, end: Size) -> [Size; 3] {
 }
 
 inline fn Listing.add(edit self, start: Size, end: Size, candidates: [Size; 3]) {
-  proved require end <= @array.size() and every found in candidates { start <= found < end }
+  proved require @range.start <= start and end <= @range.end and @batches is none
+  proved require every found in candidates { start <= found < end }
 
   ranking = @array.ranking
   var winner = candidates[1]

@@ -33,6 +33,13 @@ spec fn RangeExtremes.can_rank(self, limit: Size?, pivots: [Size]) -> Bool {
   @is_sound() and (limit else -1) < @size() and every pivot in pivots { pivot < @size() }
 }
 
+// Whether no pivot precedes a later one.
+spec fn RangeExtremes.are_pivots(self, extreme: Extreme, pivots: [Size]) -> Bool {
+  every later in 0..pivots.size {
+    every earlier in 0..later { not @precedes(extreme, pivots[earlier], pivots[later]) }
+  }
+}
+
 spec fn RangeExtremes.misses(self, extreme: Extreme, position: Int, limit: Size?) -> Bool {
   limit is some(worst) and @precedes(extreme, worst, position)
 }

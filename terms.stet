@@ -57,8 +57,15 @@ spec fn RangeExtremes.is_widest(self, extreme: Extreme, position: Int, span: Spa
 pub spec fn Listing.pending(self, position: Int) -> Int {
   is_in_spent = @spent is some(piece) and piece.has(position) and position != piece.winner
   in_batches = if @batches is some(batches) { batches.pending(position) } else { 0 }
-  @pieces.items().count(piece => piece.has(position)) + Int(is_in_spent) + in_batches
+  holders(@pieces.items(), position) + Int(is_in_spent) + in_batches
 }
+
+// The number of pieces that have a position.
+spec fn holders(pieces: [Piece], position: Int) -> Int {
+  pieces.count(piece => piece.has(position))
+}
+
+spec fn Piece.is_inside(self, range: Span) -> Bool { range.start <= @start and @end <= range.end }
 
 spec fn Piece.has(self, position: Int) -> Bool { @start <= position < @end }
 
@@ -76,17 +83,17 @@ spec fn Batches.is_left(self, position: Int) -> Bool {
 pub spec fn Listing.is_sound(self) -> Bool {
   @array.is_sound()
     and (every piece in @pieces.items() {
-      @array.is_best(@extreme, piece.winner, piece.start, piece.end)
+      @array.is_first(@extreme, piece.winner, piece.start, piece.end)
     })
-    and is_heap(@pieces.items(), (a, b) => @array.beats(@extreme, a.winner, b.winner))
+    and is_heap(@pieces.items(), (a, b) => @array.precedes(@extreme, a.winner, b.winner))
     and if @batches is some(batches) { @array.is_in_order(@extreme, batches) } else { true }
 }
 
-// Whether each position of a batch outranks the one before it, and the first, all that are left.
+// Whether the current batch has its best last, and all of it precedes all that's left.
 spec fn RangeExtremes.is_in_order(self, extreme: Extreme, batches: Batches) -> Bool {
-  batch = batches.ready
-  (every at in 1..batch.size { @outranks(extreme, batch[at], batch[at - 1]) })
-    and every other in batches.start..batches.end {
-      batch.size == 0 or not batches.is_left(other) or @outranks(extreme, batch[0], other)
+  @is_best_last(extreme, batches.ready) and every position in batches.ready {
+    every other in batches.start..batches.end {
+      not batches.is_left(other) or @precedes(extreme, position, other)
     }
+  }
 }

@@ -57,3 +57,33 @@ pub inline fn extract(edit word: u64, wanted: u64) -> u64 {
   word ^= found
   found
 }
+
+// Sets the bits start..end of a row of words.
+pub fn set_range(edit words: [u64], start: Size, end: Size) {
+  claim every bit: Int {
+    is_set(words, bit) == (start <= bit < end or is_set(old words, bit))
+  }
+
+  var next = start
+  while next < end {
+    invariant start <= next <= max(start, end)
+    invariant every bit: Int {
+      is_set(words, bit) == (start <= bit < next or is_set(old words, bit))
+    }
+
+    decreases end - next
+
+    count = min(64 - next % 64, end - next)
+    words[next / 64] = with_run(words[next / 64], next % 64, count)
+    next += count
+  }
+}
+
+inline fn with_run(word: u64, start: Int, count: Int) -> u64 {
+  require 0 <= start < 64, 0 < count <= 64 - start
+  claim every bit in 0..64 {
+    has_bit(result, bit) == (start <= bit < start + count or has_bit(word, bit))
+  }
+
+  word | ((~u64(0) >> (64 - count)) << start)
+}
