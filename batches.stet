@@ -24,6 +24,7 @@ type Batches {
   claim every position: Int {
     not is_set(@left, position - @start) or position < @end and not @is_last
   }
+  claim every position in @ready { @start <= position < @end }
 
 // Starts with the pieces' positions left.
 fn Batches.new(range: Span, pieces: [Piece], wanted: Size) -> Batches {
@@ -55,7 +56,9 @@ fn Batches.next<T: Owned>(edit self, array: RangeExtremes<T>, extreme: Extreme) 
       == (old self).pending(position) - Int(result is some(found) and found == position)
   }
 
-  claim if result is none {
+  claim if result is some(found) {
+    found < @end
+  } else {
     every position: Int { @pending(position) == 0 }
   }
 

@@ -41,6 +41,38 @@ spec fn RangeExtremes.is_first(
   every other in start..end { other == position or @precedes(extreme, position, other) }
 }
 
+// Whether one of the candidates does.
+spec fn RangeExtremes.has_first(
+  self,
+  extreme: Extreme,
+  candidates: [Size; 3],
+  start: Int,
+  end: Int,
+) -> Bool {
+  every other in start..end {
+    not (@precedes(extreme, other, candidates[0])
+      and @precedes(extreme, other, candidates[1])
+      and @precedes(extreme, other, candidates[2]))
+  }
+}
+
+// Whether this is what's left of an earlier listing once it has yielded its best, or found none.
+spec fn Listing.follows(self, earlier: Listing<T>, yielded: Size?) -> Bool {
+  is_ordered = not earlier.is_sound() or @is_sound()
+  found = yielded
+    else return is_ordered
+      and every position: Int { @pending(position) == 0 and earlier.pending(position) == 0 }
+
+  is_ordered
+    and found < @array.size()
+    and (every position: Int {
+      @pending(position) == earlier.pending(position) - Int(position == found)
+    })
+    and (not earlier.is_sound() or every position: Int {
+      @pending(position) == 0 or @array.precedes(@extreme, found, position)
+    })
+}
+
 proof fn index_is_right<T: Owned>(array: RangeExtremes<T>) {
   claim if array.is_sound() { array.winners.is_right() }
 
@@ -88,4 +120,9 @@ proof fn winner_is_best<T: Owned>(
   prove every other in start..end { other == found or array.outranks(extreme, found, other) } by {
     scores_agree(array, extreme, found, other)
   }
+}
+
+proof fn pieces_are_ordered<T: Owned>(array: RangeExtremes<T>, extreme: Extreme, pieces: [Piece]) {
+  require array.is_sound(), every piece in pieces { piece.end <= array.size() }
+  claim is_strict_weak_order(pieces, (a, b) => array.beats(extreme, a.winner, b.winner))
 }

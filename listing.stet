@@ -28,6 +28,7 @@ pub type Listing<T: Owned> {
   claim if @batches is some(batches) {
     batches.end == @range.end and @heap_steps == 0 and @pieces.size == 0 and @spent is none
   }
+  claim every position: Int { @in_pieces(position) <= 1 }
 
 type Piece { start: Size, winner: Size, end: Size }
   claim @start <= @winner < @end
@@ -36,7 +37,7 @@ fn RangeExtremes.listing(self, extreme: Extreme, start: Size, end: Size) -> List
   proved require start <= end <= @size()
   claim every position: Int { result.pending(position) == Int(start <= position < end) }
   claim identical(result.array, self) and result.extreme == extreme
-  tested claim if @is_sound() { result.is_sound() }
+  claim if @is_sound() { result.is_sound() }
 
   range = Span { start, end }
   var listing = Listing {
@@ -59,7 +60,7 @@ fn heap_steps(range: Span) -> Size {
 pub Listing<T> is Iterator {
   // Returns the best position that's left, or none once they've all been listed.
   fn next(edit self) -> Size? {
-    tested claim if result is some(found) {
+    claim if result is some(found) {
       every position: Int {
         @pending(position) == (old self).pending(position) - Int(position == found)
       }
@@ -70,8 +71,8 @@ pub Listing<T> is Iterator {
     }
 
     claim identical(@array, old @array) and @extreme == old @extreme
-    tested claim if (old self).is_sound() { @is_sound() }
-    tested claim if (old self).is_sound() and result is some(found) {
+    claim if (old self).is_sound() { @is_sound() }
+    claim if (old self).is_sound() and result is some(found) {
       every position: Int {
         (old self).pending(position) == 0
           or position == found
@@ -80,17 +81,37 @@ pub Listing<T> is Iterator {
     }
 
     if @spent.take() is some(spent) { @split(spent) }
-    if @heap_steps == 0 { return @next_of_batches() }
-
-    piece = try @pieces.pop((a, b) => @array.beats(@extreme, a.winner, b.winner))
-    @spent = piece
-    @heap_steps -= 1
-    piece.winner
+    found = try if @heap_steps > 0 { @next_of_heap() } else { @next_of_batches() }
+    proof if (old self).is_sound() { scores_agree_around(@array, @extreme, found) }
+    found
   }
+}
+
+inline fn Listing.next_of_heap(edit self) -> Size? {
+  proved require @heap_steps > 0 and @spent is none
+  claim @follows(old self, result)
+
+  proof if @is_sound() { pieces_are_ordered(@array, @extreme, @pieces.items()) }
+  piece = try @pieces.pop((a, b) => @array.beats(@extreme, a.winner, b.winner))
+  prove holders(@pieces.items(), piece.winner) == 0
+  prove if (old self).is_sound() {
+    every other in @pieces.items() { not @array.precedes(@extreme, other.winner, piece.winner) }
+  }
+
+  prove if (old self).is_sound() {
+    every position: Int {
+      holders(@pieces.items(), position) == 0 or @array.precedes(@extreme, piece.winner, position)
+    }
+  }
+
+  @spent = piece
+  @heap_steps -= 1
+  piece.winner
 }
 
 fn Listing.next_of_batches(edit self) -> Size? {
   proved require @heap_steps == 0 and @spent is none
+  claim @follows(old self, result)
 
   if not @pieces.is_empty() {
     @batches = Box.of(Batches(@range, @pieces.unordered(), heap_steps(@range)))
@@ -105,6 +126,12 @@ fn Listing.next_of_batches(edit self) -> Size? {
 // fetched before either needs them, so that there's only one wait for memory.
 simd fn Listing.split(edit self, piece: Piece) {
   proved require piece.is_inside(@range) and @batches is none
+  proved require every position: Int { not piece.keeps(position) or @in_pieces(position) == 0 }
+  claim every position: Int {
+    @in_pieces(position) == (old self).in_pieces(position) + Int(piece.keeps(position))
+  }
+
+  claim if (old self).is_sound() { @is_sound() }
 
   Piece { start, winner, end } = piece
   left = if start < winner { @candidates(start, winner) } else { [winner; 3] }
@@ -116,8 +143,10 @@ simd fn Listing.split(edit self, piece: Piece) {
 inline fn Listing.candidates(self, start: Size, end: Size) -> [Size; 3] {
   proved require start < end <= @array.size()
   claim every found in result { start <= found < end }
+  claim if @array.is_sound() { @array.has_first(@extreme, result, start, end) }
 
   ranking = @array.ranking
+  proof index_is_right(@array)
   range = ranking.mirror_range(start, end)
   slots = @array.winners.candidates(@extreme, range.start, range.end - 1)
   for slot in slots { ranking.prefetch(slot) }
@@ -127,6 +156,14 @@ inline fn Listing.candidates(self, start: Size, end: Size) -> [Size; 3] {
 inline fn Listing.add(edit self, start: Size, end: Size, candidates: [Size; 3]) {
   proved require @range.start <= start and end <= @range.end and @batches is none
   proved require every found in candidates { start <= found < end }
+  proved require every position in start..end { @in_pieces(position) == 0 }
+  claim every position: Int {
+    @in_pieces(position) == (old self).in_pieces(position) + Int(start <= position < end)
+  }
+
+  claim if (old self).is_sound() and @array.has_first(@extreme, candidates, start, end) {
+    @is_sound()
+  }
 
   ranking = @array.ranking
   var winner = candidates[1]
@@ -136,6 +173,15 @@ inline fn Listing.add(edit self, start: Size, end: Size, candidates: [Size; 3]) 
     }
   }
 
+  prove if @array.is_sound() and @array.has_first(@extreme, candidates, start, end) {
+    @array.is_first(@extreme, winner, start, end)
+  }
+
   @array.winners.prefetch(ranking.mirror(winner))
-  @pieces.push(Piece { start, winner, end }, (a, b) => @array.beats(@extreme, a.winner, b.winner))
+  piece = Piece { start, winner, end }
+  proof if @is_sound() {
+    pieces_are_ordered(@array, @extreme, @pieces.items() + [piece])
+  }
+
+  @pieces.push(piece, (a, b) => @array.beats(@extreme, a.winner, b.winner))
 }

@@ -31,11 +31,17 @@ fn is_listed(a: Int, b: Int, pairs: [(Int, Int)]) -> Bool { pairs.has((a, b)) }
 // However faulty the comparison is, a listing has each position of its range once, and no other.
 pub fn listed(items: [Int], pairs: [(Int, Int)], ties: Ties, start: Size, end: Size) -> List<Size> {
   require start <= end <= items.size
-  tested claim every position: Size { result.count_of(position) == Int(start <= position < end) }
+  claim every position: Size { result.count_of(position) == Int(start <= position < end) }
 
   array = RangeExtremes(copy items, is_listed(_, _, pairs), ties)
   var listing = array.smallest_first(start, end), positions = List<Size>()
-  while listing.next() is some(found) { positions.push(found) }
+  while listing.next() is some(found) {
+    invariant every position: Size {
+      positions.count_of(position) + listing.pending(position) == Int(start <= position < end)
+    }
+
+    positions.push(found)
+  }
 
   positions
 }
@@ -43,7 +49,7 @@ pub fn listed(items: [Int], pairs: [(Int, Int)], ties: Ties, start: Size, end: S
 // The second item of a listing is no larger than the first, and no smaller than any of the rest.
 pub fn two_largest(items: [Int]) -> (Size, Size)? {
   require items.size >= 2
-  tested claim result is some((first, second))
+  claim result is some((first, second))
     and first != second
     and items[first] >= items[second]
     and every other, item in items { other == first or item <= items[second] }

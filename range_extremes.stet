@@ -160,7 +160,7 @@ pub fn RangeExtremes.smallest_first(self, start: Int, end: Int) -> Listing<T> {
   require 0 <= start <= end <= @size()
   claim every position: Int { result.pending(position) == Int(start <= position < end) }
   claim identical(result.array, self) and result.extreme == :min
-  tested claim if @is_sound() { result.is_sound() }
+  claim if @is_sound() { result.is_sound() }
 
   @listing(:min, start, end)
 }
@@ -170,7 +170,7 @@ pub fn RangeExtremes.largest_first(self, start: Int, end: Int) -> Listing<T> {
   require 0 <= start <= end <= @size()
   claim every position: Int { result.pending(position) == Int(start <= position < end) }
   claim identical(result.array, self) and result.extreme == :max
-  tested claim if @is_sound() { result.is_sound() }
+  claim if @is_sound() { result.is_sound() }
 
   @listing(:max, start, end)
 }

@@ -55,9 +55,11 @@ spec fn RangeExtremes.is_widest(self, extreme: Extreme, position: Int, span: Spa
 
 // How many more times a listing will yield a position.
 pub spec fn Listing.pending(self, position: Int) -> Int {
-  is_in_spent = @spent is some(piece) and piece.has(position) and position != piece.winner
-  in_batches = if @batches is some(batches) { batches.pending(position) } else { 0 }
-  holders(@pieces.items(), position) + Int(is_in_spent) + in_batches
+  @in_pieces(position) + if @batches is some(batches) { batches.pending(position) } else { 0 }
+}
+
+spec fn Listing.in_pieces(self, position: Int) -> Int {
+  holders(@pieces.items(), position) + Int(@spent is some(piece) and piece.keeps(position))
 }
 
 // The number of pieces that have a position.
@@ -68,6 +70,9 @@ spec fn holders(pieces: [Piece], position: Int) -> Int {
 spec fn Piece.is_inside(self, range: Span) -> Bool { range.start <= @start and @end <= range.end }
 
 spec fn Piece.has(self, position: Int) -> Bool { @start <= position < @end }
+
+// Whether a piece still has a position, once its winner has been yielded.
+spec fn Piece.keeps(self, position: Int) -> Bool { @has(position) and position != @winner }
 
 spec fn Batches.pending(self, position: Int) -> Int {
   Int(@is_left(position)) + @ready.count(other => other == position)
@@ -85,7 +90,7 @@ pub spec fn Listing.is_sound(self) -> Bool {
     and (every piece in @pieces.items() {
       @array.is_first(@extreme, piece.winner, piece.start, piece.end)
     })
-    and is_heap(@pieces.items(), (a, b) => @array.precedes(@extreme, a.winner, b.winner))
+    and is_heap(@pieces.items(), (a, b) => @array.beats(@extreme, a.winner, b.winner))
     and if @batches is some(batches) { @array.is_in_order(@extreme, batches) } else { true }
 }
 
