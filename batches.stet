@@ -83,6 +83,7 @@ fn Batches.next<T: Owned>(edit self, array: RangeExtremes<T>, extreme: Extreme) 
 
 fn Batches.refill<T: Owned>(edit self, array: RangeExtremes<T>, extreme: Extreme) {
   proved require @end <= array.size() and @ready.size == 0
+  claim never panics
   claim @start == old @start
     and @end == old @end
     and (@is_last or old @wanted < @wanted < @end - @start)
@@ -116,6 +117,7 @@ fn Batches.refill<T: Owned>(edit self, array: RangeExtremes<T>, extreme: Extreme
 // gives each of them a bucket's share of the batch.
 fn Batches.best_of_sample<T: Owned>(self, array: RangeExtremes<T>, extreme: Extreme) -> List<Size> {
   proved require @end <= array.size()
+  claim never panics
   claim result.size <= bucket_count and every pivot in result { pivot < @end }
   claim if array.is_sound() { array.are_pivots(extreme, result) }
 

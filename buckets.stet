@@ -18,7 +18,9 @@ fn RangeExtremes.arrange(
   spec taken = entries(jobs, start)
   spec is_exact = @is_sound() and @are_graded(extreme, taken)
 
-  proved require are_below(taken, buckets)
+  proved require are_below(taken, buckets) and taken.size <= 1 << 56
+  proved require every entry in taken { entry.position < @size() }
+  claim never panics
   claim every position: Size { result.count_of(position) == copies(taken, position) }
   claim if is_exact { @is_best_last(extreme, result) }
 
@@ -40,7 +42,8 @@ fn RangeExtremes.arrange(
 fn bucket_bounds(jobs: [List<Member>], _start: Size, buckets: Size) -> List<Int> {
   spec taken = entries(jobs, _start)
 
-  proved require are_below(taken, buckets)
+  proved require are_below(taken, buckets) and taken.size <= 1 << 56
+  claim never panics
   claim result.size == buckets + 1 and are_bounds(result, taken)
 
   var bounds = List.filled(buckets + 1, 0)
@@ -75,6 +78,8 @@ fn distribute(jobs: [List<Member>], start: Size, bounds: [Int]) -> List<Size> {
   spec taken = entries(jobs, start)
 
   proved require are_bounds(bounds, taken)
+  proved require every entry in taken { entry.position <= 1 << 56 }
+  claim never panics
   claim is_distributed(result, bounds, taken)
 
   var batch = List<Size>.filled(bounds[bounds.size - 1], 0), places = copy bounds
@@ -111,11 +116,14 @@ fn RangeExtremes.sort_buckets(self, extreme: Extreme, edit batch: [Size], bounds
   spec is_exact = @is_sound() and @are_apart(extreme, old batch, bounds, bounds.size - 1)
 
   proved require divide(bounds, batch.size)
+  proved require every position in batch { position < @size() }
+  claim never panics
   claim is_permutation(batch, old batch)
   claim if is_exact { @is_best_last(extreme, batch) }
 
   if batch.size < smallest_shared {
     for bucket in 0..bounds.size - 1 {
+      invariant every position in batch { position < @size() }
       invariant is_shuffled(batch, old batch, bounds[bucket])
       invariant if is_exact { @is_best_last(extreme, batch[..bounds[bucket]]) }
 
@@ -123,6 +131,7 @@ fn RangeExtremes.sort_buckets(self, extreme: Extreme, edit batch: [Size], bounds
     }
   } else {
     parallel.parts(edit batch, bounds, (bucket, edit positions) => {
+      invariant every position in batch { position < @size() }
       invariant is_shuffled(batch, old batch, bounds[bucket])
       invariant if is_exact { @is_best_last(extreme, batch[..bounds[bucket]]) }
 
@@ -135,11 +144,14 @@ fn RangeExtremes.sort_buckets(self, extreme: Extreme, edit batch: [Size], bounds
 fn RangeExtremes.sort_best_last(self, extreme: Extreme, edit positions: [Size]) {
   spec is_exact = @is_sound() and @are_ascending(old positions)
 
+  proved require every position in positions { position < @size() }
+  claim never panics
   claim is_permutation(positions, old positions)
   claim if is_exact { @is_best_last(extreme, positions) }
 
   for position in positions { @ranking.items.prefetch(position) }
   if @ranking.ties is :leftmost { positions.reverse() }
+  prove every position in positions { position < @size() }
   prove if is_exact {
     every later in 0..positions.size {
       every earlier in 0..later {
@@ -163,8 +175,10 @@ fn RangeExtremes.sort_best_last(self, extreme: Extreme, edit positions: [Size]) 
 }
 
 inline fn RangeExtremes.is_worse(self, extreme: Extreme, a: Size, b: Size) -> Bool {
+  require a < @size(), b < @size()
+  claim never panics
   claim if @is_sound() { result == (@score(extreme, a) > @score(extreme, b)) }
 
-  proof if @is_sound() and a < @size() and b < @size() { scores_agree(self, extreme, a, b) }
+  proof if @is_sound() { scores_agree(self, extreme, a, b) }
   @ranking.is_better(extreme, b, a)
 }

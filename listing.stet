@@ -89,9 +89,13 @@ pub Listing<T> is Iterator {
 
 inline fn Listing.next_of_heap(edit self) -> Size? {
   proved require @heap_steps > 0 and @spent is none
+  claim never panics
   claim @follows(old self, result)
 
   proof if @is_sound() { pieces_are_ordered(@array, @extreme, @pieces.items()) }
+
+  // This shows that the heap's comparisons can't panic.
+  prove every piece in @pieces.items() { piece.winner < @array.ranking.items.size }
   piece = try @pieces.pop((a, b) => @array.beats(@extreme, a.winner, b.winner))
   prove holders(@pieces.items(), piece.winner) == 0
   prove if (old self).is_sound() {

@@ -24,6 +24,8 @@ fn RangeExtremes.collect(
   limit: Size?,
   pivots: [Size],
 ) -> List<List<Member>> {
+  proved require @can_collect(words, start, limit, pivots)
+  claim never panics
   claim are_moved(old words, words, start, entries(result, start))
   claim @are_collected(
     extreme,
@@ -61,6 +63,8 @@ simd fn RangeExtremes.collect_job(
   limit: Size?,
   pivots: [Size],
 ) -> List<Member> {
+  proved require words.size <= job_words and @can_collect(words, start, limit, pivots)
+  claim never panics
   claim are_moved(old words, words, start, job_entries(result, start))
   claim @are_collected(
     extreme,
@@ -198,6 +202,8 @@ inline fn RangeExtremes.beats_all(
   start: Size,
   end: Size,
 ) -> Bool {
+  require limit < @size(), start < min(end, @size())
+  claim never panics
   claim if result and @is_sound() {
     every other in start..min(end, @size()) { @precedes(extreme, limit, other) }
   }

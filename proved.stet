@@ -60,18 +60,18 @@ pub fn two_largest(items: [Int]) -> (Size, Size)? {
   (first, try listing.next())
 }
 
-// However faulty the comparison is, no call that's given a range or a position inside the array
-// panics.
-pub fn make_every_call(items: [Int], pairs: [(Int, Int)], ties: Ties, start: Size, end: Size) {
-  require start <= end <= items.size
-  tested claim never panics
+// However faulty the comparison is, building doesn't panic or run forever.
+pub fn build(items: [Int], pairs: [(Int, Int)], ties: Ties) -> RangeExtremes<Int> {
+  claim never panics
+  claim terminates
 
-  make_every_query(RangeExtremes(copy items, is_listed(_, _, pairs), ties), start, end)
+  RangeExtremes(copy items, is_listed(_, _, pairs), ties)
 }
 
-// Nor does one run forever, once the array is built.
+// Nor does any query that's given a range or a position inside the array.
 pub fn make_every_query(array: RangeExtremes<Int>, start: Size, end: Size) {
   require start <= end <= array.size()
+  claim never panics
   claim terminates
 
   _ = (array.min_position(start, end), array.max_position(start, end))
@@ -83,9 +83,10 @@ pub fn make_every_query(array: RangeExtremes<Int>, start: Size, end: Size) {
   _ = (array.smallest_first(start, end), array.largest_first(start, end))
 }
 
-// A listing doesn't panic either, however far it has got.
+// Nor does a listing, however far it has got.
 pub fn advance(edit listing: Listing<Int>) -> Size? {
-  tested claim never panics
+  claim never panics
+  claim terminates
 
   listing.next()
 }

@@ -177,6 +177,7 @@ pub fn RangeExtremes.largest_first(self, start: Int, end: Int) -> Listing<T> {
 
 simd fn RangeExtremes.winner(self, extreme: Extreme, start: Size, end: Size) -> Size {
   require start < end <= @size()
+  claim never panics
   claim start <= result < end
   claim if @is_sound() { @is_best(extreme, result, start, end) }
   claim if @is_sound() { @is_first(extreme, result, start, end) }
@@ -193,6 +194,7 @@ simd fn RangeExtremes.winner(self, extreme: Extreme, start: Size, end: Size) -> 
 
 simd fn RangeExtremes.nearest_better(self, extreme: Extreme, position: Size, side: Side) -> Size? {
   proved require position < @size()
+  claim never panics
   claim if result is some(found) {
     @exceeds(extreme, found, position)
       and if side is :left { found < position } else { found > position }
@@ -219,6 +221,7 @@ simd fn RangeExtremes.nearest_better(self, extreme: Extreme, position: Size, sid
 
 simd fn RangeExtremes.span(self, extreme: Extreme, position: Size) -> Span {
   proved require position < @size()
+  claim never panics
   claim result.start <= position < result.end <= @size()
   claim if @is_sound() { @is_widest(extreme, position, result) }
 

@@ -101,6 +101,7 @@ fn find_lasts(
 
 fn sparse_table(lasts: [Size], distances: [Distance]) -> List<List<Size>> {
   proved require are_nested(lasts) and are_distances(distances, lasts)
+  claim never panics
   claim is_table(result, lasts)
 
   groups = List.filled_by(lasts.size.ceil_div(group_size), group => {
@@ -125,6 +126,7 @@ fn sparse_table(lasts: [Size], distances: [Distance]) -> List<List<Size>> {
 // long.
 fn doubled(level: [Size], width: Size, lasts: [Size]) -> List<Size> {
   proved require are_nested(lasts) and is_level(level, width, lasts) and 0 < width < level.size
+  claim never panics
   claim is_level(result, 2 * width, lasts)
 
   List.filled_by(level.size - width, group => better(lasts, level[group], level[group + width]))
@@ -149,8 +151,10 @@ pub inline fn Leaders.better_of_two(self, first: Size, last: Size) -> Size {
 
 // Returns the best of the blocks first..=last.
 pub inline fn Leaders.best(self, first: Size, last: Size) -> Size {
-  claim if first <= last { first <= result <= last }
-  claim if first <= last < @size() { @is_best(result, first, last) }
+  require first <= last < @offsets.size
+  claim never panics
+  claim first <= result <= last
+  claim @is_best(result, first, last)
 
   if last - first < scan_size { return scan(@distances, @lasts, first, last) }
 
@@ -160,8 +164,9 @@ pub inline fn Leaders.best(self, first: Size, last: Size) -> Size {
 }
 
 simd fn Leaders.best_of_parts(self, first: Size, last: Size) -> Size {
-  claim if last - first >= scan_size { first <= result <= last }
-  claim if last - first >= scan_size and last < @size() { @is_best(result, first, last) }
+  proved require first + scan_size <= last < @size()
+  claim never panics
+  claim @is_best(result, first, last)
 
   (head, tail) = (first / group_size, last / group_size)
   middle = @best_of_groups(head + 1, tail - 1)
@@ -170,12 +175,10 @@ simd fn Leaders.best_of_parts(self, first: Size, last: Size) -> Size {
 }
 
 inline fn scan(distances: [Distance], _lasts: [Size], first: Size, last: Size) -> Size {
-  claim if first <= last < first + scan_size { first <= result <= last }
-  claim if are_nested(_lasts)
-      and are_distances(distances, _lasts)
-      and first <= last < min(first + scan_size, _lasts.size) {
-    is_first_survivor(_lasts, result, first, last)
-  }
+  proved require are_nested(_lasts) and are_distances(distances, _lasts)
+  proved require first <= last < min(first + scan_size, _lasts.size)
+  claim never panics
+  claim is_first_survivor(_lasts, result, first, last)
 
   window = distances[first..first + scan_size]
   needed = u8(last - first)
@@ -190,13 +193,12 @@ inline fn scan(distances: [Distance], _lasts: [Size], first: Size, last: Size) -
 
 // Two runs of the table cover the groups first..=last between them.
 inline fn Leaders.best_of_groups(self, first: Size, last: Size) -> Size {
-  claim if first <= last { first * group_size <= result < (last + 1) * group_size }
-  claim if first <= last {
-    @is_best(result, first * group_size, min((last + 1) * group_size, @size()) - 1)
-  }
+  proved require first <= last and last * group_size < @size() and @size() > scan_size
+  claim never panics
+  claim @is_best(result, first * group_size, min((last + 1) * group_size, @size()) - 1)
 
   depth = (last + 1 - first).bit_width() - 1
-  prove if first <= last { (1 << depth) <= last + 1 - first < 2 * (1 << depth) }
+  prove (1 << depth) <= last + 1 - first < 2 * (1 << depth)
   level = @levels[depth]
   better(@lasts, level[first], level[last + 1 - (1 << depth)])
 }

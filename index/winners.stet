@@ -80,31 +80,42 @@ fn lead(
   claim fit(result, size)
   claim if is_exact { are_leaders(result, order, extreme) }
 
-  offsets = List.filled_by(blocks.size, block => {
-    Place(blocks[block].winner(extreme, 0, min(size - block * block_size, block_size) - 1))
-  })
+  Leaders(block_winners(blocks, size, extreme, order), extreme, is_less, prefetch, order)
+}
 
-  prove if is_exact {
-    every block, offset in offsets {
+// Returns where each block's winner is in that block.
+fn block_winners(
+  blocks: [Masks],
+  size: Size,
+  extreme: Extreme,
+  order: ProofOnly<Order>,
+) -> List<Place> {
+  spec is_exact = order.size() == size and order.is_proper() and describe(blocks, order)
+
+  proved require blocks.size == block_count(size)
+  claim never panics
+  claim result.size == blocks.size
+    and every block, offset in result { block * block_size + offset < size }
+  claim every block, offset in result {
+    if is_exact {
       order.wins(extreme, block * block_size + offset, block * block_size, block_last(block, size))
     }
   } by {
-    prove every block, offset in offsets {
-      order.wins(extreme, block * block_size + offset, block * block_size, block_last(block, size))
-    } by {
-      first_recorded_wins(
-        blocks[block],
-        order,
-        extreme,
-        block * block_size,
-        block * block_size + offset,
-        block * block_size,
-        block_last(block, size),
-      )
-    }
+    base = block * block_size
+    first_recorded_wins(
+      blocks[block],
+      order,
+      extreme,
+      base,
+      base + offset,
+      base,
+      block_last(block, size),
+    )
   }
 
-  Leaders(offsets, extreme, is_less, prefetch, order)
+  List.filled_by(blocks.size, block => {
+    Place(blocks[block].winner(extreme, 0, min(size - block * block_size, block_size) - 1))
+  })
 }
 
 // Returns the winner of first..=last. Call it from a `simd fn`, or its scan will be slow.
