@@ -1,4 +1,5 @@
 // The tests in tests/ see only what a user would. These have to look inside.
+import ./tests/model { Shape, sample }
 
 test "a listing keeps at most one more piece than it has yielded, however long its range" {
   array = RangeExtremes.of(List.filled_by(50_000, position => position * 7919 % 50_021))
@@ -19,4 +20,20 @@ test "a batch holds at most eight positions for each that was yielded, even if t
 
     expect listing.next() is not none
   }
+}
+
+// A comparison can't count its own calls, so this does. Each item has to be compared with its
+// neighbor, so the lower limit shows that the count sees every thread's calls.
+fn build(items: [Int], ties: Ties) -> RangeExtremes<Int> {
+  tested claim Comparison.is_less.calls.size <= 5 * items.size
+  tested claim Comparison.is_less.calls.size >= items.size - 1
+
+  RangeExtremes.of(copy items, ties)
+}
+
+// The largest size is built in three chunks.
+test "building takes at most five comparisons for each item" {
+  set_time_limit(120s)
+  size = each(1, 65, 16_384, 33_000)
+  expect build(sample(each(Shape.all), size), each(Ties.all)).size() == size
 }

@@ -42,26 +42,6 @@ test "so do ranges that cross from one chunk of the build to the next" {
   }
 }
 
-// Winners.new takes a pure function, which can't count its calls, so this makes its calls for it.
-test "building takes fewer than three comparisons for each item and each extreme" {
-  size = chunk_blocks * block_size
-  items = each(random_items(size, 2), List.filled_by(size, i => -i))
-  var comparisons = 0, blocks = List.filled(chunk_blocks, Masks())
-  masks.fill(edit blocks, 0, size, (a, b) => tally(edit comparisons, items[a] < items[b]))
-  for extreme in Extreme.all {
-    _ = lead(
-      blocks,
-      size,
-      extreme,
-      (a, b) => tally(edit comparisons, items[a] < items[b]),
-      _ => {},
-      orders.unknown(),
-    )
-  }
-
-  expect comparisons < 2 * 3 * size
-}
-
 // Only the item at the far end is lower. Those on the way are level with the first, or above it.
 test "the nearest better item takes at most eight comparisons for each doubling" {
   distance = each(1, 2, 31, 64, 127, 128, 129, 255, 1000, 8190, 8191, 19_999)
