@@ -38,6 +38,7 @@ fn RangeExtremes.listing(self, extreme: Extreme, start: Size, end: Size) -> List
   claim every position: Int { result.pending(position) == Int(start <= position < end) }
   claim identical(result.array, self) and result.extreme == extreme
   claim if @is_sound() { result.is_sound() }
+  claim result.steps_before_pass() >= max((end - start) / 128, 512)
 
   range = Span { start, end }
   var listing = Listing {
@@ -71,6 +72,8 @@ pub Listing<T> is Iterator {
     }
 
     claim identical(@array, old @array) and @extreme == old @extreme
+    claim @steps_before_pass() >= (old self).steps_before_pass() - 1
+    claim if (old self).steps_before_pass() > 0 { Listing.next_of_batches never called }
     claim if (old self).is_sound() { @is_sound() }
     claim if (old self).is_sound() and result is some(found) {
       every position: Int {

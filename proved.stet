@@ -60,6 +60,19 @@ pub fn two_largest(items: [Int]) -> (Size, Size)? {
   (first, try listing.next())
 }
 
+// The first 1/128 of a range, or its first 512 positions, are listed without making any batch.
+pub fn list_a_few(array: RangeExtremes<Int>, start: Size, end: Size, count: Size) {
+  require start <= end <= array.size(), count <= max((end - start) / 128, 512)
+  claim Listing.next_of_batches never called
+
+  var listing = array.smallest_first(start, end)
+  for taken in 0..count {
+    invariant listing.steps_before_pass() >= count - taken
+
+    _ = listing.next()
+  }
+}
+
 // However faulty the comparison is, building doesn't panic or run forever.
 pub fn build(items: [Int], pairs: [(Int, Int)], ties: Ties) -> RangeExtremes<Int> {
   claim never panics

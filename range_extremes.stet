@@ -161,6 +161,7 @@ pub fn RangeExtremes.smallest_first(self, start: Int, end: Int) -> Listing<T> {
   claim every position: Int { result.pending(position) == Int(start <= position < end) }
   claim identical(result.array, self) and result.extreme == :min
   claim if @is_sound() { result.is_sound() }
+  claim result.steps_before_pass() >= max((end - start) / 128, 512)
 
   @listing(:min, start, end)
 }
@@ -171,6 +172,7 @@ pub fn RangeExtremes.largest_first(self, start: Int, end: Int) -> Listing<T> {
   claim every position: Int { result.pending(position) == Int(start <= position < end) }
   claim identical(result.array, self) and result.extreme == :max
   claim if @is_sound() { result.is_sound() }
+  claim result.steps_before_pass() >= max((end - start) / 128, 512)
 
   @listing(:max, start, end)
 }

@@ -37,3 +37,27 @@ test "building takes at most five comparisons for each item" {
   size = each(1, 65, 16_384, 33_000)
   expect build(sample(each(Shape.all), size), each(Ties.all)).size() == size
 }
+
+// The limits aren't read from the listing's constants. Once it has yielded 1/128 of its range, each
+// position may also pay for its share of a pass, and for sorting a batch that's eight times as
+// many.
+fn take_best(array: RangeExtremes<Int>, count: Size) -> Size {
+  spec heap_cost = 4 + 3 * count.bit_width()
+  spec is_early = count <= max(array.size() / 128, 512)
+  spec batch_cost = if is_early { 0 } else { 128 + 8 * count.bit_width() }
+
+  tested claim Comparison.is_less.calls.size <= 3 + count * (heap_cost + batch_cost)
+
+  var listing = array.smallest_first(0, array.size()), taken = 0
+  while taken < count and listing.next() is not none { taken += 1 }
+  taken
+}
+
+// The counts are just past the heap's fewest steps, on both sides of the first batch, and in the
+// second.
+test "a listing of a long range pays only for the positions that are taken" {
+  set_time_limit(120s)
+  array = RangeExtremes.of(sample(each(Shape.scattered, Shape.few_values, Shape.falling), 256_000))
+  count = each(0, 10, 513, 2000, 2001, 12_000)
+  expect take_best(array, count) == count
+}

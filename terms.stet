@@ -58,6 +58,9 @@ pub spec fn Listing.pending(self, position: Int) -> Int {
   @in_pieces(position) + if @batches is some(batches) { batches.pending(position) } else { 0 }
 }
 
+// How many more positions a listing can yield before it may pass over its whole range.
+pub spec fn Listing.steps_before_pass(self) -> Int { @heap_steps }
+
 spec fn Listing.in_pieces(self, position: Int) -> Int {
   holders(@pieces.items(), position) + Int(@spent is some(piece) and piece.keeps(position))
 }
