@@ -11,6 +11,7 @@ fn main() {
     check(wandering(150_001), ties)
     check(List.filled_by(150_001, _ => rng.below(10_000)), ties)
     check(List.filled_by(150_001, position => (position - 50_000).abs() / 10_000), ties)
+    for fault in Fault.all { check_faulty_listing(fault, ties) }
   }
 }
 
@@ -89,4 +90,28 @@ fn check_listings(array: RangeExtremes<Int>, ties: Ties) {
 
   inner.sort_by_int(position => -items[position])
   if array.largest_first(17, size - 5).list() != inner { panic("the listing isn't a stable sort") }
+}
+
+type Fault = always_less | or_equal | circular | erratic | seldom_wrong
+
+fn is_less_with_fault(a: Int, b: Int, fault: Fault) -> Bool {
+  noise = ((u64(a) *% 1_000_003 +% u64(b)) *% 0x9e37_79b9_7f4a_7c15) >> 58
+  match fault {
+    :always_less => true
+    :or_equal => a % 100 <= b % 100
+    :circular => (a + 1) % 3 == b % 3
+    :erratic => noise < 32
+    :seldom_wrong => (a < b) == (noise > 0)
+  }
+}
+
+// A pass over this range has three jobs, and neither end of it is at the edge of a word.
+fn check_faulty_listing(fault: Fault, ties: Ties) {
+  items = List.filled_by(150_001, position => position * 7919 % 150_001)
+  array = RangeExtremes(items, is_less_with_fault(_, _, fault), ties)
+  (start, end) = (17, array.size() - 5)
+  positions = List.filled_by(end - start, offset => Size(start + offset))
+  for listed in [array.smallest_first(start, end).list(), array.largest_first(start, end).list()] {
+    if listed.sorted() != positions { panic("a position isn't listed once, under {fault.name}") }
+  }
 }
