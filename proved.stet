@@ -24,6 +24,27 @@ pub fn rightmost_max(items: [F64], start: Size, end: Size) -> Size? {
   RangeExtremes.of(copy items, :rightmost).max_position(start, end)
 }
 
+// No number is smaller than the answer, which is a NaN only if they all are.
+pub fn float_min(items: [F64], start: Size, end: Size) -> Size? {
+  require start < end <= items.size
+  claim result is some(found)
+    and start <= found < end
+    and every other in start..end { items[other].is_nan() or items[found] <= items[other] }
+
+  RangeExtremes.of(copy items).min_position(start, end)
+}
+
+fn is_plainly_less(a: F64, b: F64) -> Bool { a < b }
+
+// A plain `<` isn't a proper comparison, since a NaN ties with two numbers that differ. Without an
+// array like this one, every array of floats here would be sound, and `of` would claim nothing.
+pub fn with_plain_less(items: [F64]) -> RangeExtremes<F64> {
+  require items.size == 3, items[0] < items[1], items[2].is_nan()
+  claim not result.is_sound()
+
+  RangeExtremes(copy items, is_plainly_less)
+}
+
 // Any comparison of a list's items can be written as the pairs for which it's true. A proof has to
 // hold for every comparison that's stored, so with this one here, it holds for them all.
 fn is_listed(a: Int, b: Int, pairs: [(Int, Int)]) -> Bool { pairs.has((a, b)) }
