@@ -3,9 +3,11 @@
 # without AVX-512.
 set -e
 folder=$(mktemp -d)
-trap 'rm -r "$folder"' EXIT
+trap 'rm -rf "$folder"' EXIT
 
-stet build test/large.stet -o "$folder/widest"
-"$folder/widest"
-stet build test/large.stet --no-avx512 -o "$folder/narrower"
-"$folder/narrower"
+programs/prepare.sh "$folder"
+cd "$folder"
+stet build large/main.stet -o tmp/widest
+tmp/widest
+stet build large/main.stet --no-avx512 -o tmp/narrower
+tmp/narrower

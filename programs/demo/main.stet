@@ -1,5 +1,5 @@
 // A program that uses the package. It answers a walker's questions about the stops along a trail.
-import range_extremes { RangeExtremes }
+import me/range_extremes { RangeExtremes }
 
 data Stop { name: Text, meters: Int }
 

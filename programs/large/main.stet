@@ -1,7 +1,7 @@
 // Checks over two million items, which is more than the other tests can afford, against answers
-// that are worked out in one pass. test/optimized.sh runs it again, on the code that a user gets.
+// that are worked out in one pass. test/programs.sh runs it, with and without optimizing.
 import random
-import range_extremes { RangeExtremes, Span, Ties }
+import me/range_extremes { RangeExtremes, Span, Ties }
 
 fn main() {
   check(wandering(2_200_003), :leftmost)

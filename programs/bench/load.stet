@@ -1,7 +1,7 @@
 // The load that the package is tuned on, written as an ordinary caller would. Checksums of the
 // answers go to standard output, so that two builds can be compared, and times to standard error.
 import random
-import range_extremes { RangeExtremes }
+import me/range_extremes { RangeExtremes }
 
 data Trade { time: Int, price: F64 }
 

@@ -1,6 +1,6 @@
 // Times each call on random and on sorted items. Its argument is the number of items.
 import random
-import range_extremes { RangeExtremes }
+import me/range_extremes { RangeExtremes }
 
 const queries = 1_000_000
 
