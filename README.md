@@ -24,7 +24,7 @@ test "a comparison of your own, with ties to the right" {
 }
 ```
 
-demo/main.stet is a whole program that uses the package.
+programs/demo/main.stet is a whole program that uses the package. programs/ is a project of its own, and `programs/prepare.sh DIR` makes a copy of it in a new folder, with the package added.
 
 ## Calls
 Every answer is a position in `items()`. A range includes its start and not its end, as a slice does. A range that's backward or outside the array panics, and so does a position that's outside it.
@@ -43,16 +43,9 @@ Each block of 64 items has eight bit masks, which describe the order within it a
 
 A listing that has yielded 1/128 of its range, and at least 512 positions, works out the rest in sorted batches. The one call that starts a batch passes over the whole range, so the cost in the table is for all k together, and not for each call. Building a large array, and making a large batch, use all the cores that are idle.
 
-With a million random Ints on four cores, building took about 10 ms, a minimum 12 to 60 ns, a nearest smaller item 10 to 20 ns, a range's ten smallest about 1 µs, and listing them all about 110 ns each. bench/main.stet measures your own machine: build it with `stet build bench/main.stet -o tmp/bench`, and run `tmp/bench 1000000`. bench/load.stet is the mixed load that the package was tuned on.
+With a million random Ints on four cores, building took about 10 ms, a minimum 12 to 60 ns, a nearest smaller item 10 to 20 ns, a range's ten smallest about 1 µs, and listing them all about 110 ns each. programs/bench/main.stet measures your own machine: in that copy, build it with `stet build bench/main.stet -o tmp/bench`, and run `tmp/bench 1000000`. bench/load.stet is the mixed load that the package was tuned on.
 
 ## What's proved
-Whatever the comparison says, as long as it returns:
-- A minimum or maximum calls it at most three times, and is inside the range. It's none exactly when the range is empty.
-- Once the array is built, no minimum, maximum, nearest item or span takes forever.
-
-The proofs are checked for Int items with any comparison. For F64, they also show that `of` makes a proper comparison, NaNs included. Other types run the same code.
-
-## What's only tested
 If the comparison is a proper one (a strict weak order):
 - A minimum or maximum is the position that a full scan would find, with ties going to the chosen side.
 - No item that's nearer than the nearest smaller or larger one is smaller or larger too, and the answer is none only if there's no such item.
@@ -60,12 +53,23 @@ If the comparison is a proper one (a strict weak order):
 - Each position that a listing yields is better than all that are still to come, or wins the tie.
 
 Whatever the comparison says, as long as it returns:
+- A minimum or maximum calls it at most three times, and is inside the range. It's none exactly when the range is empty.
 - A nearest smaller or larger item is on the side that was asked for, and the comparison does call it smaller or larger. A span has its own item in it.
-- A listing yields each position of its range exactly once, and no other.
-- No call with a range or a position inside the array panics, short of running out of memory. Building and listing come to an end.
+- A listing yields each position of its range exactly once, and no other. It makes no batch for the first 1/128 of its range, or for its first 512 positions.
+- Building, listing and every call with a range or a position inside the array come to an end, and don't panic, short of running out of memory.
 
-Those are `tested claim`s, apart from the last sentence. terms.stet defines their words, and proved.stet has the ones about several calls. These are tested too:
-- The costs, apart from the three comparisons. Tests count the comparisons of building and of a search, and the pieces and the batch that a listing keeps. The times are only measured.
+For Int and F64, `of` makes a proper comparison, NaNs included. A plain `<` on floats is proved not to be one.
+
+terms.stet defines the claims' words, and proved.stet has the claims about several calls.
+
+### Where the proofs stop
+- They're checked for Int items with any comparison. For F64, they cover `of`, the minimum and the maximum. Other types run the same code, and are only tested.
+- They're checked here, and a program that imports the package can't check them again. They use a proof-only table of the comparison's answers, which Stet only accepts in a library's own proof. So your program builds as usual, but its own claims can't rely on these, and `stet prove deps` won't pass.
+- The three comparisons are counted as calls of `Comparison.is_less`. That one line of comparison.stet is the only way to reach your function.
+- They assume that std's sort only compares the items that it's given.
+
+## What's only tested
+- The other costs. Tests count the comparisons of building, of a search and of listing part of a long range, and the pieces and the batch that a listing keeps. The times are only measured.
 - A range or a position outside the array is refused. That's checked on every call.
 
-The tests compare every call with a plain scan or sort, mostly on Ints, and minimums and maximums on records, Text and tuples too. test/large.stet checks each kind of call on over two million items, and test/optimized.sh runs that with the vector code.
+The tests also compare every call with a plain scan or sort, mostly on Ints, and minimums and maximums on records, Text and tuples too. programs/large checks each kind of call on over two million items, and listings of 150,000 under faulty comparisons. test/programs.sh runs that, and test/optimized.sh runs it with the vector code.
