@@ -66,7 +66,7 @@ terms.stet defines the claims' words, and proved.stet has the claims about sever
 - They're checked for Int items with any comparison. For F64, they cover `of`, the minimum and the maximum. Other types run the same code, and are only tested.
 - They're checked here, and a program that imports the package can't check them again. They use a proof-only table of the comparison's answers, which Stet only accepts in a library's own proof. So your program builds as usual, but its own claims can't rely on these, and `stet prove deps` won't pass.
 - The three comparisons are counted as calls of `Comparison.is_less`. That one line of comparison.stet is the only way to reach your function.
-- They assume that std's sort only compares the items that it's given.
+- They assume that std works as it says, such as that its sort only compares the items that it's given, and that a parallel loop has a plain one's result.
 
 ## What's only tested
 - The other costs. Tests count the comparisons of building, of a search and of listing part of a long range, and the pieces and the batch that a listing keeps. The times are only measured.

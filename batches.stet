@@ -35,11 +35,7 @@ fn Batches.new(range: Span, pieces: [Piece], wanted: Size) -> Batches {
   claim every position: Int { result.is_left(position) == (holders(pieces, position) > 0) }
 
   var left = List<u64>.filled((range.end - range.start).ceil_div(64), 0)
-  for done, piece in pieces {
-    invariant every position: Int {
-      is_set(left, position - range.start) == (holders(pieces[..done], position) > 0)
-    }
-
+  for piece in pieces {
     bits.set_range(edit left, piece.start - range.start, piece.end - range.start)
   }
 
@@ -70,8 +66,6 @@ fn Batches.next<T: Owned>(edit self, array: RangeExtremes<T>, extreme: Extreme) 
   }
 
   while @ready.is_empty() and not @is_last {
-    invariant @start == old @start and @end == old @end
-    invariant every position: Int { @pending(position) == (old self).pending(position) }
     invariant if is_exact { array.is_in_order(extreme, self) }
     decreases if @is_last { 0 } else { max(@end - @start - @wanted, 0) + 1 }
 
@@ -102,7 +96,6 @@ fn Batches.refill<T: Owned>(edit self, array: RangeExtremes<T>, extreme: Extreme
   jobs = array.collect(extreme, edit @left, @start, limit, pivots)
   spec taken = entries(jobs, @start)
   prove every entry in taken { copies(taken, entry.position) > 0 }
-  prove every entry in taken { entry.position < @end }
   prove if array.is_sound() { array.are_graded(extreme, taken) }
 
   @ready = array.arrange(extreme, jobs, @start, pivots.size + 1)

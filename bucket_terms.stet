@@ -264,8 +264,6 @@ proof fn places_compare<T: Owned>(
   lower = bucket_at(bounds, bucket + 1, earlier)
   a = source(taken, lower, taken.size, earlier - bounds[lower])
   b = source(taken, bucket, taken.size, later - bounds[bucket])
-  prove taken[a] == (Entry { position: batch[earlier], bucket: lower })
-  prove taken[b] == (Entry { position: batch[later], bucket })
   if b <= a { bucket_grows(taken, bucket, b, a) }
 }
 
@@ -299,7 +297,6 @@ proof fn buckets_are_apart<T: Owned>(
       places_compare(array, extreme, batch, bounds, taken, count - 1, earlier, later)
     }
 
-    prove array.is_apart(extreme, batch, start, end)
     buckets_are_apart(array, extreme, batch, bounds, taken, count - 1)
   }
 }

@@ -94,19 +94,12 @@ fn distribute(jobs: [List<Member>], start: Size, bounds: [Int]) -> List<Size> {
       invariant done == first + at and is_filled(batch, bounds, places, taken, done)
 
       (position, bucket) = (start + job * job_size + member.offset, Int(member.bucket))
-      prove taken[done] == (Entry { position, bucket })
       proof bucket_adds(taken, bucket, taken.size)
       proof bucket_grows(taken, bucket, done + 1, taken.size)
-      prove bounds[bucket] <= places[bucket] < bounds[bucket + 1]
       batch[places[bucket]] = position
       places[bucket] += 1
       spec done += 1
     }
-  }
-
-  prove done == taken.size
-  prove every bucket in 0..bounds.size - 1 { places[bucket] == bounds[bucket + 1] } by {
-    bucket_adds(taken, bucket, taken.size)
   }
 
   batch
@@ -123,15 +116,12 @@ fn RangeExtremes.sort_buckets(self, extreme: Extreme, edit batch: [Size], bounds
 
   if batch.size < smallest_shared {
     for bucket in 0..bounds.size - 1 {
-      invariant every position in batch { position < @size() }
       invariant is_shuffled(batch, old batch, bounds[bucket])
-      invariant if is_exact { @is_best_last(extreme, batch[..bounds[bucket]]) }
 
       @sort_best_last(extreme, edit batch[bounds[bucket]..bounds[bucket + 1]])
     }
   } else {
     parallel.parts(edit batch, bounds, (bucket, edit positions) => {
-      invariant every position in batch { position < @size() }
       invariant is_shuffled(batch, old batch, bounds[bucket])
       invariant if is_exact { @is_best_last(extreme, batch[..bounds[bucket]]) }
 

@@ -87,7 +87,6 @@ proof fn scores_agree<T: Owned>(array: RangeExtremes<T>, extreme: Extreme, a: In
 
   index_is_right(array)
   orders.scores_decide(array.winners.order, array.ranking.slot(a), array.ranking.slot(b))
-  orders.scores_decide(array.winners.order, array.ranking.slot(b), array.ranking.slot(a))
 }
 
 proof fn scores_agree_around<T: Owned>(array: RangeExtremes<T>, extreme: Extreme, position: Int) {

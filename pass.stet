@@ -45,6 +45,8 @@ fn RangeExtremes.collect(
     invariant every at in done..words.size { words[at] == (old words)[at] }
     invariant are_moved(old words, words, start, taken)
     invariant @are_collected(extreme, taken, start, start + 64 * done, limit, pivots)
+
+    // This is what lets a batch be yielded before all that it leaves.
     invariant @are_beaten(extreme, words, start, done, limit)
 
     edit own = words.chunk_up_to(job, job_words)

@@ -1,5 +1,5 @@
-// The terms that the package's claims are written in. They follow the README's words, call none of
-// the code that answers a query, and are never compiled.
+// The terms that the package's claims are written in. Those for an answer follow the README's
+// words, and call none of the code that answers a query. None is compiled.
 part of range_extremes
 
 // Whether the comparison is a proper one for these items, as a sort needs it to be.

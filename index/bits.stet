@@ -67,9 +67,6 @@ pub fn set_range(edit words: [u64], start: Size, end: Size) {
   var next = start
   while next < end {
     invariant start <= next <= max(start, end)
-    invariant every bit: Int {
-      is_set(words, bit) == (start <= bit < next or is_set(old words, bit))
-    }
 
     decreases end - next
 

@@ -35,7 +35,6 @@ pub proof fn best_prevails(
 
   if first < best {
     best_prevails(leaders, order, extreme, best, first + 1, last)
-    prove order.prevails(extreme, leaders.leader(best), leaders.leader(leaders.last(first) + 1))
   }
 }
 

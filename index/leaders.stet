@@ -108,10 +108,10 @@ fn sparse_table(lasts: [Size], distances: [Distance]) -> List<List<Size>> {
     scan(distances, lasts, group * group_size, min((group + 1) * group_size, lasts.size) - 1)
   })
 
-  prove is_level(groups, 1, lasts)
   count = groups.size
   var levels: List<List<Size>> = [groups], width = 1
   while 2 * width <= count {
+    // Each level's runs are twice as long as those of the one before.
     invariant 1 <= levels.size <= 56 and width == 1 << (levels.size - 1)
     invariant every depth, level in levels { is_level(level, 1 << depth, lasts) }
 
@@ -184,8 +184,6 @@ inline fn scan(distances: [Distance], _lasts: [Size], first: Size, last: Size) -
   needed = u8(last - first)
   near = bits.lowest(bitmask_x64(at => window[at] + u8(at) >= needed))
   far = bits.lowest(bitmask_x64(at => window[64 + at] + u8(64 + at) >= needed))
-  prove every at in 0..near { window[at] + at < needed }
-  prove every at in 0..far { window[64 + at] + 64 + at < needed }
   found = first + near + if near == 64 { far } else { 0 }
   prove every block in first..found { distances[block] + block < last }
   found
@@ -198,7 +196,6 @@ inline fn Leaders.best_of_groups(self, first: Size, last: Size) -> Size {
   claim @is_best(result, first * group_size, min((last + 1) * group_size, @size()) - 1)
 
   depth = (last + 1 - first).bit_width() - 1
-  prove (1 << depth) <= last + 1 - first < 2 * (1 << depth)
   level = @levels[depth]
   better(@lasts, level[first], level[last + 1 - (1 << depth)])
 }

@@ -122,11 +122,6 @@ proof fn loser_ends(sweep: Sweep, below: Int, item: Int, next: Int) {
   require item == next - 1 or sweep.waits(item, next, next)
   claim sweep.reach(item) == next - 1 and sweep.waits(below, next, next)
   claim sweep.waits(below, item, next) and (item == next - 1 or sweep.owns(item))
-
-  unfold sweep.rests_on(item, below)
-  unfold sweep.order.reach(sweep.extreme, sweep.start + item)
-  unfold sweep.order.reach_from(sweep.extreme, sweep.start + item, sweep.start + next)
-  orders.first_step(sweep.order, sweep.extreme, sweep.start + item)
 }
 
 // An item that does outlive it shields all that are below it.
@@ -141,13 +136,7 @@ proof fn survivor_stays(sweep: Sweep, codes: [u8], item: Int, next: Int) {
 
   claim sweep.rests_on(next, item) and sweep.has_codes(codes, next, next)
 
-  unfold sweep.rests_on(next, item)
-  unfold order.reach(extreme, start + item)
-  unfold order.reach(extreme, start + next)
-  unfold order.reach_from(extreme, start + item, start + next)
-  prove item < 0 or sweep.reach(item) >= next
   prove every below in start..start + item + 1 { order.reach(extreme, below) != start + last } by {
-    unfold order.reach(extreme, below)
     if below < start + item {
       orders.reaches_nest(order, extreme, below, below + 1, start + item)
     }
@@ -161,8 +150,6 @@ proof fn bits_make_code(masks: Masks, offset: Int, code: u8) {
   }
 
   claim masks.code(offset) == code
-
-  unfold masks.code(offset)
 }
 
 // The bytes go on to the end of the array or of the next block, so an open one is far enough.
@@ -178,6 +165,4 @@ proof fn codes_describe(masks: Masks, codes: [u8], order: Order, start: Int, bas
   }
 
   claim masks.describes(order, start + base)
-
-  unfold masks.describes(order, start + base)
 }

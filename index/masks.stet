@@ -67,8 +67,6 @@ pub inline fn Masks.winner(self, extreme: Extreme, first: Offset, last: Offset) 
     has_bit(candidates, offset) == (offset == last or has_bit(survivors, offset))
   }
 
-  prove has_bit(candidates, last)
-  proof bits.lowest_from(candidates, first)
   first + (candidates >> first).trailing_zeros()
 }
 

@@ -8,6 +8,7 @@ pub proof fn strict_weak_is_proper(order: Order) {
 
   claim order.is_proper()
 
+  // Whatever is less than the lesser of two items is less than the other too.
   prove every a in 0..size {
     every b in 0..size {
       order.is_less(a, b) == (order.rank(a, size) < order.rank(b, size))
@@ -60,7 +61,6 @@ proof fn reach_from_follows_scores(order: Order, extreme: Extreme, item: Int, ri
   claim every other in rival..reach + 1 { order.prevails(extreme, item, other) }
   claim reach + 1 == order.size() or order.prevails(extreme, reach + 1, item)
 
-  unfold order.reach_from(extreme, item, rival)
   if rival < order.size() and order.outlives(extreme, item, rival) {
     reach_from_follows_scores(order, extreme, rival, rival + 1)
     reach_from_follows_scores(order, extreme, item, order.reach_from(extreme, rival, rival + 1) + 1)
@@ -109,19 +109,9 @@ pub proof fn reaches_nest(order: Order, extreme: Extreme, item: Int, rival: Int,
   decreases inner - rival
   claim order.reach(extreme, inner) <= order.reach_from(extreme, item, rival)
 
-  unfold order.reach_from(extreme, item, rival)
-  unfold order.reach(extreme, rival)
   if order.reach(extreme, rival) < inner {
     reaches_nest(order, extreme, item, order.reach(extreme, rival) + 1, inner)
   }
-}
-
-// An item only gets past its neighbor by outliving it, which it can't do for both extremes.
-pub proof fn first_step(order: Order, extreme: Extreme, item: Int) {
-  claim order.reach(extreme, item) == item or order.outlives(extreme, item, item + 1)
-
-  unfold order.reach(extreme, item)
-  unfold order.reach_from(extreme, item, item + 1)
 }
 
 // The last item that survives to a position was compared with it, whatever the comparison is.
@@ -130,7 +120,6 @@ pub proof fn last_survivor_is_better(order: Order, extreme: Extreme, item: Int, 
   require order.none_reach(extreme, item + 1, position, position)
   claim order.is_better(extreme, item, position)
 
-  unfold order.reach(extreme, item)
   meets(order, extreme, item, item + 1, position)
 }
 
@@ -140,8 +129,6 @@ proof fn meets(order: Order, extreme: Extreme, item: Int, rival: Int, position: 
   decreases position - rival
   claim order.is_better(extreme, item, position)
 
-  unfold order.reach_from(extreme, item, rival)
-  unfold order.reach(extreme, rival)
   if rival < position {
     meets(order, extreme, item, order.reach(extreme, rival) + 1, position)
   }

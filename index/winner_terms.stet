@@ -51,7 +51,6 @@ proof fn best_leader_wins(winners: Winners, extreme: Extreme, best: Int, head: I
 
   claim order.wins(extreme, leaders.leader(best), first, last)
 
-  unfold are_leaders(leaders, order, extreme)
   best_prevails(leaders, order, extreme, best, head, tail)
   prove every other in first..last + 1 { order.prevails(extreme, leaders.leader(best), other) } by {
     prove order.prevails(extreme, leaders.leader(other / block_size), other)
@@ -68,8 +67,6 @@ proof fn masks_tell(winners: Winners, extreme: Extreme, block: Int, last: Int) {
     (winners.order.reach(extreme, item) >= last)
       == (winners.blocks[block].recorded(extreme, item - base) >= last - base)
   }
-
-  unfold winners.blocks[block].describes(winners.order, base)
 }
 
 // A range inside a block is won by the first item that the masks say survives to its end.
@@ -87,7 +84,6 @@ proof fn first_recorded_wins(
   require block.is_first_survivor(extreme, found - base, first - base, last - base)
   claim order.wins(extreme, found, first, last)
 
-  unfold block.describes(order, base)
   orders.first_survivor_wins(order, extreme, found, first, last)
 }
 
@@ -113,10 +109,7 @@ proof fn leaders_guide(winners: Winners, extreme: Extreme, hits: [Bool]) {
 
   require winners.is_right(), hits.size == winners.size, order.is_threshold(extreme, hits)
 
-  claim every position, hit in hits { not hit or is_hit(by_block, position / block_size) } by {
-    unfold are_leaders(leaders, order, extreme)
-    prove order.prevails(extreme, leaders.leader(position / block_size), position)
-  }
+  claim every position, hit in hits { not hit or is_hit(by_block, position / block_size) }
 
   claim every last in 0..leaders.size() {
     every first in 0..last + 1 {
@@ -125,7 +118,6 @@ proof fn leaders_guide(winners: Winners, extreme: Extreme, hits: [Bool]) {
       }
     }
   } by {
-    unfold are_leaders(leaders, order, extreme)
     if leaders.best(first, last) returns best {
       best_prevails(leaders, order, extreme, best, first, last)
     }
