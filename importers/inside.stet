@@ -8,4 +8,6 @@ fn lowest(array: RangeExtremes<Int>, start: Size, end: Size) -> Size {
   array.min_position(start, end) else panic("the range isn't empty")
 }
 
-fn main() { Console.print("{lowest(RangeExtremes<Int>.of([5, 2, 8, 6, 9, 2, 7]), 2, 7)}") }
+fn main() {
+  Console.print("{lowest(RangeExtremes<Int>.of([5, 2, 8, 6, 9, 2, 7]), 2, 7)}")
+}
