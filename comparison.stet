@@ -6,3 +6,8 @@ pub type Comparison<T: Owned> { function: fn(T, T) -> Bool }
 pub fn Comparison.new(take function: fn(T, T) -> Bool) -> Comparison<T> { Comparison { function } }
 
 pub inline fn Comparison.is_less(self, a: T, b: T) -> Bool { @function(a, b) }
+
+// Whether the comparison returns true. It might not return at all.
+pub spec fn Comparison.says_less(self, a: T, b: T) -> Bool {
+  not (if @is_less(a, b) returns answer { not answer })
+}

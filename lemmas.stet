@@ -8,26 +8,27 @@ spec fn Ranking.slot(self, position: Int) -> Int {
 
 // The comparison's answer for every two slots.
 spec fn Ranking.order(self) -> Order {
-  slots = if @ties is :leftmost { @items.reversed() } else { @items }
-  Order { answers: slots.map(a => slots.map(b => @comparison.is_less(a, b))) }
-}
+  opaque
 
-spec fn Ranking.has_order(self, order: Order) -> Bool {
-  order.size() == @items.size and every a in 0..@items.size {
+  claim result.size() == @items.size and result.is_square()
+  claim every a in 0..@items.size {
     every b in 0..@items.size {
-      order.is_less(a, b) == @comparison.is_less(@items[@slot(a)], @items[@slot(b)])
+      result.is_less(a, b) == @comparison.says_less(@items[@slot(a)], @items[@slot(b)])
     }
   }
+
+  slots = range_list(0, @items.size).map(position => @items[@slot(position)])
+  Order { answers: slots.map(a => slots.map(b => @comparison.says_less(a, b))) }
 }
 
 // The lower a position's score is, the nearer its item is to the extreme.
 spec fn RangeExtremes.score(self, extreme: Extreme, position: Int) -> Int {
-  @winners.order.score(extreme, @ranking.slot(position))
+  @ranking.order().score(extreme, @ranking.slot(position))
 }
 
 // Whether a has the lower score, or wins the tie. Unlike `outranks`, this is plainly an order.
 spec fn RangeExtremes.precedes(self, extreme: Extreme, a: Int, b: Int) -> Bool {
-  a != b and @winners.order.prevails(extreme, @ranking.slot(a), @ranking.slot(b))
+  a != b and @ranking.order().prevails(extreme, @ranking.slot(a), @ranking.slot(b))
 }
 
 // Whether a position precedes all the others in start..end.
@@ -74,9 +75,10 @@ spec fn Listing.follows(self, earlier: Listing<T>, yielded: Size?) -> Bool {
 }
 
 proof fn index_is_right<T: Owned>(array: RangeExtremes<T>) {
-  claim if array.is_sound() { array.winners.is_right() }
+  claim array.winners.has_reaches(array.ranking.order())
+  claim if array.is_sound() { array.winners.is_right(array.ranking.order()) }
 
-  if array.is_sound() { orders.strict_weak_is_proper(array.winners.order) }
+  if array.is_sound() { orders.strict_weak_is_proper(array.ranking.order()) }
 }
 
 proof fn scores_agree<T: Owned>(array: RangeExtremes<T>, extreme: Extreme, a: Int, b: Int) {
@@ -86,12 +88,13 @@ proof fn scores_agree<T: Owned>(array: RangeExtremes<T>, extreme: Extreme, a: In
   claim array.outranks(extreme, a, b) == array.precedes(extreme, a, b)
 
   index_is_right(array)
-  orders.scores_decide(array.winners.order, array.ranking.slot(a), array.ranking.slot(b))
+  orders.scores_decide(array.ranking.order(), array.ranking.slot(a), array.ranking.slot(b))
 }
 
 proof fn scores_agree_around<T: Owned>(array: RangeExtremes<T>, extreme: Extreme, position: Int) {
   require 0 <= position < array.size()
-  claim if array.is_sound() { array.winners.is_right() }
+  claim array.winners.has_reaches(array.ranking.order())
+  claim if array.is_sound() { array.winners.is_right(array.ranking.order()) }
   claim every other in 0..array.size() {
     if array.is_sound() {
       array.exceeds(extreme, other, position)

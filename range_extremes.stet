@@ -28,10 +28,10 @@ type Side = left | right
 type Ranking<T: Owned> { items: List<T>, comparison: Comparison<T>, ties: Ties }
 
 pub type RangeExtremes<T: Owned> { ranking: Ranking<T>, winners: Winners }
-  claim @winners.size == @ranking.items.size
-  // The index was built from these items, with this comparison.
-  claim @ranking.has_order(@winners.order) and @winners.has_reaches()
-  claim @winners.is_right() or not @winners.order.is_proper()
+  where winners.size == ranking.items.size
+  // The index was built from these items, with this comparison. Any program that has a claim has
+  // to prove this, so it says no more. All that follows from it is in `index_is_right`.
+  claim identical(some(@winners), @ranking.finished_index())
 
 // Freezes the items. `is_less(a, b)` says whether a is strictly smaller than b, so write it with
 // `<` and not `<=`. Two items are tied if neither is less than the other.
@@ -195,7 +195,7 @@ simd fn RangeExtremes.winner(self, extreme: Extreme, start: Size, end: Size) -> 
 }
 
 simd fn RangeExtremes.nearest_better(self, extreme: Extreme, position: Size, side: Side) -> Size? {
-  proved require position < @size()
+  require position < @size()
   claim never panics
   claim if result is some(found) {
     @exceeds(extreme, found, position)
@@ -222,7 +222,7 @@ simd fn RangeExtremes.nearest_better(self, extreme: Extreme, position: Size, sid
 }
 
 simd fn RangeExtremes.span(self, extreme: Extreme, position: Size) -> Span {
-  proved require position < @size()
+  require position < @size()
   claim never panics
   claim result.start <= position < result.end <= @size()
   claim if @is_sound() { @is_widest(extreme, position, result) }
@@ -235,29 +235,30 @@ simd fn RangeExtremes.span(self, extreme: Extreme, position: Size) -> Span {
 }
 
 fn Ranking.index(self) -> Winners {
-  claim result.size == @items.size
-  claim @has_order(result.order) and result.has_reaches()
-  claim result.is_right() or not result.order.is_proper()
+  claim never panics
+  claim result.size == @items.size and result.has_reaches(@order())
+  claim result.is_right(@order()) or not @order().is_proper()
 
   // Each side has code of its own, so that the build's inner loop doesn't ask about ties.
   items = @items[..]
   last = items.size - 1
-  order: ProofOnly<Order> = proof_only(@order())
   match @ties {
     :leftmost => Winners(
       items.size,
       (a, b) => @comparison.is_less(items[last - a], items[last - b]),
       slot => @prefetch(slot),
-      order,
     )
     :rightmost => Winners(
       items.size,
       (a, b) => @comparison.is_less(items[a], items[b]),
       slot => @prefetch(slot),
-      order,
     )
   }
 }
+
+// For the type's claim. To a proof, this is none if building doesn't return, so a program needn't
+// show that its comparison does.
+fn Ranking.finished_index(self) -> Winners? { @index() }
 
 // Turns a position into its slot, or a slot into its position.
 inline fn Ranking.mirror(self, at: Size) -> Size {

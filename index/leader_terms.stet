@@ -1,6 +1,13 @@
 // The terms that the claims about leaders are written in. None of this is compiled.
 part of leaders
 
+// Whether the distances and the table agree with `lasts`. They do whatever the comparison said.
+pub spec fn Leaders.is_valid(self) -> Bool {
+  are_nested(@lasts)
+    and are_distances(@distances, @lasts)
+    and if @lasts.size > scan_size { is_table(@levels, @lasts) } else { @levels.size == 0 }
+}
+
 pub spec fn Leaders.size(self) -> Int { @offsets.size }
 
 pub spec fn Leaders.leader(self, block: Int) -> Int { leader_at(@offsets, block) }
@@ -27,7 +34,7 @@ pub proof fn best_prevails(
   first: Int,
   last: Int,
 ) {
-  require leaders.follows(order, extreme), leaders.is_best(best, first, last)
+  require leaders.is_valid(), leaders.follows(order, extreme), leaders.is_best(best, first, last)
   decreases best - first
   claim every block in first..last + 1 {
     order.prevails(extreme, leaders.leader(best), leaders.leader(block))

@@ -7,7 +7,7 @@ part leader_terms
 import masks { bitmask_x64 }
 import ./masks as block_masks { Extreme, block_size, is_better }
 import ./bits
-import ./orders { Order }
+import ./orders { Order, order_of }
 
 // A run of up to this many blocks is scanned. A longer one is looked up in a table of groups.
 const scan_size = 128
@@ -24,29 +24,42 @@ pub type Leaders {
   // A sparse table: levels[k][g] is the best block of the 2^k groups that start with group g.
   levels: List<List<Size>>,
 }
-  // Whatever the comparison said, the distances and the table agree with `lasts`.
-  claim @lasts.size == @offsets.size and are_nested(@lasts) and are_distances(@distances, @lasts)
-  claim if @lasts.size > scan_size { is_table(@levels, @lasts) } else { @levels.size == 0 }
+  where lasts.size == offsets.size,
+    distances.size == lasts.size + scan_size,
+    lasts.size <= scan_size or fits_table(levels, lasts.size)
 
 pub type Place = u8 where it < block_size
 type Distance = u8 where it < scan_size
 
-// `prefetch` is told of a position some time before it's compared.
+// Whether a table has all its levels, and each entry is one of its own run's blocks.
+fn fits_table(levels: [List<Size>], blocks: Size) -> Bool {
+  levels.size <= 56
+    and blocks.ceil_div(group_size) < 1 << levels.size
+    and every depth, level in levels { fits_level(level, 1 << depth, blocks) }
+}
+
+fn fits_level(level: [Size], width: Size, blocks: Size) -> Bool {
+  level.size + width - 1 == blocks.ceil_div(group_size) and every group, block in level {
+    group <= block / group_size < group + width and block < blocks
+  }
+}
+
+// The array has `size` items. `prefetch` is told of a position some time before it's compared.
 pub fn Leaders.new(
   take offsets: List<Place>,
   extreme: Extreme,
+  size: Size,
   is_less: fn(Size, Size) -> Bool,
   prefetch: fn(Size),
-  order: ProofOnly<Order> = orders.unknown(),
 ) -> Leaders {
-  spec is_exact = order.is_of(is_less)
-    and order.is_proper()
+  spec order = order_of(size, is_less)
+  spec is_exact = order.is_proper()
     and every block, offset in old offsets { block * block_size + offset < order.size() }
 
-  claim result.offsets == old offsets
+  claim result.offsets == old offsets and result.is_valid()
   claim if is_exact { result.follows(order, extreme) }
 
-  lasts = find_lasts(offsets, extreme, is_less, prefetch, order)
+  lasts = find_lasts(offsets, extreme, size, is_less, prefetch)
   var distances = List<Distance>.filled(lasts.size + scan_size, 0)
   for block, last in lasts {
     invariant every done in 0..block { distances[done] == min(lasts[done] - done, scan_size - 1) }
@@ -61,12 +74,12 @@ pub fn Leaders.new(
 fn find_lasts(
   offsets: [Place],
   extreme: Extreme,
+  _size: Size,
   is_less: fn(Size, Size) -> Bool,
   prefetch: fn(Size),
-  order: ProofOnly<Order>,
 ) -> List<Size> {
-  spec is_exact = order.is_of(is_less)
-    and order.is_proper()
+  spec order = order_of(_size, is_less)
+  spec is_exact = order.is_proper()
     and every block, offset in offsets { block * block_size + offset < order.size() }
 
   claim result.size == offsets.size and are_nested(result)
@@ -100,20 +113,23 @@ fn find_lasts(
 }
 
 fn sparse_table(lasts: [Size], distances: [Distance]) -> List<List<Size>> {
-  proved require are_nested(lasts) and are_distances(distances, lasts)
+  spec is_valid = are_nested(lasts) and are_distances(distances, lasts)
+
+  require distances.size == lasts.size + scan_size
   claim never panics
-  claim is_table(result, lasts)
+  claim fits_table(result, lasts.size)
+  claim if is_valid { is_table(result, lasts) }
 
-  groups = List.filled_by(lasts.size.ceil_div(group_size), group => {
-    scan(distances, lasts, group * group_size, min((group + 1) * group_size, lasts.size) - 1)
-  })
-
+  groups = best_of_each_group(lasts, distances)
   count = groups.size
   var levels: List<List<Size>> = [groups], width = 1
   while 2 * width <= count {
     // Each level's runs are twice as long as those of the one before.
     invariant 1 <= levels.size <= 56 and width == 1 << (levels.size - 1)
-    invariant every depth, level in levels { is_level(level, 1 << depth, lasts) }
+    invariant every depth, level in levels { fits_level(level, 1 << depth, lasts.size) }
+    invariant if is_valid {
+      every depth, level in levels { is_level(level, 1 << depth, lasts) }
+    }
 
     levels.push(doubled(levels[levels.size - 1], width, lasts))
     width *= 2
@@ -122,14 +138,34 @@ fn sparse_table(lasts: [Size], distances: [Distance]) -> List<List<Size>> {
   levels
 }
 
+fn best_of_each_group(lasts: [Size], distances: [Distance]) -> List<Size> {
+  require distances.size == lasts.size + scan_size
+  claim never panics
+  claim fits_level(result, 1, lasts.size)
+  claim if are_nested(lasts) and are_distances(distances, lasts) { is_level(result, 1, lasts) }
+
+  List.filled_by(lasts.size.ceil_div(group_size), group => {
+    scan(distances, lasts, group * group_size, min((group + 1) * group_size, lasts.size) - 1)
+  })
+}
+
 // Given the best block of each run of `width` groups, returns that of each run that's twice as
 // long.
 fn doubled(level: [Size], width: Size, lasts: [Size]) -> List<Size> {
-  proved require are_nested(lasts) and is_level(level, width, lasts) and 0 < width < level.size
+  require 0 < width < level.size, level.all(block => block < lasts.size)
   claim never panics
-  claim is_level(result, 2 * width, lasts)
+  claim if fits_level(level, width, lasts.size) { fits_level(result, 2 * width, lasts.size) }
+  claim if are_nested(lasts) and is_level(level, width, lasts) {
+    is_level(result, 2 * width, lasts)
+  }
 
   List.filled_by(level.size - width, group => better(lasts, level[group], level[group + width]))
+}
+
+// Whether there's a leader for each block of `size` items, and it's one of those items.
+pub fn Leaders.fit(self, size: Size) -> Bool {
+  @offsets.size == size.ceil_div(block_size)
+    and (size == 0 or @offsets[@offsets.size - 1] <= (size - 1) % block_size)
 }
 
 // Returns the position of a block's leader.
@@ -137,14 +173,16 @@ pub inline fn Leaders.position(self, block: Size) -> Size { block * block_size +
 
 // Whether a block's leader beats those of all the later blocks up to `last`.
 pub inline fn Leaders.survives(self, block: Size, last: Size) -> Bool {
-  claim if block < @size() { result == (@last(block) >= last) }
+  claim if @is_valid() and block < @size() { result == (@last(block) >= last) }
 
   if last - block < scan_size { @distances[block] >= last - block } else { @lasts[block] >= last }
 }
 
 // Like `best`, where `last` is `first` or the block after it.
 pub inline fn Leaders.better_of_two(self, first: Size, last: Size) -> Size {
-  claim if first <= last <= first + 1 and last < @size() { @is_best(result, first, last) }
+  claim if @is_valid() and first <= last <= first + 1 and last < @size() {
+    @is_best(result, first, last)
+  }
 
   if @distances[first] > 0 { first } else { last }
 }
@@ -154,7 +192,7 @@ pub inline fn Leaders.best(self, first: Size, last: Size) -> Size {
   require first <= last < @offsets.size
   claim never panics
   claim first <= result <= last
-  claim @is_best(result, first, last)
+  claim if @is_valid() { @is_best(result, first, last) }
 
   if last - first < scan_size { return scan(@distances, @lasts, first, last) }
 
@@ -164,9 +202,10 @@ pub inline fn Leaders.best(self, first: Size, last: Size) -> Size {
 }
 
 simd fn Leaders.best_of_parts(self, first: Size, last: Size) -> Size {
-  proved require first + scan_size <= last < @size()
+  require first + scan_size <= last < @offsets.size
   claim never panics
-  claim @is_best(result, first, last)
+  claim first <= result <= last
+  claim if @is_valid() { @is_best(result, first, last) }
 
   (head, tail) = (first / group_size, last / group_size)
   middle = @best_of_groups(head + 1, tail - 1)
@@ -175,25 +214,33 @@ simd fn Leaders.best_of_parts(self, first: Size, last: Size) -> Size {
 }
 
 inline fn scan(distances: [Distance], _lasts: [Size], first: Size, last: Size) -> Size {
-  proved require are_nested(_lasts) and are_distances(distances, _lasts)
-  proved require first <= last < min(first + scan_size, _lasts.size)
-  claim never panics
-  claim is_first_survivor(_lasts, result, first, last)
+  spec is_short = first <= last < first + scan_size
+  spec is_valid =
+    is_short and last < _lasts.size and are_nested(_lasts) and are_distances(distances, _lasts)
+
+  claim if is_short { first <= result <= last }
+  claim if is_valid { is_first_survivor(_lasts, result, first, last) }
 
   window = distances[first..first + scan_size]
   needed = u8(last - first)
   near = bits.lowest(bitmask_x64(at => window[at] + u8(at) >= needed))
   far = bits.lowest(bitmask_x64(at => window[64 + at] + u8(64 + at) >= needed))
   found = first + near + if near == 64 { far } else { 0 }
-  prove every block in first..found { distances[block] + block < last }
+  prove if is_valid {
+    every block in first..found { distances[block] + block < last }
+  }
+
   found
 }
 
 // Two runs of the table cover the groups first..=last between them.
 inline fn Leaders.best_of_groups(self, first: Size, last: Size) -> Size {
-  proved require first <= last and last * group_size < @size() and @size() > scan_size
-  claim never panics
-  claim @is_best(result, first * group_size, min((last + 1) * group_size, @size()) - 1)
+  spec is_run = first <= last and last * group_size < @size() and @size() > scan_size
+  spec low = first * group_size
+  spec high = min((last + 1) * group_size, @size()) - 1
+
+  claim if is_run { low <= result <= high }
+  claim if is_run and @is_valid() { @is_best(result, low, high) }
 
   depth = (last + 1 - first).bit_width() - 1
   level = @levels[depth]

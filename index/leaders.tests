@@ -3,7 +3,13 @@ import random
 // Each block's leader is its first item, and `ranks` has those alone.
 fn leaders_for(ranks: [Int]) -> Leaders {
   offsets = List<Place>.filled(ranks.size, 0)
-  Leaders(offsets, :min, (a, b) => ranks[a / block_size] < ranks[b / block_size], _ => {})
+  Leaders(
+    offsets,
+    :min,
+    ranks.size * block_size,
+    (a, b) => ranks[a / block_size] < ranks[b / block_size],
+    _ => {},
+  )
 }
 
 // The sizes lie on both sides of the longest scan, of a whole group and of a new level.

@@ -12,7 +12,7 @@ part mask_lemmas
 
 import masks { bitmask_x64 }
 import ./bits
-import ./orders { Order }
+import ./orders { Order, order_of }
 
 pub const block_size = 64
 
@@ -81,33 +81,21 @@ pub inline fn Masks.reach(self, extreme: Extreme, offset: Offset) -> Reach {
 }
 
 // Fills in the masks of the blocks from the position `start` on, in an array of `size` items.
-pub simd fn fill(
-  edit blocks: [Masks],
-  start: Size,
-  size: Size,
-  is_less: fn(Size, Size) -> Bool,
-  order: ProofOnly<Order> = orders.unknown(),
-) {
-  spec is_exact = order.is_of(is_less) and order.size() == size
+pub simd fn fill(edit blocks: [Masks], start: Size, size: Size, is_less: fn(Size, Size) -> Bool) {
+  spec order = order_of(size, is_less)
 
   require blocks.size <= chunk_blocks, start < size
-  claim if is_exact {
-    every block, masks in blocks { masks.describes(order, start + block * block_size) }
-  }
+  claim every block, masks in blocks { masks.describes(order, start + block * block_size) }
 
   // How far the last block's items survive depends on the block after it.
   var codes = List.filled((blocks.size + 1) * block_size, u8(farthest))
   count = min(codes.size, size - start)
-  encode(edit codes[..count], start, is_less, order)
+  encode(edit codes[..count], start, size, is_less)
   for block, edit masks in blocks {
-    invariant if is_exact {
-      every done in 0..block { blocks[done].describes(order, start + done * block_size) }
-    }
+    invariant every done in 0..block { blocks[done].describes(order, start + done * block_size) }
 
     masks = transpose(codes.chunk(block, block_size))
-    proof if is_exact {
-      codes_describe(masks, codes[..count], order, start, block * block_size)
-    }
+    proof codes_describe(masks, codes[..count], order, start, block * block_size)
   }
 }
 
@@ -139,18 +127,13 @@ const rise_bit: u8 = 128
 
 // Gives each item from `start` on a byte with its bit of each mask. The bytes start out as
 // `farthest`.
-inline fn encode(
-  edit codes: [u8],
-  start: Size,
-  is_less: fn(Size, Size) -> Bool,
-  order: ProofOnly<Order>,
-) {
-  spec is_exact = order.is_of(is_less) and start + old codes.size <= order.size()
+inline fn encode(edit codes: [u8], start: Size, size: Size, is_less: fn(Size, Size) -> Bool) {
+  spec order = order_of(size, is_less)
+  spec is_exact = start + old codes.size <= size and every code in old codes { code == farthest }
   spec low = Sweep { order, extreme: :min, start }
   spec high = Sweep { order, extreme: :max, start }
 
-  proved require 0 < codes.size <= (chunk_blocks + 1) * block_size
-  proved require every code in codes { code == farthest }
+  require 0 < codes.size <= (chunk_blocks + 1) * block_size
   claim if is_exact { low.has_codes(codes, codes.size - 1, codes.size - 1) }
   claim if is_exact { high.has_codes(codes, codes.size - 1, codes.size - 1) }
 
@@ -159,7 +142,10 @@ inline fn encode(
   var highs = List.filled(codes.size, u16(0)), high_count = 0
   for next in 1..codes.size {
     invariant are_before(lows, low_count, next - 1) and are_before(highs, high_count, next - 1)
-    invariant every at in next - 1..codes.size { codes[at] == farthest }
+    invariant if is_exact {
+      every at in next - 1..codes.size { codes[at] == farthest }
+    }
+
     invariant if is_exact { low.is_stack(lows, low_count, next - 1) }
     invariant if is_exact { high.is_stack(highs, high_count, next - 1) }
     invariant if is_exact { low.has_codes(codes, next - 1, next - 1) }
@@ -176,7 +162,7 @@ inline fn encode(
       lows[low_count] = u16(last)
       low_count += 1
     } else {
-      low_count = retire(edit codes, lows, low_count, :min, start, next, is_less, order)
+      low_count = retire(edit codes, lows, low_count, :min, start, next, size, is_less)
       prove if is_exact { high.has_codes(codes, last, last) }
       if is_less(start + next, start + last) {
         proof if is_exact { survivor_stays(high, codes, last, next) }
@@ -193,7 +179,7 @@ inline fn encode(
       low.has_codes(codes, next, next) and high.has_codes(codes, last, last)
     }
 
-    high_count = retire(edit codes, highs, high_count, :max, start, next, is_less, order)
+    high_count = retire(edit codes, highs, high_count, :max, start, next, size, is_less)
   }
 }
 
@@ -206,20 +192,23 @@ inline fn retire(
   extreme: Extreme,
   start: Size,
   next: Size,
+  _size: Size,
   is_less: fn(Size, Size) -> Bool,
-  order: ProofOnly<Order>,
 ) -> Int {
-  spec sweep = Sweep { order, extreme, start }
-  spec is_exact = order.is_of(is_less)
-    and start + next < order.size()
+  spec sweep = Sweep { order: order_of(_size, is_less), extreme, start }
+  spec is_valid = 0 < next < old codes.size and are_before(stack, height, next - 1)
+  spec is_exact = is_valid
+    and start + next < _size
     and sweep.is_stack(stack, height, next - 1)
     and sweep.has_codes(old codes, next - 1, next - 1)
     and not sweep.outlives(next - 1, next)
     and (not sweep.owns(next - 1) or (old codes)[next - 1] == sweep.code(next - 1, next - 1))
 
-  proved require 0 < next < codes.size and are_before(stack, height, next - 1)
-  claim 0 <= result <= height
-  claim every at in next - 1..codes.size { codes[at] == (old codes)[at] }
+  claim if height >= 0 { 0 <= result <= height }
+  claim if is_valid {
+    every at in next - 1..codes.size { codes[at] == (old codes)[at] }
+  }
+
   claim if is_exact {
     sweep.is_stack(stack, result, next) and sweep.has_codes(codes, next, next)
   }
@@ -231,8 +220,11 @@ inline fn retire(
   proof if is_exact { loser_ends(sweep, top(stack, height), next - 1, next) }
   var count = height
   while count > 0 and not is_better(extreme, start + stack[count - 1], start + next, is_less) {
-    invariant 0 <= count <= height
-    invariant every at in next - 1..codes.size { codes[at] == (old codes)[at] }
+    invariant if height >= 0 { 0 <= count <= height }
+    invariant if is_valid {
+      every at in next - 1..codes.size { codes[at] == (old codes)[at] }
+    }
+
     invariant if is_exact { sweep.waits(top(stack, count), next, next) }
     invariant if is_exact { sweep.has_codes(codes, next - 1, top(stack, count)) }
     invariant if is_exact {

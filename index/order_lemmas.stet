@@ -1,6 +1,21 @@
 // What follows from an Order's definitions.
 part of orders
 
+// A comparison has only one table.
+pub proof fn is_the_table(order: Order, size: Size, is_less: fn(Size, Size) -> Bool) {
+  spec table = order_of(size, is_less)
+
+  require order.size() == size, order.is_of(is_less)
+
+  claim identical(order, table)
+
+  prove every a in 0..size { order.answers[a] == table.answers[a] } by {
+    prove every b in 0..size { order.answers[a][b] == table.answers[a][b] } by {
+      prove order.is_less(a, b) == table.is_less(a, b)
+    }
+  }
+}
+
 pub proof fn strict_weak_is_proper(order: Order) {
   spec size = order.size()
 

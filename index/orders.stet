@@ -3,14 +3,30 @@
 // An Order is a table of all that the comparison would say. It gives each item a *reach*, which the
 // masks record whatever the comparison is. If that's a proper one, it also gives each a *score*,
 // and an item then reaches up to the first later one whose score is as good.
+//
+// The index can't keep its Order, since a program can't prove a proof-only value that calls its
+// comparison. So a query makes its claims for every Order that the index agrees with.
 part order_lemmas
 
 import ./masks { Extreme }
+import ./search { is_hit }
 
 pub spec data Order { answers: List<List<Bool>> = [] }
 
-// For a caller that has nothing to prove, such as a test.
-pub fn unknown() -> ProofOnly<Order> { proof_only(Order {}) }
+// The table of a comparison of `size` items.
+pub spec fn order_of(size: Size, is_less: fn(Size, Size) -> Bool) -> Order {
+  opaque
+
+  claim result.size() == size and result.is_of(is_less)
+
+  slots = range_list(0, size)
+  Order { answers: slots.map(a => slots.map(b => says_less(is_less, Size(a), Size(b)))) }
+}
+
+// Whether the comparison returns true. It might not return at all.
+spec fn says_less(is_less: fn(Size, Size) -> Bool, a: Size, b: Size) -> Bool {
+  not (if is_less(a, b) returns answer { not answer })
+}
 
 pub spec fn Order.size(self) -> Int { @answers.size }
 
@@ -21,9 +37,14 @@ pub spec fn Order.is_less(self, a: Int, b: Int) -> Bool {
 
 // Whether this is the table of that comparison.
 pub spec fn Order.is_of(self, is_less: fn(Size, Size) -> Bool) -> Bool {
-  @size() <= 1 << 56 and every a in 0..@size() {
-    every b in 0..@size() { is_less(a, b) == @is_less(a, b) }
+  @size() <= 1 << 56 and @is_square() and every a in 0..@size() {
+    every b in 0..@size() { says_less(is_less, a, b) == @is_less(a, b) }
   }
+}
+
+pub spec fn Order.is_square(self) -> Bool {
+  opaque
+  every row in @answers { row.size == @size() }
 }
 
 // Whether the item at a is strictly nearer to the extreme than the item at b.
@@ -103,21 +124,11 @@ pub spec fn Order.none_reach(self, extreme: Extreme, start: Int, end: Int, posit
   every item in start..end { @reach(extreme, item) < position }
 }
 
-// For each position, whether its item is strictly better than this one.
-pub spec fn Order.better_than(self, extreme: Extreme, item: Int) -> [Bool] {
-  range_list(0, @size()).map(other => @is_better(extreme, other, item))
-}
-
-// For each position, whether its item is at least as good as this one.
-pub spec fn Order.as_good_as(self, extreme: Extreme, item: Int) -> [Bool] {
-  range_list(0, @size()).map(other => not @is_better(extreme, item, other))
-}
-
 // Whether an item that's as good as a hit is always a hit too.
-pub spec fn Order.is_threshold(self, extreme: Extreme, hits: [Bool]) -> Bool {
-  every a in 0..hits.size {
-    every b in 0..hits.size {
-      hits[a] or not hits[b] or @score(extreme, b) < @score(extreme, a)
+pub spec fn Order.is_threshold(self, extreme: Extreme, matches: fn(Size) -> Bool) -> Bool {
+  every a in 0..@size() {
+    every b in 0..@size() {
+      is_hit(matches, a) or not is_hit(matches, b) or @score(extreme, b) < @score(extreme, a)
     }
   }
 }

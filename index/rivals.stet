@@ -9,58 +9,72 @@ pub inline fn Winners.previous_better(
   position: Size,
   is_less: fn(Size, Size) -> Bool,
 ) -> Size? {
-  spec is_valid = @has_reaches() and @order.is_of(is_less) and position < @size
-
-  claim if result is some(found) {
-    found < position and (not is_valid or @order.is_better(extreme, found, position))
+  claim every order: Order {
+    if @knows(order, position, is_less) and result is some(found) {
+      found < position and order.is_better(extreme, found, position)
+    }
   }
 
-  claim if is_valid and @is_right() {
-    @order.wins(extreme, position, (result else -1) + 1, position)
+  claim every order: Order {
+    if @knows(order, position, is_less) and @is_right(order) {
+      order.wins(extreme, position, (result else -1) + 1, position)
+    }
   }
 
   block = position / block_size
   nearby = @last_survivor(extreme, position)
   spec start = if nearby is some(found) { found + 1 } else { max(block - 1, 0) * block_size }
-  proof if is_valid and @is_right() {
-    orders.winner_extends(@order, extreme, position, start, position, position)
+  prove every order: Order {
+    if @is_right(order) and position < @size { order.wins(extreme, position, start, position) }
+  } by {
+    if @is_right(order) and position < @size {
+      orders.winner_extends(order, extreme, position, start, position, position)
+    }
   }
 
   if nearby is some(found) {
-    proof if is_valid {
-      orders.last_survivor_is_better(@order, extreme, found, position)
+    prove every order: Order {
+      if @has_reaches(order) and position < @size { order.is_better(extreme, found, position) }
+    } by {
+      if @has_reaches(order) and position < @size {
+        orders.last_survivor_is_better(order, extreme, found, position)
+      }
     }
 
     return found
   }
 
   if block == 0 { return none }
-  @last_match_before(
-    extreme,
-    block - 1,
-    other => is_better(extreme, other, position, is_less),
-    proof_only(@order.better_than(extreme, position)),
-  )
+  @last_match_before(extreme, block - 1, other => is_better(extreme, other, position, is_less))
 }
 
 // Returns the last item that survives to a position, from its block or the one before.
 inline fn Winners.last_survivor(self, extreme: Extreme, position: Size) -> Size? {
   claim if result is some(found) { found < position }
-  claim if @has_reaches() and position < @size {
-    if result is some(found) {
-      @order.reach(extreme, found) >= position
-        and @order.none_reach(extreme, found + 1, position, position)
-    } else {
-      @order.none_reach(extreme, max(position / block_size - 1, 0) * block_size, position, position)
+  claim every order: Order {
+    if @has_reaches(order) and position < @size {
+      if result is some(found) {
+        order.reach(extreme, found) >= position
+          and order.none_reach(extreme, found + 1, position, position)
+      } else {
+        order.none_reach(
+          extreme,
+          max(position / block_size - 1, 0) * block_size,
+          position,
+          position,
+        )
+      }
+    }
+  } by {
+    if @has_reaches(order) and position < @size {
+      masks_tell(self, order, extreme, position / block_size, position)
+      if position >= block_size {
+        masks_tell(self, order, extreme, position / block_size - 1, position)
+      }
     }
   }
 
   (block, offset) = (position / block_size, position % block_size)
-  proof if @has_reaches() and position < @size {
-    masks_tell(self, extreme, block, position)
-    if block > 0 { masks_tell(self, extreme, block - 1, position) }
-  }
-
   here = @blocks[block].survivors(extreme, offset)
   if bits.highest_below(here, offset) is some(found) { return block * block_size + found }
   if block == 0 { return none }
@@ -76,32 +90,68 @@ pub inline fn Winners.next_as_good(
   position: Size,
   is_less: fn(Size, Size) -> Bool,
 ) -> Size? {
-  spec is_valid = @has_reaches() and @order.is_of(is_less) and position < @size
+  claim every order: Order {
+    if @knows(order, position, is_less) and result is some(found) { position < found < @size }
+  }
 
-  claim if is_valid and result is some(found) { position < found < @size }
-  claim if is_valid and @is_right() {
-    @order.wins(extreme, position, position, (result else @size) - 1)
-      and @order.prevails(extreme, result else position, position)
+  claim every order: Order {
+    if @knows(order, position, is_less) and @is_right(order) {
+      order.wins(extreme, position, position, (result else @size) - 1)
+        and order.prevails(extreme, result else position, position)
+    }
+  } by {
+    if @knows(order, position, is_less) and @is_right(order) {
+      orders.reach_follows_scores(order, extreme, position)
+    }
   }
 
   if position + 1 == @size { return none }
 
   block = position / block_size
   reach = @blocks[block].reach(extreme, position % block_size)
-  proof unfold @blocks[block].describes(@order, block * block_size)
-  prove if is_valid and reach < masks.farthest {
-    block * block_size + reach == @order.reach(extreme, position)
+  prove every order: Order {
+    if @has_reaches(order) and position < @size {
+      if reach < masks.farthest {
+        block * block_size + reach == order.reach(extreme, position) < @size - 1
+      } else {
+        order.reach(extreme, position) >= min(block * block_size + masks.farthest, @size - 1)
+      }
+    }
+  } by {
+    if @has_reaches(order) and position < @size {
+      unfold @blocks[block].describes(order, block * block_size)
+    }
   }
 
-  proof if is_valid and @is_right() { orders.reach_follows_scores(@order, extreme, position) }
   if reach < masks.farthest { return block * block_size + reach + 1 }
 
-  @first_match_from(
-    extreme,
-    block + 2,
-    other => not is_better(extreme, position, other, is_less),
-    proof_only(@order.as_good_as(extreme, position)),
-  )
+  prove every order: Order {
+    if @is_right(order) and position < @size {
+      order.wins(extreme, position, position, min((block + 2) * block_size, @size) - 1)
+    }
+  } by {
+    if @is_right(order) and position < @size {
+      orders.reach_follows_scores(order, extreme, position)
+    }
+  }
+
+  found =
+    @first_match_from(extreme, block + 2, other => not is_better(extreme, position, other, is_less))
+  prove every order: Order {
+    if @knows(order, position, is_less) and @is_right(order) {
+      every other in (block + 2) * block_size..(found else @size) {
+        order.is_better(extreme, position, other)
+      }
+    }
+  }
+
+  prove every order: Order {
+    if @knows(order, position, is_less) and found is some(rival) {
+      not order.is_better(extreme, position, rival)
+    }
+  }
+
+  found
 }
 
 // Returns the first position after `position` whose item is strictly better.
@@ -111,24 +161,21 @@ pub inline fn Winners.next_better(
   position: Size,
   is_less: fn(Size, Size) -> Bool,
 ) -> Size? {
-  spec is_valid = @has_reaches() and @order.is_of(is_less) and position < @size
-
-  claim if is_valid and result is some(found) {
-    position < found < @size and @order.is_better(extreme, found, position)
+  claim every order: Order {
+    if @knows(order, position, is_less) and result is some(found) {
+      position < found < @size and order.is_better(extreme, found, position)
+    }
   }
 
-  claim if is_valid and @is_right() {
-    @order.none_better(extreme, position, result else @size, position)
+  claim every order: Order {
+    if @knows(order, position, is_less) and @is_right(order) {
+      order.none_better(extreme, position, result else @size, position)
+    }
   }
 
   rival = try @next_as_good(extreme, position, is_less)
   if is_better(extreme, rival, position, is_less) { return rival }
-  @first_match_at_or_after(
-    extreme,
-    rival,
-    other => is_better(extreme, other, position, is_less),
-    proof_only(@order.better_than(extreme, position)),
-  )
+  @first_match_at_or_after(extreme, rival, other => is_better(extreme, other, position, is_less))
 }
 
 // Returns the first match from a position on.
@@ -137,21 +184,18 @@ simd fn Winners.first_match_at_or_after(
   extreme: Extreme,
   start: Size,
   matches: fn(Size) -> Bool,
-  hits: ProofOnly<List<Bool>>,
 ) -> Size? {
-  spec is_valid = hits.size == @size and is_test(hits, matches) and start < @size
-  spec is_exact = is_valid and @is_right() and @order.is_threshold(extreme, hits)
+  spec is_valid = start < @size
+  spec is_exact = is_valid and @guides(extreme, matches)
 
-  claim if is_valid and result is some(found) { start <= found and is_hit(hits, found) }
-  claim if is_exact { has_no_hit(hits, start, result else @size) }
+  claim if is_valid and result is some(found) { start <= found < @size and is_hit(matches, found) }
+  claim if is_exact { has_no_hit(matches, start, result else @size) }
 
   block = start / block_size
   best = @winner_in_block(extreme, start, min((block + 1) * block_size, @size) - 1)
-  if matches(best) {
-    return @first_match_in_block(extreme, start, best, matches, hits)
-  }
+  if matches(best) { return @first_match_in_block(extreme, start, best, matches) }
 
-  @first_match_from(extreme, block + 1, matches, hits)
+  @first_match_from(extreme, block + 1, matches)
 }
 
 // Returns the first match from the start of a block on.
@@ -160,30 +204,27 @@ simd fn Winners.first_match_from(
   extreme: Extreme,
   start_block: Size,
   matches: fn(Size) -> Bool,
-  hits: ProofOnly<List<Bool>>,
 ) -> Size? {
-  spec is_valid = hits.size == @size and is_test(hits, matches)
-  spec is_exact = is_valid and @is_right() and @order.is_threshold(extreme, hits)
+  spec is_exact = @guides(extreme, matches)
 
-  claim if is_valid and result is some(found) {
-    start_block * block_size <= found and is_hit(hits, found)
+  claim if result is some(found) {
+    start_block * block_size <= found < @size and is_hit(matches, found)
   }
 
   claim if is_exact {
-    has_no_hit(hits, start_block * block_size, result else @size)
+    has_no_hit(matches, start_block * block_size, result else @size)
   }
 
   leaders = @leaders[Int(extreme)]
-  proof if is_exact { leaders_guide(self, extreme, hits) }
+  proof if is_exact { leaders_guide(self, extreme, matches) }
   block = try search.first_match(
     start_block,
     @blocks.size,
     (low, high) => leaders.best(low, high),
     other => matches(leaders.position(other)),
-    proof_only(leader_hits(leaders, hits)),
   )
 
-  @first_match_in_block(extreme, block * block_size, leaders.position(block), matches, hits)
+  @first_match_in_block(extreme, block * block_size, leaders.position(block), matches)
 }
 
 // Returns the first match in start..=known, which is in one block, where `known` is one.
@@ -193,27 +234,22 @@ inline fn Winners.first_match_in_block(
   start: Size,
   known: Size,
   matches: fn(Size) -> Bool,
-  hits: ProofOnly<List<Bool>>,
 ) -> Size {
-  spec is_valid = hits.size == @size
-    and is_test(hits, matches)
-    and is_hit(hits, known)
-    and start <= known
-    and start / block_size == known / block_size
-  spec is_exact = is_valid and @is_right() and @order.is_threshold(extreme, hits)
+  spec is_valid =
+    is_hit(matches, known) and start <= known < @size and start / block_size == known / block_size
+  spec is_exact = is_valid and @guides(extreme, matches)
 
-  claim if is_valid { start <= result <= known and is_hit(hits, result) }
-  claim if is_exact { has_no_hit(hits, start, result) }
+  claim if is_valid { start <= result <= known and is_hit(matches, result) }
+  claim if is_exact { has_no_hit(matches, start, result) }
 
   block = start / block_size
   base = block * block_size
-  proof if is_exact { masks_guide(self, extreme, hits, block) }
-  base + search.first_match_up_to(
-    start - base,
-    known - base,
-    (low, high) => @blocks[block].winner(extreme, low, high),
-    offset => matches(base + offset),
-    proof_only(block_hits(hits, block)),
+  proof if is_exact { masks_guide(self, extreme, matches, block) }
+  search.first_match_up_to(
+    start,
+    known,
+    (low, high) => base + @blocks[block].winner(extreme, low - base, high - base),
+    matches,
   )
 }
 
@@ -223,35 +259,32 @@ simd fn Winners.last_match_before(
   extreme: Extreme,
   end_block: Size,
   matches: fn(Size) -> Bool,
-  hits: ProofOnly<List<Bool>>,
 ) -> Size? {
-  spec is_valid = hits.size == @size and is_test(hits, matches) and end_block < @blocks.size
-  spec is_exact = is_valid and @is_right() and @order.is_threshold(extreme, hits)
+  spec is_valid = end_block < @blocks.size
+  spec is_exact = is_valid and @guides(extreme, matches)
 
-  claim if result is some(found) {
-    found < end_block * block_size and (not is_valid or is_hit(hits, found))
+  claim if is_valid and result is some(found) {
+    found < end_block * block_size and is_hit(matches, found)
   }
 
   claim if is_exact {
-    has_no_hit(hits, (result else -1) + 1, end_block * block_size)
+    has_no_hit(matches, (result else -1) + 1, end_block * block_size)
   }
 
   leaders = @leaders[Int(extreme)]
-  proof if is_exact { leaders_guide(self, extreme, hits) }
+  proof if is_exact { leaders_guide(self, extreme, matches) }
   block = try search.last_match(
     end_block,
     (low, high) => leaders.best(low, high),
     other => matches(leaders.position(other)),
-    proof_only(leader_hits(leaders, hits)),
   )
 
   base = block * block_size
-  proof if is_exact { masks_guide(self, extreme, hits, block) }
-  base + search.last_match_from(
-    leaders.position(block) - base,
-    block_size - 1,
-    (low, high) => @blocks[block].winner(extreme, low, high),
-    offset => matches(base + offset),
-    proof_only(block_hits(hits, block)),
+  proof if is_exact { masks_guide(self, extreme, matches, block) }
+  search.last_match_from(
+    leaders.position(block),
+    base + block_size - 1,
+    (low, high) => base + @blocks[block].winner(extreme, low - base, high - base),
+    matches,
   )
 }

@@ -3,8 +3,6 @@
 // The test has to be one that a range's winner passes if any of its positions does, such as being
 // smaller than some item. Then one call of `winner(first, last)` rules out a whole range. The
 // ranges double until one has a match, and that one is halved down to the nearest.
-//
-// `hits` has the test's answer for each position, for the claims to speak of.
 
 // Testing this many positions in turn is quicker than finding winners among them.
 const few = 8
@@ -15,29 +13,27 @@ pub inline fn first_match(
   end: Size,
   winner: fn(Size, Size) -> Size,
   matches: fn(Size) -> Bool,
-  hits: ProofOnly<List<Bool>>,
 ) -> Size? {
-  spec is_valid = end <= hits.size and is_test(hits, matches)
-  spec is_exact = is_valid and is_guide(hits, winner)
+  spec is_exact = is_guide(winner, matches, start, end)
 
-  claim if result is some(first) { start <= first < end and (not is_valid or hits[first]) }
-  claim if is_exact { has_no_hit(hits, start, result else end) }
+  claim if result is some(first) { start <= first < end and is_hit(matches, first) }
+  claim if is_exact { has_no_hit(matches, start, result else end) }
 
   var low = min(start + few, end)
   for position in start..low {
-    invariant if is_valid { has_no_hit(hits, start, position) }
+    invariant has_no_hit(matches, start, position)
 
     if matches(position) { return position }
   }
 
   while low < end {
     invariant low == end or start < low < end
-    invariant if is_exact { has_no_hit(hits, start, low) }
+    invariant if is_exact { has_no_hit(matches, start, low) }
     decreases end - low
 
     high = min(low + (low - start), end)
     found = winner(low, high - 1)
-    if matches(found) { return first_match_up_to(low, found, winner, matches, hits) }
+    if matches(found) { return first_match_up_to(low, found, winner, matches) }
     low = high
   }
 
@@ -50,20 +46,17 @@ pub inline fn first_match_up_to(
   known: Size,
   winner: fn(Size, Size) -> Size,
   matches: fn(Size) -> Bool,
-  hits: ProofOnly<List<Bool>>,
 ) -> Size {
-  spec is_valid = start <= known < hits.size and hits[known] and is_test(hits, matches)
-  spec is_exact = is_valid and is_guide(hits, winner)
+  spec is_valid = start <= known and is_hit(matches, known)
+  spec is_exact = is_valid and is_guide(winner, matches, start, known + 1)
 
-  claim if start <= known { start <= result <= known }
-  claim if is_valid { is_hit(hits, result) }
-  claim if is_exact { has_no_hit(hits, start, result) }
+  claim if is_valid { start <= result <= known and is_hit(matches, result) }
+  claim if is_exact { has_no_hit(matches, start, result) }
 
   var low = start, found = known
   while found - low > few {
-    invariant if start <= known { start <= low <= found <= known }
-    invariant if is_valid { is_hit(hits, found) }
-    invariant if is_exact { has_no_hit(hits, start, low) }
+    invariant if is_valid { start <= low <= found <= known and is_hit(matches, found) }
+    invariant if is_exact { has_no_hit(matches, start, low) }
     decreases found - low
 
     middle = (low + found) / 2
@@ -72,8 +65,8 @@ pub inline fn first_match_up_to(
   }
 
   while low < found and not matches(low) {
-    invariant if start <= known { start <= low <= found }
-    invariant if is_exact { has_no_hit(hits, start, low) }
+    invariant if is_valid { start <= low <= found }
+    invariant if is_exact { has_no_hit(matches, start, low) }
 
     low += 1
   }
@@ -86,31 +79,27 @@ pub inline fn last_match(
   end: Size,
   winner: fn(Size, Size) -> Size,
   matches: fn(Size) -> Bool,
-  hits: ProofOnly<List<Bool>>,
 ) -> Size? {
-  spec is_valid = end <= hits.size and is_test(hits, matches)
-  spec is_exact = is_valid and is_guide(hits, winner)
+  spec is_exact = is_guide(winner, matches, 0, end)
 
-  claim if result is some(last) { last < end and (not is_valid or hits[last]) }
-  claim if is_exact { has_no_hit(hits, (result else -1) + 1, end) }
+  claim if result is some(last) { last < end and is_hit(matches, last) }
+  claim if is_exact { has_no_hit(matches, (result else -1) + 1, end) }
 
   var high = max(end - few, 0)
   for position in reverse high..end {
-    invariant if is_valid { has_no_hit(hits, position, end) }
+    invariant has_no_hit(matches, position, end)
 
     if matches(position) { return position }
   }
 
   while high > 0 {
     invariant high == 0 or 0 < high < end
-    invariant if is_exact { has_no_hit(hits, high, end) }
+    invariant if is_exact { has_no_hit(matches, high, end) }
     decreases high
 
     low = max(high - (end - high), 0)
     found = winner(low, high - 1)
-    if matches(found) {
-      return last_match_from(found, high - 1, winner, matches, hits)
-    }
+    if matches(found) { return last_match_from(found, high - 1, winner, matches) }
 
     high = low
   }
@@ -124,20 +113,17 @@ pub inline fn last_match_from(
   last: Size,
   winner: fn(Size, Size) -> Size,
   matches: fn(Size) -> Bool,
-  hits: ProofOnly<List<Bool>>,
 ) -> Size {
-  spec is_valid = known <= last < hits.size and hits[known] and is_test(hits, matches)
-  spec is_exact = is_valid and is_guide(hits, winner)
+  spec is_valid = known <= last and is_hit(matches, known)
+  spec is_exact = is_valid and is_guide(winner, matches, known, last + 1)
 
-  claim if known <= last { known <= result <= last }
-  claim if is_valid { is_hit(hits, result) }
-  claim if is_exact { has_no_hit(hits, result + 1, last + 1) }
+  claim if is_valid { known <= result <= last and is_hit(matches, result) }
+  claim if is_exact { has_no_hit(matches, result + 1, last + 1) }
 
   var found = known, high = last
   while high - found > few {
-    invariant if known <= last { known <= found <= high <= last }
-    invariant if is_valid { is_hit(hits, found) }
-    invariant if is_exact { has_no_hit(hits, high + 1, last + 1) }
+    invariant if is_valid { known <= found <= high <= last and is_hit(matches, found) }
+    invariant if is_exact { has_no_hit(matches, high + 1, last + 1) }
     decreases high - found
 
     middle = (found + high + 1) / 2
@@ -146,8 +132,8 @@ pub inline fn last_match_from(
   }
 
   while high > found and not matches(high) {
-    invariant if known <= last { found <= high <= last }
-    invariant if is_exact { has_no_hit(hits, high + 1, last + 1) }
+    invariant if is_valid { found <= high <= last }
+    invariant if is_exact { has_no_hit(matches, high + 1, last + 1) }
 
     high -= 1
   }
@@ -155,25 +141,25 @@ pub inline fn last_match_from(
   high
 }
 
-pub spec fn is_hit(hits: [Bool], position: Int) -> Bool {
-  0 <= position < hits.size and hits[position]
+pub spec fn is_hit(matches: fn(Size) -> Bool, position: Int) -> Bool {
+  0 <= position <= 1 << 56 and matches(position)
 }
 
-pub spec fn has_no_hit(hits: [Bool], start: Int, end: Int) -> Bool {
-  every position in start..end { not is_hit(hits, position) }
+pub spec fn has_no_hit(matches: fn(Size) -> Bool, start: Int, end: Int) -> Bool {
+  every position in start..end { not is_hit(matches, position) }
 }
 
-// Whether `hits` has this test's answers.
-pub spec fn is_test(hits: [Bool], matches: fn(Size) -> Bool) -> Bool {
-  hits.size <= 1 << 56 and every position in 0..hits.size { matches(position) == hits[position] }
-}
-
-// Whether a range's winner is a hit if any of its positions is.
-spec fn is_guide(hits: [Bool], winner: fn(Size, Size) -> Size) -> Bool {
-  hits.size <= 1 << 56 and every last in 0..hits.size {
-    every first in 0..last + 1 {
+// Whether the winner of a range inside start..end is a hit if any of that range's positions is.
+spec fn is_guide(
+  winner: fn(Size, Size) -> Size,
+  matches: fn(Size) -> Bool,
+  start: Int,
+  end: Int,
+) -> Bool {
+  0 <= start and end <= 1 << 56 and every last in start..end {
+    every first in start..last + 1 {
       if winner(first, last) returns found {
-        is_hit(hits, found) or has_no_hit(hits, first, last + 1)
+        is_hit(matches, found) or has_no_hit(matches, first, last + 1)
       }
     }
   }

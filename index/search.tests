@@ -12,7 +12,6 @@ test "a search takes at most eight comparisons for each doubling of the distance
     size,
     (_, high) => tally(edit queries, high),
     position => { tally(edit tests, position) >= distance },
-    proof_only([]),
   )
 
   expect first == distance and 2 * queries + tests <= limit
@@ -22,7 +21,6 @@ test "a search takes at most eight comparisons for each doubling of the distance
     size,
     (low, _) => tally(edit queries, low),
     position => { tally(edit tests, position) < size - distance },
-    proof_only([]),
   )
 
   expect last == size - distance - 1 and 2 * queries + tests <= limit

@@ -9,8 +9,8 @@ import parallel
 import ./bits
 import ./leaders { Leaders, Place, best_prevails }
 import ./masks { Extreme, Masks, block_size, chunk_blocks, is_better }
-import ./orders { Order }
-import ./search { has_no_hit, is_hit, is_test }
+import ./orders { Order, order_of }
+import ./search { has_no_hit, is_hit }
 
 // Up to about this many blocks' masks stay in a processor's own cache, and are quick to read.
 const cached_blocks = 1 << 15
@@ -20,49 +20,45 @@ pub type Winners {
   blocks: List<Masks>,
   // Those for minimums, and then those for maximums.
   leaders: [Leaders; 2],
-  // The answers of the comparison that it was built with.
-  pub readonly order: ProofOnly<Order>,
-}
-  claim @blocks.size == block_count(@size) and every leaders in @leaders { fit(leaders, @size) }
+} where blocks.size == size.ceil_div(block_size), leaders[0].fit(size), leaders[1].fit(size)
 
 // `prefetch` is told of a position some time before it's compared.
 pub fn Winners.new(
   size: Size,
   is_less: pure fn(Size, Size) -> Bool,
   prefetch: pure fn(Size),
-  order: ProofOnly<Order> = orders.unknown(),
 ) -> Winners {
-  spec is_exact = order.is_of(is_less) and order.size() == size
+  spec table = order_of(size, is_less)
 
   claim result.size == size
-  claim identical(result.order, order)
-  claim if is_exact {
-    result.has_reaches() and (result.is_right() or not order.is_proper())
+  claim every order: Order {
+    if order.size() == size and order.is_of(is_less) {
+      result.has_reaches(order) and (result.is_right(order) or not order.is_proper())
+    }
+  } by {
+    if order.size() == size and order.is_of(is_less) { orders.is_the_table(order, size, is_less) }
   }
 
   var blocks = List.filled(size.ceil_div(block_size), Masks())
   blocks.parallel_chunks(chunk_blocks, (first, edit chunk) => {
-    invariant if is_exact {
-      every done in 0..min(first, blocks.size) { blocks[done].describes(order, done * block_size) }
+    invariant every done in 0..min(first, blocks.size) {
+      blocks[done].describes(table, done * block_size)
     }
 
-    masks.fill(edit chunk, first * block_size, size, is_less, order)
+    masks.fill(edit chunk, first * block_size, size, is_less)
   })
 
   // Threads cost more than they save on a small array.
   (lows, highs) = if blocks.size <= chunk_blocks {
-    (
-      lead(blocks, size, :min, is_less, prefetch, order),
-      lead(blocks, size, :max, is_less, prefetch, order),
-    )
+    (lead(blocks, size, :min, is_less, prefetch), lead(blocks, size, :max, is_less, prefetch))
   } else {
     parallel.both_complete(
-      () => lead(blocks, size, :min, is_less, prefetch, order),
-      () => lead(blocks, size, :max, is_less, prefetch, order),
+      () => lead(blocks, size, :min, is_less, prefetch),
+      () => lead(blocks, size, :max, is_less, prefetch),
     )
   }
 
-  Winners { size, blocks, leaders: [lows, highs], order }
+  Winners { size, blocks, leaders: [lows, highs] }
 }
 
 fn lead(
@@ -71,46 +67,40 @@ fn lead(
   extreme: Extreme,
   is_less: fn(Size, Size) -> Bool,
   prefetch: fn(Size),
-  order: ProofOnly<Order>,
 ) -> Leaders {
-  spec is_exact =
-    order.is_of(is_less) and order.size() == size and order.is_proper() and describe(blocks, order)
+  spec order = order_of(size, is_less)
 
-  proved require blocks.size == block_count(size)
-  claim fit(result, size)
-  claim if is_exact { are_leaders(result, order, extreme) }
+  require blocks.size == size.ceil_div(block_size)
+  claim result.fit(size) and result.is_valid()
+  claim if order.is_proper() and describe(blocks, order) { are_leaders(result, order, extreme) }
 
-  Leaders(block_winners(blocks, size, extreme, order), extreme, is_less, prefetch, order)
+  Leaders(block_winners(blocks, size, extreme), extreme, size, is_less, prefetch)
 }
 
 // Returns where each block's winner is in that block.
-fn block_winners(
-  blocks: [Masks],
-  size: Size,
-  extreme: Extreme,
-  order: ProofOnly<Order>,
-) -> List<Place> {
-  spec is_exact = order.size() == size and order.is_proper() and describe(blocks, order)
-
-  proved require blocks.size == block_count(size)
+fn block_winners(blocks: [Masks], size: Size, extreme: Extreme) -> List<Place> {
+  require blocks.size == size.ceil_div(block_size)
   claim never panics
   claim result.size == blocks.size
     and every block, offset in result { block * block_size + offset < size }
-  claim every block, offset in result {
-    if is_exact {
-      order.wins(extreme, block * block_size + offset, block * block_size, block_last(block, size))
+  claim every order: Order {
+    if order.size() == size and order.is_proper() and describe(blocks, order) {
+      are_winners(result, order, extreme)
     }
   } by {
-    base = block * block_size
-    first_recorded_wins(
-      blocks[block],
-      order,
-      extreme,
-      base,
-      base + offset,
-      base,
-      block_last(block, size),
-    )
+    if order.size() == size and order.is_proper() and describe(blocks, order) {
+      prove every block, offset in result {
+        order.wins(
+          extreme,
+          block * block_size + offset,
+          block * block_size,
+          block_last(block, size),
+        )
+      } by {
+        (base, last) = (block * block_size, block_last(block, size))
+        first_recorded_wins(blocks[block], order, extreme, base, base + offset, base, last)
+      }
+    }
   }
 
   List.filled_by(blocks.size, block => {
@@ -127,8 +117,10 @@ pub inline fn Winners.winner(
   is_less: fn(Size, Size) -> Bool,
 ) -> Size {
   claim if first <= last { first <= result <= last }
-  claim if @covers(first, last) and @order.is_of(is_less) {
-    @order.wins(extreme, result, first, last)
+  claim every order: Order {
+    if @covers(order, first, last) and order.is_of(is_less) {
+      order.wins(extreme, result, first, last)
+    }
   }
 
   // If the best of the blocks that cover the range is inside it, no mask has to be fetched.
@@ -137,7 +129,7 @@ pub inline fn Winners.winner(
   if tail - head <= 1 {
     if @blocks.size > cached_blocks {
       best = leaders.better_of_two(head, tail)
-      proof if @covers(first, last) { best_leader_wins(self, extreme, best, head, tail) }
+      proof best_leader_wins(self, extreme, best, head, tail)
       found = leaders.position(best)
       if is_within(found, first, last) { return found }
     }
@@ -146,7 +138,7 @@ pub inline fn Winners.winner(
   }
 
   best = leaders.best(head, tail)
-  proof if @covers(first, last) { best_leader_wins(self, extreme, best, head, tail) }
+  proof best_leader_wins(self, extreme, best, head, tail)
   found = leaders.position(best)
   if is_within(found, first, last) { found } else { @best_candidate(extreme, first, last, is_less) }
 }
@@ -166,8 +158,10 @@ simd fn Winners.best_candidate(
   is_less: fn(Size, Size) -> Bool,
 ) -> Size {
   claim if first <= last { first <= result <= last }
-  claim if @covers(first, last) and @order.is_of(is_less) {
-    @order.wins(extreme, result, first, last)
+  claim every order: Order {
+    if @covers(order, first, last) and order.is_of(is_less) {
+      order.wins(extreme, result, first, last)
+    }
   }
 
   [early, middle, late] = @candidates(extreme, first, last)
@@ -187,8 +181,10 @@ inline fn Winners.better(
   is_less: fn(Size, Size) -> Bool,
 ) -> Size {
   claim if earlier <= later { earlier <= result <= later }
-  claim if @covers(earlier, later) and @order.is_of(is_less) {
-    @order.prevails(extreme, result, earlier) and @order.prevails(extreme, result, later)
+  claim every order: Order {
+    if @covers(order, earlier, later) and order.is_of(is_less) {
+      order.prevails(extreme, result, earlier) and order.prevails(extreme, result, later)
+    }
   }
 
   if later / block_size - earlier / block_size <= 1 {
@@ -206,11 +202,13 @@ pub inline fn Winners.candidates(self, extreme: Extreme, first: Size, last: Size
   }
 
   claim if first <= last { result[0] <= result[1] <= result[2] }
-  claim if @covers(first, last) {
-    every other in first..last + 1 {
-      @order.prevails(extreme, result[0], other)
-        or @order.prevails(extreme, result[1], other)
-        or @order.prevails(extreme, result[2], other)
+  claim every order: Order {
+    if @covers(order, first, last) {
+      every other in first..last + 1 {
+        order.prevails(extreme, result[0], other)
+          or order.prevails(extreme, result[1], other)
+          or order.prevails(extreme, result[2], other)
+      }
     }
   }
 
@@ -223,7 +221,7 @@ pub inline fn Winners.candidates(self, extreme: Extreme, first: Size, last: Size
   // An end that's left out is one that the middle's best block would be the best of too.
   spec low = if leaders.last(head) >= tail - 1 { head + 1 } else { head }
   spec high = if leaders.last(middle) >= tail { tail } else { tail - 1 }
-  proof if @covers(first, last) { best_leader_wins(self, extreme, middle, low, high) }
+  proof best_leader_wins(self, extreme, middle, low, high)
 
   var found = [leaders.position(middle); 3]
   if leaders.survives(head, tail - 1) {
@@ -243,8 +241,10 @@ pub inline fn Winners.prefetch(self, position: Size) { @blocks.prefetch(position
 // Returns the winner of a range that's in one block, or in two neighboring ones.
 inline fn Winners.winner_nearby(self, extreme: Extreme, first: Size, last: Size) -> Size {
   claim if first <= last and are_near(first, last) { first <= result <= last }
-  claim if @covers(first, last) and are_near(first, last) {
-    @order.wins(extreme, result, first, last)
+  claim every order: Order {
+    if @covers(order, first, last) and are_near(first, last) {
+      order.wins(extreme, result, first, last)
+    }
   }
 
   (head, tail) = (first / block_size, last / block_size)
@@ -256,12 +256,18 @@ inline fn Winners.winner_nearby(self, extreme: Extreme, first: Size, last: Size)
   survivors = all_survivors >> (first % block_size)
   in_head = first + survivors.trailing_zeros()
   in_tail = @winner_in_block(extreme, tail * block_size, last)
-  proof if @covers(first, last) and are_near(first, last) {
-    masks_tell(self, extreme, head, last)
-    if survivors != 0 {
-      orders.first_survivor_wins(@order, extreme, in_head, first, last)
-    } else {
-      orders.winner_extends(@order, extreme, in_tail, first, tail * block_size, last)
+  prove every order: Order {
+    if @covers(order, first, last) and are_near(first, last) {
+      order.wins(extreme, if survivors != 0 { in_head } else { in_tail }, first, last)
+    }
+  } by {
+    if @covers(order, first, last) and are_near(first, last) {
+      masks_tell(self, order, extreme, head, last)
+      if survivors != 0 {
+        orders.first_survivor_wins(order, extreme, in_head, first, last)
+      } else {
+        orders.winner_extends(order, extreme, in_tail, first, tail * block_size, last)
+      }
     }
   }
 
@@ -270,16 +276,17 @@ inline fn Winners.winner_nearby(self, extreme: Extreme, first: Size, last: Size)
 
 inline fn Winners.winner_in_block(self, extreme: Extreme, first: Size, last: Size) -> Size {
   claim if first <= last and first / block_size == last / block_size { first <= result <= last }
-  claim if @covers(first, last) and first / block_size == last / block_size {
-    @order.wins(extreme, result, first, last)
+  claim every order: Order {
+    if @covers(order, first, last) and first / block_size == last / block_size {
+      order.wins(extreme, result, first, last)
+    }
+  } by {
+    if @covers(order, first, last) and first / block_size == last / block_size {
+      block = first / block_size
+      first_recorded_wins(@blocks[block], order, extreme, block * block_size, result, first, last)
+    }
   }
 
   block = first / block_size
-  base = block * block_size
-  found = base + @blocks[block].winner(extreme, first % block_size, last % block_size)
-  proof if @covers(first, last) and block == last / block_size {
-    first_recorded_wins(@blocks[block], @order, extreme, base, found, first, last)
-  }
-
-  found
+  block * block_size + @blocks[block].winner(extreme, first % block_size, last % block_size)
 }
