@@ -20,17 +20,13 @@ type Batches {
   wanted: Size,
   is_last: Bool = false,
 }
-  claim @start < @end and @wanted > 0 and @left.size == (@end - @start + 63) / 64
-  claim every position: Int {
-    not is_set(@left, position - @start) or position < @end and not @is_last
-  }
-  claim every position in @ready { @start <= position < @end }
 
 // Starts with the pieces' positions left.
 fn Batches.new(range: Span, pieces: [Piece], wanted: Size) -> Batches {
-  proved require range.start < range.end
-    and wanted > 0
-    and every piece in pieces { piece.is_inside(range) }
+  require range.start < range.end, wanted > 0
+  require pieces.all(piece => range.start <= piece.start <= piece.end <= range.end)
+  claim never panics
+  claim result.is_valid()
   claim result.start == range.start and result.end == range.end and result.ready.size == 0
   claim every position: Int { result.is_left(position) == (holders(pieces, position) > 0) }
 
@@ -43,19 +39,24 @@ fn Batches.new(range: Span, pieces: [Piece], wanted: Size) -> Batches {
 }
 
 fn Batches.next<T: Owned>(edit self, array: RangeExtremes<T>, extreme: Extreme) -> Size? {
-  spec is_exact = array.is_sound() and array.is_in_order(extreme, old self)
+  spec is_valid = (old self).is_valid() and old @end <= array.size()
+  spec is_exact = is_valid and array.is_sound() and array.is_in_order(extreme, old self)
 
-  proved require @end <= array.size()
   claim @start == old @start and @end == old @end
-  claim every position: Int {
-    @pending(position)
-      == (old self).pending(position) - Int(result is some(found) and found == position)
+  claim if is_valid { @is_valid() }
+  claim if is_valid {
+    every position: Int {
+      @pending(position)
+        == (old self).pending(position) - Int(result is some(found) and found == position)
+    }
   }
 
-  claim if result is some(found) {
-    found < @end
-  } else {
-    every position: Int { @pending(position) == 0 }
+  claim if is_valid {
+    if result is some(found) {
+      found < @end
+    } else {
+      every position: Int { @pending(position) == 0 }
+    }
   }
 
   claim if is_exact { array.is_in_order(extreme, self) }
@@ -66,21 +67,26 @@ fn Batches.next<T: Owned>(edit self, array: RangeExtremes<T>, extreme: Extreme) 
   }
 
   while @ready.is_empty() and not @is_last {
+    invariant if is_valid { @is_valid() }
     invariant if is_exact { array.is_in_order(extreme, self) }
     decreases if @is_last { 0 } else { max(@end - @start - @wanted, 0) + 1 }
 
+    prove if is_valid { bits.are_clear_from(@left, @end - @start) }
     @refill(array, extreme)
   }
 
   @ready.pop()
 }
 
+// allow(slow-guard): it tests only the bits after the range's end.
 fn Batches.refill<T: Owned>(edit self, array: RangeExtremes<T>, extreme: Extreme) {
-  proved require @end <= array.size() and @ready.size == 0
+  require @start < @end <= array.size(), @wanted > 0, @ready.is_empty(), not @is_last
+  require @left.size == (@end - @start).ceil_div(64), bits.are_clear_from(@left, @end - @start)
   claim never panics
   claim @start == old @start
     and @end == old @end
     and (@is_last or old @wanted < @wanted < @end - @start)
+  claim @is_valid()
   claim every position: Int { @pending(position) == (old self).pending(position) }
   claim if array.is_sound() { array.is_in_order(extreme, self) }
 
@@ -109,7 +115,7 @@ fn Batches.refill<T: Owned>(edit self, array: RangeExtremes<T>, extreme: Extreme
 // Returns the best few of a sample of what's left, with the best last. The sample is as dense as
 // gives each of them a bucket's share of the batch.
 fn Batches.best_of_sample<T: Owned>(self, array: RangeExtremes<T>, extreme: Extreme) -> List<Size> {
-  proved require @end <= array.size()
+  require @end <= array.size(), @wanted > 0, @end - @start <= 64 * @left.size
   claim never panics
   claim result.size <= bucket_count and every pivot in result { pivot < @end }
   claim if array.is_sound() { array.are_pivots(extreme, result) }
@@ -127,7 +133,7 @@ fn Batches.best_of_sample<T: Owned>(self, array: RangeExtremes<T>, extreme: Extr
 
 // Tries one position in each `stride`, and returns those that are left.
 fn Batches.sample(self, stride: Size) -> List<Size> {
-  proved require stride > 0
+  require stride > 0
   claim every position in result { position < @end }
 
   var sample = List<Size>()

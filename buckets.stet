@@ -16,22 +16,31 @@ fn RangeExtremes.arrange(
   buckets: Size,
 ) -> List<Size> {
   spec taken = entries(jobs, start)
-  spec is_exact = @is_sound() and @are_graded(extreme, taken)
+  spec is_valid = are_below(taken, buckets)
+    and taken.size <= 1 << 56
+    and every entry in taken { entry.position < @size() }
+  spec is_exact = is_valid and @is_sound() and @are_graded(extreme, taken)
 
-  proved require are_below(taken, buckets) and taken.size <= 1 << 56
-  proved require every entry in taken { entry.position < @size() }
-  claim never panics
-  claim every position: Size { result.count_of(position) == copies(taken, position) }
+  claim if is_valid {
+    every position: Size { result.count_of(position) == copies(taken, position) }
+  }
+
   claim if is_exact { @is_best_last(extreme, result) }
 
   bounds = bucket_bounds(jobs, start, buckets)
   var batch = distribute(jobs, start, bounds)
-  prove every position: Size { batch.count_of(position) == copies(taken, position) } by {
-    buckets_hold_all(batch, bounds, taken, buckets, position)
+  prove every position: Size {
+    if is_valid { batch.count_of(position) == copies(taken, position) }
+  } by {
+    if is_valid { buckets_hold_all(batch, bounds, taken, buckets, position) }
   }
 
   proof if is_exact {
     buckets_are_apart(self, extreme, batch, bounds, taken, buckets)
+  }
+
+  prove if is_valid {
+    every position in batch { position < @size() }
   }
 
   @sort_buckets(extreme, edit batch, bounds)
@@ -41,32 +50,33 @@ fn RangeExtremes.arrange(
 // Returns where each bucket starts, and then where the last one ends.
 fn bucket_bounds(jobs: [List<Member>], _start: Size, buckets: Size) -> List<Int> {
   spec taken = entries(jobs, _start)
+  spec is_valid = are_below(taken, buckets) and taken.size <= 1 << 56
 
-  proved require are_below(taken, buckets) and taken.size <= 1 << 56
-  claim never panics
-  claim result.size == buckets + 1 and are_bounds(result, taken)
+  claim if is_valid { result.size == buckets + 1 and are_bounds(result, taken) }
 
   var bounds = List.filled(buckets + 1, 0)
   spec var done = 0
   for job, members in jobs {
-    invariant done == entries(jobs[..job], _start).size and are_tallies(bounds, taken, done, 0)
+    invariant if is_valid {
+      done == entries(jobs[..job], _start).size and are_tallies(bounds, taken, done, 0)
+    }
 
     proof job_is_next(jobs, _start, job)
     spec first = done
     for at, member in members {
-      invariant done == first + at and are_tallies(bounds, taken, done, 0)
+      invariant if is_valid { done == first + at and are_tallies(bounds, taken, done, 0) }
 
-      prove taken[done].bucket == member.bucket
+      prove if is_valid { taken[done].bucket == member.bucket }
       bounds[Int(member.bucket) + 1] += 1
       spec done += 1
     }
   }
 
-  prove done == taken.size and count_below(taken, 0) == 0
+  prove if is_valid { done == taken.size and count_below(taken, 0) == 0 }
   for bucket in 0..buckets {
-    invariant are_tallies(bounds, taken, taken.size, bucket)
+    invariant if is_valid { are_tallies(bounds, taken, taken.size, bucket) }
 
-    proof bucket_adds(taken, bucket, taken.size)
+    proof if is_valid { bucket_adds(taken, bucket, taken.size) }
     bounds[bucket + 1] += bounds[bucket]
   }
 
@@ -76,26 +86,27 @@ fn bucket_bounds(jobs: [List<Member>], _start: Size, buckets: Size) -> List<Int>
 // Returns the positions of the jobs' members, bucket by bucket.
 fn distribute(jobs: [List<Member>], start: Size, bounds: [Int]) -> List<Size> {
   spec taken = entries(jobs, start)
+  spec is_valid = are_bounds(bounds, taken) and every entry in taken { entry.position <= 1 << 56 }
 
-  proved require are_bounds(bounds, taken)
-  proved require every entry in taken { entry.position <= 1 << 56 }
-  claim never panics
-  claim is_distributed(result, bounds, taken)
+  claim if is_valid { is_distributed(result, bounds, taken) }
 
   var batch = List<Size>.filled(bounds[bounds.size - 1], 0), places = copy bounds
   spec var done = 0
   for job, members in jobs {
-    invariant done == entries(jobs[..job], start).size
-      and is_filled(batch, bounds, places, taken, done)
+    invariant if is_valid {
+      done == entries(jobs[..job], start).size and is_filled(batch, bounds, places, taken, done)
+    }
 
     proof job_is_next(jobs, start, job)
     spec first = done
     for at, member in members {
-      invariant done == first + at and is_filled(batch, bounds, places, taken, done)
+      invariant if is_valid {
+        done == first + at and is_filled(batch, bounds, places, taken, done)
+      }
 
       (position, bucket) = (start + job * job_size + member.offset, Int(member.bucket))
-      proof bucket_adds(taken, bucket, taken.size)
-      proof bucket_grows(taken, bucket, done + 1, taken.size)
+      proof if is_valid { bucket_adds(taken, bucket, taken.size) }
+      proof if is_valid { bucket_grows(taken, bucket, done + 1, taken.size) }
       batch[places[bucket]] = position
       places[bucket] += 1
       spec done += 1
@@ -105,15 +116,17 @@ fn distribute(jobs: [List<Member>], start: Size, bounds: [Int]) -> List<Size> {
   batch
 }
 
+// allow(slow-guard): one look at each position costs little beside sorting them.
 fn RangeExtremes.sort_buckets(self, extreme: Extreme, edit batch: [Size], bounds: [Int]) {
   spec is_exact = @is_sound() and @are_apart(extreme, old batch, bounds, bounds.size - 1)
 
-  proved require divide(bounds, batch.size)
-  proved require every position in batch { position < @size() }
+  require bounds.first() == 0, bounds.is_sorted(), bounds.last() == batch.size
+  require batch.all(position => position < @size())
   claim never panics
   claim is_permutation(batch, old batch)
   claim if is_exact { @is_best_last(extreme, batch) }
 
+  prove divide(bounds, batch.size)
   if batch.size < smallest_shared {
     for bucket in 0..bounds.size - 1 {
       invariant is_shuffled(batch, old batch, bounds[bucket])
@@ -134,7 +147,7 @@ fn RangeExtremes.sort_buckets(self, extreme: Extreme, edit batch: [Size], bounds
 fn RangeExtremes.sort_best_last(self, extreme: Extreme, edit positions: [Size]) {
   spec is_exact = @is_sound() and @are_ascending(old positions)
 
-  proved require every position in positions { position < @size() }
+  require positions.all(position => position < @size())
   claim never panics
   claim is_permutation(positions, old positions)
   claim if is_exact { @is_best_last(extreme, positions) }

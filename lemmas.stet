@@ -59,7 +59,7 @@ spec fn RangeExtremes.has_first(
 
 // Whether this is what's left of an earlier listing once it has yielded its best, or found none.
 spec fn Listing.follows(self, earlier: Listing<T>, yielded: Size?) -> Bool {
-  is_ordered = not earlier.is_sound() or @is_sound()
+  is_ordered = @is_valid() and (not earlier.is_sound() or @is_sound())
   found = yielded
     else return is_ordered
       and every position: Int { @pending(position) == 0 and earlier.pending(position) == 0 }
@@ -125,6 +125,6 @@ proof fn winner_is_best<T: Owned>(
 }
 
 proof fn pieces_are_ordered<T: Owned>(array: RangeExtremes<T>, extreme: Extreme, pieces: [Piece]) {
-  require array.is_sound(), every piece in pieces { piece.end <= array.size() }
+  require array.is_sound(), every piece in pieces { piece.winner < array.size() }
   claim is_strict_weak_order(pieces, (a, b) => array.beats(extreme, a.winner, b.winner))
 }

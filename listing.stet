@@ -9,6 +9,9 @@ const heap_share = 128
 const fewest_heap_steps = 512
 
 // Yields a range's positions one by one, best first. It borrows the array that it came from.
+//
+// What it keeps true is in `is_valid`. If that were the type's claim, every program that has a
+// claim of its own would have to prove all of this code again.
 pub type Listing<T: Owned> {
   array: read RangeExtremes<T>,
   extreme: Extreme,
@@ -22,21 +25,13 @@ pub type Listing<T: Owned> {
   // Once there are batches, they have all that's left.
   batches: Box<Batches>? = none,
 }
-  claim @range.start <= @range.end <= @array.size()
-  claim every piece in @pieces.items() { piece.is_inside(@range) }
-  claim if @spent is some(piece) { piece.is_inside(@range) }
-  claim if @batches is some(batches) {
-    batches.end == @range.end and @heap_steps == 0 and @pieces.size == 0 and @spent is none
-  }
-  claim every position: Int { @in_pieces(position) <= 1 }
 
 type Piece { start: Size, winner: Size, end: Size }
-  claim @start <= @winner < @end
 
 fn RangeExtremes.listing(self, extreme: Extreme, start: Size, end: Size) -> Listing<T> {
-  proved require start <= end <= @size()
+  require start <= end <= @size()
   claim every position: Int { result.pending(position) == Int(start <= position < end) }
-  claim identical(result.array, self) and result.extreme == extreme
+  claim result.is_valid() and identical(result.array, self) and result.extreme == extreme
   claim if @is_sound() { result.is_sound() }
   claim result.steps_before_pass() >= max((end - start) / 128, 512)
 
@@ -61,13 +56,16 @@ fn heap_steps(range: Span) -> Size {
 pub Listing<T> is Iterator {
   // Returns the best position that's left, or none once they've all been listed.
   fn next(edit self) -> Size? {
-    claim if result is some(found) {
-      every position: Int {
-        @pending(position) == (old self).pending(position) - Int(position == found)
-      }
-    } else {
-      every position: Int {
-        @pending(position) == 0 and (old self).pending(position) == 0
+    claim if (old self).is_valid() { @is_valid() }
+    claim if (old self).is_valid() {
+      if result is some(found) {
+        every position: Int {
+          @pending(position) == (old self).pending(position) - Int(position == found)
+        }
+      } else {
+        every position: Int {
+          @pending(position) == 0 and (old self).pending(position) == 0
+        }
       }
     }
 
@@ -84,6 +82,9 @@ pub Listing<T> is Iterator {
     }
 
     if @spent.take() is some(spent) { @split(spent) }
+
+    // This shows that what follows can't panic.
+    prove if (old self).is_valid() { @is_valid() and @spent is none }
     found = try if @heap_steps > 0 { @next_of_heap() } else { @next_of_batches() }
     proof if (old self).is_sound() { scores_agree_around(@array, @extreme, found) }
     found
@@ -91,21 +92,24 @@ pub Listing<T> is Iterator {
 }
 
 inline fn Listing.next_of_heap(edit self) -> Size? {
-  proved require @heap_steps > 0 and @spent is none
-  claim never panics
-  claim @follows(old self, result)
+  spec is_valid = (old self).is_valid() and old @heap_steps > 0 and old @spent is none
 
-  proof if @is_sound() { pieces_are_ordered(@array, @extreme, @pieces.items()) }
+  claim if is_valid { @follows(old self, result) }
+
+  proof if is_valid and @is_sound() { pieces_are_ordered(@array, @extreme, @pieces.items()) }
 
   // This shows that the heap's comparisons can't panic.
-  prove every piece in @pieces.items() { piece.winner < @array.ranking.items.size }
+  prove if is_valid {
+    every piece in @pieces.items() { piece.winner < @array.ranking.items.size }
+  }
+
   piece = try @pieces.pop((a, b) => @array.beats(@extreme, a.winner, b.winner))
-  prove holders(@pieces.items(), piece.winner) == 0
-  prove if (old self).is_sound() {
+  prove if is_valid { holders(@pieces.items(), piece.winner) == 0 }
+  prove if is_valid and (old self).is_sound() {
     every other in @pieces.items() { not @array.precedes(@extreme, other.winner, piece.winner) }
   }
 
-  prove if (old self).is_sound() {
+  prove if is_valid and (old self).is_sound() {
     every position: Int {
       holders(@pieces.items(), position) == 0 or @array.precedes(@extreme, piece.winner, position)
     }
@@ -117,8 +121,9 @@ inline fn Listing.next_of_heap(edit self) -> Size? {
 }
 
 fn Listing.next_of_batches(edit self) -> Size? {
-  proved require @heap_steps == 0 and @spent is none
-  claim @follows(old self, result)
+  spec is_valid = (old self).is_valid() and old @heap_steps == 0 and old @spent is none
+
+  claim if is_valid { @follows(old self, result) }
 
   if not @pieces.is_empty() {
     @batches = Box.of(Batches(@range, @pieces.unordered(), heap_steps(@range)))
@@ -132,13 +137,20 @@ fn Listing.next_of_batches(edit self) -> Size? {
 // Puts back the parts on either side of a piece's winner. The items that both will compare are
 // fetched before either needs them, so that there's only one wait for memory.
 simd fn Listing.split(edit self, piece: Piece) {
-  proved require piece.is_inside(@range) and @batches is none
-  proved require every position: Int { not piece.keeps(position) or @in_pieces(position) == 0 }
-  claim every position: Int {
-    @in_pieces(position) == (old self).in_pieces(position) + Int(piece.keeps(position))
+  spec is_valid = (old self).is_valid()
+    and piece.is_inside(old @range)
+    and old @batches is none
+    and every position: Int {
+      not piece.keeps(position) or (old self).in_pieces(position) == 0
+    }
+
+  claim if is_valid {
+    @is_valid() and every position: Int {
+      @in_pieces(position) == (old self).in_pieces(position) + Int(piece.keeps(position))
+    }
   }
 
-  claim if (old self).is_sound() { @is_sound() }
+  claim if is_valid and (old self).is_sound() { @is_sound() }
 
   Piece { start, winner, end } = piece
   left = if start < winner { @candidates(start, winner) } else { [winner; 3] }
@@ -148,7 +160,8 @@ simd fn Listing.split(edit self, piece: Piece) {
 }
 
 inline fn Listing.candidates(self, start: Size, end: Size) -> [Size; 3] {
-  proved require start < end <= @array.size()
+  require start < end <= @array.size()
+  claim never panics
   claim every found in result { start <= found < end }
   claim if @array.is_sound() { @array.has_first(@extreme, result, start, end) }
 
@@ -161,14 +174,22 @@ inline fn Listing.candidates(self, start: Size, end: Size) -> [Size; 3] {
 }
 
 inline fn Listing.add(edit self, start: Size, end: Size, candidates: [Size; 3]) {
-  proved require @range.start <= start and end <= @range.end and @batches is none
-  proved require every found in candidates { start <= found < end }
-  proved require every position in start..end { @in_pieces(position) == 0 }
-  claim every position: Int {
-    @in_pieces(position) == (old self).in_pieces(position) + Int(start <= position < end)
+  spec is_valid = (old self).is_valid()
+    and old @range.start <= start
+    and end <= old @range.end
+    and old @batches is none
+    and (every found in candidates { start <= found < end })
+    and every position in start..end { (old self).in_pieces(position) == 0 }
+
+  claim if is_valid {
+    @is_valid() and every position: Int {
+      @in_pieces(position) == (old self).in_pieces(position) + Int(start <= position < end)
+    }
   }
 
-  claim if (old self).is_sound() and @array.has_first(@extreme, candidates, start, end) {
+  claim if is_valid
+      and (old self).is_sound()
+      and @array.has_first(@extreme, candidates, start, end) {
     @is_sound()
   }
 
@@ -180,13 +201,13 @@ inline fn Listing.add(edit self, start: Size, end: Size, candidates: [Size; 3]) 
     }
   }
 
-  prove if @array.is_sound() and @array.has_first(@extreme, candidates, start, end) {
+  prove if is_valid and @array.is_sound() and @array.has_first(@extreme, candidates, start, end) {
     @array.is_first(@extreme, winner, start, end)
   }
 
   @array.winners.prefetch(ranking.mirror(winner))
   piece = Piece { start, winner, end }
-  proof if @is_sound() {
+  proof if is_valid and @is_sound() {
     pieces_are_ordered(@array, @extreme, @pieces.items() + [piece])
   }
 

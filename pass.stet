@@ -16,6 +16,7 @@ type Member { offset: u16, bucket: u8 }
 
 // Takes the positions that `limit` doesn't beat out of `words`, whose first bit is for `start`, and
 // returns those of each job. A position's bucket is the number of pivots that it beats.
+// allow(slow-guard): it tests only the pivots, and the bits after the array's end.
 fn RangeExtremes.collect(
   self,
   extreme: Extreme,
@@ -24,7 +25,7 @@ fn RangeExtremes.collect(
   limit: Size?,
   pivots: [Size],
 ) -> List<List<Member>> {
-  proved require @can_collect(words, start, limit, pivots)
+  require @can_collect(words, start, limit, pivots)
   claim never panics
   claim are_moved(old words, words, start, entries(result, start))
   claim @are_collected(
@@ -56,6 +57,21 @@ fn RangeExtremes.collect(
   jobs
 }
 
+// Whether all that a pass would look at is in the array.
+fn RangeExtremes.can_collect(
+  self,
+  words: [u64],
+  start: Size,
+  limit: Size?,
+  pivots: [Size],
+) -> Bool {
+  start + 64 * (words.size - 1) < @size()
+    and bits.are_clear_from(words, @size() - start)
+    and (limit else -1) < @size()
+    and pivots.size <= bucket_count
+    and pivots.all(pivot => pivot < @size())
+}
+
 // The same for the words of one job.
 simd fn RangeExtremes.collect_job(
   self,
@@ -65,7 +81,7 @@ simd fn RangeExtremes.collect_job(
   limit: Size?,
   pivots: [Size],
 ) -> List<Member> {
-  proved require words.size <= job_words and @can_collect(words, start, limit, pivots)
+  require words.size <= job_words, @can_collect(words, start, limit, pivots)
   claim never panics
   claim are_moved(old words, words, start, job_entries(result, start))
   claim @are_collected(
@@ -135,17 +151,22 @@ inline fn RangeExtremes.add_members(
 ) {
   spec before = job_entries(old members, start)
 
-  proved require @are_collected(extreme, before, start, first, _limit, pivots)
-  proved require if @can_rank(_limit, pivots) {
-    every bit in 0..64 {
-      not has_bit(word, bit) or not @misses(extreme, first + bit, _limit)
+  spec is_valid = @are_collected(extreme, before, start, first, _limit, pivots)
+    and if @can_rank(_limit, pivots) {
+      every bit in 0..64 {
+        not has_bit(word, bit) or not @misses(extreme, first + bit, _limit)
+      }
     }
+
+  claim if is_valid {
+    @are_collected(extreme, job_entries(members, start), start, first + 64, _limit, pivots)
   }
 
-  claim @are_collected(extreme, job_entries(members, start), start, first + 64, _limit, pivots)
-  claim every position: Int {
-    copies(job_entries(members, start), position)
-      == copies(before, position) + Int(has_bit(word, position - first))
+  claim if is_valid {
+    every position: Int {
+      copies(job_entries(members, start), position)
+        == copies(before, position) + Int(has_bit(word, position - first))
+    }
   }
 
   var rest = word
@@ -153,31 +174,32 @@ inline fn RangeExtremes.add_members(
   while rest != 0 {
     invariant 0 <= done <= 64
     invariant every bit in 0..64 { has_bit(rest, bit) == (bit >= done and has_bit(word, bit)) }
-    invariant @are_collected(
-      extreme,
-      job_entries(members, start),
-      start,
-      first + done,
-      _limit,
-      pivots,
-    )
-    invariant every position: Int {
-      copies(job_entries(members, start), position)
-        == copies(before, position)
-          + Int(position < first + done and has_bit(word, position - first))
+    invariant if is_valid {
+      @are_collected(extreme, job_entries(members, start), start, first + done, _limit, pivots)
+    }
+
+    invariant if is_valid {
+      every position: Int {
+        copies(job_entries(members, start), position)
+          == copies(before, position)
+            + Int(position < first + done and has_bit(word, position - first))
+      }
     }
 
     decreases rest
 
     position = first + bits.lowest(rest)
     bucket = @bucket_of(extreme, position, pivots)
-    prove if @can_rank(_limit, pivots) and position < @size() {
+    prove if is_valid and @can_rank(_limit, pivots) and position < @size() {
       @belongs(extreme, position, bucket, _limit, pivots)
     }
 
     spec earlier = job_entries(members, start)
     members.push(Member { offset: u16(position - start), bucket: u8(bucket) })
-    prove job_entries(members, start) == earlier + [Entry { position, bucket }]
+    prove if is_valid {
+      job_entries(members, start) == earlier + [Entry { position, bucket }]
+    }
+
     spec done = position - first + 1
     rest = bits.without_lowest(rest)
   }

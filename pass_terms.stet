@@ -33,21 +33,6 @@ spec fn RangeExtremes.can_rank(self, limit: Size?, pivots: [Size]) -> Bool {
   @is_sound() and (limit else -1) < @size() and every pivot in pivots { pivot < @size() }
 }
 
-// Whether all that a pass would look at is in the array.
-spec fn RangeExtremes.can_collect(
-  self,
-  words: [u64],
-  start: Int,
-  limit: Size?,
-  pivots: [Size],
-) -> Bool {
-  start + 64 * (words.size - 1) < @size()
-    and (every position: Int { not is_set(words, position - start) or position < @size() })
-    and (limit else -1) < @size()
-    and pivots.size <= bucket_count
-    and every pivot in pivots { pivot < @size() }
-}
-
 // Whether no pivot precedes a later one.
 spec fn RangeExtremes.are_pivots(self, extreme: Extreme, pivots: [Size]) -> Bool {
   every later in 0..pivots.size {

@@ -57,6 +57,7 @@ pub fn listed(items: [Int], pairs: [(Int, Int)], ties: Ties, start: Size, end: S
   array = RangeExtremes(copy items, is_listed(_, _, pairs), ties)
   var listing = array.smallest_first(start, end), positions = List<Size>()
   while listing.next() is some(found) {
+    invariant listing.is_valid()
     invariant every position: Size {
       positions.count_of(position) + listing.pending(position) == Int(start <= position < end)
     }
@@ -117,8 +118,9 @@ pub fn make_every_query(array: RangeExtremes<Int>, start: Size, end: Size) {
   _ = (array.smallest_first(start, end), array.largest_first(start, end))
 }
 
-// Nor does a listing, however far it has got.
+// Nor does a listing, however far it has got. It starts out valid, and `next` keeps it so.
 pub fn advance(edit listing: Listing<Int>) -> Size? {
+  proved require listing.is_valid()
   claim never panics
   claim terminates
 

@@ -53,6 +53,23 @@ spec fn RangeExtremes.is_widest(self, extreme: Extreme, position: Int, span: Spa
     and (span.end == @size() or not @outranks(extreme, position, span.end))
 }
 
+// Whether a listing is in working order, as each one is at first, and after each call of `next`.
+// That's so whatever the comparison says. All that it has left is in its range, and there only
+// once.
+pub spec fn Listing.is_valid(self) -> Bool {
+  @range.start <= @range.end <= @array.size()
+    and (every piece in @pieces.items() { piece.is_inside(@range) })
+    and (if @spent is some(piece) { piece.is_inside(@range) })
+    and (if @batches is some(batches) {
+      batches.is_valid()
+        and batches.end == @range.end
+        and @heap_steps == 0
+        and @pieces.size == 0
+        and @spent is none
+    })
+    and every position: Int { @in_pieces(position) <= 1 }
+}
+
 // How many more times a listing will yield a position.
 pub spec fn Listing.pending(self, position: Int) -> Int {
   @in_pieces(position) + if @batches is some(batches) { batches.pending(position) } else { 0 }
@@ -70,12 +87,24 @@ spec fn holders(pieces: [Piece], position: Int) -> Int {
   pieces.count(piece => piece.has(position))
 }
 
-spec fn Piece.is_inside(self, range: Span) -> Bool { range.start <= @start and @end <= range.end }
+spec fn Piece.is_inside(self, range: Span) -> Bool {
+  range.start <= @start <= @winner < @end <= range.end
+}
 
 spec fn Piece.has(self, position: Int) -> Bool { @start <= position < @end }
 
 // Whether a piece still has a position, once its winner has been yielded.
 spec fn Piece.keeps(self, position: Int) -> Bool { @has(position) and position != @winner }
+
+spec fn Batches.is_valid(self) -> Bool {
+  @start < @end
+    and @wanted > 0
+    and @left.size == (@end - @start + 63) / 64
+    and (every position: Int {
+      not is_set(@left, position - @start) or position < @end and not @is_last
+    })
+    and every position in @ready { @start <= position < @end }
+}
 
 spec fn Batches.pending(self, position: Int) -> Int {
   Int(@is_left(position)) + @ready.count(other => other == position)
@@ -86,10 +115,11 @@ spec fn Batches.is_left(self, position: Int) -> Bool {
   0 <= bit < 64 * @left.size and ((@left[bit / 64] >> (bit % 64)) & 1) != 0
 }
 
-// Whether the array is sound, each piece has its real winner, the best of those comes first, and
-// the current batch is in order.
+// Whether the listing is valid, the array is sound, each piece has its real winner, the best of
+// those comes first, and the current batch is in order.
 pub spec fn Listing.is_sound(self) -> Bool {
-  @array.is_sound()
+  @is_valid()
+    and @array.is_sound()
     and (every piece in @pieces.items() {
       @array.is_first(@extreme, piece.winner, piece.start, piece.end)
     })

@@ -33,6 +33,14 @@ pub spec fn is_set(words: [u64], bit: Int) -> Bool {
   0 <= bit < 64 * words.size and has_bit(words[bit / 64], bit % 64)
 }
 
+// Whether no bit is set from `start` on.
+pub fn are_clear_from(words: [u64], start: Int) -> Bool {
+  claim never panics
+  claim result == every bit: Int { bit < start or not is_set(words, bit) }
+
+  every bit in max(start, 0)..64 * words.size { ((words[bit / 64] >> (bit % 64)) & 1) == 0 }
+}
+
 pub inline fn without_lowest(word: u64) -> u64 {
   require word != 0
   claim result < word
