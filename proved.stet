@@ -34,6 +34,21 @@ pub fn float_min(items: [F64], start: Size, end: Size) -> Size? {
   RangeExtremes.of(copy items).min_position(start, end)
 }
 
+pub data Offer { shop: Text, price: Int }
+
+fn is_cheaper(a: Offer, b: Offer) -> Bool { a.price < b.price }
+
+// Offers that cost the same are tied, whatever their shops are.
+pub fn rightmost_cheapest(offers: [Offer], start: Size, end: Size) -> Size? {
+  require start < end <= offers.size
+  claim result is some(found)
+    and start <= found < end
+    and (every other in start..found { offers[other].price >= offers[found].price })
+    and every other in found + 1..end { offers[other].price > offers[found].price }
+
+  RangeExtremes(copy offers, is_cheaper, :rightmost).min_position(start, end)
+}
+
 fn is_plainly_less(a: F64, b: F64) -> Bool { a < b }
 
 // A plain `<` isn't a proper comparison, since a NaN ties with two numbers that differ. Without an
@@ -49,12 +64,15 @@ pub fn with_plain_less(items: [F64]) -> RangeExtremes<F64> {
 // hold for every comparison that's stored, so with this one here, it holds for them all.
 fn is_listed(a: Int, b: Int, pairs: [(Int, Int)]) -> Bool { pairs.has((a, b)) }
 
+fn is_price_listed(a: Offer, b: Offer, pairs: [(Int, Int)]) -> Bool {
+  pairs.has((a.price, b.price))
+}
+
 // However faulty the comparison is, a listing has each position of its range once, and no other.
-pub fn listed(items: [Int], pairs: [(Int, Int)], ties: Ties, start: Size, end: Size) -> List<Size> {
-  require start <= end <= items.size
+fn listed<T: Owned>(array: RangeExtremes<T>, start: Size, end: Size) -> List<Size> {
+  require start <= end <= array.size()
   claim every position: Size { result.count_of(position) == Int(start <= position < end) }
 
-  array = RangeExtremes(copy items, is_listed(_, _, pairs), ties)
   var listing = array.smallest_first(start, end), positions = List<Size>()
   while listing.next() is some(found) {
     invariant listing.is_valid()
@@ -96,15 +114,19 @@ pub fn list_a_few(array: RangeExtremes<Int>, start: Size, end: Size, count: Size
 }
 
 // However faulty the comparison is, building doesn't panic or run forever.
-pub fn build(items: [Int], pairs: [(Int, Int)], ties: Ties) -> RangeExtremes<Int> {
+fn build<T: Owned>(
+  take items: List<T>,
+  take is_less: fn(T, T) -> Bool,
+  ties: Ties,
+) -> RangeExtremes<T> {
   claim never panics
   claim terminates
 
-  RangeExtremes(copy items, is_listed(_, _, pairs), ties)
+  RangeExtremes(items, is_less, ties)
 }
 
 // Nor does any query that's given a range or a position inside the array.
-pub fn make_every_query(array: RangeExtremes<Int>, start: Size, end: Size) {
+fn make_every_query<T: Owned>(array: RangeExtremes<T>, start: Size, end: Size) {
   require start <= end <= array.size()
   claim never panics
   claim terminates
@@ -119,10 +141,26 @@ pub fn make_every_query(array: RangeExtremes<Int>, start: Size, end: Size) {
 }
 
 // Nor does a listing, however far it has got. It starts out valid, and `next` keeps it so.
-pub fn advance(edit listing: Listing<Int>) -> Size? {
+fn advance<T: Owned>(edit listing: Listing<T>) -> Size? {
   proved require listing.is_valid()
   claim never panics
   claim terminates
 
   listing.next()
+}
+
+// A generic function is proved for the types that it's given, so these give it Ints and records.
+pub fn with_ints(items: [Int], pairs: [(Int, Int)], ties: Ties) {
+  make_every_call(build(copy items, is_listed(_, _, pairs), ties))
+}
+
+pub fn with_records(offers: [Offer], pairs: [(Int, Int)], ties: Ties) {
+  make_every_call(build(copy offers, is_price_listed(_, _, pairs), ties))
+}
+
+fn make_every_call<T: Owned>(array: RangeExtremes<T>) {
+  make_every_query(array, 0, array.size())
+  _ = listed(array, 0, array.size())
+  var listing = array.smallest_first(0, array.size())
+  _ = advance(edit listing)
 }
