@@ -63,13 +63,32 @@ For Int and F64, `of` makes a proper comparison, NaNs included. A plain `<` on f
 terms.stet defines the claims' words, and proved.stet has the claims about several calls.
 
 ### Where the proofs stop
-- They're checked for Int items with any comparison. For F64, they cover `of`, the minimum and the maximum. Other types run the same code, and are only tested.
-- They're checked here, and a program that imports the package can't check them again. They use a proof-only table of the comparison's answers, which Stet only accepts in a library's own proof. So your program builds as usual, but its own claims can't rely on these, and `stet prove deps` won't pass.
+- They're checked for Int items with any comparison, and for a record of a Text and an Int with any comparison of that Int. For F64, they cover `of`, the minimum and the maximum. Other types run the same code, and are proved in the programs that rely on them.
 - The three comparisons are counted as calls of `Comparison.is_less`. That one line of comparison.stet is the only way to reach your function.
 - They assume that std works as it says, such as that its sort only compares the items that it's given, and that a parallel loop has a plain one's result.
+
+## Proving a program that imports it
+If your claims have nothing to do with the package, your program proves only that the array holds the index that was built for it. That doesn't depend on your items or your comparison, even one that may panic or never end.
+
+Your claims can also rely on those of any call above, and Stet then proves those again for your items and your comparison:
+- What holds whatever the comparison says holds of any array that your function is given.
+- The rest needs `array.is_sound()`. `of` claims that, and for your own comparison the prover works it out where you build the array. A function that's given an array can ask for it with `proved require`.
+- `next` claims what it yields if `listing.is_valid()`. A new listing is valid, and `next` keeps it so. Write `invariant listing.is_valid()` in a loop over one, as `listed` does in proved.stet.
+
+These are first proofs on four cores, after `stet add`, which takes about 25 seconds. Later ones come from the cache.
+
+| Your claims rely on | The first proof takes |
+|-|-|
+| Nothing in the package | About 15 seconds, and under a minute with seven item types |
+| A minimum or a maximum | 15 to 30 seconds |
+| A nearest item, a span or a listing | Several minutes, and it may need `--thorough`, as a release has |
+
+`stet prove deps` proves all of the package's claims, which takes 12 minutes or more. A release doesn't need it. importers/ has small programs of each kind.
 
 ## What's only tested
 - The other costs. Tests count the comparisons of building, of a search and of listing part of a long range, and the pieces and the batch that a listing keeps. The times are only measured.
 - A range or a position outside the array is refused. That's checked on every call.
 
 The tests also compare every call with a plain scan or sort, mostly on Ints, and minimums and maximums on records, Text and tuples too. programs/large checks each kind of call on over two million items, and listings of 150,000 under faulty comparisons. test/programs.sh runs that, and test/optimized.sh runs it with the vector code.
+
+test/importers.sh, test/any_importer.sh and test/relying.sh prove the programs in importers/, each as a project of its own.
