@@ -91,4 +91,4 @@ These are first proofs on four cores, after `stet add`, which takes about 25 sec
 
 The tests also compare every call with a plain scan or sort, mostly on Ints, and minimums and maximums on records, Text and tuples too. programs/large checks each kind of call on over two million items, and listings of 150,000 under faulty comparisons. test/programs.sh runs that, and test/optimized.sh runs it with the vector code.
 
-test/importers.sh, test/any_importer.sh and test/relying.sh prove the programs in importers/, each as a project of its own.
+Scripts in test/ and slow/ prove the programs in importers/, each as a project of its own.

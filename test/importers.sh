@@ -4,4 +4,3 @@
 
 releases whole_numbers 'half 3, min 1'
 releases floats 'half 2, max 2, listing [2, 0, 1, 3]'
-releases records 'half 2, min 3' 'previous 1, span 2..3' 'listing [3, 1, 2, 0]'
