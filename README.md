@@ -71,8 +71,9 @@ terms.stet defines the claims' words, and proved.stet has the claims about sever
 If your claims have nothing to do with the package, your program proves only that the array holds the index that was built for it. That doesn't depend on your items or your comparison, even one that may panic or never end.
 
 Your claims can also rely on those of any call above, and Stet then proves those again for your items and your comparison:
-- What holds whatever the comparison says holds of any array that your function is given.
+- What's said above of a query "whatever the comparison says" holds of any array that your function is given.
 - The rest needs `array.is_sound()`. `of` claims that, and for your own comparison the prover works it out where you build the array. A function that's given an array can ask for it with `proved require`.
+- That order, and a listing's claims, are only proved for a comparison that can't panic. If yours does arithmetic, give the fields ranges so that it can't overflow. Otherwise a claim that relies on them fails at a line inside the package.
 - `next` claims what it yields if `listing.is_valid()`. A new listing is valid, and `next` keeps it so. Write `invariant listing.is_valid()` in a loop over one, as `listed` does in proved.stet.
 
 These are first proofs on four cores, after `stet add`, which takes about 25 seconds. Later ones come from the cache.
