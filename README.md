@@ -84,7 +84,7 @@ These are first proofs on four cores, after `stet add`, which takes about 25 sec
 | A minimum or a maximum | 15 to 30 seconds |
 | A nearest item, a span or a listing | Several minutes, and it may need `--thorough`, as a release has |
 
-`stet prove deps` proves all of the package's claims, which takes 12 minutes or more. A release doesn't need it. importers/ has small programs of each kind.
+`stet prove deps` proves all of the package's claims, which takes about 12 minutes in this folder. A release doesn't need it. importers/ has small programs of each kind.
 
 ## What's only tested
 - The other costs. Tests count the comparisons of building, of a search and of listing part of a long range, and the pieces and the batch that a listing keeps. The times are only measured.
