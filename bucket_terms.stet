@@ -300,3 +300,35 @@ proof fn buckets_are_apart<T: Owned>(
     buckets_are_apart(array, extreme, batch, bounds, taken, count - 1)
   }
 }
+
+spec fn RangeExtremes.scores_worse(self, extreme: Extreme, a: Int, b: Int) -> Bool {
+  @score(extreme, a) > @score(extreme, b)
+}
+
+// If positions were in the order of their slots, a stable sort by score leaves the best last.
+proof fn stable_sort_settles_ties<T: Owned>(
+  array: RangeExtremes<T>,
+  extreme: Extreme,
+  positions: [Size],
+  unsorted: [Size],
+) {
+  require every later in 0..unsorted.size {
+    every earlier in 0..later {
+      array.ranking.slot(unsorted[earlier]) < array.ranking.slot(unsorted[later])
+    }
+  }
+
+  require positions.sorted((a, b) => array.scores_worse(extreme, a, b))
+  require keeps_ties(positions, unsorted, (a, b) => array.scores_worse(extreme, a, b))
+  claim array.is_best_last(extreme, positions)
+
+  prove every later in 0..positions.size {
+    every earlier in 0..later {
+      array.precedes(extreme, positions[later], positions[earlier])
+    }
+  } by {
+    tied_items_kept_order(positions, unsorted, earlier, later, (a, b) => {
+      array.scores_worse(extreme, a, b)
+    })
+  }
+}
