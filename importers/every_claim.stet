@@ -1,11 +1,16 @@
 // Relies on what the package claims of each call, for records with a comparison of their own.
 import me/range_extremes { Listing, RangeExtremes, Span }
 
+// slow/relying.sh also tries this without its limits, so that the comparison could overflow.
 type Cents = Int where 0 <= it <= 1_000_000
 
 data Offer { price: Cents, postage: Cents }
 
 fn is_cheaper(a: Offer, b: Offer) -> Bool { a.price + a.postage < b.price + b.postage }
+
+fn is_modest(offer: Offer) -> Bool {
+  0 <= offer.price <= 1_000_000 and 0 <= offer.postage <= 1_000_000
+}
 
 type Goal = cheap | dear
 
@@ -17,7 +22,7 @@ spec fn is_better(goal: Goal, a: Offer, b: Offer) -> Bool {
 }
 
 fn best(offers: [Offer], goal: Goal, start: Size, end: Size) -> Size? {
-  require start < end <= offers.size
+  require start < end <= offers.size, offers.all(is_modest)
   claim result is some(found)
     and start <= found < end
     and (every other in start..found { is_better(goal, offers[found], offers[other]) })
@@ -28,7 +33,7 @@ fn best(offers: [Offer], goal: Goal, start: Size, end: Size) -> Size? {
 }
 
 fn previous_better(offers: [Offer], goal: Goal, position: Size) -> Size? {
-  require position < offers.size
+  require position < offers.size, offers.all(is_modest)
   claim if result is some(found) {
     found < position and is_better(goal, offers[found], offers[position])
   }
@@ -42,7 +47,7 @@ fn previous_better(offers: [Offer], goal: Goal, position: Size) -> Size? {
 }
 
 fn next_better(offers: [Offer], goal: Goal, position: Size) -> Size? {
-  require position < offers.size
+  require position < offers.size, offers.all(is_modest)
   claim if result is some(found) {
     position < found < offers.size and is_better(goal, offers[found], offers[position])
   }
@@ -56,7 +61,7 @@ fn next_better(offers: [Offer], goal: Goal, position: Size) -> Size? {
 }
 
 fn span(offers: [Offer], goal: Goal, position: Size) -> Span {
-  require position < offers.size
+  require position < offers.size, offers.all(is_modest)
   claim result.start <= position < result.end <= offers.size
   claim every other in result.start..result.end {
     not is_better(goal, offers[other], offers[position])
@@ -75,7 +80,7 @@ fn best_first(array: RangeExtremes<Offer>, goal: Goal) -> Listing<Offer> {
 }
 
 fn two_best(offers: [Offer], goal: Goal) -> (Size, Size)? {
-  require offers.size >= 2
+  require offers.size >= 2, offers.all(is_modest)
   claim result is some((first, second))
     and first != second
     and not is_better(goal, offers[second], offers[first])

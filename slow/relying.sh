@@ -8,3 +8,8 @@ stet prove --thorough
 
 start every_claim
 stet prove --thorough
+
+# The same holds if its comparison may panic, for items that it doesn't have.
+sed -i 's/^type Cents = .*/type Cents = Int/' src/main.stet
+grep -qx 'type Cents = Int' src/main.stet
+stet prove --thorough
