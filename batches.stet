@@ -120,6 +120,8 @@ fn Batches.best_of_sample<T: Owned>(self, array: RangeExtremes<T>, extreme: Extr
   claim result.size <= bucket_count and every pivot in result { pivot < @end }
   claim if array.is_sound() { array.are_pivots(extreme, result) }
 
+  // This is for an importer whose comparison may panic.
+  proof comparisons_return(array, extreme)
   var sample = @sample(@wanted.ceil_div(bucket_count))
   prove if array.is_sound() {
     is_strict_weak_order(sample, (a, b) => array.beats(extreme, b, a))

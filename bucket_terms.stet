@@ -301,34 +301,42 @@ proof fn buckets_are_apart<T: Owned>(
   }
 }
 
-spec fn RangeExtremes.scores_worse(self, extreme: Extreme, a: Int, b: Int) -> Bool {
-  @score(extreme, a) > @score(extreme, b)
+proof fn worse_is_an_order<T: Owned>(array: RangeExtremes<T>, extreme: Extreme, positions: [Size]) {
+  require array.is_sound(), every position in positions { position < array.size() }
+  claim is_strict_weak_order(positions, (a, b) => array.is_worse(extreme, a, b))
+
+  // This is for an importer whose comparison may panic.
+  comparisons_return(array, extreme)
 }
 
-// If positions were in the order of their slots, a stable sort by score leaves the best last.
+// If positions were in the order of their slots, a stable sort leaves the best last. An importer
+// proves this again for its own items, and needs each of the steps.
 proof fn stable_sort_settles_ties<T: Owned>(
   array: RangeExtremes<T>,
   extreme: Extreme,
   positions: [Size],
   unsorted: [Size],
 ) {
+  require array.is_sound(), every position in positions { position < array.size() }
   require every later in 0..unsorted.size {
     every earlier in 0..later {
       array.ranking.slot(unsorted[earlier]) < array.ranking.slot(unsorted[later])
     }
   }
 
-  require positions.sorted((a, b) => array.scores_worse(extreme, a, b))
-  require keeps_ties(positions, unsorted, (a, b) => array.scores_worse(extreme, a, b))
+  require positions.sorted((a, b) => array.is_worse(extreme, a, b))
+  require keeps_ties(positions, unsorted, (a, b) => array.is_worse(extreme, a, b))
   claim array.is_best_last(extreme, positions)
 
+  // This is for an importer whose comparison may panic.
+  comparisons_return(array, extreme)
   prove every later in 0..positions.size {
     every earlier in 0..later {
       array.precedes(extreme, positions[later], positions[earlier])
     }
   } by {
     tied_items_kept_order(positions, unsorted, earlier, later, (a, b) => {
-      array.scores_worse(extreme, a, b)
+      array.is_worse(extreme, a, b)
     })
   }
 }

@@ -163,38 +163,25 @@ fn RangeExtremes.sort_best_last(self, extreme: Extreme, edit positions: [Size]) 
     }
   }
 
-  prove if is_exact {
-    is_strict_weak_order(positions, (a, b) => @is_worse(extreme, a, b))
-  }
-
   spec unsorted = positions
   match extreme {
-    :min => positions.sort_with((a, b) => @is_worse(:min, a, b))
-    :max => positions.sort_with((a, b) => @is_worse(:max, a, b))
-  }
-
-  // An importer proves this again for its own items, and can't find these steps by itself.
-  prove if is_exact {
-    positions.sorted((a, b) => @scores_worse(extreme, a, b))
-      and keeps_ties(positions, unsorted, (a, b) => @scores_worse(extreme, a, b))
-  } by {
-    prove every position in positions { position < @size() }
-    prove every a in positions {
-      every b in positions { @is_worse(extreme, a, b) == @scores_worse(extreme, a, b) }
+    :min => {
+      proof if is_exact { worse_is_an_order(self, :min, positions) }
+      positions.sort_with((a, b) => @is_worse(:min, a, b))
+      proof if is_exact { stable_sort_settles_ties(self, :min, positions, unsorted) }
     }
-
-    prove positions.sorted((a, b) => @is_worse(extreme, a, b))
-    prove keeps_ties(positions, unsorted, (a, b) => @is_worse(extreme, a, b))
+    :max => {
+      proof if is_exact { worse_is_an_order(self, :max, positions) }
+      positions.sort_with((a, b) => @is_worse(:max, a, b))
+      proof if is_exact { stable_sort_settles_ties(self, :max, positions, unsorted) }
+    }
   }
-
-  // This spares a long search, which an importer might not finish.
-  proof if is_exact { stable_sort_settles_ties(self, extreme, positions, unsorted) }
 }
 
 inline fn RangeExtremes.is_worse(self, extreme: Extreme, a: Size, b: Size) -> Bool {
   require a < @size(), b < @size()
   claim never panics
-  claim if @is_sound() { result == @scores_worse(extreme, a, b) }
+  claim if @is_sound() { result == (@score(extreme, a) > @score(extreme, b)) }
 
   proof if @is_sound() { scores_agree(self, extreme, a, b) }
   @ranking.is_better(extreme, b, a)

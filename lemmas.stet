@@ -81,6 +81,22 @@ proof fn index_is_right<T: Owned>(array: RangeExtremes<T>) {
   if array.is_sound() { orders.strict_weak_is_proper(array.ranking.order()) }
 }
 
+// An importer's comparison may panic, and a proof then knows nothing of a call until it's shown to
+// return. Those in proved.stet can't panic, so only slow/relying.sh shows where this is needed.
+proof fn comparisons_return<T: Owned>(array: RangeExtremes<T>, extreme: Extreme) {
+  claim if array.is_sound() {
+    every a in 0..array.size() {
+      every b in 0..array.size() {
+        array.ranking.is_better(:min, a, b) returns _
+          and array.ranking.is_better(extreme, a, b) returns _
+          and array.ranking.is_less_at(a, b) returns _
+          and array.beats(extreme, a, b) returns _
+          and array.is_worse(extreme, a, b) returns _
+      }
+    }
+  }
+}
+
 proof fn scores_agree<T: Owned>(array: RangeExtremes<T>, extreme: Extreme, a: Int, b: Int) {
   require array.is_sound(), 0 <= a < array.size(), 0 <= b < array.size()
   claim array.exceeds(extreme, a, b) == (array.score(extreme, a) < array.score(extreme, b))

@@ -96,6 +96,8 @@ inline fn Listing.next_of_heap(edit self) -> Size? {
 
   claim if is_valid { @follows(old self, result) }
 
+  // This is for an importer whose comparison may panic.
+  proof comparisons_return(@array, @extreme)
   proof if is_valid and @is_sound() { pieces_are_ordered(@array, @extreme, @pieces.items()) }
 
   // This shows that the heap's comparisons can't panic.
@@ -103,7 +105,21 @@ inline fn Listing.next_of_heap(edit self) -> Size? {
     every piece in @pieces.items() { piece.winner < @array.ranking.items.size }
   }
 
+  spec before = @pieces.items()
   piece = try @pieces.pop((a, b) => @array.beats(@extreme, a.winner, b.winner))
+
+  // Such an importer can't find these steps by itself.
+  prove if is_valid and (old self).is_sound() {
+    is_heap(@pieces.items(), (a, b) => @array.beats(@extreme, a.winner, b.winner))
+      and every other in before { not @array.precedes(@extreme, other.winner, piece.winner) }
+  } by {
+    prove every a in before {
+      every b in before { @array.beats(@extreme, a.winner, b.winner) returns _ }
+    }
+
+    prove is_minimum(piece, before, (a, b) => @array.beats(@extreme, a.winner, b.winner))
+  }
+
   prove if is_valid { holders(@pieces.items(), piece.winner) == 0 }
   prove if is_valid and (old self).is_sound() {
     every other in @pieces.items() { not @array.precedes(@extreme, other.winner, piece.winner) }

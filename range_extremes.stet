@@ -209,6 +209,8 @@ simd fn RangeExtremes.nearest_better(self, extreme: Extreme, position: Size, sid
     }
   }
 
+  // This is for an importer whose comparison may panic.
+  proof comparisons_return(self, extreme)
   proof scores_agree_around(self, extreme, position)
   slot = @ranking.mirror(position)
   found = if (side is :left) == (@ranking.ties is :rightmost) {

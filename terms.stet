@@ -2,9 +2,12 @@
 // words, and call none of the code that answers a query. None is compiled.
 part of range_extremes
 
-// Whether the comparison is a proper one for these items, as a sort needs it to be.
+// Whether the comparison is a proper one for these items, as a sort needs it to be. It has to
+// return for any two of them, though it may panic for others.
 pub spec fn RangeExtremes.is_ordered(self) -> Bool {
-  is_strict_weak_order(@ranking.items, (a, b) => @ranking.comparison.is_less(a, b))
+  (every a in @ranking.items {
+    every b in @ranking.items { @ranking.comparison.is_less(a, b) returns _ }
+  }) and is_strict_weak_order(@ranking.items, (a, b) => @ranking.comparison.says_less(a, b))
 }
 
 // Whether the answers can be relied on. The type claims that the index was built with the array's

@@ -16,7 +16,7 @@ pub inline fn Winners.previous_better(
   }
 
   claim every order: Order {
-    if @knows(order, position, is_less) and @is_right(order) {
+    if @knows(order, position, is_less) and @is_right(order) and always_returns(is_less, @size) {
       order.wins(extreme, position, (result else -1) + 1, position)
     }
   }
@@ -95,7 +95,7 @@ pub inline fn Winners.next_as_good(
   }
 
   claim every order: Order {
-    if @knows(order, position, is_less) and @is_right(order) {
+    if @knows(order, position, is_less) and @is_right(order) and always_returns(is_less, @size) {
       order.wins(extreme, position, position, (result else @size) - 1)
         and order.prevails(extreme, result else position, position)
     }
@@ -138,7 +138,7 @@ pub inline fn Winners.next_as_good(
   found =
     @first_match_from(extreme, block + 2, other => not is_better(extreme, position, other, is_less))
   prove every order: Order {
-    if @knows(order, position, is_less) and @is_right(order) {
+    if @knows(order, position, is_less) and @is_right(order) and always_returns(is_less, @size) {
       every other in (block + 2) * block_size..(found else @size) {
         order.is_better(extreme, position, other)
       }
@@ -168,7 +168,7 @@ pub inline fn Winners.next_better(
   }
 
   claim every order: Order {
-    if @knows(order, position, is_less) and @is_right(order) {
+    if @knows(order, position, is_less) and @is_right(order) and always_returns(is_less, @size) {
       order.none_better(extreme, position, result else @size, position)
     }
   }

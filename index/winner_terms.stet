@@ -25,6 +25,15 @@ spec fn Winners.knows(self, order: Order, position: Int, is_less: fn(Size, Size)
   @has_reaches(order) and order.is_of(is_less) and position < @size
 }
 
+// Whether the comparison has an answer for every two positions, and doesn't panic or run forever.
+spec fn always_returns(is_less: fn(Size, Size) -> Bool, size: Size) -> Bool {
+  every a in 0..size {
+    every b in 0..size {
+      not (if is_less(a, b) returns _ { false })
+    }
+  }
+}
+
 spec fn describe(blocks: [Masks], order: Order) -> Bool {
   every block, masks in blocks { masks.describes(order, block * block_size) }
 }
