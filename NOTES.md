@@ -1,5 +1,8 @@
 # Notes
 
+## Open questions
+- Does rule 7 have to cover a program that says `must not panic`? As built, such a program proves the whole build and listing again, which hasn't been seen to finish. The alternative is a simpler build, with no threads, which would be slower on a large array.
+
 ## Rules that must always hold
 1. I get the position that a full scan would find, and a tie goes to the side that I chose.
 2. A minimum or a maximum costs at most three comparisons, however long the range is.

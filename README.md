@@ -31,7 +31,7 @@ Every answer is a position in `items()`. A range includes its start and not its 
 
 | Call | What it gives | Time |
 |-|-|-|
-| `RangeExtremes.of(items, ties)` | An array of items that `<` can compare. As in `sort`, a NaN is larger than everything else. `ties` is `:leftmost`, which is the default, or `:rightmost`. | n |
+| `RangeExtremes.of(items, ties)` | An array of items that `<` can compare. As in `sort`, an item that is or contains a NaN is larger than all others. `ties` is `:leftmost`, which is the default, or `:rightmost`. | n |
 | `RangeExtremes(items, is_less, ties)` | The same, with your own comparison. That's a named function, written with `<` and not `<=`, as for a sort. | n |
 | `items()`, `size()` | The items as they were given, and their number | 1 |
 | `min_position(start, end)`, `max_position(start, end)` | Where the range's smallest or largest item is, or none if the range is empty | 1 |
@@ -46,7 +46,7 @@ A listing that has yielded 1/128 of its range, and at least 512 positions, works
 With a million random Ints on four cores, building took about 10 ms, a minimum 12 to 60 ns, a nearest smaller item 10 to 20 ns, a range's ten smallest about 1 µs, and listing them all about 110 ns each. programs/bench/main.stet measures your own machine: in that copy, build it with `stet build bench/main.stet -o tmp/bench`, and run `tmp/bench 1000000`. bench/load.stet is the mixed load that the package was tuned on.
 
 ## What's proved
-If the comparison is a proper one (a strict weak order):
+If the comparison is a proper one, which returns for any two of the items and is a strict weak order:
 - A minimum or maximum is the position that a full scan would find, with ties going to the chosen side.
 - No item that's nearer than the nearest smaller or larger one is smaller or larger too, and the answer is none only if there's no such item.
 - An item is the extreme of its whole span, and would lose to the item just past either end.
@@ -58,6 +58,8 @@ Whatever the comparison says, as long as it returns:
 - A listing yields each position of its range exactly once, and no other. It makes no batch for the first 1/128 of its range, or for its first 512 positions.
 - Building, listing and every call with a range or a position inside the array come to an end, and don't panic, short of running out of memory.
 
+The index finds a minimum or a maximum of Ints in a constant number of steps, however long the range is.
+
 For Int and F64, `of` makes a proper comparison, NaNs included. A plain `<` on floats is proved not to be one.
 
 terms.stet defines the claims' words, and proved.stet has the claims about several calls.
@@ -65,6 +67,7 @@ terms.stet defines the claims' words, and proved.stet has the claims about sever
 ### Where the proofs stop
 - They're checked for Int items with any comparison, and for a record of a Text and an Int with any comparison of that Int. For F64, they cover `of`, the minimum and the maximum. Other types run the same code, and are proved in the programs that rely on them.
 - The three comparisons are counted as calls of `Comparison.is_less`. That one line of comparison.stet is the only way to reach your function.
+- The constant time is proved of the index, in Stet's model of steps. It leaves out the few lines of range_extremes.stet that ask the index, since a proof can't count a stored function's steps.
 - They assume that std works as it says, such as that its sort only compares the items that it's given, and that a parallel loop has a plain one's result.
 
 ## Proving a program that imports it
@@ -72,8 +75,9 @@ If your claims have nothing to do with the package, your program proves only tha
 
 Your claims can also rely on those of any call above, and Stet then proves those again for your items and your comparison:
 - What's said above of a query "whatever the comparison says" holds of any array that your function is given.
-- The rest needs `array.is_sound()`. `of` claims that, and for your own comparison the prover works it out where you build the array. A function that's given an array can ask for it with `proved require`.
-- That order, and a listing's claims, are only proved for a comparison that can't panic. If yours does arithmetic, give the fields ranges so that it can't overflow. Otherwise a claim that relies on them fails at a line inside the package.
+- The rest needs `array.is_sound()`. `of` claims that, and for your own comparison of numbers the prover works it out where you build the array. A function that's given an array can ask for it with `proved require`.
+- If your comparison is of Texts, write `prove is_strict_weak_order(items, (a, b) => is_less(a, b))` before you build the array, as importers/by_text.stet does.
+- If it may panic, as arithmetic does when it overflows, the array is sound where you can show that it doesn't for these items. A `require` on them will do, as in importers/overflowing.stet.
 - `next` claims what it yields if `listing.is_valid()`. A new listing is valid, and `next` keeps it so. Write `invariant listing.is_valid()` in a loop over one, as `listed` does in proved.stet.
 
 These are first proofs on four cores, after `stet add`, which takes about 25 seconds. Later ones come from the cache.
@@ -84,7 +88,9 @@ These are first proofs on four cores, after `stet add`, which takes about 25 sec
 | A minimum or a maximum | 15 to 30 seconds |
 | A nearest item, a span or a listing | Several minutes, and it may need `--thorough`, as a release has |
 
-`stet prove deps` proves all of the package's claims, which takes about 12 minutes in this folder. A release doesn't need it. importers/ has small programs of each kind.
+`stet prove deps` proves all of the package's claims, which takes about 12 minutes in this folder. A release doesn't need it. importers/ has small programs of each kind, and every_claim.stet relies on every call.
+
+`must not panic` has your program prove that of all the package's code that it reaches. For one that builds and lists seven Ints, that hadn't finished after nine minutes. `must only panic explicitly` takes under a minute, and so does `claim never panics` on a function that asks for a minimum.
 
 ## What's only tested
 - The other costs. Tests count the comparisons of building, of a search and of listing part of a long range, and the pieces and the batch that a listing keeps. The times are only measured.

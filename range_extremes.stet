@@ -47,7 +47,7 @@ pub fn RangeExtremes.new(
   RangeExtremes { winners: ranking.index(), ranking }
 }
 
-// Freezes items that `<` can compare. As in `sort`, a NaN is larger than everything else.
+// Freezes items that `<` can compare. As in `sort`, any that is or contains a NaN is the largest.
 pub fn RangeExtremes.of<T: Owned + Ordered>(
   take items: List<T>,
   ties: Ties = :leftmost,
