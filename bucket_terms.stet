@@ -309,8 +309,7 @@ proof fn worse_is_an_order<T: Owned>(array: RangeExtremes<T>, extreme: Extreme, 
   comparisons_return(array, extreme)
 }
 
-// If positions were in the order of their slots, a stable sort leaves the best last. An importer
-// proves this again for its own items, and needs each of the steps.
+// If positions were in the order of their slots, a stable sort leaves the best last.
 proof fn stable_sort_settles_ties<T: Owned>(
   array: RangeExtremes<T>,
   extreme: Extreme,
@@ -330,6 +329,8 @@ proof fn stable_sort_settles_ties<T: Owned>(
 
   // This is for an importer whose comparison may panic.
   comparisons_return(array, extreme)
+
+  // Two positions that tie are still in the order of their slots, and the later slot wins.
   prove every later in 0..positions.size {
     every earlier in 0..later {
       array.precedes(extreme, positions[later], positions[earlier])

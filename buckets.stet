@@ -126,7 +126,6 @@ fn RangeExtremes.sort_buckets(self, extreme: Extreme, edit batch: [Size], bounds
   claim is_permutation(batch, old batch)
   claim if is_exact { @is_best_last(extreme, batch) }
 
-  prove divide(bounds, batch.size)
   if batch.size < smallest_shared {
     for bucket in 0..bounds.size - 1 {
       invariant is_shuffled(batch, old batch, bounds[bucket])

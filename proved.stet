@@ -78,6 +78,7 @@ fn listed<T: Owned>(array: RangeExtremes<T>, start: Size, end: Size) -> List<Siz
 
   var listing = array.smallest_first(start, end), positions = List<Size>()
   while listing.next() is some(found) {
+    // `next` only says what it yields of a valid listing.
     invariant listing.is_valid()
     invariant every position: Size {
       positions.count_of(position) + listing.pending(position) == Int(start <= position < end)

@@ -225,12 +225,7 @@ inline fn scan(distances: [Distance], _lasts: [Size], first: Size, last: Size) -
   needed = u8(last - first)
   near = bits.lowest(bitmask_x64(at => window[at] + u8(at) >= needed))
   far = bits.lowest(bitmask_x64(at => window[64 + at] + u8(64 + at) >= needed))
-  found = first + near + if near == 64 { far } else { 0 }
-  prove if is_valid {
-    every block in first..found { distances[block] + block < last }
-  }
-
-  found
+  first + near + if near == 64 { far } else { 0 }
 }
 
 // Two runs of the table cover the groups first..=last between them.

@@ -8,12 +8,6 @@ pub proof fn is_the_table(order: Order, size: Size, is_less: fn(Size, Size) -> B
   require order.size() == size, order.is_of(is_less)
 
   claim identical(order, table)
-
-  prove every a in 0..size { order.answers[a] == table.answers[a] } by {
-    prove every b in 0..size { order.answers[a][b] == table.answers[a][b] } by {
-      prove order.is_less(a, b) == table.is_less(a, b)
-    }
-  }
 }
 
 pub proof fn strict_weak_is_proper(order: Order) {
@@ -23,12 +17,12 @@ pub proof fn strict_weak_is_proper(order: Order) {
 
   claim order.is_proper()
 
-  // Whatever is less than the lesser of two items is less than the other too.
   prove every a in 0..size {
     every b in 0..size {
       order.is_less(a, b) == (order.rank(a, size) < order.rank(b, size))
     }
   } by {
+    // Whatever is less than the lesser of two items is less than the other too.
     if order.is_less(a, b) {
       ranks_follow(order, a, b, size)
     } else {

@@ -68,6 +68,8 @@ inline fn Winners.last_survivor(self, extreme: Extreme, position: Size) -> Size?
   } by {
     if @has_reaches(order) and position < @size {
       masks_tell(self, order, extreme, position / block_size, position)
+
+      // The block before records who survives into this one.
       if position >= block_size {
         masks_tell(self, order, extreme, position / block_size - 1, position)
       }
