@@ -58,8 +58,6 @@ Whatever the comparison says, as long as it returns:
 - A listing yields each position of its range exactly once, and no other. It makes no batch for the first 1/128 of its range, or for its first 512 positions.
 - Building, listing and every call with a range or a position inside the array come to an end, and don't panic, short of running out of memory.
 
-The index finds a minimum or a maximum of Ints in a constant number of steps, however long the range is.
-
 For Int and F64, `of` makes a proper comparison, NaNs included. A plain `<` on floats is proved not to be one.
 
 terms.stet defines the claims' words, and proved.stet has the claims about several calls.
@@ -67,7 +65,6 @@ terms.stet defines the claims' words, and proved.stet has the claims about sever
 ### Where the proofs stop
 - They're checked for Int items with any comparison, and for a record of a Text and an Int with any comparison of that Int. For F64, they cover `of`, the minimum and the maximum. Other types run the same code, and are proved in the programs that rely on them.
 - The three comparisons are counted as calls of `Comparison.is_less`. That one line of comparison.stet is the only way to reach your function.
-- The constant time is proved of the index, in Stet's model of steps. It leaves out the few lines of range_extremes.stet that ask the index, since a proof can't count a stored function's steps.
 - They assume that std works as it says, such as that its sort only compares the items that it's given, and that a parallel loop has a plain one's result.
 
 ## Proving a program that imports it
@@ -93,7 +90,7 @@ These are first proofs on four cores, after `stet add`, which takes about 25 sec
 `must not panic` has your program prove that of all the package's code that it reaches. For one that builds and lists seven Ints, that hadn't finished after nine minutes. `must only panic explicitly` takes under a minute, and so does `claim never panics` on a function that asks for a minimum.
 
 ## What's only tested
-- The other costs. Tests count the comparisons of building, of a search and of listing part of a long range, and the pieces and the batch that a listing keeps. The times are only measured.
+- The other costs. Tests count the comparisons of building, of a search and of listing part of a long range, and the pieces and the batch that a listing keeps. The times are only measured, even a minimum's constant time: a slower search that made no more comparisons would pass every claim and test.
 - A range or a position outside the array is refused. That's checked on every call.
 
 The tests also compare every call with a plain scan or sort, mostly on Ints, and minimums and maximums on records, Text and tuples too. programs/large checks each kind of call on over two million items, and listings of 150,000 under faulty comparisons. test/programs.sh runs that, and test/optimized.sh runs it with the vector code.

@@ -1,8 +1,5 @@
 // This file is only here for its claims, and the package's users can't import it. Each function
 // builds an array and asks it something, and its claims speak only of the items that went in.
-import cost
-import ./index/masks { Extreme }
-import ./index/winners { Winners }
 import ./range_extremes { Listing, RangeExtremes, Ties }
 
 pub fn leftmost_min(items: [Int], start: Size, end: Size) -> Size? {
@@ -115,21 +112,6 @@ pub fn list_a_few(array: RangeExtremes<Int>, start: Size, end: Size, count: Size
 
     _ = listing.next()
   }
-}
-
-// The index finds a minimum or a maximum in constant time. This can't ask through an array, since a
-// proof can't count the steps of a function that's stored.
-pub fn winner_of(
-  winners: Winners,
-  items: [Int],
-  extreme: Extreme,
-  first: Size,
-  last: Size,
-) -> Size {
-  require first <= last < winners.size, items.size == winners.size
-  claim cost.steps() <= 300
-
-  winners.winner(extreme, first, last, (a, b) => items[a] < items[b])
 }
 
 // However faulty the comparison is, building doesn't panic or run forever.
