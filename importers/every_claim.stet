@@ -114,8 +114,11 @@ fn listed(array: RangeExtremes<Offer>, goal: Goal) -> List<Size> {
 fn main() {
   offers = [Offer { price: 10, postage: 9 }, Offer { price: 12, postage: 3 }]
   for goal in Goal.all {
-    found =
-      [best(offers, goal, 0, 2), previous_better(offers, goal, 1), next_better(offers, goal, 0)]
+    found = [
+      best(offers, goal, 0, 2),
+      previous_better(offers, goal, 1),
+      next_better(offers, goal, 0),
+    ]
     Console.print("{found} {span(offers, goal, 0)} {[two_best(offers, goal)]}")
     Console.print("{listed(RangeExtremes(copy offers, is_cheaper), goal)}")
   }
