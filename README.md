@@ -87,7 +87,7 @@ These are first proofs on four cores, after `stet add`, which takes about 25 sec
 
 `stet prove deps` proves all of the package's claims, which takes about 12 minutes in this folder. A release doesn't need it. importers/ has small programs of each kind, and every_claim.stet relies on every call.
 
-`must not panic` has your program prove that of all the package's code that it reaches. For one that builds and lists seven Ints, that hadn't finished after nine minutes. `must only panic explicitly` takes under a minute, and so does `claim never panics` on a function that asks for a minimum.
+**A program that says `must not panic` can't be released with this package.** Don't wait for its proof: even for one minimum of seven Ints, the release is refused after about 15 minutes, for unproved guards inside the package. Write `must only panic explicitly` instead, as importers/no_hidden_panics.stet does. That takes under a minute, and so does `claim never panics` on a function that asks for a minimum.
 
 ## What's only tested
 - The other costs. Tests count the comparisons of building, of a search and of listing part of a long range, and the pieces and the batch that a listing keeps. The times are only measured, even a minimum's constant time: a slower search that made no more comparisons would pass every claim and test.
