@@ -1,0 +1,121 @@
+// Checks that a minimum or a maximum takes no longer on a long range than on a short one.
+// test/constant_time.sh runs it in an optimized build.
+//
+// No time is held to a fixed limit, so a slow machine passes. Short and long ranges take turns in
+// batches that are far briefer than a scheduler's time slice, and only the quickest batch of each
+// counts, so a busy machine passes too.
+import random
+import me/range_extremes { RangeExtremes, Ties }
+
+const size = 4_000_000
+const short_length = 10_000
+const long_length = 2_000_000
+
+// A long range has to take less than this many times as long as a short one.
+const allowed_ratio = 3
+
+const rounds = 40
+const calls_in_batch = 1000
+
+// A batch repeats a few ranges, which stay in the cache. Waits for memory would hide extra work.
+const ranges_in_batch = 100
+
+type Call = min_position | max_position
+
+// The index takes a shortcut unless a better item lies just outside the range. Random items nearly
+// always allow that, and sorted ones hardly ever. In a valley or on a peak, the two ends compete.
+type Shape = rising | falling | equal | random | valley | peak
+
+fn main() -> u8 {
+  var status: u8 = 0
+  for shape in Shape.all {
+    for ties in Ties.all {
+      array = RangeExtremes.of(items_of(shape), ties)
+      check_answers(array, shape, ties)
+      for call in Call.all {
+        if not takes_constant_time(array, call, shape, ties) { status = 1 }
+      }
+    }
+  }
+
+  status
+}
+
+fn items_of(shape: Shape) -> List<Int> {
+  var rng = random.new(1)
+  List.filled_by(size, position => match shape {
+    :rising => position
+    :falling => -position
+    :equal => 7
+    :random => rng.below(1_000_000_000)
+    :valley => (position - size / 2).abs()
+    :peak => -(position - size / 2).abs()
+  })
+}
+
+// A quick answer has to be the right one too.
+fn check_answers(array: RangeExtremes<Int>, shape: Shape, ties: Ties) {
+  (lowest, highest) = match shape {
+    :rising => (1000, 2_000_999)
+    :falling => (2_000_999, 1000)
+    :equal => if ties is :leftmost { (1000, 1000) } else { (2_000_999, 2_000_999) }
+    :valley => (2_000_000, 1000)
+    :peak => (1000, 2_000_000)
+    :random => return
+  }
+
+  if array.min_position(1000, 2_001_000) != lowest { panic("wrong minimum {about(shape, ties)}") }
+  if array.max_position(1000, 2_001_000) != highest { panic("wrong maximum {about(shape, ties)}") }
+}
+
+fn about(shape: Shape, ties: Ties) -> Text { "of {shape.name} items, ties to the {ties.name}" }
+
+// Prints a line with the verdict and both times.
+fn takes_constant_time(array: RangeExtremes<Int>, call: Call, shape: Shape, ties: Ties) -> Bool {
+  (short, long) = (Batch(shape, short_length), Batch(shape, long_length))
+  var short_time = 1h, long_time = 1h, checksum = 0
+  for _ in 0..rounds {
+    short_time = min(short_time, short.time(array, call, edit checksum))
+    long_time = min(long_time, long.time(array, call, edit checksum))
+  }
+
+  is_constant = long_time < short_time * allowed_ratio
+  verdict = if is_constant { "ok" } else { "SLOW" }
+  times = "{short.describe(short_time)}, {long.describe(long_time)}"
+
+  // The checksum is printed so that the compiler can't drop the calls.
+  Console.print("{verdict}: {call.name} {about(shape, ties)}: {times} (checksum {checksum})")
+  is_constant
+}
+
+// The ranges for one run of calls, which all have the same length.
+type Batch { starts: List<Int>, length: Size }
+
+fn Batch.new(shape: Shape, length: Size) -> Batch {
+  var rng = random.new(2)
+  starts = List.filled_by(ranges_in_batch, _ => match shape {
+    // These are within a block or so of being centered, so that neither end is far ahead.
+    :valley | :peak => (size - length) / 2 - 50 + rng.below(100)
+    else => rng.below(size - length + 1)
+  })
+
+  Batch { starts: List.filled_by(calls_in_batch, at => starts[at % starts.size]), length }
+}
+
+fn Batch.time(self, array: RangeExtremes<Int>, call: Call, edit checksum: Int) -> Duration {
+  started = Clock.monotonic()
+  for start in @starts {
+    found = match call {
+      :min_position => array.min_position(start, start + @length)
+      :max_position => array.max_position(start, start + @length)
+    }
+
+    checksum +%= found else panic("the range isn't empty")
+  }
+
+  Clock.monotonic() - started
+}
+
+fn Batch.describe(self, time: Duration) -> Text {
+  "{time.micros() * 1000 / @starts.size} ns for a range of {@length.with_commas()}"
+}
