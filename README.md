@@ -90,7 +90,7 @@ These are first proofs on four cores, after `stet add`, which takes about 25 sec
 **A program that says `must not panic` can't be released with this package.** Don't wait for its proof: even for one minimum of seven Ints, the release is refused after about 15 minutes, for unproved guards inside the package. Write `must only panic explicitly` instead, as importers/no_hidden_panics.stet does. That takes under a minute, and so does `claim never panics` on a function that asks for a minimum.
 
 ## What's only tested
-- A minimum or a maximum takes constant time. test/constant_time.sh times both calls in an optimized build, on 4,000,000 Ints in six orders (rising, falling, equal, random, a valley and a peak), with ties to each side. It fails if ranges of 2,000,000 take three times as long as ranges of 10,000, and names the call, the items and the side. Slighter growth, such as a logarithm's, can pass. The two lengths take turns in short batches, and only the quickest batch of each counts, so a slow or busy machine doesn't fail it.
+- A minimum or a maximum takes constant time. test/constant_time.sh times both calls in an optimized build, on 4,000,000 Ints in six orders (rising, falling, equal, random, a valley and a peak), with ties to each side. It fails if ranges of 2,000,000 take three times as long as ranges of 10,000, and names the call, the items and the side. Slighter growth, such as a logarithm's, can pass. The two lengths take turns in short batches, and only the quickest batch of each counts, so a slow or busy machine doesn't fail it. slow/busy.sh runs it ten times with every core busy, and slow/walks.sh checks that it catches a walk over the blocks in each of six copies of the package.
 - The other costs. Tests count the comparisons of building, of a search and of listing part of a long range, and the pieces and the batch that a listing keeps. Their times are only measured.
 - A range or a position outside the array is refused. That's checked on every call.
 
