@@ -75,21 +75,21 @@ spec fn is_shuffled(batch: [Size], before: [Size], count: Int) -> Bool {
 }
 
 // Whether each position precedes all that are before it.
-spec fn RangeExtremes.is_best_last(self, extreme: Extreme, positions: [Size]) -> Bool {
+spec fn Core.is_best_last(self, extreme: Extreme, positions: [Size]) -> Bool {
   every later in 0..positions.size {
     every earlier in 0..later { @precedes(extreme, positions[later], positions[earlier]) }
   }
 }
 
 // Whether positions are in the array, and in ascending order.
-spec fn RangeExtremes.are_ascending(self, positions: [Size]) -> Bool {
+spec fn Core.are_ascending(self, positions: [Size]) -> Bool {
   (every position in positions { position < @size() }) and every later in 0..positions.size {
     every earlier in 0..later { positions[earlier] < positions[later] }
   }
 }
 
 // Whether entries are in the array and in ascending order, and a higher bucket has better ones.
-spec fn RangeExtremes.are_graded(self, extreme: Extreme, taken: [Entry]) -> Bool {
+spec fn Core.are_graded(self, extreme: Extreme, taken: [Entry]) -> Bool {
   (every entry in taken { entry.position < @size() })
     and (every later in 0..taken.size {
       every earlier in 0..later { taken[earlier].position < taken[later].position }
@@ -102,25 +102,13 @@ spec fn RangeExtremes.are_graded(self, extreme: Extreme, taken: [Entry]) -> Bool
 }
 
 // Whether each of the first `count` buckets is in ascending order, and precedes all before it.
-spec fn RangeExtremes.are_apart(
-  self,
-  extreme: Extreme,
-  batch: [Size],
-  bounds: [Int],
-  count: Int,
-) -> Bool {
+spec fn Core.are_apart(self, extreme: Extreme, batch: [Size], bounds: [Int], count: Int) -> Bool {
   divide(bounds, batch.size) and count < bounds.size and every bucket in 0..count {
     @is_apart(extreme, batch, bounds[bucket], bounds[bucket + 1])
   }
 }
 
-spec fn RangeExtremes.is_apart(
-  self,
-  extreme: Extreme,
-  batch: [Size],
-  start: Int,
-  end: Int,
-) -> Bool {
+spec fn Core.is_apart(self, extreme: Extreme, batch: [Size], start: Int, end: Int) -> Bool {
   0 <= start <= end <= batch.size
     and @are_ascending(batch[start..end])
     and every a in batch[start..end] {
@@ -242,7 +230,7 @@ spec fn bucket_at(bounds: [Int], count: Int, place: Int) -> Int {
 
 // Of two places in a batch, the later has a better position, or a later one from the same bucket.
 proof fn places_compare<T: Owned>(
-  array: RangeExtremes<T>,
+  array: Core<T>,
   extreme: Extreme,
   batch: [Size],
   bounds: [Int],
@@ -268,7 +256,7 @@ proof fn places_compare<T: Owned>(
 }
 
 proof fn buckets_are_apart<T: Owned>(
-  array: RangeExtremes<T>,
+  array: Core<T>,
   extreme: Extreme,
   batch: [Size],
   bounds: [Int],
@@ -301,7 +289,7 @@ proof fn buckets_are_apart<T: Owned>(
   }
 }
 
-proof fn worse_is_an_order<T: Owned>(array: RangeExtremes<T>, extreme: Extreme, positions: [Size]) {
+proof fn worse_is_an_order<T: Owned>(array: Core<T>, extreme: Extreme, positions: [Size]) {
   require array.is_sound(), every position in positions { position < array.size() }
   claim is_strict_weak_order(positions, (a, b) => array.is_worse(extreme, a, b))
 
@@ -311,7 +299,7 @@ proof fn worse_is_an_order<T: Owned>(array: RangeExtremes<T>, extreme: Extreme, 
 
 // If positions were in the order of their slots, a stable sort leaves the best last.
 proof fn stable_sort_settles_ties<T: Owned>(
-  array: RangeExtremes<T>,
+  array: Core<T>,
   extreme: Extreme,
   positions: [Size],
   unsorted: [Size],

@@ -8,7 +8,7 @@ import parallel
 const smallest_shared = 4096
 
 // Returns the positions of the jobs' members, with the best last.
-fn RangeExtremes.arrange(
+fn Core.arrange(
   self,
   extreme: Extreme,
   jobs: [List<Member>],
@@ -117,7 +117,7 @@ fn distribute(jobs: [List<Member>], start: Size, bounds: [Int]) -> List<Size> {
 }
 
 // allow(slow-guard): one look at each position costs little beside sorting them.
-fn RangeExtremes.sort_buckets(self, extreme: Extreme, edit batch: [Size], bounds: [Int]) {
+fn Core.sort_buckets(self, extreme: Extreme, edit batch: [Size], bounds: [Int]) {
   spec is_exact = @is_sound() and @are_apart(extreme, old batch, bounds, bounds.size - 1)
 
   require bounds.first() == 0, bounds.is_sorted(), bounds.last() == batch.size
@@ -143,7 +143,7 @@ fn RangeExtremes.sort_buckets(self, extreme: Extreme, edit batch: [Size], bounds
 }
 
 // Sorts positions that are in ascending order. The sort is stable, so it can leave ties alone.
-fn RangeExtremes.sort_best_last(self, extreme: Extreme, edit positions: [Size]) {
+fn Core.sort_best_last(self, extreme: Extreme, edit positions: [Size]) {
   spec is_exact = @is_sound() and @are_ascending(old positions)
 
   require positions.all(position => position < @size())
@@ -177,7 +177,7 @@ fn RangeExtremes.sort_best_last(self, extreme: Extreme, edit positions: [Size]) 
   }
 }
 
-inline fn RangeExtremes.is_worse(self, extreme: Extreme, a: Size, b: Size) -> Bool {
+inline fn Core.is_worse(self, extreme: Extreme, a: Size, b: Size) -> Bool {
   require a < @size(), b < @size()
   claim never panics
   claim if @is_sound() { result == (@score(extreme, a) > @score(extreme, b)) }

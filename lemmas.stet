@@ -22,28 +22,22 @@ spec fn Ranking.order(self) -> Order {
 }
 
 // The lower a position's score is, the nearer its item is to the extreme.
-spec fn RangeExtremes.score(self, extreme: Extreme, position: Int) -> Int {
+spec fn Core.score(self, extreme: Extreme, position: Int) -> Int {
   @ranking.order().score(extreme, @ranking.slot(position))
 }
 
 // Whether a has the lower score, or wins the tie. Unlike `outranks`, this is plainly an order.
-spec fn RangeExtremes.precedes(self, extreme: Extreme, a: Int, b: Int) -> Bool {
+spec fn Core.precedes(self, extreme: Extreme, a: Int, b: Int) -> Bool {
   a != b and @ranking.order().prevails(extreme, @ranking.slot(a), @ranking.slot(b))
 }
 
 // Whether a position precedes all the others in start..end.
-spec fn RangeExtremes.is_first(
-  self,
-  extreme: Extreme,
-  position: Int,
-  start: Int,
-  end: Int,
-) -> Bool {
+spec fn Core.is_first(self, extreme: Extreme, position: Int, start: Int, end: Int) -> Bool {
   every other in start..end { other == position or @precedes(extreme, position, other) }
 }
 
 // Whether one of the candidates does.
-spec fn RangeExtremes.has_first(
+spec fn Core.has_first(
   self,
   extreme: Extreme,
   candidates: [Size; 3],
@@ -74,7 +68,7 @@ spec fn Listing.follows(self, earlier: Listing<T>, yielded: Size?) -> Bool {
     })
 }
 
-proof fn index_is_right<T: Owned>(array: RangeExtremes<T>) {
+proof fn index_is_right<T: Owned>(array: Core<T>) {
   claim array.winners.has_reaches(array.ranking.order())
   claim if array.is_sound() { array.winners.is_right(array.ranking.order()) }
 
@@ -83,7 +77,7 @@ proof fn index_is_right<T: Owned>(array: RangeExtremes<T>) {
 
 // An importer's comparison may panic, and a proof then knows nothing of a call until it's shown to
 // return. Those in proved.stet can't panic, so only slow/relying.sh shows where this is needed.
-proof fn comparisons_return<T: Owned>(array: RangeExtremes<T>, extreme: Extreme) {
+proof fn comparisons_return<T: Owned>(array: Core<T>, extreme: Extreme) {
   claim if array.is_sound() {
     every a in 0..array.size() {
       every b in 0..array.size() {
@@ -97,7 +91,7 @@ proof fn comparisons_return<T: Owned>(array: RangeExtremes<T>, extreme: Extreme)
   }
 }
 
-proof fn scores_agree<T: Owned>(array: RangeExtremes<T>, extreme: Extreme, a: Int, b: Int) {
+proof fn scores_agree<T: Owned>(array: Core<T>, extreme: Extreme, a: Int, b: Int) {
   require array.is_sound(), 0 <= a < array.size(), 0 <= b < array.size()
   claim array.exceeds(extreme, a, b) == (array.score(extreme, a) < array.score(extreme, b))
   claim array.exceeds(extreme, b, a) == (array.score(extreme, b) < array.score(extreme, a))
@@ -107,7 +101,7 @@ proof fn scores_agree<T: Owned>(array: RangeExtremes<T>, extreme: Extreme, a: In
   orders.scores_decide(array.ranking.order(), array.ranking.slot(a), array.ranking.slot(b))
 }
 
-proof fn scores_agree_around<T: Owned>(array: RangeExtremes<T>, extreme: Extreme, position: Int) {
+proof fn scores_agree_around<T: Owned>(array: Core<T>, extreme: Extreme, position: Int) {
   require 0 <= position < array.size()
   claim array.winners.has_reaches(array.ranking.order())
   claim if array.is_sound() { array.winners.is_right(array.ranking.order()) }
@@ -125,7 +119,7 @@ proof fn scores_agree_around<T: Owned>(array: RangeExtremes<T>, extreme: Extreme
 }
 
 proof fn winner_is_best<T: Owned>(
-  array: RangeExtremes<T>,
+  array: Core<T>,
   extreme: Extreme,
   found: Int,
   start: Int,
@@ -140,7 +134,7 @@ proof fn winner_is_best<T: Owned>(
   }
 }
 
-proof fn pieces_are_ordered<T: Owned>(array: RangeExtremes<T>, extreme: Extreme, pieces: [Piece]) {
+proof fn pieces_are_ordered<T: Owned>(array: Core<T>, extreme: Extreme, pieces: [Piece]) {
   require array.is_sound(), every piece in pieces { piece.winner < array.size() }
   claim is_strict_weak_order(pieces, (a, b) => array.beats(extreme, a.winner, b.winner))
 }

@@ -13,7 +13,7 @@ const fewest_heap_steps = 512
 // What it keeps true is in `is_valid`. If that were the type's claim, every program that has a
 // claim of its own would have to prove all of this code again.
 pub type Listing<T: Owned> {
-  array: read RangeExtremes<T>,
+  array: read Core<T>,
   extreme: Extreme,
   range: Span,
   // How many more positions the heap is to yield.
@@ -28,7 +28,7 @@ pub type Listing<T: Owned> {
 
 type Piece { start: Size, winner: Size, end: Size }
 
-fn RangeExtremes.listing(self, extreme: Extreme, start: Size, end: Size) -> Listing<T> {
+fn Core.listing(self, extreme: Extreme, start: Size, end: Size) -> Listing<T> {
   require start <= end <= @size()
   claim every position: Int { result.pending(position) == Int(start <= position < end) }
   claim result.is_valid() and identical(result.array, self) and result.extreme == extreme

@@ -17,7 +17,7 @@ type Member { offset: u16, bucket: u8 }
 // Takes the positions that `limit` doesn't beat out of `words`, whose first bit is for `start`, and
 // returns those of each job. A position's bucket is the number of pivots that it beats.
 // allow(slow-guard): it tests only the pivots, and the bits after the array's end.
-fn RangeExtremes.collect(
+fn Core.collect(
   self,
   extreme: Extreme,
   edit words: [u64],
@@ -58,13 +58,7 @@ fn RangeExtremes.collect(
 }
 
 // Whether all that a pass would look at is in the array.
-fn RangeExtremes.can_collect(
-  self,
-  words: [u64],
-  start: Size,
-  limit: Size?,
-  pivots: [Size],
-) -> Bool {
+fn Core.can_collect(self, words: [u64], start: Size, limit: Size?, pivots: [Size]) -> Bool {
   start + 64 * (words.size - 1) < @size()
     and bits.are_clear_from(words, @size() - start)
     and (limit else -1) < @size()
@@ -73,7 +67,7 @@ fn RangeExtremes.can_collect(
 }
 
 // The same for the words of one job.
-simd fn RangeExtremes.collect_job(
+simd fn Core.collect_job(
   self,
   extreme: Extreme,
   edit words: [u64],
@@ -139,7 +133,7 @@ simd fn RangeExtremes.collect_job(
 }
 
 // Adds a member for each bit of `word`, whose first bit is for `first`.
-inline fn RangeExtremes.add_members(
+inline fn Core.add_members(
   self,
   extreme: Extreme,
   edit members: List<Member>,
@@ -205,7 +199,7 @@ inline fn RangeExtremes.add_members(
   }
 }
 
-inline fn RangeExtremes.bucket_of(self, extreme: Extreme, position: Size, pivots: [Size]) -> Size {
+inline fn Core.bucket_of(self, extreme: Extreme, position: Size, pivots: [Size]) -> Size {
   claim result <= pivots.size
   claim if @can_rank(position, pivots) { @belongs(extreme, position, result, none, pivots) }
 
@@ -219,13 +213,7 @@ inline fn RangeExtremes.bucket_of(self, extreme: Extreme, position: Size, pivots
 }
 
 // Whether `limit` beats all of the positions in start..end that the array has.
-inline fn RangeExtremes.beats_all(
-  self,
-  extreme: Extreme,
-  limit: Size,
-  start: Size,
-  end: Size,
-) -> Bool {
+inline fn Core.beats_all(self, extreme: Extreme, limit: Size, start: Size, end: Size) -> Bool {
   require limit < @size(), start < min(end, @size())
   claim never panics
   claim if result and @is_sound() {
@@ -236,7 +224,7 @@ inline fn RangeExtremes.beats_all(
 }
 
 // Returns a bit for each of the 64 positions from `first` on that `limit` doesn't beat.
-inline fn RangeExtremes.unbeaten(self, extreme: Extreme, first: Size, limit: Size) -> u64 {
+inline fn Core.unbeaten(self, extreme: Extreme, first: Size, limit: Size) -> u64 {
   claim if @is_sound() and limit < @size() {
     every bit in 0..64 {
       has_bit(result, bit) == (first + bit < @size() and not @precedes(extreme, limit, first + bit))

@@ -29,23 +29,23 @@ spec fn are_moved(before: [u64], after: [u64], start: Int, taken: [Entry]) -> Bo
 }
 
 // Whether the comparison is a proper one, and the limit and the pivots are in the array.
-spec fn RangeExtremes.can_rank(self, limit: Size?, pivots: [Size]) -> Bool {
+spec fn Core.can_rank(self, limit: Size?, pivots: [Size]) -> Bool {
   @is_sound() and (limit else -1) < @size() and every pivot in pivots { pivot < @size() }
 }
 
 // Whether no pivot precedes a later one.
-spec fn RangeExtremes.are_pivots(self, extreme: Extreme, pivots: [Size]) -> Bool {
+spec fn Core.are_pivots(self, extreme: Extreme, pivots: [Size]) -> Bool {
   every later in 0..pivots.size {
     every earlier in 0..later { not @precedes(extreme, pivots[earlier], pivots[later]) }
   }
 }
 
-spec fn RangeExtremes.misses(self, extreme: Extreme, position: Int, limit: Size?) -> Bool {
+spec fn Core.misses(self, extreme: Extreme, position: Int, limit: Size?) -> Bool {
   limit is some(worst) and @precedes(extreme, worst, position)
 }
 
 // Whether a position reaches the limit, and lies between its bucket's two pivots.
-spec fn RangeExtremes.belongs(
+spec fn Core.belongs(
   self,
   extreme: Extreme,
   position: Int,
@@ -60,7 +60,7 @@ spec fn RangeExtremes.belongs(
 }
 
 // Whether entries are from start..end, in ascending order, and each in its own bucket.
-spec fn RangeExtremes.are_collected(
+spec fn Core.are_collected(
   self,
   extreme: Extreme,
   taken: [Entry],
@@ -86,7 +86,7 @@ spec fn RangeExtremes.are_collected(
 }
 
 // Whether all that's left in the first `count` words misses the limit. With no limit, nothing is.
-spec fn RangeExtremes.are_beaten(
+spec fn Core.are_beaten(
   self,
   extreme: Extreme,
   words: [u64],

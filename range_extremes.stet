@@ -27,11 +27,14 @@ type Side = left | right
 // their positions if ties go to the rightmost, and otherwise count from the other end.
 type Ranking<T: Owned> { items: List<T>, comparison: Comparison<T>, ties: Ties }
 
-pub type RangeExtremes<T: Owned> { ranking: Ranking<T>, winners: Winners }
+// The items and their index, which answer every query.
+type Core<T: Owned> { ranking: Ranking<T>, winners: Winners }
   where winners.size == ranking.items.size
   // The index was built from these items, with this comparison. Any program that has a claim has
   // to prove this, so it says no more. All that follows from it is in `index_is_right`.
   claim identical(some(@winners), @ranking.finished_index())
+
+pub type RangeExtremes<T: Owned> { core: Core<T> }
 
 // Freezes the items. `is_less(a, b)` says whether a is strictly smaller than b, so write it with
 // `<` and not `<=`. Two items are tied if neither is less than the other.
@@ -40,11 +43,10 @@ pub fn RangeExtremes.new(
   take is_less: fn(T, T) -> Bool,
   ties: Ties = :leftmost,
 ) -> RangeExtremes<T> {
-  claim identical(result.items(), (old items)[..]) and result.ranking.ties == ties
-  claim identical(result.ranking.comparison, Comparison(old is_less))
+  claim identical(result.items(), (old items)[..]) and result.core.ranking.ties == ties
+  claim identical(result.core.ranking.comparison, Comparison(old is_less))
 
-  ranking = Ranking { items, comparison: Comparison(is_less), ties }
-  RangeExtremes { winners: ranking.index(), ranking }
+  RangeExtremes { core: Core(Ranking { items, comparison: Comparison(is_less), ties }) }
 }
 
 // Freezes items that `<` can compare. As in `sort`, any that is or contains a NaN is the largest.
@@ -52,7 +54,7 @@ pub fn RangeExtremes.of<T: Owned + Ordered>(
   take items: List<T>,
   ties: Ties = :leftmost,
 ) -> RangeExtremes<T> {
-  claim identical(result.items(), (old items)[..]) and result.ranking.ties == ties
+  claim identical(result.items(), (old items)[..]) and result.core.ranking.ties == ties
   claim result.is_sound()
 
   RangeExtremes.new(items, is_less_with_nan_last, ties)
@@ -61,9 +63,9 @@ pub fn RangeExtremes.of<T: Owned + Ordered>(
 // Under a plain `<`, a NaN would tie with every item, and could hide a range's real minimum.
 fn is_less_with_nan_last<T: Ordered>(a: T, b: T) -> Bool { a == a and (a < b or b != b) }
 
-pub fn RangeExtremes.items(self) -> [T] { @ranking.items }
+pub fn RangeExtremes.items(self) -> [T] { @core.ranking.items }
 
-pub fn RangeExtremes.size(self) -> Size { @ranking.items.size }
+pub fn RangeExtremes.size(self) -> Size { @core.size() }
 
 // Returns the position of the smallest item in start..end, or none if that range is empty. It makes
 // at most three comparisons.
@@ -71,10 +73,10 @@ pub fn RangeExtremes.min_position(self, start: Int, end: Int) -> Size? {
   require 0 <= start <= end <= @size()
   claim (result is none) == (start == end)
   claim if result is some(found) { start <= found < end }
-  claim if result is some(found) and @is_sound() { @is_best(:min, found, start, end) }
+  claim if result is some(found) and @is_sound() { @core.is_best(:min, found, start, end) }
   claim Comparison.is_less.calls.size <= 3
 
-  if start < end { @winner(:min, start, end) } else { none }
+  if start < end { @core.winner(:min, start, end) } else { none }
 }
 
 // Like min_position, for the largest item.
@@ -82,55 +84,55 @@ pub fn RangeExtremes.max_position(self, start: Int, end: Int) -> Size? {
   require 0 <= start <= end <= @size()
   claim (result is none) == (start == end)
   claim if result is some(found) { start <= found < end }
-  claim if result is some(found) and @is_sound() { @is_best(:max, found, start, end) }
+  claim if result is some(found) and @is_sound() { @core.is_best(:max, found, start, end) }
   claim Comparison.is_less.calls.size <= 3
 
-  if start < end { @winner(:max, start, end) } else { none }
+  if start < end { @core.winner(:max, start, end) } else { none }
 }
 
 // Returns the nearest position on the left whose item is strictly smaller, or none if there isn't
 // one. This and the next three take time logarithmic in the distance that they search.
 pub fn RangeExtremes.previous_smaller(self, position: Int) -> Size? {
   require 0 <= position < @size()
-  claim if result is some(found) { found < position and @exceeds(:min, found, position) }
+  claim if result is some(found) { found < position and @core.exceeds(:min, found, position) }
   claim if @is_sound() {
-    @none_exceeds(:min, (result else -1) + 1, position, position)
+    @core.none_exceeds(:min, (result else -1) + 1, position, position)
   }
 
-  @nearest_better(:min, position, :left)
+  @core.nearest_better(:min, position, :left)
 }
 
 // Returns the nearest position on the right whose item is strictly smaller.
 pub fn RangeExtremes.next_smaller(self, position: Int) -> Size? {
   require 0 <= position < @size()
-  claim if result is some(found) { found > position and @exceeds(:min, found, position) }
+  claim if result is some(found) { found > position and @core.exceeds(:min, found, position) }
   claim if @is_sound() {
-    @none_exceeds(:min, position + 1, result else @size(), position)
+    @core.none_exceeds(:min, position + 1, result else @size(), position)
   }
 
-  @nearest_better(:min, position, :right)
+  @core.nearest_better(:min, position, :right)
 }
 
 // Returns the nearest position on the left whose item is strictly larger.
 pub fn RangeExtremes.previous_larger(self, position: Int) -> Size? {
   require 0 <= position < @size()
-  claim if result is some(found) { found < position and @exceeds(:max, found, position) }
+  claim if result is some(found) { found < position and @core.exceeds(:max, found, position) }
   claim if @is_sound() {
-    @none_exceeds(:max, (result else -1) + 1, position, position)
+    @core.none_exceeds(:max, (result else -1) + 1, position, position)
   }
 
-  @nearest_better(:max, position, :left)
+  @core.nearest_better(:max, position, :left)
 }
 
 // Returns the nearest position on the right whose item is strictly larger.
 pub fn RangeExtremes.next_larger(self, position: Int) -> Size? {
   require 0 <= position < @size()
-  claim if result is some(found) { found > position and @exceeds(:max, found, position) }
+  claim if result is some(found) { found > position and @core.exceeds(:max, found, position) }
   claim if @is_sound() {
-    @none_exceeds(:max, position + 1, result else @size(), position)
+    @core.none_exceeds(:max, position + 1, result else @size(), position)
   }
 
-  @nearest_better(:max, position, :right)
+  @core.nearest_better(:max, position, :right)
 }
 
 // Returns the widest range that an item dominates as its minimum: the widest for which min_position
@@ -139,18 +141,18 @@ pub fn RangeExtremes.next_larger(self, position: Int) -> Size? {
 pub fn RangeExtremes.span_as_min(self, position: Int) -> Span {
   require 0 <= position < @size()
   claim result.start <= position < result.end <= @size()
-  claim if @is_sound() { @is_widest(:min, position, result) }
+  claim if @is_sound() { @core.is_widest(:min, position, result) }
 
-  @span(:min, position)
+  @core.span(:min, position)
 }
 
 // Like span_as_min, for the widest range that has the item as its maximum.
 pub fn RangeExtremes.span_as_max(self, position: Int) -> Span {
   require 0 <= position < @size()
   claim result.start <= position < result.end <= @size()
-  claim if @is_sound() { @is_widest(:max, position, result) }
+  claim if @is_sound() { @core.is_widest(:max, position, result) }
 
-  @span(:max, position)
+  @core.span(:max, position)
 }
 
 // Lists the positions of start..end from the smallest item to the largest. Tied items come from
@@ -159,25 +161,33 @@ pub fn RangeExtremes.span_as_max(self, position: Int) -> Span {
 pub fn RangeExtremes.smallest_first(self, start: Int, end: Int) -> Listing<T> {
   require 0 <= start <= end <= @size()
   claim every position: Int { result.pending(position) == Int(start <= position < end) }
-  claim result.is_valid() and identical(result.array, self) and result.extreme == :min
+  claim result.is_valid() and identical(result.array, @core) and result.extreme == :min
   claim if @is_sound() { result.is_sound() }
   claim result.steps_before_pass() >= max((end - start) / 128, 512)
 
-  @listing(:min, start, end)
+  @core.listing(:min, start, end)
 }
 
 // Like smallest_first, from the largest item to the smallest.
 pub fn RangeExtremes.largest_first(self, start: Int, end: Int) -> Listing<T> {
   require 0 <= start <= end <= @size()
   claim every position: Int { result.pending(position) == Int(start <= position < end) }
-  claim result.is_valid() and identical(result.array, self) and result.extreme == :max
+  claim result.is_valid() and identical(result.array, @core) and result.extreme == :max
   claim if @is_sound() { result.is_sound() }
   claim result.steps_before_pass() >= max((end - start) / 128, 512)
 
-  @listing(:max, start, end)
+  @core.listing(:max, start, end)
 }
 
-simd fn RangeExtremes.winner(self, extreme: Extreme, start: Size, end: Size) -> Size {
+fn Core.new(take ranking: Ranking<T>) -> Core<T> {
+  claim identical(result.ranking, old ranking)
+
+  Core { winners: ranking.index(), ranking }
+}
+
+fn Core.size(self) -> Size { @ranking.items.size }
+
+simd fn Core.winner(self, extreme: Extreme, start: Size, end: Size) -> Size {
   require start < end <= @size()
   claim never panics
   claim start <= result < end
@@ -194,7 +204,7 @@ simd fn RangeExtremes.winner(self, extreme: Extreme, start: Size, end: Size) -> 
   @ranking.mirror(found)
 }
 
-simd fn RangeExtremes.nearest_better(self, extreme: Extreme, position: Size, side: Side) -> Size? {
+simd fn Core.nearest_better(self, extreme: Extreme, position: Size, side: Side) -> Size? {
   require position < @size()
   claim never panics
   claim if result is some(found) {
@@ -223,7 +233,7 @@ simd fn RangeExtremes.nearest_better(self, extreme: Extreme, position: Size, sid
   @ranking.mirror(try found)
 }
 
-simd fn RangeExtremes.span(self, extreme: Extreme, position: Size) -> Span {
+simd fn Core.span(self, extreme: Extreme, position: Size) -> Span {
   require position < @size()
   claim never panics
   claim result.start <= position < result.end <= @size()
@@ -293,7 +303,7 @@ fn Ranking.is_better(self, extreme: Extreme, a: Size, b: Size) -> Bool {
 
 // Whether position a wins against position b, on whichever side that is. Knowing which of them a
 // tie favors settles it with one comparison, and that's chosen without a branch.
-inline fn RangeExtremes.beats(self, extreme: Extreme, a: Size, b: Size) -> Bool {
+inline fn Core.beats(self, extreme: Extreme, a: Size, b: Size) -> Bool {
   claim if @is_sound() { result == @precedes(extreme, a, b) }
 
   proof if @is_sound() and a < @size() and b < @size() { scores_agree(self, extreme, a, b) }

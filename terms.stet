@@ -4,26 +4,28 @@ part of range_extremes
 
 // Whether the comparison is a proper one for these items, as a sort needs it to be. It has to
 // return for any two of them, though it may panic for others.
-pub spec fn RangeExtremes.is_ordered(self) -> Bool {
-  (every a in @ranking.items {
-    every b in @ranking.items { @ranking.comparison.is_less(a, b) returns _ }
-  }) and is_strict_weak_order(@ranking.items, (a, b) => @ranking.comparison.says_less(a, b))
-}
+pub spec fn RangeExtremes.is_ordered(self) -> Bool { @core.is_sound() }
 
 // Whether the answers can be relied on. The type claims that the index was built with the array's
 // comparison, so that only has to be a proper one.
 pub spec fn RangeExtremes.is_sound(self) -> Bool { @is_ordered() }
 
+spec fn Core.is_sound(self) -> Bool {
+  (every a in @ranking.items {
+    every b in @ranking.items { @ranking.comparison.is_less(a, b) returns _ }
+  }) and is_strict_weak_order(@ranking.items, (a, b) => @ranking.comparison.says_less(a, b))
+}
+
 // Whether the item at a is strictly smaller than the item at b, or for :max, strictly larger.
-spec fn RangeExtremes.exceeds(self, extreme: Extreme, a: Int, b: Int) -> Bool {
+spec fn Core.exceeds(self, extreme: Extreme, a: Int, b: Int) -> Bool {
   0 <= a < @size() and 0 <= b < @size() and match extreme {
-    :min => @ranking.comparison.is_less(@items()[a], @items()[b])
-    :max => @ranking.comparison.is_less(@items()[b], @items()[a])
+    :min => @ranking.comparison.is_less(@ranking.items[a], @ranking.items[b])
+    :max => @ranking.comparison.is_less(@ranking.items[b], @ranking.items[a])
   }
 }
 
 // Whether a has the better item, or is tied with b and on the side that wins ties.
-spec fn RangeExtremes.outranks(self, extreme: Extreme, a: Int, b: Int) -> Bool {
+spec fn Core.outranks(self, extreme: Extreme, a: Int, b: Int) -> Bool {
   is_favored = match @ranking.ties {
     :leftmost => a < b
     :rightmost => a > b
@@ -33,24 +35,18 @@ spec fn RangeExtremes.outranks(self, extreme: Extreme, a: Int, b: Int) -> Bool {
 }
 
 // Whether a full scan of start..end would find this position.
-spec fn RangeExtremes.is_best(self, extreme: Extreme, position: Int, start: Int, end: Int) -> Bool {
+spec fn Core.is_best(self, extreme: Extreme, position: Int, start: Int, end: Int) -> Bool {
   start <= position < end
     and every other in start..end { other == position or @outranks(extreme, position, other) }
 }
 
 // Whether no item in start..end is strictly better than the one at `position`.
-spec fn RangeExtremes.none_exceeds(
-  self,
-  extreme: Extreme,
-  start: Int,
-  end: Int,
-  position: Int,
-) -> Bool {
+spec fn Core.none_exceeds(self, extreme: Extreme, start: Int, end: Int, position: Int) -> Bool {
   every other in start..end { not @exceeds(extreme, other, position) }
 }
 
 // Whether a position is the best of a span, and of no range that reaches outside that span.
-spec fn RangeExtremes.is_widest(self, extreme: Extreme, position: Int, span: Span) -> Bool {
+spec fn Core.is_widest(self, extreme: Extreme, position: Int, span: Span) -> Bool {
   @is_best(extreme, position, span.start, span.end)
     and (span.start == 0 or not @outranks(extreme, position, span.start - 1))
     and (span.end == @size() or not @outranks(extreme, position, span.end))
@@ -131,7 +127,7 @@ pub spec fn Listing.is_sound(self) -> Bool {
 }
 
 // Whether the current batch has its best last, and all of it precedes all that's left.
-spec fn RangeExtremes.is_in_order(self, extreme: Extreme, batches: Batches) -> Bool {
+spec fn Core.is_in_order(self, extreme: Extreme, batches: Batches) -> Bool {
   @is_best_last(extreme, batches.ready) and every position in batches.ready {
     every other in batches.start..batches.end {
       not batches.is_left(other) or @precedes(extreme, position, other)
