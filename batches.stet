@@ -38,7 +38,7 @@ fn Batches.new(range: Span, pieces: [Piece], wanted: Size) -> Batches {
   Batches { start: range.start, end: range.end, left, wanted }
 }
 
-fn Batches.next<T: Owned>(edit self, array: Core<T>, extreme: Extreme) -> Size? {
+fn Batches.next<T: Owned, L: Layout>(edit self, array: Core<T, L>, extreme: Extreme) -> Size? {
   spec is_valid = (old self).is_valid() and old @end <= array.size()
   spec is_exact = is_valid and array.is_sound() and array.is_in_order(extreme, old self)
 
@@ -79,7 +79,7 @@ fn Batches.next<T: Owned>(edit self, array: Core<T>, extreme: Extreme) -> Size? 
 }
 
 // allow(slow-guard): it tests only the bits after the range's end.
-fn Batches.refill<T: Owned>(edit self, array: Core<T>, extreme: Extreme) {
+fn Batches.refill<T: Owned, L: Layout>(edit self, array: Core<T, L>, extreme: Extreme) {
   require @start < @end <= array.size(), @wanted > 0, @ready.is_empty(), not @is_last
   require @left.size == (@end - @start).ceil_div(64), bits.are_clear_from(@left, @end - @start)
   claim never panics
@@ -114,7 +114,11 @@ fn Batches.refill<T: Owned>(edit self, array: Core<T>, extreme: Extreme) {
 
 // Returns the best few of a sample of what's left, with the best last. The sample is as dense as
 // gives each of them a bucket's share of the batch.
-fn Batches.best_of_sample<T: Owned>(self, array: Core<T>, extreme: Extreme) -> List<Size> {
+fn Batches.best_of_sample<T: Owned, L: Layout>(
+  self,
+  array: Core<T, L>,
+  extreme: Extreme,
+) -> List<Size> {
   require @end <= array.size(), @wanted > 0, @end - @start <= 64 * @left.size
   claim never panics
   claim result.size <= bucket_count and every pivot in result { pivot < @end }

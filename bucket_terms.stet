@@ -229,8 +229,8 @@ spec fn bucket_at(bounds: [Int], count: Int, place: Int) -> Int {
 }
 
 // Of two places in a batch, the later has a better position, or a later one from the same bucket.
-proof fn places_compare<T: Owned>(
-  array: Core<T>,
+proof fn places_compare<T: Owned, L: Layout>(
+  array: Core<T, L>,
   extreme: Extreme,
   batch: [Size],
   bounds: [Int],
@@ -255,8 +255,8 @@ proof fn places_compare<T: Owned>(
   if b <= a { bucket_grows(taken, bucket, b, a) }
 }
 
-proof fn buckets_are_apart<T: Owned>(
-  array: Core<T>,
+proof fn buckets_are_apart<T: Owned, L: Layout>(
+  array: Core<T, L>,
   extreme: Extreme,
   batch: [Size],
   bounds: [Int],
@@ -289,7 +289,11 @@ proof fn buckets_are_apart<T: Owned>(
   }
 }
 
-proof fn worse_is_an_order<T: Owned>(array: Core<T>, extreme: Extreme, positions: [Size]) {
+proof fn worse_is_an_order<T: Owned, L: Layout>(
+  array: Core<T, L>,
+  extreme: Extreme,
+  positions: [Size],
+) {
   require array.is_sound(), every position in positions { position < array.size() }
   claim is_strict_weak_order(positions, (a, b) => array.is_worse(extreme, a, b))
 
@@ -298,8 +302,8 @@ proof fn worse_is_an_order<T: Owned>(array: Core<T>, extreme: Extreme, positions
 }
 
 // If positions were in the order of their slots, a stable sort leaves the best last.
-proof fn stable_sort_settles_ties<T: Owned>(
-  array: Core<T>,
+proof fn stable_sort_settles_ties<T: Owned, L: Layout>(
+  array: Core<T, L>,
   extreme: Extreme,
   positions: [Size],
   unsorted: [Size],

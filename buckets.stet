@@ -151,7 +151,7 @@ fn Core.sort_best_last(self, extreme: Extreme, edit positions: [Size]) {
   claim is_permutation(positions, old positions)
   claim if is_exact { @is_best_last(extreme, positions) }
 
-  for position in positions { @ranking.items.prefetch(position) }
+  for position in positions { @ranking.prefetch_item(position) }
   if @ranking.ties is :leftmost { positions.reverse() }
   prove every position in positions { position < @size() }
   prove if is_exact {

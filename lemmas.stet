@@ -3,21 +3,21 @@
 part of range_extremes
 
 spec fn Ranking.slot(self, position: Int) -> Int {
-  if @ties is :leftmost { @items.size - 1 - position } else { position }
+  if @ties is :leftmost { @size() - 1 - position } else { position }
 }
 
 // The comparison's answer for every two slots.
 spec fn Ranking.order(self) -> Order {
   opaque
 
-  claim result.size() == @items.size and result.is_square()
-  claim every a in 0..@items.size {
-    every b in 0..@items.size {
-      result.is_less(a, b) == @comparison.says_less(@items[@slot(a)], @items[@slot(b)])
+  claim result.size() == @size() and result.is_square()
+  claim every a in 0..@size() {
+    every b in 0..@size() {
+      result.is_less(a, b) == @comparison.says_less(@item(@slot(a)), @item(@slot(b)))
     }
   }
 
-  slots = range_list(0, @items.size).map(position => @items[@slot(position)])
+  slots = range_list(0, @size()).map(position => @item(@slot(position)))
   Order { answers: slots.map(a => slots.map(b => @comparison.says_less(a, b))) }
 }
 
@@ -52,7 +52,7 @@ spec fn Core.has_first(
 }
 
 // Whether this is what's left of an earlier listing once it has yielded its best, or found none.
-spec fn Listing.follows(self, earlier: Listing<T>, yielded: Size?) -> Bool {
+spec fn Listing.follows(self, earlier: Listing<T, L>, yielded: Size?) -> Bool {
   is_ordered = @is_valid() and (not earlier.is_sound() or @is_sound())
   found = yielded
     else return is_ordered
@@ -68,7 +68,7 @@ spec fn Listing.follows(self, earlier: Listing<T>, yielded: Size?) -> Bool {
     })
 }
 
-proof fn index_is_right<T: Owned>(array: Core<T>) {
+proof fn index_is_right<T: Owned, L: Layout>(array: Core<T, L>) {
   claim array.winners.has_reaches(array.ranking.order())
   claim if array.is_sound() { array.winners.is_right(array.ranking.order()) }
 
@@ -77,7 +77,7 @@ proof fn index_is_right<T: Owned>(array: Core<T>) {
 
 // An importer's comparison may panic, and a proof then knows nothing of a call until it's shown to
 // return. Those in proved.stet can't panic, so only slow/relying.sh shows where this is needed.
-proof fn comparisons_return<T: Owned>(array: Core<T>, extreme: Extreme) {
+proof fn comparisons_return<T: Owned, L: Layout>(array: Core<T, L>, extreme: Extreme) {
   claim if array.is_sound() {
     every a in 0..array.size() {
       every b in 0..array.size() {
@@ -91,7 +91,7 @@ proof fn comparisons_return<T: Owned>(array: Core<T>, extreme: Extreme) {
   }
 }
 
-proof fn scores_agree<T: Owned>(array: Core<T>, extreme: Extreme, a: Int, b: Int) {
+proof fn scores_agree<T: Owned, L: Layout>(array: Core<T, L>, extreme: Extreme, a: Int, b: Int) {
   require array.is_sound(), 0 <= a < array.size(), 0 <= b < array.size()
   claim array.exceeds(extreme, a, b) == (array.score(extreme, a) < array.score(extreme, b))
   claim array.exceeds(extreme, b, a) == (array.score(extreme, b) < array.score(extreme, a))
@@ -101,7 +101,11 @@ proof fn scores_agree<T: Owned>(array: Core<T>, extreme: Extreme, a: Int, b: Int
   orders.scores_decide(array.ranking.order(), array.ranking.slot(a), array.ranking.slot(b))
 }
 
-proof fn scores_agree_around<T: Owned>(array: Core<T>, extreme: Extreme, position: Int) {
+proof fn scores_agree_around<T: Owned, L: Layout>(
+  array: Core<T, L>,
+  extreme: Extreme,
+  position: Int,
+) {
   require 0 <= position < array.size()
   claim array.winners.has_reaches(array.ranking.order())
   claim if array.is_sound() { array.winners.is_right(array.ranking.order()) }
@@ -118,8 +122,8 @@ proof fn scores_agree_around<T: Owned>(array: Core<T>, extreme: Extreme, positio
   index_is_right(array)
 }
 
-proof fn winner_is_best<T: Owned>(
-  array: Core<T>,
+proof fn winner_is_best<T: Owned, L: Layout>(
+  array: Core<T, L>,
   extreme: Extreme,
   found: Int,
   start: Int,
@@ -134,7 +138,11 @@ proof fn winner_is_best<T: Owned>(
   }
 }
 
-proof fn pieces_are_ordered<T: Owned>(array: Core<T>, extreme: Extreme, pieces: [Piece]) {
+proof fn pieces_are_ordered<T: Owned, L: Layout>(
+  array: Core<T, L>,
+  extreme: Extreme,
+  pieces: [Piece],
+) {
   require array.is_sound(), every piece in pieces { piece.winner < array.size() }
   claim is_strict_weak_order(pieces, (a, b) => array.beats(extreme, a.winner, b.winner))
 }

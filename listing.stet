@@ -12,8 +12,8 @@ const fewest_heap_steps = 512
 //
 // What it keeps true is in `is_valid`. If that were the type's claim, every program that has a
 // claim of its own would have to prove all of this code again.
-pub type Listing<T: Owned> {
-  array: read Core<T>,
+pub type Listing<T: Owned, L: Layout = Whole> {
+  array: read Core<T, L>,
   extreme: Extreme,
   range: Span,
   // How many more positions the heap is to yield.
@@ -28,7 +28,7 @@ pub type Listing<T: Owned> {
 
 type Piece { start: Size, winner: Size, end: Size }
 
-fn Core.listing(self, extreme: Extreme, start: Size, end: Size) -> Listing<T> {
+fn Core.listing(self, extreme: Extreme, start: Size, end: Size) -> Listing<T, L> {
   require start <= end <= @size()
   claim every position: Int { result.pending(position) == Int(start <= position < end) }
   claim result.is_valid() and identical(result.array, self) and result.extreme == extreme
@@ -53,7 +53,7 @@ fn heap_steps(range: Span) -> Size {
   max((range.end - range.start) / heap_share, fewest_heap_steps)
 }
 
-pub Listing<T> is Iterator {
+pub Listing<T, L> is Iterator {
   // Returns the best position that's left, or none once they've all been listed.
   fn next(edit self) -> Size? {
     claim if (old self).is_valid() { @is_valid() }
@@ -102,7 +102,7 @@ inline fn Listing.next_of_heap(edit self) -> Size? {
 
   // This shows that the heap's comparisons can't panic.
   prove if is_valid {
-    every piece in @pieces.items() { piece.winner < @array.ranking.items.size }
+    every piece in @pieces.items() { piece.winner < @array.ranking.size() }
   }
 
   spec before = @pieces.items()

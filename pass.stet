@@ -231,7 +231,8 @@ inline fn Core.unbeaten(self, extreme: Extreme, first: Size, limit: Size) -> u64
     }
   }
 
-  if first <= limit < first + 64 or first + 64 > @size() {
+  // Items with holes among them aren't in a row.
+  if L.has_holes or first <= limit < first + 64 or first + 64 > @size() {
     return bitmask_x64(at => first + at < @size() and not @beats(extreme, limit, first + at))
   }
 

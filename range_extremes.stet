@@ -6,12 +6,14 @@
 
 pub module
 
-part batches, bucket_terms, buckets, lemmas, listing, pass, pass_terms, terms
+part batches, bucket_terms, buckets, lemmas, listing, pass, pass_terms, terms, with_holes
 
 import ./comparison { Comparison }
+import ./index/holes { Holes }
 import ./index/masks { Extreme }
 import ./index/orders { Order }
 import ./index/winners { Winners }
+import ./layout { Layout }
 
 // Which of several equally good items wins.
 pub type Ties = leftmost | rightmost
@@ -19,22 +21,33 @@ pub type Ties = leftmost | rightmost
 // The positions start..end.
 pub data Span { start: Size, end: Size }
 
+// The layout of an array without holes. A Listing's type names it, but a program doesn't need to.
+pub type Whole = layout.Whole
+
 type Side = left | right
 
 // The items, with all that's needed to rank any two of them.
 //
+// Only the present items are ranked. So to this, a Core and a Listing, a *position* counts those
+// alone, and the layout says where that item is in `items`.
+//
 // The index always gives a tie to the later of two items. So it numbers them by *slots*, which are
 // their positions if ties go to the rightmost, and otherwise count from the other end.
-type Ranking<T: Owned> { items: List<T>, comparison: Comparison<T>, ties: Ties }
+type Ranking<T: Owned, L: Layout> {
+  items: List<T>,
+  layout: L,
+  comparison: Comparison<T>,
+  ties: Ties,
+} where layout.fits(items.size)
 
 // The items and their index, which answer every query.
-type Core<T: Owned> { ranking: Ranking<T>, winners: Winners }
-  where winners.size == ranking.items.size
+type Core<T: Owned, L: Layout> { ranking: Ranking<T, L>, winners: Winners }
+  where winners.size == ranking.size()
   // The index was built from these items, with this comparison. Any program that has a claim has
   // to prove this, so it says no more. All that follows from it is in `index_is_right`.
   claim identical(some(@winners), @ranking.finished_index())
 
-pub type RangeExtremes<T: Owned> { core: Core<T> }
+pub type RangeExtremes<T: Owned> { core: Core<T, Whole> }
 
 // Freezes the items. `is_less(a, b)` says whether a is strictly smaller than b, so write it with
 // `<` and not `<=`. Two items are tied if neither is less than the other.
@@ -46,7 +59,8 @@ pub fn RangeExtremes.new(
   claim identical(result.items(), (old items)[..]) and result.core.ranking.ties == ties
   claim identical(result.core.ranking.comparison, Comparison(old is_less))
 
-  RangeExtremes { core: Core(Ranking { items, comparison: Comparison(is_less), ties }) }
+  ranking = Ranking { items, layout: Whole {}, comparison: Comparison(is_less), ties }
+  RangeExtremes { core: Core(ranking) }
 }
 
 // Freezes items that `<` can compare. As in `sort`, any that is or contains a NaN is the largest.
@@ -66,6 +80,22 @@ fn is_less_with_nan_last<T: Ordered>(a: T, b: T) -> Bool { a == a and (a < b or 
 pub fn RangeExtremes.items(self) -> [T] { @core.ranking.items }
 
 pub fn RangeExtremes.size(self) -> Size { @core.size() }
+
+// No item of this array is missing. ExtremesWithHoles is for those that have some.
+pub fn RangeExtremes.is_missing(self, position: Int) -> Bool {
+  require 0 <= position < @size()
+  claim not result
+
+  false
+}
+
+// Returns the number of items in start..end, since they're all present.
+pub fn RangeExtremes.present_count(self, start: Int, end: Int) -> Size {
+  require 0 <= start <= end <= @size()
+  claim result == end - start
+
+  end - start
+}
 
 // Returns the position of the smallest item in start..end, or none if that range is empty. It makes
 // at most three comparisons.
@@ -179,13 +209,13 @@ pub fn RangeExtremes.largest_first(self, start: Int, end: Int) -> Listing<T> {
   @core.listing(:max, start, end)
 }
 
-fn Core.new(take ranking: Ranking<T>) -> Core<T> {
+fn Core.new(take ranking: Ranking<T, L>) -> Core<T, L> {
   claim identical(result.ranking, old ranking)
 
   Core { winners: ranking.index(), ranking }
 }
 
-fn Core.size(self) -> Size { @ranking.items.size }
+fn Core.size(self) -> Size { @ranking.size() }
 
 simd fn Core.winner(self, extreme: Extreme, start: Size, end: Size) -> Size {
   require start < end <= @size()
@@ -226,7 +256,7 @@ simd fn Core.nearest_better(self, extreme: Extreme, position: Size, side: Side) 
   found = if (side is :left) == (@ranking.ties is :rightmost) {
     @winners.previous_better(extreme, slot, (a, b) => @ranking.is_less_at(a, b))
   } else {
-    @ranking.items.prefetch(position)
+    @ranking.prefetch_item(position)
     @winners.next_better(extreme, slot, (a, b) => @ranking.is_less_at(a, b))
   }
 
@@ -248,21 +278,24 @@ simd fn Core.span(self, extreme: Extreme, position: Size) -> Span {
 
 fn Ranking.index(self) -> Winners {
   claim never panics
-  claim result.size == @items.size and result.has_reaches(@order())
+  claim result.size == @size() and result.has_reaches(@order())
   claim result.is_right(@order()) or not @order().is_proper()
 
   // Each side has code of its own, so that the build's inner loop doesn't ask about ties.
-  items = @items[..]
-  last = items.size - 1
+  (items, size) = (@items[..], @size())
+  last = size - 1
   match @ties {
     :leftmost => Winners(
-      items.size,
-      (a, b) => @comparison.is_less(items[last - a], items[last - b]),
+      size,
+      (a, b) => @comparison.is_less(
+        items[@layout.position(last - a)],
+        items[@layout.position(last - b)],
+      ),
       slot => @prefetch(slot),
     )
     :rightmost => Winners(
-      items.size,
-      (a, b) => @comparison.is_less(items[a], items[b]),
+      size,
+      (a, b) => @comparison.is_less(items[@layout.position(a)], items[@layout.position(b)]),
       slot => @prefetch(slot),
     )
   }
@@ -272,15 +305,23 @@ fn Ranking.index(self) -> Winners {
 // show that its comparison does.
 fn Ranking.finished_index(self) -> Winners? { @index() }
 
+inline fn Ranking.size(self) -> Size { @layout.count(@items.size) }
+
+inline fn Ranking.item(self, position: Size) -> read T { @items[@layout.position(position)] }
+
+inline fn Ranking.prefetch_item(self, position: Size) {
+  @items.prefetch(@layout.position(position))
+}
+
 // Turns a position into its slot, or a slot into its position.
 inline fn Ranking.mirror(self, at: Size) -> Size {
-  if @ties is :leftmost { @items.size - 1 - at } else { at }
+  if @ties is :leftmost { @size() - 1 - at } else { at }
 }
 
 // The same for a range.
 inline fn Ranking.mirror_range(self, start: Size, end: Size) -> Span {
   if @ties is :leftmost {
-    Span { start: @items.size - end, end: @items.size - start }
+    Span { start: @size() - end, end: @size() - start }
   } else {
     Span { start, end }
   }
@@ -291,13 +332,13 @@ inline fn Ranking.is_less_at(self, a: Size, b: Size) -> Bool {
   @is_better(:min, @mirror(a), @mirror(b))
 }
 
-inline fn Ranking.prefetch(self, slot: Size) { @items.prefetch(@mirror(slot)) }
+inline fn Ranking.prefetch(self, slot: Size) { @prefetch_item(@mirror(slot)) }
 
 // Whether the item at a is strictly nearer to the extreme than the item at b.
 fn Ranking.is_better(self, extreme: Extreme, a: Size, b: Size) -> Bool {
   match extreme {
-    :min => @comparison.is_less(@items[a], @items[b])
-    :max => @comparison.is_less(@items[b], @items[a])
+    :min => @comparison.is_less(@item(a), @item(b))
+    :max => @comparison.is_less(@item(b), @item(a))
   }
 }
 

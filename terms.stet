@@ -11,16 +11,20 @@ pub spec fn RangeExtremes.is_ordered(self) -> Bool { @core.is_sound() }
 pub spec fn RangeExtremes.is_sound(self) -> Bool { @is_ordered() }
 
 spec fn Core.is_sound(self) -> Bool {
-  (every a in @ranking.items {
-    every b in @ranking.items { @ranking.comparison.is_less(a, b) returns _ }
-  }) and is_strict_weak_order(@ranking.items, (a, b) => @ranking.comparison.says_less(a, b))
+  (every a in @ranking.present() {
+    every b in @ranking.present() { @ranking.comparison.is_less(a, b) returns _ }
+  }) and is_strict_weak_order(@ranking.present(), (a, b) => @ranking.comparison.says_less(a, b))
+}
+
+spec fn Ranking.present(self) -> [T] {
+  if L.has_holes { range_list(0, @size()).map(position => @item(position)) } else { @items }
 }
 
 // Whether the item at a is strictly smaller than the item at b, or for :max, strictly larger.
 spec fn Core.exceeds(self, extreme: Extreme, a: Int, b: Int) -> Bool {
   0 <= a < @size() and 0 <= b < @size() and match extreme {
-    :min => @ranking.comparison.is_less(@ranking.items[a], @ranking.items[b])
-    :max => @ranking.comparison.is_less(@ranking.items[b], @ranking.items[a])
+    :min => @ranking.comparison.is_less(@ranking.item(a), @ranking.item(b))
+    :max => @ranking.comparison.is_less(@ranking.item(b), @ranking.item(a))
   }
 }
 

@@ -1,9 +1,9 @@
-import range_extremes { RangeExtremes }
+import range_extremes { ExtremesWithHoles, RangeExtremes }
 import sim
 import tasks
 
 fn panics(call: concurrent fn() -> Bool) -> Bool {
-  sim.allow_panics(6)  // No test makes more calls than this.
+  sim.allow_panics(7)  // No test makes more calls than this.
   _ = tasks.isolated(f: call) catch _ { return true }
   false
 }
@@ -15,6 +15,7 @@ test "a range that's backward or outside the array is refused, even if it's empt
   expect panics(() => array.max_position(start, end) is none)
   expect panics(() => array.smallest_first(start, end).count() == 0)
   expect panics(() => array.largest_first(start, end).count() == 0)
+  expect panics(() => array.present_count(start, end) == 0)
 }
 
 test "a position is refused exactly when it's outside the array" {
@@ -27,4 +28,25 @@ test "a position is refused exactly when it's outside the array" {
   expect panics(() => array.next_larger(position) is none) == is_outside
   expect panics(() => array.span_as_min(position).start == 0) == is_outside
   expect panics(() => array.span_as_max(position).start == 0) == is_outside
+  expect panics(() => array.is_missing(position)) == is_outside
+}
+
+// Either the first and last items are missing, or they all are.
+fn with_holes() -> ExtremesWithHoles<Int> {
+  ExtremesWithHoles<Int>.of([-1, each(3, -1), -1], item => item < 0)
+}
+
+test "an array with holes refuses the same ranges" {
+  array = with_holes()
+  (start, end) = each((-1, 2), (0, 4), (2, 1), (3, 2), (4, 4), (-1, -1))
+  expect panics(() => array.min_position(start, end) is none)
+  expect panics(() => array.max_position(start, end) is none)
+  expect panics(() => array.present_count(start, end) == 0)
+}
+
+test "an array with holes refuses the same positions" {
+  array = with_holes()
+  position = each(-1..=3)
+  is_outside = position is -1 | 3
+  expect panics(() => array.is_missing(position)) == is_outside
 }

@@ -66,3 +66,38 @@ pub fn erratic(a: Int, b: Int, seed: u64) -> Bool {
   var rng = random.new(seed +% u64.wrap(a) *% 1_000_003 +% u64.wrap(b))
   rng.below(2) == 0
 }
+
+// The code for a missing reading.
+pub const hole = -9999
+
+pub type Gaps = no_holes | single | alternate | outages | nearly_all | all_missing
+
+// Turns some of a sample's items into holes.
+pub fn punched(items: [Int], gaps: Gaps, seed: u64 = 1) -> List<Int> {
+  var rng = random.new(seed +% 1), is_out = false
+  List.filled_by(items.size, position => {
+    if rng.below(150) == 0 { is_out = not is_out }
+    is_missing = match gaps {
+      :no_holes => false
+      :single => rng.below(10) == 0
+      :alternate => position % 2 == 0
+      :outages => is_out
+      :nearly_all => rng.below(100) > 0
+      :all_missing => true
+    }
+
+    if is_missing { hole } else { items[position] }
+  })
+}
+
+// A proper comparison of the present items, which can't be given any other.
+pub fn is_lower_reading(a: Int, b: Int) -> Bool {
+  if a == hole or b == hole { panic("a missing item was compared") }
+  a < b
+}
+
+// The first or last position in start..end whose item is present, and has the lowest key there.
+pub fn scan_present(items: [Int], start: Int, end: Int, ties: Ties, key: fn(Int) -> Int) -> Int? {
+  best = try items[start..end].filter(item => item != hole).min_by(key)
+  scan_for(best, items, start, end, ties)
+}

@@ -1,0 +1,101 @@
+import random
+import range_extremes { ExtremesWithHoles, RangeExtremes, Ties }
+import ./model { Gaps, Shape, hole, is_lower_reading, punched, random_range, sample, scan_present }
+
+const nan = 0.0 / 0.0
+
+//                           0    1    2    3    4    5    6    7    8    9
+const readings: List<F64> = [nan, 5.0, nan, nan, 2.0, 8.0, nan, 2.0, 7.0, nan]
+
+const coded: List<Int> = [12, hole, 7, hole, 30, 7]
+
+fn freeze(items: [Int], ties: Ties = :leftmost) -> ExtremesWithHoles<Int> {
+  ExtremesWithHoles(copy items, item => item == hole, is_lower_reading, ties)
+}
+
+test "a minimum or a maximum is the best present item" {
+  array = ExtremesWithHoles.skipping_nans(readings)
+  expect array.min_position(0, 10) == 4 and array.max_position(0, 10) == 5
+  expect array.min_position(0, 4) == 1 and array.max_position(6, 10) == 8
+  expect array.min_position(2, 4) is none and array.max_position(2, 4) is none
+  expect ExtremesWithHoles.skipping_nans(readings, :rightmost).min_position(0, 10) == 7
+  expect freeze(coded).min_position(0, 6) == 2 and freeze(coded).max_position(0, 6) == 4
+}
+
+test "missing items keep their places, and aren't counted as present" {
+  array = ExtremesWithHoles.skipping_nans(readings)
+  expect array.size() == 10 and array.items().map(x => x.bits()) == readings.map(x => x.bits())
+  expect array.present_count(0, 10) == 5 and array.present_count(3, 6) == 2
+  expect array.present_count(2, 4) == 0 and array.present_count(4, 4) == 0
+  expect array.is_missing(3) and not array.is_missing(4)
+}
+
+test "a RangeExtremes has no missing item, and a NaN is its largest" {
+  array = RangeExtremes.of(readings)
+  expect array.max_position(0, 10) == 0 and array.min_position(2, 4) == 2
+  expect not array.is_missing(each(0..10)) and array.present_count(0, 10) == 10
+}
+
+test "an item that contains a NaN is missing, and an infinity isn't" {
+  pairs = ExtremesWithHoles<(Int, F64)>.skipping_nans([(9, nan), (2, F64.infinity()), (0, nan)])
+  expect pairs.min_position(0, 3) == 1 and pairs.max_position(0, 3) == 1
+
+  lists = ExtremesWithHoles<List<F64>>.skipping_nans([[0.0, nan], [], [1.0]])
+  expect lists.is_missing(0) and lists.present_count(0, 3) == 2
+}
+
+test "a NaN that the test lets in is the largest" {
+  array = ExtremesWithHoles.of(readings, reading => reading == 2.0)
+  expect array.min_position(0, 10) == 1 and array.max_position(0, 10) == 0
+}
+
+// It can't be copied, compared with `==` or put in a Frozen.
+unique type Probe { depth: Int, is_bad: Bool } cleanup retrieve(depth)
+
+fn retrieve(_depth: Int) {}
+
+fn is_shallower(a: Probe, b: Probe) -> Bool { a.depth < b.depth }
+
+test "items may be of any type" {
+  probes = List.filled_by(4, depth => Probe { depth, is_bad: depth % 3 == 0 })
+  array = ExtremesWithHoles(probes, probe => probe.is_bad, is_shallower)
+  expect array.min_position(0, 4) == 1 and array.max_position(0, 4) == 2
+}
+
+test "the test is asked once about each item, as the array is built" {
+  var asked = List<Int>()
+  array = ExtremesWithHoles.of(coded, item => {
+    asked.push(item)
+    item == hole
+  })
+
+  expect array.min_position(0, 6) == 2 and array.is_missing(1) and asked == coded
+}
+
+fn check_range(array: ExtremesWithHoles<Int>, ties: Ties, start: Size, end: Size) {
+  items = array.items()
+  expect array.min_position(start, end) == scan_present(items, start, end, ties, item => item)
+  expect array.max_position(start, end) == scan_present(items, start, end, ties, item => -item)
+  expect array.present_count(start, end) == items[start..end].count(item => item != hole)
+}
+
+test "every range of a small array agrees with a scan of its present items" {
+  items = punched(sample(each(Shape.few_values, Shape.scattered), each(0, 1, 70)), each(Gaps.all))
+  ties = each(Ties.all)
+  array = freeze(items, ties)
+  for position, item in items { expect array.is_missing(position) == (item == hole) }
+  for start in 0..=items.size {
+    for end in start..=items.size { check_range(array, ties, start, end) }
+  }
+}
+
+type Length = Int where 0 <= it <= 3000
+
+test "so do long ranges" (shape: Shape, gaps: Gaps, size: Length, ties: Ties, seed: u64) {
+  array = freeze(punched(sample(shape, size, seed), gaps, seed), ties)
+  var rng = random.new(seed)
+  for _ in 0..20 {
+    (start, end) = random_range(edit rng, size)
+    check_range(array, ties, start, end)
+  }
+}

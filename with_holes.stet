@@ -1,0 +1,82 @@
+// An array that leaves its missing items out of every answer.
+//
+// Its core ranks just the present items, by their ordinals. Each query turns its positions into
+// ordinals, asks the core, and turns the answer back. So no query passes over a hole, and the
+// comparison can't be given one.
+part of range_extremes
+
+// It has the calls of a RangeExtremes. It's a type of its own so that a program can go on relying
+// on every item of a RangeExtremes being present.
+pub type ExtremesWithHoles<T: Owned> { core: Core<T, Holes> }
+
+// Freezes the items. `is_missing` is asked once about each, and isn't kept. `is_less` is as for
+// RangeExtremes.new, but is never given a missing item.
+pub fn ExtremesWithHoles.new(
+  take items: List<T>,
+  is_missing: fn(T) -> Bool,
+  take is_less: fn(T, T) -> Bool,
+  ties: Ties = :leftmost,
+) -> ExtremesWithHoles<T> {
+  layout = Holes(items.size, position => is_missing(items[position]))
+  ranking = Ranking { items, layout, comparison: Comparison(is_less), ties }
+  ExtremesWithHoles { core: Core(ranking) }
+}
+
+// Freezes items that `<` can compare. A NaN that isn't missing is the largest, as in `sort`.
+pub fn ExtremesWithHoles.of<T: Owned + Ordered>(
+  take items: List<T>,
+  is_missing: fn(T) -> Bool,
+  ties: Ties = :leftmost,
+) -> ExtremesWithHoles<T> {
+  ExtremesWithHoles.new(items, is_missing, is_less_with_nan_last, ties)
+}
+
+// The same, where an item is missing if it is or contains a NaN.
+pub fn ExtremesWithHoles.skipping_nans<T: Owned + Ordered>(
+  take items: List<T>,
+  ties: Ties = :leftmost,
+) -> ExtremesWithHoles<T> {
+  ExtremesWithHoles.of(items, item => item != item, ties)
+}
+
+// Returns the items as they were given, with the missing ones in their places.
+pub fn ExtremesWithHoles.items(self) -> [T] { @core.ranking.items }
+
+pub fn ExtremesWithHoles.size(self) -> Size { @core.ranking.items.size }
+
+pub fn ExtremesWithHoles.is_missing(self, position: Int) -> Bool {
+  require 0 <= position < @size()
+
+  @holes().is_missing(position)
+}
+
+// Returns the number of items in start..end that aren't missing, in constant time.
+pub fn ExtremesWithHoles.present_count(self, start: Int, end: Int) -> Size {
+  require 0 <= start <= end <= @size()
+
+  @holes().ordinal(end) - @holes().ordinal(start)
+}
+
+// Returns the position of the smallest present item in start..end, or none if that range has no
+// present item. It makes at most three comparisons.
+pub fn ExtremesWithHoles.min_position(self, start: Int, end: Int) -> Size? {
+  require 0 <= start <= end <= @size()
+
+  @winner(:min, start, end)
+}
+
+// Like min_position, for the largest present item.
+pub fn ExtremesWithHoles.max_position(self, start: Int, end: Int) -> Size? {
+  require 0 <= start <= end <= @size()
+
+  @winner(:max, start, end)
+}
+
+inline fn ExtremesWithHoles.holes(self) -> read Holes { @core.ranking.layout }
+
+simd fn ExtremesWithHoles.winner(self, extreme: Extreme, start: Size, end: Size) -> Size? {
+  require start <= end <= @size()
+
+  (low, high) = (@holes().ordinal(start), @holes().ordinal(end))
+  if low < high { @holes().positions[@core.winner(extreme, low, high)] } else { none }
+}
