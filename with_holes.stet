@@ -72,6 +72,50 @@ pub fn ExtremesWithHoles.max_position(self, start: Int, end: Int) -> Size? {
   @winner(:max, start, end)
 }
 
+// Returns the nearest position on the left whose item is present and strictly smaller. From a
+// missing item, this and the next three return none.
+pub fn ExtremesWithHoles.previous_smaller(self, position: Int) -> Size? {
+  require 0 <= position < @size()
+
+  @nearest_better(:min, position, :left)
+}
+
+// Returns the nearest position on the right whose item is present and strictly smaller.
+pub fn ExtremesWithHoles.next_smaller(self, position: Int) -> Size? {
+  require 0 <= position < @size()
+
+  @nearest_better(:min, position, :right)
+}
+
+// Returns the nearest position on the left whose item is present and strictly larger.
+pub fn ExtremesWithHoles.previous_larger(self, position: Int) -> Size? {
+  require 0 <= position < @size()
+
+  @nearest_better(:max, position, :left)
+}
+
+// Returns the nearest position on the right whose item is present and strictly larger.
+pub fn ExtremesWithHoles.next_larger(self, position: Int) -> Size? {
+  require 0 <= position < @size()
+
+  @nearest_better(:max, position, :right)
+}
+
+// Returns the widest range for which min_position answers with this position, so it runs across
+// missing items. For a missing item, it's the empty range at that position.
+pub fn ExtremesWithHoles.span_as_min(self, position: Int) -> Span {
+  require 0 <= position < @size()
+
+  @span(:min, position)
+}
+
+// Like span_as_min, for the widest range that has the item as its maximum.
+pub fn ExtremesWithHoles.span_as_max(self, position: Int) -> Span {
+  require 0 <= position < @size()
+
+  @span(:max, position)
+}
+
 inline fn ExtremesWithHoles.holes(self) -> read Holes { @core.ranking.layout }
 
 simd fn ExtremesWithHoles.winner(self, extreme: Extreme, start: Size, end: Size) -> Size? {
@@ -79,4 +123,30 @@ simd fn ExtremesWithHoles.winner(self, extreme: Extreme, start: Size, end: Size)
 
   (low, high) = (@holes().ordinal(start), @holes().ordinal(end))
   if low < high { @holes().positions[@core.winner(extreme, low, high)] } else { none }
+}
+
+simd fn ExtremesWithHoles.nearest_better(
+  self,
+  extreme: Extreme,
+  position: Size,
+  side: Side,
+) -> Size? {
+  require position < @size()
+
+  if @is_missing(position) { return none }
+  @holes().positions[try @core.nearest_better(extreme, @holes().ordinal(position), side)]
+}
+
+simd fn ExtremesWithHoles.span(self, extreme: Extreme, position: Size) -> Span {
+  require position < @size()
+
+  if @is_missing(position) { return Span { start: position, end: position } }
+
+  // It takes in the holes at each end, up to the present items that stopped it.
+  positions = @holes().positions
+  ordinals = @core.span(extreme, @holes().ordinal(position))
+  Span {
+    start: if ordinals.start > 0 { positions[ordinals.start - 1] + 1 } else { 0 },
+    end: if ordinals.end < positions.size { positions[ordinals.end] } else { @size() },
+  }
 }

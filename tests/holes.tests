@@ -1,6 +1,9 @@
 import random
-import range_extremes { ExtremesWithHoles, RangeExtremes, Ties }
-import ./model { Gaps, Shape, hole, is_lower_reading, punched, random_range, sample, scan_present }
+import range_extremes { ExtremesWithHoles, RangeExtremes, Span, Ties }
+import ./model {
+  Gaps, Shape, hole, is_lower_reading, is_widest, punched, random_range, sample, scan_left,
+  scan_present, scan_right,
+}
 
 const nan = 0.0 / 0.0
 
@@ -97,5 +100,59 @@ test "so do long ranges" (shape: Shape, gaps: Gaps, size: Length, ties: Ties, se
   for _ in 0..20 {
     (start, end) = random_range(edit rng, size)
     check_range(array, ties, start, end)
+  }
+}
+
+test "a search steps over missing items, and finds nothing from one" {
+  array = ExtremesWithHoles.skipping_nans(readings)
+  expect array.next_smaller(1) == 4 and array.next_larger(1) == 5
+  expect array.previous_larger(7) == 5 and array.previous_smaller(7) is none
+  expect array.next_larger(8) is none
+  expect array.previous_smaller(3) is none and array.next_smaller(3) is none
+  expect array.previous_larger(3) is none and array.next_larger(3) is none
+}
+
+test "a span runs across missing items, and a missing item's is empty" {
+  leftmost = ExtremesWithHoles.skipping_nans(readings)
+  expect leftmost.span_as_min(4) == Span { start: 0, end: 10 }
+  expect leftmost.span_as_min(7) == Span { start: 5, end: 10 }
+  expect leftmost.span_as_min(1) == Span { start: 0, end: 4 }
+  expect leftmost.span_as_max(8) == Span { start: 6, end: 10 }
+  expect leftmost.span_as_min(3) == Span { start: 3, end: 3 }
+  expect leftmost.span_as_max(3) == Span { start: 3, end: 3 }
+
+  rightmost = ExtremesWithHoles.skipping_nans(readings, :rightmost)
+  expect rightmost.span_as_min(4) == Span { start: 0, end: 7 }
+  expect rightmost.span_as_min(7) == Span { start: 0, end: 10 }
+}
+
+test "every item's nearest smaller and larger items are those that a scan finds" {
+  items = punched(sample(each(Shape.all), 500), each(Gaps.all))
+  array = freeze(items, each(Ties.all))
+  for at, item in items {
+    expect array.previous_smaller(at) == scan_left(items, at, other => is_below(other, item))
+    expect array.next_smaller(at) == scan_right(items, at, other => is_below(other, item))
+    expect array.previous_larger(at) == scan_left(items, at, other => is_below(item, other))
+    expect array.next_larger(at) == scan_right(items, at, other => is_below(item, other))
+  }
+}
+
+fn is_below(a: Int, b: Int) -> Bool { a != hole and b != hole and a < b }
+
+fn check_span(items: [Int], ties: Ties, position: Size, span: Span, key: fn(Int) -> Int) {
+  if items[position] == hole {
+    expect span == Span { start: position, end: position }
+  } else {
+    expect is_widest(span, position, items.size, (a, b) => scan_present(items, a, b, ties, key))
+  }
+}
+
+test "a scan of a present item's span finds that item, and a scan of anything wider doesn't" {
+  items = punched(sample(each(Shape.all), 300), each(Gaps.all))
+  ties = each(Ties.all)
+  array = freeze(items, ties)
+  for position in 0..items.size {
+    check_span(items, ties, position, array.span_as_min(position), item => item)
+    check_span(items, ties, position, array.span_as_max(position), item => -item)
   }
 }

@@ -48,5 +48,11 @@ test "an array with holes refuses the same positions" {
   array = with_holes()
   position = each(-1..=3)
   is_outside = position is -1 | 3
+  expect panics(() => array.previous_smaller(position) is none) == is_outside
+  expect panics(() => array.next_smaller(position) is none) == is_outside
+  expect panics(() => array.previous_larger(position) is none) == is_outside
+  expect panics(() => array.next_larger(position) is none) == is_outside
+  expect panics(() => array.span_as_min(position).start == 0) == is_outside
+  expect panics(() => array.span_as_max(position).start == 0) == is_outside
   expect panics(() => array.is_missing(position)) == is_outside
 }

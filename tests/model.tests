@@ -1,6 +1,6 @@
 // Slow, plain versions of the queries, written from the spec, and the arrays to try them on.
 import random
-import range_extremes { Ties }
+import range_extremes { Span, Ties }
 
 // The first or last position in start..end whose item is the smallest there.
 pub fn scan_for_min(items: [Int], start: Int, end: Int, ties: Ties) -> Int? {
@@ -26,6 +26,12 @@ pub fn scan_left(items: [Int], position: Int, matches: fn(Int) -> Bool) -> Int? 
 
 pub fn scan_right(items: [Int], position: Int, matches: fn(Int) -> Bool) -> Int? {
   position + 1 + try items[position + 1..].find_where(matches)
+}
+
+pub fn is_widest(span: Span, position: Int, size: Int, scan: fn(Int, Int) -> Int?) -> Bool {
+  scan(span.start, span.end) == position
+    and (span.start == 0 or scan(span.start - 1, span.end) != position)
+    and (span.end == size or scan(span.start, span.end + 1) != position)
 }
 
 // The positions start..end in order of a key. The sort is stable, so ties keep their first order.

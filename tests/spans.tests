@@ -1,5 +1,5 @@
 import range_extremes { RangeExtremes, Span, Ties }
-import ./model { Shape, erratic, sample, scan_for_max, scan_for_min }
+import ./model { Shape, erratic, is_widest, sample, scan_for_max, scan_for_min }
 
 test "an item dominates the equals that it wins a tie against" {
   leftmost = RangeExtremes<Int>.of([1, 3, 5, 3, 4, 3, 2])
@@ -10,12 +10,6 @@ test "an item dominates the equals that it wins a tie against" {
 
   rightmost = RangeExtremes<Int>.of([1, 3, 5, 3, 4, 3, 2], :rightmost)
   expect rightmost.span_as_min(3) == Span { start: 1, end: 5 }
-}
-
-fn is_widest(span: Span, position: Int, size: Int, scan: fn(Int, Int) -> Int?) -> Bool {
-  scan(span.start, span.end) == position
-    and (span.start == 0 or scan(span.start - 1, span.end) != position)
-    and (span.end == size or scan(span.start, span.end + 1) != position)
 }
 
 test "a scan of an item's span finds that item, and a scan of anything wider doesn't" {
