@@ -9,6 +9,10 @@ part of range_extremes
 // on every item of a RangeExtremes being present.
 pub type ExtremesWithHoles<T: Owned> { core: Core<T, Holes> }
 
+// Yields a range's present positions one by one, best first. It borrows the array that it came
+// from.
+pub type ListingWithHoles<T: Owned> { ordinals: Listing<T, Holes> }
+
 // Freezes the items. `is_missing` is asked once about each, and isn't kept. `is_less` is as for
 // RangeExtremes.new, but is never given a missing item.
 pub fn ExtremesWithHoles.new(
@@ -116,6 +120,31 @@ pub fn ExtremesWithHoles.span_as_max(self, position: Int) -> Span {
   @span(:max, position)
 }
 
+// Lists the present positions of start..end from the smallest item to the largest. Taking k of them
+// costs O(k log k) time in all, however many missing items they lie among.
+pub fn ExtremesWithHoles.smallest_first(self, start: Int, end: Int) -> ListingWithHoles<T> {
+  require 0 <= start <= end <= @size()
+
+  @listing(:min, start, end)
+}
+
+// Like smallest_first, from the largest item to the smallest.
+pub fn ExtremesWithHoles.largest_first(self, start: Int, end: Int) -> ListingWithHoles<T> {
+  require 0 <= start <= end <= @size()
+
+  @listing(:max, start, end)
+}
+
+pub ListingWithHoles<T> is Iterator {
+  // Returns the best position that's left, or none once they've all been listed.
+  fn next(edit self) -> Size? {
+    ordinal = try @ordinals.next()
+    @holes().positions[ordinal]
+  }
+}
+
+inline fn ListingWithHoles.holes(self) -> read Holes { @ordinals.array.ranking.layout }
+
 inline fn ExtremesWithHoles.holes(self) -> read Holes { @core.ranking.layout }
 
 simd fn ExtremesWithHoles.winner(self, extreme: Extreme, start: Size, end: Size) -> Size? {
@@ -149,4 +178,16 @@ simd fn ExtremesWithHoles.span(self, extreme: Extreme, position: Size) -> Span {
     start: if ordinals.start > 0 { positions[ordinals.start - 1] + 1 } else { 0 },
     end: if ordinals.end < positions.size { positions[ordinals.end] } else { @size() },
   }
+}
+
+fn ExtremesWithHoles.listing(
+  self,
+  extreme: Extreme,
+  start: Size,
+  end: Size,
+) -> ListingWithHoles<T> {
+  require start <= end <= @size()
+
+  (low, high) = (@holes().ordinal(start), @holes().ordinal(end))
+  ListingWithHoles { ordinals: @core.listing(extreme, low, high) }
 }

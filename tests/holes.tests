@@ -1,8 +1,8 @@
 import random
 import range_extremes { ExtremesWithHoles, RangeExtremes, Span, Ties }
 import ./model {
-  Gaps, Shape, hole, is_lower_reading, is_widest, punched, random_range, sample, scan_left,
-  scan_present, scan_right,
+  Gaps, Shape, erratic, hole, is_lower_reading, is_widest, punched, random_range, sample, scan_left,
+  scan_present, scan_right, sorted_positions,
 }
 
 const nan = 0.0 / 0.0
@@ -155,4 +155,92 @@ test "a scan of a present item's span finds that item, and a scan of anything wi
     check_span(items, ties, position, array.span_as_min(position), item => item)
     check_span(items, ties, position, array.span_as_max(position), item => -item)
   }
+}
+
+test "a listing has just the present positions, best first" {
+  leftmost = ExtremesWithHoles.skipping_nans(readings)
+  expect leftmost.smallest_first(0, 10).list() == [4, 7, 1, 8, 5]
+  expect leftmost.largest_first(0, 10).list() == [5, 8, 1, 4, 7]
+  expect leftmost.smallest_first(2, 4).list() == [] and leftmost.largest_first(2, 4).list() == []
+
+  rightmost = ExtremesWithHoles.skipping_nans(readings, :rightmost)
+  expect rightmost.smallest_first(0, 10).list() == [7, 4, 1, 8, 5]
+  expect freeze(coded).smallest_first(0, 6).list() == [2, 5, 0, 4]
+}
+
+// The larger size has enough present items for two batches.
+test "a listing agrees with a stable sort of the present items" {
+  set_time_limit(120s)
+  shape = each(Shape.falling, Shape.few_values, Shape.scattered)
+  items = punched(sample(shape, each(80, 5000)), each(Gaps.all))
+  ties = each(Ties.all)
+  array = freeze(items, ties)
+  (start, end) = (7, items.size - 3)
+  rising = sorted_positions(start, end, ties, at => items[at]).filter(at => items[at] != hole)
+  expect array.smallest_first(start, end).list() == rising
+
+  falling = sorted_positions(start, end, ties, at => -items[at]).filter(at => items[at] != hole)
+  expect array.largest_first(start, end).list() == falling
+}
+
+test "an array that leaves nothing out answers as a RangeExtremes does" (
+  items: List<F64>,
+  ties: Ties,
+) {
+  whole = RangeExtremes.of(items, ties)
+  array = ExtremesWithHoles.of(items, _ => false, ties)
+  for at in 0..items.size {
+    expect array.min_position(at, items.size) == whole.min_position(at, items.size)
+    expect array.max_position(0, at) == whole.max_position(0, at)
+    expect array.previous_smaller(at) == whole.previous_smaller(at)
+    expect array.next_smaller(at) == whole.next_smaller(at)
+    expect array.previous_larger(at) == whole.previous_larger(at)
+    expect array.next_larger(at) == whole.next_larger(at)
+    expect array.span_as_min(at) == whole.span_as_min(at)
+    expect array.span_as_max(at) == whole.span_as_max(at)
+  }
+
+  expect array.smallest_first(0, items.size).list() == whole.smallest_first(0, items.size).list()
+  expect array.largest_first(0, items.size).list() == whole.largest_first(0, items.size).list()
+}
+
+// These are faulty, and can't be given a missing item.
+fn is_always_less(a: Int, b: Int) -> Bool { is_lower_reading(a, b) or true }
+
+fn is_erratic(a: Int, b: Int, seed: u64) -> Bool { is_lower_reading(a, b) == erratic(a, b, seed) }
+
+test "a comparison that always says less gets only present items" {
+  array = ExtremesWithHoles(coded, item => item == hole, is_always_less)
+  expect array.min_position(1, 4) == 2
+  expect array.smallest_first(0, 6).list().sorted() == [0, 2, 4, 5]
+}
+
+test "a faulty comparison is never given a missing item, and none is an answer" {
+  set_time_limit(120s)
+  items = punched(sample(:rising, 3000), each(Gaps.all))
+  array = ExtremesWithHoles(items, item => item == hole, is_erratic(_, _, 1), each(Ties.all))
+  var rng = random.new(1)
+  for at in 0..items.size by 3 {
+    (start, end) = random_range(edit rng, items.size)
+    for found in [array.min_position(start, end), array.max_position(start, end)] {
+      expect (found is none) == (array.present_count(start, end) == 0)
+      if found is some(best) { expect start <= best < end and items[best] != hole }
+    }
+
+    for found in [array.previous_smaller(at), array.previous_larger(at)] {
+      if found is some(other) { expect other < at and items[other] != hole }
+    }
+
+    for found in [array.next_smaller(at), array.next_larger(at)] {
+      if found is some(other) { expect other > at and items[other] != hole }
+    }
+
+    for span in [array.span_as_min(at), array.span_as_max(at)] {
+      expect (span.start <= at < span.end) == (items[at] != hole)
+    }
+  }
+
+  present = List.filled_by(items.size, at => at).filter(at => items[at] != hole)
+  expect array.smallest_first(0, items.size).list().sorted() == present
+  expect array.largest_first(0, items.size).list().sorted() == present
 }

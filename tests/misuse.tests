@@ -41,6 +41,8 @@ test "an array with holes refuses the same ranges" {
   (start, end) = each((-1, 2), (0, 4), (2, 1), (3, 2), (4, 4), (-1, -1))
   expect panics(() => array.min_position(start, end) is none)
   expect panics(() => array.max_position(start, end) is none)
+  expect panics(() => array.smallest_first(start, end).count() == 0)
+  expect panics(() => array.largest_first(start, end).count() == 0)
   expect panics(() => array.present_count(start, end) == 0)
 }
 
