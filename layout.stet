@@ -12,7 +12,7 @@ pub trait Layout: Owned {
   count(self, size: Size) -> Size uses nothing
 
   // Where a present item is among all the items.
-  position(self, ordinal: Size) -> Size uses nothing
+  position(self, ordinal: Int) -> Int uses nothing
 }
 
 // Every item is present.
@@ -25,7 +25,7 @@ pub Whole is Layout {
 
   inline fn count(self, size: Size) -> Size { size }
 
-  inline fn position(self, ordinal: Size) -> Size { ordinal }
+  inline fn position(self, ordinal: Int) -> Int { ordinal }
 }
 
 pub Holes is Layout {
@@ -35,5 +35,5 @@ pub Holes is Layout {
 
   inline fn count(self, _size: Size) -> Size { @positions.size }
 
-  inline fn position(self, ordinal: Size) -> Size { @positions[ordinal] }
+  inline fn position(self, ordinal: Int) -> Int { @positions[ordinal] }
 }
