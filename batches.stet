@@ -104,6 +104,9 @@ fn Batches.refill<T: Owned, L: Layout>(edit self, array: Core<T, L>, extreme: Ex
   prove every entry in taken { copies(taken, entry.position) > 0 }
   prove if array.is_sound() { array.are_graded(extreme, taken) }
 
+  // This shows that arranging them can't panic.
+  prove are_below(taken, pivots.size + 1) and taken.size <= 1 << 56
+  prove every entry in taken { entry.position < array.size() }
   @ready = array.arrange(extreme, jobs, @start, pivots.size + 1)
   @is_last = is_last
   prove every position in @ready { copies(taken, position) > 0 }
@@ -124,30 +127,31 @@ fn Batches.best_of_sample<T: Owned, L: Layout>(
   claim result.size <= bucket_count and every pivot in result { pivot < @end }
   claim if array.is_sound() { array.are_pivots(extreme, result) }
 
-  // This is for an importer whose comparison may panic.
-  proof comparisons_return(array, extreme)
   var sample = @sample(@wanted.ceil_div(bucket_count))
-  prove if array.is_sound() {
-    is_strict_weak_order(sample, (a, b) => array.beats(extreme, b, a))
-  }
-
-  sample.sort_with((a, b) => array.beats(extreme, b, a))
+  array.sort_best_last(extreme, edit sample)
   prove every position in sample { position < @end }
   prove if array.is_sound() { array.are_pivots(extreme, sample) }
   copy sample.last_items(bucket_count)
 }
 
-// Tries one position in each `stride`, and returns those that are left.
+// Tries one position in each `stride`, and returns those that are left, in order.
 fn Batches.sample(self, stride: Size) -> List<Size> {
   require stride > 0
   claim every position in result { position < @end }
+  claim every later in 0..result.size {
+    every earlier in 0..later { result[earlier] < result[later] }
+  }
 
   var sample = List<Size>()
   for at in 0..(@end - @start) / stride {
-    invariant every position in sample { position < @end }
+    invariant every position in sample { position < @end and position < @start + at * stride }
+    invariant every later in 0..sample.size {
+      every earlier in 0..later { sample[earlier] < sample[later] }
+    }
 
     // Even steps could fall in with a pattern in the items.
     bit = at * stride + Int((u64(at) *% 0x9e37_79b9_7f4a_7c15).mul_high(u64(stride)))
+    prove at * stride <= bit < (at + 1) * stride
     prove bit < @end - @start
     if ((@left[bit / 64] >> (bit % 64)) & 1) != 0 { sample.push(@start + bit) }
   }

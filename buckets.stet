@@ -164,17 +164,25 @@ fn Core.sort_best_last(self, extreme: Extreme, edit positions: [Size]) {
 
   spec unsorted = positions
   match extreme {
-    :min => {
-      proof if is_exact { worse_is_an_order(self, :min, positions) }
-      positions.sort_with((a, b) => @is_worse(:min, a, b))
-      proof if is_exact { stable_sort_settles_ties(self, :min, positions, unsorted) }
-    }
-    :max => {
-      proof if is_exact { worse_is_an_order(self, :max, positions) }
-      positions.sort_with((a, b) => @is_worse(:max, a, b))
-      proof if is_exact { stable_sort_settles_ties(self, :max, positions, unsorted) }
-    }
+    :min => @sort_worst_first(:min, edit positions)
+    :max => @sort_worst_first(:max, edit positions)
   }
+
+  proof if is_exact { stable_sort_settles_ties(self, extreme, positions, unsorted) }
+}
+
+// allow(slow-guard): one look at each position costs little beside sorting them.
+inline fn Core.sort_worst_first(self, extreme: Extreme, edit positions: [Size]) {
+  require positions.all(position => position < @size())
+  claim never panics
+  claim is_permutation(positions, old positions)
+  claim if @is_sound() { positions.sorted((a, b) => @is_worse(extreme, a, b)) }
+  claim if @is_sound() {
+    keeps_ties(positions, old positions, (a, b) => @is_worse(extreme, a, b))
+  }
+
+  proof if @is_sound() { worse_is_an_order(self, extreme, positions) }
+  positions.sort_with((a, b) => @is_worse(extreme, a, b))
 }
 
 inline fn Core.is_worse(self, extreme: Extreme, a: Size, b: Size) -> Bool {

@@ -11,7 +11,7 @@ pub trait Layout: Owned {
   // How many of `size` items are present.
   count(self, size: Size) -> Size uses nothing
 
-  // Where a present item is among all the items.
+  // Where a present item is among all the items. Sizes here would put a guard in the build's loop.
   position(self, ordinal: Int) -> Int uses nothing
 }
 

@@ -69,6 +69,7 @@ pub Listing<T, L> is Iterator {
       }
     }
 
+    claim if (old self).is_valid() and result is some(found) { found < @array.size() }
     claim identical(@array, old @array) and @extreme == old @extreme
     claim @steps_before_pass() >= (old self).steps_before_pass() - 1
     claim if (old self).steps_before_pass() > 0 { Listing.next_of_batches never called }
@@ -83,8 +84,12 @@ pub Listing<T, L> is Iterator {
 
     if @spent.take() is some(spent) { @split(spent) }
 
-    // This shows that what follows can't panic.
+    // These show that what follows can't panic.
     prove if (old self).is_valid() { @is_valid() and @spent is none }
+    prove if (old self).is_valid() {
+      every piece in @pieces.items() { piece.winner < @array.ranking.size() }
+    }
+
     found = try if @heap_steps > 0 { @next_of_heap() } else { @next_of_batches() }
     proof if (old self).is_sound() { scores_agree_around(@array, @extreme, found) }
     found
@@ -106,7 +111,10 @@ inline fn Listing.next_of_heap(edit self) -> Size? {
   }
 
   spec before = @pieces.items()
-  piece = try @pieces.pop((a, b) => @array.beats(@extreme, a.winner, b.winner))
+
+  // If the closure read these through self, the prover would lose track of the array's size.
+  (array, extreme) = (@array, @extreme)
+  piece = try @pieces.pop((a, b) => array.beats(extreme, a.winner, b.winner))
 
   // Such an importer can't find these steps by itself.
   prove if is_valid and (old self).is_sound() {
@@ -227,5 +235,13 @@ inline fn Listing.add(edit self, start: Size, end: Size, candidates: [Size; 3]) 
     pieces_are_ordered(@array, @extreme, @pieces.items() + [piece])
   }
 
+  // This shows that the heap's comparisons can't panic.
+  prove if is_valid {
+    winner < @array.ranking.size()
+      and every other in @pieces.items() { other.winner < @array.ranking.size() }
+  }
+
+  // This is for an array with holes, where finding an item is a lookup that has to return.
+  proof if L.has_holes { comparisons_return(@array, @extreme) }
   @pieces.push(piece, (a, b) => @array.beats(@extreme, a.winner, b.winner))
 }

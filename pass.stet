@@ -225,6 +225,7 @@ inline fn Core.beats_all(self, extreme: Extreme, limit: Size, start: Size, end: 
 
 // Returns a bit for each of the 64 positions from `first` on that `limit` doesn't beat.
 inline fn Core.unbeaten(self, extreme: Extreme, first: Size, limit: Size) -> u64 {
+  claim before Comparison<T>.is_less(_, x, y) { @ranking.is_present(x) and @ranking.is_present(y) }
   claim if @is_sound() and limit < @size() {
     every bit in 0..64 {
       has_bit(result, bit) == (first + bit < @size() and not @precedes(extreme, limit, first + bit))

@@ -1,6 +1,7 @@
 // This file is only here for its claims, and the package's users can't import it. Each function
 // builds an array and asks it something, and its claims speak only of the items that went in.
-import ./range_extremes { Listing, RangeExtremes, Ties }
+import ./comparison { Comparison }
+import ./range_extremes { ExtremesWithHoles, Listing, ListingWithHoles, RangeExtremes, Ties }
 
 pub fn leftmost_min(items: [Int], start: Size, end: Size) -> Size? {
   require start < end <= items.size
@@ -164,4 +165,116 @@ fn make_every_call<T: Owned>(array: RangeExtremes<T>) {
   _ = listed(array, 0, array.size())
   var listing = array.smallest_first(0, array.size())
   _ = advance(edit listing)
+}
+
+const dropout = -9999
+
+// A dropout is never the answer, and no reading is passed over for one.
+pub fn lowest_reading(items: [Int], start: Size, end: Size) -> Size? {
+  require start <= end <= items.size
+  claim (result is none) == every other in start..end { items[other] == dropout }
+  claim if result is some(found) {
+    start <= found < end
+      and items[found] != dropout
+      and (every other in start..found { items[other] == dropout or items[other] > items[found] })
+      and every other in found..end { items[other] == dropout or items[other] >= items[found] }
+  }
+
+  ExtremesWithHoles.of(copy items, item => item == dropout).min_position(start, end)
+}
+
+// The highest is never a NaN, and there is one if the range has any number.
+pub fn highest_number(items: [F64], start: Size, end: Size) -> Size? {
+  require start <= end <= items.size
+  claim (result is none) == every other in start..end { items[other].is_nan() }
+  claim if result is some(found) {
+    start <= found < end
+      and not items[found].is_nan()
+      and (every other in start..found { items[other].is_nan() or items[other] <= items[found] })
+      and every other in found + 1..end { items[other].is_nan() or items[other] < items[found] }
+  }
+
+  ExtremesWithHoles.skipping_nans(copy items, :rightmost).max_position(start, end)
+}
+
+pub fn count_readings(items: [Int], start: Size, end: Size) -> Size {
+  require start <= end <= items.size
+  claim result == range_list(start, end).count(position => items[position] != dropout)
+
+  ExtremesWithHoles.of(copy items, item => item == dropout).present_count(start, end)
+}
+
+// However faulty the comparison is, a listing has each present position of its range once, and no
+// other.
+fn listed_with_holes(array: ExtremesWithHoles<Int>, start: Size, end: Size) -> List<Size> {
+  require start <= end <= array.size()
+  claim every position: Size {
+    result.count_of(position) == Int(start <= position < end and array.has(position))
+  }
+
+  var listing = array.smallest_first(start, end), positions = List<Size>()
+  while listing.next() is some(found) {
+    // `next` only says what it yields of a valid listing.
+    invariant listing.is_valid()
+    invariant every position: Size {
+      positions.count_of(position) + listing.pending(position)
+        == Int(start <= position < end and array.has(position))
+    }
+
+    positions.push(found)
+  }
+
+  positions
+}
+
+// Nor does building, a query or a listing panic or run forever, however the holes lie.
+pub fn with_holes(items: [Int], missing: [Int], pairs: [(Int, Int)], ties: Ties) {
+  // Each of those two claims that it gives the comparison only present items. A proof can't follow
+  // that through a parallel loop, so this says that there's no other way to the comparison.
+  claim never uses Comparison.is_less except [
+    range_extremes.Ranking.is_less,
+    range_extremes.Core.unbeaten,
+  ]
+
+  array = build_with_holes(copy items, missing, is_listed(_, _, pairs), ties)
+  query_with_holes(array, 0, array.size())
+  _ = listed_with_holes(array, 0, array.size())
+  var listing = array.smallest_first(0, array.size())
+  _ = advance_with_holes(edit listing)
+}
+
+fn build_with_holes(
+  take items: List<Int>,
+  missing: [Int],
+  take is_less: fn(Int, Int) -> Bool,
+  ties: Ties,
+) -> ExtremesWithHoles<Int> {
+  claim never panics
+  claim terminates
+
+  ExtremesWithHoles(items, item => missing.has(item), is_less, ties)
+}
+
+fn query_with_holes(array: ExtremesWithHoles<Int>, start: Size, end: Size) {
+  require start <= end <= array.size()
+  claim never panics
+  claim terminates
+
+  _ = (array.min_position(start, end), array.max_position(start, end))
+  _ = array.present_count(start, end)
+  if start < array.size() {
+    _ = array.is_missing(start)
+    _ = (array.previous_smaller(start), array.next_smaller(start), array.span_as_min(start))
+    _ = (array.previous_larger(start), array.next_larger(start), array.span_as_max(start))
+  }
+
+  _ = (array.smallest_first(start, end), array.largest_first(start, end))
+}
+
+fn advance_with_holes(edit listing: ListingWithHoles<Int>) -> Size? {
+  proved require listing.is_valid()
+  claim never panics
+  claim terminates
+
+  listing.next()
 }

@@ -6,7 +6,16 @@
 
 pub module
 
-part batches, bucket_terms, buckets, lemmas, listing, pass, pass_terms, terms, with_holes
+part batches
+part bucket_terms
+part buckets
+part lemmas
+part listing
+part pass
+part pass_terms
+part terms
+part with_holes
+part with_holes_terms
 
 import ./comparison { Comparison }
 import ./index/holes { Holes }
@@ -212,7 +221,9 @@ pub fn RangeExtremes.largest_first(self, start: Int, end: Int) -> Listing<T> {
 fn Core.new(take ranking: Ranking<T, L>) -> Core<T, L> {
   claim identical(result.ranking, old ranking)
 
-  Core { winners: ranking.index(), ranking }
+  // If only the type's claim called this, it would have to be proved for layouts that don't exist.
+  winners = ranking.finished_index() else panic("building has returned")
+  Core { ranking, winners }
 }
 
 fn Core.size(self) -> Size { @ranking.size() }
@@ -282,22 +293,11 @@ fn Ranking.index(self) -> Winners {
   claim result.is_right(@order()) or not @order().is_proper()
 
   // Each side has code of its own, so that the build's inner loop doesn't ask about ties.
-  (items, size) = (@items[..], @size())
+  size = @size()
   last = size - 1
   match @ties {
-    :leftmost => Winners(
-      size,
-      (a, b) => @comparison.is_less(
-        items[@layout.position(last - a)],
-        items[@layout.position(last - b)],
-      ),
-      slot => @prefetch(slot),
-    )
-    :rightmost => Winners(
-      size,
-      (a, b) => @comparison.is_less(items[@layout.position(a)], items[@layout.position(b)]),
-      slot => @prefetch(slot),
-    )
+    :leftmost => Winners(size, (a, b) => @is_less(last - a, last - b), slot => @prefetch(slot))
+    :rightmost => Winners(size, (a, b) => @is_less(a, b), slot => @prefetch(slot))
   }
 }
 
@@ -307,7 +307,7 @@ fn Ranking.finished_index(self) -> Winners? { @index() }
 
 inline fn Ranking.size(self) -> Size { @layout.count(@items.size) }
 
-inline fn Ranking.item(self, position: Size) -> read T { @items[@layout.position(position)] }
+inline fn Ranking.item(self, position: Int) -> read T { @items[@layout.position(position)] }
 
 inline fn Ranking.prefetch_item(self, position: Size) {
   @items.prefetch(@layout.position(position))
@@ -337,9 +337,15 @@ inline fn Ranking.prefetch(self, slot: Size) { @prefetch_item(@mirror(slot)) }
 // Whether the item at a is strictly nearer to the extreme than the item at b.
 fn Ranking.is_better(self, extreme: Extreme, a: Size, b: Size) -> Bool {
   match extreme {
-    :min => @comparison.is_less(@item(a), @item(b))
-    :max => @comparison.is_less(@item(b), @item(a))
+    :min => @is_less(a, b)
+    :max => @is_less(b, a)
   }
+}
+
+inline fn Ranking.is_less(self, a: Int, b: Int) -> Bool {
+  claim before Comparison<T>.is_less(_, x, y) { @is_present(x) and @is_present(y) }
+
+  @comparison.is_less(@item(a), @item(b))
 }
 
 // Whether position a wins against position b, on whichever side that is. Knowing which of them a

@@ -11,13 +11,19 @@ pub spec fn RangeExtremes.is_ordered(self) -> Bool { @core.is_sound() }
 pub spec fn RangeExtremes.is_sound(self) -> Bool { @is_ordered() }
 
 spec fn Core.is_sound(self) -> Bool {
-  (every a in @ranking.present() {
-    every b in @ranking.present() { @ranking.comparison.is_less(a, b) returns _ }
-  }) and is_strict_weak_order(@ranking.present(), (a, b) => @ranking.comparison.says_less(a, b))
+  if L.has_holes { return @ranking.orders_present_items() }
+
+  (every a in @ranking.items {
+    every b in @ranking.items { @ranking.comparison.is_less(a, b) returns _ }
+  }) and is_strict_weak_order(@ranking.items, (a, b) => @ranking.comparison.says_less(a, b))
 }
 
-spec fn Ranking.present(self) -> [T] {
-  if L.has_holes { range_list(0, @size()).map(position => @item(position)) } else { @items }
+// The same for items that have holes among them, and so aren't a slice.
+spec fn Ranking.orders_present_items(self) -> Bool {
+  opaque
+  (every a in 0..@size() {
+    every b in 0..@size() { @comparison.is_less(@item(a), @item(b)) returns _ }
+  }) and @order().is_strict_weak()
 }
 
 // Whether the item at a is strictly smaller than the item at b, or for :max, strictly larger.

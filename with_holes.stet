@@ -21,6 +21,10 @@ pub fn ExtremesWithHoles.new(
   take is_less: fn(T, T) -> Bool,
   ties: Ties = :leftmost,
 ) -> ExtremesWithHoles<T> {
+  claim identical(result.items(), (old items)[..]) and result.core.ranking.ties == ties
+  claim every position, item in old items { result.has(position) == not is_missing(item) }
+  claim identical(result.core.ranking.comparison, Comparison(old is_less))
+
   layout = Holes(items.size, position => is_missing(items[position]))
   ranking = Ranking { items, layout, comparison: Comparison(is_less), ties }
   ExtremesWithHoles { core: Core(ranking) }
@@ -32,6 +36,10 @@ pub fn ExtremesWithHoles.of<T: Owned + Ordered>(
   is_missing: fn(T) -> Bool,
   ties: Ties = :leftmost,
 ) -> ExtremesWithHoles<T> {
+  claim identical(result.items(), (old items)[..]) and result.core.ranking.ties == ties
+  claim every position, item in old items { result.has(position) == not is_missing(item) }
+  claim result.is_sound()
+
   ExtremesWithHoles.new(items, is_missing, is_less_with_nan_last, ties)
 }
 
@@ -40,6 +48,10 @@ pub fn ExtremesWithHoles.skipping_nans<T: Owned + Ordered>(
   take items: List<T>,
   ties: Ties = :leftmost,
 ) -> ExtremesWithHoles<T> {
+  claim identical(result.items(), (old items)[..]) and result.core.ranking.ties == ties
+  claim every position, item in old items { result.has(position) == (item == item) }
+  claim result.is_sound()
+
   ExtremesWithHoles.of(items, item => item != item, ties)
 }
 
@@ -50,6 +62,8 @@ pub fn ExtremesWithHoles.size(self) -> Size { @core.ranking.items.size }
 
 pub fn ExtremesWithHoles.is_missing(self, position: Int) -> Bool {
   require 0 <= position < @size()
+  claim result == not @has(position)
+  claim Comparison.is_less never called
 
   @holes().is_missing(position)
 }
@@ -57,7 +71,10 @@ pub fn ExtremesWithHoles.is_missing(self, position: Int) -> Bool {
 // Returns the number of items in start..end that aren't missing, in constant time.
 pub fn ExtremesWithHoles.present_count(self, start: Int, end: Int) -> Size {
   require 0 <= start <= end <= @size()
+  claim result == range_list(start, end).count(position => @has(position))
+  claim Comparison.is_less never called
 
+  proof holes.count_is_right(@holes(), start, end)
   @holes().ordinal(end) - @holes().ordinal(start)
 }
 
@@ -65,6 +82,10 @@ pub fn ExtremesWithHoles.present_count(self, start: Int, end: Int) -> Size {
 // present item. It makes at most three comparisons.
 pub fn ExtremesWithHoles.min_position(self, start: Int, end: Int) -> Size? {
   require 0 <= start <= end <= @size()
+  claim (result is none) == every position in start..end { not @has(position) }
+  claim if result is some(found) { start <= found < end and @has(found) }
+  claim if result is some(found) and @is_sound() { @is_best(:min, found, start, end) }
+  claim Comparison.is_less.calls.size <= 3
 
   @winner(:min, start, end)
 }
@@ -72,6 +93,10 @@ pub fn ExtremesWithHoles.min_position(self, start: Int, end: Int) -> Size? {
 // Like min_position, for the largest present item.
 pub fn ExtremesWithHoles.max_position(self, start: Int, end: Int) -> Size? {
   require 0 <= start <= end <= @size()
+  claim (result is none) == every position in start..end { not @has(position) }
+  claim if result is some(found) { start <= found < end and @has(found) }
+  claim if result is some(found) and @is_sound() { @is_best(:max, found, start, end) }
+  claim Comparison.is_less.calls.size <= 3
 
   @winner(:max, start, end)
 }
@@ -80,6 +105,10 @@ pub fn ExtremesWithHoles.max_position(self, start: Int, end: Int) -> Size? {
 // missing item, this and the next three return none.
 pub fn ExtremesWithHoles.previous_smaller(self, position: Int) -> Size? {
   require 0 <= position < @size()
+  claim if result is some(found) { found < position and @exceeds(:min, found, position) }
+  claim if @is_sound() {
+    @none_exceeds(:min, (result else -1) + 1, position, position)
+  }
 
   @nearest_better(:min, position, :left)
 }
@@ -87,6 +116,10 @@ pub fn ExtremesWithHoles.previous_smaller(self, position: Int) -> Size? {
 // Returns the nearest position on the right whose item is present and strictly smaller.
 pub fn ExtremesWithHoles.next_smaller(self, position: Int) -> Size? {
   require 0 <= position < @size()
+  claim if result is some(found) { found > position and @exceeds(:min, found, position) }
+  claim if @is_sound() {
+    @none_exceeds(:min, position + 1, result else @size(), position)
+  }
 
   @nearest_better(:min, position, :right)
 }
@@ -94,6 +127,10 @@ pub fn ExtremesWithHoles.next_smaller(self, position: Int) -> Size? {
 // Returns the nearest position on the left whose item is present and strictly larger.
 pub fn ExtremesWithHoles.previous_larger(self, position: Int) -> Size? {
   require 0 <= position < @size()
+  claim if result is some(found) { found < position and @exceeds(:max, found, position) }
+  claim if @is_sound() {
+    @none_exceeds(:max, (result else -1) + 1, position, position)
+  }
 
   @nearest_better(:max, position, :left)
 }
@@ -101,6 +138,10 @@ pub fn ExtremesWithHoles.previous_larger(self, position: Int) -> Size? {
 // Returns the nearest position on the right whose item is present and strictly larger.
 pub fn ExtremesWithHoles.next_larger(self, position: Int) -> Size? {
   require 0 <= position < @size()
+  claim if result is some(found) { found > position and @exceeds(:max, found, position) }
+  claim if @is_sound() {
+    @none_exceeds(:max, position + 1, result else @size(), position)
+  }
 
   @nearest_better(:max, position, :right)
 }
@@ -109,6 +150,13 @@ pub fn ExtremesWithHoles.next_larger(self, position: Int) -> Size? {
 // missing items. For a missing item, it's the empty range at that position.
 pub fn ExtremesWithHoles.span_as_min(self, position: Int) -> Span {
   require 0 <= position < @size()
+  claim if @has(position) {
+    result.start <= position < result.end <= @size()
+  } else {
+    result.start == position == result.end
+  }
+
+  claim if @has(position) and @is_sound() { @is_widest(:min, position, result) }
 
   @span(:min, position)
 }
@@ -116,6 +164,13 @@ pub fn ExtremesWithHoles.span_as_min(self, position: Int) -> Span {
 // Like span_as_min, for the widest range that has the item as its maximum.
 pub fn ExtremesWithHoles.span_as_max(self, position: Int) -> Span {
   require 0 <= position < @size()
+  claim if @has(position) {
+    result.start <= position < result.end <= @size()
+  } else {
+    result.start == position == result.end
+  }
+
+  claim if @has(position) and @is_sound() { @is_widest(:max, position, result) }
 
   @span(:max, position)
 }
@@ -124,6 +179,12 @@ pub fn ExtremesWithHoles.span_as_max(self, position: Int) -> Span {
 // costs O(k log k) time in all, however many missing items they lie among.
 pub fn ExtremesWithHoles.smallest_first(self, start: Int, end: Int) -> ListingWithHoles<T> {
   require 0 <= start <= end <= @size()
+  claim every position: Int {
+    result.pending(position) == Int(start <= position < end and @has(position))
+  }
+
+  claim result.is_valid() and identical(result.array(), self) and result.ordinals.extreme == :min
+  claim if @is_sound() { result.is_sound() }
 
   @listing(:min, start, end)
 }
@@ -131,6 +192,12 @@ pub fn ExtremesWithHoles.smallest_first(self, start: Int, end: Int) -> ListingWi
 // Like smallest_first, from the largest item to the smallest.
 pub fn ExtremesWithHoles.largest_first(self, start: Int, end: Int) -> ListingWithHoles<T> {
   require 0 <= start <= end <= @size()
+  claim every position: Int {
+    result.pending(position) == Int(start <= position < end and @has(position))
+  }
+
+  claim result.is_valid() and identical(result.array(), self) and result.ordinals.extreme == :max
+  claim if @is_sound() { result.is_sound() }
 
   @listing(:max, start, end)
 }
@@ -138,7 +205,34 @@ pub fn ExtremesWithHoles.largest_first(self, start: Int, end: Int) -> ListingWit
 pub ListingWithHoles<T> is Iterator {
   // Returns the best position that's left, or none once they've all been listed.
   fn next(edit self) -> Size? {
+    claim if (old self).is_valid() { @is_valid() }
+    claim if (old self).is_valid() {
+      if result is some(found) {
+        @array().has(found) and every position: Int {
+          @pending(position) == (old self).pending(position) - Int(position == found)
+        }
+      } else {
+        every position: Int {
+          @pending(position) == 0 and (old self).pending(position) == 0
+        }
+      }
+    }
+
+    claim identical(@array(), (old self).array()) and @ordinals.extreme == old @ordinals.extreme
+    claim if (old self).is_sound() { @is_sound() }
+    claim if (old self).is_sound() and result is some(found) {
+      every position: Int {
+        (old self).pending(position) == 0
+          or position == found
+          or @array().outranks(@ordinals.extreme, found, position)
+      }
+    }
+
     ordinal = try @ordinals.next()
+    proof holes.numbering_is_right(@holes())
+
+    // This shows that the lookup can't panic.
+    prove if (old self).is_valid() { ordinal < @holes().positions.size }
     @holes().positions[ordinal]
   }
 }
@@ -149,7 +243,13 @@ inline fn ExtremesWithHoles.holes(self) -> read Holes { @core.ranking.layout }
 
 simd fn ExtremesWithHoles.winner(self, extreme: Extreme, start: Size, end: Size) -> Size? {
   require start <= end <= @size()
+  claim never panics
+  claim (result is none) == every position in start..end { not @has(position) }
+  claim if result is some(found) { start <= found < end and @has(found) }
+  claim if result is some(found) and @is_sound() { @is_best(extreme, found, start, end) }
 
+  proof holes.numbering_is_right(@holes())
+  proof core_agrees(self)
   (low, high) = (@holes().ordinal(start), @holes().ordinal(end))
   if low < high { @holes().positions[@core.winner(extreme, low, high)] } else { none }
 }
@@ -161,14 +261,38 @@ simd fn ExtremesWithHoles.nearest_better(
   side: Side,
 ) -> Size? {
   require position < @size()
+  claim never panics
+  claim if result is some(found) {
+    @exceeds(extreme, found, position)
+      and if side is :left { found < position } else { found > position }
+  }
 
+  claim if @is_sound() {
+    match side {
+      :left => @none_exceeds(extreme, (result else -1) + 1, position, position)
+      :right => @none_exceeds(extreme, position + 1, result else @size(), position)
+    }
+  }
+
+  proof holes.numbering_is_right(@holes())
+  proof core_agrees(self)
   if @is_missing(position) { return none }
   @holes().positions[try @core.nearest_better(extreme, @holes().ordinal(position), side)]
 }
 
 simd fn ExtremesWithHoles.span(self, extreme: Extreme, position: Size) -> Span {
   require position < @size()
+  claim never panics
+  claim if @has(position) {
+    result.start <= position < result.end <= @size()
+  } else {
+    result.start == position == result.end
+  }
 
+  claim if @has(position) and @is_sound() { @is_widest(extreme, position, result) }
+
+  proof holes.numbering_is_right(@holes())
+  proof core_agrees(self)
   if @is_missing(position) { return Span { start: position, end: position } }
 
   // It takes in the holes at each end, up to the present items that stopped it.
@@ -187,7 +311,15 @@ fn ExtremesWithHoles.listing(
   end: Size,
 ) -> ListingWithHoles<T> {
   require start <= end <= @size()
+  claim every position: Int {
+    result.pending(position) == Int(start <= position < end and @has(position))
+  }
 
+  claim result.is_valid() and identical(result.array(), self) and result.ordinals.extreme == extreme
+  claim if @is_sound() { result.is_sound() }
+
+  proof holes.numbering_is_right(@holes())
+  proof core_agrees(self)
   (low, high) = (@holes().ordinal(start), @holes().ordinal(end))
   ListingWithHoles { ordinals: @core.listing(extreme, low, high) }
 }

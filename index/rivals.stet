@@ -219,6 +219,13 @@ simd fn Winners.first_match_from(
 
   leaders = @leaders[Int(extreme)]
   proof if is_exact { leaders_guide(self, extreme, matches) }
+  prove if is_exact {
+    every block in 0..@blocks.size {
+      is_hit(other => matches(leaders.position(other)), block)
+        == is_hit(matches, leaders.leader(block))
+    }
+  }
+
   block = try search.first_match(
     start_block,
     @blocks.size,

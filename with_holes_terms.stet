@@ -1,0 +1,105 @@
+// The terms that the claims about an array with holes are written in. They speak of the positions
+// that the user gave, and call none of the code that answers a query. None is compiled.
+part of range_extremes
+
+// Whether a position is in the array, and its item is present.
+pub spec fn ExtremesWithHoles.has(self, position: Int) -> Bool { @holes().has(position) }
+
+// Whether the answers can be relied on. The comparison has to be a proper one for the present
+// items: it returns for any two of them, and is a strict weak order.
+pub spec fn ExtremesWithHoles.is_sound(self) -> Bool {
+  comparison = @core.ranking.comparison
+  every a, first in @items() {
+    every b, second in @items() {
+      if @has(a) and @has(b) {
+        comparison.is_less(first, second) returns _
+          and (not comparison.says_less(first, second)
+            or not comparison.says_less(second, first) and every c, third in @items() {
+              not @has(c)
+                or comparison.says_less(first, third)
+                or comparison.says_less(third, second)
+            })
+      }
+    }
+  }
+}
+
+// Whether the items at a and b are both present, and the first is strictly smaller, or for :max,
+// strictly larger.
+spec fn ExtremesWithHoles.exceeds(self, extreme: Extreme, a: Int, b: Int) -> Bool {
+  @has(a) and @has(b) and match extreme {
+    :min => @core.ranking.comparison.is_less(@items()[a], @items()[b])
+    :max => @core.ranking.comparison.is_less(@items()[b], @items()[a])
+  }
+}
+
+// Whether a has the better of two present items, or is tied with b and on the side that wins ties.
+spec fn ExtremesWithHoles.outranks(self, extreme: Extreme, a: Int, b: Int) -> Bool {
+  is_favored = match @core.ranking.ties {
+    :leftmost => a < b
+    :rightmost => a > b
+  }
+
+  @exceeds(extreme, a, b) or is_favored and not @exceeds(extreme, b, a)
+}
+
+// Whether a full scan of the present items in start..end would find this position.
+spec fn ExtremesWithHoles.is_best(
+  self,
+  extreme: Extreme,
+  position: Int,
+  start: Int,
+  end: Int,
+) -> Bool {
+  start <= position < end and @has(position) and every other in start..end {
+    other == position or not @has(other) or @outranks(extreme, position, other)
+  }
+}
+
+// Whether no present item in start..end is strictly better than the one at `position`.
+spec fn ExtremesWithHoles.none_exceeds(
+  self,
+  extreme: Extreme,
+  start: Int,
+  end: Int,
+  position: Int,
+) -> Bool {
+  every other in start..end { not @exceeds(extreme, other, position) }
+}
+
+// Whether a position is the best of a span, and of no range that reaches outside that span.
+spec fn ExtremesWithHoles.is_widest(self, extreme: Extreme, position: Int, span: Span) -> Bool {
+  @is_best(extreme, position, span.start, span.end)
+    and (span.start == 0 or @stops(extreme, span.start - 1, position))
+    and (span.end == @size() or @stops(extreme, span.end, position))
+}
+
+// Whether a rival is present, and the item at `position` doesn't win against it.
+spec fn ExtremesWithHoles.stops(self, extreme: Extreme, rival: Int, position: Int) -> Bool {
+  @has(rival) and not @outranks(extreme, position, rival)
+}
+
+// These three are as for a Listing.
+pub spec fn ListingWithHoles.is_valid(self) -> Bool { @ordinals.is_valid() }
+
+pub spec fn ListingWithHoles.is_sound(self) -> Bool { @ordinals.is_sound() }
+
+pub spec fn ListingWithHoles.pending(self, position: Int) -> Int {
+  if @holes().has(position) { @ordinals.pending(@holes().before(position)) } else { 0 }
+}
+
+spec fn ListingWithHoles.array(self) -> ExtremesWithHoles<T> {
+  ExtremesWithHoles { core: @ordinals.array }
+}
+
+// Whether an item is one of those that are present. Without holes, there's nothing to rule out.
+spec fn Ranking.is_present(self, item: T) -> Bool {
+  not L.has_holes or any position in 0..@size() { identical(@item(position), item) }
+}
+
+// A comparison that's proper for the present items is proper for the core, which has only those.
+proof fn core_agrees<T: Owned>(array: ExtremesWithHoles<T>) {
+  claim if array.is_sound() { array.core.is_sound() }
+
+  holes.numbering_is_right(array.holes())
+}
