@@ -222,7 +222,7 @@ fn Core.new(take ranking: Ranking<T, L>) -> Core<T, L> {
   claim identical(result.ranking, old ranking)
 
   // If only the type's claim called this, it would have to be proved for layouts that don't exist.
-  winners = ranking.finished_index() else panic("building has returned")
+  winners = ranking.finished_index() else never
   Core { ranking, winners }
 }
 
