@@ -2,9 +2,11 @@
 // that are worked out in one pass. test/programs.sh runs it, with and without optimizing.
 import random
 import me/range_extremes { RangeExtremes, Span, Ties }
+import ./holes
 
 fn main() {
   check(wandering(2_200_003), :leftmost)
+  holes.check_outage()
 
   var rng = random.new(2)
   for ties in Ties.all {
@@ -12,6 +14,7 @@ fn main() {
     check(List.filled_by(150_001, _ => rng.below(10_000)), ties)
     check(List.filled_by(150_001, position => (position - 50_000).abs() / 10_000), ties)
     for fault in Fault.all { check_faulty_listing(fault, ties) }
+    holes.check_series(ties)
   }
 }
 
