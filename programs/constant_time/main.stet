@@ -1,11 +1,12 @@
-// Checks that a minimum or a maximum takes no longer on a long range than on a short one.
+// Checks that a minimum or a maximum takes no longer on a long range than on a short one, with and
+// without holes, and that a count of the present items doesn't either.
 // test/constant_time.sh runs it in an optimized build.
 //
 // No time is held to a fixed limit, so a slow machine passes. Short and long ranges take turns in
 // batches that are far briefer than a scheduler's time slice, and only the quickest batch of each
 // counts, so a busy machine passes too.
 import random
-import me/range_extremes { RangeExtremes, Ties }
+import me/range_extremes { ExtremesWithHoles, RangeExtremes, Ties }
 
 const size = 4_000_000
 const short_length = 10_000
@@ -20,25 +21,77 @@ const calls_in_batch = 1000
 // A batch repeats a few ranges, which stay in the cache. Waits for memory would hide extra work.
 const ranges_in_batch = 100
 
-type Call = min_position | max_position
-
 // The index takes a shortcut unless a better item lies just outside the range. Random items nearly
 // always allow that, and sorted ones hardly ever. In a valley or on a peak, the two ends compete.
 type Shape = rising | falling | equal | random | valley | peak
+
+// One item in ten is missing, or all but a few thousand in the middle are, or every one is.
+type Holes = single_holes | two_outages | nothing_present
+
+const missing = Int.min_value()
 
 fn main() -> u8 {
   var status: u8 = 0
   for shape in Shape.all {
     for ties in Ties.all {
-      array = RangeExtremes.of(items_of(shape), ties)
-      check_answers(array, shape, ties)
-      for call in Call.all {
-        if not takes_constant_time(array, call, shape, ties) { status = 1 }
+      if not time_whole(shape, ties) { status = 1 }
+      for holes in Holes.all {
+        if not time_with_holes(shape, holes, ties) { status = 1 }
       }
     }
   }
 
   status
+}
+
+fn time_whole(shape: Shape, ties: Ties) -> Bool {
+  array = RangeExtremes.of(items_of(shape), ties)
+  check_answers(array, shape, ties)
+  (subject, is_centered) = (about(shape, ties), shape is :valley | :peak)
+  [
+    takes_constant_time("min_position {subject}", is_centered, (start, end) => {
+      array.min_position(start, end) else panic("the range isn't empty")
+    }),
+    takes_constant_time("max_position {subject}", is_centered, (start, end) => {
+      array.max_position(start, end) else panic("the range isn't empty")
+    }),
+  ].all(is_constant => is_constant)
+}
+
+fn time_with_holes(shape: Shape, holes: Holes, ties: Ties) -> Bool {
+  var items = items_of(shape), rng = random.new(3)
+  for position, edit item in items {
+    is_missing = match holes {
+      :single_holes => rng.below(10) == 0
+      :two_outages => (position - size / 2).abs() > short_length / 4
+      :nothing_present => true
+    }
+
+    if is_missing { item = missing }
+  }
+
+  array = ExtremesWithHoles.of(items, item => item == missing, ties)
+  subject = "of {shape.name} items with {holes.name}, ties to the {ties.name}"
+
+  // Between two outages, both lengths have the same present items, so only the holes differ.
+  is_centered = shape is :valley | :peak or holes is :two_outages
+  [
+    takes_constant_time(
+      "min_position {subject}",
+      is_centered,
+      (start, end) => array.min_position(start, end) else -1,
+    ),
+    takes_constant_time(
+      "max_position {subject}",
+      is_centered,
+      (start, end) => array.max_position(start, end) else -1,
+    ),
+    takes_constant_time(
+      "present_count {subject}",
+      is_centered,
+      (start, end) => array.present_count(start, end),
+    ),
+  ].all(is_constant => is_constant)
 }
 
 fn items_of(shape: Shape) -> List<Int> {
@@ -71,12 +124,12 @@ fn check_answers(array: RangeExtremes<Int>, shape: Shape, ties: Ties) {
 fn about(shape: Shape, ties: Ties) -> Text { "of {shape.name} items, ties to the {ties.name}" }
 
 // Prints a line with the verdict and both times.
-fn takes_constant_time(array: RangeExtremes<Int>, call: Call, shape: Shape, ties: Ties) -> Bool {
-  (short, long) = (Batch(shape, short_length), Batch(shape, long_length))
+fn takes_constant_time(name: Str, is_centered: Bool, call: fn(Int, Int) -> Int) -> Bool {
+  (short, long) = (Batch(is_centered, short_length), Batch(is_centered, long_length))
   var short_time = 1h, long_time = 1h, checksum = 0
   for _ in 0..rounds {
-    short_time = min(short_time, short.time(array, call, edit checksum))
-    long_time = min(long_time, long.time(array, call, edit checksum))
+    short_time = min(short_time, short.time(call, edit checksum))
+    long_time = min(long_time, long.time(call, edit checksum))
   }
 
   is_constant = long_time < short_time * allowed_ratio
@@ -84,35 +137,30 @@ fn takes_constant_time(array: RangeExtremes<Int>, call: Call, shape: Shape, ties
   times = "{short.describe(short_time)}, {long.describe(long_time)}"
 
   // The checksum is printed so that the compiler can't drop the calls.
-  Console.print("{verdict}: {call.name} {about(shape, ties)}: {times} (checksum {checksum})")
+  Console.print("{verdict}: {name}: {times} (checksum {checksum})")
   is_constant
 }
 
 // The ranges for one run of calls, which all have the same length.
 type Batch { starts: List<Int>, length: Size }
 
-fn Batch.new(shape: Shape, length: Size) -> Batch {
+fn Batch.new(is_centered: Bool, length: Size) -> Batch {
   var rng = random.new(2)
-  starts = List.filled_by(ranges_in_batch, _ => match shape {
+  starts = List.filled_by(ranges_in_batch, _ => {
     // These are within a block or so of being centered, so that neither end is far ahead.
-    :valley | :peak => (size - length) / 2 - 50 + rng.below(100)
-    else => rng.below(size - length + 1)
+    if is_centered {
+      (size - length) / 2 - 50 + rng.below(100)
+    } else {
+      rng.below(size - length + 1)
+    }
   })
 
   Batch { starts: List.filled_by(calls_in_batch, at => starts[at % starts.size]), length }
 }
 
-fn Batch.time(self, array: RangeExtremes<Int>, call: Call, edit checksum: Int) -> Duration {
+fn Batch.time(self, call: fn(Int, Int) -> Int, edit checksum: Int) -> Duration {
   started = Clock.monotonic()
-  for start in @starts {
-    found = match call {
-      :min_position => array.min_position(start, start + @length)
-      :max_position => array.max_position(start, start + @length)
-    }
-
-    checksum +%= found else panic("the range isn't empty")
-  }
-
+  for start in @starts { checksum +%= call(start, start + @length) }
   Clock.monotonic() - started
 }
 
