@@ -34,6 +34,7 @@ Every answer is a position in `items()`. A range includes its start and not its 
 | `RangeExtremes.of(items, ties)` | An array of items that `<` can compare. As in `sort`, an item that is or contains a NaN is larger than all others. `ties` is `:leftmost`, which is the default, or `:rightmost`. | n |
 | `RangeExtremes(items, is_less, ties)` | The same, with your own comparison. That's a named function, written with `<` and not `<=`, as for a sort. | n |
 | `items()`, `size()` | The items as they were given, and their number | 1 |
+| `is_missing(position)`, `present_count(start, end)` | Whether an item is missing, and how many of a range's aren't. Only an array with holes has missing items. | 1 |
 | `min_position(start, end)`, `max_position(start, end)` | Where the range's smallest or largest item is, or none if the range is empty | 1 |
 | `previous_smaller(position)`, `next_smaller(position)`, `previous_larger(position)`, `next_larger(position)` | The nearest strictly smaller or larger item on that side, or none | log of the distance |
 | `span_as_min(position)`, `span_as_max(position)` | The widest range whose `min_position` or `max_position` is this position. It stops at an equal item that wins the tie. | log of its length |
@@ -44,6 +45,45 @@ Each block of 64 items has eight bit masks, which describe the order within it a
 A listing that has yielded 1/128 of its range, and at least 512 positions, works out the rest in sorted batches. The one call that starts a batch passes over the whole range, so the cost in the table is for all k together, and not for each call. Building a large array, and making a large batch, use all the cores that are idle.
 
 With a million random Ints on four cores, building took about 10 ms, a minimum 12 to 60 ns, a nearest smaller item 10 to 20 ns, a range's ten smallest about 1 µs, and listing them all about 110 ns each. programs/bench/main.stet measures your own machine: in that copy, build it with `stet build bench/main.stet -o tmp/bench`, and run `tmp/bench 1000000`. bench/load.stet is the mixed load that the package was tuned on.
+
+## Missing items
+A `RangeExtremes` ranks every item. If some are missing, build an `ExtremesWithHoles`, which leaves them out of every answer. They stay in `items()`, so the positions are the ones that you gave.
+
+```stet
+import me/range_extremes { ExtremesWithHoles, Span }
+
+test "a sensor that drops out" {
+  nan = 0.0 / 0.0
+  //                                            0    1    2    3    4    5    6
+  degrees = ExtremesWithHoles<F64>.skipping_nans([nan, 5.0, nan, nan, 2.0, 8.0, nan])
+  expect degrees.max_position(0, 7) == 5 and degrees.max_position(2, 4) is none
+  expect degrees.is_missing(3) and degrees.present_count(0, 7) == 3
+  expect degrees.next_smaller(1) == 4
+  expect degrees.span_as_min(1) == Span { start: 0, end: 4 }
+  expect degrees.largest_first(0, 7).list() == [5, 1, 4]
+}
+
+test "a test of your own" {
+  levels = ExtremesWithHoles<Int>.of([12, -9999, 7], level => level == -9999)
+  expect levels.min_position(0, 3) == 2
+}
+```
+
+| To build one | An item is missing if |
+|-|-|
+| `ExtremesWithHoles.skipping_nans(items, ties)` | It is or contains a NaN. |
+| `ExtremesWithHoles.of(items, is_missing, ties)` | Your test says so. That may be a closure. It's asked once about each item, while the array is built. The order is that of `RangeExtremes.of`. |
+| `ExtremesWithHoles(items, is_missing, is_less, ties)` | The same, for any type of item, with your own comparison. That's never given a missing item, so it may panic on one. |
+
+It has all the other calls of the first table, with the same bounds on their time, however the holes lie:
+- A minimum or maximum is the best present item, or none if the range has no present item.
+- A search for a nearest item steps over missing ones. From a missing item, it gives none.
+- A span runs across missing items, up to a present one that wins, or to the array's end. A missing item's is the empty range at its position.
+- A listing, which is a `ListingWithHoles`, has each present position once. It doesn't pay for the others, and the 1/128 above is of the present ones.
+
+**Memory.** The index is built over the present items alone, and the array keeps a list of their positions, a bit for each item, and a count for each 64. That's about 9.4 bytes for each present item, and a quarter of a byte for each item, present or not. The items aren't copied.
+
+It's a type of its own, so a function that takes a `RangeExtremes` can rely on every item being there, and can't be given an array with holes.
 
 ## What's proved
 If the comparison is a proper one, which returns for any two of the items and is a strict weak order:
@@ -60,11 +100,17 @@ Whatever the comparison says, as long as it returns:
 
 For Int and F64, `of` makes a proper comparison, NaNs included. A plain `<` on floats is proved not to be one.
 
-terms.stet defines the claims' words, and proved.stet has the claims about several calls.
+For an array with holes, all of that holds of the present items, at the positions that you gave them, and the comparison only has to be proper for those. The exception is when a listing makes its first batch, which isn't claimed for one. Also, whatever the comparison says:
+- An item is missing exactly when your test said so, or for `skipping_nans`, when it isn't equal to itself. `present_count` is exact, and neither it nor `is_missing` makes a comparison.
+- No minimum, maximum, nearest item or listed position is missing. A minimum or maximum is none exactly when its range has no present item. From a missing item, a search finds none, and the span is empty.
+- Your comparison is given only present items. That's proved of the two functions that call it, and the compiler checks that no other does.
+
+terms.stet and with_holes_terms.stet define the claims' words, and proved.stet has the claims about several calls.
 
 ### Where the proofs stop
-- They're checked for Int items with any comparison, and for a record of a Text and an Int with any comparison of that Int. For F64, they cover `of`, the minimum and the maximum. Other types run the same code, and are proved in the programs that rely on them.
+- They're checked for Int items with any comparison, and for a record of a Text and an Int with any comparison of that Int. For F64, they cover `of`, the minimum and the maximum. With holes, they're checked for Int items with any comparison, and for F64 they cover `skipping_nans` and the maximum. Other types run the same code, and are proved in the programs that rely on them.
 - The three comparisons are counted as calls of `Comparison.is_less`. That one line of comparison.stet is the only way to reach your function.
+- They take your test for missing items to be one that changes nothing and uses no ports.
 - They assume that std works as it says, such as that its sort only compares the items that it's given, and that a parallel loop has a plain one's result.
 
 ## Proving a program that imports it
@@ -76,6 +122,7 @@ Your claims can also rely on those of any call above, and Stet then proves those
 - If your comparison is of Texts, write `prove is_strict_weak_order(items, (a, b) => is_less(a, b))` before you build the array, as importers/by_text.stet does.
 - If it may panic, as arithmetic does when it overflows, the array is sound where you can show that it doesn't for these items. A `require` on them will do, as in importers/overflowing.stet.
 - `next` claims what it yields if `listing.is_valid()`. A new listing is valid, and `next` keeps it so. Write `invariant listing.is_valid()` in a loop over one, as `listed` does in proved.stet.
+- An array with holes has the same terms. `array.has(position)` says that a position is inside it and its item is present, and is for claims only. importers/with_holes.stet relies on a minimum, and every_claim_with_holes.stet on each kind of call, with a comparison that panics on a missing item.
 
 These are first proofs on four cores, after `stet add`, which takes about 25 seconds. Later ones come from the cache.
 
@@ -90,10 +137,12 @@ These are first proofs on four cores, after `stet add`, which takes about 25 sec
 **A program that says `must not panic` can't be released with this package.** Don't wait for its proof: even for one minimum of seven Ints, the release is refused after about 15 minutes, for unproved guards inside the package. Write `must only panic explicitly` instead, as importers/no_hidden_panics.stet does. That takes under a minute, and so does `claim never panics` on a function that asks for a minimum.
 
 ## What's only tested
-- A minimum or a maximum takes constant time. test/constant_time.sh times both calls in an optimized build, on 4,000,000 Ints in six orders (rising, falling, equal, random, a valley and a peak), with ties to each side. It fails if ranges of 2,000,000 take three times as long as ranges of 10,000, and names the call, the items and the side. Slighter growth, such as a logarithm's, can pass. The two lengths take turns in short batches, and only the quickest batch of each counts, so a slow or busy machine doesn't fail it. slow/busy.sh runs it ten times with every core busy, and slow/walks.sh checks that it catches a walk over the blocks in each of six copies of the package.
+- A minimum or a maximum takes constant time. test/constant_time.sh times both calls in an optimized build, on 4,000,000 Ints in six orders (rising, falling, equal, random, a valley and a peak), with ties to each side. It does the same, and times `present_count`, with one item in ten missing, with two outages of about two million, and with every item missing. It fails if ranges of 2,000,000 take three times as long as ranges of 10,000, and names the call, the items and the side. Slighter growth, such as a logarithm's, can pass. The two lengths take turns in short batches, and only the quickest batch of each counts, so a slow or busy machine doesn't fail it. slow/busy.sh runs it ten times with every core busy, and slow/walks.sh checks that it catches a walk over the blocks in each of six copies of the package.
+- Holes don't slow the other calls. programs/large makes a million of each kind of call across an outage of almost 4,000,000 items, and fails if any million takes 20 seconds.
+- The test for missing items is asked once about each.
 - The other costs. Tests count the comparisons of building, of a search and of listing part of a long range, and the pieces and the batch that a listing keeps. Their times are only measured.
 - A range or a position outside the array is refused. That's checked on every call.
 
-The tests also compare every call with a plain scan or sort, mostly on Ints, and minimums and maximums on records, Text and tuples too. programs/large checks each kind of call on over two million items, and listings of 150,000 under faulty comparisons. test/programs.sh runs that, and test/optimized.sh runs it with the vector code.
+The tests also compare every call with a plain scan or sort, mostly on Ints, and minimums and maximums on records, Text and tuples too. With holes, they compare every call with a scan or sort of the present items, under a comparison that panics on a missing one. programs/large checks each kind of call on over two million items, and listings of 150,000 under faulty comparisons. test/programs.sh runs that, and test/optimized.sh runs it with the vector code.
 
 Scripts in test/ and slow/ prove the programs in importers/, each as a project of its own.
