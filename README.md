@@ -103,7 +103,7 @@ For Int and F64, `of` makes a proper comparison, NaNs included. A plain `<` on f
 For an array with holes, all of that holds of the present items, at the positions that you gave them, and the comparison only has to be proper for those. The exception is when a listing makes its first batch, which isn't claimed for one. Also, whatever the comparison says:
 - An item is missing exactly when your test said so, or for `skipping_nans`, when it isn't equal to itself. `present_count` is exact, and neither it nor `is_missing` makes a comparison.
 - No minimum, maximum, nearest item or listed position is missing. A minimum or maximum is none exactly when its range has no present item. From a missing item, a search finds none, and the span is empty.
-- Your comparison is given only present items. That's proved of the two functions that call it, and the compiler checks that no other does.
+- Your comparison is given only present items. That's proved of the three functions that call it, and the compiler checks that no other does.
 
 terms.stet and with_holes_terms.stet define the claims' words, and proved.stet has the claims about several calls.
 

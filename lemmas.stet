@@ -13,11 +13,14 @@ spec fn Ranking.order(self) -> Order {
   claim result.size() == @size() and result.is_square()
   claim every a in 0..@size() {
     every b in 0..@size() {
-      result.is_less(a, b) == @comparison.says_less(@item(@slot(a)), @item(@slot(b)))
+      result.is_less(a, b) == @comparison.says_less(
+        @items[@layout.position(@slot(a))],
+        @items[@layout.position(@slot(b))],
+      )
     }
   }
 
-  slots = range_list(0, @size()).map(position => @item(@slot(position)))
+  slots = range_list(0, @size()).map(position => @items[@layout.position(@slot(position))])
   Order { answers: slots.map(a => slots.map(b => @comparison.says_less(a, b))) }
 }
 

@@ -235,13 +235,7 @@ inline fn Listing.add(edit self, start: Size, end: Size, candidates: [Size; 3]) 
     pieces_are_ordered(@array, @extreme, @pieces.items() + [piece])
   }
 
-  // This shows that the heap's comparisons can't panic.
-  prove if is_valid {
-    winner < @array.ranking.size()
-      and every other in @pieces.items() { other.winner < @array.ranking.size() }
-  }
-
-  // This is for an array with holes, where finding an item is a lookup that has to return.
-  proof if L.has_holes { comparisons_return(@array, @extreme) }
+  // This is for an importer whose comparison may panic, and for the lookups among holes.
+  proof comparisons_return(@array, @extreme)
   @pieces.push(piece, (a, b) => @array.beats(@extreme, a.winner, b.winner))
 }

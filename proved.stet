@@ -229,9 +229,10 @@ fn listed_with_holes(array: ExtremesWithHoles<Int>, start: Size, end: Size) -> L
 
 // Nor does building, a query or a listing panic or run forever, however the holes lie.
 pub fn with_holes(items: [Int], missing: [Int], pairs: [(Int, Int)], ties: Ties) {
-  // Each of those two claims that it gives the comparison only present items. A proof can't follow
+  // Each of these claims that it gives the comparison only present items. A proof can't follow
   // that through a parallel loop, so this says that there's no other way to the comparison.
   claim never uses Comparison.is_less except [
+    range_extremes.Ranking.is_better,
     range_extremes.Ranking.is_less,
     range_extremes.Core.unbeaten,
   ]

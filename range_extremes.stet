@@ -307,8 +307,6 @@ fn Ranking.finished_index(self) -> Winners? { @index() }
 
 inline fn Ranking.size(self) -> Size { @layout.count(@items.size) }
 
-inline fn Ranking.item(self, position: Int) -> read T { @items[@layout.position(position)] }
-
 inline fn Ranking.prefetch_item(self, position: Size) {
   @items.prefetch(@layout.position(position))
 }
@@ -336,16 +334,19 @@ inline fn Ranking.prefetch(self, slot: Size) { @prefetch_item(@mirror(slot)) }
 
 // Whether the item at a is strictly nearer to the extreme than the item at b.
 fn Ranking.is_better(self, extreme: Extreme, a: Size, b: Size) -> Bool {
+  claim before Comparison<T>.is_less(_, x, y) { @is_present(x) and @is_present(y) }
+
   match extreme {
-    :min => @is_less(a, b)
-    :max => @is_less(b, a)
+    :min => @comparison.is_less(@items[@layout.position(a)], @items[@layout.position(b)])
+    :max => @comparison.is_less(@items[@layout.position(b)], @items[@layout.position(a)])
   }
 }
 
+// The same for a minimum, in the build's inner loop.
 inline fn Ranking.is_less(self, a: Int, b: Int) -> Bool {
   claim before Comparison<T>.is_less(_, x, y) { @is_present(x) and @is_present(y) }
 
-  @comparison.is_less(@item(a), @item(b))
+  @comparison.is_less(@items[@layout.position(a)], @items[@layout.position(b)])
 }
 
 // Whether position a wins against position b, on whichever side that is. Knowing which of them a

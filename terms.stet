@@ -22,15 +22,23 @@ spec fn Core.is_sound(self) -> Bool {
 spec fn Ranking.orders_present_items(self) -> Bool {
   opaque
   (every a in 0..@size() {
-    every b in 0..@size() { @comparison.is_less(@item(a), @item(b)) returns _ }
+    every b in 0..@size() {
+      @comparison.is_less(@items[@layout.position(a)], @items[@layout.position(b)]) returns _
+    }
   }) and @order().is_strict_weak()
 }
 
 // Whether the item at a is strictly smaller than the item at b, or for :max, strictly larger.
 spec fn Core.exceeds(self, extreme: Extreme, a: Int, b: Int) -> Bool {
   0 <= a < @size() and 0 <= b < @size() and match extreme {
-    :min => @ranking.comparison.is_less(@ranking.item(a), @ranking.item(b))
-    :max => @ranking.comparison.is_less(@ranking.item(b), @ranking.item(a))
+    :min => @ranking.comparison.is_less(
+      @ranking.items[@ranking.layout.position(a)],
+      @ranking.items[@ranking.layout.position(b)],
+    )
+    :max => @ranking.comparison.is_less(
+      @ranking.items[@ranking.layout.position(b)],
+      @ranking.items[@ranking.layout.position(a)],
+    )
   }
 }
 
