@@ -125,6 +125,33 @@ proof fn scores_agree_around<T: Owned, L: Layout>(
   index_is_right(array)
 }
 
+proof fn order_is_the_table<T: Owned, L: Layout>(array: Core<T, L>) {
+  require array.is_sound()
+  claim array.ranking.order().is_of((a, b) => array.ranking.is_less_at(a, b))
+
+  // This is for an importer whose comparison may panic.
+  comparisons_return(array, :min)
+}
+
+// If none of the slots low..high has a better score than a position, no item there exceeds it.
+proof fn no_slot_exceeds<T: Owned, L: Layout>(
+  array: Core<T, L>,
+  extreme: Extreme,
+  low: Int,
+  high: Int,
+  position: Int,
+) {
+  require array.is_sound(), 0 <= position < array.size()
+  require array.ranking.order().none_better(extreme, low, high, array.ranking.slot(position))
+  claim if array.ranking.ties is :rightmost {
+    array.none_exceeds(extreme, low, high, position)
+  } else {
+    array.none_exceeds(extreme, array.size() - high, array.size() - low, position)
+  }
+
+  scores_agree_around(array, extreme, position)
+}
+
 proof fn winner_is_best<T: Owned, L: Layout>(
   array: Core<T, L>,
   extreme: Extreme,

@@ -121,6 +121,11 @@ inline fn Listing.next_of_heap(edit self) -> Size? {
     is_heap(@pieces.items(), (a, b) => @array.beats(@extreme, a.winner, b.winner))
       and every other in before { not @array.precedes(@extreme, other.winner, piece.winner) }
   } by {
+    prove if L.has_holes {
+      every a in before { a.winner < @array.size() }
+    }
+
+    proof if L.has_holes { comparisons_return(@array, @extreme) }
     prove every a in before {
       every b in before { @array.beats(@extreme, a.winner, b.winner) returns _ }
     }
@@ -141,6 +146,16 @@ inline fn Listing.next_of_heap(edit self) -> Size? {
 
   @spent = piece
   @heap_steps -= 1
+
+  // An importer with holes, whose comparison may panic, needs the parts of `follows` one by one.
+  prove if L.has_holes and is_valid { @is_valid() and piece.winner < @array.size() }
+  prove if L.has_holes and is_valid {
+    every position: Int {
+      @pending(position) == (old self).pending(position) - Int(position == piece.winner)
+    }
+  }
+
+  prove if L.has_holes and is_valid and (old self).is_sound() { @is_sound() }
   piece.winner
 }
 

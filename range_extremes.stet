@@ -263,6 +263,7 @@ simd fn Core.nearest_better(self, extreme: Extreme, position: Size, side: Side) 
   // This is for an importer whose comparison may panic.
   proof comparisons_return(self, extreme)
   proof scores_agree_around(self, extreme, position)
+  proof if L.has_holes and @is_sound() { order_is_the_table(self) }
   slot = @ranking.mirror(position)
   found = if (side is :left) == (@ranking.ties is :rightmost) {
     @winners.previous_better(extreme, slot, (a, b) => @ranking.is_less_at(a, b))
@@ -271,6 +272,19 @@ simd fn Core.nearest_better(self, extreme: Extreme, position: Size, side: Side) 
     @winners.next_better(extreme, slot, (a, b) => @ranking.is_less_at(a, b))
   }
 
+  // An importer with holes, whose comparison may panic, can't find these steps by itself.
+  spec is_before = (side is :left) == (@ranking.ties is :rightmost)
+  spec low = if is_before { (found else -1) + 1 } else { slot + 1 }
+  spec high = if is_before { Int(slot) } else { found else @size() }
+  prove if L.has_holes and @is_sound() and is_before {
+    @ranking.order().none_better(extreme, low, high, slot)
+  }
+
+  prove if L.has_holes and @is_sound() and not is_before {
+    @ranking.order().none_better(extreme, low, high, slot)
+  }
+
+  proof if L.has_holes and @is_sound() { no_slot_exceeds(self, extreme, low, high, position) }
   @ranking.mirror(try found)
 }
 
