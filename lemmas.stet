@@ -176,3 +176,13 @@ proof fn pieces_are_ordered<T: Owned, L: Layout>(
   require array.is_sound(), every piece in pieces { piece.winner < array.size() }
   claim is_strict_weak_order(pieces, (a, b) => array.beats(extreme, a.winner, b.winner))
 }
+
+// This is for an importer whose comparison may panic.
+proof fn pieces_return<T: Owned, L: Layout>(array: Core<T, L>, extreme: Extreme, pieces: [Piece]) {
+  require array.is_sound(), every piece in pieces { piece.winner < array.size() }
+  claim every a in pieces {
+    every b in pieces { array.beats(extreme, a.winner, b.winner) returns _ }
+  }
+
+  comparisons_return(array, extreme)
+}

@@ -121,15 +121,7 @@ inline fn Listing.next_of_heap(edit self) -> Size? {
     is_heap(@pieces.items(), (a, b) => @array.beats(@extreme, a.winner, b.winner))
       and every other in before { not @array.precedes(@extreme, other.winner, piece.winner) }
   } by {
-    prove if L.has_holes {
-      every a in before { a.winner < @array.size() }
-    }
-
-    proof if L.has_holes { comparisons_return(@array, @extreme) }
-    prove every a in before {
-      every b in before { @array.beats(@extreme, a.winner, b.winner) returns _ }
-    }
-
+    pieces_return(@array, @extreme, before)
     prove is_minimum(piece, before, (a, b) => @array.beats(@extreme, a.winner, b.winner))
   }
 
