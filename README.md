@@ -114,7 +114,7 @@ terms.stet and with_holes_terms.stet define the claims' words, and proved.stet h
 - They assume that std works as it says, such as that its sort only compares the items that it's given, and that a parallel loop has a plain one's result.
 
 ## Proving a program that imports it
-If your claims have nothing to do with the package, your program proves only that the array holds the index that was built for it. That doesn't depend on your items or your comparison, even one that may panic or never end.
+If your claims have nothing to do with the package, your program proves only that an array holds the index, and the numbering of its present items, that were built for it. That doesn't depend on your items or your comparison, even one that may panic or never end.
 
 Your claims can also rely on those of any call above, and Stet then proves those again for your items and your comparison:
 - What's said above of a query "whatever the comparison says" holds of any array that your function is given.
@@ -124,7 +124,7 @@ Your claims can also rely on those of any call above, and Stet then proves those
 - `next` claims what it yields if `listing.is_valid()`. A new listing is valid, and `next` keeps it so. Write `invariant listing.is_valid()` in a loop over one, as `listed` does in proved.stet.
 - An array with holes has the same terms. `array.has(position)` says that a position is inside it and its item is present, and is for claims only. importers/with_holes.stet relies on a minimum, and every_claim_with_holes.stet on each kind of call, with a comparison that panics on a missing item.
 
-These are first proofs on four cores, after `stet add`, which takes about 25 seconds. Later ones come from the cache.
+These are first proofs on four cores, after `stet add`, which takes about 40 seconds. Later ones come from the cache.
 
 | Your claims rely on | The first proof takes |
 |-|-|
@@ -132,7 +132,7 @@ These are first proofs on four cores, after `stet add`, which takes about 25 sec
 | A minimum or a maximum | 15 to 30 seconds |
 | A nearest item, a span or a listing | Several minutes, and it may need `--thorough`, as a release has |
 
-`stet prove deps` proves all of the package's claims, which takes about 12 minutes in this folder. A release doesn't need it. importers/ has small programs of each kind, and every_claim.stet relies on every call.
+`stet prove deps` proves all of the package's claims, which takes about 20 minutes in this folder. A release doesn't need it. importers/ has small programs of each kind, and every_claim.stet relies on every call.
 
 **A program that says `must not panic` can't be released with this package.** Don't wait for its proof: even for one minimum of seven Ints, the release is refused after about 15 minutes, for unproved guards inside the package. Write `must only panic explicitly` instead, as importers/no_hidden_panics.stet does. That takes under a minute, and so does `claim never panics` on a function that asks for a minimum.
 
