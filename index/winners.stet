@@ -171,6 +171,20 @@ simd fn Winners.best_candidate(
   best
 }
 
+// Like `winner`, for a range that starts at the first position or ends at the last. It makes at
+// most one comparison. The block at that end is whole, so its candidate is the middle's or beats
+// it.
+pub inline fn Winners.winner_at_edge(
+  self,
+  extreme: Extreme,
+  first: Size,
+  last: Size,
+  is_less: fn(Size, Size) -> Bool,
+) -> Size {
+  [early, _, late] = @candidates(extreme, first, last)
+  if early == late { early } else { @better(extreme, early, late, is_less) }
+}
+
 // Returns the better of two candidates, which between them beat all that's in between. If they're
 // close, as they always are in sorted items, the masks spare a wait for the items.
 inline fn Winners.better(

@@ -42,6 +42,26 @@ test "so do ranges that cross from one chunk of the build to the next" {
   }
 }
 
+// A slope makes the block at one end beat the middle. The largest size needs the table of groups.
+test "a range that reaches an end of the array takes at most one comparison" {
+  noise = random_items(each(1, 64, 65, 129, 256, 330, 8500), 2)
+  slope = each(-1, 0, 1)
+  items = List.filled_by(noise.size, at => noise[at] + slope * at)
+  winners = Winners(items.size, (a, b) => items[a] < items[b], _ => {})
+  extreme = each(Extreme.all)
+  for at in 0..items.size {
+    for (first, last) in [(0, at), (at, items.size - 1)] {
+      var comparisons = 0
+      found = winners.winner_at_edge(extreme, first, last, (a, b) => {
+        tally(edit comparisons, items[a] < items[b])
+      })
+
+      expect found == winners.winner(extreme, first, last, (a, b) => items[a] < items[b])
+      expect comparisons <= 1
+    }
+  }
+}
+
 // Only the item at the far end is lower. Those on the way are level with the first, or above it.
 test "the nearest better item takes at most eight comparisons for each doubling" {
   distance = each(1, 2, 31, 64, 127, 128, 129, 255, 1000, 8190, 8191, 19_999)
