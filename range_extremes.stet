@@ -129,6 +129,22 @@ pub fn RangeExtremes.max_position(self, start: Int, end: Int) -> Size? {
   if start < end { @core.winner(:max, start, end) } else { none }
 }
 
+// Like min_position, for the `length` positions from `start`, where position 0 follows the last. A
+// start at the array's size stands for 0. Ties follow the range's own order, so the leftmost is the
+// first that's met from the start. It too makes at most three comparisons.
+pub fn RangeExtremes.wrapped_min_position(self, start: Int, length: Int) -> Size? {
+  require 0 <= start <= @size(), 0 <= length <= @size()
+
+  if length > 0 { @core.wrapped_winner(:min, start, length) } else { none }
+}
+
+// Like wrapped_min_position, for the largest item.
+pub fn RangeExtremes.wrapped_max_position(self, start: Int, length: Int) -> Size? {
+  require 0 <= start <= @size(), 0 <= length <= @size()
+
+  if length > 0 { @core.wrapped_winner(:max, start, length) } else { none }
+}
+
 // Returns the nearest position on the left whose item is strictly smaller, or none if there isn't
 // one. This and the next three take time logarithmic in the distance that they search.
 pub fn RangeExtremes.previous_smaller(self, position: Int) -> Size? {
@@ -241,6 +257,33 @@ simd fn Core.winner(self, extreme: Extreme, start: Size, end: Size) -> Size {
   proof if @is_sound() {
     winner_is_best(self, extreme, @ranking.slot(found), start, end)
   }
+
+  @ranking.mirror(found)
+}
+
+simd fn Core.wrapped_winner(self, extreme: Extreme, start: Size, length: Size) -> Size {
+  require start <= @size(), 0 < length <= @size()
+
+  if start == @size() { return @winner(extreme, 0, length) }
+  if start + length <= @size() { return @winner(extreme, start, start + length) }
+
+  // Each part takes at most one comparison, which leaves one to choose between them.
+  first = @winner_at_edge(extreme, start, @size())
+  second = @winner_at_edge(extreme, 0, start + length - @size())
+  match @ranking.ties {
+    :leftmost => if @ranking.is_better(extreme, second, first) { second } else { first }
+    :rightmost => if @ranking.is_better(extreme, first, second) { first } else { second }
+  }
+}
+
+// Like `winner`, with at most one comparison, for a range that reaches an end of the array.
+simd fn Core.winner_at_edge(self, extreme: Extreme, start: Size, end: Size) -> Size {
+  require start < end <= @size(), start == 0 or end == @size()
+
+  slots = @ranking.mirror_range(start, end)
+  found = @winners.winner_at_edge(extreme, slots.start, slots.end - 1, (a, b) => {
+    @ranking.is_less_at(a, b)
+  })
 
   @ranking.mirror(found)
 }

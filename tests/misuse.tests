@@ -31,6 +31,20 @@ test "a position is refused exactly when it's outside the array" {
   expect panics(() => array.is_missing(position)) == is_outside
 }
 
+test "a wrapped range is refused exactly when its start or its length is outside 0 to the size" {
+  array = RangeExtremes<Int>.of([4, 1, 9, 6, 9, 3, 1, 7])
+  start = each(Int.min_value(), -1, 0, 8, 9, Int.max_value())
+  length = each(Int.min_value(), -1, 0, 8, 9, Int.max_value())
+  is_bad = not (start is 0 | 8 and length is 0 | 8)
+  expect panics(() => array.wrapped_min_position(start, length) is none) == is_bad
+  expect panics(() => array.wrapped_max_position(start, length) is none) == is_bad
+}
+
+test "an ordinary range doesn't wrap" {
+  array = RangeExtremes<Int>.of([4, 1, 9, 6, 9, 3, 1, 7])
+  expect panics(() => array.min_position(6, 2) is none)
+}
+
 // Either the first and last items are missing, or they all are.
 fn with_holes() -> ExtremesWithHoles<Int> {
   ExtremesWithHoles<Int>.of([-1, each(3, -1), -1], item => item < 0)

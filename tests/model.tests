@@ -107,3 +107,14 @@ pub fn scan_present(items: [Int], start: Int, end: Int, ties: Ties, key: fn(Int)
   best = try items[start..end].filter(item => item != hole).min_by(key)
   scan_for(best, items, start, end, ties)
 }
+
+// The positions of a wrapped range, in the order that they're met.
+pub fn going_round(size: Int, start: Int, length: Int) -> List<Int> {
+  List.filled_by(length, step => (start + step) % size)
+}
+
+// The first or last of those whose item is present, and has the lowest key there.
+pub fn scan_round(items: [Int], start: Int, length: Int, ties: Ties, key: fn(Int) -> Int) -> Int? {
+  positions = going_round(items.size, start, length)
+  positions[try scan_present(positions.map(at => items[at]), 0, length, ties, key)]
+}
