@@ -101,6 +101,20 @@ pub fn ExtremesWithHoles.max_position(self, start: Int, end: Int) -> Size? {
   @winner(:max, start, end)
 }
 
+// Like min_position, for a range that may wrap, as in RangeExtremes.wrapped_min_position.
+pub fn ExtremesWithHoles.wrapped_min_position(self, start: Int, length: Int) -> Size? {
+  require 0 <= start <= @size(), 0 <= length <= @size()
+
+  @wrapped_winner(:min, start, length)
+}
+
+// Like wrapped_min_position, for the largest present item.
+pub fn ExtremesWithHoles.wrapped_max_position(self, start: Int, length: Int) -> Size? {
+  require 0 <= start <= @size(), 0 <= length <= @size()
+
+  @wrapped_winner(:max, start, length)
+}
+
 // Returns the nearest position on the left whose item is present and strictly smaller. From a
 // missing item, this and the next three return none.
 pub fn ExtremesWithHoles.previous_smaller(self, position: Int) -> Size? {
@@ -252,6 +266,21 @@ simd fn ExtremesWithHoles.winner(self, extreme: Extreme, start: Size, end: Size)
   proof core_agrees(self)
   (low, high) = (@holes().ordinal(start), @holes().ordinal(end))
   if low < high { @holes().positions[@core.winner(extreme, low, high)] } else { none }
+}
+
+fn ExtremesWithHoles.wrapped_winner(self, extreme: Extreme, start: Size, length: Size) -> Size? {
+  require start <= @size(), length <= @size()
+
+  if start + length <= @size() { return @winner(extreme, start, start + length) }
+
+  // The range's present items are a wrapped range of the core.
+  (low, high) = (@holes().ordinal(start), @holes().ordinal(start + length - @size()))
+  count = @core.size() - low + high
+  if count > 0 {
+    @holes().positions[@core.wrapped_winner(extreme, low, count)]
+  } else {
+    none
+  }
 }
 
 simd fn ExtremesWithHoles.nearest_better(

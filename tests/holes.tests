@@ -1,8 +1,8 @@
 import random
 import range_extremes { ExtremesWithHoles, RangeExtremes, Span, Ties }
 import ./model {
-  Gaps, Shape, erratic, hole, is_lower_reading, is_widest, punched, random_range, sample, scan_left,
-  scan_present, scan_right, sorted_positions,
+  Gaps, Shape, erratic, going_round, hole, is_lower_reading, is_widest, punched, random_range,
+  sample, scan_left, scan_present, scan_right, scan_round, sorted_positions,
 }
 
 const nan = 0.0 / 0.0
@@ -103,6 +103,38 @@ test "so do long ranges" (shape: Shape, gaps: Gaps, size: Length, ties: Ties, se
   }
 }
 
+test "a wrapped range's minimum or maximum is its best present item" {
+  array = ExtremesWithHoles.skipping_nans(readings)
+  expect array.wrapped_min_position(7, 8) == 7 and array.wrapped_max_position(7, 8) == 8
+  expect array.wrapped_min_position(9, 2) is none and array.wrapped_max_position(9, 2) is none
+  expect array.wrapped_min_position(9, 3) == 1 and array.wrapped_max_position(9, 3) == 1
+  expect ExtremesWithHoles.skipping_nans(readings, :rightmost).wrapped_min_position(7, 8) == 4
+}
+
+fn check_wrapped(array: ExtremesWithHoles<Int>, ties: Ties, start: Size, length: Size) {
+  lowest = scan_round(array.items(), start, length, ties, item => item)
+  highest = scan_round(array.items(), start, length, ties, item => -item)
+  expect array.wrapped_min_position(start, length) == lowest
+  expect array.wrapped_max_position(start, length) == highest
+}
+
+test "every wrapped range of a small array agrees with a scan of its present items" {
+  items = punched(sample(each(Shape.few_values, Shape.scattered), each(0, 1, 70)), each(Gaps.all))
+  ties = each(Ties.all)
+  array = freeze(items, ties)
+  for start in 0..=items.size {
+    for length in 0..=items.size { check_wrapped(array, ties, start, length) }
+  }
+}
+
+test "so do long wrapped ranges" (shape: Shape, gaps: Gaps, size: Length, ties: Ties, seed: u64) {
+  array = freeze(punched(sample(shape, size, seed), gaps, seed), ties)
+  var rng = random.new(seed)
+  for _ in 0..10 {
+    check_wrapped(array, ties, rng.below(size + 1), rng.below(size + 1))
+  }
+}
+
 test "a search steps over missing items, and finds nothing from one" {
   array = ExtremesWithHoles.skipping_nans(readings)
   expect array.next_smaller(1) == 4 and array.next_larger(1) == 5
@@ -192,6 +224,8 @@ test "an array that leaves nothing out answers as a RangeExtremes does" (
   for at in 0..items.size {
     expect array.min_position(at, items.size) == whole.min_position(at, items.size)
     expect array.max_position(0, at) == whole.max_position(0, at)
+    expect array.wrapped_min_position(at, items.size) == whole.wrapped_min_position(at, items.size)
+    expect array.wrapped_max_position(at, at) == whole.wrapped_max_position(at, at)
     expect array.previous_smaller(at) == whole.previous_smaller(at)
     expect array.next_smaller(at) == whole.next_smaller(at)
     expect array.previous_larger(at) == whole.previous_larger(at)
@@ -243,4 +277,26 @@ test "a faulty comparison is never given a missing item, and none is an answer" 
   present = List.filled_by(items.size, at => at).filter(at => items[at] != hole)
   expect array.smallest_first(0, items.size).list().sorted() == present
   expect array.largest_first(0, items.size).list().sorted() == present
+}
+
+test "nor is it in a wrapped range, which has the ordinary answer if it doesn't pass the end" {
+  items = punched(sample(:rising, 1000), each(Gaps.all))
+  array = ExtremesWithHoles(items, item => item == hole, is_erratic(_, _, 1), each(Ties.all))
+  var rng = random.new(1)
+  for start in 0..=items.size by 5 {
+    for length in [rng.below(items.size + 1), items.size - start, items.size] {
+      lowest = array.wrapped_min_position(start, length)
+      highest = array.wrapped_max_position(start, length)
+      present = going_round(items.size, start, length).filter(at => items[at] != hole)
+      for found in [lowest, highest] {
+        expect if found is some(best) { present.has(best) } else { present.is_empty() }
+      }
+
+      first = start % items.size
+      if first + length <= items.size {
+        expect lowest == array.min_position(first, first + length)
+        expect highest == array.max_position(first, first + length)
+      }
+    }
+  }
 }

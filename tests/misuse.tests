@@ -60,6 +60,15 @@ test "an array with holes refuses the same ranges" {
   expect panics(() => array.present_count(start, end) == 0)
 }
 
+test "an array with holes refuses the same wrapped ranges" {
+  array = with_holes()
+  start = each(Int.min_value(), -1, 0, 3, 4, Int.max_value())
+  length = each(Int.min_value(), -1, 0, 3, 4, Int.max_value())
+  is_bad = not (start is 0 | 3 and length is 0 | 3)
+  expect panics(() => array.wrapped_min_position(start, length) is none) == is_bad
+  expect panics(() => array.wrapped_max_position(start, length) is none) == is_bad
+}
+
 test "an array with holes refuses the same positions" {
   array = with_holes()
   position = each(-1..=3)
