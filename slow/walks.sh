@@ -36,14 +36,15 @@ walk='  var found = first\n  while @lasts[found] < last { found += 1 }\n  found'
 # In Leaders.best.
 start
 edit index/leaders.stet "/^  found = @best_of_groups(/,/@best_of_parts(first, last) }$/c\\$walk"
-is_caught 'm.._position of '
+is_caught '.*m.._position '
 
 # In Leaders.best_of_parts alone.
 start
 edit index/leaders.stet "/^  (head, tail) = (first /,/^  better(@lasts, scan(/c\\$walk"
-is_caught 'm.._position of '
+is_caught '.*m.._position '
 
-# Where a CONDITION holds, a query first walks past the blocks that can't win.
+# Where a CONDITION holds, a query first walks past the blocks that can't win. It does so before it
+# calls the index's METHOD, which is `winner` by default.
 walk_if() {
   start
   cat >> index/leaders.stet <<'END'
@@ -63,20 +64,23 @@ pub fn Winners.walk(self, extreme: Extreme, first: Size, last: Size) -> Size {
 }
 END
   walked='@winners.walk(extreme, slots.start, slots.end - 1)'
-  edit range_extremes.stet "/^  found = @winners.winner(/{
+  edit range_extremes.stet "/^  found = @winners.${2:-winner}(/{
     s/slots.start/first/
     i\\  first = if $1 { $walked } else { slots.start }
   }"
 }
 
 walk_if 'extreme is :min'
-is_caught 'min_position of '
+is_caught '.*min_position of '
 
 walk_if 'extreme is :max'
-is_caught 'max_position of '
+is_caught '.*max_position of '
 
 walk_if '@ranking.ties is :leftmost'
 is_caught '.* ties to the leftmost: '
 
 walk_if '@ranking.ties is :rightmost'
 is_caught '.* ties to the rightmost: '
+
+walk_if 'start < end' winner_at_edge
+is_caught 'wrapped_m.._position round the end '

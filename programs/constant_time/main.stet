@@ -1,5 +1,5 @@
 // Checks that a minimum or a maximum takes no longer on a long range than on a short one, with and
-// without holes, and that a count of the present items doesn't either.
+// without holes, wrapped or not, and that a count of the present items doesn't either.
 // test/constant_time.sh runs it in an optimized build.
 //
 // No time is held to a fixed limit, so a slow machine passes. Short and long ranges take turns in
@@ -55,6 +55,12 @@ fn time_whole(shape: Shape, ties: Ties) -> Bool {
     takes_constant_time("max_position {subject}", is_centered, (start, end) => {
       array.max_position(start, end) else panic("the range isn't empty")
     }),
+    wraps_in_constant_time("wrapped_min_position", subject, is_centered, (start, length) => {
+      array.wrapped_min_position(start, length) else panic("the range isn't empty")
+    }),
+    wraps_in_constant_time("wrapped_max_position", subject, is_centered, (start, length) => {
+      array.wrapped_max_position(start, length) else panic("the range isn't empty")
+    }),
   ].all(is_constant => is_constant)
 }
 
@@ -86,6 +92,12 @@ fn time_with_holes(shape: Shape, holes: Holes, ties: Ties) -> Bool {
       is_centered,
       (start, end) => array.max_position(start, end) else -1,
     ),
+    wraps_in_constant_time("wrapped_min_position", subject, is_centered, (start, length) => {
+      array.wrapped_min_position(start, length) else -1
+    }),
+    wraps_in_constant_time("wrapped_max_position", subject, is_centered, (start, length) => {
+      array.wrapped_max_position(start, length) else -1
+    }),
     takes_constant_time(
       "present_count {subject}",
       is_centered,
@@ -122,6 +134,22 @@ fn check_answers(array: RangeExtremes<Int>, shape: Shape, ties: Ties) {
 }
 
 fn about(shape: Shape, ties: Ties) -> Text { "of {shape.name} items, ties to the {ties.name}" }
+
+// Times a call that takes a start and a length, inside the array and then round its end. Half a
+// turn takes a centered range there.
+fn wraps_in_constant_time(
+  name: Str,
+  subject: Str,
+  is_centered: Bool,
+  call: fn(Int, Int) -> Int,
+) -> Bool {
+  [
+    takes_constant_time("{name} {subject}", is_centered, (start, end) => call(start, end - start)),
+    takes_constant_time("{name} round the end {subject}", true, (start, end) => {
+      call(start + size / 2, end - start)
+    }),
+  ].all(is_constant => is_constant)
+}
 
 // Prints a line with the verdict and both times.
 fn takes_constant_time(name: Str, is_centered: Bool, call: fn(Int, Int) -> Int) -> Bool {

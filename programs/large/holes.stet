@@ -18,6 +18,7 @@ pub fn check_outage() {
   var items = List.filled(size, hole)
   empty = freeze(items)
   repeat("no minimum", start => empty.min_position(start, size) is none)
+  repeat("no wrapped minimum", start => empty.wrapped_min_position(size / 2 + start, size) is none)
   repeat("no count", start => empty.present_count(start, size) == 0)
   repeat("no listing", start => empty.smallest_first(start, size).count() == 0)
 
@@ -25,6 +26,7 @@ pub fn check_outage() {
   array = freeze(items)
   repeat("the minimum", start => array.min_position(start, size) == last)
   repeat("the outage's minimum", start => array.min_position(first + 1 + start, last) is none)
+  repeat("the wrapped maximum", _ => array.wrapped_max_position(size / 2, size) == first)
   repeat("the next smaller", _ => array.next_smaller(first) == last)
   repeat("the span", _ => array.span_as_max(first) == Span { start: 0, end: size })
   repeat("the listing", start => array.smallest_first(start, size).list() == [last, first])
@@ -56,6 +58,8 @@ pub fn check_series(ties: Ties) {
           != present.min_position(ordinal, present.size()).map(found => positions[found])
         or array.max_position(0, at)
           != present.max_position(0, ordinal).map(found => positions[found])
+        or array.wrapped_min_position(at, items.size)
+          != present.wrapped_min_position(ordinal, present.size()).map(found => positions[found])
         or array.next_smaller(at) != present.next_smaller(ordinal).map(found => positions[found])
         or array.previous_larger(at)
           != present.previous_larger(ordinal).map(found => positions[found])

@@ -33,6 +33,7 @@ fn check(take items: List<Int>, ties: Ties) {
     check_growing_ranges(array, ties, start, start + 200)
   }
 
+  check_wrapped_ranges(array, ties, array.size() / 2 + 17)
   check_neighbors(array)
   check_spans(array, ties)
   check_listings(array, ties)
@@ -47,6 +48,21 @@ fn check_growing_ranges(array: RangeExtremes<Int>, ties: Ties, start: Size, end:
     if items[last] > items[highest] - Int(ties is :rightmost) { highest = last }
     if array.min_position(start, last + 1) != lowest { panic("wrong minimum of {start}..={last}") }
     if array.max_position(start, last + 1) != highest { panic("wrong maximum of {start}..={last}") }
+  }
+}
+
+// Checks each wrapped range from `start`, up to a whole turn.
+fn check_wrapped_ranges(array: RangeExtremes<Int>, ties: Ties, start: Size) {
+  items = array.items()
+  var lowest = start, highest = start
+  for length in 1..=items.size {
+    last = (start + length - 1) % items.size
+    if items[last] < items[lowest] + Int(ties is :rightmost) { lowest = last }
+    if items[last] > items[highest] - Int(ties is :rightmost) { highest = last }
+    if array.wrapped_min_position(start, length) != lowest
+        or array.wrapped_max_position(start, length) != highest {
+      panic("wrong extreme from {start} with length {length}")
+    }
   }
 }
 
