@@ -168,6 +168,39 @@ proof fn winner_is_best<T: Owned, L: Layout>(
   }
 }
 
+// A wrapped range is won by the better of its two parts' winners.
+proof fn better_part_wins<T: Owned, L: Layout>(
+  array: Core<T, L>,
+  extreme: Extreme,
+  first: Int,
+  second: Int,
+  start: Int,
+  length: Int,
+) {
+  spec end = start + length - array.size()
+  spec does_first_win = match array.ranking.ties {
+    :leftmost => not array.exceeds(extreme, second, first)
+    :rightmost => array.exceeds(extreme, first, second)
+  }
+
+  require array.is_sound(), 0 <= second < end <= start <= first < array.size()
+  require array.is_first(extreme, first, start, array.size()),
+    array.is_first(extreme, second, 0, end)
+
+  claim array.is_best_round(extreme, if does_first_win { first } else { second }, start, length)
+
+  scores_agree(array, extreme, first, second)
+  found = if does_first_win { first } else { second }
+  prove every other in 0..array.size() {
+    array.exceeds(extreme, found, other)
+        == (array.score(extreme, found) < array.score(extreme, other))
+      and array.exceeds(extreme, other, found)
+        == (array.score(extreme, other) < array.score(extreme, found))
+  } by {
+    scores_agree(array, extreme, found, other)
+  }
+}
+
 proof fn pieces_are_ordered<T: Owned, L: Layout>(
   array: Core<T, L>,
   extreme: Extreme,

@@ -35,6 +35,24 @@ pub fn float_min(items: [F64], start: Size, end: Size) -> Size? {
   RangeExtremes.of(copy items).min_position(start, end)
 }
 
+// In a range from `start` round to `end`, the answer is smaller than all that's met before it, and
+// no larger than the rest.
+pub fn first_min_round(items: [Int], start: Size, end: Size) -> Size? {
+  require end <= start < items.size
+  claim result is some(found)
+    and (start <= found < items.size or found < end)
+    and (every other in start..items.size { items[other] >= items[found] })
+    and (every other in 0..end { items[other] >= items[found] })
+    and if found >= start {
+      every other in start..found { items[other] > items[found] }
+    } else {
+      (every other in start..items.size { items[other] > items[found] })
+        and every other in 0..found { items[other] > items[found] }
+    }
+
+  RangeExtremes.of(copy items).wrapped_min_position(start, items.size - start + end)
+}
+
 pub data Offer { shop: Text, price: Int }
 
 fn is_cheaper(a: Offer, b: Offer) -> Bool { a.price < b.price }
@@ -142,6 +160,15 @@ fn make_every_query<T: Owned>(array: RangeExtremes<T>, start: Size, end: Size) {
   _ = (array.smallest_first(start, end), array.largest_first(start, end))
 }
 
+// Nor does one of a wrapped range.
+fn make_wrapped_queries<T: Owned>(array: RangeExtremes<T>, start: Size, length: Size) {
+  require start <= array.size(), length <= array.size()
+  claim never panics
+  claim terminates
+
+  _ = (array.wrapped_min_position(start, length), array.wrapped_max_position(start, length))
+}
+
 // Nor does a listing, however far it has got. It starts out valid, and `next` keeps it so.
 fn advance<T: Owned>(edit listing: Listing<T>) -> Size? {
   proved require listing.is_valid()
@@ -162,6 +189,7 @@ pub fn with_records(offers: [Offer], pairs: [(Int, Int)], ties: Ties) {
 
 fn make_every_call<T: Owned>(array: RangeExtremes<T>) {
   make_every_query(array, 0, array.size())
+  make_wrapped_queries(array, array.size() / 2, array.size())
   _ = listed(array, 0, array.size())
   var listing = array.smallest_first(0, array.size())
   _ = advance(edit listing)
@@ -195,6 +223,21 @@ pub fn highest_number(items: [F64], start: Size, end: Size) -> Size? {
   }
 
   ExtremesWithHoles.skipping_nans(copy items, :rightmost).max_position(start, end)
+}
+
+// Wherever a whole turn starts, it finds the highest reading, and meets none as high after it.
+pub fn last_highest_of_turn(items: [Int], start: Size) -> Size? {
+  require start <= items.size
+  claim (result is none) == every item in items { item == dropout }
+  claim if result is some(found) {
+    found < items.size and items[found] != dropout and every other, item in items {
+      is_later = if found >= start { other > found or other < start } else { found < other < start }
+      item == dropout or item < items[found] or item == items[found] and not is_later
+    }
+  }
+
+  array = ExtremesWithHoles.of(copy items, item => item == dropout, :rightmost)
+  array.wrapped_max_position(start, items.size)
 }
 
 pub fn count_readings(items: [Int], start: Size, end: Size) -> Size {
@@ -239,6 +282,7 @@ pub fn with_holes(items: [Int], missing: [Int], pairs: [(Int, Int)], ties: Ties)
 
   array = build_with_holes(copy items, missing, is_listed(_, _, pairs), ties)
   query_with_holes(array, 0, array.size())
+  wrap_with_holes(array, array.size() / 2, array.size())
   _ = listed_with_holes(array, 0, array.size())
   var listing = array.smallest_first(0, array.size())
   _ = advance_with_holes(edit listing)
@@ -270,6 +314,14 @@ fn query_with_holes(array: ExtremesWithHoles<Int>, start: Size, end: Size) {
   }
 
   _ = (array.smallest_first(start, end), array.largest_first(start, end))
+}
+
+fn wrap_with_holes(array: ExtremesWithHoles<Int>, start: Size, length: Size) {
+  require start <= array.size(), length <= array.size()
+  claim never panics
+  claim terminates
+
+  _ = (array.wrapped_min_position(start, length), array.wrapped_max_position(start, length))
 }
 
 fn advance_with_holes(edit listing: ListingWithHoles<Int>) -> Size? {

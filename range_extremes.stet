@@ -134,6 +134,12 @@ pub fn RangeExtremes.max_position(self, start: Int, end: Int) -> Size? {
 // first that's met from the start. It too makes at most three comparisons.
 pub fn RangeExtremes.wrapped_min_position(self, start: Int, length: Int) -> Size? {
   require 0 <= start <= @size(), 0 <= length <= @size()
+  claim (result is none) == (length == 0)
+  claim if result is some(found) { is_met(@size(), start, length, found) }
+  claim if result is some(found) and @is_sound() { @core.is_best_round(:min, found, start, length) }
+  claim if start + length <= @size() { result == @min_position(start, start + length) }
+  claim if start == @size() { result == @min_position(0, length) }
+  claim Comparison.is_less.calls.size <= 3
 
   if length > 0 { @core.wrapped_winner(:min, start, length) } else { none }
 }
@@ -141,6 +147,12 @@ pub fn RangeExtremes.wrapped_min_position(self, start: Int, length: Int) -> Size
 // Like wrapped_min_position, for the largest item.
 pub fn RangeExtremes.wrapped_max_position(self, start: Int, length: Int) -> Size? {
   require 0 <= start <= @size(), 0 <= length <= @size()
+  claim (result is none) == (length == 0)
+  claim if result is some(found) { is_met(@size(), start, length, found) }
+  claim if result is some(found) and @is_sound() { @core.is_best_round(:max, found, start, length) }
+  claim if start + length <= @size() { result == @max_position(start, start + length) }
+  claim if start == @size() { result == @max_position(0, length) }
+  claim Comparison.is_less.calls.size <= 3
 
   if length > 0 { @core.wrapped_winner(:max, start, length) } else { none }
 }
@@ -263,6 +275,9 @@ simd fn Core.winner(self, extreme: Extreme, start: Size, end: Size) -> Size {
 
 simd fn Core.wrapped_winner(self, extreme: Extreme, start: Size, length: Size) -> Size {
   require start <= @size(), 0 < length <= @size()
+  claim never panics
+  claim is_met(@size(), start, length, result)
+  claim if @is_sound() { @is_best_round(extreme, result, start, length) }
 
   if start == @size() { return @winner(extreme, 0, length) }
   if start + length <= @size() { return @winner(extreme, start, start + length) }
@@ -270,6 +285,10 @@ simd fn Core.wrapped_winner(self, extreme: Extreme, start: Size, length: Size) -
   // Each part takes at most one comparison, which leaves one to choose between them.
   first = @winner_at_edge(extreme, start, @size())
   second = @winner_at_edge(extreme, 0, start + length - @size())
+  proof if @is_sound() {
+    better_part_wins(self, extreme, first, second, start, length)
+  }
+
   match @ranking.ties {
     :leftmost => if @ranking.is_better(extreme, second, first) { second } else { first }
     :rightmost => if @ranking.is_better(extreme, first, second) { first } else { second }
@@ -279,7 +298,11 @@ simd fn Core.wrapped_winner(self, extreme: Extreme, start: Size, length: Size) -
 // Like `winner`, with at most one comparison, for a range that reaches an end of the array.
 simd fn Core.winner_at_edge(self, extreme: Extreme, start: Size, end: Size) -> Size {
   require start < end <= @size(), start == 0 or end == @size()
+  claim never panics
+  claim start <= result < end
+  claim if @is_sound() { @is_first(extreme, result, start, end) }
 
+  proof index_is_right(self)
   slots = @ranking.mirror_range(start, end)
   found = @winners.winner_at_edge(extreme, slots.start, slots.end - 1, (a, b) => {
     @ranking.is_less_at(a, b)

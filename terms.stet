@@ -58,6 +58,35 @@ spec fn Core.is_best(self, extreme: Extreme, position: Int, start: Int, end: Int
     and every other in start..end { other == position or @outranks(extreme, position, other) }
 }
 
+// How many steps it takes to get from `start` to a position, going round an array of `size` items.
+spec fn steps_round(size: Int, start: Int, position: Int) -> Int {
+  if position >= start { position - start } else { size - start + position }
+}
+
+// Whether a position is one of the `length` that are met from `start`.
+spec fn is_met(size: Int, start: Int, length: Int, position: Int) -> Bool {
+  0 <= position < size and steps_round(size, start, position) < length
+}
+
+// Whether a wins a tie against b, in a wrapped range from `start`.
+spec fn is_favored_from(ties: Ties, size: Int, start: Int, a: Int, b: Int) -> Bool {
+  match ties {
+    :leftmost => steps_round(size, start, a) < steps_round(size, start, b)
+    :rightmost => steps_round(size, start, a) > steps_round(size, start, b)
+  }
+}
+
+// Whether a full scan of a wrapped range would find this position.
+spec fn Core.is_best_round(self, extreme: Extreme, position: Int, start: Int, length: Int) -> Bool {
+  is_met(@size(), start, length, position) and every other in 0..@size() {
+    if other != position and is_met(@size(), start, length, other) {
+      @exceeds(extreme, position, other)
+        or is_favored_from(@ranking.ties, @size(), start, position, other)
+          and not @exceeds(extreme, other, position)
+    }
+  }
+}
+
 // Whether no item in start..end is strictly better than the one at `position`.
 spec fn Core.none_exceeds(self, extreme: Extreme, start: Int, end: Int, position: Int) -> Bool {
   every other in start..end { not @exceeds(extreme, other, position) }

@@ -104,6 +104,12 @@ pub fn ExtremesWithHoles.max_position(self, start: Int, end: Int) -> Size? {
 // Like min_position, for a range that may wrap, as in RangeExtremes.wrapped_min_position.
 pub fn ExtremesWithHoles.wrapped_min_position(self, start: Int, length: Int) -> Size? {
   require 0 <= start <= @size(), 0 <= length <= @size()
+  claim (result is none) == every position in 0..@size() { not @meets(start, length, position) }
+  claim if result is some(found) { @meets(start, length, found) }
+  claim if result is some(found) and @is_sound() { @is_best_round(:min, found, start, length) }
+  claim if start + length <= @size() { result == @min_position(start, start + length) }
+  claim if start == @size() { result == @min_position(0, length) }
+  claim Comparison.is_less.calls.size <= 3
 
   @wrapped_winner(:min, start, length)
 }
@@ -111,6 +117,12 @@ pub fn ExtremesWithHoles.wrapped_min_position(self, start: Int, length: Int) -> 
 // Like wrapped_min_position, for the largest present item.
 pub fn ExtremesWithHoles.wrapped_max_position(self, start: Int, length: Int) -> Size? {
   require 0 <= start <= @size(), 0 <= length <= @size()
+  claim (result is none) == every position in 0..@size() { not @meets(start, length, position) }
+  claim if result is some(found) { @meets(start, length, found) }
+  claim if result is some(found) and @is_sound() { @is_best_round(:max, found, start, length) }
+  claim if start + length <= @size() { result == @max_position(start, start + length) }
+  claim if start == @size() { result == @max_position(0, length) }
+  claim Comparison.is_less.calls.size <= 3
 
   @wrapped_winner(:max, start, length)
 }
@@ -270,12 +282,21 @@ simd fn ExtremesWithHoles.winner(self, extreme: Extreme, start: Size, end: Size)
 
 fn ExtremesWithHoles.wrapped_winner(self, extreme: Extreme, start: Size, length: Size) -> Size? {
   require start <= @size(), length <= @size()
+  claim never panics
+  claim (result is none) == every position in 0..@size() { not @meets(start, length, position) }
+  claim if result is some(found) { @meets(start, length, found) }
+  claim if result is some(found) and @is_sound() { @is_best_round(extreme, found, start, length) }
 
+  proof holes.numbering_is_right(@holes())
+  proof core_agrees(self)
   if start + length <= @size() { return @winner(extreme, start, start + length) }
 
   // The range's present items are a wrapped range of the core.
   (low, high) = (@holes().ordinal(start), @holes().ordinal(start + length - @size()))
   count = @core.size() - low + high
+
+  // The positions that the range leaves out have low - high present items, so count isn't too many.
+  proof holes.count_is_right(@holes(), start + length - @size(), start)
   if count > 0 {
     @holes().positions[@core.wrapped_winner(extreme, low, count)]
   } else {

@@ -56,6 +56,28 @@ spec fn ExtremesWithHoles.is_best(
   }
 }
 
+// The same for a wrapped range.
+spec fn ExtremesWithHoles.is_best_round(
+  self,
+  extreme: Extreme,
+  position: Int,
+  start: Int,
+  length: Int,
+) -> Bool {
+  @meets(start, length, position) and every other in 0..@size() {
+    if other != position and @meets(start, length, other) {
+      @exceeds(extreme, position, other)
+        or is_favored_from(@core.ranking.ties, @size(), start, position, other)
+          and not @exceeds(extreme, other, position)
+    }
+  }
+}
+
+// Whether a position is in a wrapped range, and its item is present.
+spec fn ExtremesWithHoles.meets(self, start: Int, length: Int, position: Int) -> Bool {
+  is_met(@size(), start, length, position) and @has(position)
+}
+
 // Whether no present item in start..end is strictly better than the one at `position`.
 spec fn ExtremesWithHoles.none_exceeds(
   self,

@@ -181,6 +181,13 @@ pub inline fn Winners.winner_at_edge(
   last: Size,
   is_less: fn(Size, Size) -> Bool,
 ) -> Size {
+  claim if first <= last { first <= result <= last }
+  claim every order: Order {
+    if @covers(order, first, last) and order.is_of(is_less) and (first == 0 or last == @size - 1) {
+      order.wins(extreme, result, first, last)
+    }
+  }
+
   [early, _, late] = @candidates(extreme, first, last)
   if early == late { early } else { @better(extreme, early, late, is_less) }
 }
