@@ -36,6 +36,8 @@ fn make_every_call<T: Owned>(array: RangeExtremes<T>) {
     found = [
       array.min_position(position, size),
       array.max_position(position, size),
+      array.wrapped_min_position(position, size),
+      array.wrapped_max_position(position, size),
       array.previous_smaller(position),
       array.next_smaller(position),
       array.previous_larger(position),
