@@ -36,6 +36,7 @@ Every answer is a position in `items()`. A range includes its start and not its 
 | `items()`, `size()` | The items as they were given, and their number | 1 |
 | `is_missing(position)`, `present_count(start, end)` | Whether an item is missing, and how many of a range's aren't. Only an array with holes has missing items. | 1 |
 | `min_position(start, end)`, `max_position(start, end)` | Where the range's smallest or largest item is, or none if the range is empty | 1 |
+| `wrapped_min_position(start, length)`, `wrapped_max_position(start, length)` | The same, for a [range that may wrap](#ranges-that-wrap) round the array's end | 1 |
 | `previous_smaller(position)`, `next_smaller(position)`, `previous_larger(position)`, `next_larger(position)` | The nearest strictly smaller or larger item on that side, or none | log of the distance |
 | `span_as_min(position)`, `span_as_max(position)` | The widest range whose `min_position` or `max_position` is this position. It stops at an equal item that wins the tie. | log of its length |
 | `smallest_first(start, end)`, `largest_first(start, end)` | An iterator over the range's positions, best first. Tied items come from the side that wins ties. | k log k for the first k |
@@ -45,6 +46,26 @@ Each block of 64 items has eight bit masks, which describe the order within it a
 A listing that has yielded 1/128 of its range, and at least 512 positions, works out the rest in sorted batches. The one call that starts a batch passes over the whole range, so the cost in the table is for all k together, and not for each call. Building a large array, and making a large batch, use all the cores that are idle.
 
 With a million random Ints on four cores, building took about 10 ms, a minimum 12 to 60 ns, a nearest smaller item 10 to 20 ns, a range's ten smallest about 1 µs, and listing them all about 110 ns each. programs/bench/main.stet measures your own machine: in that copy, build it with `stet build bench/main.stet -o tmp/bench`, and run `tmp/bench 1000000`. bench/load.stet is the mixed load that the package was tuned on.
+
+## Ranges that wrap
+If your array is a circle, such as the days of a year, ask for `wrapped_min_position` or `wrapped_max_position`. These take a start and a **length**, and not an end. The range is that many positions from the start, and position 0 follows the array's last.
+
+```stet
+import me/range_extremes { RangeExtremes }
+
+test "the coldest month of a winter" {
+  //                              0  1  2  3  4   5   6   7   8   9   10 11
+  months = RangeExtremes<Int>.of([3, 2, 6, 9, 13, 16, 18, 18, 15, 11, 7, 2])
+  expect months.wrapped_max_position(11, 3) == 0  // Of 11, 0 and 1.
+  expect months.wrapped_min_position(11, 3) == 11  // It ties with 1, and is met first.
+  expect months.wrapped_min_position(2, 3) == months.min_position(2, 5)
+}
+```
+
+- The start is from 0 to `size()`, which stands for position 0. The length is from 0 to `size()`, so the range goes round once at most. Anything else panics.
+- The answer is the position in the array of the range's best present item, or none if it has no present item.
+- Ties follow the range's own order. With `:leftmost`, the first tied item that's met from the start wins, and with `:rightmost`, the last.
+- Only these two calls wrap. Searches, spans, counts and listings don't.
 
 ## Missing items
 A `RangeExtremes` ranks every item. If some are missing, build an `ExtremesWithHoles`, which leaves them out of every answer. They stay in `items()`, so the positions are the ones that you gave.
@@ -87,13 +108,14 @@ It's a type of its own, so a function that takes a `RangeExtremes` can rely on e
 
 ## What's proved
 If the comparison is a proper one, which returns for any two of the items and is a strict weak order:
-- A minimum or maximum is the position that a full scan would find, with ties going to the chosen side.
+- A minimum or maximum is the position that a full scan would find, with ties going to the chosen side. For a wrapped range, the scan goes from its start round the end, and ties follow that order.
 - No item that's nearer than the nearest smaller or larger one is smaller or larger too, and the answer is none only if there's no such item.
 - An item is the extreme of its whole span, and would lose to the item just past either end.
 - Each position that a listing yields is better than all that are still to come, or wins the tie.
 
 Whatever the comparison says, as long as it returns:
-- A minimum or maximum calls it at most three times, and is inside the range. It's none exactly when the range is empty.
+- A minimum or maximum, wrapped or not, calls it at most three times, and is inside the range. It's none exactly when the range is empty.
+- A wrapped range that doesn't pass the end has the same answer as the ordinary range of those positions.
 - A nearest smaller or larger item is on the side that was asked for, and the comparison does call it smaller or larger. A span has its own item in it.
 - A listing yields each position of its range exactly once, and no other. It makes no batch for the first 1/128 of its range, or for its first 512 positions.
 - Building, listing and every call with a range or a position inside the array come to an end, and don't panic, short of running out of memory.
@@ -108,7 +130,7 @@ For an array with holes, all of that holds of the present items, at the position
 terms.stet and with_holes_terms.stet define the claims' words, and proved.stet has the claims about several calls.
 
 ### Where the proofs stop
-- They're checked for Int items with any comparison, and for a record of a Text and an Int with any comparison of that Int. For F64, they cover `of`, the minimum and the maximum. With holes, they're checked for Int items with any comparison, and for F64 they cover `skipping_nans` and the maximum. Other types run the same code, and are proved in the programs that rely on them.
+- They're checked for Int items with any comparison, and for a record of a Text and an Int with any comparison of that Int. For F64, they cover `of`, and the minimum and the maximum of an ordinary range. With holes, they're checked for Int items with any comparison, and for F64 they cover `skipping_nans` and the ordinary maximum. Other types run the same code, and are proved in the programs that rely on them.
 - The three comparisons are counted as calls of `Comparison.is_less`. That one line of comparison.stet is the only way to reach your function.
 - They take your test for missing items to be one that changes nothing and uses no ports.
 - They assume that std works as it says, such as that its sort only compares the items that it's given, and that a parallel loop has a plain one's result.
@@ -122,7 +144,7 @@ Your claims can also rely on those of any call above, and Stet then proves those
 - If your comparison is of Texts, write `prove is_strict_weak_order(items, (a, b) => is_less(a, b))` before you build the array, as importers/by_text.stet does.
 - If it may panic, as arithmetic does when it overflows, the array is sound where you can show that it doesn't for these items. A `require` on them will do, as in importers/overflowing.stet.
 - `next` claims what it yields if `listing.is_valid()`. A new listing is valid, and `next` keeps it so. Write `invariant listing.is_valid()` in a loop over one, as `listed` does in proved.stet.
-- An array with holes has the same terms. `array.has(position)` says that a position is inside it and its item is present, and is for claims only. importers/with_holes.stet relies on a minimum, and every_claim_with_holes.stet on each kind of call, with a comparison that panics on a missing item.
+- An array with holes has the same terms. `array.has(position)` says that a position is inside it and its item is present, and is for claims only. importers/with_holes.stet relies on a minimum, and every_claim_with_holes.stet on each kind of call that doesn't wrap, with a comparison that panics on a missing item.
 
 These are first proofs on four cores, after `stet add`, which takes about 40 seconds. Later ones come from the cache.
 
@@ -132,16 +154,16 @@ These are first proofs on four cores, after `stet add`, which takes about 40 sec
 | A minimum or a maximum | 15 to 30 seconds |
 | A nearest item, a span or a listing | Several minutes, and it may need `--thorough`, as a release has |
 
-`stet prove deps` proves all of the package's claims, which takes about 20 minutes in this folder. A release doesn't need it. importers/ has small programs of each kind, and every_claim.stet relies on every call.
+`stet prove deps` proves all of the package's claims, which takes about 20 minutes in this folder. A release doesn't need it. importers/ has small programs of each kind. wrapped.stet relies on wrapped ranges, and every_claim.stet on the other calls.
 
 **A program that says `must not panic` can't be released with this package.** Don't wait for its proof: even for one minimum of seven Ints, the release is refused after about 15 minutes, for unproved guards inside the package. Write `must only panic explicitly` instead, as importers/no_hidden_panics.stet does. That takes under a minute, and so does `claim never panics` on a function that asks for a minimum.
 
 ## What's only tested
-- A minimum or a maximum takes constant time. test/constant_time.sh times both calls in an optimized build, on 4,000,000 Ints in six orders (rising, falling, equal, random, a valley and a peak), with ties to each side. It does the same, and times `present_count`, with one item in ten missing, with two outages of about two million, and with every item missing. It fails if ranges of 2,000,000 take three times as long as ranges of 10,000, and names the call, the items and the side. Slighter growth, such as a logarithm's, can pass. The two lengths take turns in short batches, and only the quickest batch of each counts, so a slow or busy machine doesn't fail it. slow/busy.sh runs it ten times with every core busy, and slow/walks.sh checks that it catches a walk over the blocks in each of six copies of the package.
+- A minimum or a maximum takes constant time. test/constant_time.sh times both calls, and both wrapped ones inside the array and round its end, in an optimized build, on 4,000,000 Ints in six orders (rising, falling, equal, random, a valley and a peak), with ties to each side. It does the same, and times `present_count`, with one item in ten missing, with two outages of about two million, and with every item missing. It fails if ranges of 2,000,000 take three times as long as ranges of 10,000, and names the call, the items and the side. Slighter growth, such as a logarithm's, can pass. The two lengths take turns in short batches, and only the quickest batch of each counts, so a slow or busy machine doesn't fail it. slow/busy.sh runs it ten times with every core busy, and slow/walks.sh checks that it catches a walk over the blocks in each of seven copies of the package.
 - Holes don't slow the other calls. programs/large makes a million of each kind of call across an outage of almost 4,000,000 items, and fails if any million takes 20 seconds.
 - The test for missing items is asked once about each.
 - The other costs. Tests count the comparisons of building, of a search and of listing part of a long range, and the pieces and the batch that a listing keeps. Their times are only measured.
-- A range or a position outside the array is refused. That's checked on every call.
+- A range or a position outside the array is refused, and so is a wrapped range with a bad start or length. That's checked on every call.
 
 The tests also compare every call with a plain scan or sort, mostly on Ints, and minimums and maximums on records, Text and tuples too. With holes, they compare every call with a scan or sort of the present items, under a comparison that panics on a missing one. programs/large checks each kind of call on over two million items, and listings of 150,000 under faulty comparisons. test/programs.sh runs that, and test/optimized.sh runs it with the vector code.
 
