@@ -189,7 +189,6 @@ proof fn better_part_wins<T: Owned, L: Layout>(
 
   claim array.is_best_round(extreme, if does_first_win { first } else { second }, start, length)
 
-  scores_agree(array, extreme, first, second)
   found = if does_first_win { first } else { second }
   prove every other in 0..array.size() {
     array.exceeds(extreme, found, other)
