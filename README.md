@@ -107,9 +107,9 @@ It has all the other calls of the first table, with the same bounds on their tim
 It's a type of its own, so a function that takes a `RangeExtremes` can rely on every item being there, and can't be given an array with holes.
 
 ## What's proved
-If the comparison is a proper one, which returns for any two of the items and is a strict weak order:
+A comparison is *proper* if it returns for any two of the items, and is a strict weak order, as a sort needs. If yours is:
 - A minimum or maximum is the position that a full scan would find, with ties going to the chosen side. For a wrapped range, the scan goes from its start round the end, and ties follow that order.
-- No item that's nearer than the nearest smaller or larger one is smaller or larger too, and the answer is none only if there's no such item.
+- A search for a smaller or larger item finds the nearest on its side, and gives none only if that side has none.
 - An item is the extreme of its whole span, and would lose to the item just past either end.
 - Each position that a listing yields is better than all that are still to come, or wins the tie.
 
@@ -120,9 +120,9 @@ Whatever the comparison says, as long as it returns:
 - A listing yields each position of its range exactly once, and no other. It makes no batch for the first 1/128 of its range, or for its first 512 positions.
 - Building, listing and every call with a range or a position inside the array come to an end, and don't panic, short of running out of memory.
 
-For Int and F64, `of` makes a proper comparison, NaNs included. A plain `<` on floats is proved not to be one.
+For Int and F64, `of` makes a proper comparison, NaNs included. A plain `<` isn't proper for floats that have a NaN among different numbers.
 
-For an array with holes, all of that holds of the present items, at the positions that you gave them, and the comparison only has to be proper for those. The exception is when a listing makes its first batch, which isn't claimed for one. Also, whatever the comparison says:
+For an array with holes, all of that holds of the present items, at the positions that you gave them, and the comparison only has to be proper for those. But it isn't proved how long its listings wait before their first batch. Also, whatever the comparison says:
 - An item is missing exactly when your test said so, or for `skipping_nans`, when it isn't equal to itself. `present_count` is exact, and neither it nor `is_missing` makes a comparison.
 - No minimum, maximum, nearest item or listed position is missing. A minimum or maximum is none exactly when its range has no present item. From a missing item, a search finds none, and the span is empty.
 - Your comparison is given only present items. That's proved of the three functions that call it, and the compiler checks that no other does.
@@ -130,16 +130,17 @@ For an array with holes, all of that holds of the present items, at the position
 terms.stet and with_holes_terms.stet define the claims' words, and proved.stet has the claims about several calls.
 
 ### Where the proofs stop
-- They're checked for Int items with any comparison, and for a record of a Text and an Int with any comparison of that Int. For F64, they cover `of`, and the minimum and the maximum of an ordinary range. With holes, they're checked for Int items with any comparison, and for F64 they cover `skipping_nans` and the ordinary maximum. Other types run the same code, and are proved in the programs that rely on them.
+- They're checked for Int items with any comparison, with or without holes. Without holes, they're also checked for a record of a Text and an Int, with any comparison of that Int.
+- For F64, they cover only an ordinary range's minimum and maximum with `of`, and its maximum with `skipping_nans`. The other calls on floats, including the wrapped ones, and all other types run the same code, but are proved only when a program relies on them.
 - The three comparisons are counted as calls of `Comparison.is_less`. That one line of comparison.stet is the only way to reach your function.
-- They take your test for missing items to be one that changes nothing and uses no ports.
+- They take your test for missing items to be one that returns, changes nothing and uses no ports.
 - They assume that std works as it says, such as that its sort only compares the items that it's given, and that a parallel loop has a plain one's result.
 
 ## Proving a program that imports it
 If your claims have nothing to do with the package, your program proves only that an array holds the index, and the numbering of its present items, that were built for it. That doesn't depend on your items or your comparison, even one that may panic or never end.
 
-Your claims can also rely on those of any call above, and Stet then proves those again for your items and your comparison:
-- What's said above of a query "whatever the comparison says" holds of any array that your function is given.
+Your claims can also rely on what's proved of any call's answer, and Stet then proves that again for your items and your comparison:
+- What's said above of an answer "whatever the comparison says" holds of any array that your function is given.
 - The rest needs `array.is_sound()`. `of` claims that, and for your own comparison of numbers the prover works it out where you build the array. A function that's given an array can ask for it with `proved require`.
 - If your comparison is of Texts, write `prove is_strict_weak_order(items, (a, b) => is_less(a, b))` before you build the array, as importers/by_text.stet does.
 - If it may panic, as arithmetic does when it overflows, the array is sound where you can show that it doesn't for these items. A `require` on them will do, as in importers/overflowing.stet.
@@ -156,7 +157,11 @@ These are first proofs on four cores, after `stet add`, which takes about 40 sec
 
 `stet prove deps` proves all of the package's claims, which takes about 20 minutes in this folder. A release doesn't need it. importers/ has small programs of each kind. wrapped.stet relies on wrapped ranges, and every_claim.stet on the other calls.
 
-**A program that says `must not panic` can't be released with this package.** Don't wait for its proof: even for one minimum of seven Ints, the release is refused after about 15 minutes, for unproved guards inside the package. Write `must only panic explicitly` instead, as importers/no_hidden_panics.stet does. That takes under a minute, and so does `claim never panics` on a function that asks for a minimum.
+**A program that says `must not panic` can't be released with this package.** Don't wait for its proof: even for one minimum of seven Ints, the release is refused after about 15 minutes, for unproved guards inside the package. Write `must only panic explicitly` instead, as importers/no_hidden_panics.stet does. That takes under a minute.
+
+A function that's given an array can `claim never panics`. For a minimum, that proof takes under a minute too. There are two limits, which REVIEWS.md lists as bugs:
+- If the function builds the array, neither that claim nor `claim terminates` proves. Build it in a caller that has neither.
+- If it starts a listing and calls `next`, the claim doesn't prove. Call `next` through a helper that says `proved require listing.is_valid()` and `claim never panics`.
 
 ## What's only tested
 - A minimum or a maximum takes constant time. test/constant_time.sh times both calls, and both wrapped ones inside the array and round its end, in an optimized build, on 4,000,000 Ints in six orders (rising, falling, equal, random, a valley and a peak), with ties to each side. It does the same, and times `present_count`, with one item in ten missing, with two outages of about two million, and with every item missing. It fails if ranges of 2,000,000 take three times as long as ranges of 10,000, and names the call, the items and the side. Slighter growth, such as a logarithm's, can pass. The two lengths take turns in short batches, and only the quickest batch of each counts, so a slow or busy machine doesn't fail it. slow/busy.sh runs it ten times with every core busy, and slow/walks.sh checks that it catches a walk over the blocks in each of seven copies of the package.
