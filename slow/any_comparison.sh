@@ -1,0 +1,11 @@
+#!/bin/sh
+# Arrays that a program claims nothing of don't stop its claims, whatever their comparison does.
+# Each is tried alone, since the prover treats a mix of comparisons as it does the hardest to read.
+. importers/steps.sh
+
+start odd_comparisons
+for comparison in by_divisor by_suffix by_loop by_recursion; do
+  sed -i "s/is_less = by_[a-z]*/is_less = $comparison/" src/main.stet
+  grep -q "is_less = $comparison(" src/main.stet
+  stet prove --thorough
+done
