@@ -5,9 +5,14 @@ pub type Comparison<T: Owned> { function: fn(T, T) -> Bool }
 
 pub fn Comparison.new(take function: fn(T, T) -> Bool) -> Comparison<T> { Comparison { function } }
 
-pub inline fn Comparison.is_less(self, a: T, b: T) -> Bool { @function(a, b) }
+pub inline fn Comparison.is_less(self, a: T, b: T) -> Bool { @answer(a, b) else never }
 
 // Whether the comparison returns true. It might not return at all.
 pub spec fn Comparison.says_less(self, a: T, b: T) -> Bool {
-  not (if @is_less(a, b) returns answer { not answer })
+  not (if @answer(a, b) returns some(answer) { not answer })
 }
+
+// The claims ask about this call, and not the stored one. To a proof, it's none if the comparison
+// doesn't return. Without the optional, a proof has to look into each comparison that the program
+// stores for T, and fails on some that may panic or loop.
+fn Comparison.answer(self, a: T, b: T) -> Bool? { @function(a, b) }

@@ -25,8 +25,11 @@ pub spec fn order_of(size: Size, is_less: fn(Size, Size) -> Bool) -> Order {
 
 // Whether the comparison returns true. It might not return at all.
 spec fn says_less(is_less: fn(Size, Size) -> Bool, a: Size, b: Size) -> Bool {
-  not (if is_less(a, b) returns answer { not answer })
+  not (if finished(is_less, a, b) returns some(answer) { not answer })
 }
+
+// The optional is for the same reason as that of `Comparison.answer`.
+pub fn finished(is_less: fn(Size, Size) -> Bool, a: Size, b: Size) -> Bool? { is_less(a, b) }
 
 pub spec fn Order.size(self) -> Int { @answers.size }
 

@@ -177,7 +177,17 @@ pub inline fn Winners.next_better(
 
   rival = try @next_as_good(extreme, position, is_less)
   if is_better(extreme, rival, position, is_less) { return rival }
-  @first_match_at_or_after(extreme, rival, other => is_better(extreme, other, position, is_less))
+  found =
+    @first_match_at_or_after(extreme, rival, other => is_better(extreme, other, position, is_less))
+
+  // The prover doesn't find this step by itself for every comparison.
+  prove every order: Order {
+    if @knows(order, position, is_less) and @is_right(order) and always_returns(is_less, @size) {
+      every other in rival..(found else @size) { not order.is_better(extreme, other, position) }
+    }
+  }
+
+  found
 }
 
 // Returns the first match from a position on.

@@ -29,7 +29,7 @@ spec fn Winners.knows(self, order: Order, position: Int, is_less: fn(Size, Size)
 spec fn always_returns(is_less: fn(Size, Size) -> Bool, size: Size) -> Bool {
   every a in 0..size {
     every b in 0..size {
-      not (if is_less(a, b) returns _ { false })
+      not (if orders.finished(is_less, a, b) returns some(_) { false })
     }
   }
 }
