@@ -328,6 +328,12 @@ proof fn stable_sort_settles_ties<T: Owned, L: Layout>(
       array.precedes(extreme, positions[later], positions[earlier])
     }
   } by {
+    // These are for an importer whose comparison may panic.
+    (first, second) = (positions[earlier], positions[later])
+    (first_score, second_score) = (array.score(extreme, first), array.score(extreme, second))
+    prove array.is_worse(extreme, first, second) == (first_score > second_score)
+    prove array.is_worse(extreme, second, first) == (second_score > first_score)
+    prove second_score <= first_score
     tied_items_kept_order(positions, unsorted, earlier, later, (a, b) => {
       array.is_worse(extreme, a, b)
     })

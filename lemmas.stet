@@ -125,12 +125,34 @@ proof fn scores_agree_around<T: Owned, L: Layout>(
   index_is_right(array)
 }
 
-proof fn order_is_the_table<T: Owned, L: Layout>(array: Core<T, L>) {
-  require array.is_sound()
-  claim array.ranking.order().is_of((a, b) => array.ranking.is_less_at(a, b))
+proof fn better_slot_exceeds<T: Owned, L: Layout>(
+  array: Core<T, L>,
+  extreme: Extreme,
+  slot: Int,
+  position: Int,
+) {
+  require 0 <= slot < array.size(), 0 <= position < array.size()
+  require array.ranking.order().is_better(extreme, slot, array.ranking.slot(position))
+  claim array.exceeds(extreme, array.ranking.slot(slot), position)
+}
 
-  // This is for an importer whose comparison may panic.
-  comparisons_return(array, :min)
+// If a position wins the slots low..high, and loses to the next on each side, those are its span.
+proof fn slots_are_widest<T: Owned, L: Layout>(
+  array: Core<T, L>,
+  extreme: Extreme,
+  low: Size,
+  high: Size,
+  position: Int,
+) {
+  spec (order, slot) = (array.ranking.order(), array.ranking.slot(position))
+
+  require array.is_sound(), high <= array.size(), order.wins(extreme, slot, low, high - 1)
+  require low == 0 or order.is_better(extreme, low - 1, slot)
+  require high == array.size() or order.prevails(extreme, high, slot)
+
+  claim array.is_widest(extreme, position, array.ranking.mirror_range(low, high))
+
+  scores_agree_around(array, extreme, position)
 }
 
 // If none of the slots low..high has a better score than a position, no item there exceeds it.

@@ -326,31 +326,20 @@ simd fn Core.nearest_better(self, extreme: Extreme, position: Size, side: Side) 
     }
   }
 
-  // This is for an importer whose comparison may panic.
-  proof comparisons_return(self, extreme)
-  proof scores_agree_around(self, extreme, position)
-  proof if L.has_holes and @is_sound() { order_is_the_table(self) }
   slot = @ranking.mirror(position)
-  found = if (side is :left) == (@ranking.ties is :rightmost) {
-    @winners.previous_better(extreme, slot, (a, b) => @ranking.is_less_at(a, b))
+  is_before = (side is :left) == (@ranking.ties is :rightmost)
+  found = if is_before {
+    @previous_better(extreme, slot)
   } else {
     @ranking.prefetch_item(position)
-    @winners.next_better(extreme, slot, (a, b) => @ranking.is_less_at(a, b))
+    @next_better(extreme, slot)
   }
 
-  // An importer with holes, whose comparison may panic, can't find these steps by itself.
-  spec is_before = (side is :left) == (@ranking.ties is :rightmost)
+  // These carry the answer over from slots to positions, whatever an importer's comparison is.
   spec low = if is_before { (found else -1) + 1 } else { slot + 1 }
   spec high = if is_before { Int(slot) } else { found else @size() }
-  prove if L.has_holes and @is_sound() and is_before {
-    @ranking.order().none_better(extreme, low, high, slot)
-  }
-
-  prove if L.has_holes and @is_sound() and not is_before {
-    @ranking.order().none_better(extreme, low, high, slot)
-  }
-
-  proof if L.has_holes and @is_sound() { no_slot_exceeds(self, extreme, low, high, position) }
+  proof if @is_sound() { no_slot_exceeds(self, extreme, low, high, position) }
+  proof if found is some(rival) { better_slot_exceeds(self, extreme, rival, position) }
   @ranking.mirror(try found)
 }
 
@@ -360,11 +349,54 @@ simd fn Core.span(self, extreme: Extreme, position: Size) -> Span {
   claim result.start <= position < result.end <= @size()
   claim if @is_sound() { @is_widest(extreme, position, result) }
 
-  proof scores_agree_around(self, extreme, position)
   slot = @ranking.mirror(position)
-  before = @winners.previous_better(extreme, slot, (a, b) => @ranking.is_less_at(a, b))
-  after = @winners.next_as_good(extreme, slot, (a, b) => @ranking.is_less_at(a, b))
-  @ranking.mirror_range((before else -1) + 1, after else @size())
+  low = (@previous_better(extreme, slot) else -1) + 1
+  high = @next_as_good(extreme, slot) else @size()
+
+  // This carries the answer over from slots to positions.
+  proof if @is_sound() { slots_are_widest(self, extreme, low, high, position) }
+  @ranking.mirror_range(low, high)
+}
+
+// These three put the index's searches in terms of this array's own order. That's the one step that
+// depends on an importer's comparison, and it's only sure to prove if it's taken by itself.
+inline fn Core.previous_better(self, extreme: Extreme, slot: Size) -> Size? {
+  spec order = @ranking.order()
+
+  require slot < @size()
+  claim if result is some(found) { found < slot and order.is_better(extreme, found, slot) }
+  claim if @is_sound() { order.wins(extreme, slot, (result else -1) + 1, slot) }
+
+  proof index_is_right(self)
+  @winners.previous_better(extreme, slot, (a, b) => @ranking.is_less_at(a, b))
+}
+
+inline fn Core.next_better(self, extreme: Extreme, slot: Size) -> Size? {
+  spec order = @ranking.order()
+
+  require slot < @size()
+  claim if result is some(found) {
+    slot < found < @size() and order.is_better(extreme, found, slot)
+  }
+
+  claim if @is_sound() { order.none_better(extreme, slot, result else @size(), slot) }
+
+  proof index_is_right(self)
+  @winners.next_better(extreme, slot, (a, b) => @ranking.is_less_at(a, b))
+}
+
+inline fn Core.next_as_good(self, extreme: Extreme, slot: Size) -> Size? {
+  spec order = @ranking.order()
+
+  require slot < @size()
+  claim if result is some(found) { slot < found < @size() }
+  claim if @is_sound() {
+    order.wins(extreme, slot, slot, (result else @size()) - 1)
+      and order.prevails(extreme, result else slot, slot)
+  }
+
+  proof index_is_right(self)
+  @winners.next_as_good(extreme, slot, (a, b) => @ranking.is_less_at(a, b))
 }
 
 fn Ranking.index(self) -> Winners {
