@@ -169,9 +169,8 @@ fn make_wrapped_queries<T: Owned>(array: RangeExtremes<T>, start: Size, length: 
   _ = (array.wrapped_min_position(start, length), array.wrapped_max_position(start, length))
 }
 
-// Nor does a listing, however far it has got. It starts out valid, and `next` keeps it so.
+// Nor does a listing, however far it has got. A caller needn't know anything else of it.
 fn advance<T: Owned>(edit listing: Listing<T>) -> Size? {
-  proved require listing.is_valid()
   claim never panics
   claim terminates
 
@@ -325,7 +324,6 @@ fn wrap_with_holes(array: ExtremesWithHoles<Int>, start: Size, length: Size) {
 }
 
 fn advance_with_holes(edit listing: ListingWithHoles<Int>) -> Size? {
-  proved require listing.is_valid()
   claim never panics
   claim terminates
 
