@@ -23,7 +23,10 @@ pub type Winners {
 } where blocks.size == size.ceil_div(block_size), leaders[0].fit(size), leaders[1].fit(size)
 
 // `prefetch` is told of a position some time before it's compared.
-pub fn Winners.new(
+//
+// Its guards depend on the closures. Unless it's inline, an importer's `claim never panics` doesn't
+// follow those through `both_complete`.
+pub inline fn Winners.new(
   size: Size,
   is_less: pure fn(Size, Size) -> Bool,
   prefetch: pure fn(Size),
