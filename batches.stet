@@ -105,8 +105,8 @@ fn Batches.refill<T: Owned, L: Layout>(edit self, array: Core<T, L>, extreme: Ex
   prove if array.is_sound() { array.are_graded(extreme, taken) }
 
   // This shows that arranging them can't panic.
-  prove are_below(taken, pivots.size + 1) and taken.size <= 1 << 56
-  prove every entry in taken { entry.position < array.size() }
+  prove can_count(taken, pivots.size + 1)
+  prove are_before(taken, array.size())
   @ready = array.arrange(extreme, jobs, @start, pivots.size + 1)
   @is_last = is_last
   prove every position in @ready { copies(taken, position) > 0 }

@@ -37,6 +37,22 @@ spec fn are_bounds(bounds: [Int], taken: [Entry]) -> Bool {
     and every bucket, bound in bounds { bound == count_below(taken, bucket) }
 }
 
+// These three are opaque so that a proof about panics can pass them from call to call whole.
+spec fn can_count(taken: [Entry], buckets: Int) -> Bool {
+  opaque
+  are_below(taken, buckets) and taken.size <= 1 << 56
+}
+
+spec fn are_before(taken: [Entry], end: Int) -> Bool {
+  opaque
+  every entry in taken { entry.position < end }
+}
+
+spec fn can_distribute(taken: [Entry], bounds: [Int]) -> Bool {
+  opaque
+  are_bounds(bounds, taken) and every entry in taken { entry.position <= 1 << 56 }
+}
+
 // Whether the bounds up to `summed` are finished, and each of the rest is its bucket's size so far.
 spec fn are_tallies(bounds: [Int], taken: [Entry], done: Int, summed: Int) -> Bool {
   every at, bound in bounds {

@@ -16,9 +16,7 @@ fn Core.arrange(
   buckets: Size,
 ) -> List<Size> {
   spec taken = entries(jobs, start)
-  spec is_valid = are_below(taken, buckets)
-    and taken.size <= 1 << 56
-    and every entry in taken { entry.position < @size() }
+  spec is_valid = can_count(taken, buckets) and are_before(taken, @size())
   spec is_exact = is_valid and @is_sound() and @are_graded(extreme, taken)
 
   claim if is_valid {
@@ -28,6 +26,7 @@ fn Core.arrange(
   claim if is_exact { @is_best_last(extreme, result) }
 
   bounds = bucket_bounds(jobs, start, buckets)
+  prove if is_valid { can_distribute(taken, bounds) }
   var batch = distribute(jobs, start, bounds)
   prove every position: Size {
     if is_valid { batch.count_of(position) == copies(taken, position) }
@@ -43,6 +42,8 @@ fn Core.arrange(
     every position in batch { position < @size() }
   }
 
+  // This shows that sorting them can't panic.
+  prove if is_valid { bounds.is_sorted() }
   @sort_buckets(extreme, edit batch, bounds)
   batch
 }
@@ -50,7 +51,7 @@ fn Core.arrange(
 // Returns where each bucket starts, and then where the last one ends.
 fn bucket_bounds(jobs: [List<Member>], _start: Size, buckets: Size) -> List<Int> {
   spec taken = entries(jobs, _start)
-  spec is_valid = are_below(taken, buckets) and taken.size <= 1 << 56
+  spec is_valid = can_count(taken, buckets)
 
   claim if is_valid { result.size == buckets + 1 and are_bounds(result, taken) }
 
@@ -86,7 +87,7 @@ fn bucket_bounds(jobs: [List<Member>], _start: Size, buckets: Size) -> List<Int>
 // Returns the positions of the jobs' members, bucket by bucket.
 fn distribute(jobs: [List<Member>], start: Size, bounds: [Int]) -> List<Size> {
   spec taken = entries(jobs, start)
-  spec is_valid = are_bounds(bounds, taken) and every entry in taken { entry.position <= 1 << 56 }
+  spec is_valid = can_distribute(taken, bounds)
 
   claim if is_valid { is_distributed(result, bounds, taken) }
 
@@ -104,9 +105,17 @@ fn distribute(jobs: [List<Member>], start: Size, bounds: [Int]) -> List<Size> {
         done == first + at and is_filled(batch, bounds, places, taken, done)
       }
 
+      // This shows that the sum can't overflow.
+      prove if is_valid {
+        taken[done].position == start + job * job_size + member.offset
+      }
+
       (position, bucket) = (start + job * job_size + member.offset, Int(member.bucket))
       proof if is_valid { bucket_adds(taken, bucket, taken.size) }
       proof if is_valid { bucket_grows(taken, bucket, done + 1, taken.size) }
+
+      // And this, that the bucket has room.
+      prove if is_valid { bucket < places.size and 0 <= places[bucket] < batch.size }
       batch[places[bucket]] = position
       places[bucket] += 1
       spec done += 1
