@@ -15,11 +15,15 @@ type Batches {
   // A bit for each position, from `start` on, that hasn't been yielded or put in a batch.
   left: List<u64>,
   // What's left of the current batch, with the best last.
-  ready: List<Size> = [],
+  ready: Batch,
   // The size that the current batch was meant to have.
   wanted: Size,
   is_last: Bool = false,
 }
+  where start < end == ready.end,
+    wanted > 0,
+    left.size == (end - start).ceil_div(64),
+    bits.are_clear_from(left, end - start)
 
 // Starts with the pieces' positions left.
 fn Batches.new(range: Span, pieces: [Piece], wanted: Size) -> Batches {
@@ -27,7 +31,7 @@ fn Batches.new(range: Span, pieces: [Piece], wanted: Size) -> Batches {
   require pieces.all(piece => range.start <= piece.start <= piece.end <= range.end)
   claim never panics
   claim result.is_valid()
-  claim result.start == range.start and result.end == range.end and result.ready.size == 0
+  claim result.start == range.start and result.end == range.end and result.ready.positions.size == 0
   claim every position: Int { result.is_left(position) == (holders(pieces, position) > 0) }
 
   var left = List<u64>.filled((range.end - range.start).ceil_div(64), 0)
@@ -35,14 +39,18 @@ fn Batches.new(range: Span, pieces: [Piece], wanted: Size) -> Batches {
     bits.set_range(edit left, piece.start - range.start, piece.end - range.start)
   }
 
-  Batches { start: range.start, end: range.end, left, wanted }
+  Batches { start: range.start, end: range.end, left, ready: Batch(range.end, []), wanted }
 }
 
 fn Batches.next<T: Owned, L: Layout>(edit self, array: Core<T, L>, extreme: Extreme) -> Size? {
-  spec is_valid = (old self).is_valid() and old @end <= array.size()
-  spec is_exact = is_valid and array.is_sound() and array.is_in_order(extreme, old self)
+  spec is_valid = (old self).is_valid()
+  spec is_exact =
+    is_valid and array.is_sound() and array.is_in_order(extreme, old @ready.positions, old self)
 
+  require @end <= array.size()
+  claim never panics
   claim @start == old @start and @end == old @end
+  claim if result is some(found) { found < @end }
   claim if is_valid { @is_valid() }
   claim if is_valid {
     every position: Int {
@@ -51,44 +59,49 @@ fn Batches.next<T: Owned, L: Layout>(edit self, array: Core<T, L>, extreme: Extr
     }
   }
 
-  claim if is_valid {
-    if result is some(found) {
-      found < @end
-    } else {
-      every position: Int { @pending(position) == 0 }
-    }
+  claim if is_valid and result is none {
+    every position: Int { @pending(position) == 0 }
   }
 
-  claim if is_exact { array.is_in_order(extreme, self) }
+  claim if is_exact { array.is_in_order(extreme, @ready.positions, self) }
   claim if is_exact and result is some(found) {
     every position: Int {
       @pending(position) == 0 or array.precedes(extreme, found, position)
     }
   }
 
-  while @ready.is_empty() and not @is_last {
+  while @ready.positions.is_empty() and not @is_last {
     invariant if is_valid { @is_valid() }
-    invariant if is_exact { array.is_in_order(extreme, self) }
+    invariant every position: Int { @pending(position) == (old self).pending(position) }
+    invariant if is_exact { array.is_in_order(extreme, @ready.positions, self) }
     decreases if @is_last { 0 } else { max(@end - @start - @wanted, 0) + 1 }
 
-    prove if is_valid { bits.are_clear_from(@left, @end - @start) }
-    @refill(array, extreme)
+    @ready = Batch(@end, @take_batch(array, extreme))
   }
 
   @ready.pop()
 }
 
+// Takes the next batch out of what's left, and returns it with the best last.
 // allow(slow-guard): it tests only the bits after the range's end.
-fn Batches.refill<T: Owned, L: Layout>(edit self, array: Core<T, L>, extreme: Extreme) {
-  require @start < @end <= array.size(), @wanted > 0, @ready.is_empty(), not @is_last
-  require @left.size == (@end - @start).ceil_div(64), bits.are_clear_from(@left, @end - @start)
+fn Batches.take_batch<T: Owned, L: Layout>(
+  edit self,
+  array: Core<T, L>,
+  extreme: Extreme,
+) -> List<Size> {
+  require @end <= array.size()
   claim never panics
   claim @start == old @start
     and @end == old @end
     and (@is_last or old @wanted < @wanted < @end - @start)
-  claim @is_valid()
-  claim every position: Int { @pending(position) == (old self).pending(position) }
-  claim if array.is_sound() { array.is_in_order(extreme, self) }
+  claim every position in result { @start <= position < @end }
+  claim every position: Int {
+    Int(@is_left(position)) + result.count(other => other == position)
+      == Int((old self).is_left(position))
+  }
+
+  claim every position: Int { not (@is_last and is_set(@left, position - @start)) }
+  claim if array.is_sound() { array.is_in_order(extreme, result, self) }
 
   @wanted = min(@wanted * growth, @end - @start)
   var pivots = @best_of_sample(array, extreme)
@@ -100,6 +113,7 @@ fn Batches.refill<T: Owned, L: Layout>(edit self, array: Core<T, L>, extreme: Ex
 
   spec before = @left
   jobs = array.collect(extreme, edit @left, @start, limit, pivots)
+  prove bits.are_clear_from(@left, @end - @start)
   spec taken = entries(jobs, @start)
   prove every entry in taken { copies(taken, entry.position) > 0 }
   prove if array.is_sound() { array.are_graded(extreme, taken) }
@@ -107,12 +121,14 @@ fn Batches.refill<T: Owned, L: Layout>(edit self, array: Core<T, L>, extreme: Ex
   // This shows that arranging them can't panic.
   prove can_count(taken, pivots.size + 1)
   prove are_before(taken, array.size())
-  @ready = array.arrange(extreme, jobs, @start, pivots.size + 1)
+  positions = array.arrange(extreme, jobs, @start, pivots.size + 1)
   @is_last = is_last
-  prove every position in @ready { copies(taken, position) > 0 }
+  prove every position in positions { copies(taken, position) > 0 }
   prove if array.is_sound() {
-    every position in @ready { not array.misses(extreme, position, limit) }
+    every position in positions { not array.misses(extreme, position, limit) }
   }
+
+  positions
 }
 
 // Returns the best few of a sample of what's left, with the best last. The sample is as dense as

@@ -222,21 +222,56 @@ proof fn better_part_wins<T: Owned, L: Layout>(
   }
 }
 
+// Whether `is_ahead` returns for any two of the pieces, and says whether the first's winner
+// precedes.
+spec fn Core.is_followed(
+  self,
+  extreme: Extreme,
+  pieces: [Piece],
+  is_ahead: fn(Piece, Piece) -> Bool,
+) -> Bool {
+  every a in pieces {
+    every b in pieces {
+      not (if is_ahead(a, b) returns answer { answer != @precedes(extreme, a.winner, b.winner) })
+    }
+  }
+}
+
 proof fn pieces_are_ordered<T: Owned, L: Layout>(
   array: Core<T, L>,
   extreme: Extreme,
   pieces: [Piece],
+  is_ahead: fn(Piece, Piece) -> Bool,
 ) {
-  require array.is_sound(), every piece in pieces { piece.winner < array.size() }
-  claim is_strict_weak_order(pieces, (a, b) => array.beats(extreme, a.winner, b.winner))
-}
-
-// This is for an importer whose comparison may panic.
-proof fn pieces_return<T: Owned, L: Layout>(array: Core<T, L>, extreme: Extreme, pieces: [Piece]) {
-  require array.is_sound(), every piece in pieces { piece.winner < array.size() }
+  require array.is_followed(extreme, pieces, is_ahead)
   claim every a in pieces {
-    every b in pieces { array.beats(extreme, a.winner, b.winner) returns _ }
+    every b in pieces {
+      is_ahead(a, b) == array.precedes(extreme, a.winner, b.winner)
+    }
   }
 
-  comparisons_return(array, extreme)
+  claim is_strict_weak_order(pieces, is_ahead)
+  claim is_heap(pieces, is_ahead) == array.is_heaped(extreme, pieces)
+}
+
+// If no piece's winner precedes a position that's in none of them, it precedes all that they hold.
+proof fn best_winner_precedes<T: Owned, L: Layout>(
+  array: Core<T, L>,
+  extreme: Extreme,
+  best: Int,
+  pieces: [Piece],
+) {
+  require holders(pieces, best) == 0
+  require every piece in pieces {
+    array.is_first(extreme, piece.winner, piece.start, piece.end)
+  }
+
+  require every piece in pieces { not array.precedes(extreme, piece.winner, best) }
+  claim every position: Int {
+    holders(pieces, position) == 0 or array.precedes(extreme, best, position)
+  } by {
+    prove every piece in pieces {
+      not piece.has(position) or array.precedes(extreme, best, position)
+    }
+  }
 }

@@ -15,18 +15,18 @@ const fewest_heap_steps = 512
 pub type Listing<T: Owned, L: Layout = Whole> {
   array: read Core<T, L>,
   extreme: Extreme,
-  range: Span,
   // How many more positions the heap is to yield.
   heap_steps: Size,
   // The piece whose winner was yielded last. It isn't split until another position is asked for.
   spent: Piece? = none,
   // The other positions that haven't been yielded, as ranges that don't overlap.
-  pieces: Heap<Piece>,
+  pieces: Pieces,
   // Once there are batches, they have all that's left.
   batches: Box<Batches>? = none,
 }
-
-type Piece { start: Size, winner: Size, end: Size }
+  where pieces.range.end <= array.size(),
+    if spent is some(piece) { piece.is_inside(pieces.range) },
+    if batches is some(rest) { rest.end <= array.size() }
 
 fn Core.listing(self, extreme: Extreme, start: Size, end: Size) -> Listing<T, L> {
   require start <= end <= @size()
@@ -39,9 +39,8 @@ fn Core.listing(self, extreme: Extreme, start: Size, end: Size) -> Listing<T, L>
   var listing = Listing {
     array: self,
     extreme,
-    range,
     heap_steps: heap_steps(range),
-    pieces: Heap(),
+    pieces: Pieces(range),
   }
 
   listing.pieces.reserve(16)
@@ -69,7 +68,7 @@ pub Listing<T, L> is Iterator {
       }
     }
 
-    claim if (old self).is_valid() and result is some(found) { found < @array.size() }
+    claim if result is some(found) { found < @array.size() }
     claim identical(@array, old @array) and @extreme == old @extreme
     claim @steps_before_pass() >= (old self).steps_before_pass() - 1
     claim if (old self).steps_before_pass() > 0 { Listing.next_of_batches never called }
@@ -83,13 +82,7 @@ pub Listing<T, L> is Iterator {
     }
 
     if @spent.take() is some(spent) { @split(spent) }
-
-    // These show that what follows can't panic.
     prove if (old self).is_valid() { @is_valid() and @spent is none }
-    prove if (old self).is_valid() {
-      every piece in @pieces.items() { piece.winner < @array.ranking.size() }
-    }
-
     found = try if @heap_steps > 0 { @next_of_heap() } else { @next_of_batches() }
     proof if (old self).is_sound() { scores_agree_around(@array, @extreme, found) }
     found
@@ -97,68 +90,66 @@ pub Listing<T, L> is Iterator {
 }
 
 inline fn Listing.next_of_heap(edit self) -> Size? {
-  spec is_valid = (old self).is_valid() and old @heap_steps > 0 and old @spent is none
+  spec is_valid = (old self).is_valid() and old @spent is none
 
+  require @heap_steps > 0
+  claim never panics
+  claim if result is some(found) { found < @array.size() }
   claim if is_valid { @follows(old self, result) }
 
   // This is for an importer whose comparison may panic.
   proof comparisons_return(@array, @extreme)
-  proof if is_valid and @is_sound() { pieces_are_ordered(@array, @extreme, @pieces.items()) }
-
-  // This shows that the heap's comparisons can't panic.
-  prove if is_valid {
-    every piece in @pieces.items() { piece.winner < @array.ranking.size() }
-  }
-
-  spec before = @pieces.items()
-
-  // If the closure read these through self, the prover would lose track of the array's size.
-  (array, extreme) = (@array, @extreme)
-  piece = try @pieces.pop((a, b) => array.beats(extreme, a.winner, b.winner))
+  piece = try @pieces.pop(@array, @extreme)
 
   // Such an importer can't find these steps by itself.
-  prove if is_valid and (old self).is_sound() {
-    is_heap(@pieces.items(), (a, b) => @array.beats(@extreme, a.winner, b.winner))
-      and every other in before { not @array.precedes(@extreme, other.winner, piece.winner) }
-  } by {
-    pieces_return(@array, @extreme, before)
-    prove is_minimum(piece, before, (a, b) => @array.beats(@extreme, a.winner, b.winner))
+  prove piece.is_inside(@pieces.range)
+  prove if (old self).is_sound() {
+    @array.is_first(@extreme, piece.winner, piece.start, piece.end)
   }
 
+  prove if (old self).is_sound() { @array.is_heaped(@extreme, @pieces.items()) }
   prove if is_valid { holders(@pieces.items(), piece.winner) == 0 }
   prove if is_valid and (old self).is_sound() {
     every other in @pieces.items() { not @array.precedes(@extreme, other.winner, piece.winner) }
   }
 
-  prove if is_valid and (old self).is_sound() {
-    every position: Int {
-      holders(@pieces.items(), position) == 0 or @array.precedes(@extreme, piece.winner, position)
-    }
+  proof if is_valid and (old self).is_sound() {
+    best_winner_precedes(@array, @extreme, piece.winner, @pieces.items())
   }
 
   @spent = piece
   @heap_steps -= 1
 
-  // An importer with holes, whose comparison may panic, needs the parts of `follows` one by one.
-  prove if L.has_holes and is_valid { @is_valid() and piece.winner < @array.size() }
-  prove if L.has_holes and is_valid {
+  // An importer whose comparison may panic needs the parts of `follows` one by one.
+  prove if is_valid { @is_valid() and piece.winner < @array.size() }
+  prove if is_valid {
     every position: Int {
       @pending(position) == (old self).pending(position) - Int(position == piece.winner)
     }
   }
 
-  prove if L.has_holes and is_valid and (old self).is_sound() { @is_sound() }
+  prove if is_valid and (old self).is_sound() {
+    every position: Int {
+      @pending(position) == 0 or @array.precedes(@extreme, piece.winner, position)
+    }
+  }
+
+  prove if is_valid and (old self).is_sound() { @is_sound() }
   piece.winner
 }
 
 fn Listing.next_of_batches(edit self) -> Size? {
   spec is_valid = (old self).is_valid() and old @heap_steps == 0 and old @spent is none
 
+  claim never panics
+  claim if result is some(found) { found < @array.size() }
   claim if is_valid { @follows(old self, result) }
 
-  if not @pieces.is_empty() {
-    @batches = Box.of(Batches(@range, @pieces.unordered(), heap_steps(@range)))
-    @pieces = Heap()
+  if not @pieces.heap.is_empty() {
+    // This shows that the range isn't empty.
+    prove @pieces.items()[0].is_inside(@pieces.range)
+    @batches = Box.of(Batches(@pieces.range, @pieces.heap.unordered(), heap_steps(@pieces.range)))
+    @pieces = Pieces(@pieces.range)
   }
 
   edit batches = @batches else return none
@@ -168,13 +159,12 @@ fn Listing.next_of_batches(edit self) -> Size? {
 // Puts back the parts on either side of a piece's winner. The items that both will compare are
 // fetched before either needs them, so that there's only one wait for memory.
 simd fn Listing.split(edit self, piece: Piece) {
-  spec is_valid = (old self).is_valid()
-    and piece.is_inside(old @range)
-    and old @batches is none
-    and every position: Int {
-      not piece.keeps(position) or (old self).in_pieces(position) == 0
-    }
+  spec is_valid = (old self).is_valid() and old @batches is none and every position: Int {
+    not piece.keeps(position) or (old self).in_pieces(position) == 0
+  }
 
+  require piece.is_inside(@pieces.range)
+  claim never panics
   claim if is_valid {
     @is_valid() and every position: Int {
       @in_pieces(position) == (old self).in_pieces(position) + Int(piece.keeps(position))
@@ -200,18 +190,21 @@ inline fn Listing.candidates(self, start: Size, end: Size) -> [Size; 3] {
   proof index_is_right(@array)
   range = ranking.mirror_range(start, end)
   slots = @array.winners.candidates(@extreme, range.start, range.end - 1)
+
+  // This shows that looking them up among holes can't panic.
+  prove every slot in slots { slot < ranking.size() }
   for slot in slots { ranking.prefetch(slot) }
   [ranking.mirror(slots[0]), ranking.mirror(slots[1]), ranking.mirror(slots[2])]
 }
 
 inline fn Listing.add(edit self, start: Size, end: Size, candidates: [Size; 3]) {
   spec is_valid = (old self).is_valid()
-    and old @range.start <= start
-    and end <= old @range.end
     and old @batches is none
-    and (every found in candidates { start <= found < end })
     and every position in start..end { (old self).in_pieces(position) == 0 }
 
+  require @pieces.range.start <= start, end <= @pieces.range.end
+  require candidates.all(found => start <= found < end)
+  claim never panics
   claim if is_valid {
     @is_valid() and every position: Int {
       @in_pieces(position) == (old self).in_pieces(position) + Int(start <= position < end)
@@ -238,11 +231,66 @@ inline fn Listing.add(edit self, start: Size, end: Size, candidates: [Size; 3]) 
 
   @array.winners.prefetch(ranking.mirror(winner))
   piece = Piece { start, winner, end }
-  proof if is_valid and @is_sound() {
-    pieces_are_ordered(@array, @extreme, @pieces.items() + [piece])
-  }
 
   // This is for an importer whose comparison may panic, and for the lookups among holes.
   proof comparisons_return(@array, @extreme)
-  @pieces.push(piece, (a, b) => @array.beats(@extreme, a.winner, b.winner))
+  @pieces.push(@array, @extreme, piece)
+}
+
+// These two say what a change does to the heap's order. That's only sure to prove for an importer's
+// comparison if it's apart from showing that the closure follows the array's order.
+inline fn Core.push_piece(
+  self,
+  extreme: Extreme,
+  edit pieces: Heap<Piece>,
+  piece: Piece,
+  is_ahead: fn(Piece, Piece) -> Bool,
+) {
+  spec before = (old pieces).items()
+  spec after = before + [piece]
+  spec is_exact = @is_followed(extreme, after, is_ahead) and @is_heaped(extreme, before)
+
+  claim is_permutation(pieces.items(), after)
+  claim if is_exact { @is_heaped(extreme, pieces.items()) }
+
+  // These are what Heap.push asks for.
+  proof if is_exact { pieces_are_ordered(self, extreme, after, is_ahead) }
+  prove if is_exact { is_heap(before, is_ahead) }
+  pieces.push(piece, is_ahead)
+
+  // These carry the heap's order back to the array's.
+  prove if is_exact { is_heap(pieces.items(), is_ahead) }
+  proof if is_exact { pieces_are_ordered(self, extreme, pieces.items(), is_ahead) }
+}
+
+inline fn Core.pop_piece(
+  self,
+  extreme: Extreme,
+  edit pieces: Heap<Piece>,
+  is_ahead: fn(Piece, Piece) -> Bool,
+) -> Piece? {
+  spec before = (old pieces).items()
+  spec is_exact = @is_followed(extreme, before, is_ahead) and @is_heaped(extreme, before)
+
+  claim if result is some(best) {
+    is_permutation(pieces.items() + [best], before)
+  } else {
+    before.size == 0 and identical(pieces, old pieces)
+  }
+
+  claim if is_exact { @is_heaped(extreme, pieces.items()) }
+  claim if is_exact and result is some(best) {
+    every other in before { not @precedes(extreme, other.winner, best.winner) }
+  }
+
+  // This is what Heap.pop asks for.
+  proof if is_exact { pieces_are_ordered(self, extreme, before, is_ahead) }
+  best = try pieces.pop(is_ahead)
+
+  // An importer whose comparison may panic can't find this step by itself.
+  prove if is_exact { is_minimum(best, before, is_ahead) }
+
+  // This carries the heap's order back to the array's.
+  proof if is_exact { pieces_are_ordered(self, extreme, pieces.items(), is_ahead) }
+  best
 }

@@ -13,6 +13,7 @@ part lemmas
 part listing
 part pass
 part pass_terms
+part pieces
 part terms
 part with_holes
 part with_holes_terms
@@ -464,9 +465,10 @@ inline fn Ranking.is_less(self, a: Int, b: Int) -> Bool {
 // Whether position a wins against position b, on whichever side that is. Knowing which of them a
 // tie favors settles it with one comparison, and that's chosen without a branch.
 inline fn Core.beats(self, extreme: Extreme, a: Size, b: Size) -> Bool {
+  require a < @size(), b < @size()
   claim if @is_sound() { result == @precedes(extreme, a, b) }
 
-  proof if @is_sound() and a < @size() and b < @size() { scores_agree(self, extreme, a, b) }
+  proof if @is_sound() { scores_agree(self, extreme, a, b) }
   is_favored = @ranking.favors(a, b)
   is_swapped = is_favored == (extreme is :min)
   (x, y) = (if is_swapped { b } else { a }, if is_swapped { a } else { b })

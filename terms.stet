@@ -103,14 +103,14 @@ spec fn Core.is_widest(self, extreme: Extreme, position: Int, span: Span) -> Boo
 // That's so whatever the comparison says. All that it has left is in its range, and there only
 // once.
 pub spec fn Listing.is_valid(self) -> Bool {
-  @range.start <= @range.end <= @array.size()
-    and (every piece in @pieces.items() { piece.is_inside(@range) })
-    and (if @spent is some(piece) { piece.is_inside(@range) })
+  @pieces.range.start <= @pieces.range.end <= @array.size()
+    and (every piece in @pieces.items() { piece.is_inside(@pieces.range) })
+    and (if @spent is some(piece) { piece.is_inside(@pieces.range) })
     and (if @batches is some(batches) {
       batches.is_valid()
-        and batches.end == @range.end
+        and batches.end == @pieces.range.end
         and @heap_steps == 0
-        and @pieces.size == 0
+        and @pieces.heap.size == 0
         and @spent is none
     })
     and every position: Int { @in_pieces(position) <= 1 }
@@ -133,10 +133,6 @@ spec fn holders(pieces: [Piece], position: Int) -> Int {
   pieces.count(piece => piece.has(position))
 }
 
-spec fn Piece.is_inside(self, range: Span) -> Bool {
-  range.start <= @start <= @winner < @end <= range.end
-}
-
 spec fn Piece.has(self, position: Int) -> Bool { @start <= position < @end }
 
 // Whether a piece still has a position, once its winner has been yielded.
@@ -149,11 +145,11 @@ spec fn Batches.is_valid(self) -> Bool {
     and (every position: Int {
       not is_set(@left, position - @start) or position < @end and not @is_last
     })
-    and every position in @ready { @start <= position < @end }
+    and every position in @ready.positions { @start <= position < @end }
 }
 
 spec fn Batches.pending(self, position: Int) -> Int {
-  Int(@is_left(position)) + @ready.count(other => other == position)
+  Int(@is_left(position)) + @ready.positions.count(other => other == position)
 }
 
 spec fn Batches.is_left(self, position: Int) -> Bool {
@@ -169,13 +165,21 @@ pub spec fn Listing.is_sound(self) -> Bool {
     and (every piece in @pieces.items() {
       @array.is_first(@extreme, piece.winner, piece.start, piece.end)
     })
-    and is_heap(@pieces.items(), (a, b) => @array.beats(@extreme, a.winner, b.winner))
-    and if @batches is some(batches) { @array.is_in_order(@extreme, batches) } else { true }
+    and @array.is_heaped(@extreme, @pieces.items())
+    and if @batches is some(batches) {
+      @array.is_in_order(@extreme, batches.ready.positions, batches)
+    } else {
+      true
+    }
 }
 
-// Whether the current batch has its best last, and all of it precedes all that's left.
-spec fn Core.is_in_order(self, extreme: Extreme, batches: Batches) -> Bool {
-  @is_best_last(extreme, batches.ready) and every position in batches.ready {
+spec fn Core.is_heaped(self, extreme: Extreme, pieces: [Piece]) -> Bool {
+  is_heap(pieces, (a, b) => @precedes(extreme, a.winner, b.winner))
+}
+
+// Whether a batch has its best last, and all of it precedes all that's left.
+spec fn Core.is_in_order(self, extreme: Extreme, batch: [Size], batches: Batches) -> Bool {
+  @is_best_last(extreme, batch) and every position in batch {
     every other in batches.start..batches.end {
       not batches.is_left(other) or @precedes(extreme, position, other)
     }

@@ -256,9 +256,6 @@ pub ListingWithHoles<T> is Iterator {
 
     ordinal = try @ordinals.next()
     proof holes.numbering_is_right(@holes())
-
-    // This shows that the lookup can't panic.
-    prove if (old self).is_valid() { ordinal < @holes().positions.size }
     @holes().positions[ordinal]
   }
 }
