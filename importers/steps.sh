@@ -22,3 +22,13 @@ releases() {
   out/main > printed
   printf '%s\n' "$@" | diff - printed
 }
+
+# Checks that the program here is refused for its claim that has this TEXT, and for nothing else.
+is_refused_at() {
+  status=0
+  stet prove --thorough > report 2>&1 || status=$?
+  cat report
+  test "$status" = 3
+  grep -n -F "$1" src/main.stet | sed 's|^\([0-9]*\):.*|src/main.stet:\1|' > expected
+  grep -E '^[^ ]+: (not proved|this claim is false)' report | cut -d : -f 1,2 | diff expected -
+}
