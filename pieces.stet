@@ -38,6 +38,8 @@ inline fn Pieces.pop<T: Owned, L: Layout>(
 ) -> Piece? {
   require @range.end <= array.size()
 
+  // This shows that the heap's comparisons can't panic.
+  prove every piece in @items() { piece.winner < array.ranking.size() }
   array.pop_piece(extreme, edit @heap, (a, b) => array.beats(extreme, a.winner, b.winner))
 }
 
