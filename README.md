@@ -43,7 +43,7 @@ Every answer is a position in `items()`. A range includes its start and not its 
 
 Each block of 64 items has eight bit masks, which describe the order within it and how far into the next block each item stays the best. Each block also has a winner for minimums and one for maximums, and a sparse table holds the best of long runs of those. That adds about 1.4 bytes to each item, so most queries stay in the processor's cache, and compare nothing. Strictly, the table takes (n / 4096) log n to build.
 
-A listing that has yielded 1/128 of its range, and at least 512 positions, works out the rest in sorted batches. The one call that starts a batch passes over the whole range, so the cost in the table is for all k together, and not for each call. Building a large array, and making a large batch, use all the cores that are idle.
+A listing that has yielded 1/128 of its range, and at least 512 positions, works out the rest in sorted batches. The one call that starts a batch passes over the whole range, so the cost in the table is for all k together, and not for each call. **That call stalls:** the longest took 32 ms on a million items, and 3.7 seconds on twenty million. Building a large array, and making a large batch, use all the cores that are idle.
 
 With a million random Ints on four cores, building took about 10 ms, a minimum 12 to 60 ns, a nearest smaller item 10 to 20 ns, a range's ten smallest about 1 µs, and listing them all about 110 ns each. programs/bench/main.stet measures your own machine: in that copy, build it with `stet build bench/main.stet -o tmp/bench`, and run `tmp/bench 1000000`. bench/load.stet is the mixed load that the package was tuned on.
 
@@ -132,19 +132,19 @@ terms.stet and with_holes_terms.stet define the claims' words, and proved.stet h
 ### Where the proofs stop
 - They're checked for Int items with any comparison, with or without holes. Without holes, they're also checked for a record of a Text and an Int, with any comparison of that Int.
 - For F64, they cover only an ordinary range's minimum and maximum with `of`, and its maximum with `skipping_nans`. The other calls on floats, including the wrapped ones, and all other types run the same code, but are proved only when a program relies on them.
-- The three comparisons are counted as calls of `Comparison.is_less`. That one line of comparison.stet is the only way to reach your function.
+- The three comparisons are counted as calls of `Comparison.is_less`. That's the only way for code outside comparison.stet to reach your function.
 - They take your test for missing items to be one that returns, changes nothing and uses no ports.
 - They assume that std works as it says, such as that its sort only compares the items that it's given, and that a parallel loop has a plain one's result.
 
 ## Proving a program that imports it
-If your claims have nothing to do with the package, your program proves only that an array holds the index, and the numbering of its present items, that were built for it. That doesn't depend on your items or your comparison, even one that may panic or never end.
+If your claims have nothing to do with the package, your program proves only that an array holds the index, and the numbering of its present items, that were built for it, and that a listing's positions are inside its range. That doesn't depend on your items or your comparison, even one that may panic or never end.
 
 Your claims can also rely on what's proved of any call's answer, and Stet then proves that again for your items and your comparison:
 - What's said above of an answer "whatever the comparison says" holds of any array that your function is given.
 - The rest needs `array.is_sound()`. `of` claims that, and for your own comparison of numbers the prover works it out where you build the array. A function that's given an array can ask for it with `proved require`.
 - If your comparison is of Texts, write `prove is_strict_weak_order(items, (a, b) => is_less(a, b))` before you build the array, as importers/by_text.stet does.
-- If it may panic, as arithmetic does when it overflows, the array is sound where you can show that it doesn't for these items. A `require` on them will do, as in importers/overflowing.stet.
-- `next` claims what it yields if `listing.is_valid()`. A new listing is valid, and `next` keeps it so. Write `invariant listing.is_valid()` in a loop over one, as `listed` does in proved.stet.
+- If it may panic, as arithmetic does when it overflows, the array is sound where you can show that it doesn't for these items. A `require` on them will do, as in importers/overflowing.stet. importers/by_name.stet takes both steps, for ids that are compared by their names.
+- `next` claims what it yields if `listing.is_valid()`. A new listing is valid, and `next` keeps it so. Write `invariant listing.is_valid()` in a loop over one, as `listed` does in proved.stet. A claim that you never panic needs no such invariant.
 - An array with holes has the same terms. `array.has(position)` says that a position is inside it and its item is present, and is for claims only. importers/with_holes.stet relies on a minimum, and every_claim_with_holes.stet on each kind of call that doesn't wrap, with a comparison that panics on a missing item.
 
 These are first proofs on four cores, after `stet add`, which takes about 40 seconds. Later ones come from the cache.
@@ -153,15 +153,17 @@ These are first proofs on four cores, after `stet add`, which takes about 40 sec
 |-|-|
 | Nothing in the package | About 15 seconds, and under a minute with seven item types |
 | A minimum or a maximum | 15 to 30 seconds |
-| A nearest item, a span or a listing | Several minutes, and it may need `--thorough`, as a release has |
+| A nearest item, a span or a listing | Up to several minutes, and it may need `--thorough`, as a release has |
+
+A program that has both kinds of array, and makes a listing, may also wait for some of a listing's proofs, though it relies on none. Its first proof can take about a minute.
 
 `stet prove deps` proves all of the package's claims, which takes about 20 minutes in this folder. A release doesn't need it. importers/ has small programs of each kind. wrapped.stet relies on wrapped ranges, and every_claim.stet on the other calls.
 
 **A program that says `must not panic` can't be released with this package.** Don't wait for its proof: even for one minimum of seven Ints, the release is refused after about 15 minutes, for unproved guards inside the package. Write `must only panic explicitly` instead, as importers/no_hidden_panics.stet does. That takes under a minute.
 
-A function that's given an array can `claim never panics`. For a minimum, that proof takes under a minute too. There are two limits, which REVIEWS.md lists as bugs:
-- If the function builds the array, neither that claim nor `claim terminates` proves. Build it in a caller that has neither.
-- If it starts a listing and calls `next`, the claim doesn't prove. Call `next` through a helper that says `proved require listing.is_valid()` and `claim never panics`.
+A function that builds an array, asks it anything or takes positions from a listing can `claim never panics` and `claim terminates`, with or without holes. importers/never_panics.stet shows each.
+
+**Those two claims have one limit.** They have to be true of every comparison that your program stores for that item type, on any two items of the type. So `names[a] < names[b]` on Ints has them refused for every array of Ints, even one from `of`, and even if you require the ids to be inside the names. To get round it, give the array with that comparison an item type of its own, such as `data Id { number: Int }`. To make the claims of that array itself, have its comparison answer for any two items. importers/own_item_type.stet does both. The limit comes from how Stet proves a call of a stored function, as importers/without_package.stet shows.
 
 ## What's only tested
 - A minimum or a maximum takes constant time. test/constant_time.sh times both calls, and both wrapped ones inside the array and round its end, in an optimized build, on 4,000,000 Ints in six orders (rising, falling, equal, random, a valley and a peak), with ties to each side. It does the same, and times `present_count`, with one item in ten missing, with two outages of about two million, and with every item missing. It fails if ranges of 2,000,000 take three times as long as ranges of 10,000, and names the call, the items and the side. Slighter growth, such as a logarithm's, can pass. The two lengths take turns in short batches, and only the quickest batch of each counts, so a slow or busy machine doesn't fail it. slow/busy.sh runs it ten times with every core busy, and slow/walks.sh checks that it catches a walk over the blocks in each of seven copies of the package.

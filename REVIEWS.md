@@ -1,4 +1,5 @@
 # Reviews
+Each is of the commit that it names. Their programs that couldn't be released are now in importers/, and rule 7 of NOTES.md has the limits that are left.
 
 ## 2027-01-07, at 5ac2a13
 I found no wrong answer, crash or hang. Two bugs stop a correct program from being released.
