@@ -9,4 +9,6 @@ fn highest(degrees: [F64], start: Size) -> Size? {
   ExtremesWithHoles.skipping_nans(copy degrees).wrapped_max_position(start, degrees.size)
 }
 
-fn main() { Console.print("{highest([8.0, 0.0 / 0.0, 8.0, 2.0], 1) else -1}") }
+fn main() {
+  Console.print("{highest([8.0, 0.0 / 0.0, 8.0, 2.0], 1) else -1}")
+}

@@ -17,5 +17,7 @@ fn best_present(array: ExtremesWithHoles<Int>) -> Size? {
 
 fn main() {
   Console.print("{best(RangeExtremes<Int>.of([5, 2, 8])) else -1}")
-  Console.print("{best_present(ExtremesWithHoles<Int>.of([12, -9999, 7], x => x == -9999)) else -1}")
+  Console.print(
+    "{best_present(ExtremesWithHoles<Int>.of([12, -9999, 7], x => x == -9999)) else -1}"
+  )
 }

@@ -1,7 +1,8 @@
-// Shows that README.md's limit on `never panics` and `terminates` is Stet's own. This doesn't import
-// the package, and its claims are true, since `count_low` only ever compares with `is_less`. But a
-// proof about a stored function has to hold for each one that the program stores with its type, and
-// it can't follow which one a helper's parallel loop is given. So `is_higher` has both refused.
+// Shows that README.md's limit on `never panics` and `terminates` is Stet's own. This doesn't
+// import the package, and its claims are true, since `count_low` only ever compares with `is_less`.
+// But a proof about a stored function has to hold for each one that the program stores with its
+// type, and it can't follow which one a helper's parallel loop is given. So `is_higher` has both
+// refused.
 type Array { items: List<Int>, is_less: fn(Int, Int) -> Bool }
 
 fn Array.count_below(self, limit: Int) -> Size {
