@@ -8,3 +8,7 @@ is_refused_at 'names[id] > names'
 
 start unchecked_ids
 is_refused_at 'claim never panics'
+
+start two_coldest
+sed -i 's/reading.degrees >= readings/reading.degrees > readings/' src/main.stet
+is_refused_at 'claim if result'
