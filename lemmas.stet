@@ -275,3 +275,40 @@ proof fn best_winner_precedes<T: Owned, L: Layout>(
     }
   }
 }
+
+// A listing has yielded its best position once its heap's best piece is spent.
+proof fn best_piece_is_spent<T: Owned, L: Layout>(
+  listing: Listing<T, L>,
+  earlier: Listing<T, L>,
+  piece: Piece,
+) {
+  spec (array, extreme) = (listing.array, listing.extreme)
+  spec (before, after) = (earlier.pieces.items(), listing.pieces.items())
+
+  require earlier.is_valid(), earlier.spent is none, earlier.batches is none
+  require identical(array, earlier.array), extreme == earlier.extreme
+  require listing.pieces.range == earlier.pieces.range, listing.batches is none
+  require listing.spent == piece, is_permutation(after + [piece], before)
+  require if array.is_sound() and array.is_heaped(extreme, before) {
+    array.is_heaped(extreme, after)
+      and every other in before { not array.precedes(extreme, other.winner, piece.winner) }
+  }
+
+  claim listing.follows(earlier, piece.winner)
+
+  // The heap has lost just that piece's positions.
+  prove every position: Int {
+    holders(before, position) == holders(after, position) + Int(piece.has(position))
+  }
+
+  prove holders(after, piece.winner) == 0
+  prove listing.is_valid()
+
+  // The piece's winner precedes the rest of that piece, and all of the others.
+  if earlier.is_sound() {
+    unfold earlier.is_sound()
+    prove array.is_first(extreme, piece.winner, piece.start, piece.end)
+    best_winner_precedes(array, extreme, piece.winner, after)
+    prove listing.is_sound()
+  }
+}

@@ -97,44 +97,25 @@ inline fn Listing.next_of_heap(edit self) -> Size? {
   claim if result is some(found) { found < @array.size() }
   claim if is_valid { @follows(old self, result) }
 
+  spec before = @pieces.items()
+  spec is_exact = @array.is_sound() and @array.is_heaped(@extreme, before)
+
   // This is for an importer whose comparison may panic.
   proof comparisons_return(@array, @extreme)
   piece = try @pieces.pop(@array, @extreme)
 
-  // Such an importer can't find these steps by itself.
+  // This shows that keeping the piece can't panic.
   prove piece.is_inside(@pieces.range)
-  prove if (old self).is_sound() {
-    @array.is_first(@extreme, piece.winner, piece.start, piece.end)
-  }
 
-  prove if (old self).is_sound() { @array.is_heaped(@extreme, @pieces.items()) }
-  prove if is_valid { holders(@pieces.items(), piece.winner) == 0 }
-  prove if is_valid and (old self).is_sound() {
-    every other in @pieces.items() { not @array.precedes(@extreme, other.winner, piece.winner) }
-  }
-
-  proof if is_valid and (old self).is_sound() {
-    best_winner_precedes(@array, @extreme, piece.winner, @pieces.items())
+  // Only this step needs the comparison, and it's only sure to prove if it assumes no more.
+  prove if is_exact {
+    @array.is_heaped(@extreme, @pieces.items())
+      and every other in before { not @array.precedes(@extreme, other.winner, piece.winner) }
   }
 
   @spent = piece
   @heap_steps -= 1
-
-  // An importer whose comparison may panic needs the parts of `follows` one by one.
-  prove if is_valid { @is_valid() and piece.winner < @array.size() }
-  prove if is_valid {
-    every position: Int {
-      @pending(position) == (old self).pending(position) - Int(position == piece.winner)
-    }
-  }
-
-  prove if is_valid and (old self).is_sound() {
-    every position: Int {
-      @pending(position) == 0 or @array.precedes(@extreme, piece.winner, position)
-    }
-  }
-
-  prove if is_valid and (old self).is_sound() { @is_sound() }
+  proof if is_valid { best_piece_is_spent(self, old self, piece) }
   piece.winner
 }
 

@@ -158,8 +158,13 @@ spec fn Batches.is_left(self, position: Int) -> Bool {
 }
 
 // Whether the listing is valid, the array is sound, each piece has its real winner, the best of
-// those comes first, and the current batch is in order.
+// those comes first, and the current batch is in order. It's opaque because a program's proof only
+// has to pass it from call to call, and is much slower if it looks inside.
 pub spec fn Listing.is_sound(self) -> Bool {
+  opaque
+
+  claim if result { @is_valid() }
+
   @is_valid()
     and @array.is_sound()
     and (every piece in @pieces.items() {
