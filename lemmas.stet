@@ -312,3 +312,62 @@ proof fn best_piece_is_spent<T: Owned, L: Layout>(
     prove listing.is_sound()
   }
 }
+
+// These three add up what `pending` says of each position, for a new listing and after a step.
+proof fn range_is_counted<T: Owned, L: Layout>(
+  listing: Listing<T, L>,
+  start: Int,
+  end: Int,
+  limit: Size,
+) {
+  require 0 <= start <= end
+  require every position: Int { listing.pending(position) == Int(start <= position < end) }
+  decreases limit
+  claim listing.pending_before(limit) == min(limit, end) - min(limit, start)
+
+  if limit > 0 { range_is_counted(listing, start, end, limit - 1) }
+}
+
+proof fn count_falls<T: Owned, L: Layout>(
+  listing: Listing<T, L>,
+  earlier: Listing<T, L>,
+  found: Size,
+  limit: Size,
+) {
+  require every position: Int {
+    listing.pending(position) == earlier.pending(position) - Int(position == found)
+  }
+
+  decreases limit
+  claim listing.pending_before(limit) == earlier.pending_before(limit) - Int(found < limit)
+
+  if limit > 0 { count_falls(listing, earlier, found, limit - 1) }
+}
+
+proof fn count_follows<T: Owned, L: Layout>(
+  listing: Listing<T, L>,
+  earlier: Listing<T, L>,
+  yielded: Size?,
+) {
+  spec size = listing.array.size()
+
+  require earlier.array.size() == size
+  require if yielded is some(found) {
+    found < size and every position: Int {
+      listing.pending(position) == earlier.pending(position) - Int(position == found)
+    }
+  } else {
+    every position: Int {
+      listing.pending(position) == 0 and earlier.pending(position) == 0
+    }
+  }
+
+  claim listing.counts_down(earlier, yielded)
+
+  if yielded is some(found) {
+    count_falls(listing, earlier, found, size)
+  } else {
+    range_is_counted(listing, 0, 0, size)
+    range_is_counted(earlier, 0, 0, size)
+  }
+}

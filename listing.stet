@@ -31,6 +31,7 @@ pub type Listing<T: Owned, L: Layout = Whole> {
 fn Core.listing(self, extreme: Extreme, start: Size, end: Size) -> Listing<T, L> {
   require start <= end <= @size()
   claim every position: Int { result.pending(position) == Int(start <= position < end) }
+  claim result.pending_count() == end - start
   claim result.is_valid() and identical(result.array, self) and result.extreme == extreme
   claim if @is_sound() { result.is_sound() }
   claim result.steps_before_pass() >= max((end - start) / 128, 512)
@@ -45,6 +46,7 @@ fn Core.listing(self, extreme: Extreme, start: Size, end: Size) -> Listing<T, L>
 
   listing.pieces.reserve(16)
   if start < end { listing.add(start, end, [@winner(extreme, start, end); 3]) }
+  proof range_is_counted(listing, start, end, @size())
   listing
 }
 
@@ -68,6 +70,8 @@ pub Listing<T, L> is Iterator {
       }
     }
 
+    claim if (old self).is_valid() and result is some(found) { (old self).pending(found) > 0 }
+    claim if (old self).is_valid() { @counts_down(old self, result) }
     claim if result is some(found) { found < @array.size() }
     claim identical(@array, old @array) and @extreme == old @extreme
     claim @steps_before_pass() >= (old self).steps_before_pass() - 1
@@ -83,7 +87,9 @@ pub Listing<T, L> is Iterator {
 
     if @spent.take() is some(spent) { @split(spent) }
     prove if (old self).is_valid() { @is_valid() and @spent is none }
-    found = try if @heap_steps > 0 { @next_of_heap() } else { @next_of_batches() }
+    yielded = if @heap_steps > 0 { @next_of_heap() } else { @next_of_batches() }
+    proof if (old self).is_valid() { count_follows(self, old self, yielded) }
+    found = try yielded
     proof if (old self).is_sound() { scores_agree_around(@array, @extreme, found) }
     found
   }

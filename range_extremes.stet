@@ -229,6 +229,7 @@ pub fn RangeExtremes.span_as_max(self, position: Int) -> Span {
 pub fn RangeExtremes.smallest_first(self, start: Int, end: Int) -> Listing<T> {
   require 0 <= start <= end <= @size()
   claim every position: Int { result.pending(position) == Int(start <= position < end) }
+  claim result.pending_count() == end - start
   claim result.is_valid() and identical(result.array, @core) and result.extreme == :min
   claim if @is_sound() { result.is_sound() }
   claim result.steps_before_pass() >= max((end - start) / 128, 512)
@@ -240,6 +241,7 @@ pub fn RangeExtremes.smallest_first(self, start: Int, end: Int) -> Listing<T> {
 pub fn RangeExtremes.largest_first(self, start: Int, end: Int) -> Listing<T> {
   require 0 <= start <= end <= @size()
   claim every position: Int { result.pending(position) == Int(start <= position < end) }
+  claim result.pending_count() == end - start
   claim result.is_valid() and identical(result.array, @core) and result.extreme == :max
   claim if @is_sound() { result.is_sound() }
   claim result.steps_before_pass() >= max((end - start) / 128, 512)

@@ -118,7 +118,32 @@ pub spec fn Listing.is_valid(self) -> Bool {
 
 // How many more times a listing will yield a position.
 pub spec fn Listing.pending(self, position: Int) -> Int {
+  claim result >= 0
+
   @in_pieces(position) + if @batches is some(batches) { batches.pending(position) } else { 0 }
+}
+
+// How many more positions a listing will yield in all. To show from `pending` that there's another,
+// a program's proof would have to guess which.
+spec fn Listing.pending_count(self) -> Int {
+  opaque
+  @pending_before(@array.size())
+}
+
+spec fn Listing.pending_before(self, end: Int) -> Int {
+  decreases max(end, 0)
+  claim result >= 0
+
+  if end <= 0 { 0 } else { @pending_before(end - 1) + @pending(end - 1) }
+}
+
+// Whether a listing has one position fewer to come than it had, or had none if it yielded none.
+spec fn Listing.counts_down(self, earlier: Listing<T, L>, yielded: Size?) -> Bool {
+  if yielded is none {
+    @pending_count() == 0 and earlier.pending_count() == 0
+  } else {
+    0 <= @pending_count() == earlier.pending_count() - 1
+  }
 }
 
 // How many more positions a listing can yield before it may pass over its whole range.

@@ -209,6 +209,7 @@ pub fn ExtremesWithHoles.smallest_first(self, start: Int, end: Int) -> ListingWi
     result.pending(position) == Int(start <= position < end and @has(position))
   }
 
+  claim result.ordinals.pending_count() == @present_count(start, end)
   claim result.is_valid() and identical(result.array(), self) and result.ordinals.extreme == :min
   claim if @is_sound() { result.is_sound() }
 
@@ -222,6 +223,7 @@ pub fn ExtremesWithHoles.largest_first(self, start: Int, end: Int) -> ListingWit
     result.pending(position) == Int(start <= position < end and @has(position))
   }
 
+  claim result.ordinals.pending_count() == @present_count(start, end)
   claim result.is_valid() and identical(result.array(), self) and result.ordinals.extreme == :max
   claim if @is_sound() { result.is_sound() }
 
@@ -244,6 +246,8 @@ pub ListingWithHoles<T> is Iterator {
       }
     }
 
+    claim if (old self).is_valid() and result is some(found) { (old self).pending(found) > 0 }
+    claim if (old self).is_valid() { @ordinals.counts_down(old @ordinals, result) }
     claim identical(@array(), (old self).array()) and @ordinals.extreme == old @ordinals.extreme
     claim if (old self).is_sound() { @is_sound() }
     claim if (old self).is_sound() and result is some(found) {
@@ -362,6 +366,7 @@ fn ExtremesWithHoles.listing(
     result.pending(position) == Int(start <= position < end and @has(position))
   }
 
+  claim result.ordinals.pending_count() == @present_count(start, end)
   claim result.is_valid() and identical(result.array(), self) and result.ordinals.extreme == extreme
   claim if @is_sound() { result.is_sound() }
 
