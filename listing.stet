@@ -265,19 +265,22 @@ inline fn Core.pop_piece(
     before.size == 0 and identical(pieces, old pieces)
   }
 
-  claim if is_exact { @is_heaped(extreme, pieces.items()) }
-  claim if is_exact and result is some(best) {
-    every other in before { not @precedes(extreme, other.winner, best.winner) }
+  // In the body, these steps would slow a program's proof that the heap's comparisons can't panic.
+  claim if is_exact {
+    @is_heaped(extreme, pieces.items())
+      and if result is some(best) {
+        every other in before { not @precedes(extreme, other.winner, best.winner) }
+      }
+  } by {
+    // This is what Heap.pop asks for.
+    pieces_are_ordered(self, extreme, before, is_ahead)
+
+    // An importer whose comparison may panic can't find this step by itself.
+    prove if result is some(best) { is_minimum(best, before, is_ahead) }
+
+    // This carries the heap's order back to the array's.
+    pieces_are_ordered(self, extreme, pieces.items(), is_ahead)
   }
 
-  // This is what Heap.pop asks for.
-  proof if is_exact { pieces_are_ordered(self, extreme, before, is_ahead) }
-  best = try pieces.pop(is_ahead)
-
-  // An importer whose comparison may panic can't find this step by itself.
-  prove if is_exact { is_minimum(best, before, is_ahead) }
-
-  // This carries the heap's order back to the array's.
-  proof if is_exact { pieces_are_ordered(self, extreme, pieces.items(), is_ahead) }
-  best
+  pieces.pop(is_ahead)
 }
