@@ -302,7 +302,6 @@ proof fn best_piece_is_spent<T: Owned, L: Layout>(
   }
 
   prove holders(after, piece.winner) == 0
-  prove listing.is_valid()
 
   // The piece's winner precedes the rest of that piece, and all of the others.
   if earlier.is_sound() {
@@ -367,6 +366,7 @@ proof fn count_follows<T: Owned, L: Layout>(
   if yielded is some(found) {
     count_falls(listing, earlier, found, size)
   } else {
+    // Neither has any left, so each counts as an empty range.
     range_is_counted(listing, 0, 0, size)
     range_is_counted(earlier, 0, 0, size)
   }
