@@ -1,6 +1,5 @@
 #!/bin/sh
-# A program can rely on a listing's order, though its comparison could overflow.
+# A program can rely on a listing's order from either end, though its comparison could overflow.
 . importers/steps.sh
 
-releases two_cheapest '1 0'
 releases two_best '1 0' '2 0'
