@@ -1,8 +1,5 @@
 # Notes
 
-## Open question
-- The owner wants an array that nothing is claimed of never to stop another claim. It can still stop `never panics` and `terminates`, as rule 7 says. Is that limit all right for arrays from `of` too? Those might be freed by a second copy of the code that doesn't store its comparison. That hasn't been tried.
-
 ## Rules that must always hold
 1. I get the position that a full scan of the present items would find, at the positions that I gave them, and a tie goes to the side that I chose.
 2. A minimum or a maximum costs at most three comparisons, however long the range is, and whether or not it wraps.
@@ -10,9 +7,9 @@
 4. A present item wins the whole of the range that it's said to dominate, and no wider one.
 5. Listing a range gives me each of its present positions exactly once, best first, and I pay only for those that I take.
 6. A faulty comparison can give me the wrong item, but never one from outside my range, a crash or a hang.
-7. Importing the package never stops me from proving and releasing my program, and I wait only for the proofs that I rely on. I can rely on all that README.md says is proved, an array that I claim nothing of doesn't stop my other claims, and a false claim of mine is refused. These are the exceptions:
+7. Importing the package never stops me from proving and releasing my program, and I wait only for the proofs that I rely on. I can rely on all that README.md says is proved, even if my comparison would panic on items that it's never given. An array that I claim nothing of doesn't stop my other claims, and a false claim of mine is refused. These are the exceptions:
    - A program that says `must not panic` can't be released. It can say `must only panic explicitly` instead.
-   - `claim never panics` and `claim terminates` have to be true of every comparison that my program stores for that item type, on any two items. I can give an array whose comparison may panic or never end an item type of its own.
+   - `claim never panics` and `claim terminates` have to be true of every comparison that my program stores for that item type, on any two items. That goes for an array from `of` too. I can give an array whose comparison may panic or never end an item type of its own.
    - A program with both kinds of array may wait for a listing's proofs that it doesn't rely on.
 8. A minimum or a maximum takes constant time, however long its range is, whether or not it wraps, whatever the order of the items, however its holes lie and whichever side wins ties. A change that loses this doesn't pass the gate.
 9. A missing item is never an answer and never reaches my comparison, even if that comparison is faulty.

@@ -144,16 +144,22 @@ Your claims can also rely on what's proved of any call's answer, and Stet then p
 - The rest needs `array.is_sound()`. `of` claims that, and for your own comparison of numbers the prover works it out where you build the array. A function that's given an array can ask for it with `proved require`.
 - If your comparison is of Texts, write `prove is_strict_weak_order(items, (a, b) => is_less(a, b))` before you build the array, as importers/by_text.stet does.
 - If it may panic, as arithmetic does when it overflows, the array is sound where you can show that it doesn't for these items. A `require` on them will do, as in importers/overflowing.stet. importers/by_name.stet takes both steps, for ids that are compared by their names.
-- `next` claims what it yields if `listing.is_valid()`. A new listing is valid, and `next` keeps it so. Write `invariant listing.is_valid()` in a loop over one, as `listed` does in proved.stet. A claim that you never panic needs no such invariant.
+- `next` claims what it yields if `listing.is_valid()`. A new listing is valid, and `next` keeps it so. Write `invariant listing.is_valid()` in a loop over one, as `listed` does in proved.stet. A claim that you never panic needs no such invariant. To rely on its order in a loop, add `invariant listing.is_sound()`, as importers/every_listing.stet does.
+- A claim about a listing's first few positions needs no step, even one that says that there are that many. Your comparison may panic on items that it's never given, as in importers/two_cheapest.stet and two_coldest.stet.
 - An array with holes has the same terms. `array.has(position)` says that a position is inside it and its item is present, and is for claims only. importers/with_holes.stet relies on a minimum, and every_claim_with_holes.stet on each kind of call that doesn't wrap, with a comparison that panics on a missing item.
 
 These are first proofs on four cores, after `stet add`, which takes about 40 seconds. Later ones come from the cache.
 
 | Your claims rely on | The first proof takes |
 |-|-|
-| Nothing in the package | About 15 seconds, and under a minute with seven item types |
-| A minimum or a maximum | 15 to 30 seconds |
-| A nearest item, a span or a listing | Up to several minutes, and it may need `--thorough`, as a release has |
+| Nothing in the package | About 10 seconds, and about a minute with seven item types |
+| A minimum or a maximum | 10 to 15 seconds |
+| A nearest item or a span | About 25 seconds |
+| A listing | 45 seconds to a minute |
+| Building never panicking | About 40 seconds |
+| A listing never panicking | About three minutes with both kinds of array |
+
+Each further item type or kind of array adds to those. A claim of your own, above all one that a listing never panics, may need `--thorough`, as a release has.
 
 A program that has both kinds of array, and makes a listing, may also wait for some of a listing's proofs, though it relies on none. Its first proof can take about a minute.
 
