@@ -315,6 +315,13 @@ proof fn worse_is_an_order<T: Owned, L: Layout>(
 
   // This is for an importer whose comparison may panic.
   comparisons_return(array, extreme)
+
+  // And this, for one that also stores comparisons that may never end.
+  prove every a in positions {
+    every b in positions {
+      array.is_worse(extreme, a, b) == (array.score(extreme, a) > array.score(extreme, b))
+    }
+  }
 }
 
 // If positions were in the order of their slots, a stable sort leaves the best last.
