@@ -165,7 +165,7 @@ A program that has both kinds of array, and makes a listing, may also wait for s
 
 `stet prove deps` proves all of the package's claims, which takes about 11 minutes in this folder. A release doesn't need it. importers/ has small programs of each kind. wrapped.stet relies on wrapped ranges, and every_claim.stet on the other calls.
 
-**A program that says `must not panic` can't be released with this package.** Don't wait for its proof: even for one minimum of seven Ints, the release is refused after about 15 minutes, for unproved guards inside the package. Write `must only panic explicitly` instead, as importers/no_hidden_panics.stet does. That takes under a minute.
+**A program that says `must not panic` can't be released with this package.** Don't wait for its proof: even for one minimum of seven Ints, the release is refused after about 6 minutes, for unproved guards inside the package. Write `must only panic explicitly` instead, as importers/no_hidden_panics.stet does. That takes under a minute.
 
 **A listing with holes has one limit.** If its comparison panics on a missing item, and your program also stores one for the same item type that may never end, a true claim about the listing may be refused inside the package. importers/coldest_among_others.stet is such a program. Give the other array an item type of its own.
 
