@@ -1,8 +1,8 @@
 # Notes
 
 ## Rules that must always hold
-1. I get the position that a full scan of the present items would find, at the positions that I gave them, and a tie goes to the side that I chose.
-2. A minimum or a maximum costs at most three comparisons, however long the range is, and whether or not it wraps.
+1. A minimum or a maximum is what a full scan of the present items would find, at the positions that I gave them. For a wrapped range, that scan goes from my start round the end, and a start at the array's size stands for position 0. A tie goes to the first that the scan meets if I chose the leftmost, and to the last if I chose the rightmost. A wrapped range that doesn't pass the end has the same answer as the ordinary range of those positions, even if my comparison is faulty.
+2. A minimum or a maximum takes constant time and at most three comparisons, however long its range is, whether or not it wraps, whatever the order of the items and whichever side wins ties. A change that loses this doesn't pass the gate. Holes, single or in millions, don't change the bound on this or any other call's time. Whether a position is missing, and how many items of a range are present, take constant time and no comparison.
 3. The nearest smaller item is really smaller, and no nearer present one is. If I'm told that there's none, there is none, or I asked from a missing item. The same goes for larger.
 4. A present item wins the whole of the range that it's said to dominate, and no wider one.
 5. Listing a range gives me each of its present positions exactly once, best first, and I pay only for those that I take.
@@ -12,13 +12,8 @@
    - `claim never panics` and `claim terminates` have to be true of every comparison that my program stores for that item type, on any two items. That goes for an array from `of` too. I can give an array whose comparison may panic or never end an item type of its own.
    - A claim about a listing with holes, whose comparison panics on a missing item, may be refused if my program also stores a comparison for that item type that may never end. I can give that other array an item type of its own.
    - A program with both kinds of array may wait for a listing's proofs that it doesn't rely on.
-8. A minimum or a maximum takes constant time, however long its range is, whether or not it wraps, whatever the order of the items, however its holes lie and whichever side wins ties. A change that loses this doesn't pass the gate.
-9. A missing item is never an answer and never reaches my comparison, even if that comparison is faulty.
-10. An array that leaves nothing out answers as one that's built without a test does.
-11. Holes, single or in millions, don't change the bound on any call's time. Whether a position is missing, and how many items of a range are present, take constant time and no comparison.
-12. For a wrapped range, I get what a scan of the present items would find, going from my start round the end. A tie goes to the first that it meets if I chose the leftmost, and to the last if I chose the rightmost.
-13. A wrapped range that doesn't pass the end has the same answer as the ordinary range of those positions, even if my comparison is faulty. A start at the array's size stands for position 0.
+8. A missing item is never an answer and never reaches my comparison, even if that comparison is faulty. An array whose test leaves nothing out answers as one that's built without a test does.
 
 ## Other rules
 - Items that neither comes before the other are tied, even if they differ in other ways. So 0.0 ties with -0.0.
-- An item dominates only the equals that it wins a tie against, so every range with a present item has exactly one owner. For the range that takes in every equal, look between the nearest smaller items.
+- Every range with a present item has exactly one item that dominates it, even among equals. For the range that takes in every equal, look between the nearest smaller items.
