@@ -3,17 +3,22 @@
 //
 // Every answer is a position in `items()`. A range includes its start and not its end, as a slice
 // does, and a range or a position that's outside the array is the caller's mistake.
+//
+// This file has the calls of a RangeExtremes. Those of an array with missing items are in
+// with_holes.stet, and both kinds leave the work to core.stet.
 
 pub module
 
 part batches
 part bucket_terms
 part buckets
+part core
 part lemmas
 part listing
 part pass
 part pass_terms
 part pieces
+part ranking
 part terms
 part with_holes
 part with_holes_terms
@@ -34,29 +39,7 @@ pub data Span { start: Size, end: Size }
 // The layout of an array without holes. A Listing's type names it, but a program doesn't need to.
 pub type Whole = layout.Whole
 
-type Side = left | right
-
-// The items, with all that's needed to rank any two of them.
-//
-// Only the present items are ranked. So to this, a Core and a Listing, a *position* counts those
-// alone, and the layout says where that item is in `items`.
-//
-// The index always gives a tie to the later of two items. So it numbers them by *slots*, which are
-// their positions if ties go to the rightmost, and otherwise count from the other end.
-type Ranking<T: Owned, L: Layout> {
-  items: List<T>,
-  layout: L,
-  comparison: Comparison<T>,
-  ties: Ties,
-} where layout.fits(items.size)
-
-// The items and their index, which answer every query.
-type Core<T: Owned, L: Layout> { ranking: Ranking<T, L>, winners: Winners }
-  where winners.size == ranking.size()
-  // The index was built from these items, with this comparison. Any program that has a claim has
-  // to prove this, so it says no more. All that follows from it is in `index_is_right`.
-  claim identical(some(@winners), @ranking.finished_index())
-
+// A frozen array that ranks every one of its items.
 pub type RangeExtremes<T: Owned> { core: Core<T, Whole> }
 
 // Freezes the items. `is_less(a, b)` says whether a is strictly smaller than b, so write it with
@@ -247,237 +230,4 @@ pub fn RangeExtremes.largest_first(self, start: Int, end: Int) -> Listing<T> {
   claim result.steps_before_pass() >= max((end - start) / 128, 512)
 
   @core.listing(:max, start, end)
-}
-
-fn Core.new(take ranking: Ranking<T, L>) -> Core<T, L> {
-  claim identical(result.ranking, old ranking)
-
-  // If only the type's claim called this, it would have to be proved for layouts that don't exist.
-  winners = ranking.finished_index() else never
-  Core { ranking, winners }
-}
-
-fn Core.size(self) -> Size { @ranking.size() }
-
-simd fn Core.winner(self, extreme: Extreme, start: Size, end: Size) -> Size {
-  require start < end <= @size()
-  claim never panics
-  claim start <= result < end
-  claim if @is_sound() { @is_best(extreme, result, start, end) }
-  claim if @is_sound() { @is_first(extreme, result, start, end) }
-
-  proof index_is_right(self)
-  slots = @ranking.mirror_range(start, end)
-  found = @winners.winner(extreme, slots.start, slots.end - 1, (a, b) => @ranking.is_less_at(a, b))
-  proof if @is_sound() {
-    winner_is_best(self, extreme, @ranking.slot(found), start, end)
-  }
-
-  @ranking.mirror(found)
-}
-
-simd fn Core.wrapped_winner(self, extreme: Extreme, start: Size, length: Size) -> Size {
-  require start <= @size(), 0 < length <= @size()
-  claim never panics
-  claim is_met(@size(), start, length, result)
-  claim if @is_sound() { @is_best_round(extreme, result, start, length) }
-
-  if start == @size() { return @winner(extreme, 0, length) }
-  if start + length <= @size() { return @winner(extreme, start, start + length) }
-
-  // Each part takes at most one comparison, which leaves one to choose between them.
-  first = @winner_at_edge(extreme, start, @size())
-  second = @winner_at_edge(extreme, 0, start + length - @size())
-  proof if @is_sound() {
-    better_part_wins(self, extreme, first, second, start, length)
-  }
-
-  match @ranking.ties {
-    :leftmost => if @ranking.is_better(extreme, second, first) { second } else { first }
-    :rightmost => if @ranking.is_better(extreme, first, second) { first } else { second }
-  }
-}
-
-// Like `winner`, with at most one comparison, for a range that reaches an end of the array.
-simd fn Core.winner_at_edge(self, extreme: Extreme, start: Size, end: Size) -> Size {
-  require start < end <= @size(), start == 0 or end == @size()
-  claim never panics
-  claim start <= result < end
-  claim if @is_sound() { @is_first(extreme, result, start, end) }
-
-  proof index_is_right(self)
-  slots = @ranking.mirror_range(start, end)
-  found = @winners.winner_at_edge(extreme, slots.start, slots.end - 1, (a, b) => {
-    @ranking.is_less_at(a, b)
-  })
-
-  @ranking.mirror(found)
-}
-
-simd fn Core.nearest_better(self, extreme: Extreme, position: Size, side: Side) -> Size? {
-  require position < @size()
-  claim never panics
-  claim if result is some(found) {
-    @exceeds(extreme, found, position)
-      and if side is :left { found < position } else { found > position }
-  }
-
-  claim if @is_sound() {
-    match side {
-      :left => @none_exceeds(extreme, (result else -1) + 1, position, position)
-      :right => @none_exceeds(extreme, position + 1, result else @size(), position)
-    }
-  }
-
-  slot = @ranking.mirror(position)
-  is_before = (side is :left) == (@ranking.ties is :rightmost)
-  found = if is_before {
-    @previous_better(extreme, slot)
-  } else {
-    @ranking.prefetch_item(position)
-    @next_better(extreme, slot)
-  }
-
-  // These carry the answer over from slots to positions, whatever an importer's comparison is.
-  spec low = if is_before { (found else -1) + 1 } else { slot + 1 }
-  spec high = if is_before { Int(slot) } else { found else @size() }
-  proof if @is_sound() { no_slot_exceeds(self, extreme, low, high, position) }
-  proof if found is some(rival) { better_slot_exceeds(self, extreme, rival, position) }
-  @ranking.mirror(try found)
-}
-
-simd fn Core.span(self, extreme: Extreme, position: Size) -> Span {
-  require position < @size()
-  claim never panics
-  claim result.start <= position < result.end <= @size()
-  claim if @is_sound() { @is_widest(extreme, position, result) }
-
-  slot = @ranking.mirror(position)
-  low = (@previous_better(extreme, slot) else -1) + 1
-  high = @next_as_good(extreme, slot) else @size()
-
-  // This carries the answer over from slots to positions.
-  proof if @is_sound() { slots_are_widest(self, extreme, low, high, position) }
-  @ranking.mirror_range(low, high)
-}
-
-// These three put the index's searches in terms of this array's own order. That's the one step that
-// depends on an importer's comparison, and it's only sure to prove if it's taken by itself.
-inline fn Core.previous_better(self, extreme: Extreme, slot: Size) -> Size? {
-  spec order = @ranking.order()
-
-  require slot < @size()
-  claim if result is some(found) { found < slot and order.is_better(extreme, found, slot) }
-  claim if @is_sound() { order.wins(extreme, slot, (result else -1) + 1, slot) }
-
-  proof index_is_right(self)
-  @winners.previous_better(extreme, slot, (a, b) => @ranking.is_less_at(a, b))
-}
-
-inline fn Core.next_better(self, extreme: Extreme, slot: Size) -> Size? {
-  spec order = @ranking.order()
-
-  require slot < @size()
-  claim if result is some(found) {
-    slot < found < @size() and order.is_better(extreme, found, slot)
-  }
-
-  claim if @is_sound() { order.none_better(extreme, slot, result else @size(), slot) }
-
-  proof index_is_right(self)
-  @winners.next_better(extreme, slot, (a, b) => @ranking.is_less_at(a, b))
-}
-
-inline fn Core.next_as_good(self, extreme: Extreme, slot: Size) -> Size? {
-  spec order = @ranking.order()
-
-  require slot < @size()
-  claim if result is some(found) { slot < found < @size() }
-  claim if @is_sound() {
-    order.wins(extreme, slot, slot, (result else @size()) - 1)
-      and order.prevails(extreme, result else slot, slot)
-  }
-
-  proof index_is_right(self)
-  @winners.next_as_good(extreme, slot, (a, b) => @ranking.is_less_at(a, b))
-}
-
-fn Ranking.index(self) -> Winners {
-  claim never panics
-  claim result.size == @size() and result.has_reaches(@order())
-  claim result.is_right(@order()) or not @order().is_proper()
-
-  // Each side has code of its own, so that the build's inner loop doesn't ask about ties.
-  size = @size()
-  last = size - 1
-  match @ties {
-    :leftmost => Winners(size, (a, b) => @is_less(last - a, last - b), slot => @prefetch(slot))
-    :rightmost => Winners(size, (a, b) => @is_less(a, b), slot => @prefetch(slot))
-  }
-}
-
-// For the type's claim. To a proof, this is none if building doesn't return, so a program needn't
-// show that its comparison does.
-fn Ranking.finished_index(self) -> Winners? { @index() }
-
-inline fn Ranking.size(self) -> Size { @layout.count(@items.size) }
-
-inline fn Ranking.prefetch_item(self, position: Size) {
-  @items.prefetch(@layout.position(position))
-}
-
-// Turns a position into its slot, or a slot into its position.
-inline fn Ranking.mirror(self, at: Size) -> Size {
-  if @ties is :leftmost { @size() - 1 - at } else { at }
-}
-
-// The same for a range.
-inline fn Ranking.mirror_range(self, start: Size, end: Size) -> Span {
-  if @ties is :leftmost {
-    Span { start: @size() - end, end: @size() - start }
-  } else {
-    Span { start, end }
-  }
-}
-
-// This and `prefetch` take slots, for the index.
-inline fn Ranking.is_less_at(self, a: Size, b: Size) -> Bool {
-  @is_better(:min, @mirror(a), @mirror(b))
-}
-
-inline fn Ranking.prefetch(self, slot: Size) { @prefetch_item(@mirror(slot)) }
-
-// Whether the item at a is strictly nearer to the extreme than the item at b.
-fn Ranking.is_better(self, extreme: Extreme, a: Size, b: Size) -> Bool {
-  claim before Comparison<T>.is_less(_, x, y) { @is_present(x) and @is_present(y) }
-
-  match extreme {
-    :min => @comparison.is_less(@items[@layout.position(a)], @items[@layout.position(b)])
-    :max => @comparison.is_less(@items[@layout.position(b)], @items[@layout.position(a)])
-  }
-}
-
-// The same for a minimum, in the build's inner loop.
-inline fn Ranking.is_less(self, a: Int, b: Int) -> Bool {
-  claim before Comparison<T>.is_less(_, x, y) { @is_present(x) and @is_present(y) }
-
-  @comparison.is_less(@items[@layout.position(a)], @items[@layout.position(b)])
-}
-
-// Whether position a wins against position b, on whichever side that is. Knowing which of them a
-// tie favors settles it with one comparison, and that's chosen without a branch.
-inline fn Core.beats(self, extreme: Extreme, a: Size, b: Size) -> Bool {
-  require a < @size(), b < @size()
-  claim if @is_sound() { result == @precedes(extreme, a, b) }
-
-  proof if @is_sound() { scores_agree(self, extreme, a, b) }
-  is_favored = @ranking.favors(a, b)
-  is_swapped = is_favored == (extreme is :min)
-  (x, y) = (if is_swapped { b } else { a }, if is_swapped { a } else { b })
-  @ranking.is_better(:min, x, y) != is_favored
-}
-
-// Whether position a would win a tie against position b.
-inline fn Ranking.favors(self, a: Size, b: Size) -> Bool {
-  if @ties is :rightmost { a > b } else { a < b }
 }

@@ -64,7 +64,7 @@ pub fn Winners.walk(self, extreme: Extreme, first: Size, last: Size) -> Size {
 }
 END
   walked='@winners.walk(extreme, slots.start, slots.end - 1)'
-  edit range_extremes.stet "/^  found = @winners.${2:-winner}(/{
+  edit core.stet "/^  found = @winners.${2:-winner}(/{
     s/slots.start/first/
     i\\  first = if $1 { $walked } else { slots.start }
   }"

@@ -1,0 +1,177 @@
+// Answers the queries of both kinds of array, by putting each to the index in index/.
+part of range_extremes
+
+type Side = left | right
+
+// The items and their index, which answer every query.
+type Core<T: Owned, L: Layout> { ranking: Ranking<T, L>, winners: Winners }
+  where winners.size == ranking.size()
+  // The index was built from these items, with this comparison. Any program that has a claim has
+  // to prove this, so it says no more. All that follows from it is in `index_is_right`.
+  claim identical(some(@winners), @ranking.finished_index())
+
+fn Core.new(take ranking: Ranking<T, L>) -> Core<T, L> {
+  claim identical(result.ranking, old ranking)
+
+  // If only the type's claim called this, it would have to be proved for layouts that don't exist.
+  winners = ranking.finished_index() else never
+  Core { ranking, winners }
+}
+
+fn Core.size(self) -> Size { @ranking.size() }
+
+simd fn Core.winner(self, extreme: Extreme, start: Size, end: Size) -> Size {
+  require start < end <= @size()
+  claim never panics
+  claim start <= result < end
+  claim if @is_sound() { @is_best(extreme, result, start, end) }
+  claim if @is_sound() { @is_first(extreme, result, start, end) }
+
+  proof index_is_right(self)
+  slots = @ranking.mirror_range(start, end)
+  found = @winners.winner(extreme, slots.start, slots.end - 1, (a, b) => @ranking.is_less_at(a, b))
+  proof if @is_sound() {
+    winner_is_best(self, extreme, @ranking.slot(found), start, end)
+  }
+
+  @ranking.mirror(found)
+}
+
+simd fn Core.wrapped_winner(self, extreme: Extreme, start: Size, length: Size) -> Size {
+  require start <= @size(), 0 < length <= @size()
+  claim never panics
+  claim is_met(@size(), start, length, result)
+  claim if @is_sound() { @is_best_round(extreme, result, start, length) }
+
+  if start == @size() { return @winner(extreme, 0, length) }
+  if start + length <= @size() { return @winner(extreme, start, start + length) }
+
+  // Each part takes at most one comparison, which leaves one to choose between them.
+  first = @winner_at_edge(extreme, start, @size())
+  second = @winner_at_edge(extreme, 0, start + length - @size())
+  proof if @is_sound() {
+    better_part_wins(self, extreme, first, second, start, length)
+  }
+
+  match @ranking.ties {
+    :leftmost => if @ranking.is_better(extreme, second, first) { second } else { first }
+    :rightmost => if @ranking.is_better(extreme, first, second) { first } else { second }
+  }
+}
+
+// Like `winner`, with at most one comparison, for a range that reaches an end of the array.
+simd fn Core.winner_at_edge(self, extreme: Extreme, start: Size, end: Size) -> Size {
+  require start < end <= @size(), start == 0 or end == @size()
+  claim never panics
+  claim start <= result < end
+  claim if @is_sound() { @is_first(extreme, result, start, end) }
+
+  proof index_is_right(self)
+  slots = @ranking.mirror_range(start, end)
+  found = @winners.winner_at_edge(extreme, slots.start, slots.end - 1, (a, b) => {
+    @ranking.is_less_at(a, b)
+  })
+
+  @ranking.mirror(found)
+}
+
+simd fn Core.nearest_better(self, extreme: Extreme, position: Size, side: Side) -> Size? {
+  require position < @size()
+  claim never panics
+  claim if result is some(found) {
+    @exceeds(extreme, found, position)
+      and if side is :left { found < position } else { found > position }
+  }
+
+  claim if @is_sound() {
+    match side {
+      :left => @none_exceeds(extreme, (result else -1) + 1, position, position)
+      :right => @none_exceeds(extreme, position + 1, result else @size(), position)
+    }
+  }
+
+  slot = @ranking.mirror(position)
+  is_before = (side is :left) == (@ranking.ties is :rightmost)
+  found = if is_before {
+    @previous_better(extreme, slot)
+  } else {
+    @ranking.prefetch_item(position)
+    @next_better(extreme, slot)
+  }
+
+  // These carry the answer over from slots to positions, whatever an importer's comparison is.
+  spec low = if is_before { (found else -1) + 1 } else { slot + 1 }
+  spec high = if is_before { Int(slot) } else { found else @size() }
+  proof if @is_sound() { no_slot_exceeds(self, extreme, low, high, position) }
+  proof if found is some(rival) { better_slot_exceeds(self, extreme, rival, position) }
+  @ranking.mirror(try found)
+}
+
+simd fn Core.span(self, extreme: Extreme, position: Size) -> Span {
+  require position < @size()
+  claim never panics
+  claim result.start <= position < result.end <= @size()
+  claim if @is_sound() { @is_widest(extreme, position, result) }
+
+  slot = @ranking.mirror(position)
+  low = (@previous_better(extreme, slot) else -1) + 1
+  high = @next_as_good(extreme, slot) else @size()
+
+  // This carries the answer over from slots to positions.
+  proof if @is_sound() { slots_are_widest(self, extreme, low, high, position) }
+  @ranking.mirror_range(low, high)
+}
+
+// These three put the index's searches in terms of this array's own order. That's the one step that
+// depends on an importer's comparison, and it's only sure to prove if it's taken by itself.
+inline fn Core.previous_better(self, extreme: Extreme, slot: Size) -> Size? {
+  spec order = @ranking.order()
+
+  require slot < @size()
+  claim if result is some(found) { found < slot and order.is_better(extreme, found, slot) }
+  claim if @is_sound() { order.wins(extreme, slot, (result else -1) + 1, slot) }
+
+  proof index_is_right(self)
+  @winners.previous_better(extreme, slot, (a, b) => @ranking.is_less_at(a, b))
+}
+
+inline fn Core.next_better(self, extreme: Extreme, slot: Size) -> Size? {
+  spec order = @ranking.order()
+
+  require slot < @size()
+  claim if result is some(found) {
+    slot < found < @size() and order.is_better(extreme, found, slot)
+  }
+
+  claim if @is_sound() { order.none_better(extreme, slot, result else @size(), slot) }
+
+  proof index_is_right(self)
+  @winners.next_better(extreme, slot, (a, b) => @ranking.is_less_at(a, b))
+}
+
+inline fn Core.next_as_good(self, extreme: Extreme, slot: Size) -> Size? {
+  spec order = @ranking.order()
+
+  require slot < @size()
+  claim if result is some(found) { slot < found < @size() }
+  claim if @is_sound() {
+    order.wins(extreme, slot, slot, (result else @size()) - 1)
+      and order.prevails(extreme, result else slot, slot)
+  }
+
+  proof index_is_right(self)
+  @winners.next_as_good(extreme, slot, (a, b) => @ranking.is_less_at(a, b))
+}
+
+// Whether position a wins against position b, on whichever side that is. Knowing which of them a
+// tie favors settles it with one comparison, and that's chosen without a branch.
+inline fn Core.beats(self, extreme: Extreme, a: Size, b: Size) -> Bool {
+  require a < @size(), b < @size()
+  claim if @is_sound() { result == @precedes(extreme, a, b) }
+
+  proof if @is_sound() { scores_agree(self, extreme, a, b) }
+  is_favored = @ranking.favors(a, b)
+  is_swapped = is_favored == (extreme is :min)
+  (x, y) = (if is_swapped { b } else { a }, if is_swapped { a } else { b })
+  @ranking.is_better(:min, x, y) != is_favored
+}
