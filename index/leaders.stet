@@ -44,7 +44,7 @@ fn fits_level(level: [Size], width: Size, blocks: Size) -> Bool {
   }
 }
 
-// The array has `size` items. `prefetch` is told of a position some time before it's compared.
+// The array has `size` items. `prefetch` is told of a slot some time before it's compared.
 pub fn Leaders.new(
   take offsets: List<Place>,
   extreme: Extreme,
@@ -168,8 +168,8 @@ pub fn Leaders.fit(self, size: Size) -> Bool {
     and (size == 0 or @offsets[@offsets.size - 1] <= (size - 1) % block_size)
 }
 
-// Returns the position of a block's leader.
-pub inline fn Leaders.position(self, block: Size) -> Size { block * block_size + @offsets[block] }
+// Returns the slot of a block's leader.
+pub inline fn Leaders.slot(self, block: Size) -> Size { block * block_size + @offsets[block] }
 
 // Whether a block's leader beats those of all the later blocks up to `last`.
 pub inline fn Leaders.survives(self, block: Size, last: Size) -> Bool {

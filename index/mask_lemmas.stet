@@ -23,7 +23,7 @@ spec fn Masks.code(self, offset: Int) -> Int {
   @number(offset) + 128 * Int(has_bit(@rises, offset))
 }
 
-// The last position that the masks say an item survives to.
+// The last slot that the masks say an item survives to.
 pub spec fn Masks.recorded(self, extreme: Extreme, offset: Int) -> Int {
   opaque
   if (@code(offset) >= rise_bit) == (extreme is :min) { @code(offset) % 128 } else { offset }
@@ -56,7 +56,7 @@ pub spec fn Masks.describes(self, order: Order, base: Int) -> Bool {
   }
 }
 
-// One extreme's side of `encode`, which counts positions from `start`.
+// One extreme's side of `encode`, which counts slots from `start`.
 spec data Sweep { order: Order, extreme: Extreme, start: Int }
 
 spec fn Sweep.reach(self, item: Int) -> Int { @order.reach(@extreme, @start + item) - @start }

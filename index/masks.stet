@@ -2,7 +2,7 @@
 // or inside two neighboring ones, is found without a comparison.
 //
 // An item *survives* until a later one is as good as it is. So the winner of a range is its first
-// item that survives to the range's last position, and a tie goes to the later item.
+// item that survives to the range's last slot, and a tie goes to the later item.
 //
 // An item outlives its neighbor as a minimum only if that's larger, and as a maximum only if that's
 // smaller. So one record of how far it survives serves both extremes, and a block's masks fit in
@@ -16,12 +16,12 @@ import ./orders { Order, order_of }
 
 pub const block_size = 64
 
-// `fill` counts positions in 16 bits, so it's given no more than this many blocks at a time.
+// `fill` counts slots in 16 bits, so it's given no more than this many blocks at a time.
 pub const chunk_blocks = 256
 
 pub type Extreme = min | max
 
-// A position that's counted from the start of a block, and is in that block.
+// A slot that's counted from the start of a block, and is in that block.
 pub type Offset = Int where 0 <= it < block_size
 
 // The same for one that may also be in the next block.
@@ -70,7 +70,7 @@ pub inline fn Masks.winner(self, extreme: Extreme, first: Offset, last: Offset) 
   first + (candidates >> first).trailing_zeros()
 }
 
-// Returns the last position that an item survives to.
+// Returns the last slot that an item survives to.
 pub inline fn Masks.reach(self, extreme: Extreme, offset: Offset) -> Reach {
   claim result == @recorded(extreme, offset)
 
@@ -80,7 +80,7 @@ pub inline fn Masks.reach(self, extreme: Extreme, offset: Offset) -> Reach {
   if is_rise == (extreme is :min) { recorded } else { offset }
 }
 
-// Fills in the masks of the blocks from the position `start` on, in an array of `size` items.
+// Fills in the masks of the blocks from the slot `start` on, in an array of `size` items.
 pub simd fn fill(edit blocks: [Masks], start: Size, size: Size, is_less: fn(Size, Size) -> Bool) {
   spec order = order_of(size, is_less)
 

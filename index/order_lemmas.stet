@@ -123,22 +123,22 @@ pub proof fn reaches_nest(order: Order, extreme: Extreme, item: Int, rival: Int,
   }
 }
 
-// The last item that survives to a position was compared with it, whatever the comparison is.
-pub proof fn last_survivor_is_better(order: Order, extreme: Extreme, item: Int, position: Int) {
-  require item < position <= order.reach(extreme, item)
-  require order.none_reach(extreme, item + 1, position, position)
-  claim order.is_better(extreme, item, position)
+// The last item that survives to a slot was compared with it, whatever the comparison is.
+pub proof fn last_survivor_is_better(order: Order, extreme: Extreme, item: Int, slot: Int) {
+  require item < slot <= order.reach(extreme, item)
+  require order.none_reach(extreme, item + 1, slot, slot)
+  claim order.is_better(extreme, item, slot)
 
-  meets(order, extreme, item, item + 1, position)
+  meets(order, extreme, item, item + 1, slot)
 }
 
-proof fn meets(order: Order, extreme: Extreme, item: Int, rival: Int, position: Int) {
-  require rival <= position <= order.reach_from(extreme, item, rival)
-  require order.none_reach(extreme, rival, position, position)
-  decreases position - rival
-  claim order.is_better(extreme, item, position)
+proof fn meets(order: Order, extreme: Extreme, item: Int, rival: Int, slot: Int) {
+  require rival <= slot <= order.reach_from(extreme, item, rival)
+  require order.none_reach(extreme, rival, slot, slot)
+  decreases slot - rival
+  claim order.is_better(extreme, item, slot)
 
-  if rival < position {
-    meets(order, extreme, item, order.reach(extreme, rival) + 1, position)
+  if rival < slot {
+    meets(order, extreme, item, order.reach(extreme, rival) + 1, slot)
   }
 }

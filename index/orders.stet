@@ -55,7 +55,7 @@ pub spec fn Order.is_better(self, extreme: Extreme, a: Int, b: Int) -> Bool {
   if extreme is :min { @is_less(a, b) } else { @is_less(b, a) }
 }
 
-// The last position that an item survives to.
+// The last slot that an item survives to.
 pub spec fn Order.reach(self, extreme: Extreme, item: Int) -> Int {
   opaque
 
@@ -117,14 +117,14 @@ pub spec fn Order.prevails(self, extreme: Extreme, a: Int, b: Int) -> Bool {
   @score(extreme, a) < @score(extreme, b) or @score(extreme, a) == @score(extreme, b) and a >= b
 }
 
-// Whether a position is the winner of first..=last.
+// Whether a slot is the winner of first..=last.
 pub spec fn Order.wins(self, extreme: Extreme, winner: Int, first: Int, last: Int) -> Bool {
   first <= winner <= last and every other in first..last + 1 { @prevails(extreme, winner, other) }
 }
 
-// Whether no item in start..end survives to `position`.
-pub spec fn Order.none_reach(self, extreme: Extreme, start: Int, end: Int, position: Int) -> Bool {
-  every item in start..end { @reach(extreme, item) < position }
+// Whether no item in start..end survives to `slot`.
+pub spec fn Order.none_reach(self, extreme: Extreme, start: Int, end: Int, slot: Int) -> Bool {
+  every item in start..end { @reach(extreme, item) < slot }
 }
 
 // Whether an item that's as good as a hit is always a hit too.

@@ -2,42 +2,42 @@
 // as most are. For the rest, a search finds the block by its leader, and then the item within it.
 part of winners
 
-// Returns the last position before `position` whose item is strictly better.
+// Returns the last slot before `slot` whose item is strictly better.
 pub inline fn Winners.previous_better(
   self,
   extreme: Extreme,
-  position: Size,
+  slot: Size,
   is_less: fn(Size, Size) -> Bool,
 ) -> Size? {
   claim every order: Order {
-    if @knows(order, position, is_less) and result is some(found) {
-      found < position and order.is_better(extreme, found, position)
+    if @knows(order, slot, is_less) and result is some(found) {
+      found < slot and order.is_better(extreme, found, slot)
     }
   }
 
   claim every order: Order {
-    if @knows(order, position, is_less) and @is_right(order) and always_returns(is_less, @size) {
-      order.wins(extreme, position, (result else -1) + 1, position)
+    if @knows(order, slot, is_less) and @is_right(order) and always_returns(is_less, @size) {
+      order.wins(extreme, slot, (result else -1) + 1, slot)
     }
   }
 
-  block = position / block_size
-  nearby = @last_survivor(extreme, position)
+  block = slot / block_size
+  nearby = @last_survivor(extreme, slot)
   spec start = if nearby is some(found) { found + 1 } else { max(block - 1, 0) * block_size }
   prove every order: Order {
-    if @is_right(order) and position < @size { order.wins(extreme, position, start, position) }
+    if @is_right(order) and slot < @size { order.wins(extreme, slot, start, slot) }
   } by {
-    if @is_right(order) and position < @size {
-      orders.winner_extends(order, extreme, position, start, position, position)
+    if @is_right(order) and slot < @size {
+      orders.winner_extends(order, extreme, slot, start, slot, slot)
     }
   }
 
   if nearby is some(found) {
     prove every order: Order {
-      if @has_reaches(order) and position < @size { order.is_better(extreme, found, position) }
+      if @has_reaches(order) and slot < @size { order.is_better(extreme, found, slot) }
     } by {
-      if @has_reaches(order) and position < @size {
-        orders.last_survivor_is_better(order, extreme, found, position)
+      if @has_reaches(order) and slot < @size {
+        orders.last_survivor_is_better(order, extreme, found, slot)
       }
     }
 
@@ -45,38 +45,32 @@ pub inline fn Winners.previous_better(
   }
 
   if block == 0 { return none }
-  @last_match_before(extreme, block - 1, other => is_better(extreme, other, position, is_less))
+  @last_match_before(extreme, block - 1, other => is_better(extreme, other, slot, is_less))
 }
 
-// Returns the last item that survives to a position, from its block or the one before.
-inline fn Winners.last_survivor(self, extreme: Extreme, position: Size) -> Size? {
-  claim if result is some(found) { found < position }
+// Returns the last item that survives to a slot, from its block or the one before.
+inline fn Winners.last_survivor(self, extreme: Extreme, slot: Size) -> Size? {
+  claim if result is some(found) { found < slot }
   claim every order: Order {
-    if @has_reaches(order) and position < @size {
+    if @has_reaches(order) and slot < @size {
       if result is some(found) {
-        order.reach(extreme, found) >= position
-          and order.none_reach(extreme, found + 1, position, position)
+        order.reach(extreme, found) >= slot and order.none_reach(extreme, found + 1, slot, slot)
       } else {
-        order.none_reach(
-          extreme,
-          max(position / block_size - 1, 0) * block_size,
-          position,
-          position,
-        )
+        order.none_reach(extreme, max(slot / block_size - 1, 0) * block_size, slot, slot)
       }
     }
   } by {
-    if @has_reaches(order) and position < @size {
-      masks_tell(self, order, extreme, position / block_size, position)
+    if @has_reaches(order) and slot < @size {
+      masks_tell(self, order, extreme, slot / block_size, slot)
 
       // The block before records who survives into this one.
-      if position >= block_size {
-        masks_tell(self, order, extreme, position / block_size - 1, position)
+      if slot >= block_size {
+        masks_tell(self, order, extreme, slot / block_size - 1, slot)
       }
     }
   }
 
-  (block, offset) = (position / block_size, position % block_size)
+  (block, offset) = (slot / block_size, slot % block_size)
   here = @blocks[block].survivors(extreme, offset)
   if bits.highest_below(here, offset) is some(found) { return block * block_size + found }
   if block == 0 { return none }
@@ -85,42 +79,42 @@ inline fn Winners.last_survivor(self, extreme: Extreme, position: Size) -> Size?
   (block - 1) * block_size + try bits.highest_below(before, block_size)
 }
 
-// Returns the first position after `position` whose item is at least as good.
+// Returns the first slot after `slot` whose item is at least as good.
 pub inline fn Winners.next_as_good(
   self,
   extreme: Extreme,
-  position: Size,
+  slot: Size,
   is_less: fn(Size, Size) -> Bool,
 ) -> Size? {
   claim every order: Order {
-    if @knows(order, position, is_less) and result is some(found) { position < found < @size }
+    if @knows(order, slot, is_less) and result is some(found) { slot < found < @size }
   }
 
   claim every order: Order {
-    if @knows(order, position, is_less) and @is_right(order) and always_returns(is_less, @size) {
-      order.wins(extreme, position, position, (result else @size) - 1)
-        and order.prevails(extreme, result else position, position)
+    if @knows(order, slot, is_less) and @is_right(order) and always_returns(is_less, @size) {
+      order.wins(extreme, slot, slot, (result else @size) - 1)
+        and order.prevails(extreme, result else slot, slot)
     }
   } by {
-    if @knows(order, position, is_less) and @is_right(order) {
-      orders.reach_follows_scores(order, extreme, position)
+    if @knows(order, slot, is_less) and @is_right(order) {
+      orders.reach_follows_scores(order, extreme, slot)
     }
   }
 
-  if position + 1 == @size { return none }
+  if slot + 1 == @size { return none }
 
-  block = position / block_size
-  reach = @blocks[block].reach(extreme, position % block_size)
+  block = slot / block_size
+  reach = @blocks[block].reach(extreme, slot % block_size)
   prove every order: Order {
-    if @has_reaches(order) and position < @size {
+    if @has_reaches(order) and slot < @size {
       if reach < masks.farthest {
-        block * block_size + reach == order.reach(extreme, position) < @size - 1
+        block * block_size + reach == order.reach(extreme, slot) < @size - 1
       } else {
-        order.reach(extreme, position) >= min(block * block_size + masks.farthest, @size - 1)
+        order.reach(extreme, slot) >= min(block * block_size + masks.farthest, @size - 1)
       }
     }
   } by {
-    if @has_reaches(order) and position < @size {
+    if @has_reaches(order) and slot < @size {
       unfold @blocks[block].describes(order, block * block_size)
     }
   }
@@ -128,69 +122,67 @@ pub inline fn Winners.next_as_good(
   if reach < masks.farthest { return block * block_size + reach + 1 }
 
   prove every order: Order {
-    if @is_right(order) and position < @size {
-      order.wins(extreme, position, position, min((block + 2) * block_size, @size) - 1)
+    if @is_right(order) and slot < @size {
+      order.wins(extreme, slot, slot, min((block + 2) * block_size, @size) - 1)
     }
   } by {
-    if @is_right(order) and position < @size {
-      orders.reach_follows_scores(order, extreme, position)
-    }
+    if @is_right(order) and slot < @size { orders.reach_follows_scores(order, extreme, slot) }
   }
 
   found =
-    @first_match_from(extreme, block + 2, other => not is_better(extreme, position, other, is_less))
+    @first_match_from(extreme, block + 2, other => not is_better(extreme, slot, other, is_less))
   prove every order: Order {
-    if @knows(order, position, is_less) and @is_right(order) and always_returns(is_less, @size) {
+    if @knows(order, slot, is_less) and @is_right(order) and always_returns(is_less, @size) {
       every other in (block + 2) * block_size..(found else @size) {
-        order.is_better(extreme, position, other)
+        order.is_better(extreme, slot, other)
       }
     }
   }
 
   prove every order: Order {
-    if @knows(order, position, is_less) and found is some(rival) {
-      not order.is_better(extreme, position, rival)
+    if @knows(order, slot, is_less) and found is some(rival) {
+      not order.is_better(extreme, slot, rival)
     }
   }
 
   found
 }
 
-// Returns the first position after `position` whose item is strictly better.
+// Returns the first slot after `slot` whose item is strictly better.
 pub inline fn Winners.next_better(
   self,
   extreme: Extreme,
-  position: Size,
+  slot: Size,
   is_less: fn(Size, Size) -> Bool,
 ) -> Size? {
   claim every order: Order {
-    if @knows(order, position, is_less) and result is some(found) {
-      position < found < @size and order.is_better(extreme, found, position)
+    if @knows(order, slot, is_less) and result is some(found) {
+      slot < found < @size and order.is_better(extreme, found, slot)
     }
   }
 
   claim every order: Order {
-    if @knows(order, position, is_less) and @is_right(order) and always_returns(is_less, @size) {
-      order.none_better(extreme, position, result else @size, position)
+    if @knows(order, slot, is_less) and @is_right(order) and always_returns(is_less, @size) {
+      order.none_better(extreme, slot, result else @size, slot)
     }
   }
 
-  rival = try @next_as_good(extreme, position, is_less)
-  if is_better(extreme, rival, position, is_less) { return rival }
+  rival = try @next_as_good(extreme, slot, is_less)
+  if is_better(extreme, rival, slot, is_less) { return rival }
   found =
-    @first_match_at_or_after(extreme, rival, other => is_better(extreme, other, position, is_less))
+    @first_match_at_or_after(extreme, rival, other => is_better(extreme, other, slot, is_less))
 
   // The prover doesn't find this step by itself for every comparison.
   prove every order: Order {
-    if @knows(order, position, is_less) and @is_right(order) and always_returns(is_less, @size) {
-      every other in rival..(found else @size) { not order.is_better(extreme, other, position) }
+    if @knows(order, slot, is_less) and @is_right(order) and always_returns(is_less, @size) {
+      every other in rival..(found else @size) { not order.is_better(extreme, other, slot) }
     }
   }
 
   found
 }
 
-// Returns the first match from a position on.
+// Returns the first match from a slot on.
 simd fn Winners.first_match_at_or_after(
   self,
   extreme: Extreme,
@@ -231,8 +223,7 @@ simd fn Winners.first_match_from(
   proof if is_exact { leaders_guide(self, extreme, matches) }
   prove if is_exact {
     every block in 0..@blocks.size {
-      is_hit(other => matches(leaders.position(other)), block)
-        == is_hit(matches, leaders.leader(block))
+      is_hit(other => matches(leaders.slot(other)), block) == is_hit(matches, leaders.leader(block))
     }
   }
 
@@ -240,10 +231,10 @@ simd fn Winners.first_match_from(
     start_block,
     @blocks.size,
     (low, high) => leaders.best(low, high),
-    other => matches(leaders.position(other)),
+    other => matches(leaders.slot(other)),
   )
 
-  @first_match_in_block(extreme, block * block_size, leaders.position(block), matches)
+  @first_match_in_block(extreme, block * block_size, leaders.slot(block), matches)
 }
 
 // Returns the first match in start..=known, which is in one block, where `known` is one.
@@ -295,13 +286,13 @@ simd fn Winners.last_match_before(
   block = try search.last_match(
     end_block,
     (low, high) => leaders.best(low, high),
-    other => matches(leaders.position(other)),
+    other => matches(leaders.slot(other)),
   )
 
   base = block * block_size
   proof if is_exact { masks_guide(self, extreme, matches, block) }
   search.last_match_from(
-    leaders.position(block),
+    leaders.slot(block),
     base + block_size - 1,
     (low, high) => base + @blocks[block].winner(extreme, low - base, high - base),
     matches,

@@ -1,10 +1,10 @@
-// Finds the nearest position that passes a test, in time logarithmic in how far away it is.
+// Finds the nearest slot that passes a test, in time logarithmic in how far away it is.
 //
-// The test has to be one that a range's winner passes if any of its positions does, such as being
+// The test has to be one that a range's winner passes if any of its slots does, such as being
 // smaller than some item. Then one call of `winner(first, last)` rules out a whole range. The
 // ranges double until one has a match, and that one is halved down to the nearest.
 
-// Testing this many positions in turn is quicker than finding winners among them.
+// Testing this many slots in turn is quicker than finding winners among them.
 const few = 8
 
 // Returns the first match in start..end.
@@ -20,10 +20,10 @@ pub inline fn first_match(
   claim if is_exact { has_no_hit(matches, start, result else end) }
 
   var low = min(start + few, end)
-  for position in start..low {
-    invariant has_no_hit(matches, start, position)
+  for slot in start..low {
+    invariant has_no_hit(matches, start, slot)
 
-    if matches(position) { return position }
+    if matches(slot) { return slot }
   }
 
   while low < end {
@@ -86,10 +86,10 @@ pub inline fn last_match(
   claim if is_exact { has_no_hit(matches, (result else -1) + 1, end) }
 
   var high = max(end - few, 0)
-  for position in reverse high..end {
-    invariant has_no_hit(matches, position, end)
+  for slot in reverse high..end {
+    invariant has_no_hit(matches, slot, end)
 
-    if matches(position) { return position }
+    if matches(slot) { return slot }
   }
 
   while high > 0 {
@@ -141,15 +141,15 @@ pub inline fn last_match_from(
   high
 }
 
-pub spec fn is_hit(matches: fn(Size) -> Bool, position: Int) -> Bool {
-  0 <= position <= 1 << 56 and matches(position)
+pub spec fn is_hit(matches: fn(Size) -> Bool, slot: Int) -> Bool {
+  0 <= slot <= 1 << 56 and matches(slot)
 }
 
 pub spec fn has_no_hit(matches: fn(Size) -> Bool, start: Int, end: Int) -> Bool {
-  every position in start..end { not is_hit(matches, position) }
+  every slot in start..end { not is_hit(matches, slot) }
 }
 
-// Whether the winner of a range inside start..end is a hit if any of that range's positions is.
+// Whether the winner of a range inside start..end is a hit if any of that range's slots is.
 spec fn is_guide(
   winner: fn(Size, Size) -> Size,
   matches: fn(Size) -> Bool,

@@ -11,7 +11,7 @@ test "a search takes at most eight comparisons for each doubling of the distance
     0,
     size,
     (_, high) => tally(edit queries, high),
-    position => { tally(edit tests, position) >= distance },
+    slot => { tally(edit tests, slot) >= distance },
   )
 
   expect first == distance and 2 * queries + tests <= limit
@@ -20,13 +20,13 @@ test "a search takes at most eight comparisons for each doubling of the distance
   last = last_match(
     size,
     (low, _) => tally(edit queries, low),
-    position => { tally(edit tests, position) < size - distance },
+    slot => { tally(edit tests, slot) < size - distance },
   )
 
   expect last == size - distance - 1 and 2 * queries + tests <= limit
 }
 
-fn tally(edit calls: Int, position: Size) -> Size {
+fn tally(edit calls: Int, slot: Size) -> Size {
   calls += 1
-  position
+  slot
 }

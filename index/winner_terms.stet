@@ -20,12 +20,12 @@ spec fn Winners.covers(self, order: Order, first: Int, last: Int) -> Bool {
   @is_right(order) and 0 <= first <= last < @size
 }
 
-// Whether the index was built with this comparison, and has this position.
-spec fn Winners.knows(self, order: Order, position: Int, is_less: fn(Size, Size) -> Bool) -> Bool {
-  @has_reaches(order) and order.is_of(is_less) and position < @size
+// Whether the index was built with this comparison, and has this slot.
+spec fn Winners.knows(self, order: Order, slot: Int, is_less: fn(Size, Size) -> Bool) -> Bool {
+  @has_reaches(order) and order.is_of(is_less) and slot < @size
 }
 
-// Whether the comparison has an answer for every two positions, and doesn't panic or run forever.
+// Whether the comparison has an answer for every two slots, and doesn't panic or run forever.
 spec fn always_returns(is_less: fn(Size, Size) -> Bool, size: Size) -> Bool {
   every a in 0..size {
     every b in 0..size {
@@ -82,7 +82,7 @@ proof fn best_leader_wins(winners: Winners, extreme: Extreme, best: Int, head: I
   }
 }
 
-// A block's masks say which of its items survive to a position in that block or the next.
+// A block's masks say which of its items survive to a slot in that block or the next.
 proof fn masks_tell(winners: Winners, order: Order, extreme: Extreme, block: Int, last: Int) {
   spec base = block * block_size
 
@@ -125,8 +125,8 @@ proof fn leaders_guide(winners: Winners, extreme: Extreme, matches: fn(Size) -> 
 
   require winners.guides(extreme, matches)
 
-  claim every position in 0..winners.size {
-    not is_hit(matches, position) or is_hit(matches, leaders.leader(position / block_size))
+  claim every slot in 0..winners.size {
+    not is_hit(matches, slot) or is_hit(matches, leaders.leader(slot / block_size))
   }
 
   claim every best in 0..leaders.size() {

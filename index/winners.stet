@@ -1,8 +1,8 @@
-// Finds the minimum or maximum of any range of positions with at most two comparisons, and usually
-// with none. A tie goes to the later position.
+// Finds the minimum or maximum of any range of slots with at most two comparisons, and usually
+// with none. A tie goes to the later slot.
 //
-// It knows nothing of the items. `is_less(a, b)` compares those at two positions, and all calls on
-// one Winners must be given the same function.
+// It knows the items only by their *slots*, which ranking.stet explains. `is_less(a, b)` compares
+// those at two slots, and all calls on one Winners must be given the same function.
 part rivals, winner_terms
 
 import parallel
@@ -22,7 +22,7 @@ pub type Winners {
   leaders: [Leaders; 2],
 } where blocks.size == size.ceil_div(block_size), leaders[0].fit(size), leaders[1].fit(size)
 
-// `prefetch` is told of a position some time before it's compared.
+// `prefetch` is told of a slot some time before it's compared.
 //
 // Its guards depend on the closures. Unless it's inline, an importer's `claim never panics` doesn't
 // follow those through `both_complete`.
@@ -133,7 +133,7 @@ pub inline fn Winners.winner(
     if @blocks.size > cached_blocks {
       best = leaders.better_of_two(head, tail)
       proof best_leader_wins(self, extreme, best, head, tail)
-      found = leaders.position(best)
+      found = leaders.slot(best)
       if is_within(found, first, last) { return found }
     }
 
@@ -142,15 +142,15 @@ pub inline fn Winners.winner(
 
   best = leaders.best(head, tail)
   proof best_leader_wins(self, extreme, best, head, tail)
-  found = leaders.position(best)
+  found = leaders.slot(best)
   if is_within(found, first, last) { found } else { @best_candidate(extreme, first, last, is_less) }
 }
 
 // This takes one branch where a chain of comparisons would take two.
-inline fn is_within(position: Size, first: Size, last: Size) -> Bool {
-  claim result == (first <= position <= last)
+inline fn is_within(slot: Size, first: Size, last: Size) -> Bool {
+  claim result == (first <= slot <= last)
 
-  ((position - first) | (last - position)) >= 0
+  ((slot - first) | (last - slot)) >= 0
 }
 
 simd fn Winners.best_candidate(
@@ -174,7 +174,7 @@ simd fn Winners.best_candidate(
   best
 }
 
-// Like `winner`, for a range that starts at the first position or ends at the last. It makes at
+// Like `winner`, for a range that starts at the first slot or ends at the last. It makes at
 // most one comparison. The block at that end is whole, so its candidate is the middle's or beats
 // it.
 pub inline fn Winners.winner_at_edge(
@@ -218,7 +218,7 @@ inline fn Winners.better(
   if is_better(extreme, earlier, later, is_less) { earlier } else { later }
 }
 
-// Returns positions in first..=last, one of which is its winner, without a comparison. They're from
+// Returns slots in first..=last, one of which is its winner, without a comparison. They're from
 // its first block, its middle and its last block. An end that can't win repeats the middle's.
 pub inline fn Winners.candidates(self, extreme: Extreme, first: Size, last: Size) -> [Size; 3] {
   claim if first <= last {
@@ -247,7 +247,7 @@ pub inline fn Winners.candidates(self, extreme: Extreme, first: Size, last: Size
   spec high = if leaders.last(middle) >= tail { tail } else { tail - 1 }
   proof best_leader_wins(self, extreme, middle, low, high)
 
-  var found = [leaders.position(middle); 3]
+  var found = [leaders.slot(middle); 3]
   if leaders.survives(head, tail - 1) {
     found[0] = @winner_in_block(extreme, first, (head + 1) * block_size - 1)
   }
@@ -259,8 +259,8 @@ pub inline fn Winners.candidates(self, extreme: Extreme, first: Size, last: Size
   found
 }
 
-// Starts to fetch the masks that a range will need if it ends near a position.
-pub inline fn Winners.prefetch(self, position: Size) { @blocks.prefetch(position / block_size) }
+// Starts to fetch the masks that a range will need if it ends near a slot.
+pub inline fn Winners.prefetch(self, slot: Size) { @blocks.prefetch(slot / block_size) }
 
 // Returns the winner of a range that's in one block, or in two neighboring ones.
 inline fn Winners.winner_nearby(self, extreme: Extreme, first: Size, last: Size) -> Size {
