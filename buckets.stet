@@ -160,7 +160,7 @@ fn Core.sort_best_last(self, extreme: Extreme, edit positions: [Size]) {
   claim is_permutation(positions, old positions)
   claim if is_exact { @is_best_last(extreme, positions) }
 
-  for position in positions { @ranking.prefetch_item(position) }
+  for position in positions { @ranking.prefetch_by_ordinal(position) }
   if @ranking.ties is :leftmost { positions.reverse() }
   prove every position in positions { position < @size() }
   prove if is_exact {
@@ -200,5 +200,5 @@ inline fn Core.is_worse(self, extreme: Extreme, a: Size, b: Size) -> Bool {
   claim if @is_sound() { result == (@score(extreme, a) > @score(extreme, b)) }
 
   proof if @is_sound() { scores_agree(self, extreme, a, b) }
-  @ranking.is_better(extreme, b, a)
+  @ranking.is_better_by_ordinal(extreme, b, a)
 }

@@ -1,4 +1,5 @@
-// Answers the queries of both kinds of array, by putting each to the index in index/.
+// Answers the queries of both kinds of array, by putting each to the index in index/. It takes
+// and returns ordinals, which ranking.stet explains.
 part of range_extremes
 
 type Side = left | right
@@ -29,9 +30,10 @@ simd fn Core.winner(self, extreme: Extreme, start: Size, end: Size) -> Size {
 
   proof index_is_right(self)
   slots = @ranking.mirror_range(start, end)
-  found = @winners.winner(extreme, slots.start, slots.end - 1, (a, b) => @ranking.is_less_at(a, b))
+  found =
+    @winners.winner(extreme, slots.start, slots.end - 1, (a, b) => @ranking.is_less_by_slot(a, b))
   proof if @is_sound() {
-    winner_is_best(self, extreme, @ranking.slot(found), start, end)
+    winner_is_best(self, extreme, @ranking.ordinal(found), start, end)
   }
 
   @ranking.mirror(found)
@@ -54,8 +56,8 @@ simd fn Core.wrapped_winner(self, extreme: Extreme, start: Size, length: Size) -
   }
 
   match @ranking.ties {
-    :leftmost => if @ranking.is_better(extreme, second, first) { second } else { first }
-    :rightmost => if @ranking.is_better(extreme, first, second) { first } else { second }
+    :leftmost => if @ranking.is_better_by_ordinal(extreme, second, first) { second } else { first }
+    :rightmost => if @ranking.is_better_by_ordinal(extreme, first, second) { first } else { second }
   }
 }
 
@@ -69,56 +71,56 @@ simd fn Core.winner_at_edge(self, extreme: Extreme, start: Size, end: Size) -> S
   proof index_is_right(self)
   slots = @ranking.mirror_range(start, end)
   found = @winners.winner_at_edge(extreme, slots.start, slots.end - 1, (a, b) => {
-    @ranking.is_less_at(a, b)
+    @ranking.is_less_by_slot(a, b)
   })
 
   @ranking.mirror(found)
 }
 
-simd fn Core.nearest_better(self, extreme: Extreme, position: Size, side: Side) -> Size? {
-  require position < @size()
+simd fn Core.nearest_better(self, extreme: Extreme, ordinal: Size, side: Side) -> Size? {
+  require ordinal < @size()
   claim never panics
   claim if result is some(found) {
-    @exceeds(extreme, found, position)
-      and if side is :left { found < position } else { found > position }
+    @exceeds(extreme, found, ordinal)
+      and if side is :left { found < ordinal } else { found > ordinal }
   }
 
   claim if @is_sound() {
     match side {
-      :left => @none_exceeds(extreme, (result else -1) + 1, position, position)
-      :right => @none_exceeds(extreme, position + 1, result else @size(), position)
+      :left => @none_exceeds(extreme, (result else -1) + 1, ordinal, ordinal)
+      :right => @none_exceeds(extreme, ordinal + 1, result else @size(), ordinal)
     }
   }
 
-  slot = @ranking.mirror(position)
+  slot = @ranking.mirror(ordinal)
   is_before = (side is :left) == (@ranking.ties is :rightmost)
   found = if is_before {
     @previous_better(extreme, slot)
   } else {
-    @ranking.prefetch_item(position)
+    @ranking.prefetch_by_ordinal(ordinal)
     @next_better(extreme, slot)
   }
 
-  // These carry the answer over from slots to positions, whatever an importer's comparison is.
+  // These carry the answer over from slots to ordinals, whatever an importer's comparison is.
   spec low = if is_before { (found else -1) + 1 } else { slot + 1 }
   spec high = if is_before { Int(slot) } else { found else @size() }
-  proof if @is_sound() { no_slot_exceeds(self, extreme, low, high, position) }
-  proof if found is some(rival) { better_slot_exceeds(self, extreme, rival, position) }
+  proof if @is_sound() { no_slot_exceeds(self, extreme, low, high, ordinal) }
+  proof if found is some(rival) { better_slot_exceeds(self, extreme, rival, ordinal) }
   @ranking.mirror(try found)
 }
 
-simd fn Core.span(self, extreme: Extreme, position: Size) -> Span {
-  require position < @size()
+simd fn Core.span(self, extreme: Extreme, ordinal: Size) -> Span {
+  require ordinal < @size()
   claim never panics
-  claim result.start <= position < result.end <= @size()
-  claim if @is_sound() { @is_widest(extreme, position, result) }
+  claim result.start <= ordinal < result.end <= @size()
+  claim if @is_sound() { @is_widest(extreme, ordinal, result) }
 
-  slot = @ranking.mirror(position)
+  slot = @ranking.mirror(ordinal)
   low = (@previous_better(extreme, slot) else -1) + 1
   high = @next_as_good(extreme, slot) else @size()
 
-  // This carries the answer over from slots to positions.
-  proof if @is_sound() { slots_are_widest(self, extreme, low, high, position) }
+  // This carries the answer over from slots to ordinals.
+  proof if @is_sound() { slots_are_widest(self, extreme, low, high, ordinal) }
   @ranking.mirror_range(low, high)
 }
 
@@ -132,7 +134,7 @@ inline fn Core.previous_better(self, extreme: Extreme, slot: Size) -> Size? {
   claim if @is_sound() { order.wins(extreme, slot, (result else -1) + 1, slot) }
 
   proof index_is_right(self)
-  @winners.previous_better(extreme, slot, (a, b) => @ranking.is_less_at(a, b))
+  @winners.previous_better(extreme, slot, (a, b) => @ranking.is_less_by_slot(a, b))
 }
 
 inline fn Core.next_better(self, extreme: Extreme, slot: Size) -> Size? {
@@ -146,7 +148,7 @@ inline fn Core.next_better(self, extreme: Extreme, slot: Size) -> Size? {
   claim if @is_sound() { order.none_better(extreme, slot, result else @size(), slot) }
 
   proof index_is_right(self)
-  @winners.next_better(extreme, slot, (a, b) => @ranking.is_less_at(a, b))
+  @winners.next_better(extreme, slot, (a, b) => @ranking.is_less_by_slot(a, b))
 }
 
 inline fn Core.next_as_good(self, extreme: Extreme, slot: Size) -> Size? {
@@ -160,10 +162,10 @@ inline fn Core.next_as_good(self, extreme: Extreme, slot: Size) -> Size? {
   }
 
   proof index_is_right(self)
-  @winners.next_as_good(extreme, slot, (a, b) => @ranking.is_less_at(a, b))
+  @winners.next_as_good(extreme, slot, (a, b) => @ranking.is_less_by_slot(a, b))
 }
 
-// Whether position a wins against position b, on whichever side that is. Knowing which of them a
+// Whether ordinal a wins against ordinal b, on whichever side that is. Knowing which of them a
 // tie favors settles it with one comparison, and that's chosen without a branch.
 inline fn Core.beats(self, extreme: Extreme, a: Size, b: Size) -> Bool {
   require a < @size(), b < @size()
@@ -173,5 +175,5 @@ inline fn Core.beats(self, extreme: Extreme, a: Size, b: Size) -> Bool {
   is_favored = @ranking.favors(a, b)
   is_swapped = is_favored == (extreme is :min)
   (x, y) = (if is_swapped { b } else { a }, if is_swapped { a } else { b })
-  @ranking.is_better(:min, x, y) != is_favored
+  @ranking.is_better_by_ordinal(:min, x, y) != is_favored
 }

@@ -1,9 +1,13 @@
-// Carries what the index proves about slots and scores over to positions and the user's comparison.
+// Carries what the index proves about slots and scores over to ordinals and the user's comparison.
 // None of this is compiled.
 part of range_extremes
 
-spec fn Ranking.slot(self, position: Int) -> Int {
-  if @ties is :leftmost { @size() - 1 - position } else { position }
+spec fn Ranking.slot(self, ordinal: Int) -> Int {
+  if @ties is :leftmost { @size() - 1 - ordinal } else { ordinal }
+}
+
+spec fn Ranking.ordinal(self, slot: Int) -> Int {
+  if @ties is :leftmost { @size() - 1 - slot } else { slot }
 }
 
 // The comparison's answer for every two slots.
@@ -14,19 +18,19 @@ spec fn Ranking.order(self) -> Order {
   claim every a in 0..@size() {
     every b in 0..@size() {
       result.is_less(a, b) == @comparison.says_less(
-        @items[@layout.position(@slot(a))],
-        @items[@layout.position(@slot(b))],
+        @items[@layout.position(@ordinal(a))],
+        @items[@layout.position(@ordinal(b))],
       )
     }
   }
 
-  slots = range_list(0, @size()).map(position => @items[@layout.position(@slot(position))])
-  Order { answers: slots.map(a => slots.map(b => @comparison.says_less(a, b))) }
+  by_slot = range_list(0, @size()).map(slot => @items[@layout.position(@ordinal(slot))])
+  Order { answers: by_slot.map(a => by_slot.map(b => @comparison.says_less(a, b))) }
 }
 
-// The lower a position's score is, the nearer its item is to the extreme.
-spec fn Core.score(self, extreme: Extreme, position: Int) -> Int {
-  @ranking.order().score(extreme, @ranking.slot(position))
+// The lower an ordinal's score is, the nearer its item is to the extreme.
+spec fn Core.score(self, extreme: Extreme, ordinal: Int) -> Int {
+  @ranking.order().score(extreme, @ranking.slot(ordinal))
 }
 
 // Whether a has the lower score, or wins the tie. Unlike `outranks`, this is plainly an order.
@@ -34,9 +38,9 @@ spec fn Core.precedes(self, extreme: Extreme, a: Int, b: Int) -> Bool {
   a != b and @ranking.order().prevails(extreme, @ranking.slot(a), @ranking.slot(b))
 }
 
-// Whether a position precedes all the others in start..end.
-spec fn Core.is_first(self, extreme: Extreme, position: Int, start: Int, end: Int) -> Bool {
-  every other in start..end { other == position or @precedes(extreme, position, other) }
+// Whether an ordinal precedes all the others in start..end.
+spec fn Core.is_first(self, extreme: Extreme, ordinal: Int, start: Int, end: Int) -> Bool {
+  every other in start..end { other == ordinal or @precedes(extreme, ordinal, other) }
 }
 
 // Whether one of the candidates does.
@@ -59,15 +63,15 @@ spec fn Listing.follows(self, earlier: Listing<T, L>, yielded: Size?) -> Bool {
   is_ordered = @is_valid() and (not earlier.is_sound() or @is_sound())
   found = yielded
     else return is_ordered
-      and every position: Int { @pending(position) == 0 and earlier.pending(position) == 0 }
+      and every ordinal: Int { @pending(ordinal) == 0 and earlier.pending(ordinal) == 0 }
 
   is_ordered
     and found < @array.size()
-    and (every position: Int {
-      @pending(position) == earlier.pending(position) - Int(position == found)
+    and (every ordinal: Int {
+      @pending(ordinal) == earlier.pending(ordinal) - Int(ordinal == found)
     })
-    and (not earlier.is_sound() or every position: Int {
-      @pending(position) == 0 or @array.precedes(@extreme, found, position)
+    and (not earlier.is_sound() or every ordinal: Int {
+      @pending(ordinal) == 0 or @array.precedes(@extreme, found, ordinal)
     })
 }
 
@@ -84,9 +88,9 @@ proof fn comparisons_return<T: Owned, L: Layout>(array: Core<T, L>, extreme: Ext
   claim if array.is_sound() {
     every a in 0..array.size() {
       every b in 0..array.size() {
-        array.ranking.is_better(:min, a, b) returns _
-          and array.ranking.is_better(extreme, a, b) returns _
-          and array.ranking.is_less_at(a, b) returns _
+        array.ranking.is_better_by_ordinal(:min, a, b) returns _
+          and array.ranking.is_better_by_ordinal(extreme, a, b) returns _
+          and array.ranking.is_less_by_slot(a, b) returns _
           and array.beats(extreme, a, b) returns _
           and array.is_worse(extreme, a, b) returns _
       }
@@ -107,19 +111,19 @@ proof fn scores_agree<T: Owned, L: Layout>(array: Core<T, L>, extreme: Extreme, 
 proof fn scores_agree_around<T: Owned, L: Layout>(
   array: Core<T, L>,
   extreme: Extreme,
-  position: Int,
+  ordinal: Int,
 ) {
-  require 0 <= position < array.size()
+  require 0 <= ordinal < array.size()
   claim array.winners.has_reaches(array.ranking.order())
   claim if array.is_sound() { array.winners.is_right(array.ranking.order()) }
   claim every other in 0..array.size() {
     if array.is_sound() {
-      array.exceeds(extreme, other, position)
-          == (array.score(extreme, other) < array.score(extreme, position))
-        and array.outranks(extreme, position, other) == array.precedes(extreme, position, other)
+      array.exceeds(extreme, other, ordinal)
+          == (array.score(extreme, other) < array.score(extreme, ordinal))
+        and array.outranks(extreme, ordinal, other) == array.precedes(extreme, ordinal, other)
     }
   } by {
-    scores_agree(array, extreme, position, other)
+    scores_agree(array, extreme, ordinal, other)
   }
 
   index_is_right(array)
@@ -129,49 +133,49 @@ proof fn better_slot_exceeds<T: Owned, L: Layout>(
   array: Core<T, L>,
   extreme: Extreme,
   slot: Int,
-  position: Int,
+  ordinal: Int,
 ) {
-  require 0 <= slot < array.size(), 0 <= position < array.size()
-  require array.ranking.order().is_better(extreme, slot, array.ranking.slot(position))
-  claim array.exceeds(extreme, array.ranking.slot(slot), position)
+  require 0 <= slot < array.size(), 0 <= ordinal < array.size()
+  require array.ranking.order().is_better(extreme, slot, array.ranking.slot(ordinal))
+  claim array.exceeds(extreme, array.ranking.ordinal(slot), ordinal)
 }
 
-// If a position wins the slots low..high, and loses to the next on each side, those are its span.
+// If an ordinal wins the slots low..high, and loses to the next on each side, those are its span.
 proof fn slots_are_widest<T: Owned, L: Layout>(
   array: Core<T, L>,
   extreme: Extreme,
   low: Size,
   high: Size,
-  position: Int,
+  ordinal: Int,
 ) {
-  spec (order, slot) = (array.ranking.order(), array.ranking.slot(position))
+  spec (order, slot) = (array.ranking.order(), array.ranking.slot(ordinal))
 
   require array.is_sound(), high <= array.size(), order.wins(extreme, slot, low, high - 1)
   require low == 0 or order.is_better(extreme, low - 1, slot)
   require high == array.size() or order.prevails(extreme, high, slot)
 
-  claim array.is_widest(extreme, position, array.ranking.mirror_range(low, high))
+  claim array.is_widest(extreme, ordinal, array.ranking.mirror_range(low, high))
 
-  scores_agree_around(array, extreme, position)
+  scores_agree_around(array, extreme, ordinal)
 }
 
-// If none of the slots low..high has a better score than a position, no item there exceeds it.
+// If none of the slots low..high has a better score than an ordinal, no item there exceeds it.
 proof fn no_slot_exceeds<T: Owned, L: Layout>(
   array: Core<T, L>,
   extreme: Extreme,
   low: Int,
   high: Int,
-  position: Int,
+  ordinal: Int,
 ) {
-  require array.is_sound(), 0 <= position < array.size()
-  require array.ranking.order().none_better(extreme, low, high, array.ranking.slot(position))
+  require array.is_sound(), 0 <= ordinal < array.size()
+  require array.ranking.order().none_better(extreme, low, high, array.ranking.slot(ordinal))
   claim if array.ranking.ties is :rightmost {
-    array.none_exceeds(extreme, low, high, position)
+    array.none_exceeds(extreme, low, high, ordinal)
   } else {
-    array.none_exceeds(extreme, array.size() - high, array.size() - low, position)
+    array.none_exceeds(extreme, array.size() - high, array.size() - low, ordinal)
   }
 
-  scores_agree_around(array, extreme, position)
+  scores_agree_around(array, extreme, ordinal)
 }
 
 proof fn winner_is_best<T: Owned, L: Layout>(
@@ -254,7 +258,7 @@ proof fn pieces_are_ordered<T: Owned, L: Layout>(
   claim is_heap(pieces, is_ahead) == array.is_heaped(extreme, pieces)
 }
 
-// If no piece's winner precedes a position that's in none of them, it precedes all that they hold.
+// If no piece's winner precedes an ordinal that's in none of them, it precedes all that they hold.
 proof fn best_winner_precedes<T: Owned, L: Layout>(
   array: Core<T, L>,
   extreme: Extreme,
@@ -267,16 +271,16 @@ proof fn best_winner_precedes<T: Owned, L: Layout>(
   }
 
   require every piece in pieces { not array.precedes(extreme, piece.winner, best) }
-  claim every position: Int {
-    holders(pieces, position) == 0 or array.precedes(extreme, best, position)
+  claim every ordinal: Int {
+    holders(pieces, ordinal) == 0 or array.precedes(extreme, best, ordinal)
   } by {
     prove every piece in pieces {
-      not piece.has(position) or array.precedes(extreme, best, position)
+      not piece.has(ordinal) or array.precedes(extreme, best, ordinal)
     }
   }
 }
 
-// A listing has yielded its best position once its heap's best piece is spent.
+// A listing has yielded its best ordinal once its heap's best piece is spent.
 proof fn best_piece_is_spent<T: Owned, L: Layout>(
   listing: Listing<T, L>,
   earlier: Listing<T, L>,
@@ -296,9 +300,9 @@ proof fn best_piece_is_spent<T: Owned, L: Layout>(
 
   claim listing.follows(earlier, piece.winner)
 
-  // The heap has lost just that piece's positions.
-  prove every position: Int {
-    holders(before, position) == holders(after, position) + Int(piece.has(position))
+  // The heap has lost just that piece's ordinals.
+  prove every ordinal: Int {
+    holders(before, ordinal) == holders(after, ordinal) + Int(piece.has(ordinal))
   }
 
   prove holders(after, piece.winner) == 0
@@ -312,7 +316,7 @@ proof fn best_piece_is_spent<T: Owned, L: Layout>(
   }
 }
 
-// These three add up what `pending` says of each position, for a new listing and after a step.
+// These three add up what `pending` says of each ordinal, for a new listing and after a step.
 proof fn range_is_counted<T: Owned, L: Layout>(
   listing: Listing<T, L>,
   start: Int,
@@ -320,7 +324,7 @@ proof fn range_is_counted<T: Owned, L: Layout>(
   limit: Size,
 ) {
   require 0 <= start <= end
-  require every position: Int { listing.pending(position) == Int(start <= position < end) }
+  require every ordinal: Int { listing.pending(ordinal) == Int(start <= ordinal < end) }
   decreases limit
   claim listing.pending_before(limit) == min(limit, end) - min(limit, start)
 
@@ -333,8 +337,8 @@ proof fn count_falls<T: Owned, L: Layout>(
   found: Size,
   limit: Size,
 ) {
-  require every position: Int {
-    listing.pending(position) == earlier.pending(position) - Int(position == found)
+  require every ordinal: Int {
+    listing.pending(ordinal) == earlier.pending(ordinal) - Int(ordinal == found)
   }
 
   decreases limit
@@ -352,12 +356,12 @@ proof fn count_follows<T: Owned, L: Layout>(
 
   require earlier.array.size() == size
   require if yielded is some(found) {
-    found < size and every position: Int {
-      listing.pending(position) == earlier.pending(position) - Int(position == found)
+    found < size and every ordinal: Int {
+      listing.pending(ordinal) == earlier.pending(ordinal) - Int(ordinal == found)
     }
   } else {
-    every position: Int {
-      listing.pending(position) == 0 and earlier.pending(position) == 0
+    every ordinal: Int {
+      listing.pending(ordinal) == 0 and earlier.pending(ordinal) == 0
     }
   }
 

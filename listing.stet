@@ -180,7 +180,7 @@ inline fn Listing.candidates(self, start: Size, end: Size) -> [Size; 3] {
 
   // This shows that looking them up among holes can't panic.
   prove every slot in slots { slot < ranking.size() }
-  for slot in slots { ranking.prefetch(slot) }
+  for slot in slots { ranking.prefetch_by_slot(slot) }
   [ranking.mirror(slots[0]), ranking.mirror(slots[1]), ranking.mirror(slots[2])]
 }
 

@@ -274,8 +274,8 @@ pub fn with_holes(items: [Int], missing: [Int], pairs: [(Int, Int)], ties: Ties)
   // Each of these claims that it gives the comparison only present items. A proof can't follow
   // that through a parallel loop, so this says that there's no other way to the comparison.
   claim never uses Comparison.is_less except [
-    range_extremes.Ranking.is_better,
-    range_extremes.Ranking.is_less,
+    range_extremes.Ranking.is_better_by_ordinal,
+    range_extremes.Ranking.is_less_by_ordinal,
     range_extremes.Core.unbeaten,
   ]
 

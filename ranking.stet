@@ -1,13 +1,13 @@
-// Compares an array's items, for its core and for the index.
+// Compares an array's items, for its core and for the index. An item has three numbers:
+//
+// - Its *position* is where the user put it in `items`. The public calls take and return these.
+// - Its *ordinal* counts only the present items. A Core and a Listing use these, and the layout
+//   gives an ordinal's position. In an array without holes, the two are the same.
+// - Its *slot* is what the index uses. That always gives a tie to the later slot. So a slot is the
+//   ordinal if ties go to the rightmost, and otherwise counts from the other end.
 part of range_extremes
 
-// The items, with all that's needed to rank any two of them.
-//
-// Only the present items are ranked. So to this, a Core and a Listing, a *position* counts those
-// alone, and the layout says where that item is in `items`.
-//
-// The index always gives a tie to the later of two items. So it numbers them by *slots*, which are
-// their positions if ties go to the rightmost, and otherwise count from the other end.
+// The items, with all that's needed to rank any two present ones.
 type Ranking<T: Owned, L: Layout> {
   items: List<T>,
   layout: L,
@@ -24,8 +24,13 @@ fn Ranking.index(self) -> Winners {
   size = @size()
   last = size - 1
   match @ties {
-    :leftmost => Winners(size, (a, b) => @is_less(last - a, last - b), slot => @prefetch(slot))
-    :rightmost => Winners(size, (a, b) => @is_less(a, b), slot => @prefetch(slot))
+    :leftmost => Winners(
+      size,
+      (a, b) => @is_less_by_ordinal(last - a, last - b),
+      slot => @prefetch_by_slot(slot),
+    )
+    :rightmost =>
+      Winners(size, (a, b) => @is_less_by_ordinal(a, b), slot => @prefetch_by_slot(slot))
   }
 }
 
@@ -33,13 +38,14 @@ fn Ranking.index(self) -> Winners {
 // show that its comparison does.
 fn Ranking.finished_index(self) -> Winners? { @index() }
 
+// The number of present items.
 inline fn Ranking.size(self) -> Size { @layout.count(@items.size) }
 
-inline fn Ranking.prefetch_item(self, position: Size) {
-  @items.prefetch(@layout.position(position))
+inline fn Ranking.prefetch_by_ordinal(self, ordinal: Size) {
+  @items.prefetch(@layout.position(ordinal))
 }
 
-// Turns a position into its slot, or a slot into its position.
+// Turns an ordinal into its slot, or a slot into its ordinal.
 inline fn Ranking.mirror(self, at: Size) -> Size {
   if @ties is :leftmost { @size() - 1 - at } else { at }
 }
@@ -53,15 +59,14 @@ inline fn Ranking.mirror_range(self, start: Size, end: Size) -> Span {
   }
 }
 
-// This and `prefetch` take slots, for the index.
-inline fn Ranking.is_less_at(self, a: Size, b: Size) -> Bool {
-  @is_better(:min, @mirror(a), @mirror(b))
+inline fn Ranking.is_less_by_slot(self, a: Size, b: Size) -> Bool {
+  @is_better_by_ordinal(:min, @mirror(a), @mirror(b))
 }
 
-inline fn Ranking.prefetch(self, slot: Size) { @prefetch_item(@mirror(slot)) }
+inline fn Ranking.prefetch_by_slot(self, slot: Size) { @prefetch_by_ordinal(@mirror(slot)) }
 
 // Whether the item at a is strictly nearer to the extreme than the item at b.
-fn Ranking.is_better(self, extreme: Extreme, a: Size, b: Size) -> Bool {
+fn Ranking.is_better_by_ordinal(self, extreme: Extreme, a: Size, b: Size) -> Bool {
   claim before Comparison<T>.is_less(_, x, y) { @is_present(x) and @is_present(y) }
 
   match extreme {
@@ -71,13 +76,13 @@ fn Ranking.is_better(self, extreme: Extreme, a: Size, b: Size) -> Bool {
 }
 
 // The same for a minimum, in the build's inner loop.
-inline fn Ranking.is_less(self, a: Int, b: Int) -> Bool {
+inline fn Ranking.is_less_by_ordinal(self, a: Int, b: Int) -> Bool {
   claim before Comparison<T>.is_less(_, x, y) { @is_present(x) and @is_present(y) }
 
   @comparison.is_less(@items[@layout.position(a)], @items[@layout.position(b)])
 }
 
-// Whether position a would win a tie against position b.
+// Whether ordinal a would win a tie against ordinal b.
 inline fn Ranking.favors(self, a: Size, b: Size) -> Bool {
   if @ties is :rightmost { a > b } else { a < b }
 }

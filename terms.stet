@@ -1,5 +1,7 @@
 // The terms that the package's claims are written in. Those for an answer follow the README's
 // words, and call none of the code that answers a query. None is compiled.
+//
+// They take a core's ordinals, which in a RangeExtremes are the same as its positions.
 part of range_extremes
 
 // Whether the comparison is a proper one for these items, as a sort needs it to be. It has to
@@ -52,20 +54,21 @@ spec fn Core.outranks(self, extreme: Extreme, a: Int, b: Int) -> Bool {
   @exceeds(extreme, a, b) or is_favored and not @exceeds(extreme, b, a)
 }
 
-// Whether a full scan of start..end would find this position.
-spec fn Core.is_best(self, extreme: Extreme, position: Int, start: Int, end: Int) -> Bool {
-  start <= position < end
-    and every other in start..end { other == position or @outranks(extreme, position, other) }
+// Whether a full scan of start..end would find this ordinal.
+spec fn Core.is_best(self, extreme: Extreme, ordinal: Int, start: Int, end: Int) -> Bool {
+  start <= ordinal < end
+    and every other in start..end { other == ordinal or @outranks(extreme, ordinal, other) }
 }
 
-// How many steps it takes to get from `start` to a position, going round an array of `size` items.
-spec fn steps_round(size: Int, start: Int, position: Int) -> Int {
-  if position >= start { position - start } else { size - start + position }
+// How many steps it takes to get from `start` to `at`, going round an array of `size` items. This
+// and the next two serve for positions and for ordinals alike.
+spec fn steps_round(size: Int, start: Int, at: Int) -> Int {
+  if at >= start { at - start } else { size - start + at }
 }
 
-// Whether a position is one of the `length` that are met from `start`.
-spec fn is_met(size: Int, start: Int, length: Int, position: Int) -> Bool {
-  0 <= position < size and steps_round(size, start, position) < length
+// Whether `at` is one of the `length` that are met from `start`.
+spec fn is_met(size: Int, start: Int, length: Int, at: Int) -> Bool {
+  0 <= at < size and steps_round(size, start, at) < length
 }
 
 // Whether a wins a tie against b, in a wrapped range from `start`.
@@ -76,27 +79,27 @@ spec fn is_favored_from(ties: Ties, size: Int, start: Int, a: Int, b: Int) -> Bo
   }
 }
 
-// Whether a full scan of a wrapped range would find this position.
-spec fn Core.is_best_round(self, extreme: Extreme, position: Int, start: Int, length: Int) -> Bool {
-  is_met(@size(), start, length, position) and every other in 0..@size() {
-    if other != position and is_met(@size(), start, length, other) {
-      @exceeds(extreme, position, other)
-        or is_favored_from(@ranking.ties, @size(), start, position, other)
-          and not @exceeds(extreme, other, position)
+// Whether a full scan of a wrapped range would find this ordinal.
+spec fn Core.is_best_round(self, extreme: Extreme, ordinal: Int, start: Int, length: Int) -> Bool {
+  is_met(@size(), start, length, ordinal) and every other in 0..@size() {
+    if other != ordinal and is_met(@size(), start, length, other) {
+      @exceeds(extreme, ordinal, other)
+        or is_favored_from(@ranking.ties, @size(), start, ordinal, other)
+          and not @exceeds(extreme, other, ordinal)
     }
   }
 }
 
-// Whether no item in start..end is strictly better than the one at `position`.
-spec fn Core.none_exceeds(self, extreme: Extreme, start: Int, end: Int, position: Int) -> Bool {
-  every other in start..end { not @exceeds(extreme, other, position) }
+// Whether no item in start..end is strictly better than the one at `ordinal`.
+spec fn Core.none_exceeds(self, extreme: Extreme, start: Int, end: Int, ordinal: Int) -> Bool {
+  every other in start..end { not @exceeds(extreme, other, ordinal) }
 }
 
-// Whether a position is the best of a span, and of no range that reaches outside that span.
-spec fn Core.is_widest(self, extreme: Extreme, position: Int, span: Span) -> Bool {
-  @is_best(extreme, position, span.start, span.end)
-    and (span.start == 0 or not @outranks(extreme, position, span.start - 1))
-    and (span.end == @size() or not @outranks(extreme, position, span.end))
+// Whether an ordinal is the best of a span, and of no range that reaches outside that span.
+spec fn Core.is_widest(self, extreme: Extreme, ordinal: Int, span: Span) -> Bool {
+  @is_best(extreme, ordinal, span.start, span.end)
+    and (span.start == 0 or not @outranks(extreme, ordinal, span.start - 1))
+    and (span.end == @size() or not @outranks(extreme, ordinal, span.end))
 }
 
 // Whether a listing is in working order, as each one is at first, and after each call of `next`.

@@ -117,7 +117,7 @@ spec fn ListingWithHoles.array(self) -> ExtremesWithHoles<T> {
 // Whether an item is one of those that are present. Without holes, there's nothing to rule out.
 spec fn Ranking.is_present(self, item: T) -> Bool {
   not L.has_holes
-    or any position in 0..@size() { identical(@items[@layout.position(position)], item) }
+    or any ordinal in 0..@size() { identical(@items[@layout.position(ordinal)], item) }
 }
 
 // A comparison that's proper for the present items is proper for the core, which has only those.
