@@ -3,7 +3,7 @@
 // A sample of what's left gives a limit that about the wanted number of items reach. One pass over
 // the range collects those into buckets, which are small enough to sort in the cache. A listing
 // only starts on this once it has yielded a fixed share of its range, so a pass costs no more than
-// a constant for each position that was taken, however misleading the sample is.
+// a constant for each ordinal that was taken, however misleading the sample is.
 part of range_extremes
 
 const growth = 4
@@ -12,7 +12,7 @@ const bucket_count = 32
 type Batches {
   start: Size,
   end: Size,
-  // A bit for each position, from `start` on, that hasn't been yielded or put in a batch.
+  // A bit for each ordinal, from `start` on, that hasn't been yielded or put in a batch.
   left: List<u64>,
   // What's left of the current batch, with the best last.
   ready: Batch,
@@ -25,14 +25,14 @@ type Batches {
     left.size == (end - start).ceil_div(64),
     bits.are_clear_from(left, end - start)
 
-// Starts with the pieces' positions left.
+// Starts with the pieces' ordinals left.
 fn Batches.new(range: Span, pieces: [Piece], wanted: Size) -> Batches {
   require range.start < range.end, wanted > 0
   require pieces.all(piece => range.start <= piece.start <= piece.end <= range.end)
   claim never panics
   claim result.is_valid()
-  claim result.start == range.start and result.end == range.end and result.ready.positions.size == 0
-  claim every position: Int { result.is_left(position) == (holders(pieces, position) > 0) }
+  claim result.start == range.start and result.end == range.end and result.ready.ordinals.size == 0
+  claim every ordinal: Int { result.is_left(ordinal) == (holders(pieces, ordinal) > 0) }
 
   var left = List<u64>.filled((range.end - range.start).ceil_div(64), 0)
   for piece in pieces {
@@ -45,7 +45,7 @@ fn Batches.new(range: Span, pieces: [Piece], wanted: Size) -> Batches {
 fn Batches.next<T: Owned, L: Layout>(edit self, array: Core<T, L>, extreme: Extreme) -> Size? {
   spec is_valid = (old self).is_valid()
   spec is_exact =
-    is_valid and array.is_sound() and array.is_in_order(extreme, old @ready.positions, old self)
+    is_valid and array.is_sound() and array.is_in_order(extreme, old @ready.ordinals, old self)
 
   require @end <= array.size()
   claim never panics
@@ -53,27 +53,27 @@ fn Batches.next<T: Owned, L: Layout>(edit self, array: Core<T, L>, extreme: Extr
   claim if result is some(found) { found < @end }
   claim if is_valid { @is_valid() }
   claim if is_valid {
-    every position: Int {
-      @pending(position)
-        == (old self).pending(position) - Int(result is some(found) and found == position)
+    every ordinal: Int {
+      @pending(ordinal)
+        == (old self).pending(ordinal) - Int(result is some(found) and found == ordinal)
     }
   }
 
   claim if is_valid and result is none {
-    every position: Int { @pending(position) == 0 }
+    every ordinal: Int { @pending(ordinal) == 0 }
   }
 
-  claim if is_exact { array.is_in_order(extreme, @ready.positions, self) }
+  claim if is_exact { array.is_in_order(extreme, @ready.ordinals, self) }
   claim if is_exact and result is some(found) {
-    every position: Int {
-      @pending(position) == 0 or array.precedes(extreme, found, position)
+    every ordinal: Int {
+      @pending(ordinal) == 0 or array.precedes(extreme, found, ordinal)
     }
   }
 
-  while @ready.positions.is_empty() and not @is_last {
+  while @ready.ordinals.is_empty() and not @is_last {
     invariant if is_valid { @is_valid() }
-    invariant every position: Int { @pending(position) == (old self).pending(position) }
-    invariant if is_exact { array.is_in_order(extreme, @ready.positions, self) }
+    invariant every ordinal: Int { @pending(ordinal) == (old self).pending(ordinal) }
+    invariant if is_exact { array.is_in_order(extreme, @ready.ordinals, self) }
     decreases if @is_last { 0 } else { max(@end - @start - @wanted, 0) + 1 }
 
     @ready = Batch(@end, @take_batch(array, extreme))
@@ -94,13 +94,13 @@ fn Batches.take_batch<T: Owned, L: Layout>(
   claim @start == old @start
     and @end == old @end
     and (@is_last or old @wanted < @wanted < @end - @start)
-  claim every position in result { @start <= position < @end }
-  claim every position: Int {
-    Int(@is_left(position)) + result.count(other => other == position)
-      == Int((old self).is_left(position))
+  claim every ordinal in result { @start <= ordinal < @end }
+  claim every ordinal: Int {
+    Int(@is_left(ordinal)) + result.count(other => other == ordinal)
+      == Int((old self).is_left(ordinal))
   }
 
-  claim every position: Int { not (@is_last and is_set(@left, position - @start)) }
+  claim every ordinal: Int { not (@is_last and is_set(@left, ordinal - @start)) }
   claim if array.is_sound() { array.is_in_order(extreme, result, self) }
 
   @wanted = min(@wanted * growth, @end - @start)
@@ -115,20 +115,20 @@ fn Batches.take_batch<T: Owned, L: Layout>(
   jobs = array.collect(extreme, edit @left, @start, limit, pivots)
   prove bits.are_clear_from(@left, @end - @start)
   spec taken = entries(jobs, @start)
-  prove every entry in taken { copies(taken, entry.position) > 0 }
+  prove every entry in taken { copies(taken, entry.ordinal) > 0 }
   prove if array.is_sound() { array.are_graded(extreme, taken) }
 
   // This shows that arranging them can't panic.
   prove can_count(taken, pivots.size + 1)
   prove are_before(taken, array.size())
-  positions = array.arrange(extreme, jobs, @start, pivots.size + 1)
+  ordinals = array.arrange(extreme, jobs, @start, pivots.size + 1)
   @is_last = is_last
-  prove every position in positions { copies(taken, position) > 0 }
+  prove every ordinal in ordinals { copies(taken, ordinal) > 0 }
   prove if array.is_sound() {
-    every position in positions { not array.misses(extreme, position, limit) }
+    every ordinal in ordinals { not array.misses(extreme, ordinal, limit) }
   }
 
-  positions
+  ordinals
 }
 
 // Returns the best few of a sample of what's left, with the best last. The sample is as dense as
@@ -145,22 +145,22 @@ fn Batches.best_of_sample<T: Owned, L: Layout>(
 
   var sample = @sample(@wanted.ceil_div(bucket_count))
   array.sort_best_last(extreme, edit sample)
-  prove every position in sample { position < @end }
+  prove every ordinal in sample { ordinal < @end }
   prove if array.is_sound() { array.are_pivots(extreme, sample) }
   copy sample.last_items(bucket_count)
 }
 
-// Tries one position in each `stride`, and returns those that are left, in order.
+// Tries one ordinal in each `stride`, and returns those that are left, in order.
 fn Batches.sample(self, stride: Size) -> List<Size> {
   require stride > 0
-  claim every position in result { position < @end }
+  claim every ordinal in result { ordinal < @end }
   claim every later in 0..result.size {
     every earlier in 0..later { result[earlier] < result[later] }
   }
 
   var sample = List<Size>()
   for at in 0..(@end - @start) / stride {
-    invariant every position in sample { position < @end and position < @start + at * stride }
+    invariant every ordinal in sample { ordinal < @end and ordinal < @start + at * stride }
     invariant every later in 0..sample.size {
       every earlier in 0..later { sample[earlier] < sample[later] }
     }

@@ -9,7 +9,7 @@ spec fn count_below(taken: [Entry], bucket: Int) -> Int {
   taken.count(entry => entry.bucket < bucket)
 }
 
-// The positions that a bucket gets from the first `done` entries.
+// The ordinals that a bucket gets from the first `done` entries.
 spec fn in_bucket(taken: [Entry], bucket: Int, done: Int) -> [Int] {
   decreases max(done, 0)
   claim result.size <= max(done, 0)
@@ -17,7 +17,7 @@ spec fn in_bucket(taken: [Entry], bucket: Int, done: Int) -> [Int] {
   if done <= 0 or done > taken.size { return [] }
 
   earlier = in_bucket(taken, bucket, done - 1)
-  if taken[done - 1].bucket == bucket { earlier + [taken[done - 1].position] } else { earlier }
+  if taken[done - 1].bucket == bucket { earlier + [taken[done - 1].ordinal] } else { earlier }
 }
 
 // Whether bounds cut 0..size into parts.
@@ -45,12 +45,12 @@ spec fn can_count(taken: [Entry], buckets: Int) -> Bool {
 
 spec fn are_before(taken: [Entry], end: Int) -> Bool {
   opaque
-  every entry in taken { entry.position < end }
+  every entry in taken { entry.ordinal < end }
 }
 
 spec fn can_distribute(taken: [Entry], bounds: [Int]) -> Bool {
   opaque
-  are_bounds(bounds, taken) and every entry in taken { entry.position <= 1 << 56 }
+  are_bounds(bounds, taken) and every entry in taken { entry.ordinal <= 1 << 56 }
 }
 
 // Whether the bounds up to `summed` are finished, and each of the rest is its bucket's size so far.
@@ -60,12 +60,12 @@ spec fn are_tallies(bounds: [Int], taken: [Entry], done: Int, summed: Int) -> Bo
   }
 }
 
-// Whether batch[start..end] has just these positions.
-spec fn has_run(batch: [Size], start: Int, end: Int, positions: [Int]) -> Bool {
+// Whether batch[start..end] has just these ordinals.
+spec fn has_run(batch: [Size], start: Int, end: Int, ordinals: [Int]) -> Bool {
   0 <= start
-    and end == start + positions.size
+    and end == start + ordinals.size
     and end <= batch.size
-    and every at in start..end { batch[at] == positions[at - start] }
+    and every at in start..end { batch[at] == ordinals[at - start] }
 }
 
 // Whether each bucket has its share of the first `done` entries, which ends at its place.
@@ -82,7 +82,7 @@ spec fn is_distributed(batch: [Size], bounds: [Int], taken: [Entry]) -> Bool {
   }
 }
 
-// Whether only the first `count` positions have moved.
+// Whether only the first `count` ordinals have moved.
 spec fn is_shuffled(batch: [Size], before: [Size], count: Int) -> Bool {
   0 <= count <= batch.size
     and batch.size == before.size
@@ -90,29 +90,29 @@ spec fn is_shuffled(batch: [Size], before: [Size], count: Int) -> Bool {
     and batch[count..] == before[count..]
 }
 
-// Whether each position precedes all that are before it.
-spec fn Core.is_best_last(self, extreme: Extreme, positions: [Size]) -> Bool {
-  every later in 0..positions.size {
-    every earlier in 0..later { @precedes(extreme, positions[later], positions[earlier]) }
+// Whether each ordinal precedes all that are before it.
+spec fn Core.is_best_last(self, extreme: Extreme, ordinals: [Size]) -> Bool {
+  every later in 0..ordinals.size {
+    every earlier in 0..later { @precedes(extreme, ordinals[later], ordinals[earlier]) }
   }
 }
 
-// Whether positions are in the array, and in ascending order.
-spec fn Core.are_ascending(self, positions: [Size]) -> Bool {
-  (every position in positions { position < @size() }) and every later in 0..positions.size {
-    every earlier in 0..later { positions[earlier] < positions[later] }
+// Whether ordinals are in the array, and in ascending order.
+spec fn Core.are_ascending(self, ordinals: [Size]) -> Bool {
+  (every ordinal in ordinals { ordinal < @size() }) and every later in 0..ordinals.size {
+    every earlier in 0..later { ordinals[earlier] < ordinals[later] }
   }
 }
 
 // Whether entries are in the array and in ascending order, and a higher bucket has better ones.
 spec fn Core.are_graded(self, extreme: Extreme, taken: [Entry]) -> Bool {
-  (every entry in taken { entry.position < @size() })
+  (every entry in taken { entry.ordinal < @size() })
     and (every later in 0..taken.size {
-      every earlier in 0..later { taken[earlier].position < taken[later].position }
+      every earlier in 0..later { taken[earlier].ordinal < taken[later].ordinal }
     })
     and every a in taken {
       every b in taken {
-        a.bucket <= b.bucket or @precedes(extreme, a.position, b.position)
+        a.bucket <= b.bucket or @precedes(extreme, a.ordinal, b.ordinal)
       }
     }
 }
@@ -142,7 +142,7 @@ proof fn job_is_next(jobs: [List<Member>], start: Int, job: Int) {
   claim first + jobs[job].size == entries(jobs[..job + 1], start).size
   claim first + jobs[job].size <= taken.size and every at, member in jobs[job] {
     taken[first + at]
-      == (Entry { position: start + job * job_size + member.offset, bucket: member.bucket })
+      == (Entry { ordinal: start + job * job_size + member.offset, bucket: member.bucket })
   }
 
   if job + 1 < jobs.size { job_is_next(jobs[..jobs.size - 1], start, job) }
@@ -165,60 +165,54 @@ proof fn bucket_grows(taken: [Entry], bucket: Int, fewer: Int, more: Int) {
   if fewer < more { bucket_grows(taken, bucket, fewer, more - 1) }
 }
 
-spec fn copies_below(taken: [Entry], bucket: Int, position: Int) -> Int {
-  taken.count(entry => entry.position == position and entry.bucket < bucket)
+spec fn copies_below(taken: [Entry], bucket: Int, ordinal: Int) -> Int {
+  taken.count(entry => entry.ordinal == ordinal and entry.bucket < bucket)
 }
 
-proof fn bucket_adds_copies(taken: [Entry], bucket: Int, done: Int, position: Int) {
+proof fn bucket_adds_copies(taken: [Entry], bucket: Int, done: Int, ordinal: Int) {
   require 0 <= done <= taken.size
   decreases done
-  claim copies_below(taken[..done], bucket + 1, position)
-    == copies_below(taken[..done], bucket, position)
-      + in_bucket(taken, bucket, done).count_of(position)
+  claim copies_below(taken[..done], bucket + 1, ordinal)
+    == copies_below(taken[..done], bucket, ordinal)
+      + in_bucket(taken, bucket, done).count_of(ordinal)
 
-  if done > 0 { bucket_adds_copies(taken, bucket, done - 1, position) }
+  if done > 0 { bucket_adds_copies(taken, bucket, done - 1, ordinal) }
 }
 
-// The first `count` buckets have a position as often as their entries do.
-proof fn buckets_hold_all(
-  batch: [Size],
-  bounds: [Int],
-  taken: [Entry],
-  count: Int,
-  position: Size,
-) {
+// The first `count` buckets have an ordinal as often as their entries do.
+proof fn buckets_hold_all(batch: [Size], bounds: [Int], taken: [Entry], count: Int, ordinal: Size) {
   require are_bounds(bounds, taken), is_distributed(batch, bounds, taken), 0 <= count < bounds.size
   decreases count
-  claim batch[..bounds[count]].count_of(position) == copies_below(taken, count, position)
+  claim batch[..bounds[count]].count_of(ordinal) == copies_below(taken, count, ordinal)
 
   if count > 0 {
     (start, end) = (bounds[count - 1], bounds[count])
-    buckets_hold_all(batch, bounds, taken, count - 1, position)
-    bucket_adds_copies(taken, count - 1, taken.size, position)
-    run_adds_copies(batch, start, end, in_bucket(taken, count - 1, taken.size), position)
+    buckets_hold_all(batch, bounds, taken, count - 1, ordinal)
+    bucket_adds_copies(taken, count - 1, taken.size, ordinal)
+    run_adds_copies(batch, start, end, in_bucket(taken, count - 1, taken.size), ordinal)
   }
 }
 
-proof fn run_adds_copies(batch: [Size], start: Int, end: Int, positions: [Int], position: Size) {
-  require has_run(batch, start, end, positions)
-  decreases positions.size
-  claim batch[..end].count_of(position)
-    == batch[..start].count_of(position) + positions.count_of(position)
+proof fn run_adds_copies(batch: [Size], start: Int, end: Int, ordinals: [Int], ordinal: Size) {
+  require has_run(batch, start, end, ordinals)
+  decreases ordinals.size
+  claim batch[..end].count_of(ordinal)
+    == batch[..start].count_of(ordinal) + ordinals.count_of(ordinal)
 
   if start < end {
-    run_adds_copies(batch, start, end - 1, positions[..positions.size - 1], position)
+    run_adds_copies(batch, start, end - 1, ordinals[..ordinals.size - 1], ordinal)
   }
 }
 
-// Which entry a bucket's position came from.
+// Which entry a bucket's ordinal came from.
 spec fn source(taken: [Entry], bucket: Int, done: Int, at: Int) -> Int {
-  spec positions = in_bucket(taken, bucket, done)
+  spec ordinals = in_bucket(taken, bucket, done)
 
   decreases max(done, 0)
 
-  claim if 0 <= at < positions.size {
+  claim if 0 <= at < ordinals.size {
     0 <= result < done <= taken.size
-      and taken[result] == (Entry { position: positions[at], bucket })
+      and taken[result] == (Entry { ordinal: ordinals[at], bucket })
       and in_bucket(taken, bucket, result).size == at
   }
 
@@ -244,7 +238,7 @@ spec fn bucket_at(bounds: [Int], count: Int, place: Int) -> Int {
   }
 }
 
-// Of two places in a batch, the later has a better position, or a later one from the same bucket.
+// Of two places in a batch, the later has a better ordinal, or a later one from the same bucket.
 proof fn places_compare<T: Owned, L: Layout>(
   array: Core<T, L>,
   extreme: Extreme,
@@ -308,56 +302,54 @@ proof fn buckets_are_apart<T: Owned, L: Layout>(
 proof fn worse_is_an_order<T: Owned, L: Layout>(
   array: Core<T, L>,
   extreme: Extreme,
-  positions: [Size],
+  ordinals: [Size],
 ) {
-  require array.is_sound(), every position in positions { position < array.size() }
-  claim is_strict_weak_order(positions, (a, b) => array.is_worse(extreme, a, b))
+  require array.is_sound(), every ordinal in ordinals { ordinal < array.size() }
+  claim is_strict_weak_order(ordinals, (a, b) => array.is_worse(extreme, a, b))
 
   // This is for an importer whose comparison may panic.
   comparisons_return(array, extreme)
 
   // And this, for one that also stores comparisons that may never end.
-  prove every a in positions {
-    every b in positions {
+  prove every a in ordinals {
+    every b in ordinals {
       array.is_worse(extreme, a, b) == (array.score(extreme, a) > array.score(extreme, b))
     }
   }
 }
 
-// If positions were in the order of their slots, a stable sort leaves the best last.
+// If ordinals were in the order of their slots, a stable sort leaves the best last.
 proof fn stable_sort_settles_ties<T: Owned, L: Layout>(
   array: Core<T, L>,
   extreme: Extreme,
-  positions: [Size],
+  ordinals: [Size],
   unsorted: [Size],
 ) {
-  require array.is_sound(), every position in positions { position < array.size() }
+  require array.is_sound(), every ordinal in ordinals { ordinal < array.size() }
   require every later in 0..unsorted.size {
     every earlier in 0..later {
       array.ranking.slot(unsorted[earlier]) < array.ranking.slot(unsorted[later])
     }
   }
 
-  require positions.sorted((a, b) => array.is_worse(extreme, a, b))
-  require keeps_ties(positions, unsorted, (a, b) => array.is_worse(extreme, a, b))
-  claim array.is_best_last(extreme, positions)
+  require ordinals.sorted((a, b) => array.is_worse(extreme, a, b))
+  require keeps_ties(ordinals, unsorted, (a, b) => array.is_worse(extreme, a, b))
+  claim array.is_best_last(extreme, ordinals)
 
   // This is for an importer whose comparison may panic.
   comparisons_return(array, extreme)
 
-  // Two positions that tie are still in the order of their slots, and the later slot wins.
-  prove every later in 0..positions.size {
-    every earlier in 0..later {
-      array.precedes(extreme, positions[later], positions[earlier])
-    }
+  // Two ordinals that tie are still in the order of their slots, and the later slot wins.
+  prove every later in 0..ordinals.size {
+    every earlier in 0..later { array.precedes(extreme, ordinals[later], ordinals[earlier]) }
   } by {
     // These are for an importer whose comparison may panic.
-    (first, second) = (positions[earlier], positions[later])
+    (first, second) = (ordinals[earlier], ordinals[later])
     (first_score, second_score) = (array.score(extreme, first), array.score(extreme, second))
     prove array.is_worse(extreme, first, second) == (first_score > second_score)
     prove array.is_worse(extreme, second, first) == (second_score > first_score)
     prove second_score <= first_score
-    tied_items_kept_order(positions, unsorted, earlier, later, (a, b) => {
+    tied_items_kept_order(ordinals, unsorted, earlier, later, (a, b) => {
       array.is_worse(extreme, a, b)
     })
   }

@@ -7,7 +7,7 @@ import parallel
 // Threads cost more than they save on sorting a batch that's smaller than this.
 const smallest_shared = 4096
 
-// Returns the positions of the jobs' members, with the best last.
+// Returns the ordinals of the jobs' members, with the best last.
 fn Core.arrange(
   self,
   extreme: Extreme,
@@ -20,7 +20,7 @@ fn Core.arrange(
   spec is_exact = is_valid and @is_sound() and @are_graded(extreme, taken)
 
   claim if is_valid {
-    every position: Size { result.count_of(position) == copies(taken, position) }
+    every ordinal: Size { result.count_of(ordinal) == copies(taken, ordinal) }
   }
 
   claim if is_exact { @is_best_last(extreme, result) }
@@ -28,10 +28,10 @@ fn Core.arrange(
   bounds = bucket_bounds(jobs, start, buckets)
   prove if is_valid { can_distribute(taken, bounds) }
   var batch = distribute(jobs, start, bounds)
-  prove every position: Size {
-    if is_valid { batch.count_of(position) == copies(taken, position) }
+  prove every ordinal: Size {
+    if is_valid { batch.count_of(ordinal) == copies(taken, ordinal) }
   } by {
-    if is_valid { buckets_hold_all(batch, bounds, taken, buckets, position) }
+    if is_valid { buckets_hold_all(batch, bounds, taken, buckets, ordinal) }
   }
 
   proof if is_exact {
@@ -39,7 +39,7 @@ fn Core.arrange(
   }
 
   prove if is_valid {
-    every position in batch { position < @size() }
+    every ordinal in batch { ordinal < @size() }
   }
 
   // This shows that sorting them can't panic.
@@ -84,7 +84,7 @@ fn bucket_bounds(jobs: [List<Member>], _start: Size, buckets: Size) -> List<Int>
   bounds
 }
 
-// Returns the positions of the jobs' members, bucket by bucket.
+// Returns the ordinals of the jobs' members, bucket by bucket.
 fn distribute(jobs: [List<Member>], start: Size, bounds: [Int]) -> List<Size> {
   spec taken = entries(jobs, start)
   spec is_valid = can_distribute(taken, bounds)
@@ -107,16 +107,16 @@ fn distribute(jobs: [List<Member>], start: Size, bounds: [Int]) -> List<Size> {
 
       // This shows that the sum can't overflow.
       prove if is_valid {
-        taken[done].position == start + job * job_size + member.offset
+        taken[done].ordinal == start + job * job_size + member.offset
       }
 
-      (position, bucket) = (start + job * job_size + member.offset, Int(member.bucket))
+      (ordinal, bucket) = (start + job * job_size + member.offset, Int(member.bucket))
       proof if is_valid { bucket_adds(taken, bucket, taken.size) }
       proof if is_valid { bucket_grows(taken, bucket, done + 1, taken.size) }
 
       // And this, that the bucket has room.
       prove if is_valid { bucket < places.size and 0 <= places[bucket] < batch.size }
-      batch[places[bucket]] = position
+      batch[places[bucket]] = ordinal
       places[bucket] += 1
       spec done += 1
     }
@@ -125,12 +125,12 @@ fn distribute(jobs: [List<Member>], start: Size, bounds: [Int]) -> List<Size> {
   batch
 }
 
-// allow(slow-guard): one look at each position costs little beside sorting them.
+// allow(slow-guard): one look at each ordinal costs little beside sorting them.
 fn Core.sort_buckets(self, extreme: Extreme, edit batch: [Size], bounds: [Int]) {
   spec is_exact = @is_sound() and @are_apart(extreme, old batch, bounds, bounds.size - 1)
 
   require bounds.first() == 0, bounds.is_sorted(), bounds.last() == batch.size
-  require batch.all(position => position < @size())
+  require batch.all(ordinal => ordinal < @size())
   claim never panics
   claim is_permutation(batch, old batch)
   claim if is_exact { @is_best_last(extreme, batch) }
@@ -142,56 +142,56 @@ fn Core.sort_buckets(self, extreme: Extreme, edit batch: [Size], bounds: [Int]) 
       @sort_best_last(extreme, edit batch[bounds[bucket]..bounds[bucket + 1]])
     }
   } else {
-    parallel.parts(edit batch, bounds, (bucket, edit positions) => {
+    parallel.parts(edit batch, bounds, (bucket, edit ordinals) => {
       invariant is_shuffled(batch, old batch, bounds[bucket])
       invariant if is_exact { @is_best_last(extreme, batch[..bounds[bucket]]) }
 
-      @sort_best_last(extreme, edit positions)
+      @sort_best_last(extreme, edit ordinals)
     })
   }
 }
 
-// Sorts positions that are in ascending order. The sort is stable, so it can leave ties alone.
-fn Core.sort_best_last(self, extreme: Extreme, edit positions: [Size]) {
-  spec is_exact = @is_sound() and @are_ascending(old positions)
+// Sorts ordinals that are in ascending order. The sort is stable, so it can leave ties alone.
+fn Core.sort_best_last(self, extreme: Extreme, edit ordinals: [Size]) {
+  spec is_exact = @is_sound() and @are_ascending(old ordinals)
 
-  require positions.all(position => position < @size())
+  require ordinals.all(ordinal => ordinal < @size())
   claim never panics
-  claim is_permutation(positions, old positions)
-  claim if is_exact { @is_best_last(extreme, positions) }
+  claim is_permutation(ordinals, old ordinals)
+  claim if is_exact { @is_best_last(extreme, ordinals) }
 
-  for position in positions { @ranking.prefetch_by_ordinal(position) }
-  if @ranking.ties is :leftmost { positions.reverse() }
-  prove every position in positions { position < @size() }
+  for ordinal in ordinals { @ranking.prefetch_by_ordinal(ordinal) }
+  if @ranking.ties is :leftmost { ordinals.reverse() }
+  prove every ordinal in ordinals { ordinal < @size() }
   prove if is_exact {
-    every later in 0..positions.size {
+    every later in 0..ordinals.size {
       every earlier in 0..later {
-        @ranking.slot(positions[earlier]) < @ranking.slot(positions[later])
+        @ranking.slot(ordinals[earlier]) < @ranking.slot(ordinals[later])
       }
     }
   }
 
-  spec unsorted = positions
+  spec unsorted = ordinals
   match extreme {
-    :min => @sort_worst_first(:min, edit positions)
-    :max => @sort_worst_first(:max, edit positions)
+    :min => @sort_worst_first(:min, edit ordinals)
+    :max => @sort_worst_first(:max, edit ordinals)
   }
 
-  proof if is_exact { stable_sort_settles_ties(self, extreme, positions, unsorted) }
+  proof if is_exact { stable_sort_settles_ties(self, extreme, ordinals, unsorted) }
 }
 
-// allow(slow-guard): one look at each position costs little beside sorting them.
-inline fn Core.sort_worst_first(self, extreme: Extreme, edit positions: [Size]) {
-  require positions.all(position => position < @size())
+// allow(slow-guard): one look at each ordinal costs little beside sorting them.
+inline fn Core.sort_worst_first(self, extreme: Extreme, edit ordinals: [Size]) {
+  require ordinals.all(ordinal => ordinal < @size())
   claim never panics
-  claim is_permutation(positions, old positions)
-  claim if @is_sound() { positions.sorted((a, b) => @is_worse(extreme, a, b)) }
+  claim is_permutation(ordinals, old ordinals)
+  claim if @is_sound() { ordinals.sorted((a, b) => @is_worse(extreme, a, b)) }
   claim if @is_sound() {
-    keeps_ties(positions, old positions, (a, b) => @is_worse(extreme, a, b))
+    keeps_ties(ordinals, old ordinals, (a, b) => @is_worse(extreme, a, b))
   }
 
-  proof if @is_sound() { worse_is_an_order(self, extreme, positions) }
-  positions.sort_with((a, b) => @is_worse(extreme, a, b))
+  proof if @is_sound() { worse_is_an_order(self, extreme, ordinals) }
+  ordinals.sort_with((a, b) => @is_worse(extreme, a, b))
 }
 
 inline fn Core.is_worse(self, extreme: Extreme, a: Size, b: Size) -> Bool {

@@ -3,23 +3,26 @@
 // in. Each step of a large heap waits for memory, so a long listing goes over to batches.
 part of range_extremes
 
-// The heap lists this share of a range, or at least this many positions. By then it has cost about
+// The heap lists this share of a range, or at least this many ordinals. By then it has cost about
 // as much as a pass over the whole range does.
 const heap_share = 128
 const fewest_heap_steps = 512
 
 // Yields a range's positions one by one, best first. It borrows the array that it came from.
 //
+// Inside, it deals in a core's ordinals. Without holes those are the positions, and with holes a
+// ListingWithHoles turns them into positions.
+//
 // What it keeps true is in `is_valid`. If that were the type's claim, every program that has a
 // claim of its own would have to prove all of this code again.
 pub type Listing<T: Owned, L: Layout = Whole> {
   array: read Core<T, L>,
   extreme: Extreme,
-  // How many more positions the heap is to yield.
+  // How many more ordinals the heap is to yield.
   heap_steps: Size,
-  // The piece whose winner was yielded last. It isn't split until another position is asked for.
+  // The piece whose winner was yielded last. It isn't split until another ordinal is asked for.
   spent: Piece? = none,
-  // The other positions that haven't been yielded, as ranges that don't overlap.
+  // The other ordinals that haven't been yielded, as ranges that don't overlap.
   pieces: Pieces,
   // Once there are batches, they have all that's left.
   batches: Box<Batches>? = none,
@@ -30,7 +33,7 @@ pub type Listing<T: Owned, L: Layout = Whole> {
 
 fn Core.listing(self, extreme: Extreme, start: Size, end: Size) -> Listing<T, L> {
   require start <= end <= @size()
-  claim every position: Int { result.pending(position) == Int(start <= position < end) }
+  claim every ordinal: Int { result.pending(ordinal) == Int(start <= ordinal < end) }
   claim result.pending_count() == end - start
   claim result.is_valid() and identical(result.array, self) and result.extreme == extreme
   claim if @is_sound() { result.is_sound() }
@@ -60,13 +63,11 @@ pub Listing<T, L> is Iterator {
     claim if (old self).is_valid() { @is_valid() }
     claim if (old self).is_valid() {
       if result is some(found) {
-        every position: Int {
-          @pending(position) == (old self).pending(position) - Int(position == found)
+        every ordinal: Int {
+          @pending(ordinal) == (old self).pending(ordinal) - Int(ordinal == found)
         }
       } else {
-        every position: Int {
-          @pending(position) == 0 and (old self).pending(position) == 0
-        }
+        every ordinal: Int { @pending(ordinal) == 0 and (old self).pending(ordinal) == 0 }
       }
     }
 
@@ -78,10 +79,10 @@ pub Listing<T, L> is Iterator {
     claim if (old self).steps_before_pass() > 0 { Listing.next_of_batches never called }
     claim if (old self).is_sound() { @is_sound() }
     claim if (old self).is_sound() and result is some(found) {
-      every position: Int {
-        (old self).pending(position) == 0
-          or position == found
-          or @array.outranks(@extreme, found, position)
+      every ordinal: Int {
+        (old self).pending(ordinal) == 0
+          or ordinal == found
+          or @array.outranks(@extreme, found, ordinal)
       }
     }
 
@@ -146,15 +147,15 @@ fn Listing.next_of_batches(edit self) -> Size? {
 // Puts back the parts on either side of a piece's winner. The items that both will compare are
 // fetched before either needs them, so that there's only one wait for memory.
 simd fn Listing.split(edit self, piece: Piece) {
-  spec is_valid = (old self).is_valid() and old @batches is none and every position: Int {
-    not piece.keeps(position) or (old self).in_pieces(position) == 0
+  spec is_valid = (old self).is_valid() and old @batches is none and every ordinal: Int {
+    not piece.keeps(ordinal) or (old self).in_pieces(ordinal) == 0
   }
 
   require piece.is_inside(@pieces.range)
   claim never panics
   claim if is_valid {
-    @is_valid() and every position: Int {
-      @in_pieces(position) == (old self).in_pieces(position) + Int(piece.keeps(position))
+    @is_valid() and every ordinal: Int {
+      @in_pieces(ordinal) == (old self).in_pieces(ordinal) + Int(piece.keeps(ordinal))
     }
   }
 
@@ -187,14 +188,14 @@ inline fn Listing.candidates(self, start: Size, end: Size) -> [Size; 3] {
 inline fn Listing.add(edit self, start: Size, end: Size, candidates: [Size; 3]) {
   spec is_valid = (old self).is_valid()
     and old @batches is none
-    and every position in start..end { (old self).in_pieces(position) == 0 }
+    and every ordinal in start..end { (old self).in_pieces(ordinal) == 0 }
 
   require @pieces.range.start <= start, end <= @pieces.range.end
   require candidates.all(found => start <= found < end)
   claim never panics
   claim if is_valid {
-    @is_valid() and every position: Int {
-      @in_pieces(position) == (old self).in_pieces(position) + Int(start <= position < end)
+    @is_valid() and every ordinal: Int {
+      @in_pieces(ordinal) == (old self).in_pieces(ordinal) + Int(start <= ordinal < end)
     }
   }
 

@@ -1,21 +1,21 @@
-// One pass over a range, which takes the positions of the next batch out of those that are left.
+// One pass over a range, which takes the ordinals of the next batch out of those that are left.
 part of range_extremes
 
 import masks as bit_masks { bitmask_x64 }
 import ./index/bits { is_set }
 
-// A pass skips this many words of positions at once if even their winner misses the limit.
+// A pass skips this many words of ordinals at once if even their winner misses the limit.
 const section_words = 16
 
-// A thread is given this many words of positions at a time, which a u16 can count.
+// A thread is given this many words of ordinals at a time, which a u16 can count.
 const job_words = 1024
 const job_size = 64 * job_words
 
-// A position that's in the next batch. It's counted from the start of its job.
+// An ordinal that's in the next batch. It's counted from the start of its job.
 type Member { offset: u16, bucket: u8 }
 
-// Takes the positions that `limit` doesn't beat out of `words`, whose first bit is for `start`, and
-// returns those of each job. A position's bucket is the number of pivots that it beats.
+// Takes the ordinals that `limit` doesn't beat out of `words`, whose first bit is for `start`, and
+// returns those of each job. An ordinal's bucket is the number of pivots that it beats.
 // allow(slow-guard): it tests only the pivots, and the bits after the array's end.
 fn Core.collect(
   self,
@@ -157,9 +157,9 @@ inline fn Core.add_members(
   }
 
   claim if is_valid {
-    every position: Int {
-      copies(job_entries(members, start), position)
-        == copies(before, position) + Int(has_bit(word, position - first))
+    every ordinal: Int {
+      copies(job_entries(members, start), ordinal)
+        == copies(before, ordinal) + Int(has_bit(word, ordinal - first))
     }
   }
 
@@ -173,46 +173,46 @@ inline fn Core.add_members(
     }
 
     invariant if is_valid {
-      every position: Int {
-        copies(job_entries(members, start), position)
-          == copies(before, position)
-            + Int(position < first + done and has_bit(word, position - first))
+      every ordinal: Int {
+        copies(job_entries(members, start), ordinal)
+          == copies(before, ordinal)
+            + Int(ordinal < first + done and has_bit(word, ordinal - first))
       }
     }
 
     decreases rest
 
-    position = first + bits.lowest(rest)
-    bucket = @bucket_of(extreme, position, pivots)
-    prove if is_valid and @can_rank(_limit, pivots) and position < @size() {
-      @belongs(extreme, position, bucket, _limit, pivots)
+    ordinal = first + bits.lowest(rest)
+    bucket = @bucket_of(extreme, ordinal, pivots)
+    prove if is_valid and @can_rank(_limit, pivots) and ordinal < @size() {
+      @belongs(extreme, ordinal, bucket, _limit, pivots)
     }
 
     spec earlier = job_entries(members, start)
-    members.push(Member { offset: u16(position - start), bucket: u8(bucket) })
+    members.push(Member { offset: u16(ordinal - start), bucket: u8(bucket) })
     prove if is_valid {
-      job_entries(members, start) == earlier + [Entry { position, bucket }]
+      job_entries(members, start) == earlier + [Entry { ordinal, bucket }]
     }
 
-    spec done = position - first + 1
+    spec done = ordinal - first + 1
     rest = bits.without_lowest(rest)
   }
 }
 
-inline fn Core.bucket_of(self, extreme: Extreme, position: Size, pivots: [Size]) -> Size {
+inline fn Core.bucket_of(self, extreme: Extreme, ordinal: Size, pivots: [Size]) -> Size {
   claim result <= pivots.size
-  claim if @can_rank(position, pivots) { @belongs(extreme, position, result, none, pivots) }
+  claim if @can_rank(ordinal, pivots) { @belongs(extreme, ordinal, result, none, pivots) }
 
-  prove if @can_rank(position, pivots) {
+  prove if @can_rank(ordinal, pivots) {
     every pivot in pivots {
-      @beats(extreme, position, pivot) == @precedes(extreme, position, pivot)
+      @beats(extreme, ordinal, pivot) == @precedes(extreme, ordinal, pivot)
     }
   }
 
-  pivots.partition_point(pivot => @beats(extreme, position, pivot))
+  pivots.partition_point(pivot => @beats(extreme, ordinal, pivot))
 }
 
-// Whether `limit` beats all of the positions in start..end that the array has.
+// Whether `limit` beats all of the ordinals in start..end that the array has.
 inline fn Core.beats_all(self, extreme: Extreme, limit: Size, start: Size, end: Size) -> Bool {
   require limit < @size(), start < min(end, @size())
   claim never panics
@@ -223,7 +223,7 @@ inline fn Core.beats_all(self, extreme: Extreme, limit: Size, start: Size, end: 
   @beats(extreme, limit, @winner(extreme, start, min(end, @size())))
 }
 
-// Returns a bit for each of the 64 positions from `first` on that `limit` doesn't beat.
+// Returns a bit for each of the 64 ordinals from `first` on that `limit` doesn't beat.
 inline fn Core.unbeaten(self, extreme: Extreme, first: Size, limit: Size) -> u64 {
   claim before Comparison<T>.is_less(_, x, y) { @ranking.is_present(x) and @ranking.is_present(y) }
   claim if @is_sound() and limit < @size() {

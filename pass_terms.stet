@@ -1,11 +1,11 @@
 // The terms that the claims about a pass are written in. None of this is compiled.
 part of range_extremes
 
-// A Member, with its whole position.
-spec data Entry { position: Int, bucket: Int }
+// A Member, with its whole ordinal.
+spec data Entry { ordinal: Int, bucket: Int }
 
 spec fn job_entries(members: [Member], start: Int) -> [Entry] {
-  members.map(member => Entry { position: start + member.offset, bucket: member.bucket })
+  members.map(member => Entry { ordinal: start + member.offset, bucket: member.bucket })
 }
 
 // All of the jobs' members, in order.
@@ -16,15 +16,15 @@ spec fn entries(jobs: [List<Member>], start: Int) -> [Entry] {
   entries(jobs[..last], start) + job_entries(jobs[last], start + last * job_size)
 }
 
-spec fn copies(taken: [Entry], position: Int) -> Int {
-  taken.count(entry => entry.position == position)
+spec fn copies(taken: [Entry], ordinal: Int) -> Int {
+  taken.count(entry => entry.ordinal == ordinal)
 }
 
 // Whether the bits that were cleared are just those that were taken, and each was taken once.
 spec fn are_moved(before: [u64], after: [u64], start: Int, taken: [Entry]) -> Bool {
-  every position: Int {
-    copies(taken, position) + Int(is_set(after, position - start))
-      == Int(is_set(before, position - start))
+  every ordinal: Int {
+    copies(taken, ordinal) + Int(is_set(after, ordinal - start))
+      == Int(is_set(before, ordinal - start))
   }
 }
 
@@ -40,23 +40,23 @@ spec fn Core.are_pivots(self, extreme: Extreme, pivots: [Size]) -> Bool {
   }
 }
 
-spec fn Core.misses(self, extreme: Extreme, position: Int, limit: Size?) -> Bool {
-  limit is some(worst) and @precedes(extreme, worst, position)
+spec fn Core.misses(self, extreme: Extreme, ordinal: Int, limit: Size?) -> Bool {
+  limit is some(worst) and @precedes(extreme, worst, ordinal)
 }
 
-// Whether a position reaches the limit, and lies between its bucket's two pivots.
+// Whether an ordinal reaches the limit, and lies between its bucket's two pivots.
 spec fn Core.belongs(
   self,
   extreme: Extreme,
-  position: Int,
+  ordinal: Int,
   bucket: Int,
   limit: Size?,
   pivots: [Size],
 ) -> Bool {
   0 <= bucket <= pivots.size
-    and not @misses(extreme, position, limit)
-    and (bucket == 0 or @precedes(extreme, position, pivots[bucket - 1]))
-    and (bucket == pivots.size or not @precedes(extreme, position, pivots[bucket]))
+    and not @misses(extreme, ordinal, limit)
+    and (bucket == 0 or @precedes(extreme, ordinal, pivots[bucket - 1]))
+    and (bucket == pivots.size or not @precedes(extreme, ordinal, pivots[bucket]))
 }
 
 // Whether entries are from start..end, in ascending order, and each in its own bucket.
@@ -71,14 +71,14 @@ spec fn Core.are_collected(
 ) -> Bool {
   taken.size <= end - start
     and (every entry in taken {
-      start <= entry.position < end and 0 <= entry.bucket <= pivots.size
+      start <= entry.ordinal < end and 0 <= entry.bucket <= pivots.size
     })
     and (every later in 0..taken.size {
-      every earlier in 0..later { taken[earlier].position < taken[later].position }
+      every earlier in 0..later { taken[earlier].ordinal < taken[later].ordinal }
     })
     and if @can_rank(limit, pivots) {
       every entry in taken {
-        entry.position >= @size() or @belongs(extreme, entry.position, entry.bucket, limit, pivots)
+        entry.ordinal >= @size() or @belongs(extreme, entry.ordinal, entry.bucket, limit, pivots)
       }
     } else {
       true
@@ -94,8 +94,8 @@ spec fn Core.are_beaten(
   count: Int,
   limit: Size?,
 ) -> Bool {
-  every position in start..min(start + 64 * count, @size()) {
-    not is_set(words, position - start)
-      or limit is not none and (not @can_rank(limit, []) or @misses(extreme, position, limit))
+  every ordinal in start..min(start + 64 * count, @size()) {
+    not is_set(words, ordinal - start)
+      or limit is not none and (not @can_rank(limit, []) or @misses(extreme, ordinal, limit))
   }
 }

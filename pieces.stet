@@ -1,4 +1,4 @@
-// The two lists of positions that a listing keeps. Each claims that they're inside its range, so
+// The two lists of ordinals that a listing keeps. Each claims that they're inside its range, so
 // no step of a listing can panic, whatever else a program knows of it.
 //
 // A program that has any claim has to prove each function that changes one, with all of that
@@ -45,14 +45,14 @@ inline fn Pieces.pop<T: Owned, L: Layout>(
 
 spec fn Pieces.items(self) -> [Piece] { @heap.items() }
 
-type Batch { end: Size, positions: List<Size> }
-  claim every position in @positions { position < @end }
+type Batch { end: Size, ordinals: List<Size> }
+  claim every ordinal in @ordinals { ordinal < @end }
 
-// allow(slow-guard): one look at each position costs little beside sorting them.
-fn Batch.new(end: Size, take positions: List<Size>) -> Batch {
-  require positions.all(position => position < end)
+// allow(slow-guard): one look at each ordinal costs little beside sorting them.
+fn Batch.new(end: Size, take ordinals: List<Size>) -> Batch {
+  require ordinals.all(ordinal => ordinal < end)
 
-  Batch { end, positions }
+  Batch { end, ordinals }
 }
 
-inline fn Batch.pop(edit self) -> Size? { @positions.pop() }
+inline fn Batch.pop(edit self) -> Size? { @ordinals.pop() }

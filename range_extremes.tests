@@ -16,7 +16,7 @@ test "a batch holds at most eight positions for each that was yielded, even if t
   array = RangeExtremes.of(items, each(Ties.all))
   var listing = array.smallest_first(0, array.size())
   for taken in 0..4000 {
-    if listing.batches is some(batches) { expect batches.ready.positions.size <= 8 * taken }
+    if listing.batches is some(batches) { expect batches.ready.ordinals.size <= 8 * taken }
 
     expect listing.next() is not none
   }

@@ -116,17 +116,18 @@ pub spec fn Listing.is_valid(self) -> Bool {
         and @pieces.heap.size == 0
         and @spent is none
     })
-    and every position: Int { @in_pieces(position) <= 1 }
+    and every ordinal: Int { @in_pieces(ordinal) <= 1 }
 }
 
-// How many more times a listing will yield a position.
+// How many more times a listing will yield a position. Inside a ListingWithHoles, that's an
+// ordinal.
 pub spec fn Listing.pending(self, position: Int) -> Int {
   claim result >= 0
 
   @in_pieces(position) + if @batches is some(batches) { batches.pending(position) } else { 0 }
 }
 
-// How many more positions a listing will yield in all. To show from `pending` that there's another,
+// How many more ordinals a listing will yield in all. To show from `pending` that there's another,
 // a program's proof would have to guess which.
 spec fn Listing.pending_count(self) -> Int {
   opaque
@@ -140,7 +141,7 @@ spec fn Listing.pending_before(self, end: Int) -> Int {
   if end <= 0 { 0 } else { @pending_before(end - 1) + @pending(end - 1) }
 }
 
-// Whether a listing has one position fewer to come than it had, or had none if it yielded none.
+// Whether a listing has one ordinal fewer to come than it had, or had none if it yielded none.
 spec fn Listing.counts_down(self, earlier: Listing<T, L>, yielded: Size?) -> Bool {
   if yielded is none {
     @pending_count() == 0 and earlier.pending_count() == 0
@@ -152,36 +153,34 @@ spec fn Listing.counts_down(self, earlier: Listing<T, L>, yielded: Size?) -> Boo
 // How many more positions a listing can yield before it may pass over its whole range.
 pub spec fn Listing.steps_before_pass(self) -> Int { @heap_steps }
 
-spec fn Listing.in_pieces(self, position: Int) -> Int {
-  holders(@pieces.items(), position) + Int(@spent is some(piece) and piece.keeps(position))
+spec fn Listing.in_pieces(self, ordinal: Int) -> Int {
+  holders(@pieces.items(), ordinal) + Int(@spent is some(piece) and piece.keeps(ordinal))
 }
 
-// The number of pieces that have a position.
-spec fn holders(pieces: [Piece], position: Int) -> Int {
-  pieces.count(piece => piece.has(position))
-}
+// The number of pieces that have an ordinal.
+spec fn holders(pieces: [Piece], ordinal: Int) -> Int { pieces.count(piece => piece.has(ordinal)) }
 
-spec fn Piece.has(self, position: Int) -> Bool { @start <= position < @end }
+spec fn Piece.has(self, ordinal: Int) -> Bool { @start <= ordinal < @end }
 
-// Whether a piece still has a position, once its winner has been yielded.
-spec fn Piece.keeps(self, position: Int) -> Bool { @has(position) and position != @winner }
+// Whether a piece still has an ordinal, once its winner has been yielded.
+spec fn Piece.keeps(self, ordinal: Int) -> Bool { @has(ordinal) and ordinal != @winner }
 
 spec fn Batches.is_valid(self) -> Bool {
   @start < @end
     and @wanted > 0
     and @left.size == (@end - @start + 63) / 64
-    and (every position: Int {
-      not is_set(@left, position - @start) or position < @end and not @is_last
+    and (every ordinal: Int {
+      not is_set(@left, ordinal - @start) or ordinal < @end and not @is_last
     })
-    and every position in @ready.positions { @start <= position < @end }
+    and every ordinal in @ready.ordinals { @start <= ordinal < @end }
 }
 
-spec fn Batches.pending(self, position: Int) -> Int {
-  Int(@is_left(position)) + @ready.positions.count(other => other == position)
+spec fn Batches.pending(self, ordinal: Int) -> Int {
+  Int(@is_left(ordinal)) + @ready.ordinals.count(other => other == ordinal)
 }
 
-spec fn Batches.is_left(self, position: Int) -> Bool {
-  bit = position - @start
+spec fn Batches.is_left(self, ordinal: Int) -> Bool {
+  bit = ordinal - @start
   0 <= bit < 64 * @left.size and ((@left[bit / 64] >> (bit % 64)) & 1) != 0
 }
 
@@ -200,7 +199,7 @@ pub spec fn Listing.is_sound(self) -> Bool {
     })
     and @array.is_heaped(@extreme, @pieces.items())
     and if @batches is some(batches) {
-      @array.is_in_order(@extreme, batches.ready.positions, batches)
+      @array.is_in_order(@extreme, batches.ready.ordinals, batches)
     } else {
       true
     }
@@ -212,9 +211,9 @@ spec fn Core.is_heaped(self, extreme: Extreme, pieces: [Piece]) -> Bool {
 
 // Whether a batch has its best last, and all of it precedes all that's left.
 spec fn Core.is_in_order(self, extreme: Extreme, batch: [Size], batches: Batches) -> Bool {
-  @is_best_last(extreme, batch) and every position in batch {
+  @is_best_last(extreme, batch) and every ordinal in batch {
     every other in batches.start..batches.end {
-      not batches.is_left(other) or @precedes(extreme, position, other)
+      not batches.is_left(other) or @precedes(extreme, ordinal, other)
     }
   }
 }
