@@ -9,12 +9,26 @@ part of range_extremes
 const growth = 4
 const bucket_count = 32
 
+// What's left of a sorted batch, with the best last. As with Pieces, any program that has a claim
+// has to prove the functions that change one, so those claim nothing more.
+type Batch { end: Size, ordinals: List<Size> }
+  claim every ordinal in @ordinals { ordinal < @end }
+
+// allow(slow-guard): one look at each ordinal costs little beside sorting them.
+fn Batch.new(end: Size, take ordinals: List<Size>) -> Batch {
+  require ordinals.all(ordinal => ordinal < end)
+
+  Batch { end, ordinals }
+}
+
+inline fn Batch.pop(edit self) -> Size? { @ordinals.pop() }
+
 type Batches {
   start: Size,
   end: Size,
   // A bit for each ordinal, from `start` on, that hasn't been yielded or put in a batch.
   left: List<u64>,
-  // What's left of the current batch, with the best last.
+  // The current batch.
   ready: Batch,
   // The size that the current batch was meant to have.
   wanted: Size,

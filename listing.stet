@@ -224,64 +224,3 @@ inline fn Listing.add(edit self, start: Size, end: Size, candidates: [Size; 3]) 
   proof comparisons_return(@array, @extreme)
   @pieces.push(@array, @extreme, piece)
 }
-
-// These two say what a change does to the heap's order. That's only sure to prove for an importer's
-// comparison if it's apart from showing that the closure follows the array's order.
-inline fn Core.push_piece(
-  self,
-  extreme: Extreme,
-  edit pieces: Heap<Piece>,
-  piece: Piece,
-  is_ahead: fn(Piece, Piece) -> Bool,
-) {
-  spec before = (old pieces).items()
-  spec after = before + [piece]
-  spec is_exact = @is_followed(extreme, after, is_ahead) and @is_heaped(extreme, before)
-
-  claim is_permutation(pieces.items(), after)
-  claim if is_exact { @is_heaped(extreme, pieces.items()) }
-
-  // These are what Heap.push asks for.
-  proof if is_exact { pieces_are_ordered(self, extreme, after, is_ahead) }
-  prove if is_exact { is_heap(before, is_ahead) }
-  pieces.push(piece, is_ahead)
-
-  // These carry the heap's order back to the array's.
-  prove if is_exact { is_heap(pieces.items(), is_ahead) }
-  proof if is_exact { pieces_are_ordered(self, extreme, pieces.items(), is_ahead) }
-}
-
-inline fn Core.pop_piece(
-  self,
-  extreme: Extreme,
-  edit pieces: Heap<Piece>,
-  is_ahead: fn(Piece, Piece) -> Bool,
-) -> Piece? {
-  spec before = (old pieces).items()
-  spec is_exact = @is_followed(extreme, before, is_ahead) and @is_heaped(extreme, before)
-
-  claim if result is some(best) {
-    is_permutation(pieces.items() + [best], before)
-  } else {
-    before.size == 0 and identical(pieces, old pieces)
-  }
-
-  // In the body, these steps would slow a program's proof that the heap's comparisons can't panic.
-  claim if is_exact {
-    @is_heaped(extreme, pieces.items())
-      and if result is some(best) {
-        every other in before { not @precedes(extreme, other.winner, best.winner) }
-      }
-  } by {
-    // This is what Heap.pop asks for.
-    pieces_are_ordered(self, extreme, before, is_ahead)
-
-    // An importer whose comparison may panic can't find this step by itself.
-    prove if result is some(best) { is_minimum(best, before, is_ahead) }
-
-    // This carries the heap's order back to the array's.
-    pieces_are_ordered(self, extreme, pieces.items(), is_ahead)
-  }
-
-  pieces.pop(is_ahead)
-}
