@@ -11,33 +11,35 @@ const bucket_count = 32
 
 // What's left of a sorted batch, with the best last. As with Pieces, any program that has a claim
 // has to prove the functions that change one, so those claim nothing more.
-type Batch { end: Size, ordinals: List<Size> }
-  claim every ordinal in @ordinals { ordinal < @end }
+type Batch { range: Span, ordinals: List<Size> }
+  claim every ordinal in @ordinals { @range.start <= ordinal < @range.end }
 
 // allow(slow-guard): one look at each ordinal costs little beside sorting them.
-fn Batch.new(end: Size, take ordinals: List<Size>) -> Batch {
-  require ordinals.all(ordinal => ordinal < end)
+fn Batch.new(range: Span, take ordinals: List<Size>) -> Batch {
+  require ordinals.all(ordinal => range.start <= ordinal < range.end)
 
-  Batch { end, ordinals }
+  Batch { range, ordinals }
 }
 
 inline fn Batch.pop(edit self) -> Size? { @ordinals.pop() }
 
 type Batches {
-  start: Size,
-  end: Size,
-  // A bit for each ordinal, from `start` on, that hasn't been yielded or put in a batch.
+  // A bit for each ordinal, from the range's start on, that hasn't been yielded or put in a batch.
   left: List<u64>,
-  // The current batch.
+  // The current batch, which also has the listing's range.
   ready: Batch,
   // The size that the current batch was meant to have.
   wanted: Size,
   is_last: Bool = false,
 }
-  where start < end == ready.end,
+  where ready.range.start < ready.range.end,
     wanted > 0,
-    left.size == (end - start).ceil_div(64),
-    bits.are_clear_from(left, end - start)
+    left.size == (ready.range.end - ready.range.start).ceil_div(64),
+    bits.are_clear_from(left, ready.range.end - ready.range.start)
+
+inline fn Batches.start(self) -> Size { @ready.range.start }
+
+inline fn Batches.end(self) -> Size { @ready.range.end }
 
 // Starts with the pieces' ordinals left.
 fn Batches.new(range: Span, pieces: [Piece], wanted: Size) -> Batches {
@@ -45,7 +47,7 @@ fn Batches.new(range: Span, pieces: [Piece], wanted: Size) -> Batches {
   require pieces.all(piece => range.start <= piece.start <= piece.end <= range.end)
   claim never panics
   claim result.is_valid()
-  claim result.start == range.start and result.end == range.end and result.ready.ordinals.size == 0
+  claim result.ready.range == range and result.ready.ordinals.size == 0
   claim every ordinal: Int { result.is_left(ordinal) == (holders(pieces, ordinal) > 0) }
 
   var left = List<u64>.filled((range.end - range.start).ceil_div(64), 0)
@@ -53,7 +55,7 @@ fn Batches.new(range: Span, pieces: [Piece], wanted: Size) -> Batches {
     bits.set_range(edit left, piece.start - range.start, piece.end - range.start)
   }
 
-  Batches { start: range.start, end: range.end, left, ready: Batch(range.end, []), wanted }
+  Batches { left, ready: Batch(range, []), wanted }
 }
 
 fn Batches.next<T: Owned, L: Layout>(edit self, array: Core<T, L>, extreme: Extreme) -> Size? {
@@ -61,10 +63,10 @@ fn Batches.next<T: Owned, L: Layout>(edit self, array: Core<T, L>, extreme: Extr
   spec is_exact =
     is_valid and array.is_sound() and array.is_in_order(extreme, old @ready.ordinals, old self)
 
-  require @end <= array.size()
+  require @end() <= array.size()
   claim never panics
-  claim @start == old @start and @end == old @end
-  claim if result is some(found) { found < @end }
+  claim @ready.range == old @ready.range
+  claim if result is some(found) { found < @end() }
   claim if is_valid { @is_valid() }
   claim if is_valid {
     every ordinal: Int {
@@ -88,9 +90,9 @@ fn Batches.next<T: Owned, L: Layout>(edit self, array: Core<T, L>, extreme: Extr
     invariant if is_valid { @is_valid() }
     invariant every ordinal: Int { @pending(ordinal) == (old self).pending(ordinal) }
     invariant if is_exact { array.is_in_order(extreme, @ready.ordinals, self) }
-    decreases if @is_last { 0 } else { max(@end - @start - @wanted, 0) + 1 }
+    decreases if @is_last { 0 } else { max(@end() - @start() - @wanted, 0) + 1 }
 
-    @ready = Batch(@end, @take_batch(array, extreme))
+    @ready = Batch(@ready.range, @take_batch(array, extreme))
   }
 
   @ready.pop()
@@ -103,39 +105,37 @@ fn Batches.take_batch<T: Owned, L: Layout>(
   array: Core<T, L>,
   extreme: Extreme,
 ) -> List<Size> {
-  require @end <= array.size()
+  require @end() <= array.size()
   claim never panics
-  claim @start == old @start
-    and @end == old @end
-    and (@is_last or old @wanted < @wanted < @end - @start)
-  claim every ordinal in result { @start <= ordinal < @end }
+  claim @ready.range == old @ready.range and (@is_last or old @wanted < @wanted < @end() - @start())
+  claim every ordinal in result { @start() <= ordinal < @end() }
   claim every ordinal: Int {
     Int(@is_left(ordinal)) + result.count(other => other == ordinal)
       == Int((old self).is_left(ordinal))
   }
 
-  claim every ordinal: Int { not (@is_last and is_set(@left, ordinal - @start)) }
+  claim every ordinal: Int { not (@is_last and is_set(@left, ordinal - @start())) }
   claim if array.is_sound() { array.is_in_order(extreme, result, self) }
 
-  @wanted = min(@wanted * growth, @end - @start)
+  @wanted = min(@wanted * growth, @end() - @start())
   var pivots = @best_of_sample(array, extreme)
-  is_last = pivots.size < bucket_count or @wanted == @end - @start
+  is_last = pivots.size < bucket_count or @wanted == @end() - @start()
   limit = if is_last { none } else { pivots.remove(0) }
   prove if array.is_sound() {
     array.can_rank(limit, pivots) and array.are_pivots(extreme, pivots)
   }
 
   spec before = @left
-  jobs = array.collect(extreme, edit @left, @start, limit, pivots)
-  prove bits.are_clear_from(@left, @end - @start)
-  spec taken = entries(jobs, @start)
+  jobs = array.collect(extreme, edit @left, @start(), limit, pivots)
+  prove bits.are_clear_from(@left, @end() - @start())
+  spec taken = entries(jobs, @start())
   prove every entry in taken { copies(taken, entry.ordinal) > 0 }
   prove if array.is_sound() { array.are_graded(extreme, taken) }
 
   // This shows that arranging them can't panic.
   prove can_count(taken, pivots.size + 1)
   prove are_before(taken, array.size())
-  ordinals = array.arrange(extreme, jobs, @start, pivots.size + 1)
+  ordinals = array.arrange(extreme, jobs, @start(), pivots.size + 1)
   @is_last = is_last
   prove every ordinal in ordinals { copies(taken, ordinal) > 0 }
   prove if array.is_sound() {
@@ -152,14 +152,14 @@ fn Batches.best_of_sample<T: Owned, L: Layout>(
   array: Core<T, L>,
   extreme: Extreme,
 ) -> List<Size> {
-  require @end <= array.size(), @wanted > 0, @end - @start <= 64 * @left.size
+  require @end() <= array.size(), @wanted > 0, @end() - @start() <= 64 * @left.size
   claim never panics
-  claim result.size <= bucket_count and every pivot in result { pivot < @end }
+  claim result.size <= bucket_count and every pivot in result { pivot < @end() }
   claim if array.is_sound() { array.are_pivots(extreme, result) }
 
   var sample = @sample(@wanted.ceil_div(bucket_count))
   array.sort_best_last(extreme, edit sample)
-  prove every ordinal in sample { ordinal < @end }
+  prove every ordinal in sample { ordinal < @end() }
   prove if array.is_sound() { array.are_pivots(extreme, sample) }
   copy sample.last_items(bucket_count)
 }
@@ -167,14 +167,14 @@ fn Batches.best_of_sample<T: Owned, L: Layout>(
 // Tries one ordinal in each `stride`, and returns those that are left, in order.
 fn Batches.sample(self, stride: Size) -> List<Size> {
   require stride > 0
-  claim every ordinal in result { ordinal < @end }
+  claim every ordinal in result { ordinal < @end() }
   claim every later in 0..result.size {
     every earlier in 0..later { result[earlier] < result[later] }
   }
 
   var sample = List<Size>()
-  for at in 0..(@end - @start) / stride {
-    invariant every ordinal in sample { ordinal < @end and ordinal < @start + at * stride }
+  for at in 0..(@end() - @start()) / stride {
+    invariant every ordinal in sample { ordinal < @end() and ordinal < @start() + at * stride }
     invariant every later in 0..sample.size {
       every earlier in 0..later { sample[earlier] < sample[later] }
     }
@@ -182,8 +182,8 @@ fn Batches.sample(self, stride: Size) -> List<Size> {
     // Even steps could fall in with a pattern in the items.
     bit = at * stride + Int((u64(at) *% 0x9e37_79b9_7f4a_7c15).mul_high(u64(stride)))
     prove at * stride <= bit < (at + 1) * stride
-    prove bit < @end - @start
-    if ((@left[bit / 64] >> (bit % 64)) & 1) != 0 { sample.push(@start + bit) }
+    prove bit < @end() - @start()
+    if ((@left[bit / 64] >> (bit % 64)) & 1) != 0 { sample.push(@start() + bit) }
   }
 
   sample

@@ -13,8 +13,10 @@ const fewest_heap_steps = 512
 // Inside, it deals in a core's ordinals. Without holes those are the positions, and with holes a
 // ListingWithHoles turns them into positions.
 //
-// What it keeps true is in `is_valid`. If that were the type's claim, every program that has a
-// claim of its own would have to prove all of this code again.
+// Its bounds are in its types: the `where` here and on Batches, and the claims of Pieces and Batch.
+// So no step can panic, whatever else a program knows of it. That it yields each ordinal once rests
+// on `is_valid`, and its order on `is_sound`. If those were the type's claims too, every program
+// that has a claim of its own would have to prove all of this code again.
 pub type Listing<T: Owned, L: Layout = Whole> {
   array: read Core<T, L>,
   extreme: Extreme,
@@ -27,9 +29,9 @@ pub type Listing<T: Owned, L: Layout = Whole> {
   // Once there are batches, they have all that's left.
   batches: Box<Batches>? = none,
 }
-  where pieces.range.end <= array.size(),
+  where pieces.range.start <= pieces.range.end <= array.size(),
     if spent is some(piece) { piece.is_inside(pieces.range) },
-    if batches is some(rest) { rest.end <= array.size() }
+    if batches is some(rest) { rest.ready.range == pieces.range }
 
 fn Core.listing(self, extreme: Extreme, start: Size, end: Size) -> Listing<T, L> {
   require start <= end <= @size()

@@ -103,20 +103,12 @@ spec fn Core.is_widest(self, extreme: Extreme, ordinal: Int, span: Span) -> Bool
 }
 
 // Whether a listing is in working order, as each one is at first, and after each call of `next`.
-// That's so whatever the comparison says. All that it has left is in its range, and there only
-// once.
+// That's so whatever the comparison says. What it has left is in its pieces or in its batches, and
+// no two pieces overlap. Its types say that all of that is inside its range.
 pub spec fn Listing.is_valid(self) -> Bool {
-  @pieces.range.start <= @pieces.range.end <= @array.size()
-    and (every piece in @pieces.items() { piece.is_inside(@pieces.range) })
-    and (if @spent is some(piece) { piece.is_inside(@pieces.range) })
-    and (if @batches is some(batches) {
-      batches.is_valid()
-        and batches.end == @pieces.range.end
-        and @heap_steps == 0
-        and @pieces.heap.size == 0
-        and @spent is none
-    })
-    and every ordinal: Int { @in_pieces(ordinal) <= 1 }
+  (if @batches is some(batches) {
+    batches.is_valid() and @heap_steps == 0 and @pieces.heap.size == 0 and @spent is none
+  }) and every ordinal: Int { @in_pieces(ordinal) <= 1 }
 }
 
 // How many more times a listing will yield a position. Inside a ListingWithHoles, that's an
@@ -165,14 +157,9 @@ spec fn Piece.has(self, ordinal: Int) -> Bool { @start <= ordinal < @end }
 // Whether a piece still has an ordinal, once its winner has been yielded.
 spec fn Piece.keeps(self, ordinal: Int) -> Bool { @has(ordinal) and ordinal != @winner }
 
+// Whether the last batch left nothing behind.
 spec fn Batches.is_valid(self) -> Bool {
-  @start < @end
-    and @wanted > 0
-    and @left.size == (@end - @start + 63) / 64
-    and (every ordinal: Int {
-      not is_set(@left, ordinal - @start) or ordinal < @end and not @is_last
-    })
-    and every ordinal in @ready.ordinals { @start <= ordinal < @end }
+  every ordinal: Int { not (@is_last and is_set(@left, ordinal - @start())) }
 }
 
 spec fn Batches.pending(self, ordinal: Int) -> Int {
@@ -180,7 +167,7 @@ spec fn Batches.pending(self, ordinal: Int) -> Int {
 }
 
 spec fn Batches.is_left(self, ordinal: Int) -> Bool {
-  bit = ordinal - @start
+  bit = ordinal - @start()
   0 <= bit < 64 * @left.size and ((@left[bit / 64] >> (bit % 64)) & 1) != 0
 }
 
@@ -212,7 +199,7 @@ spec fn Core.is_heaped(self, extreme: Extreme, pieces: [Piece]) -> Bool {
 // Whether a batch has its best last, and all of it precedes all that's left.
 spec fn Core.is_in_order(self, extreme: Extreme, batch: [Size], batches: Batches) -> Bool {
   @is_best_last(extreme, batch) and every ordinal in batch {
-    every other in batches.start..batches.end {
+    every other in batches.start()..batches.end() {
       not batches.is_left(other) or @precedes(extreme, ordinal, other)
     }
   }
