@@ -4,6 +4,9 @@ part of range_extremes
 
 type Side = left | right
 
+// Whether a range is known to reach an end of the array.
+type Location = anywhere | at_edge
+
 // The items and their index, which answer every query.
 type Core<T: Owned, L: Layout> { ranking: Ranking<T, L>, winners: Winners }
   where winners.size == ranking.size()
@@ -21,8 +24,28 @@ fn Core.new(take ranking: Ranking<T, L>) -> Core<T, L> {
 
 fn Core.size(self) -> Size { @ranking.size() }
 
+// Each of these two has its own copy of `find_winner`, so that a query needn't ask which it is.
 simd fn Core.winner(self, extreme: Extreme, start: Size, end: Size) -> Size {
   require start < end <= @size()
+
+  @find_winner(extreme, start, end, :anywhere)
+}
+
+simd fn Core.winner_at_edge(self, extreme: Extreme, start: Size, end: Size) -> Size {
+  require start < end <= @size(), start == 0 or end == @size()
+
+  @find_winner(extreme, start, end, :at_edge)
+}
+
+// Returns the best ordinal in start..end. That takes at most two comparisons, or one at an edge.
+inline fn Core.find_winner(
+  self,
+  extreme: Extreme,
+  start: Size,
+  end: Size,
+  location: Location,
+) -> Size {
+  require start < end <= @size(), location is :anywhere or start == 0 or end == @size()
   claim never panics
   claim start <= result < end
   claim if @is_sound() { @is_best(extreme, result, start, end) }
@@ -30,8 +53,14 @@ simd fn Core.winner(self, extreme: Extreme, start: Size, end: Size) -> Size {
 
   proof index_is_right(self)
   slots = @ranking.mirror_range(start, end)
-  found =
-    @winners.winner(extreme, slots.start, slots.end - 1, (a, b) => @ranking.is_less_by_slot(a, b))
+  (first, last) = (slots.start, slots.end - 1)
+  found = match location {
+    :anywhere => @winners.winner(extreme, first, last, (a, b) => @ranking.is_less_by_slot(a, b))
+    :at_edge => {
+      @winners.winner_at_edge(extreme, first, last, (a, b) => @ranking.is_less_by_slot(a, b))
+    }
+  }
+
   proof if @is_sound() {
     winner_is_best(self, extreme, @ranking.ordinal(found), start, end)
   }
@@ -59,22 +88,6 @@ simd fn Core.wrapped_winner(self, extreme: Extreme, start: Size, length: Size) -
     :leftmost => if @ranking.is_better_by_ordinal(extreme, second, first) { second } else { first }
     :rightmost => if @ranking.is_better_by_ordinal(extreme, first, second) { first } else { second }
   }
-}
-
-// Like `winner`, with at most one comparison, for a range that reaches an end of the array.
-simd fn Core.winner_at_edge(self, extreme: Extreme, start: Size, end: Size) -> Size {
-  require start < end <= @size(), start == 0 or end == @size()
-  claim never panics
-  claim start <= result < end
-  claim if @is_sound() { @is_first(extreme, result, start, end) }
-
-  proof index_is_right(self)
-  slots = @ranking.mirror_range(start, end)
-  found = @winners.winner_at_edge(extreme, slots.start, slots.end - 1, (a, b) => {
-    @ranking.is_less_by_slot(a, b)
-  })
-
-  @ranking.mirror(found)
 }
 
 simd fn Core.nearest_better(self, extreme: Extreme, ordinal: Size, side: Side) -> Size? {

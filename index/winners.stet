@@ -174,9 +174,13 @@ simd fn Winners.best_candidate(
   best
 }
 
-// Like `winner`, for a range that starts at the first slot or ends at the last. It makes at
-// most one comparison. The block at that end is whole, so its candidate is the middle's or beats
-// it.
+// Like `winner`, with at most one comparison, for a range that reaches an end of the array.
+//
+// `winner` may have to compare all three `candidates`, but this can leave out the middle one. Say
+// that the range starts at slot 0, so it has the whole of its first block. The leaders already know
+// whether that block's winner beats the middle's. If it does, `early` is that winner, and if it
+// doesn't, `early` repeats the middle's. Either way, `early` is as good as the middle. The same
+// goes for `late`, if the range ends at the last slot.
 pub inline fn Winners.winner_at_edge(
   self,
   extreme: Extreme,
@@ -191,7 +195,19 @@ pub inline fn Winners.winner_at_edge(
     }
   }
 
-  [early, _, late] = @candidates(extreme, first, last)
+  found = @candidates(extreme, first, last)
+  [early, _, late] = found
+
+  // This is why the middle one isn't needed. A proof only sometimes finds it by itself.
+  prove every order: Order {
+    if @covers(order, first, last) {
+      (first > 0 or order.prevails(extreme, early, found[1]))
+        and (last < @size - 1 or order.prevails(extreme, late, found[1]))
+    }
+  } by {
+    unfold are_leaders(@leaders[Int(extreme)], order, extreme)
+  }
+
   if early == late { early } else { @better(extreme, early, late, is_less) }
 }
 

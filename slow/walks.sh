@@ -43,8 +43,7 @@ start
 edit index/leaders.stet "/^  (head, tail) = (first /,/^  better(@lasts, scan(/c\\$walk"
 is_caught '.*m.._position '
 
-# Where a CONDITION holds, a query first walks past the blocks that can't win. It does so before it
-# calls the index's METHOD, which is `winner` by default.
+# Where a CONDITION holds, a query first walks past the blocks that can't win.
 walk_if() {
   start
   cat >> index/leaders.stet <<'END'
@@ -63,24 +62,21 @@ pub fn Winners.walk(self, extreme: Extreme, first: Size, last: Size) -> Size {
   max(first, @leaders[Int(extreme)].walk(head, tail - 1) * block_size)
 }
 END
-  walked='@winners.walk(extreme, slots.start, slots.end - 1)'
-  edit core.stet "/^  found = @winners.${2:-winner}(/{
-    s/slots.start/first/
-    i\\  first = if $1 { $walked } else { slots.start }
-  }"
+  walked="if $1 { @winners.walk(extreme, slots.start, slots.end - 1) } else { slots.start }"
+  edit core.stet "/^  (first, last) = /s/slots.start/$walked/"
 }
 
-walk_if 'extreme is :min'
+walk_if 'location is :anywhere and extreme is :min'
 is_caught '.*min_position of '
 
-walk_if 'extreme is :max'
+walk_if 'location is :anywhere and extreme is :max'
 is_caught '.*max_position of '
 
-walk_if '@ranking.ties is :leftmost'
+walk_if 'location is :anywhere and @ranking.ties is :leftmost'
 is_caught '.* ties to the leftmost: '
 
-walk_if '@ranking.ties is :rightmost'
+walk_if 'location is :anywhere and @ranking.ties is :rightmost'
 is_caught '.* ties to the rightmost: '
 
-walk_if 'start < end' winner_at_edge
+walk_if 'location is :at_edge'
 is_caught 'wrapped_m.._position round the end '
