@@ -1,18 +1,15 @@
 // Holds the user's comparison where no other module can reach it. So a claim that counts the calls
 // of `Comparison.is_less` counts all of the user's.
+import ./returning { if_returns, returns_true }
 
 pub type Comparison<T: Owned> { function: fn(T, T) -> Bool }
 
 pub fn Comparison.new(take function: fn(T, T) -> Bool) -> Comparison<T> { Comparison { function } }
 
-pub inline fn Comparison.is_less(self, a: T, b: T) -> Bool { @answer(a, b) else never }
-
-// Whether the comparison returns true. It might not return at all.
-pub spec fn Comparison.says_less(self, a: T, b: T) -> Bool {
-  not (if @answer(a, b) returns some(answer) { not answer })
+// This goes through `if_returns` so that it makes the same call as `says_less` asks about.
+pub inline fn Comparison.is_less(self, a: T, b: T) -> Bool {
+  if_returns(() => @function(a, b)) else never
 }
 
-// The claims ask about this call, and not the stored one. To a proof, it's none if the comparison
-// doesn't return. Without the optional, a proof has to look into each comparison that the program
-// stores for T, and fails on some that may panic or loop.
-fn Comparison.answer(self, a: T, b: T) -> Bool? { @function(a, b) }
+// Whether the comparison returns true. It might not return at all.
+pub spec fn Comparison.says_less(self, a: T, b: T) -> Bool { returns_true(() => @function(a, b)) }

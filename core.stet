@@ -12,13 +12,13 @@ type Core<T: Owned, L: Layout> { ranking: Ranking<T, L>, winners: Winners }
   where winners.size == ranking.size()
   // The index was built from these items, with this comparison. Any program that has a claim has
   // to prove this, so it says no more. All that follows from it is in `index_is_right`.
-  claim identical(some(@winners), @ranking.finished_index())
+  claim identical(some(@winners), if_returns(() => @ranking.index()))
 
 fn Core.new(take ranking: Ranking<T, L>) -> Core<T, L> {
   claim identical(result.ranking, old ranking)
 
   // If only the type's claim called this, it would have to be proved for layouts that don't exist.
-  winners = ranking.finished_index() else never
+  winners = if_returns(() => ranking.index()) else never
   Core { ranking, winners }
 }
 

@@ -227,7 +227,7 @@ proof fn better_part_wins<T: Owned, L: Layout>(
 }
 
 // Whether `is_ahead` returns for any two of the pieces, and says whether the first's winner
-// precedes.
+// precedes. returning.stet explains `not (if … returns …)`.
 spec fn Core.is_followed(
   self,
   extreme: Extreme,

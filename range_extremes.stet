@@ -29,6 +29,7 @@ import ./index/masks { Extreme }
 import ./index/orders { Order }
 import ./index/winners { Winners }
 import ./layout { Layout }
+import ./returning { if_returns }
 
 // Which of several equally good items wins.
 pub type Ties = leftmost | rightmost

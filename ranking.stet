@@ -34,10 +34,6 @@ fn Ranking.index(self) -> Winners {
   }
 }
 
-// For the type's claim. To a proof, this is none if building doesn't return, so a program needn't
-// show that its comparison does.
-fn Ranking.finished_index(self) -> Winners? { @index() }
-
 // The number of present items.
 inline fn Ranking.size(self) -> Size { @layout.count(@items.size) }
 

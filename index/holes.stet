@@ -3,6 +3,7 @@
 part hole_terms
 
 import masks { bitmask_x64 }
+import ../returning { if_returns }
 import ./bits { is_set }
 
 pub type Holes {
@@ -20,8 +21,8 @@ pub type Holes {
     positions.all(position => position < size)
   // A program that has any claim has to prove this, so it says only that the rest was made from the
   // bits. All that follows from it is in `numbering_is_right`.
-  claim identical(some(@counts), finished_counts(@words))
-    and identical(some(@positions), finished_positions(@words, @counts, @size))
+  claim identical(some(@counts), if_returns(() => running_counts(@words)))
+    and identical(some(@positions), if_returns(() => present_positions(@words, @counts, @size)))
 
 // Asks `is_missing` about each position once.
 pub fn Holes.new(size: Size, is_missing: fn(Size) -> Bool) -> Holes {
@@ -70,13 +71,6 @@ fn present_positions(words: [u64], counts: [Size], size: Size) -> List<Size> {
   }
 
   positions
-}
-
-// For the type's claim, as `Ranking.finished_index` is.
-fn finished_counts(words: [u64]) -> List<Size>? { running_counts(words) }
-
-fn finished_positions(words: [u64], counts: [Size], size: Size) -> List<Size>? {
-  present_positions(words, counts, size)
 }
 
 pub inline fn Holes.is_missing(self, position: Size) -> Bool {

@@ -8,6 +8,7 @@
 // comparison. So a query makes its claims for every Order that the index agrees with.
 part order_lemmas
 
+import ../returning { returns_true }
 import ./masks { Extreme }
 import ./search { is_hit }
 
@@ -25,11 +26,8 @@ pub spec fn order_of(size: Size, is_less: fn(Size, Size) -> Bool) -> Order {
 
 // Whether the comparison returns true. It might not return at all.
 spec fn says_less(is_less: fn(Size, Size) -> Bool, a: Size, b: Size) -> Bool {
-  not (if finished(is_less, a, b) returns some(answer) { not answer })
+  returns_true(() => is_less(a, b))
 }
-
-// The optional is for the same reason as that of `Comparison.answer`.
-pub fn finished(is_less: fn(Size, Size) -> Bool, a: Size, b: Size) -> Bool? { is_less(a, b) }
 
 pub spec fn Order.size(self) -> Int { @answers.size }
 

@@ -26,10 +26,11 @@ spec fn Winners.knows(self, order: Order, slot: Int, is_less: fn(Size, Size) -> 
 }
 
 // Whether the comparison has an answer for every two slots, and doesn't panic or run forever.
+// returning.stet explains `not (if … returns …)`.
 spec fn always_returns(is_less: fn(Size, Size) -> Bool, size: Size) -> Bool {
   every a in 0..size {
     every b in 0..size {
-      not (if orders.finished(is_less, a, b) returns some(_) { false })
+      not (if if_returns(() => is_less(a, b)) returns some(_) { false })
     }
   }
 }

@@ -6,6 +6,7 @@
 part rivals, winner_terms
 
 import parallel
+import ../returning { if_returns }
 import ./bits
 import ./leaders { Leaders, Place, best_prevails }
 import ./masks { Extreme, Masks, block_size, chunk_blocks, is_better }
