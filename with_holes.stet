@@ -260,6 +260,9 @@ pub ListingWithHoles<T> is Iterator {
 
     ordinal = try @ordinals.next()
     proof holes.numbering_is_right(@holes())
+
+    // This is for an importer that also stores a comparison that may panic.
+    proof if (old self).is_sound() { positions_outrank(self, ordinal) }
     @holes().positions[ordinal]
   }
 }

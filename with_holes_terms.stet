@@ -126,3 +126,34 @@ proof fn core_agrees<T: Owned>(array: ExtremesWithHoles<T>) {
 
   holes.numbering_is_right(array.holes())
 }
+
+// A sound listing's comparison returns for its present items, and if one ordinal outranks another,
+// so do their positions. Only this part of `next` needs the comparison, and it's only sure to prove
+// for an importer's if it's taken by itself.
+proof fn positions_outrank<T: Owned>(listing: ListingWithHoles<T>, ordinal: Size) {
+  spec (array, extreme) = (listing.array(), listing.ordinals.extreme)
+  spec found = listing.holes().positions[ordinal]
+
+  require listing.is_sound(), ordinal < array.core.size()
+
+  claim every a, first in array.items() {
+    every b, second in array.items() {
+      if array.has(a) and array.has(b) {
+        array.core.ranking.comparison.is_less(first, second) returns _
+      }
+    }
+  }
+
+  claim every other: Int {
+    if array.has(other) and array.core.outranks(extreme, ordinal, array.holes().before(other)) {
+      array.outranks(extreme, found, other)
+    }
+  }
+
+  // A listing's soundness is opaque, which hides that the array's comparison returns.
+  unfold listing.ordinals.is_sound()
+  prove array.core.is_sound()
+
+  // Ordinals are in the same order as their positions.
+  holes.numbering_is_right(array.holes())
+}

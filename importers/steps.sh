@@ -18,6 +18,11 @@ releases() {
   start "$1"
   shift
   stet prove
+  release_prints "$@"
+}
+
+# Releases the program here, which has to print these LINES. That searches longer than `stet prove`.
+release_prints() {
   stet release
   out/main > printed
   printf '%s\n' "$@" | diff - printed
