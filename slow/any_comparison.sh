@@ -4,8 +4,8 @@
 . importers/steps.sh
 
 start odd_comparisons
-for comparison in by_divisor by_suffix by_loop by_recursion; do
-  sed -i "s/is_less = by_[a-z]*/is_less = $comparison/" src/main.stet
-  grep -q "is_less = $comparison(" src/main.stet
+stet prove --thorough
+for comparison in by_suffix by_loop by_recursion; do
+  edit "s/is_less = by_[a-z]*/is_less = $comparison/"
   stet prove --thorough
 done

@@ -10,6 +10,5 @@ start every_claim
 stet prove --thorough
 
 # The same holds if its comparison may panic, for items that it doesn't have.
-sed -i 's/^type Cents = .*/type Cents = Int/' src/main.stet
-grep -qx 'type Cents = Int' src/main.stet
+edit 's/^type Cents = .*/type Cents = Int/'
 stet prove --thorough

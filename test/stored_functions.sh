@@ -3,12 +3,9 @@
 # proves this program, try the package without the limit.
 . importers/steps.sh
 
-mkdir "$folder/src"
-cp importers/package.stet "$folder"
-cp importers/without_package.stet "$folder/src/main.stet"
-cd "$folder"
+start_alone without_package
 is_refused_at '  claim '
 
 # The second array's comparison is all that's in the way.
-sed -i 's/is_less: is_higher(.*) }/is_less }/' src/main.stet
+edit 's/is_less: is_higher(.*) }/is_less }/'
 stet prove
