@@ -142,11 +142,11 @@ If your claims have nothing to do with the package, your program proves only tha
 Your claims can also rely on what's proved of any call's answer, and Stet then proves that again for your items and your comparison:
 - What's said above of an answer "whatever the comparison says" holds of any array that your function is given.
 - The rest needs `array.is_sound()`. `of` claims that, and for your own comparison of numbers the prover works it out where you build the array. A function that's given an array can ask for it with `proved require`.
-- If your comparison is of Texts, write `prove is_strict_weak_order(items, (a, b) => is_less(a, b))` before you build the array, as importers/by_text.stet does.
-- If it may panic, as arithmetic does when it overflows, the array is sound where you can show that it doesn't for these items. A `require` on them will do, as in importers/overflowing.stet. importers/by_name.stet takes both steps, for ids that are compared by their names.
-- `next` claims what it yields if `listing.is_valid()`. A new listing is valid, and `next` keeps it so. Write `invariant listing.is_valid()` in a loop over one, as `listed` does in proved.stet. A claim that you never panic needs no such invariant. To rely on its order in a loop, add `invariant listing.is_sound()`, as importers/every_listing.stet does.
-- A claim about a listing's first few positions needs no step, even one that says that there are that many. Your comparison may panic on items that it's never given, as in importers/two_cheapest.stet and two_coldest.stet.
-- An array with holes has the same terms. `array.has(position)` says that a position is inside it and its item is present, and is for claims only. importers/with_holes.stet relies on a minimum, and every_claim_with_holes.stet on each kind of call that doesn't wrap, with a comparison that panics on a missing item.
+- If your comparison is of Texts, write `prove is_strict_weak_order(items, (a, b) => is_less(a, b))` before you build the array, as importers/minimum_by_text.stet does.
+- If it may panic, as arithmetic does when it overflows, the array is sound where you can show that it doesn't for these items. A `require` on them will do, as in importers/minimum_may_overflow.stet. importers/minimum_by_name.stet takes both steps, for ids that are compared by their names.
+- `next` claims what it yields if `listing.is_valid()`. A new listing is valid, and `next` keeps it so. Write `invariant listing.is_valid()` in a loop over one, as `listed` does in proved.stet. A claim that you never panic needs no such invariant. To rely on its order in a loop, add `invariant listing.is_sound()`, as importers/listing_ties_and_length.stet does.
+- A claim about a listing's first few positions needs no step, even one that says that there are that many. Your comparison may panic on items that it's never given, as in importers/listing_order_may_overflow.stet and listing_order_with_holes.stet.
+- An array with holes has the same terms. `array.has(position)` says that a position is inside it and its item is present, and is for claims only. importers/minimum_with_holes.stet relies on a minimum, and every_call_with_holes.stet on each kind of call that doesn't wrap, with a comparison that panics on a missing item.
 
 These are first proofs on four cores, after `stet add`, which takes about 40 seconds. Later ones come from the cache.
 
@@ -163,18 +163,18 @@ Each further item type or kind of array adds to those. A claim of your own, abov
 
 A program that has both kinds of array, and makes a listing, may also wait for some of a listing's proofs, though it relies on none. Its first proof can take about a minute.
 
-`stet prove deps` proves all of the package's claims, which takes about 11 minutes in this folder. A release doesn't need it. importers/ has small programs of each kind. wrapped.stet relies on wrapped ranges, and every_claim.stet on the other calls.
+`stet prove deps` proves all of the package's claims, which takes about 11 minutes in this folder. A release doesn't need it. importers/ has small programs of each kind. minimum_of_wrapped_range.stet relies on wrapped ranges, and every_call.stet on the other calls.
 
-**A program that says `must not panic` can't be released with this package.** Don't wait for its proof: even for one minimum of seven Ints, the release is refused after about 6 minutes, for unproved guards inside the package. Write `must only panic explicitly` instead, as importers/no_hidden_panics.stet does. That takes under a minute.
+**A program that says `must not panic` can't be released with this package.** Don't wait for its proof: even for one minimum of seven Ints, the release is refused after about 6 minutes, for unproved guards inside the package. Write `must only panic explicitly` instead, as importers/limit_must_not_panic_way_round.stet does. That takes under a minute.
 
-**A listing with holes has one limit.** If its comparison panics on a missing item, and your program also stores one for the same item type that may never end, a true claim about the listing may be refused inside the package. importers/coldest_among_others.stet is such a program. Give the other array an item type of its own.
+**A listing with holes has one limit.** If its comparison panics on a missing item, and your program also stores one for the same item type that may never end, a true claim about the listing may be refused inside the package. importers/limit_listing_with_holes.stet is such a program. Give the other array an item type of its own.
 
-A function that builds an array, asks it anything or takes positions from a listing can `claim never panics` and `claim terminates`, with or without holes. importers/never_panics.stet shows each.
+A function that builds an array, asks it anything or takes positions from a listing can `claim never panics` and `claim terminates`, with or without holes. importers/never_panics_every_call.stet shows each.
 
-**Those two claims have one limit.** They have to be true of every comparison that your program stores for that item type, on any two items of the type. So `names[a] < names[b]` on Ints has them refused for every array of Ints, even one from `of`, and even if you require the ids to be inside the names. To get round it, give the array with that comparison an item type of its own, such as `data Id { number: Int }`. To make the claims of that array itself, have its comparison answer for any two items. importers/own_item_type.stet does both. The limit comes from how Stet proves a call of a stored function, as importers/without_package.stet shows.
+**Those two claims have one limit.** They have to be true of every comparison that your program stores for that item type, on any two items of the type. So `names[a] < names[b]` on Ints has them refused for every array of Ints, even one from `of`, and even if you require the ids to be inside the names. To get round it, give the array with that comparison an item type of its own, such as `data Id { number: Int }`. To make the claims of that array itself, have its comparison answer for any two items. importers/limit_never_panics_way_round.stet does both. The limit comes from how Stet proves a call of a stored function, as importers/limit_never_panics.stet shows.
 
 ## What's only tested
-- A minimum or a maximum takes constant time. test/constant_time.sh times both calls, and both wrapped ones inside the array and round its end, in an optimized build, on 4,000,000 Ints in six orders (rising, falling, equal, random, a valley and a peak), with ties to each side. It does the same, and times `present_count`, with one item in ten missing, with two outages of about two million, and with every item missing. It fails if ranges of 2,000,000 take three times as long as ranges of 10,000, and names the call, the items and the side. Slighter growth, such as a logarithm's, can pass. The two lengths take turns in short batches, and only the quickest batch of each counts, so a slow or busy machine doesn't fail it. slow/busy.sh runs it ten times with every core busy, and slow/walks.sh checks that it catches a walk over the blocks in each of seven copies of the package.
+- A minimum or a maximum takes constant time. test/constant_time.sh times both calls, and both wrapped ones inside the array and round its end, in an optimized build, on 4,000,000 Ints in six orders (rising, falling, equal, random, a valley and a peak), with ties to each side. It does the same, and times `present_count`, with one item in ten missing, with two outages of about two million, and with every item missing. It fails if ranges of 2,000,000 take three times as long as ranges of 10,000, and names the call, the items and the side. Slighter growth, such as a logarithm's, can pass. The two lengths take turns in short batches, and only the quickest batch of each counts, so a slow or busy machine doesn't fail it. slow/constant_time_when_busy.sh runs it ten times with every core busy, and slow/constant_time_catches_walks.sh checks that it catches a walk over the blocks in each of seven copies of the package.
 - Holes don't slow the other calls. programs/large makes a million of each kind of call across an outage of almost 4,000,000 items, and fails if any million takes 20 seconds.
 - The test for missing items is asked once about each.
 - The other costs. Tests count the comparisons of building, of a search and of listing part of a long range, and the pieces and the batch that a listing keeps. Their times are only measured.

@@ -83,7 +83,8 @@ proof fn index_is_right<T: Owned, L: Layout>(array: Core<T, L>) {
 }
 
 // An importer's comparison may panic, and a proof then knows nothing of a call until it's shown to
-// return. Those in proved.stet can't panic, so only slow/relying.sh shows where this is needed.
+// return. Those in proved.stet can't panic, so this project's proof doesn't show where this is
+// needed. The scripts in test/ and slow/ do, since many programs in importers/ have one that can.
 proof fn comparisons_return<T: Owned, L: Layout>(array: Core<T, L>, extreme: Extreme) {
   claim if array.is_sound() {
     every a in 0..array.size() {

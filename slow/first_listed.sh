@@ -1,5 +1,0 @@
-#!/bin/sh
-# A function that starts a listing and takes a position can claim that it never panics.
-. importers/steps.sh
-
-releases first_listed 1 2

@@ -1,5 +1,0 @@
-#!/bin/sh
-# A program can rely on a listing's order from either end, though its comparison could overflow.
-. importers/steps.sh
-
-releases two_best '1 0' '2 0'

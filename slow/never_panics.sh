@@ -1,6 +1,0 @@
-#!/bin/sh
-# A function can claim that it never panics, and that it ends, however it builds, asks or lists.
-. importers/steps.sh
-
-start never_panics
-stet prove --thorough

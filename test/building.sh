@@ -1,5 +1,0 @@
-#!/bin/sh
-# A function that builds an array can claim that it never panics.
-. importers/steps.sh
-
-releases building 1

@@ -1,5 +1,0 @@
-#!/bin/sh
-# A function that builds an array with holes can claim that it never panics, and that it ends.
-. importers/steps.sh
-
-releases building_with_holes 2

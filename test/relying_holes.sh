@@ -1,5 +1,0 @@
-#!/bin/sh
-# A program's claims can rely on the minimum of an array with holes.
-. importers/steps.sh
-
-releases with_holes 7

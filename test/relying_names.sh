@@ -1,5 +1,0 @@
-#!/bin/sh
-# A program can rely on the minimum of ids that are compared by their names.
-. importers/steps.sh
-
-releases by_name 1

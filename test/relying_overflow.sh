@@ -1,5 +1,0 @@
-#!/bin/sh
-# A program's claims can rely on the order of its items, though its comparison could overflow.
-. importers/steps.sh
-
-releases overflowing 1

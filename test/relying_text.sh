@@ -1,5 +1,0 @@
-#!/bin/sh
-# The step that README.md gives for a comparison of Texts is enough.
-. importers/steps.sh
-
-releases by_text 1

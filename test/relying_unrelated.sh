@@ -1,5 +1,0 @@
-#!/bin/sh
-# An array that a program claims nothing of doesn't stop it from relying on another's minimum.
-. importers/steps.sh
-
-releases unrelated 1 1
