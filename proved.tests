@@ -9,7 +9,9 @@ test "a listing ends after its last position, whatever the comparison says" (
   expect advance(edit listing) is none
 }
 
-test "so does a listing of an array with holes" (pairs: [(Int, Int); 6]) {
+test "a listing with holes ends after its last present position, whatever the comparison says" (
+  pairs: [(Int, Int); 6],
+) {
   items = List.filled_by(750, position => position * 7 % 5)
   array = ExtremesWithHoles(items, item => item == 0, is_listed(_, _, pairs))
   var listing = array.smallest_first(0, items.size)

@@ -28,7 +28,7 @@ test "every range has the winners that a scan finds, after at most two compariso
   for first in 0..items.size { check_ranges_from(winners, items, first) }
 }
 
-test "so do ranges that cross from one chunk of the build to the next" {
+test "a range across two chunks of the build has a scan's winners, after at most two comparisons" {
   edge = chunk_blocks * block_size
   var rng = random.new(3), height = 0
   items = List.filled_by(edge + each(1, 64, 300), _ => {

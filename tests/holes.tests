@@ -94,7 +94,13 @@ test "every range of a small array agrees with a scan of its present items" {
 
 type Length = Int where 0 <= it <= 3000
 
-test "so do long ranges" (shape: Shape, gaps: Gaps, size: Length, ties: Ties, seed: u64) {
+test "long ranges agree with a scan of their present items" (
+  shape: Shape,
+  gaps: Gaps,
+  size: Length,
+  ties: Ties,
+  seed: u64,
+) {
   array = freeze(punched(sample(shape, size, seed), gaps, seed), ties)
   var rng = random.new(seed)
   for _ in 0..20 {
@@ -127,7 +133,13 @@ test "every wrapped range of a small array agrees with a scan of its present ite
   }
 }
 
-test "so do long wrapped ranges" (shape: Shape, gaps: Gaps, size: Length, ties: Ties, seed: u64) {
+test "long wrapped ranges agree with a scan of their present items" (
+  shape: Shape,
+  gaps: Gaps,
+  size: Length,
+  ties: Ties,
+  seed: u64,
+) {
   array = freeze(punched(sample(shape, size, seed), gaps, seed), ties)
   var rng = random.new(seed)
   for _ in 0..10 {
@@ -279,7 +291,7 @@ test "a faulty comparison is never given a missing item, and none is an answer" 
   expect array.largest_first(0, items.size).list().sorted() == present
 }
 
-test "nor is it in a wrapped range, which has the ordinary answer if it doesn't pass the end" {
+test "a faulty comparison gives a present item in the range, and the ordinary one if it doesn't wrap" {
   items = punched(sample(:rising, 1000), each(Gaps.all))
   array = ExtremesWithHoles(items, item => item == hole, is_erratic(_, _, 1), each(Ties.all))
   var rng = random.new(1)

@@ -47,7 +47,7 @@ test "a listing agrees with a stable sort" (shape: Shape, size: Length, ties: Ti
 }
 
 // The sizes lie on both sides of the change to batches, and of a second and a third batch.
-test "so does a listing that's long enough to be made in batches" {
+test "a listing that's long enough to be made in batches agrees with a stable sort" {
   set_time_limit(120s)
   size = each(512, 513, 2048, 2049, 2200, 8500)
   items = sample(each(Shape.all), size + 70)
@@ -77,7 +77,7 @@ test "a faulty comparison still lists each position exactly once" (ties: Ties, s
   expect array.largest_first(start, end).list().sorted() == positions
 }
 
-test "and so it does in batches" {
+test "a faulty comparison still lists each position exactly once in batches" {
   array = RangeExtremes(sample(:rising, 5000), erratic(_, _, each(1, 2, 3)), each(Ties.all))
   positions = List.filled_by(4990, offset => 7 + offset)
   expect array.smallest_first(7, 4997).list().sorted() == positions

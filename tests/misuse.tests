@@ -50,7 +50,7 @@ fn with_holes() -> ExtremesWithHoles<Int> {
   ExtremesWithHoles<Int>.of([-1, each(3, -1), -1], item => item < 0)
 }
 
-test "an array with holes refuses the same ranges" {
+test "an array with holes refuses a range that's backward or outside it" {
   array = with_holes()
   (start, end) = each((-1, 2), (0, 4), (2, 1), (3, 2), (4, 4), (-1, -1))
   expect panics(() => array.min_position(start, end) is none)
@@ -60,7 +60,7 @@ test "an array with holes refuses the same ranges" {
   expect panics(() => array.present_count(start, end) == 0)
 }
 
-test "an array with holes refuses the same wrapped ranges" {
+test "an array with holes refuses just the wrapped ranges with a bad start or length" {
   array = with_holes()
   start = each(Int.min_value(), -1, 0, 3, 4, Int.max_value())
   length = each(Int.min_value(), -1, 0, 3, 4, Int.max_value())
@@ -69,7 +69,7 @@ test "an array with holes refuses the same wrapped ranges" {
   expect panics(() => array.wrapped_max_position(start, length) is none) == is_bad
 }
 
-test "an array with holes refuses the same positions" {
+test "an array with holes refuses just the positions that are outside it" {
   array = with_holes()
   position = each(-1..=3)
   is_outside = position is -1 | 3

@@ -25,7 +25,7 @@ test "every item's nearest smaller and larger items are those that a scan finds"
   for position in 0..items.size { check_neighbors(array, position) }
 }
 
-test "so are those that are many blocks away" {
+test "nearest smaller and larger items that are many blocks away are those that a scan finds" {
   items = sample(each(Shape.all), 20_000)
   array = RangeExtremes.of(items, each(Ties.all))
   var rng = random.new(1)

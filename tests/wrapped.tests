@@ -70,7 +70,7 @@ test "every wrapped range of a small array agrees with a scan" {
 
 type Length = Int where 0 <= it <= 3000
 
-test "so do long ones" (shape: Shape, size: Length, ties: Ties, seed: u64) {
+test "long wrapped ranges agree with a scan" (shape: Shape, size: Length, ties: Ties, seed: u64) {
   array = RangeExtremes.of(sample(shape, size, seed), ties)
   var rng = random.new(seed)
   for _ in 0..20 {
