@@ -1,20 +1,11 @@
 import random
 import range_extremes { ExtremesWithHoles, RangeExtremes, Span, Ties }
 import ./model {
-  Gaps, Shape, erratic, going_round, hole, is_lower_reading, is_widest, punched, random_range,
-  sample, scan_left, scan_present, scan_right, scan_round, sorted_positions,
+  Gaps, Shape, freeze, hole, is_erratic, is_lower_reading, is_widest, nan, punched, random_range,
+  readings, sample, scan_left, scan_present, scan_right, sorted_positions,
 }
-
-const nan = 0.0 / 0.0
-
-//                           0    1    2    3    4    5    6    7    8    9
-const readings: List<F64> = [nan, 5.0, nan, nan, 2.0, 8.0, nan, 2.0, 7.0, nan]
 
 const coded: List<Int> = [12, hole, 7, hole, 30, 7]
-
-fn freeze(items: [Int], ties: Ties = :leftmost) -> ExtremesWithHoles<Int> {
-  ExtremesWithHoles(copy items, item => item == hole, is_lower_reading, ties)
-}
 
 test "a minimum or a maximum is the best present item" {
   array = ExtremesWithHoles.skipping_nans(readings)
@@ -106,44 +97,6 @@ test "long ranges agree with a scan of their present items" (
   for _ in 0..20 {
     (start, end) = random_range(edit rng, size)
     check_range(array, ties, start, end)
-  }
-}
-
-test "a wrapped range's minimum or maximum is its best present item" {
-  array = ExtremesWithHoles.skipping_nans(readings)
-  expect array.wrapped_min_position(7, 8) == 7 and array.wrapped_max_position(7, 8) == 8
-  expect array.wrapped_min_position(9, 2) is none and array.wrapped_max_position(9, 2) is none
-  expect array.wrapped_min_position(9, 3) == 1 and array.wrapped_max_position(9, 3) == 1
-  expect ExtremesWithHoles.skipping_nans(readings, :rightmost).wrapped_min_position(7, 8) == 4
-}
-
-fn check_wrapped(array: ExtremesWithHoles<Int>, ties: Ties, start: Size, length: Size) {
-  lowest = scan_round(array.items(), start, length, ties, item => item)
-  highest = scan_round(array.items(), start, length, ties, item => -item)
-  expect array.wrapped_min_position(start, length) == lowest
-  expect array.wrapped_max_position(start, length) == highest
-}
-
-test "every wrapped range of a small array agrees with a scan of its present items" {
-  items = punched(sample(each(Shape.few_values, Shape.scattered), each(0, 1, 70)), each(Gaps.all))
-  ties = each(Ties.all)
-  array = freeze(items, ties)
-  for start in 0..=items.size {
-    for length in 0..=items.size { check_wrapped(array, ties, start, length) }
-  }
-}
-
-test "long wrapped ranges agree with a scan of their present items" (
-  shape: Shape,
-  gaps: Gaps,
-  size: Length,
-  ties: Ties,
-  seed: u64,
-) {
-  array = freeze(punched(sample(shape, size, seed), gaps, seed), ties)
-  var rng = random.new(seed)
-  for _ in 0..10 {
-    check_wrapped(array, ties, rng.below(size + 1), rng.below(size + 1))
   }
 }
 
@@ -250,10 +203,8 @@ test "an array that leaves nothing out answers as a RangeExtremes does" (
   expect array.largest_first(0, items.size).list() == whole.largest_first(0, items.size).list()
 }
 
-// These are faulty, and can't be given a missing item.
+// This is faulty, and can't be given a missing item.
 fn is_always_less(a: Int, b: Int) -> Bool { is_lower_reading(a, b) or true }
-
-fn is_erratic(a: Int, b: Int, seed: u64) -> Bool { is_lower_reading(a, b) == erratic(a, b, seed) }
 
 test "a comparison that always says less gets only present items" {
   array = ExtremesWithHoles(coded, item => item == hole, is_always_less)
@@ -289,26 +240,4 @@ test "a faulty comparison is never given a missing item, and none is an answer" 
   present = List.filled_by(items.size, at => at).filter(at => items[at] != hole)
   expect array.smallest_first(0, items.size).list().sorted() == present
   expect array.largest_first(0, items.size).list().sorted() == present
-}
-
-test "a faulty comparison gives a present item in the range, and the ordinary one if it doesn't wrap" {
-  items = punched(sample(:rising, 1000), each(Gaps.all))
-  array = ExtremesWithHoles(items, item => item == hole, is_erratic(_, _, 1), each(Ties.all))
-  var rng = random.new(1)
-  for start in 0..=items.size by 5 {
-    for length in [rng.below(items.size + 1), items.size - start, items.size] {
-      lowest = array.wrapped_min_position(start, length)
-      highest = array.wrapped_max_position(start, length)
-      present = going_round(items.size, start, length).filter(at => items[at] != hole)
-      for found in [lowest, highest] {
-        expect if found is some(best) { present.has(best) } else { present.is_empty() }
-      }
-
-      first = start % items.size
-      if first + length <= items.size {
-        expect lowest == array.min_position(first, first + length)
-        expect highest == array.max_position(first, first + length)
-      }
-    }
-  }
 }

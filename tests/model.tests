@@ -1,6 +1,6 @@
 // Slow, plain versions of the queries, written from the spec, and the arrays to try them on.
 import random
-import range_extremes { Span, Ties }
+import range_extremes { ExtremesWithHoles, Span, Ties }
 
 // The first or last position in start..end whose item is the smallest there.
 pub fn scan_for_min(items: [Int], start: Int, end: Int, ties: Ties) -> Int? {
@@ -73,6 +73,11 @@ pub fn erratic(a: Int, b: Int, seed: u64) -> Bool {
   rng.below(2) == 0
 }
 
+pub const nan = 0.0 / 0.0
+
+//                               0    1    2    3    4    5    6    7    8    9
+pub const readings: List<F64> = [nan, 5.0, nan, nan, 2.0, 8.0, nan, 2.0, 7.0, nan]
+
 // The code for a missing reading.
 pub const hole = -9999
 
@@ -100,6 +105,15 @@ pub fn punched(items: [Int], gaps: Gaps, seed: u64 = 1) -> List<Int> {
 pub fn is_lower_reading(a: Int, b: Int) -> Bool {
   if a == hole or b == hole { panic("a missing item was compared") }
   a < b
+}
+
+// A faulty comparison that can't be given a missing item either.
+pub fn is_erratic(a: Int, b: Int, seed: u64) -> Bool {
+  is_lower_reading(a, b) == erratic(a, b, seed)
+}
+
+pub fn freeze(items: [Int], ties: Ties = :leftmost) -> ExtremesWithHoles<Int> {
+  ExtremesWithHoles(copy items, item => item == hole, is_lower_reading, ties)
 }
 
 // The first or last position in start..end whose item is present, and has the lowest key there.

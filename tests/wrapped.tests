@@ -1,14 +1,12 @@
 import random
-import range_extremes { RangeExtremes, Ties }
-import ./model { Shape, erratic, going_round, sample, scan_round }
+import range_extremes { ExtremesWithHoles, RangeExtremes, Ties }
+import ./model {
+  Gaps, Shape, erratic, freeze, going_round, hole, is_erratic, punched, readings, sample,
+  scan_round,
+}
 
 //                         0  1  2  3  4  5  6  7
 const circle: List<Int> = [4, 1, 9, 6, 9, 3, 1, 7]
-
-const nan = 0.0 / 0.0
-
-//                           0    1    2    3    4    5    6    7    8    9
-const readings: List<F64> = [nan, 5.0, nan, nan, 2.0, 8.0, nan, 2.0, 7.0, nan]
 
 test "a range goes on at position 0, and ties follow its own order" {
   array = RangeExtremes.of(circle)
@@ -53,18 +51,51 @@ test "a winter runs from December to February" {
   expect days.wrapped_min_position(334, 90) == 0 and days.wrapped_max_position(334, 90) == 364
 }
 
-fn check_range(array: RangeExtremes<Int>, ties: Ties, start: Size, length: Size) {
-  items = array.items()
-  expect array.wrapped_min_position(start, length) == scan_round(items, start, length, ties, x => x)
-  expect array.wrapped_max_position(start, length)
-    == scan_round(items, start, length, ties, x => -x)
+test "a wrapped range's minimum or maximum is its best present item" {
+  array = ExtremesWithHoles.skipping_nans(readings)
+  expect array.wrapped_min_position(7, 8) == 7 and array.wrapped_max_position(7, 8) == 8
+  expect array.wrapped_min_position(9, 2) is none and array.wrapped_max_position(9, 2) is none
+  expect array.wrapped_min_position(9, 3) == 1 and array.wrapped_max_position(9, 3) == 1
+  expect ExtremesWithHoles.skipping_nans(readings, :rightmost).wrapped_min_position(7, 8) == 4
+}
+
+// Lets the checks below ask either kind of array for a range's minimum and its maximum.
+trait Extremes {
+  extremes(self, start: Int, end: Int) -> [Size?; 2]
+  wrapped_extremes(self, start: Int, length: Int) -> [Size?; 2]
+}
+
+RangeExtremes<T> is Extremes {
+  fn extremes(self, start: Int, end: Int) -> [Size?; 2] {
+    [@min_position(start, end), @max_position(start, end)]
+  }
+
+  fn wrapped_extremes(self, start: Int, length: Int) -> [Size?; 2] {
+    [@wrapped_min_position(start, length), @wrapped_max_position(start, length)]
+  }
+}
+
+ExtremesWithHoles<T> is Extremes {
+  fn extremes(self, start: Int, end: Int) -> [Size?; 2] {
+    [@min_position(start, end), @max_position(start, end)]
+  }
+
+  fn wrapped_extremes(self, start: Int, length: Int) -> [Size?; 2] {
+    [@wrapped_min_position(start, length), @wrapped_max_position(start, length)]
+  }
+}
+
+fn check_range(array: any Extremes, items: [Int], ties: Ties, start: Size, length: Size) {
+  [lowest, highest] = array.wrapped_extremes(start, length)
+  expect lowest == scan_round(items, start, length, ties, item => item)
+  expect highest == scan_round(items, start, length, ties, item => -item)
 }
 
 test "every wrapped range of a small array agrees with a scan" {
   ties = each(Ties.all)
   array = RangeExtremes.of(sample(each(Shape.all), each(0, 1, 2, 70)), ties)
   for start in 0..=array.size() {
-    for length in 0..=array.size() { check_range(array, ties, start, length) }
+    for length in 0..=array.size() { check_range(array, array.items(), ties, start, length) }
   }
 }
 
@@ -74,7 +105,47 @@ test "long wrapped ranges agree with a scan" (shape: Shape, size: Length, ties: 
   array = RangeExtremes.of(sample(shape, size, seed), ties)
   var rng = random.new(seed)
   for _ in 0..20 {
-    check_range(array, ties, rng.below(size + 1), rng.below(size + 1))
+    check_range(array, array.items(), ties, rng.below(size + 1), rng.below(size + 1))
+  }
+}
+
+test "every wrapped range of a small array agrees with a scan of its present items" {
+  items = punched(sample(each(Shape.few_values, Shape.scattered), each(0, 1, 70)), each(Gaps.all))
+  ties = each(Ties.all)
+  array = freeze(items, ties)
+  for start in 0..=items.size {
+    for length in 0..=items.size { check_range(array, array.items(), ties, start, length) }
+  }
+}
+
+test "long wrapped ranges agree with a scan of their present items" (
+  shape: Shape,
+  gaps: Gaps,
+  size: Length,
+  ties: Ties,
+  seed: u64,
+) {
+  array = freeze(punched(sample(shape, size, seed), gaps, seed), ties)
+  var rng = random.new(seed)
+  for _ in 0..10 {
+    check_range(array, array.items(), ties, rng.below(size + 1), rng.below(size + 1))
+  }
+}
+
+// Checks what holds whatever the comparison says, from one start in each `stride`.
+fn check_faulty(array: any Extremes, items: [Int], stride: Size, seed: u64) {
+  var rng = random.new(seed)
+  for start in 0..=items.size by stride {
+    for length in [rng.below(items.size + 1), items.size - start, items.size] {
+      answers = array.wrapped_extremes(start, length)
+      present = going_round(items.size, start, length).filter(at => items[at] != hole)
+      for found in answers {
+        expect if found is some(best) { present.has(best) } else { present.is_empty() }
+      }
+
+      first = start % items.size
+      if first + length <= items.size { expect answers == array.extremes(first, first + length) }
+    }
   }
 }
 
@@ -82,23 +153,12 @@ test "a faulty comparison gives a position in the range, and the ordinary one if
   ties: Ties,
   seed: u64,
 ) {
-  size = 500
-  array = RangeExtremes(sample(:rising, size), erratic(_, _, seed), ties)
-  var rng = random.new(seed)
-  for start in 0..=size by 25 {
-    for length in [rng.below(size + 1), size - start, size] {
-      lowest = array.wrapped_min_position(start, length)
-      highest = array.wrapped_max_position(start, length)
-      positions = going_round(size, start, length)
-      for found in [lowest, highest] {
-        expect if found is some(best) { positions.has(best) } else { length == 0 }
-      }
+  items = sample(:rising, 500)
+  check_faulty(RangeExtremes(items, erratic(_, _, seed), ties), items, 25, seed)
+}
 
-      first = start % size
-      if first + length <= size {
-        expect lowest == array.min_position(first, first + length)
-        expect highest == array.max_position(first, first + length)
-      }
-    }
-  }
+test "a faulty comparison gives a present item in the range, and the ordinary one if it doesn't wrap" {
+  items = punched(sample(:rising, 1000), each(Gaps.all))
+  array = ExtremesWithHoles(items, item => item == hole, is_erratic(_, _, 1), each(Ties.all))
+  check_faulty(array, items, 5, 1)
 }
