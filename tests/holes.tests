@@ -100,6 +100,15 @@ test "long ranges agree with a scan of their present items" (
   }
 }
 
+test "a lone present item is found at the start of a word of positions" {
+  array = freeze(List.filled_by(128, position => if position == 64 { 7 } else { hole }))
+  expect array.present_count(0, 64) == 0 and array.present_count(128, 128) == 0
+  expect array.present_count(64, 65) == 1 and array.present_count(0, 128) == 1
+  expect array.wrapped_min_position(65, 127) is none and array.wrapped_min_position(65, 128) == 64
+  expect array.wrapped_min_position(128, 128) == 64
+  expect array.span_as_min(64) == Span { start: 0, end: 128 }
+}
+
 test "a search steps over missing items, and finds nothing from one" {
   array = ExtremesWithHoles.skipping_nans(readings)
   expect array.next_smaller(1) == 4 and array.next_larger(1) == 5
