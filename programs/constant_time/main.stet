@@ -47,21 +47,14 @@ fn main() -> u8 {
 fn time_whole(shape: Shape, ties: Ties) -> Bool {
   array = RangeExtremes.of(items_of(shape), ties)
   check_answers(array, shape, ties)
-  (subject, is_centered) = (about(shape, ties), shape is :valley | :peak)
-  [
-    takes_constant_time("min_position {subject}", is_centered, (start, end) => {
-      array.min_position(start, end) else panic("the range isn't empty")
-    }),
-    takes_constant_time("max_position {subject}", is_centered, (start, end) => {
-      array.max_position(start, end) else panic("the range isn't empty")
-    }),
-    wraps_in_constant_time("wrapped_min_position", subject, is_centered, (start, length) => {
-      array.wrapped_min_position(start, length) else panic("the range isn't empty")
-    }),
-    wraps_in_constant_time("wrapped_max_position", subject, is_centered, (start, length) => {
-      array.wrapped_max_position(start, length) else panic("the range isn't empty")
-    }),
-  ].all(is_constant => is_constant)
+  time_extremes(
+    about(shape, ties),
+    shape is :valley | :peak,
+    (start, end) => array.min_position(start, end) else panic("it isn't empty"),
+    (start, end) => array.max_position(start, end) else panic("it isn't empty"),
+    (start, length) => array.wrapped_min_position(start, length) else panic("it isn't empty"),
+    (start, length) => array.wrapped_max_position(start, length) else panic("it isn't empty"),
+  )
 }
 
 fn time_with_holes(shape: Shape, holes: Holes, ties: Ties) -> Bool {
@@ -81,28 +74,37 @@ fn time_with_holes(shape: Shape, holes: Holes, ties: Ties) -> Bool {
 
   // Between two outages, both lengths have the same present items, so only the holes differ.
   is_centered = shape is :valley | :peak or holes is :two_outages
+  are_extremes_constant = time_extremes(
+    subject,
+    is_centered,
+    (start, end) => array.min_position(start, end) else -1,
+    (start, end) => array.max_position(start, end) else -1,
+    (start, length) => array.wrapped_min_position(start, length) else -1,
+    (start, length) => array.wrapped_max_position(start, length) else -1,
+  )
+
+  is_count_constant = takes_constant_time("present_count {subject}", is_centered, (start, end) => {
+    array.present_count(start, end)
+  })
+
+  are_extremes_constant and is_count_constant
+}
+
+// Times the four calls that both kinds of array have. Each is a closure of its own, so that the
+// timed loop has no choice to make.
+fn time_extremes(
+  subject: Str,
+  is_centered: Bool,
+  lowest: fn(Int, Int) -> Int,
+  highest: fn(Int, Int) -> Int,
+  wrapped_lowest: fn(Int, Int) -> Int,
+  wrapped_highest: fn(Int, Int) -> Int,
+) -> Bool {
   [
-    takes_constant_time(
-      "min_position {subject}",
-      is_centered,
-      (start, end) => array.min_position(start, end) else -1,
-    ),
-    takes_constant_time(
-      "max_position {subject}",
-      is_centered,
-      (start, end) => array.max_position(start, end) else -1,
-    ),
-    wraps_in_constant_time("wrapped_min_position", subject, is_centered, (start, length) => {
-      array.wrapped_min_position(start, length) else -1
-    }),
-    wraps_in_constant_time("wrapped_max_position", subject, is_centered, (start, length) => {
-      array.wrapped_max_position(start, length) else -1
-    }),
-    takes_constant_time(
-      "present_count {subject}",
-      is_centered,
-      (start, end) => array.present_count(start, end),
-    ),
+    takes_constant_time("min_position {subject}", is_centered, lowest),
+    takes_constant_time("max_position {subject}", is_centered, highest),
+    wraps_in_constant_time("wrapped_min_position", subject, is_centered, wrapped_lowest),
+    wraps_in_constant_time("wrapped_max_position", subject, is_centered, wrapped_highest),
   ].all(is_constant => is_constant)
 }
 
