@@ -26,13 +26,15 @@ spec fn Winners.knows(self, order: Order, slot: Int, is_less: fn(Size, Size) -> 
 }
 
 // Whether the comparison has an answer for every two slots, and doesn't panic or run forever.
-// returning.stet explains `not (if … returns …)`.
 spec fn always_returns(is_less: fn(Size, Size) -> Bool, size: Size) -> Bool {
   every a in 0..size {
-    every b in 0..size {
-      not (if if_returns(() => is_less(a, b)) returns some(_) { false })
-    }
+    every b in 0..size { has_answer(is_less, a, b) }
   }
+}
+
+// The same for one pair. returning.stet explains `not (if … returns …)`.
+spec fn has_answer(is_less: fn(Size, Size) -> Bool, a: Size, b: Size) -> Bool {
+  not (if if_returns(() => is_less(a, b)) returns some(_) { false })
 }
 
 spec fn describe(blocks: [Masks], order: Order) -> Bool {
