@@ -3,8 +3,8 @@
 // A push takes three functions, and so does a pop. They have to stay apart for an importer's proof:
 // - `Listing.add` and `Listing.next_of_heap` claim what the step does to the listing.
 // - `Pieces.push` and `Pieces.pop` keep the type's claim, and claim nothing more. A program that
-// has   any claim has to prove each function that changes a Pieces, with all of that function's own
-// claims. Nor may they take a closure, or the program would have to prove their callers too.
+//   has any claim has to prove each function that changes a Pieces, with all of that function's own
+//   claims. Nor may they take a closure, or the program would have to prove their callers too.
 // - `push_in_order` and `pop_in_order` claim what the step does to the heap's order. That's only
 //   sure to prove for an importer's comparison if it's apart from showing that the closure follows
 //   the array's order.
