@@ -2,7 +2,7 @@
 // arrays of the same items that it claims nothing of. Their comparisons may panic, or never end.
 //
 // Its claim is true, but Stet refuses it at `Core.sort_worst_first`, which is a limit that
-// README.md gives. So no script runs it.
+// README.md gives.
 import me/range_extremes { ExtremesWithHoles, RangeExtremes }
 
 data Reading { degrees: Int, is_bad: Bool }
