@@ -10,7 +10,6 @@
 7. Importing the package never stops me from proving and releasing my program, and I wait only for the proofs that I rely on. I can rely on all that README.md says is proved, even if my comparison would panic on items that it's never given. An array that I claim nothing of doesn't stop my other claims, and a false claim of mine is refused. These are the exceptions:
    - A program that says `must not panic` can't be released. It can say `must only panic explicitly` instead.
    - `claim never panics` and `claim terminates` have to be true of every comparison that my program stores for that item type, on any two items. That goes for an array from `of` too. I can give an array whose comparison may panic or never end an item type of its own.
-   - A claim about a listing with holes, whose comparison panics on a missing item, may be refused if my program also stores a comparison for that item type that may never end. I can give that other array an item type of its own.
    - A program with both kinds of array may wait for a listing's proofs that it doesn't rely on.
 8. A missing item is never an answer and never reaches my comparison, even if that comparison is faulty. An array whose test leaves nothing out answers as one that's built without a test does.
 

@@ -26,7 +26,6 @@ A function that builds an array, asks it anything or takes positions from a list
 ## Getting round the limits
 - **`must not panic`** is refused for unproved guards inside the package. Write `must only panic explicitly`, as limit_must_not_panic_way_round.stet does.
 - **`claim never panics` and `claim terminates`** have to be true of every comparison that your program stores for that item type. So `names[a] < names[b]` on Ints has them refused for every array of Ints, even one from `of`, and even if you require the ids to be inside the names. Give the array with that comparison an item type of its own. To make the claims of that array itself, have its comparison answer for any two items. limit_never_panics_way_round.stet does both. The limit comes from how Stet proves a call of a stored function, as limit_never_panics.stet shows.
-- **A claim about a listing with holes** is refused inside the package in limit_listing_with_holes.stet. Its comparison panics on a missing item, and another for the same item type may never end. limit_listing_with_holes_way_round.stet gives the other array an item type of its own.
 
 ## How long a proof takes
 These are first proofs on four cores, after `stet add`, which takes about 40 seconds. Later ones come from the cache.

@@ -85,7 +85,6 @@ This is a separate type from `RangeExtremes`, with the same calls and the same b
 - **One step of a long listing can stall.** Once a listing has yielded 1/128 of its range's present items, and at least 512, it works out the rest in sorted batches. The call that starts a batch passes over the whole range. The longest took 32 ms on a million items, and 3.7 seconds on twenty million.
 - **A program that says `must not panic` can't be released with this package,** and its proof takes minutes to fail. Write `must only panic explicitly` instead.
 - **`claim never panics` and `claim terminates` cover every comparison that your program stores for that item type,** on any two items. If one may panic or never end, give its array an item type of its own, such as `data Id { number: Int }`.
-- **A true claim about a listing with holes may be refused** if its comparison panics on a missing item, and your program also stores a comparison for that item type that may never end. Give the other array an item type of its own.
 - **A program with both kinds of array may wait for a listing's proofs** that it doesn't rely on. That can take about a minute, the first time.
 
 [PROVING.md](PROVING.md) has an example of each way round, and shows how your own claims can rely on the package's.

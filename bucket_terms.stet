@@ -104,6 +104,14 @@ spec fn Core.are_ascending(self, ordinals: [Size]) -> Bool {
   }
 }
 
+spec fn Core.are_in_slot_order(self, ordinals: [Size]) -> Bool {
+  every later in 0..ordinals.size {
+    every earlier in 0..later {
+      @ranking.slot(ordinals[earlier]) < @ranking.slot(ordinals[later])
+    }
+  }
+}
+
 // Whether entries are in the array and in ascending order, and a higher bucket has better ones.
 spec fn Core.are_graded(self, extreme: Extreme, taken: [Entry]) -> Bool {
   (every entry in taken { entry.ordinal < @size() })
@@ -326,12 +334,7 @@ proof fn stable_sort_settles_ties<T: Owned, L: Layout>(
   unsorted: [Size],
 ) {
   require array.is_sound(), every ordinal in ordinals { ordinal < array.size() }
-  require every later in 0..unsorted.size {
-    every earlier in 0..later {
-      array.ranking.slot(unsorted[earlier]) < array.ranking.slot(unsorted[later])
-    }
-  }
-
+  require array.are_in_slot_order(unsorted)
   require ordinals.sorted((a, b) => array.is_worse(extreme, a, b))
   require keeps_ties(ordinals, unsorted, (a, b) => array.is_worse(extreme, a, b))
   claim array.is_best_last(extreme, ordinals)

@@ -163,21 +163,11 @@ fn Core.sort_best_last(self, extreme: Extreme, edit ordinals: [Size]) {
   for ordinal in ordinals { @ranking.prefetch_by_ordinal(ordinal) }
   if @ranking.ties is :leftmost { ordinals.reverse() }
   prove every ordinal in ordinals { ordinal < @size() }
-  prove if is_exact {
-    every later in 0..ordinals.size {
-      every earlier in 0..later {
-        @ranking.slot(ordinals[earlier]) < @ranking.slot(ordinals[later])
-      }
-    }
-  }
-
-  spec unsorted = ordinals
+  prove if is_exact { @are_in_slot_order(ordinals) }
   match extreme {
     :min => @sort_worst_first(:min, edit ordinals)
     :max => @sort_worst_first(:max, edit ordinals)
   }
-
-  proof if is_exact { stable_sort_settles_ties(self, extreme, ordinals, unsorted) }
 }
 
 // allow(slow-guard): one look at each ordinal costs little beside sorting them.
@@ -190,6 +180,15 @@ inline fn Core.sort_worst_first(self, extreme: Extreme, edit ordinals: [Size]) {
     keeps_ties(ordinals, old ordinals, (a, b) => @is_worse(extreme, a, b))
   }
 
+  // This has to be here, since an importer's proof can't carry `keeps_ties` to the caller.
+  claim if @is_sound() and @are_in_slot_order(old ordinals) {
+    @is_best_last(extreme, ordinals)
+  } by {
+    stable_sort_settles_ties(self, extreme, ordinals, old ordinals)
+  }
+
+  // This is for an importer that stores several comparisons that may panic.
+  proof comparisons_return(self, extreme)
   proof if @is_sound() { worse_is_an_order(self, extreme, ordinals) }
   ordinals.sort_with((a, b) => @is_worse(extreme, a, b))
 }

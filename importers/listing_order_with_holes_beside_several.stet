@@ -1,8 +1,5 @@
 // Relies on the order of a listing with holes, whose comparison panics on a missing item, beside
 // arrays of the same items that it claims nothing of. Their comparisons may panic, or never end.
-//
-// Its claim is true, but Stet refuses it at `Core.sort_worst_first`, which is a limit that
-// README.md gives.
 import me/range_extremes { ExtremesWithHoles, RangeExtremes }
 
 data Reading { degrees: Int, is_bad: Bool }

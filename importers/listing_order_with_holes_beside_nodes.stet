@@ -1,5 +1,5 @@
-// README.md's way round its limit on relying on a listing with holes: the array whose comparison
-// may never end has an item type of its own.
+// Relies on the order of a listing with holes, beside an array of another item type, whose
+// comparison may never end.
 import me/range_extremes { ExtremesWithHoles, RangeExtremes }
 
 data Reading { degrees: Int, is_bad: Bool }
