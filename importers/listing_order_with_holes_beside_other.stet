@@ -9,7 +9,9 @@ fn two_lowest(levels: [Int]) -> (Size, Size)? {
     first != second
       and levels[first] != -9999
       and levels[second] != -9999
-      and every other, level in levels { other == first or level == -9999 or level >= levels[second] }
+      and every other, level in levels {
+        other == first or level == -9999 or level >= levels[second]
+      }
   }
 
   array = ExtremesWithHoles.of(copy levels, level => level == -9999)
