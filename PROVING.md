@@ -35,7 +35,7 @@ These are first proofs on four cores, after `stet add`, which takes about 40 sec
 | Nothing in the package | About 10 seconds, and about a minute with seven item types |
 | A minimum or a maximum | 10 to 15 seconds |
 | A nearest item or a span | About 25 seconds |
-| A listing | 45 seconds to a minute, or about two minutes with holes beside another array whose comparison may panic |
+| A listing | 30 seconds to about a minute |
 | Building never panicking | About 40 seconds |
 | A listing never panicking | About three minutes with both kinds of array |
 
