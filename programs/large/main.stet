@@ -3,10 +3,12 @@
 import random
 import me/range_extremes { RangeExtremes, Span, Ties }
 import ./holes
+import ./listings
 
 fn main() {
   check(wandering(2_200_003), :leftmost)
   holes.check_outage()
+  listings.check_examples()
 
   var rng = random.new(2)
   for ties in Ties.all {
