@@ -86,6 +86,10 @@ fn Batches.next<T: Owned, L: Layout>(edit self, array: Core<T, L>, extreme: Extr
     }
   }
 
+  // This is only for speed. The compiler moves some of a batch's work to just above the loop, where
+  // every position would pay for it.
+  if not @ready.ordinals.is_empty() { return @ready.pop() }
+
   while @ready.ordinals.is_empty() and not @is_last {
     invariant if is_valid { @is_valid() }
     invariant every ordinal: Int { @pending(ordinal) == (old self).pending(ordinal) }
